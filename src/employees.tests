@@ -1,10 +1,22 @@
 import test_tabs
-import server/scenarios { anonymous }
+import server/scenarios { TestClient, anonymous }
+import ./records { Name }
 import ./account { signed_in }
 import ./main { play }
-import ./people { invited }
+import ./people { address_of, invited }
 
 with scenarios
+
+pub fn sales_rep(name: Name, systems: [Name] = [], manager_id: Text? = none) -> Details {
+  Details { name, email: address_of(name), department: "Sales", title: "Rep", manager_id, systems }
+}
+
+pub fn edit_employee(admin: TestClient, id: Str, change: fn(edit Details)) {
+  was = admin.send(Server.employees.one(id)).details
+  var now = copy was
+  change(edit now)
+  _ = admin.send(Server.employees.update(id, Edit.of(was, now)))
+}
 
 test "the directory starts empty, and only an administrator can read it" with test_tabs {
   play(() => {
@@ -12,5 +24,56 @@ test "the directory starts empty, and only an administrator can read it" with te
     (other, _) = invited("ann", each(:manager, :security))
     expect other.send(Server.employees.list()) fails e and e.kind is :forbidden
     expect anonymous().send(Server.employees.list()) fails e and e.kind is :signed_out
+  })
+}
+
+test "only an administrator can add or change an employee" {
+  play(() => {
+    id = signed_in("admin").send(Server.employees.add(sales_rep("Ann")))
+    (ann, _) = invited("ann", :security)
+    change = Edit.of(sales_rep("Ann"), sales_rep("Ann", systems: ["Vault"]))
+    expect ann.send(Server.employees.add(sales_rep("Bo"))) fails e and e.kind is :forbidden
+    expect ann.send(Server.employees.update(id, change)) fails e and e.kind is :forbidden
+    expect ann.send(Server.employees.set_left(id, true)) fails e and e.kind is :forbidden
+  })
+}
+
+test "two employees can't share an address, and a manager has to be someone else who's listed" {
+  play(() => {
+    admin = signed_in("admin")
+    id = admin.send(Server.employees.add(sales_rep("Ann")))
+    expect admin.send(Server.employees.add(sales_rep("ANN"))) fails e
+      and e.message == "Ann already has that address."
+    expect edit_employee(admin, id, ann => ann.manager_id = id) fails e
+      and e.message == "Nobody can be their own manager."
+    expect edit_employee(admin, id, ann => ann.manager_id = "nobody") fails e
+      and e.kind is :not_found
+  })
+}
+
+test "an edit from a form that's out of date is refused" {
+  play(() => {
+    admin = signed_in("admin")
+    as_it_was = sales_rep("Ann", systems: ["Vault"])
+    id = admin.send(Server.employees.add(as_it_was))
+    edit_employee(admin, id, ann => ann.systems = [])
+    late = Edit.of(as_it_was, Details { ..as_it_was, title: "Lead" })
+    expect admin.send(Server.employees.update(id, late)) fails _
+    expect admin.send(Server.employees.one(id)).details.systems.is_empty()
+  })
+}
+
+test "someone who has left can't sign in, even under a former address" {
+  play(() => {
+    (admin, (ann, _)) = (signed_in("admin"), invited("ann"))
+    id = admin.send(Server.employees.add(sales_rep("Ann")))
+    address = address_of(each("ann", "annie"))
+    edit_employee(admin, id, leaver => leaver.email = address)
+    admin.send(Server.employees.set_left(id, true))
+    expect ann.send(Server.account.me()) fails e and e.kind is :signed_out
+
+    own_id = admin.send(Server.employees.add(sales_rep("Admin")))
+    expect admin.send(Server.employees.set_left(own_id, true)) fails e
+      and e.message == "You can't mark yourself as having left."
   })
 }

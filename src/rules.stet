@@ -16,4 +16,13 @@ fn account_rules(before: State, after: State, edit tx: Tx) {
 fn directory_rules(before: State, after: State, edit tx: Tx) {
   is_unchanged = after.employees.all_changes(before.employees, (_, _, _) => false)
   tx.guard_rule("only an administrator changes the directory", is_by_admin(tx) or is_unchanged)
+
+  keeps_addresses = after.employees.all_changes(before.employees, (_, was, now) => {
+    earlier = was else return true
+    later = now else return false
+    later.answers_to(earlier.email)
+      and earlier.former_emails.all(former => later.answers_to(former))
+  })
+
+  tx.guard_rule("no employee or address of theirs is forgotten", keeps_addresses)
 }

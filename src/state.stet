@@ -11,9 +11,21 @@ import server/store
 import ./records { Account, Employee }
 import ./roles { Role }
 
+pub data AccountIndexes { email: store.Index<Text> }
+
+pub AccountIndexes is store.Indexes<Text, Account> {
+  fn add_keys(edit self, _id: Text, account: Account) { @email.add_unique(account.email) }
+}
+
+pub data EmployeeIndexes { email: store.Index<Text> }
+
+pub EmployeeIndexes is store.Indexes<Text, Employee> {
+  fn add_keys(edit self, _id: Text, employee: Employee) { @email.add_unique(employee.email) }
+}
+
 pub type State {
-  accounts: store.Table<Text, Account> = store.Table(),    // by user id
-  employees: store.Table<Text, Employee> = store.Table(),  // by id
+  accounts: store.Table<Text, Account, store.InMemory, AccountIndexes> = store.Table(),
+  employees: store.Table<Text, Employee, store.InMemory, EmployeeIndexes> = store.Table(),
 }
 
 pub State is store.Tables

@@ -47,3 +47,11 @@ test "only an administrator changes the directory" {
   expect broken_rule(each("ann", "sec", ""), db => db.employees.put("e2", employee("bo")))
     == "only an administrator changes the directory"
 }
+
+test "no employee or address of theirs is forgotten" {
+  rule = "no employee or address of theirs is forgotten"
+  moved = Employee { ..employee("amy"), former_emails: ["ann@example.com"] }
+  expect broken_rule("admin", db => db.employees.put("e1", moved)) is none
+  expect broken_rule("admin", db => db.employees.put("e1", employee("amy"))) == rule
+  expect broken_rule("admin", db => db.employees.remove("e1")) == rule
+}
