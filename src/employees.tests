@@ -1,4 +1,4 @@
-import test_tabs
+import test_tabs { css }
 import server/scenarios { TestClient, anonymous }
 import ./records { Name }
 import ./account { signed_in }
@@ -20,7 +20,7 @@ pub fn edit_employee(admin: TestClient, id: Str, change: fn(edit Details)) {
 
 test "the directory starts empty, and only an administrator can read it" with test_tabs {
   play(() => {
-    expect signed_in("admin").open_tab("/").is_visible("Nobody is listed yet.")
+    expect signed_in("admin").open_tab("/employees").is_visible("Nobody is listed yet.")
     (other, _) = invited("ann", each(:manager, :security))
     expect other.send(Server.employees.list()) fails e and e.kind is :forbidden
     expect anonymous().send(Server.employees.list()) fails e and e.kind is :signed_out
@@ -75,5 +75,41 @@ test "someone who has left can't sign in, even under a former address" {
     own_id = admin.send(Server.employees.add(sales_rep("Admin")))
     expect admin.send(Server.employees.set_left(own_id, true)) fails e
       and e.message == "You can't mark yourself as having left."
+  })
+}
+
+// ## Through the page
+
+test "an administrator adds an employee, edits them, and marks them as having left" with test_tabs {
+  play(() => {
+    admin = signed_in("admin")
+    _ = admin.send(Server.employees.add(sales_rep("Mia", systems: ["Slack"])))
+    tab = admin.open_tab("/employees/new")
+    tab.type("Name", "Ann")
+    tab.type("Email", "mia@example.com")
+    tab.type("Department", "Sales")
+    tab.type("Job title", "Rep")
+    tab.type("Manager", "Mia (mia@example.com)")
+    tab.type("Systems", "Vault, Slack,")
+    tab.click("Save")
+    expect tab.has_text(css("form"), "Mia already has that address.")
+    tab.type("Email", "Ann@example.com")
+    tab.click("Save")
+    expect tab.is_visible("Rep, Sales · ann@example.com · Reports to Mia")
+
+    tab.click("Edit")
+    tab.type("Job title", "Lead")
+    tab.click(css(".chip:first-child .chip-remove"))
+    tab.click("Save")
+    tab.click("Mark as left")
+    tab.click("They've left")
+    tab.click("Employees")
+    expect tab.texts(css("tbody a")) == ["Mia"]
+    expect tab.is_visible("1 person, and the systems that they can use.")
+    tab.click("Show 1 who left")
+    expect tab.texts(css("tbody td:nth-child(3)")) == ["Lead", "Rep"]
+    expect tab.texts(css("tbody td:nth-child(4)")) == ["Vault", "Slack"]
+    tab.type("Search", "vault")
+    expect tab.texts(css("tbody a")) == ["Ann"]
   })
 }

@@ -1,20 +1,56 @@
 // The directory, which only administrators can open.
+import icons { Icon }
 import extra/data_table { DataTable, column }
-import ../../src/employees
+import ../../src/employees { ListedEmployee }
+import ./layout { TwoLines }
 import ./shell { Shell }
 
-view EmployeesScreen() at "/" in Shell {
+view EmployeesScreen() at "/employees" in Shell {
   live everyone = await Server.employees.list()
+  live leaver_count = @everyone.count(employee => employee.has_left)
+  var shows_leavers = false
+  live shown = @everyone.filter(employee => @shows_leavers or not employee.has_left)
   live columns = [
-    column("name", "Employee"),
+    column("name", "Employee", also_shows: ["email"]),
     column("department", "Department", filter: true),
-    column("title", "Title", filter: true),
+    column("title", "Job title", filter: true),
+    column("systems", "Systems", sortable: false, cell_class: "wrap"),
   ]
-  live table = data_table.table(@everyone, employee => employee.id, @columns, default_sort: "name")
+  live table = data_table.table(@shown, employee => employee.id, @columns, default_sort: "name")
 
   <title>"Employees"</title>
   <main class="flow">
-    <h1>"Employees"</h1>
-    <DataTable table={@table} label="Employees" empty="Nobody is listed yet."/>
+    <header>
+      <hgroup>
+        <h1>"Employees"</h1>
+        <p>
+          "{(@everyone.size - @leaver_count).with_noun("person", "people")}, and the systems that they can use."
+        </p>
+      </hgroup>
+      <a class="button primary" href="/employees/new"><Icon name={icons.plus}/>"Add an employee"</a>
+    </header>
+    <DataTable table={@table} label="All employees" empty="Nobody is listed yet.">
+      view cell(employee, field) {
+        match field {
+          "name" => <EmployeeLink employee={employee}/>
+          "systems" => <span class="muted">{employee.systems.join(", ")}</span>
+          else => "{@table.cell_text(employee, field)}"
+        }
+      }
+      view filters() {
+        if @leaver_count > 0 {
+          <label>
+            <input type="checkbox" checked={edit @shows_leavers}/>"Show {@leaver_count} who left"
+          </label>
+        }
+      }
+    </DataTable>
   </main>
+}
+
+view EmployeeLink(employee: ListedEmployee) {
+  <TwoLines detail={employee.email}>
+    <a class="row-link" href="/employees/{employee.id}">{employee.name}</a>
+    if employee.has_left { " " <span class="badge">"Left"</span> }
+  </TwoLines>
 }

@@ -19,7 +19,9 @@ pub view Shell(children: view()) in Layout {
       <a class="brand" href="/"><Icon name={icons.scan_eye}/>"Unusual Access"</a>
       <nav>
         if @me.role is :admin {
-          <a href="/" aria-current={current("")}><Icon name={icons.users}/>"Employees"</a>
+          <a href="/employees" aria-current={current("employees")}>
+            <Icon name={icons.users}/>"Employees"
+          </a>
           <a href="/people" aria-current={current("people")}>
             <Icon name={icons.key_round}/>"Accounts"
           </a>
