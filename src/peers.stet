@@ -40,7 +40,20 @@ pub type Census {
       == @people.count(it => it.is_in(group) and it.systems.has(system))
   }
 
-pub fn Census.add(edit self, person: Colleague) {
+pub fn Census.new(people: [Colleague]) -> Census {
+  claim result.people == people
+
+  var census = Census {}
+  for done, person in people {
+    invariant census.people == people[..done]
+
+    census.add(person)
+  }
+
+  census
+}
+
+fn Census.add(edit self, person: Colleague) {
   claim @people == old @people + [person]
 
   count_in(person.group(:job), person, edit @sizes, edit @holders)
