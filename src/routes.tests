@@ -41,7 +41,7 @@ fn set_up_users(name: Str) -> Customer {
   Customer {
     people: [manager],
     staff: [copy admin, copy security],
-    staff_only: ["/_calls/people/*", "/_calls/employees/*"],
+    staff_only: ["/_calls/people/*", "/_calls/employees/*", "/_calls/imports/*"],
     refused: [(signed_out, "/_calls/account/me"), (security, not_for_security)],
     leavers: [(leaver, admin.new_call(Server.people.set_disabled(leaver_id, true)))],
   }

@@ -1,0 +1,144 @@
+// Brings the directory into line with a spreadsheet, matching people by their email address.
+import calls { Seen }
+import fields
+import server/backend { Staff, Tx }
+import ./details { Details }
+import ./employees
+import ./records { Employee }
+import ./roster { Entry, Roster }
+import ./state { State }
+
+pub type ChangeKind = left | changed | added
+pub data Change { key email: Text, name: Text, kind: ChangeKind, summary: Text }
+pub Change is fields.Fields
+
+// A file that has any problems changes nothing.
+pub data Preview { changes: List<Change> = [], unchanged: Int = 0, problems: List<Text> = [] }
+
+// `is_everyone` says that anyone who isn't in the file has left the company.
+export query preview(admin: Staff, db: State, text: Text, is_everyone: Bool) -> Preview {
+  plan(db.directory(admin), roster.read(text), is_everyone)
+}
+
+// This makes just the changes that the administrator was shown, or none.
+export mutation apply(
+  admin: Staff,
+  edit db: State,
+  edit tx: Tx,
+  text: Text,
+  is_everyone: Bool,
+  seen: Seen<List<Change>>,
+) {
+  (directory, file) = (db.directory(admin), roster.read(text))
+  planned = plan(directory, file, is_everyone)
+  if planned.problems.first() is some(problem) { fail calls.invalid(problem) }
+  seen.check_unchanged(
+    planned.changes,
+    message: "The directory has changed. Check the preview again.",
+  )
+
+  // Everyone needs an id first, since a manager may come later in the file than their reports.
+  var ids = ids_by_email(directory)
+  for change in planned.changes {
+    if change.kind is :added { ids[change.email] = tx.new_id() }
+  }
+
+  for entry in file.entries {
+    id = ids.get("{entry.details.email}") else panic("everyone has been given an id")
+    saved = directory.get(id)
+    manager_id = if not file.has_managers {
+      saved?.manager_id
+    } else if entry.manager is some(manager) {
+      ids.get("{manager}")
+    } else {
+      none
+    }
+
+    db.put_employee(admin, id, Employee {
+      ..entry.details.to_row(saved),
+      manager_id,
+      has_left: false,
+    })
+  }
+
+  for change in planned.changes {
+    if change.kind is :left and ids.get(change.email) is some(id) {
+      employees.mark_as_left(admin, edit db, edit tx, id)
+    }
+  }
+}
+
+fn ids_by_email(directory: Map<Text, Employee>) -> Map<Text, Text> {
+  var ids = Map<Text, Text>()
+  for id, employee in directory { ids[employee.email] = id }
+  ids
+}
+
+fn plan(directory: Map<Text, Employee>, file: Roster, is_everyone: Bool) -> Preview {
+  if not file.problems.is_empty() { return Preview { problems: file.problems } }
+
+  ids = ids_by_email(directory)
+  listed = Set.of(file.entries.map(entry => Text("{entry.details.email}")))
+  problems = file.entries.filter_map(entry => manager_problem(entry, listed, ids))
+  if not problems.is_empty() { return Preview { problems } }
+
+  var changes = file.entries.filter_map(entry => {
+    saved =
+      directory.get(ids.get("{entry.details.email}") else "") else return addition(entry.details)
+    var differences = differences_from(saved, entry.details.to_row(saved))
+    if file.has_managers and manager_change(directory, saved, entry) is some(change) {
+      differences.push(change)
+    }
+
+    if differences.is_empty() { return none }
+    some(Change {
+      email: saved.email,
+      name: entry.details.name,
+      kind: :changed,
+      summary: differences.join(" · "),
+    })
+  })
+
+  unchanged = file.entries.size - changes.size
+  if is_everyone { changes.append(departures(directory, listed)) }
+  Preview { changes, unchanged }
+}
+
+fn manager_problem(entry: Entry, listed: Set<Text>, ids: Map<Text, Text>) -> Text? {
+  manager = try entry.manager
+  if manager == entry.details.email { return "Line {entry.line}: nobody can be their own manager." }
+  if listed.has("{manager}") or ids.has("{manager}") { return none }
+  "Line {entry.line}: the manager {manager} isn't in the file or the directory."
+}
+
+fn addition(entered: Details) -> Change? {
+  row = entered.to_row(none)
+  summary = "{row.title}, {row.department} · {row.systems.size.with_noun("system", "systems")}"
+  Change { email: row.email, name: row.name, kind: :added, summary }
+}
+
+fn departures(directory: Map<Text, Employee>, listed: Set<Text>) -> List<Change> {
+  directory.values().filter(it => not it.has_left and not listed.has(it.email)).map(it => {
+    Change { email: it.email, name: it.name, kind: :left, summary: "Not in the file" }
+  })
+}
+
+fn differences_from(was: Employee, now: Employee) -> List<Text> {
+  var differences = List<Text>()
+  if was.has_left { differences.push("Has returned") }
+  if was.name != now.name { differences.push("{was.name} → {now.name}") }
+  if was.department != now.department { differences.push("{was.department} → {now.department}") }
+  if was.title != now.title { differences.push("{was.title} → {now.title}") }
+  differences.append(now.systems.filter(it => not was.holds(it)).map(it => "Gains {it}"))
+  differences.append(was.systems.filter(it => not now.holds(it)).map(it => "Loses {it}"))
+  differences
+}
+
+fn manager_change(directory: Map<Text, Employee>, saved: Employee, entry: Entry) -> Text? {
+  current = directory.get(saved.manager_id else "")?.email
+  match entry.manager {
+    some(manager) if current != "{manager}" => "Now reports to {manager}"
+    none if current is not none => "Now has no manager"
+    else => none
+  }
+}

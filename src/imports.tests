@@ -1,0 +1,93 @@
+import server/scenarios { TestClient }
+import ./account { signed_in }
+import ./employees { sales_rep }
+import ./main { play }
+import ./people { invited }
+
+with scenarios
+
+pub fn import_file(admin: TestClient, text: Str, is_everyone: Bool = false) {
+  shown = admin.send(Server.imports.preview(text, is_everyone))
+  admin.send(Server.imports.apply(text, is_everyone, Seen.of(shown.changes)))
+}
+
+pub fn employee_id(admin: TestClient, name: Str) -> Text {
+  admin.send(Server.employees.list()).first_where(it => it.name == name)?.id
+    else panic("not listed")
+}
+
+const header = "name,email,department,title,manager,systems\n"
+
+const first_file = header + """
+  Ann,ann@example.com,Sales,Rep,mia@example.com,Mail;Vault
+  Bo,bo@example.com,Sales,Rep,mia@example.com,Mail
+  Mia,mia@example.com,Sales,Lead,,Mail
+  """
+
+const second_file = header + """
+  Ann,ann@example.com,Sales,Lead,cy@example.com,mail;Ledger
+  Cy,cy@example.com,Sales,Director,,Mail
+  Mia,mia@example.com,Sales,Lead,,Mail
+  """
+
+test "a second file updates, adds and removes people as its preview says" {
+  play(() => {
+    admin = signed_in("admin")
+    import_file(admin, first_file)
+    expect admin.send(Server.imports.preview(first_file, true)) == Preview { unchanged: 3 }
+    expect admin.send(Server.imports.preview(second_file, false)).changes.size == 2
+    shown = admin.send(Server.imports.preview(second_file, true))
+    expect shown.unchanged == 1
+    expect shown.changes.map(it => "{it.name} {it.kind.name}: {it.summary}") == [
+      "Ann changed: Rep → Lead · Gains Ledger · Loses Vault · Now reports to cy@example.com",
+      "Cy added: Director, Sales · 1 system",
+      "Bo left: Not in the file",
+    ]
+
+    import_file(admin, second_file, is_everyone: true)
+    expect admin.send(Server.imports.preview(second_file, true)) == Preview { unchanged: 3 }
+    expect admin.send(Server.employees.one(employee_id(admin, "Ann"))).manager == "Cy"
+    expect admin.send(Server.employees.one(employee_id(admin, "Bo"))).has_left
+    import_file(admin, first_file)
+    expect not admin.send(Server.employees.one(employee_id(admin, "Bo"))).has_left
+  })
+}
+
+test "a file with no column for managers leaves them as they are" {
+  play(() => {
+    admin = signed_in("admin")
+    import_file(admin, first_file)
+    import_file(admin, "name,email,department,title,systems\nAnn,ann@example.com,Sales,Rep,Mail")
+    expect admin.send(Server.employees.one(employee_id(admin, "Ann"))).manager == "Mia"
+  })
+}
+
+test "one bad row keeps the whole file out" {
+  play(() => {
+    admin = signed_in("admin")
+    manager = each("cy@example.com", "nobody@example.com", "mia")
+    file = "{first_file}\nCy,cy@example.com,Sales,Rep,{manager},Mail"
+    expect import_file(admin, file) fails e and e.message.starts_with("Line 5: ")
+    expect admin.send(Server.employees.list()).is_empty()
+  })
+}
+
+test "someone who was added after the preview isn't marked as having left" {
+  play(() => {
+    admin = signed_in("admin")
+    shown = admin.send(Server.imports.preview(first_file, true))
+    _ = admin.send(Server.employees.add(sales_rep("Di")))
+    expect admin.send(Server.imports.apply(first_file, true, Seen.of(shown.changes))) fails e
+      and e.message == "The directory has changed. Check the preview again."
+  })
+}
+
+test "only an administrator can import" {
+  play(() => {
+    shown = signed_in("admin").send(Server.imports.preview(first_file, false))
+    (ann, _) = invited("ann", :security)
+    expect ann.send(Server.imports.preview(first_file, false)) fails e and e.kind is :forbidden
+    expect ann.send(Server.imports.apply(first_file, false, Seen.of(shown.changes))) fails e
+      and e.kind is :forbidden
+  })
+}

@@ -1,0 +1,29 @@
+const header = "name,email,department,title,systems\n"
+
+test "columns are found by name, and cells are tidied" {
+  file = "\u{feff} Email ;NAME;Title;Department;Systems;Desk\r\nAnn@Example.com; Ann ;Rep;Sales;\"Mail; Vault,Slack;\";4\r\n;;;;;\r\n"
+  roster = read(file)
+  expect roster.problems.is_empty() and roster.entries.size == 1 and not roster.has_managers
+  ann = roster.entries[0].details
+  expect ann.name == "Ann" and "{ann.email}" == "ann@example.com"
+  expect ann.department == "Sales" and ann.title == "Rep"
+  expect ann.systems == ["Mail", "Vault", "Slack"]
+}
+
+test "every bad row is reported, with its line" {
+  rows = "Ann,ann@example.com,Sales,Rep,\nBo,bo,Sales,Rep,\nCy,cy@example.com,,Rep,\nAnnie,ANN@example.com,Sales,Rep,\n"
+  expect read(header + rows).problems == [
+    "Line 3: “bo” isn't an email address.",
+    "Line 4: the department needs between 1 and 100 characters.",
+    "Line 5: ann@example.com is listed twice.",
+  ]
+}
+
+expect read(header).problems == ["The file lists nobody."]
+expect read("name,email,department,title\n").problems == ["There's no column called “systems”."]
+expect read(header + "Ann,ann@example.com\n").problems[0].starts_with("Line 2: ")
+
+test "any text gives either entries or a problem" (text: Text) {
+  roster = read(each("", header) + text)
+  expect not roster.entries.is_empty() or not roster.problems.is_empty()
+}
