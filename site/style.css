@@ -2,6 +2,7 @@
 
 @palette { color: #3f4fc4; gray: cool }
 
+label [role=combobox] { width: 100% }
 .field { display: grid; gap: .375rem }
 .two-lines { display: grid; min-width: 0; line-height: 1.35 }
 .two-lines > small { color: var(--muted-foreground); font-weight: 400 }

@@ -1,3 +1,4 @@
+import test_tabs { css }
 import server/scenarios { TestClient }
 import ./account { signed_in }
 import ./employees { sales_rep }
@@ -89,5 +90,36 @@ test "only an administrator can import" {
     expect ann.send(Server.imports.preview(first_file, false)) fails e and e.kind is :forbidden
     expect ann.send(Server.imports.apply(first_file, false, Seen.of(shown.changes))) fails e
       and e.kind is :forbidden
+  })
+}
+
+// ## Through the page
+
+test "a dropped file's problems are listed, and a good one's changes are counted" with test_tabs {
+  play(() => {
+    admin = signed_in("admin")
+    import_file(admin, first_file)
+    tab = admin.open_tab("/employees/import")
+    tab.add_file("bad.csv", "text/csv", header + "Di,di,Sales,Rep,,")
+    tab.drop_files(css(".drop-zone"), ["bad.csv"])
+    expect tab.texts(css("main li")) == ["Line 2: “di” isn't an email address."]
+
+    tab.click("Choose another file")
+    tab.add_file("good.csv", "text/csv", second_file + "\nDi,di@example.com,Sales,Rep,,")
+    tab.drop_files(css(".drop-zone"), ["good.csv"])
+    expect tab.texts(css(".stats dd")) == ["2", "1", "0", "1"]
+    tab.click(css("main > label input"))
+    expect tab.texts(css(".stats dd")) == ["2", "1", "1", "1"]
+    tab.click("Apply 4 changes")
+    expect tab.texts(css("tbody a")) == ["Ann", "Cy", "Di", "Mia"]
+  })
+}
+
+test "an administrator can load the sample company" with test_tabs {
+  play(() => {
+    tab = signed_in("admin").open_tab("/employees/import")
+    tab.click("Preview a sample company")
+    tab.click("Apply 47 changes")
+    expect tab.is_visible("47 people, and the systems that they can use.")
   })
 }

@@ -8,6 +8,7 @@ import ./employee_form
 import ./employee_screen
 import ./employees_screen
 import ./home_screen
+import ./import_screen
 import ./people_screen
 import ./reset_screens
 import ./sign_in { SignInForm }

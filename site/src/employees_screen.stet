@@ -27,6 +27,7 @@ view EmployeesScreen() at "/employees" in Shell {
           "{(@everyone.size - @leaver_count).with_noun("person", "people")}, and the systems that they can use."
         </p>
       </hgroup>
+      <a class="button" href="/employees/import"><Icon name={icons.upload}/>"Import"</a>
       <a class="button primary" href="/employees/new"><Icon name={icons.plus}/>"Add an employee"</a>
     </header>
     <DataTable table={@table} label="All employees" empty="Nobody is listed yet.">
