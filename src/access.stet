@@ -41,3 +41,46 @@ pub fn State.employee_with_email(self, _admin: Staff, email: Str) -> (Text, Empl
 pub fn State.put_employee(edit self, _admin: Staff, id: Str, take employee: Employee) {
   @employees.put(id, employee)
 }
+
+// ## Reviews
+// Everyone who is signed in may see a review's name, dates and policy.
+
+pub fn State.latest_review(self) -> Int { @reviews.size() }
+
+pub fn State.is_open(self, number: Int) -> Bool {
+  @reviews.get(number) is some(review) and review.closed is none
+}
+
+pub fn State.review(self, _viewer: Viewer, number: Int) -> Review {
+  @reviews.get(number) else fail calls.not_found("There's no such review.")
+}
+
+pub fn State.add_review(edit self, _admin: Staff, take review: Review, flags: [Flag]) -> Int {
+  if @is_open(@latest_review()) {
+    fail calls.invalid("A review is already open. Close that one first.")
+  }
+
+  number = @latest_review() + 1
+  @reviews.insert(number, review)
+  for position, flag in flags { @flags.insert((number, position + 1), flag) }
+  number
+}
+
+pub fn State.close_review(edit self, _admin: Staff, tx: Tx, number: Int) {
+  review = @reviews.get(number) else fail calls.not_found("There's no such review.")
+  if review.closed is not none { fail calls.invalid("That review has already been closed.") }
+  @reviews.put(number, Review { ..review, closed: stamp(tx) })
+}
+
+pub fn stamp(tx: Tx) -> Stamp { Stamp { user_id: tx.user_id, at: tx.now } }
+
+// ## Flags
+
+pub fn Viewer.sees_everything(self) -> Bool { @role is not :manager }
+
+fn Viewer.may_see(self, flag: Flag) -> Bool { @sees_everything() or flag.asked == @email }
+
+// Returns those that the viewer may see, rarest first.
+pub fn State.flags_in(self, viewer: Viewer, review: Int) -> List<(FlagKey, Flag)> {
+  @flags.all().under(review).to_list().filter(((_, flag)) => viewer.may_see(flag))
+}

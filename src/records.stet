@@ -1,5 +1,7 @@
 // The rows that the server saves. A form shows the message that follows each `where`.
+import time
 import unicode
+import ../share/comparison { Comparison, Policy }
 
 pub type Name = Text
   where not unicode.trim(it).is_empty() and it.char_count() <= 100,
@@ -30,3 +32,33 @@ pub fn Employee.answers_to(self, address: Str) -> Bool {
 pub fn Employee.holds(self, system: Str) -> Bool {
   @systems.any(held => key_of(held) == key_of(system))
 }
+
+// Who did something, and when.
+pub data Stamp { user_id: Text, at: Moment }
+
+pub data Review {
+  name: Name,
+  due: time.Date,
+  policy: Policy,
+  headcount: Int,
+  permission_count: Int,
+  started: Stamp,
+  closed: Stamp? = none,
+}
+
+// An unusual permission, as things stood when its review started.
+pub data Finding {
+  employee_id: Text,
+  name: Text,
+  department: Text,
+  title: Text,
+  system: Text,
+  comparison: Comparison,
+}
+
+// `asked` is an email address, so that a manager can be asked before they have an account. If it's
+// none, the flag is left to the security team.
+pub data Flag { finding: Finding, asked: Text? }
+
+// A review's number, and the flag's number in it. Both count from 1, and flag 1 is the rarest.
+pub type FlagKey = (Int, Int)

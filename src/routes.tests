@@ -8,7 +8,7 @@ import ./people { address_of, invited }
 // Everyone works on one company's data, so this tests the roles. It finds each export by itself.
 test "each role is refused the routes that aren't for it" with scenarios {
   set_time_limit(5m)
-  access_test.run(play, set_up_users, [:shared("/_calls/reset/*")])
+  access_test.run(play, set_up_users, [:shared("/_calls/reset/*"), :shared("/_calls/reviews/list")])
 }
 
 // This plays a scene twice, changing only a secret, and fails if any route then sends an outsider
@@ -29,6 +29,7 @@ test "only an administrator can tell who has been invited" with scenarios {
 // What a role may use is listed after `except`, so that a route that's added later is refused too.
 const not_for_security = """
   /_calls/* except /_calls/account/* /_calls/reset/* /_calls/session /_calls/sign_out
+  /_calls/reviews/list
   """
 
 // This is called for each of two managers, on one server.
@@ -41,7 +42,10 @@ fn set_up_users(name: Str) -> Customer {
   Customer {
     people: [manager],
     staff: [copy admin, copy security],
-    staff_only: ["/_calls/people/*", "/_calls/employees/*", "/_calls/imports/*"],
+    staff_only: [
+      "/_calls/people/*", "/_calls/employees/*", "/_calls/imports/*", "/_calls/reviews/forecast",
+      "/_calls/reviews/start", "/_calls/reviews/close",
+    ],
     refused: [(signed_out, "/_calls/account/me"), (security, not_for_security)],
     leavers: [(leaver, admin.new_call(Server.people.set_disabled(leaver_id, true)))],
   }

@@ -8,7 +8,7 @@ import server/backend { Staff, User }
 import server/members
 import server/saved_state { Tx }
 import server/store
-import ./records { Account, Employee }
+import ./records { Account, Employee, Flag, FlagKey, Review, Stamp }
 import ./roles { Role }
 
 pub data AccountIndexes { email: store.Index<Text> }
@@ -26,6 +26,8 @@ pub EmployeeIndexes is store.Indexes<Text, Employee> {
 pub type State {
   accounts: store.Table<Text, Account, store.InMemory, AccountIndexes> = store.Table(),
   employees: store.Table<Text, Employee, store.InMemory, EmployeeIndexes> = store.Table(),
+  reviews: store.Table<Int, Review> = store.Table(),
+  flags: store.Table<FlagKey, Flag> = store.Table(),
 }
 
 pub State is store.Tables
@@ -49,8 +51,10 @@ pub State is saved_state.Stored {
   // This runs after every change. If a rule is broken, nothing is saved.
   fn rules(before: State, after: State, edit tx: Tx) {
     // A new table won't compile until it's listed here, as a reminder to give it rules.
-    State { accounts: _, employees: _ } = after
+    State { accounts: _, employees: _, reviews: _, flags: _ } = after
     account_rules(before, after, edit tx)
     directory_rules(before, after, edit tx)
+    review_rules(before, after, edit tx)
+    flag_rules(before, after, edit tx)
   }
 }

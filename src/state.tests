@@ -1,5 +1,7 @@
 // These tests break each rule on purpose. The mutations never do, so nothing else would notice if
 // one were weakened.
+import time
+import ../share/comparison { Comparison, Policy, Tally }
 
 fn employee(name: records.Name) -> Employee {
   Employee {
@@ -17,16 +19,52 @@ table role_of(user_id: Str) -> Role {
   else    => :manager
 }
 
+fn by(user_id: Str) -> Stamp { Stamp { user_id, at: Moment.epoch() } }
+
+fn review(closed: Stamp? = none) -> Review {
+  due = time.date(Moment.epoch())
+  Review {
+    name: "Spring",
+    due,
+    policy: Policy {},
+    headcount: 6,
+    permission_count: 6,
+    started: by("admin"),
+    closed,
+  }
+}
+
+fn anns_flag(peers: Size = 5, holders: Size = 0, asked: Str = "mia") -> Flag {
+  tally = Tally { peers, holders }
+  finding = records.Finding {
+    employee_id: "e1",
+    name: "ann",
+    department: "Sales",
+    title: "Rep",
+    system: "Vault",
+    comparison: Comparison { scope: :job, job: tally, department: tally, company: tally },
+  }
+
+  Flag { finding, asked: "{asked}@example.com" }
+}
+
+// Review 1 is closed, and review 2 is open. Each asks Mia about Ann's access to the vault.
 fn sample_state() -> State {
   var sample = State {}
   sample.accounts.insert("ann", Account { name: "Ann", email: "ann@example.com" })
   sample.employees.insert("e1", employee("ann"))
+  sample.reviews.insert(1, review(closed: by("admin")))
+  sample.reviews.insert(2, review())
+  for number in [1, 2] { sample.flags.insert((number, 1), anns_flag()) }
   sample
 }
 
 // Returns the name of the first rule that this edit of the sample breaks.
 fn broken_rule(user_id: Str, make_edit: fn(edit State)) -> Text? {
-  before = sample_state()
+  broken_rule_from(sample_state(), user_id, make_edit)
+}
+
+fn broken_rule_from(before: State, user_id: Str, make_edit: fn(edit State)) -> Text? {
   var after = copy before
   var tx = saved_state.fake_tx(user_id, Moment.epoch(), role_of(user_id).rank())
   make_edit(edit after)
@@ -54,4 +92,43 @@ test "no employee or address of theirs is forgotten" {
   expect broken_rule("admin", db => db.employees.put("e1", moved)) is none
   expect broken_rule("admin", db => db.employees.put("e1", employee("amy"))) == rule
   expect broken_rule("admin", db => db.employees.remove("e1")) == rule
+}
+
+test "only an administrator starts or closes a review" {
+  closed = review(closed: by("admin"))
+  expect broken_rule("admin", db => db.reviews.put(2, closed)) is none
+  expect broken_rule("sec", db => db.reviews.put(2, closed))
+    == "only an administrator starts or closes a review"
+}
+
+test "one review is open at a time" {
+  expect broken_rule("admin", db => db.reviews.put(each(3, 4), review()))
+    == "one review is open at a time"
+}
+
+test "a review only changes by being closed, once" {
+  rule = "a review only changes by being closed, once"
+  expect broken_rule("admin", db => db.reviews.put(1, review())) == rule
+  expect broken_rule("admin", db => db.reviews.put(2, Review { ..review(), headcount: 9 })) == rule
+  expect broken_rule("admin", db => db.reviews.remove(2)) == rule
+}
+
+test "a review's findings are fixed when it starts" {
+  rule = "a review's findings are fixed when it starts"
+  expect broken_rule("admin", db => db.flags.put((2, each(1, 2)), anns_flag(holders: 1))) == rule
+  expect broken_rule("admin", db => db.flags.remove((2, 1))) == rule
+}
+
+fn start_next_review(edit db: State, flag: Flag) {
+  db.reviews.put(3, review())
+  db.flags.put((3, 1), flag)
+}
+
+test "a flag has enough peers, and few of them hold it" {
+  var before = sample_state()
+  before.reviews.put(2, review(closed: by("admin")))
+  expect broken_rule_from(before, "admin", db => start_next_review(edit db, anns_flag())) is none
+  flag = each(anns_flag(peers: 4), anns_flag(holders: 2))
+  expect broken_rule_from(before, "admin", db => start_next_review(edit db, flag))
+    == "a flag has enough peers, and few of them hold it"
 }

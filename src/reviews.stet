@@ -1,0 +1,87 @@
+// Starting, listing and closing reviews.
+import calls
+import time
+import server/backend { Staff, Tx, User }
+import ../share/comparison { Policy, Scope }
+import ./records { Name, Review }
+import ./scan { Scan }
+import ./state { State, Viewer }
+
+// The counts cover only the flags that the viewer may see.
+pub data Summary {
+  key number: Int,
+  name: Text,
+  due: time.Date,
+  policy: Policy,
+  started: Moment,
+  closed: Moment?,
+  flagged: Int,
+}
+
+pub fn summary(db: State, viewer: Viewer, number: Int) -> Summary {
+  review = db.review(viewer, number)
+  flags = db.flags_in(viewer, number)
+  Summary {
+    number,
+    name: review.name,
+    due: review.due,
+    policy: review.policy,
+    started: review.started.at,
+    closed: review.closed?.at,
+    flagged: flags.size,
+  }
+}
+
+// Gives the newest first.
+export query list(user: User, db: State) -> List<Summary> {
+  viewer = db.viewer(user)
+  var summaries = List<Summary>()
+  for number in reverse 1..=db.latest_review() { summaries.push(summary(db, viewer, number)) }
+  summaries
+}
+
+// What a review would find if it started now. `scopes` has the peer group of each flag.
+pub data Forecast { headcount: Int, permission_count: Int, scopes: List<Scope>, problem: Text? }
+
+export query forecast(admin: Staff, db: State, policy: Policy) -> Forecast {
+  found = Scan(db.directory(admin), policy)
+  Forecast {
+    headcount: found.headcount,
+    permission_count: found.permission_count,
+    scopes: found.flags.map(flag => flag.finding.comparison.scope),
+    problem: shortage(found, policy),
+  }
+}
+
+// Such a review would flag nothing, and so look like a clean bill of health.
+fn shortage(found: Scan, policy: Policy) -> Text? {
+  if found.headcount > policy.least_peers { return none }
+  "For everyone to have enough peers, the directory needs {policy.least_peers + 1} employees. It has {found.headcount}."
+}
+
+// Returns the review's number.
+export mutation start(
+  admin: Staff,
+  edit db: State,
+  edit tx: Tx,
+  name: Name,
+  due: time.Date,
+  policy: Policy,
+) -> Int {
+  // A day ends in the last time zone twelve hours after it does in UTC.
+  if due < time.date(tx.now - 12h) { fail calls.invalid("That date has passed.", field: "due") }
+
+  found = Scan(db.directory(admin), policy)
+  if shortage(found, policy) is some(problem) { fail calls.invalid(problem) }
+
+  Scan { headcount, permission_count, flags } = found
+  db.add_review(
+    admin,
+    Review { name, due, policy, headcount, permission_count, started: state.stamp(tx) },
+    flags,
+  )
+}
+
+export mutation close(admin: Staff, edit db: State, edit tx: Tx, number: Int) {
+  db.close_review(admin, tx, number)
+}

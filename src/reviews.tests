@@ -1,0 +1,98 @@
+import tasks
+import server/scenarios { TestClient }
+import ../share/sample
+import ./account { signed_in }
+import ./imports { employee_id, import_file }
+import ./main { play }
+import ./people { invited }
+import ./employees
+
+with scenarios
+
+// Scenes begin on March 1.
+pub fn march(day: Int) -> time.Date { time.Date.of(2027, 3, day) else panic("there's no such day") }
+
+// Loads the sample company, and returns the administrator.
+pub fn sample_company() -> TestClient {
+  admin = signed_in("admin")
+  import_file(admin, sample.company_csv())
+  admin
+}
+
+// Also starts review 1, which has 14 flags.
+pub fn sample_review() -> TestClient {
+  admin = sample_company()
+  _ = admin.send(starting("Spring review"))
+  admin
+}
+
+pub fn starting(name: Name, policy: Policy = Policy {}) -> calls.ExportCall<Int> {
+  Server.reviews.start(name, march(15), policy)
+}
+
+test "a review's counts cover just the flags that each person may see" {
+  play(() => {
+    expect sample_review().send(Server.reviews.list())[0].flagged == 14
+    expect invited("sam", :security).0.send(Server.reviews.list())[0].flagged == 14
+    expect invited("henrik").0.send(Server.reviews.list())[0].flagged == 5  // not his own
+    expect invited("dana").0.send(Server.reviews.list())[0].flagged == 0
+  })
+}
+
+test "someone who has left isn't flagged, counted as a peer or asked" {
+  play(() => {
+    admin = sample_company()
+    for name in ["Dana Whitfield", "Zoe Adams", "Grace Liu"] {
+      admin.send(Server.employees.set_left(employee_id(admin, name), true))
+    }
+
+    // Support is down to six, which leaves Leo one peer short. Finance is as small.
+    coming = admin.send(Server.reviews.forecast(Policy { least_peers: 6, rare_percent: 0 }))
+    expect coming.headcount == 44 and coming.scopes == [:company, :company, :company, :job]
+    _ = admin.send(starting("Spring review"))
+    expect invited("grace").0.send(Server.reviews.list())[0].flagged == 0
+  })
+}
+
+test "a review doesn't start with too few employees, or a date that has passed" {
+  play(() => {
+    admin = sample_company()
+    expect admin.send(starting("Too strict", policy: Policy { least_peers: 47 })) fails e
+      and e.message
+        == "For everyone to have enough peers, the directory needs 48 employees. It has 47."
+    scenarios.wait(30h)
+    expect admin.send(Server.reviews.start("Late", march(1), Policy {})) fails e
+      and e.message == "That date has passed."
+    expect admin.send(Server.reviews.start("Today", march(2), Policy { least_peers: 46 })) == 1
+  })
+}
+
+test "of two administrators who start a review at once, one succeeds" {
+  play(() => {
+    admins = [sample_company(), invited("alex", :admin).0]
+    replies = tasks.map_index(2, i => admins[i].post_call(starting("Spring review")))
+    expect replies.count(reply => reply.status() == 200) == 1
+    expect replies.any(reply => reply.contains("A review is already open."))
+  })
+}
+
+test "a review is closed once, and the next can then start" {
+  play(() => {
+    admin = sample_review()
+    admin.send(Server.reviews.close(1))
+    expect admin.send(starting("Summer review")) == 2
+    expect admin.send(Server.reviews.close(1)) fails e
+      and e.message == "That review has already been closed."
+    expect admin.send(Server.reviews.list()).map(it => it.closed is none) == [true, false]
+  })
+}
+
+test "only an administrator runs reviews" {
+  play(() => {
+    (admin, (sam, _)) = (sample_company(), invited("sam", :security))
+    expect sam.send(Server.reviews.forecast(Policy {})) fails e and e.kind is :forbidden
+    expect sam.send(starting("Mine")) fails e and e.kind is :forbidden
+    expect sam.send(Server.reviews.close(admin.send(starting("Spring review")))) fails e
+      and e.kind is :forbidden
+  })
+}
