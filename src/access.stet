@@ -12,9 +12,11 @@ pub check Viewer {
   pub readonly role: Role,
 }
 
-pub fn State.viewer(self, user: User) -> Viewer {
-  account = @accounts.get(user.id) else fail calls.forbidden("Your account has been removed.")
-  Viewer { id: user.id, name: account.name, email: account.email, role: roles.with_rank(user.role) }
+pub fn State.viewer(self, user: User) -> Viewer { @viewer_for(user.id, user.role) }
+
+fn State.viewer_for(self, id: Str, rank: Int) -> Viewer {
+  account = @accounts.get(id) else fail calls.forbidden("Your account has been removed.")
+  Viewer { id, name: account.name, email: account.email, role: roles.with_rank(rank) }
 }
 
 pub fn State.account_name(self, id: Str) -> Text { @accounts.get(id)?.name else "" }
@@ -83,4 +85,60 @@ fn Viewer.may_see(self, flag: Flag) -> Bool { @sees_everything() or flag.asked =
 // Returns those that the viewer may see, rarest first.
 pub fn State.flags_in(self, viewer: Viewer, review: Int) -> List<(FlagKey, Flag)> {
   @flags.all().under(review).to_list().filter(((_, flag)) => viewer.may_see(flag))
+}
+
+// A flag that the viewer may not see is refused just as one that doesn't exist is.
+pub fn State.flag(self, viewer: Viewer, key: FlagKey) -> Flag {
+  if @flags.get(key) is some(flag) and viewer.may_see(flag) { return flag }
+  fail calls.not_found("That isn't one of the flags that you've been asked about.")
+}
+
+pub fn State.asked_name(self, flag: Flag) -> Text {
+  address = flag.asked else return "Security team"
+  if @employees.find(it => it.email, address) is some((_, manager)) { return manager.name }
+  if @accounts.find(it => it.email, address) is some((_, account)) { account.name } else { address }
+}
+
+pub fn State.is_own(self, viewer: Viewer, flag: Flag) -> Bool {
+  @subject(flag).answers_to(viewer.email)
+}
+
+fn State.subject(self, flag: Flag) -> Employee {
+  @employees.get(flag.finding.employee_id) else panic("no employee is ever removed")
+}
+
+// ## Decisions
+
+pub fn State.decision(self, viewer: Viewer, key: FlagKey) -> Decision? {
+  if viewer.may_see(try @flags.get(key)) { @decisions.get(key) } else { none }
+}
+
+// Returns why the viewer can't act on a flag that they can see, or none if they can. The page shows
+// this in place of the form.
+pub fn State.obstacle(self, viewer: Viewer, key: FlagKey, flag: Flag) -> Text? {
+  claim (result is none)
+    == (not @is_own(viewer, flag) and not @decisions.has(key) and @is_open(key.0))
+
+  if @decisions.get(key) is some(first) {
+    verb = if first.verdict is :keep { "kept" } else { "withdrawn" }
+    return "{@account_name(first.made.user_id)} has already {verb} this, and the first decision stands."
+  }
+
+  if not @is_open(key.0) { return "The review was closed before anyone decided this." }
+  if @is_own(viewer, flag) {
+    return "This is your own access, so someone else has to review it."
+  }
+
+  none
+}
+
+pub fn State.decide(edit self, tx: Tx, key: FlagKey, verdict: Verdict, reason: Reason) {
+  viewer = @viewer_for(tx.user_id, tx.role)
+  flag = @flag(viewer, key)
+  if @obstacle(viewer, key, flag) is some(obstacle) { fail calls.forbidden(obstacle) }
+
+  @decisions.insert(key, Decision { verdict, reason, made: stamp(tx) })
+  if verdict is :withdraw {
+    @employees.put(flag.finding.employee_id, @subject(flag).without(flag.finding.system))
+  }
 }

@@ -33,6 +33,10 @@ pub fn Employee.holds(self, system: Str) -> Bool {
   @systems.any(held => key_of(held) == key_of(system))
 }
 
+pub fn Employee.without(self, system: Str) -> Employee {
+  Employee { ..self, systems: @systems.filter(held => key_of(held) != key_of(system)) }
+}
+
 // Who did something, and when.
 pub data Stamp { user_id: Text, at: Moment }
 
@@ -62,3 +66,11 @@ pub data Flag { finding: Finding, asked: Text? }
 
 // A review's number, and the flag's number in it. Both count from 1, and flag 1 is the rarest.
 pub type FlagKey = (Int, Int)
+
+pub type Verdict = keep | withdraw
+
+pub type Reason = Text
+  where not unicode.trim(it).is_empty() and it.char_count() <= 1_000,
+    "Give a reason, in up to 1,000 characters."
+
+pub data Decision { verdict: Verdict, reason: Reason, made: Stamp }

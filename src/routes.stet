@@ -4,6 +4,7 @@ import server/http
 import ./account
 import ./account_mail
 import ./employees
+import ./flags
 import ./imports
 import ./people
 import ./reset
@@ -21,6 +22,7 @@ pub fn config() -> http.Config {
 pub fn add(edit router: backend.Router) {
   account.add_routes(edit router)
   employees.add_routes(edit router)
+  flags.add_routes(edit router)
   router.with(http.Options { max_body: 8_000_000 }, group => imports.add_routes(edit group))
   people.add_routes(edit router)
   reset.add_routes(edit router)

@@ -29,7 +29,7 @@ test "only an administrator can tell who has been invited" with scenarios {
 // What a role may use is listed after `except`, so that a route that's added later is refused too.
 const not_for_security = """
   /_calls/* except /_calls/account/* /_calls/reset/* /_calls/session /_calls/sign_out
-  /_calls/reviews/list
+  /_calls/reviews/list /_calls/flags/list /_calls/flags/decide
   """
 
 // This is called for each of two managers, on one server.

@@ -3,6 +3,7 @@
 part of state
 
 fn is_by_admin(tx: Tx) -> Bool { tx.role >= Role.admin.rank() }
+fn is_by_security(tx: Tx) -> Bool { tx.role >= Role.security.rank() }
 
 fn account_rules(before: State, after: State, edit tx: Tx) {
   // The address says which employee an account is, so a new one would shed their own flags.
@@ -14,8 +15,9 @@ fn account_rules(before: State, after: State, edit tx: Tx) {
 }
 
 fn directory_rules(before: State, after: State, edit tx: Tx) {
-  is_unchanged = after.employees.all_changes(before.employees, (_, _, _) => false)
-  tx.guard_rule("only an administrator changes the directory", is_by_admin(tx) or is_unchanged)
+  is_allowed = is_by_admin(tx)
+    or after.employees.all_changes(before.employees, (id, _, _) => is_withdrawal(before, after, id))
+  tx.guard_rule("only an administrator or a withdrawal changes the directory", is_allowed)
 
   keeps_addresses = after.employees.all_changes(before.employees, (_, was, now) => {
     earlier = was else return true
@@ -25,6 +27,16 @@ fn directory_rules(before: State, after: State, edit tx: Tx) {
   })
 
   tx.guard_rule("no employee or address of theirs is forgotten", keeps_addresses)
+}
+
+// Whether this change withdraws one of the employee's systems, and does nothing else to them.
+fn is_withdrawal(before: State, after: State, employee_id: Str) -> Bool {
+  earlier = before.employees.get(employee_id) else return false
+  after.flags.all_with_key(it => it.employee, employee_id).to_list().any(((key, flag)) => {
+    not before.decisions.has(key)
+      and after.decisions.get(key)?.verdict == :withdraw
+      and after.employees.get(employee_id) == earlier.without(flag.finding.system)
+  })
 }
 
 fn review_rules(before: State, after: State, edit tx: Tx) {
@@ -59,4 +71,42 @@ fn flag_rules(before: State, after: State, edit tx: Tx) {
   })
 
   tx.guard_rule("a flag has enough peers, and few of them hold it", is_rare)
+}
+
+fn decision_rules(before: State, after: State, edit tx: Tx) {
+  stands = after.decisions.all_old_rows(before.decisions, _ => false)
+  tx.guard_rule("the first decision on a flag stands", stands)
+
+  is_independent = after.decisions.all_changes(
+    before.decisions,
+    (key, _, _) => is_about_someone_else(before, key, tx),
+  )
+  tx.guard_rule("nobody reviews their own access", is_independent)
+
+  is_by_reviewer = after.decisions.all_changes(before.decisions, (key, _, _) => {
+    is_by_security(tx)
+      or (before.accounts.get(tx.user_id) is some(account)
+        and before.flags.get(key)?.asked == account.email)
+  })
+
+  tx.guard_rule("a manager decides only the flags that they were asked about", is_by_reviewer)
+
+  is_in_time = after.decisions.all_changes(before.decisions, (key, _, _) => before.is_open(key.0))
+  tx.guard_rule("a flag is only decided while its review is open", is_in_time)
+
+  is_signed = after.decisions.all_new_values(
+    before.decisions,
+    decision => decision.made,
+    made => made.user_id == tx.user_id and made.at == tx.now,
+  )
+  tx.guard_rule("a decision says who made it, and when", is_signed)
+}
+
+// This shares no code with access.stet's test, so that one slip can't get past both.
+fn is_about_someone_else(db: State, key: FlagKey, tx: Tx) -> Bool {
+  db.flags.get(key) is some(flag)
+    and db.employees.get(flag.finding.employee_id) is some(subject)
+    and db.accounts.get(tx.user_id) is some(caller)
+    and subject.email != caller.email
+    and subject.former_emails.all(former => former != caller.email)
 }

@@ -8,7 +8,7 @@ import server/backend { Staff, User }
 import server/members
 import server/saved_state { Tx }
 import server/store
-import ./records { Account, Employee, Flag, FlagKey, Review, Stamp }
+import ./records { Account, Decision, Employee, Flag, FlagKey, Reason, Review, Stamp, Verdict }
 import ./roles { Role }
 
 pub data AccountIndexes { email: store.Index<Text> }
@@ -23,11 +23,18 @@ pub EmployeeIndexes is store.Indexes<Text, Employee> {
   fn add_keys(edit self, _id: Text, employee: Employee) { @email.add_unique(employee.email) }
 }
 
+pub data FlagIndexes { employee: store.Index<Text> }
+
+pub FlagIndexes is store.Indexes<FlagKey, Flag> {
+  fn add_keys(edit self, _key: FlagKey, flag: Flag) { @employee.add(flag.finding.employee_id) }
+}
+
 pub type State {
   accounts: store.Table<Text, Account, store.InMemory, AccountIndexes> = store.Table(),
   employees: store.Table<Text, Employee, store.InMemory, EmployeeIndexes> = store.Table(),
   reviews: store.Table<Int, Review> = store.Table(),
-  flags: store.Table<FlagKey, Flag> = store.Table(),
+  flags: store.Table<FlagKey, Flag, store.InMemory, FlagIndexes> = store.Table(),
+  decisions: store.Table<FlagKey, Decision> = store.Table(),
 }
 
 pub State is store.Tables
@@ -51,10 +58,11 @@ pub State is saved_state.Stored {
   // This runs after every change. If a rule is broken, nothing is saved.
   fn rules(before: State, after: State, edit tx: Tx) {
     // A new table won't compile until it's listed here, as a reminder to give it rules.
-    State { accounts: _, employees: _, reviews: _, flags: _ } = after
+    State { accounts: _, employees: _, reviews: _, flags: _, decisions: _ } = after
     account_rules(before, after, edit tx)
     directory_rules(before, after, edit tx)
     review_rules(before, after, edit tx)
     flag_rules(before, after, edit tx)
+    decision_rules(before, after, edit tx)
   }
 }

@@ -14,9 +14,9 @@ fn employee(name: records.Name) -> Employee {
 }
 
 table role_of(user_id: Str) -> Role {
-  "admin" => :admin
-  "sec"   => :security
-  else    => :manager
+  "admin" or "ann" => :admin
+  "sec"            => :security
+  else             => :manager
 }
 
 fn by(user_id: Str) -> Stamp { Stamp { user_id, at: Moment.epoch() } }
@@ -51,7 +51,10 @@ fn anns_flag(peers: Size = 5, holders: Size = 0, asked: Str = "mia") -> Flag {
 // Review 1 is closed, and review 2 is open. Each asks Mia about Ann's access to the vault.
 fn sample_state() -> State {
   var sample = State {}
-  sample.accounts.insert("ann", Account { name: "Ann", email: "ann@example.com" })
+  for id in ["admin", "sec", "ann", "mia", "bo"] {
+    sample.accounts.insert(id, Account { name: "Someone", email: "{id}@example.com" })
+  }
+
   sample.employees.insert("e1", employee("ann"))
   sample.reviews.insert(1, review(closed: by("admin")))
   sample.reviews.insert(2, review())
@@ -80,10 +83,10 @@ test "an account keeps its email address" {
     == "an account keeps its email address"
 }
 
-test "only an administrator changes the directory" {
+test "only an administrator or a withdrawal changes the directory" {
   expect broken_rule("admin", db => db.employees.put("e2", employee("bo"))) is none
-  expect broken_rule(each("ann", "sec", ""), db => db.employees.put("e2", employee("bo")))
-    == "only an administrator changes the directory"
+  expect broken_rule(each("mia", "sec", ""), db => db.employees.put("e2", employee("bo")))
+    == "only an administrator or a withdrawal changes the directory"
 }
 
 test "no employee or address of theirs is forgotten" {
@@ -131,4 +134,49 @@ test "a flag has enough peers, and few of them hold it" {
   flag = each(anns_flag(peers: 4), anns_flag(holders: 2))
   expect broken_rule_from(before, "admin", db => start_next_review(edit db, flag))
     == "a flag has enough peers, and few of them hold it"
+}
+
+// Saves a decision without any of the checks in `decide`.
+fn force_decision(edit db: State, user_id: Str, verdict: Verdict, number: Int = 2) {
+  db.decisions.put((number, 1), Decision { verdict, reason: "Because", made: by(user_id) })
+}
+
+fn withdraw_leaving(edit db: State, row: Employee) {
+  force_decision(edit db, "mia", :withdraw)
+  db.employees.put("e1", row)
+}
+
+test "a withdrawal takes away its system, and does nothing else" {
+  rule = "only an administrator or a withdrawal changes the directory"
+  stripped = Employee { ..employee("ann"), systems: [] }
+  expect broken_rule("mia", db => withdraw_leaving(edit db, stripped)) is none
+  expect broken_rule("mia", db => withdraw_leaving(edit db, Employee {
+    ..stripped,
+    title: "Intern",
+  })) == rule
+
+  expect broken_rule("mia", db => db.employees.put("e1", stripped)) == rule
+}
+
+test "the first decision on a flag stands" {
+  rule = "the first decision on a flag stands"
+  var before = sample_state()
+  force_decision(edit before, "mia", :keep)
+  user_id = each("mia", "admin")
+  expect broken_rule_from(before, user_id, db => force_decision(edit db, user_id, :withdraw))
+    == rule
+  expect broken_rule_from(before, user_id, db => db.decisions.remove((2, 1))) == rule
+}
+
+test "a decision is made by the right person, in time and in their own name" {
+  reviewer = each("mia", "sec", "admin")
+  expect broken_rule(reviewer, db => force_decision(edit db, reviewer, :keep)) is none
+  expect broken_rule("ann", db => force_decision(edit db, "ann", :keep))
+    == "nobody reviews their own access"
+  expect broken_rule("bo", db => force_decision(edit db, "bo", :keep))
+    == "a manager decides only the flags that they were asked about"
+  expect broken_rule(reviewer, db => force_decision(edit db, reviewer, :keep, number: 1))
+    == "a flag is only decided while its review is open"
+  expect broken_rule(reviewer, db => force_decision(edit db, "bo", :keep))
+    == "a decision says who made it, and when"
 }

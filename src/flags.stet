@@ -1,0 +1,73 @@
+// The flags as reviewers see them, and deciding one.
+import fields
+import server/backend { Tx, User }
+import ../share/comparison { Scope }
+import ./records { Flag, FlagKey, Reason, Verdict }
+import ./state { State, Viewer }
+
+// A flag has `lapsed` if its review was closed before anyone decided it.
+pub type Status = waiting | lapsed | withdrawn | kept
+
+pub data ListedFlag {
+  review: Int,
+  key number: Int,
+  name: Text,
+  department: Text,
+  title: Text,
+  system: Text,
+  scope: Scope,
+  peers: Int,
+  holders: Int,
+  asked: Text,
+  status: Status,
+  reason: Text,
+  decided_by: Text,
+  decided_at: Moment?,
+}
+
+pub ListedFlag is fields.Fields
+
+pub fn listed(db: State, viewer: Viewer, key: FlagKey, flag: Flag) -> ListedFlag {
+  (finding, decision) = (flag.finding, db.decision(viewer, key))
+  ListedFlag {
+    review: key.0,
+    number: key.1,
+    name: finding.name,
+    department: finding.department,
+    title: finding.title,
+    system: finding.system,
+    scope: finding.comparison.scope,
+    peers: finding.comparison.tally().peers,
+    holders: finding.comparison.tally().holders,
+    asked: db.asked_name(flag),
+    status: status_of(decision?.verdict, db.is_open(key.0)),
+    reason: decision?.reason else "",
+    decided_by: decision.map(it => db.account_name(it.made.user_id)) else "",
+    decided_at: decision?.made.at,
+  }
+}
+
+table status_of(verdict: Verdict?, is_open: Bool) -> Status {
+  some(:keep)     | _     => :kept
+  some(:withdraw) | _     => :withdrawn
+  none            | true  => :waiting
+  none            | false => :lapsed
+}
+
+// Gives the rarest first.
+export query list(user: User, db: State, review: Int) -> List<ListedFlag> {
+  viewer = db.viewer(user)
+  db.flags_in(viewer, review).map(((key, flag)) => listed(db, viewer, key, flag))
+}
+
+// This needs no `Seen`, since a finding never changes and a second decision is refused.
+export mutation decide(
+  edit db: State,
+  edit tx: Tx,
+  review: Int,
+  number: Int,
+  verdict: Verdict,
+  reason: Reason,
+) {
+  db.decide(tx, (review, number), verdict, reason)
+}

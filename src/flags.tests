@@ -1,0 +1,128 @@
+import calls { ExportCall }
+import tasks
+import server/scenarios { TestClient, anonymous, kill, start, wait }
+import ./employees { edit_employee }
+import ./imports { employee_id }
+import ./main { play }
+import ./people { address_of, invited }
+import ./reviews { sample_review, starting }
+import ./roles
+
+with scenarios
+
+// In the sample's review, this flag asks Omar about Dana's access to payroll.
+pub const danas_payroll = 3
+
+pub fn deciding(number: Int, verdict: Verdict, reason: Reason = "I checked.") -> ExportCall<()> {
+  Server.flags.decide(1, number, verdict, reason)
+}
+
+pub fn flag_for(reader: TestClient, number: Int) -> ListedFlag {
+  reader.send(Server.flags.list(1)).first_where(it => it.number == number) else panic("not listed")
+}
+
+test "the sample's flags are those that were worked out by hand, rarest first" {
+  play(() => {
+    found = sample_review().send(Server.flags.list(1))
+    expect found.map(
+      it => "{it.name}, {it.system}, {it.holders}/{it.peers} {it.scope.name}, {it.asked}"
+    )
+      == [
+        "Alex Morgan, Okta Admin, 0/46 company, Sam Rivera",
+        "Jonas Weber, Salesforce, 0/11 job, Maya Okafor",
+        "Dana Whitfield, ADP Payroll, 0/8 job, Omar Farouk",
+        "Leo Moreau, Stripe Refunds, 0/6 job, Grace Liu",
+        "Farid Azizi, GitHub, 0/5 department, Henrik Olsen",
+        "Irene Castillo, ADP Payroll, 0/5 department, Henrik Olsen",
+        "Kira Nielsen, Greenhouse, 1/46 company, Henrik Olsen",
+        "Luca Bianchi, Greenhouse, 1/46 company, Henrik Olsen",
+        "Priya Raman, AWS Production, 1/11 job, Maya Okafor",
+        "Tomás Herrera, AWS Production, 1/11 job, Maya Okafor",
+        "Quinn Murphy, Zendesk, 1/8 job, Omar Farouk",
+        "Rosa Alvarez, Zendesk, 1/8 job, Omar Farouk",
+        "Esther Boateng, Bank Portal, 1/5 department, Henrik Olsen",
+        "Henrik Olsen, Bank Portal, 1/5 department, Security team",
+      ]
+  })
+}
+
+test "a withdrawal changes the directory and the next review, but not this one's counts" {
+  play(() => {
+    (admin, (omar, _)) = (sample_review(), invited("omar"))
+    omar.send(deciding(11, :withdraw))
+    omar.send(deciding(12, :keep))
+    quinn = admin.send(Server.employees.one(employee_id(admin, "Quinn Murphy")))
+    expect quinn.details.systems == ["DocuSign", "Email", "Salesforce", "Slack"]
+    expect flag_for(omar, 12).holders == 1
+
+    admin.send(Server.reviews.close(1))
+    next = omar.send(Server.flags.list(admin.send(starting("Summer review"))))
+    expect next.map(it => "{it.name} {it.holders}") == ["Dana Whitfield 0", "Rosa Alvarez 0"]
+  })
+}
+
+test "nobody decides their own flag, whatever their role, even after their address is edited" {
+  play(() => {
+    (admin, role) = (sample_review(), each(roles.Role.manager, :security, :admin))
+    (dana, _) = invited("dana", role)
+    expect dana.send(deciding(danas_payroll, :keep)) fails e
+      and (role is :manager
+        or e.message == "This is your own access, so someone else has to review it.")
+    edit_employee(admin, employee_id(admin, "Dana Whitfield"), it => it.email = address_of("dw"))
+    expect dana.send(deciding(danas_payroll, :keep)) fails e and e.kind is :forbidden | :not_found
+    expect flag_for(admin, danas_payroll).status is :waiting
+  })
+}
+
+test "a manager can't see or decide a flag that another was asked about, and nor can a visitor" {
+  play(() => {
+    (_, (grace, _)) = (sample_review(), invited("grace"))
+    expect grace.send(Server.flags.list(1)).map(it => it.name) == ["Leo Moreau"]
+    expect grace.send(deciding(each(danas_payroll, 99), :keep)) fails e and e.kind is :not_found
+    expect anonymous().send(Server.flags.list(1)) fails e and e.kind is :signed_out
+    expect anonymous().send(deciding(danas_payroll, :keep)) fails e and e.kind is :signed_out
+  })
+}
+
+test "of three reviewers who decide at once, the first stands and the others are told" {
+  play(() => {
+    (admin, names) = (sample_review(), ["Admin", "omar", "sam"])
+    reviewers = [copy admin, invited("omar").0, invited("sam", :security).0]
+    verdicts = [Verdict.keep, :withdraw, :keep]
+    replies = simulate(
+      only: [],
+      () => tasks.map_index(3, i => reviewers[i].post_call(deciding(danas_payroll, verdicts[i]))),
+    )
+    first = replies.find_where(reply => reply.status() == 200) else panic("nobody succeeded")
+    expect replies.count(reply => reply.contains("{names[first]} has already")) == 2
+    expect flag_for(admin, danas_payroll).decided_by == names[first]
+    dana = admin.send(Server.employees.one(employee_id(admin, "Dana Whitfield")))
+    expect dana.details.systems.has("ADP Payroll") == (verdicts[first] is :keep)
+  })
+}
+
+test "a decision is saved once and lasts, even if the server crashes or its disk fails" {
+  play(() => {
+    admin = sample_review()
+    same_call = admin.with_header("idempotency-key", "first-decision")
+    _ = simulate(() => same_call.post_call(deciding(danas_payroll, :withdraw)))
+    same_call.send(deciding(danas_payroll, :withdraw))
+    kill()
+    start([])
+    expect admin.send(deciding(danas_payroll, :keep)) fails e
+      and e.message == "Admin has already withdrawn this, and the first decision stands."
+  })
+}
+
+test "a flag can be decided after the due date, but not once its review is closed" {
+  play(() => {
+    admin = reviews.sample_company()
+    _ = admin.send(Server.reviews.start("Rushed review", reviews.march(1), comparison.Policy {}))
+    wait(48h)
+    admin.send(deciding(1, :keep))
+    admin.send(Server.reviews.close(1))
+    expect admin.send(deciding(2, :keep)) fails e
+      and e.message == "The review was closed before anyone decided this."
+    expect flag_for(admin, 1).status is :kept and flag_for(admin, 2).status is :lapsed
+  })
+}
