@@ -87,6 +87,13 @@ pub fn State.flags_in(self, viewer: Viewer, review: Int) -> List<(FlagKey, Flag)
   @flags.all().under(review).to_list().filter(((_, flag)) => viewer.may_see(flag))
 }
 
+pub fn State.flags_about(self, viewer: Viewer, employee_id: Str) -> List<(FlagKey, Flag)> {
+  @flags
+    .all_with_key(it => it.employee, employee_id)
+    .to_list()
+    .filter(((_, flag)) => viewer.may_see(flag))
+}
+
 // A flag that the viewer may not see is refused just as one that doesn't exist is.
 pub fn State.flag(self, viewer: Viewer, key: FlagKey) -> Flag {
   if @flags.get(key) is some(flag) and viewer.may_see(flag) { return flag }
@@ -97,6 +104,17 @@ pub fn State.asked_name(self, flag: Flag) -> Text {
   address = flag.asked else return "Security team"
   if @employees.find(it => it.email, address) is some((_, manager)) { return manager.name }
   if @accounts.find(it => it.email, address) is some((_, account)) { account.name } else { address }
+}
+
+// This is all that a manager learns of what has changed in the directory since a flag was raised.
+pub fn State.news(self, flag: Flag) -> Text? {
+  (subject, finding) = (@subject(flag), flag.finding)
+  if subject.has_left {
+    return "{finding.name} has left the company since this review started."
+  }
+
+  if subject.holds(finding.system) { return none }
+  "The directory no longer lists {finding.system} for {finding.name}."
 }
 
 pub fn State.is_own(self, viewer: Viewer, flag: Flag) -> Bool {

@@ -1,8 +1,8 @@
 // The flags as reviewers see them, and deciding one.
 import fields
 import server/backend { Tx, User }
-import ../share/comparison { Scope }
-import ./records { Flag, FlagKey, Reason, Verdict }
+import ../share/comparison { Comparison, Policy, Scope }
+import ./records { Flag, FlagKey, Reason, Verdict, key_of }
 import ./state { State, Viewer }
 
 // A flag has `lapsed` if its review was closed before anyone decided it.
@@ -58,6 +58,41 @@ table status_of(verdict: Verdict?, is_open: Bool) -> Status {
 export query list(user: User, db: State, review: Int) -> List<ListedFlag> {
   viewer = db.viewer(user)
   db.flags_in(viewer, review).map(((key, flag)) => listed(db, viewer, key, flag))
+}
+
+// `earlier` is the last decision on the same permission, in a previous review.
+pub data FlagDetail {
+  flag: ListedFlag,
+  comparison: Comparison,
+  policy: Policy,
+  review_name: Text,
+  earlier: ListedFlag?,
+  news: Text?,
+  obstacle: Text?,
+}
+
+export query one(user: User, db: State, review: Int, number: Int) -> FlagDetail {
+  viewer = db.viewer(user)
+  key = (review, number)
+  flag = db.flag(viewer, key)
+  FlagDetail {
+    flag: listed(db, viewer, key, flag),
+    comparison: flag.finding.comparison,
+    policy: db.review(viewer, review).policy,
+    review_name: db.review(viewer, review).name,
+    earlier: history(db, viewer, flag.finding.employee_id).last_where(it => {
+      it.review < review
+        and it.decided_at is not none
+        and key_of(it.system) == key_of(flag.finding.system)
+    }),
+    news: db.news(flag),
+    obstacle: db.obstacle(viewer, key, flag),
+  }
+}
+
+// Returns an employee's flags, from the oldest review on.
+pub fn history(db: State, viewer: Viewer, employee_id: Str) -> List<ListedFlag> {
+  db.flags_about(viewer, employee_id).map(((key, flag)) => listed(db, viewer, key, flag))
 }
 
 // This needs no `Seen`, since a finding never changes and a second decision is refused.

@@ -1,5 +1,6 @@
 import calls { ExportCall }
 import tasks
+import test_tabs { BrowserTab, css }
 import server/scenarios { TestClient, anonymous, kill, start, wait }
 import ./employees { edit_employee }
 import ./imports { employee_id }
@@ -124,5 +125,80 @@ test "a flag can be decided after the due date, but not once its review is close
     expect admin.send(deciding(2, :keep)) fails e
       and e.message == "The review was closed before anyone decided this."
     expect flag_for(admin, 1).status is :kept and flag_for(admin, 2).status is :lapsed
+  })
+}
+
+// ## Through the page
+
+pub fn decide_in(tab: BrowserTab, choice: Str, reason: Str) {
+  tab.click(choice)
+  tab.type("Reason", reason)
+  tab.click("Save decision")
+}
+
+test "a flag shows how many peers were compared, how many hold it, and why the group widened"
+    with test_tabs {
+  play(() => {
+    tab = sample_review().open_tab("/reviews/1/flags/9")
+    expect tab.is_visible("1 of 11 peers holds AWS Production")
+    expect tab.count(css(".dot")) == 11 and tab.count(css(".dot.holder")) == 1
+    expect tab.texts(css(".groups dd"))
+      == ["1 of 11", "Compared", "7 of 18", "For context", "7 of 46", "For context"]
+
+    tab.visit("/reviews/1/flags/6")
+    expect tab.is_visible("0 of 5 peers hold ADP Payroll")
+    expect tab.texts(css(".groups dd"))
+      == ["Nobody else", "Too small", "0 of 5", "Compared", "1 of 46", "For context"]
+    expect tab.has_text(
+      css(".explanation"),
+      "needs 5 peers, so this one was widened to all of Finance",
+    )
+  })
+}
+
+test "a decision needs a reason, and is shown again in the next review" with test_tabs {
+  play(() => {
+    admin = sample_review()
+    tab = invited("omar").0.open_tab("/reviews/1/flags/3")
+    decide_in(tab, "Yes, keep it", " ")
+    expect tab.is_visible("Give a reason, in up to 1,000 characters.")
+    blank = `{"review":1,"number":3,"verdict":"keep","reason":" "}`
+    expect admin.post("/_calls/flags/decide", blank).contains("Give a reason")
+    tab.click("Part of their duties")
+    tab.click("Save decision")
+    expect tab.is_visible("Kept") and not tab.is_visible("Save decision")
+
+    admin.send(Server.reviews.close(1))
+    tab.visit("/reviews/{admin.send(starting("Summer review"))}/flags/3")
+    expect tab.is_visible("Last time") and tab.is_visible("Part of their duties.")
+    expect tab.is_visible("Save decision")
+  })
+}
+
+test "a reviewer who is overtaken sees the decision that stands" with test_tabs {
+  play(() => {
+    admin = sample_review()
+    tab = invited("omar").0.open_tab("/reviews/1/flags/3")
+    tab.set_network(:late_request(2s))
+    decide_in(tab, "Yes, keep it", "She runs commissions.")
+    admin.send(deciding(danas_payroll, :withdraw, reason: "She left Finance."))
+    wait(15s)
+    expect tab.has_text(
+      css("body"),
+      "Admin has already withdrawn this, and the first decision stands.",
+    )
+    expect tab.is_visible("Withdrawn") and tab.is_visible("She left Finance.")
+  })
+}
+
+test "a flag says if it's your own, or if the directory has moved on" with test_tabs {
+  play(() => {
+    admin = sample_review()
+    edit_employee(admin, employee_id(admin, "Dana Whitfield"), it => it.systems = [])
+    tab = invited("alex", :admin).0.open_tab("/reviews/1/flags/1")
+    expect tab.is_visible("This is your own access, so someone else has to review it.")
+    expect not tab.is_visible("Save decision")
+    tab.visit("/reviews/1/flags/3")
+    expect tab.is_visible("The directory no longer lists ADP Payroll for Dana Whitfield.")
   })
 }

@@ -7,6 +7,7 @@ import ./account_screen
 import ./employee_form
 import ./employee_screen
 import ./employees_screen
+import ./flag_screen
 import ./home_screen
 import ./import_screen
 import ./people_screen

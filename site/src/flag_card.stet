@@ -1,0 +1,45 @@
+// Everything about one flag: who and what, the evidence, and the decision or the form for it.
+import avatar { Avatar }
+import locale
+import ../../src/flags { FlagDetail, ListedFlag }
+import ./decision_form { DecisionForm }
+import ./evidence { Evidence }
+import ./flag_parts { StatusBadge }
+
+pub view FlagCard(detail: FlagDetail, on.decide) {
+  live flag = detail.flag
+
+  <title>"{@flag.name} · {@flag.system}"</title>
+  <div class="flag-card">
+    <div class="subject">
+      <Avatar name={@flag.name}/>
+      <hgroup>
+        <h1>"{@flag.name} · {@flag.system}"</h1>
+        <p>"{@flag.title}, {@flag.department} · Asked: {@flag.asked}"</p>
+      </hgroup>
+    </div>
+    <Evidence detail={detail}/>
+    if detail.earlier is some(earlier) { <SavedDecision heading="Last time" flag={earlier}/> }
+    if @flag.decided_at is not none {
+      <SavedDecision heading="Decision" flag={@flag}/>
+    } else if detail.obstacle is some(obstacle) {
+      <p class="alert">{obstacle}</p>
+    } else {
+      if detail.news is some(news) { <p class="alert warning">{news}</p> }
+      <DecisionForm flag={@flag} on.decide={await on.decide()}/>
+    }
+  </div>
+}
+
+view SavedDecision(heading: Str, flag: ListedFlag) {
+  <div class="saved-decision">
+    <div class="row">
+      <h2>{heading}</h2>
+      <StatusBadge status={flag.status}/>
+      if flag.decided_at is some(moment) {
+        <span class="muted">"by {flag.decided_by}, {locale.date_time(moment)}"</span>
+      }
+    </div>
+    <blockquote>{flag.reason}</blockquote>
+  </div>
+}
