@@ -1,5 +1,6 @@
 // Starting, listing and closing reviews.
 import calls
+import fields
 import time
 import server/backend { Staff, Tx, User }
 import ../share/comparison { Policy, Scope }
@@ -7,7 +8,7 @@ import ./records { Name, Review }
 import ./scan { Scan }
 import ./state { State, Viewer }
 
-// The counts cover only the flags that the viewer may see.
+// The counts of flags cover only those that the viewer may see.
 pub data Summary {
   key number: Int,
   name: Text,
@@ -15,12 +16,18 @@ pub data Summary {
   policy: Policy,
   started: Moment,
   closed: Moment?,
+  headcount: Int,
+  permission_count: Int,
   flagged: Int,
+  kept: Int,
+  withdrawn: Int,
 }
+
+pub Summary is fields.Fields
 
 pub fn summary(db: State, viewer: Viewer, number: Int) -> Summary {
   review = db.review(viewer, number)
-  flags = db.flags_in(viewer, number)
+  verdicts = db.flags_in(viewer, number).map(((key, _)) => db.decision(viewer, key)?.verdict)
   Summary {
     number,
     name: review.name,
@@ -28,7 +35,11 @@ pub fn summary(db: State, viewer: Viewer, number: Int) -> Summary {
     policy: review.policy,
     started: review.started.at,
     closed: review.closed?.at,
-    flagged: flags.size,
+    headcount: review.headcount,
+    permission_count: review.permission_count,
+    flagged: verdicts.size,
+    kept: verdicts.count(verdict => verdict is some(:keep)),
+    withdrawn: verdicts.count(verdict => verdict is some(:withdraw)),
   }
 }
 

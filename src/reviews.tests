@@ -1,7 +1,9 @@
 import tasks
+import test_tabs { css }
 import server/scenarios { TestClient }
 import ../share/sample
 import ./account { signed_in }
+import ./flags { deciding }
 import ./imports { employee_id, import_file }
 import ./main { play }
 import ./people { invited }
@@ -94,5 +96,40 @@ test "only an administrator runs reviews" {
     expect sam.send(starting("Mine")) fails e and e.kind is :forbidden
     expect sam.send(Server.reviews.close(admin.send(starting("Spring review")))) fails e
       and e.kind is :forbidden
+  })
+}
+
+// ## Through the page
+
+test "the form forecasts what each policy would flag, and starts the review" with test_tabs {
+  play(() => {
+    tab = sample_company().open_tab("/reviews")
+    tab.click("Start a review")
+    expect tab.texts(css("output dd")) == ["7", "4", "3"]
+    expect tab.has_text(css("output"), "14 of 223 permissions")
+    tab.type("Rare means at most this percentage of peers", "0")
+    expect tab.texts(css("output dd")) == ["3", "2", "1"]
+    tab.type("A comparison needs this many peers", "50")
+    expect tab.has_text(css("output"), "the directory needs 51 employees. It has 47.")
+    tab.type("A comparison needs this many peers", "5")
+    tab.click("Start the review")
+    tab.visit("/reviews")
+    expect tab.is_visible("March 2027 review") and tab.is_visible("0 of 6 decided")
+  })
+}
+
+test "the list shows a review's progress, and says when it's overdue" with test_tabs {
+  play(() => {
+    admin = sample_company()
+    _ = admin.send(Server.reviews.start("Rushed review", march(1), Policy {}))
+    for number in 1..=7 { admin.send(deciding(number, :keep)) }
+    admin.send(deciding(8, :withdraw))
+    today = admin.open_tab("/reviews")
+    expect today.is_visible("8 of 14 decided") and today.is_visible("Due Mar 1")
+    expect today.attribute(css(".meter .kept"), "style")?.contains("flex-grow: 7") == true
+    expect not today.is_visible("Start a review")
+    today.close()
+    scenarios.wait(24h)
+    expect admin.open_tab("/reviews").is_visible("Overdue since Mar 1")
   })
 }

@@ -12,6 +12,8 @@ import ./home_screen
 import ./import_screen
 import ./people_screen
 import ./reset_screens
+import ./reviews_screen
+import ./start_screen
 import ./sign_in { SignInForm }
 
 // The page's settings, which an ordinary app leaves as they are.

@@ -18,6 +18,9 @@ pub view Shell(children: view()) in Layout {
     <header>
       <a class="brand" href="/"><Icon name={icons.scan_eye}/>"Unusual Access"</a>
       <nav>
+        <a href="/reviews" aria-current={current("reviews")}>
+          <Icon name={icons.clipboard_list}/>"Reviews"
+        </a>
         if @me.role is :admin {
           <a href="/employees" aria-current={current("employees")}>
             <Icon name={icons.users}/>"Employees"

@@ -1,0 +1,103 @@
+// Starting a review, with a forecast of what its policy would flag.
+import calls
+import locale
+import router
+import time
+import ../../share/comparison { LeastPeers, Policy, RarePercent, Scope }
+import ../../src/reviews { Forecast }
+import ./flag_parts { scope_label }
+import ./layout { Field }
+import ./shell { Shell }
+
+const usual_length = 14 * 24h
+
+view StartScreen() at "/reviews/new" in Shell {
+  live earlier = await Server.reviews.list()
+
+  <title>"Start a review"</title>
+  <main class="flow narrow">
+    <hgroup>
+      <h1>"Start a review"</h1>
+      <p>"Each manager is asked about the unusual permissions of the people who report to them."</p>
+    </hgroup>
+    <StartForm usual={@earlier.first()?.policy else Policy {}}/>
+  </main>
+}
+
+view StartForm(usual: Policy) {
+  var now = Clock.now()
+  var policy = usual
+
+  <form
+    on.submit={
+      number = await Server.reviews.start(form)
+      router.push("/reviews/{number}")
+    }
+  >
+    <div class="columns">
+      <Field
+        label="Name"
+        name="name"
+        value="{locale.moment_date(@now, :month_and_year)} review"
+        required
+      />
+      <Field label="Due" name="due" type="date" value="{time.date(@now + usual_length)}" required/>
+    </div>
+    <Field
+      label="Rare means at most this percentage of peers"
+      name="rare_percent"
+      type="number"
+      value="{usual.rare_percent}"
+      required
+      on.input={
+        if RarePercent.of(value.to_int() else return) is some(percent) {
+          @policy.rare_percent = percent
+        }
+      }
+    />
+    <Field
+      label="A comparison needs this many peers"
+      name="least_peers"
+      type="number"
+      value="{usual.least_peers}"
+      required
+      on.input={
+        if LeastPeers.of(value.to_int() else return) is some(least) { @policy.least_peers = least }
+      }
+    />
+    <ForecastCard policy={@policy}/>
+    <footer>
+      <button type="button" on.click={router.push("/reviews")}>"Cancel"</button>
+      <button class="primary">"Start the review"</button>
+    </footer>
+  </form>
+}
+
+view ForecastCard(policy: Policy) {
+  live latest = Server.reviews.forecast(policy)
+  live shown = calls.keep_previous(@latest)
+
+  <output class="card stack">
+    if @shown.value is some(forecast) { <ForecastFigures forecast={forecast}/> }
+  </output>
+}
+
+view ForecastFigures(forecast: Forecast) {
+  if forecast.problem is some(problem) {
+    <p class="warning">{problem}</p>
+  } else {
+    <p>
+      <strong>
+        "{forecast.scopes.size.with_commas()} of {forecast.permission_count.with_noun("permission", "permissions")}"
+      </strong>
+      " would be flagged, against these peer groups:"
+    </p>
+    <dl class="stats">
+      for scope in Scope.all {
+        <div>
+          <dt>{scope_label(scope)}</dt><dd>"{forecast.scopes.count(it => it == scope)}"</dd>
+        </div>
+      }
+    </dl>
+  }
+}
