@@ -43,6 +43,10 @@ pub fn summary(db: State, viewer: Viewer, number: Int) -> Summary {
   }
 }
 
+export query one(user: User, db: State, number: Int) -> Summary {
+  summary(db, db.viewer(user), number)
+}
+
 // Gives the newest first.
 export query list(user: User, db: State) -> List<Summary> {
   viewer = db.viewer(user)

@@ -1,3 +1,4 @@
+import csv
 import tasks
 import test_tabs { css }
 import server/scenarios { TestClient }
@@ -131,5 +132,46 @@ test "the list shows a review's progress, and says when it's overdue" with test_
     today.close()
     scenarios.wait(24h)
     expect admin.open_tab("/reviews").is_visible("Overdue since Mar 1")
+  })
+}
+
+test "a review's report adds up, can be filtered and downloaded, and is closed" with test_tabs {
+  play(() => {
+    admin = sample_review()
+    for number in [1, 2, 6] { admin.send(deciding(number, :keep)) }
+    invited("maya").0.send(deciding(9, :withdraw, reason: "=On call no more"))
+    tab = admin.open_tab("/reviews/1")
+    expect tab.has_text(
+      css("hgroup"),
+      "223 permissions of 47 people, for those that at most 20% of 5 or",
+    )
+    expect tab.texts(css(".stats dd")) == ["14", "3", "1", "10"]
+    expect tab.texts(css("tbody a"))[..3] == ["Alex Morgan", "Jonas Weber", "Dana Whitfield"]
+    tab.type("Search", "on call")
+    expect tab.texts(css("tbody a")) == ["Priya Raman"]
+    expect tab.is_visible("1 of 11 peers") and tab.texts(css("tbody .badge")) == ["Withdrawn"]
+
+    tab.click("Download CSV")
+    rows = csv.rows(tab.downloads()[0].text(), ',')
+    expect rows.size == 15 and rows[0][6..8] == ["Peers", "Holders"]
+    expect rows[9][..5]
+      == ["9", "Priya Raman", "Engineering", "Software Engineer", "AWS Production"]
+    expect rows[9][5..11] == ["Same job", "11", "1", "Maya Okafor", "Withdrawn", "maya"]
+    expect rows[9][11].starts_with("2027-03-01T") and rows[9][12] == "'=On call no more"
+
+    tab.click("Close the review")
+    expect tab.has_text(css("dialog"), "10 flags will be recorded as not decided.")
+    tab.click("Close it")
+    expect tab.is_visible("Closed Mar 1, 2027") and not tab.is_visible("Close the review")
+  })
+}
+
+test "a manager's report has just their own flags" with test_tabs {
+  play(() => {
+    sample_review().send(deciding(1, :keep))
+    tab = invited("omar").0.open_tab("/reviews/1")
+    expect tab.texts(css(".stats dd")) == ["3", "0", "0", "3"]
+    expect tab.texts(css("tbody a")) == ["Dana Whitfield", "Quinn Murphy", "Rosa Alvarez"]
+    expect not tab.is_visible("Close the review")
   })
 }

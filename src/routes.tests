@@ -39,7 +39,7 @@ fn play_with_review(scene: fn()) {
 // What a role may use is listed after `except`, so that a route that's added later is refused too.
 const not_for_managers = """
   /_calls/* except /_calls/account/* /_calls/reset/* /_calls/session /_calls/sign_out
-  /_calls/reviews/list /_calls/flags/list /_calls/flags/one /_calls/flags/decide
+  /_calls/reviews/list /_calls/reviews/one /_calls/flags/list /_calls/flags/one /_calls/flags/decide
   """
 
 const not_for_security = not_for_managers

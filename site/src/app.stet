@@ -12,6 +12,7 @@ import ./home_screen
 import ./import_screen
 import ./people_screen
 import ./reset_screens
+import ./review_screen
 import ./reviews_screen
 import ./start_screen
 import ./sign_in { SignInForm }

@@ -1,0 +1,76 @@
+// One review: how far it has got, and each of its flags.
+import browser
+import icons { Icon }
+import widgets/dialog
+import ../../src/account
+import ../../src/flags
+import ../../src/reviews { Summary }
+import ./flag_table { FlagTable }
+import ./report_csv
+import ./review_parts { DueBadge, Progress }
+import ./shell { Shell }
+
+view ReviewScreen(number: Int) at "/reviews/{number}" in Shell {
+  live me = await Server.account.me()
+  live review = await Server.reviews.one(number)
+  live rows = await Server.flags.list(number)
+
+  <title>{@review.name}</title>
+  <main class="flow">
+    <header>
+      <hgroup>
+        <div class="row"><h1>{@review.name}</h1><DueBadge review={@review}/></div>
+        <p>{describe(@review)}</p>
+      </hgroup>
+      <button on.click={Files.download(File([report_csv.text_of(@rows)], "{@review.name}.csv"))}>
+        <Icon name={icons.download}/>"Download CSV"
+      </button>
+      if @me.role is :admin and @review.closed is none { <CloseButton review={@review}/> }
+    </header>
+    <dl class="stats">
+      <div>
+        <dt>
+          if @me.role is :manager { "Asked of you" } else { "Flagged" }
+        </dt>
+        <dd>{@review.flagged.with_commas()}</dd>
+      </div>
+      <div><dt>"Kept"</dt><dd>{@review.kept.with_commas()}</dd></div>
+      <div><dt>"Withdrawn"</dt><dd>{@review.withdrawn.with_commas()}</dd></div>
+      <div>
+        <dt>
+          if @review.closed is none { "Waiting" } else { "Not decided" }
+        </dt>
+        <dd>{undecided(@review).with_commas()}</dd>
+      </div>
+    </dl>
+    <Progress flagged={@review.flagged} kept={@review.kept} withdrawn={@review.withdrawn}/>
+    <FlagTable rows={@rows}/>
+  </main>
+}
+
+fn undecided(review: Summary) -> Int { review.flagged - review.kept - review.withdrawn }
+
+fn describe(review: Summary) -> Text {
+  permissions = review.permission_count.with_noun("permission", "permissions")
+  "Checked {permissions} of {review.headcount.with_commas()} people, for those that at most {review.policy.rare_percent}% of {review.policy.least_peers} or more peers hold."
+}
+
+view CloseButton(review: Summary) {
+  live warning: Text = if undecided(review) == 0 {
+    "Every flag has been decided."
+  } else {
+    "{undecided(review).with_noun("flag", "flags")} will be recorded as not decided."
+  }
+
+  <button
+    class.primary={undecided(review) == 0}
+    on.click={
+      detail = "{@warning} A review can't be reopened."
+      if await dialog.confirm("Close this review?", detail: detail, accept: "Close it") {
+        await Server.reviews.close(review.number)
+      }
+    }
+  >
+    "Close the review"
+  </button>
+}
