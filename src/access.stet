@@ -80,6 +80,11 @@ pub fn stamp(tx: Tx) -> Stamp { Stamp { user_id: tx.user_id, at: tx.now } }
 
 pub fn Viewer.sees_everything(self) -> Bool { @role is not :manager }
 
+// A flag that no manager was asked about is asked of everyone who sees everything.
+pub fn Viewer.was_asked(self, flag: Flag) -> Bool {
+  if flag.asked is some(address) { address == @email } else { @sees_everything() }
+}
+
 fn Viewer.may_see(self, flag: Flag) -> Bool { @sees_everything() or flag.asked == @email }
 
 // Returns those that the viewer may see, rarest first.

@@ -7,6 +7,7 @@ import ./employees
 import ./flags
 import ./imports
 import ./people
+import ./queue
 import ./reset
 import ./reviews
 import ./state { database }
@@ -25,6 +26,7 @@ pub fn add(edit router: backend.Router) {
   flags.add_routes(edit router)
   router.with(http.Options { max_body: 8_000_000 }, group => imports.add_routes(edit group))
   people.add_routes(edit router)
+  queue.add_routes(edit router)
   reset.add_routes(edit router)
   reviews.add_routes(edit router)
   backend.add_sign_out(edit router, database)

@@ -40,6 +40,7 @@ fn play_with_review(scene: fn()) {
 const not_for_managers = """
   /_calls/* except /_calls/account/* /_calls/reset/* /_calls/session /_calls/sign_out
   /_calls/reviews/list /_calls/reviews/one /_calls/flags/list /_calls/flags/one /_calls/flags/decide
+  /_calls/queue/mine
   """
 
 const not_for_security = not_for_managers

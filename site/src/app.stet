@@ -8,9 +8,9 @@ import ./employee_form
 import ./employee_screen
 import ./employees_screen
 import ./flag_screen
-import ./home_screen
 import ./import_screen
 import ./people_screen
+import ./queue_screen
 import ./reset_screens
 import ./review_screen
 import ./reviews_screen

@@ -2,8 +2,8 @@
 .headline { font-size: 1.3rem; letter-spacing: -.01em }
 
 .crowd { display: flex; flex-wrap: wrap; gap: .35rem }
-.dot { width: 1.15rem; height: 1.15rem; border: 2px solid var(--input); border-radius: 50% }
-.dot.holder { border-color: var(--primary); background: var(--primary) }
+.dot { display: grid; place-items: center; width: 1.6rem; height: 1.6rem; border-radius: 50%; background: var(--secondary); color: var(--input) }
+.dot.holder { background: var(--primary); color: var(--primary-foreground) }
 .bar { flex: 1; height: 1rem; overflow: hidden; border-radius: .5rem; background: var(--accent) }
 .bar > span { display: block; height: 100%; background: var(--primary) }
 

@@ -1,4 +1,5 @@
 // Shows why a permission was flagged.
+import icons { Icon }
 import ../../share/comparison { Comparison, Scope, Tally }
 import ../../src/flags { FlagDetail, ListedFlag }
 import ./flag_parts { peer_count }
@@ -32,14 +33,14 @@ pub view Evidence(detail: FlagDetail) {
   </div>
 }
 
-const most_dots = 120
+const most_dots = 66
 
 // A dot for each peer, filled if they hold the permission. A larger group gets a bar.
 view Crowd(tally: Tally) {
   <div class="crowd" aria-hidden="true">
     if tally.peers <= most_dots {
       for position in 0..tally.peers {
-        <span class="dot" class.holder={position < tally.holders}></span>
+        <span class="dot" class.holder={position < tally.holders}><Icon name={icons.user}/></span>
       }
     } else {
       <span class="bar">

@@ -5,6 +5,7 @@ import router
 import widgets/dialog
 import widgets/menus
 import widgets/toasts
+import widgets/tooltips
 import ../../src/account { Me }
 import ./layout { Layout }
 
@@ -18,6 +19,7 @@ pub view Shell(children: view()) in Layout {
     <header>
       <a class="brand" href="/"><Icon name={icons.scan_eye}/>"Unusual Access"</a>
       <nav>
+        <a href="/" aria-current={current("queue")}><Icon name={icons.inbox}/>"Queue"</a>
         <a href="/reviews" aria-current={current("reviews")}>
           <Icon name={icons.clipboard_list}/>"Reviews"
         </a>
@@ -36,10 +38,11 @@ pub view Shell(children: view()) in Layout {
   </div>
   <dialog.ConfirmDialog/>
   <toasts.ToastList/>
+  <tooltips.Tooltips/>
 }
 
 fn current(section: Str) -> Literal? {
-  if (router.segments().first() else "") == section { "page" } else { none }
+  if (router.segments().first() else "queue") == section { "page" } else { none }
 }
 
 view AccountMenu(me: Me) {
