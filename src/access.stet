@@ -165,3 +165,50 @@ pub fn State.decide(edit self, tx: Tx, key: FlagKey, verdict: Verdict, reason: R
     @employees.put(flag.finding.employee_id, @subject(flag).without(flag.finding.system))
   }
 }
+
+// ## Removals
+
+pub data Withdrawal { key: FlagKey, finding: Finding, email: Text, made: Stamp, removed: Stamp? }
+
+fn Viewer.check_handles_removals(self) {
+  if not @sees_everything() {
+    fail calls.forbidden("Removals are for security reviewers and administrators.")
+  }
+}
+
+pub fn State.withdrawals(self, viewer: Viewer) -> List<Withdrawal> {
+  viewer.check_handles_removals()
+  var withdrawals = List<Withdrawal>()
+  for row in @decisions.all() {
+    (key, decision) = (row.key(), row.value())
+    if decision.verdict is :keep { continue }
+    flag = @flag(viewer, key)
+    withdrawals.push(Withdrawal {
+      key,
+      finding: flag.finding,
+      email: @subject(flag).email,
+      made: decision.made,
+      removed: @removals.get(key),
+    })
+  }
+
+  withdrawals
+}
+
+pub fn State.confirm_removal(edit self, tx: Tx, key: FlagKey) {
+  viewer = @viewer_for(tx.user_id, tx.role)
+  viewer.check_handles_removals()
+  if @is_own(viewer, @flag(viewer, key)) {
+    fail calls.forbidden("This is your own access, so someone else has to confirm that it's gone.")
+  }
+
+  if @decisions.get(key)?.verdict != :withdraw {
+    fail calls.invalid("That permission hasn't been withdrawn.")
+  }
+
+  if @removals.get(key) is some(first) {
+    fail calls.invalid("{@account_name(first.user_id)} has already confirmed that.")
+  }
+
+  @removals.insert(key, stamp(tx))
+}

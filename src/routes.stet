@@ -8,6 +8,7 @@ import ./flags
 import ./imports
 import ./people
 import ./queue
+import ./removals
 import ./reset
 import ./reviews
 import ./state { database }
@@ -27,6 +28,7 @@ pub fn add(edit router: backend.Router) {
   router.with(http.Options { max_body: 8_000_000 }, group => imports.add_routes(edit group))
   people.add_routes(edit router)
   queue.add_routes(edit router)
+  removals.add_routes(edit router)
   reset.add_routes(edit router)
   reviews.add_routes(edit router)
   backend.add_sign_out(edit router, database)

@@ -43,7 +43,7 @@ const not_for_managers = """
   /_calls/queue/mine
   """
 
-const not_for_security = not_for_managers
+const not_for_security = not_for_managers + " /_calls/removals/*"
 
 // This is called for each of the two managers, on one server.
 fn set_up_users(name: Str) -> Customer {
@@ -61,7 +61,7 @@ fn set_up_users(name: Str) -> Customer {
     staff: [copy admin, copy security],
     staff_only: [
       "/_calls/people/*", "/_calls/employees/*", "/_calls/imports/*", "/_calls/reviews/forecast",
-      "/_calls/reviews/start", "/_calls/reviews/close",
+      "/_calls/reviews/start", "/_calls/reviews/close", "/_calls/removals/*",
     ],
     refused: [
       (signed_out, "/_calls/account/me"),

@@ -102,6 +102,20 @@ fn decision_rules(before: State, after: State, edit tx: Tx) {
   tx.guard_rule("a decision says who made it, and when", is_signed)
 }
 
+fn removal_rules(before: State, after: State, edit tx: Tx) {
+  is_independent = after.removals.all_changes(
+    before.removals,
+    (key, _, _) => is_about_someone_else(before, key, tx),
+  )
+  tx.guard_rule("nobody confirms the removal of their own access", is_independent)
+
+  is_due = after.removals.all_changes(before.removals, (key, was, _) => {
+    was is none and is_by_security(tx) and before.decisions.get(key)?.verdict == :withdraw
+  })
+
+  tx.guard_rule("the security team confirms each withdrawal's removal once", is_due)
+}
+
 // This shares no code with access.stet's test, so that one slip can't get past both.
 fn is_about_someone_else(db: State, key: FlagKey, tx: Tx) -> Bool {
   db.flags.get(key) is some(flag)

@@ -8,7 +8,9 @@ import server/backend { Staff, User }
 import server/members
 import server/saved_state { Tx }
 import server/store
-import ./records { Account, Decision, Employee, Flag, FlagKey, Reason, Review, Stamp, Verdict }
+import ./records {
+  Account, Decision, Employee, Finding, Flag, FlagKey, Reason, Review, Stamp, Verdict,
+}
 import ./roles { Role }
 
 pub data AccountIndexes { email: store.Index<Text> }
@@ -35,6 +37,7 @@ pub type State {
   reviews: store.Table<Int, Review> = store.Table(),
   flags: store.Table<FlagKey, Flag, store.InMemory, FlagIndexes> = store.Table(),
   decisions: store.Table<FlagKey, Decision> = store.Table(),
+  removals: store.Table<FlagKey, Stamp> = store.Table(),
 }
 
 pub State is store.Tables
@@ -58,11 +61,12 @@ pub State is saved_state.Stored {
   // This runs after every change. If a rule is broken, nothing is saved.
   fn rules(before: State, after: State, edit tx: Tx) {
     // A new table won't compile until it's listed here, as a reminder to give it rules.
-    State { accounts: _, employees: _, reviews: _, flags: _, decisions: _ } = after
+    State { accounts: _, employees: _, reviews: _, flags: _, decisions: _, removals: _ } = after
     account_rules(before, after, edit tx)
     directory_rules(before, after, edit tx)
     review_rules(before, after, edit tx)
     flag_rules(before, after, edit tx)
     decision_rules(before, after, edit tx)
+    removal_rules(before, after, edit tx)
   }
 }

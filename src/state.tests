@@ -180,3 +180,17 @@ test "a decision is made by the right person, in time and in their own name" {
   expect broken_rule(reviewer, db => force_decision(edit db, "bo", :keep))
     == "a decision says who made it, and when"
 }
+
+test "a withdrawal's removal is confirmed once, by the security team, and not by its subject" {
+  rule = "the security team confirms each withdrawal's removal once"
+  expect broken_rule("sec", db => db.removals.put((2, 1), by("sec"))) == rule
+
+  var before = sample_state()
+  force_decision(edit before, "mia", :withdraw)
+  expect broken_rule_from(before, "sec", db => db.removals.put((2, 1), by("sec"))) is none
+  expect broken_rule_from(before, "mia", db => db.removals.put((2, 1), by("mia"))) == rule
+  expect broken_rule_from(before, "ann", db => db.removals.put((2, 1), by("ann")))
+    == "nobody confirms the removal of their own access"
+  before.removals.put((2, 1), by("sec"))
+  expect broken_rule_from(before, "admin", db => db.removals.remove((2, 1))) == rule
+}

@@ -11,6 +11,7 @@ import ./flag_screen
 import ./import_screen
 import ./people_screen
 import ./queue_screen
+import ./removals_screen
 import ./reset_screens
 import ./review_screen
 import ./reviews_screen

@@ -23,6 +23,11 @@ pub view Shell(children: view()) in Layout {
         <a href="/reviews" aria-current={current("reviews")}>
           <Icon name={icons.clipboard_list}/>"Reviews"
         </a>
+        if @me.role is not :manager {
+          <a href="/removals" aria-current={current("removals")}>
+            <Icon name={icons.shield_minus}/>"Removals"
+          </a>
+        }
         if @me.role is :admin {
           <a href="/employees" aria-current={current("employees")}>
             <Icon name={icons.users}/>"Employees"

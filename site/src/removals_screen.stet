@@ -1,0 +1,71 @@
+// The withdrawn permissions, for whoever switches them off.
+import locale
+import extra/data_table { DataTable, column }
+import widgets/dialog
+import ../../src/removals { Removal }
+import ./layout { TwoLines }
+import ./shell { Shell }
+
+view RemovalsScreen() at "/removals" in Shell {
+  live rows = await Server.removals.list()
+  live to_do = @rows.count(removal => removal.removed_at is none)
+  live columns = [
+    column("name", "Employee", also_shows: ["email"]),
+    column("system", "System", filter: true),
+    column("withdrawn_at", "Withdrawn"),
+    column("removed_at", "Removed"),
+  ]
+  live table = data_table.table(@rows, removal => "{removal.review}/{removal.number}", @columns)
+
+  <title>"Removals"</title>
+  <main class="flow">
+    <header>
+      <hgroup>
+        <div class="row">
+          <h1>"Removals"</h1>
+          if @to_do > 0 { <span class="badge warning">"{@to_do} to do"</span> }
+        </div>
+        <p>"Switch each withdrawn permission off in its own system, and then confirm that here."</p>
+      </hgroup>
+    </header>
+    <DataTable table={@table} label="Withdrawn permissions" empty="Nothing has been withdrawn.">
+      view cell(removal, field) { <RemovalCell removal={removal} field={field}/> }
+    </DataTable>
+  </main>
+}
+
+view RemovalCell(removal: Removal, field: Str) {
+  match field {
+    "name" => <TwoLines detail={removal.email}>
+      <a href="/reviews/{removal.review}/flags/{removal.number}">{removal.name}</a>
+    </TwoLines>
+    "system" => "{removal.system}"
+    "withdrawn_at" => <TwoLines detail={removal.withdrawn_by}>
+      {locale.moment_date(removal.withdrawn_at)}
+    </TwoLines>
+    else => if removal.removed_at is some(moment) {
+      <TwoLines detail={removal.removed_by}>
+        <span class="status success">{locale.moment_date(moment)}</span>
+      </TwoLines>
+    } else {
+      <ConfirmButton removal={removal}/>
+    }
+  }
+}
+
+view ConfirmButton(removal: Removal) {
+  <button
+    class="small"
+    aria-label="Confirm removal of {removal.system} from {removal.name}"
+    on.click={
+      if await dialog.confirm(
+        "Is {removal.system} switched off for {removal.name}?",
+        accept: "It's removed",
+      ) {
+        await Server.removals.confirm(removal.review, removal.number)
+      }
+    }
+  >
+    "Confirm removal"
+  </button>
+}

@@ -1,0 +1,39 @@
+// The withdrawn permissions, which someone has to switch off in the systems themselves.
+import fields
+import server/backend { Tx, User }
+import ./state { State }
+
+pub data Removal {
+  review: Int,
+  number: Int,
+  name: Text,
+  email: Text,
+  system: Text,
+  withdrawn_by: Text,
+  withdrawn_at: Moment,
+  removed_by: Text,
+  removed_at: Moment?,
+}
+
+pub Removal is fields.Fields
+
+// Gives those that are still to do first, and the oldest of them first.
+export query list(user: User, db: State) -> List<Removal> {
+  removals = db.withdrawals(db.viewer(user)).map(withdrawal => Removal {
+    review: withdrawal.key.0,
+    number: withdrawal.key.1,
+    name: withdrawal.finding.name,
+    email: withdrawal.email,
+    system: withdrawal.finding.system,
+    withdrawn_by: db.account_name(withdrawal.made.user_id),
+    withdrawn_at: withdrawal.made.at,
+    removed_by: withdrawal.removed.map(removed => db.account_name(removed.user_id)) else "",
+    removed_at: withdrawal.removed?.at,
+  })
+
+  removals.sorted_by(removal => (removal.removed_at is not none, removal.withdrawn_at))
+}
+
+export mutation confirm(edit db: State, edit tx: Tx, review: Int, number: Int) {
+  db.confirm_removal(tx, (review, number))
+}

@@ -1,0 +1,41 @@
+import test_tabs { css }
+import server/scenarios
+import ./flags { deciding }
+import ./main { play }
+import ./people { invited }
+import ./reviews { sample_review }
+
+with scenarios
+
+test "withdrawals wait on a list until they're confirmed, even after the review is closed"
+    with test_tabs {
+  play(() => {
+    admin = sample_review()
+    for number in [3, 4] { admin.send(deciding(number, :withdraw)) }
+    admin.send(deciding(2, :keep))
+    admin.send(Server.reviews.close(1))
+    tab = invited("sam", :security).0.open_tab("/removals")
+    expect tab.texts(css("tbody a")) == ["Dana Whitfield", "Leo Moreau"]
+      and tab.is_visible("2 to do")
+    tab.click("Confirm removal of ADP Payroll from Dana Whitfield")
+    tab.click("It's removed")
+    expect tab.texts(css("tbody a")) == ["Leo Moreau", "Dana Whitfield"]
+      and tab.is_visible("1 to do")
+    expect admin.send(Server.removals.confirm(1, 3)) fails e
+      and e.message == "sam has already confirmed that."
+  })
+}
+
+test "a removal isn't confirmed by a manager or by its subject, or if nothing was withdrawn" {
+  play(() => {
+    (admin, (sam, _), (alex, _)) = (sample_review(), invited("sam"), invited("alex", :admin))
+    sam.send(deciding(1, :withdraw))
+    admin.send(deciding(2, :keep))
+    expect sam.send(Server.removals.list()) fails e and e.kind is :forbidden
+    expect sam.send(Server.removals.confirm(1, 1)) fails e and e.kind is :forbidden
+    expect alex.send(Server.removals.confirm(1, 1)) fails e
+      and e.message == "This is your own access, so someone else has to confirm that it's gone."
+    expect admin.send(Server.removals.confirm(1, each(2, 3))) fails e
+      and e.message == "That permission hasn't been withdrawn."
+  })
+}
