@@ -155,15 +155,33 @@ pub fn State.obstacle(self, viewer: Viewer, key: FlagKey, flag: Flag) -> Text? {
   none
 }
 
-pub fn State.decide(edit self, tx: Tx, key: FlagKey, verdict: Verdict, reason: Reason) {
+fn State.flag_to_act_on(self, tx: Tx, key: FlagKey) -> Flag {
   viewer = @viewer_for(tx.user_id, tx.role)
   flag = @flag(viewer, key)
   if @obstacle(viewer, key, flag) is some(obstacle) { fail calls.forbidden(obstacle) }
+  flag
+}
 
+pub fn State.decide(edit self, tx: Tx, key: FlagKey, verdict: Verdict, reason: Reason) {
+  flag = @flag_to_act_on(tx, key)
   @decisions.insert(key, Decision { verdict, reason, made: stamp(tx) })
   if verdict is :withdraw {
     @employees.put(flag.finding.employee_id, @subject(flag).without(flag.finding.system))
   }
+}
+
+pub fn State.may_hand_over(self, viewer: Viewer, key: FlagKey, flag: Flag) -> Bool {
+  viewer.role is :admin and @obstacle(viewer, key, flag) is none
+}
+
+pub fn State.hand_over(edit self, _admin: Staff, tx: Tx, key: FlagKey, account_id: Str) {
+  flag = @flag_to_act_on(tx, key)
+  reviewer = @accounts.get(account_id) else fail calls.not_found("There's no such account.")
+  if @subject(flag).answers_to(reviewer.email) {
+    fail calls.invalid("{reviewer.name} can't review their own access.")
+  }
+
+  @flags.put(key, Flag { ..flag, asked: reviewer.email })
 }
 
 // ## Removals

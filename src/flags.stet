@@ -69,6 +69,7 @@ pub data FlagDetail {
   earlier: ListedFlag?,
   news: Text?,
   obstacle: Text?,
+  may_hand_over: Bool,
 }
 
 export query one(user: User, db: State, review: Int, number: Int) -> FlagDetail {
@@ -87,6 +88,7 @@ export query one(user: User, db: State, review: Int, number: Int) -> FlagDetail 
     }),
     news: db.news(flag),
     obstacle: db.obstacle(viewer, key, flag),
+    may_hand_over: db.may_hand_over(viewer, key, flag),
   }
 }
 

@@ -43,8 +43,8 @@ pub fn summary(db: State, viewer: Viewer, number: Int) -> Summary {
   }
 }
 
-export query one(user: User, db: State, number: Int) -> Summary {
-  summary(db, db.viewer(user), number)
+export query one(user: User, db: State, review: Int) -> Summary {
+  summary(db, db.viewer(user), review)
 }
 
 // Gives the newest first.
@@ -97,6 +97,6 @@ export mutation start(
   )
 }
 
-export mutation close(admin: Staff, edit db: State, edit tx: Tx, number: Int) {
-  db.close_review(admin, tx, number)
+export mutation close(admin: Staff, edit db: State, edit tx: Tx, review: Int) {
+  db.close_review(admin, tx, review)
 }

@@ -10,6 +10,7 @@ import ./people
 import ./queue
 import ./removals
 import ./reset
+import ./reviewers
 import ./reviews
 import ./state { database }
 
@@ -30,6 +31,7 @@ pub fn add(edit router: backend.Router) {
   queue.add_routes(edit router)
   removals.add_routes(edit router)
   reset.add_routes(edit router)
+  reviewers.add_routes(edit router)
   reviews.add_routes(edit router)
   backend.add_sign_out(edit router, database)
   router.background(() => account_mail.send_links(database))

@@ -73,6 +73,14 @@ fn flag_rules(before: State, after: State, edit tx: Tx) {
   tx.guard_rule("a flag has enough peers, and few of them hold it", is_rare)
 }
 
+fn hand_over_rules(before: State, after: State, edit tx: Tx) {
+  is_independent = after.flags.all_changes(before.flags, (key, was, _) => {
+    was is none or (is_by_admin(tx) and is_about_someone_else(before, key, tx))
+  })
+
+  tx.guard_rule("only an administrator hands a flag over, and never their own", is_independent)
+}
+
 fn decision_rules(before: State, after: State, edit tx: Tx) {
   stands = after.decisions.all_old_rows(before.decisions, _ => false)
   tx.guard_rule("the first decision on a flag stands", stands)

@@ -66,6 +66,7 @@ pub State is saved_state.Stored {
     directory_rules(before, after, edit tx)
     review_rules(before, after, edit tx)
     flag_rules(before, after, edit tx)
+    hand_over_rules(before, after, edit tx)
     decision_rules(before, after, edit tx)
     removal_rules(before, after, edit tx)
   }

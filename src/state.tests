@@ -194,3 +194,9 @@ test "a withdrawal's removal is confirmed once, by the security team, and not by
   before.removals.put((2, 1), by("sec"))
   expect broken_rule_from(before, "admin", db => db.removals.remove((2, 1))) == rule
 }
+
+test "only an administrator hands a flag over, and never their own" {
+  expect broken_rule("admin", db => db.flags.put((2, 1), anns_flag(asked: "bo"))) is none
+  expect broken_rule(each("ann", "sec", "mia"), db => db.flags.put((2, 1), anns_flag(asked: "bo")))
+    == "only an administrator hands a flag over, and never their own"
+}

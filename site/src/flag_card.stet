@@ -5,6 +5,7 @@ import ../../src/flags { FlagDetail, ListedFlag }
 import ./decision_form { DecisionForm }
 import ./evidence { Evidence }
 import ./flag_parts { StatusBadge }
+import ./hand_over { HandOver }
 
 pub view FlagCard(detail: FlagDetail, on.decide) {
   live flag = detail.flag
@@ -15,7 +16,10 @@ pub view FlagCard(detail: FlagDetail, on.decide) {
       <Avatar name={@flag.name}/>
       <hgroup>
         <h1>"{@flag.name} · {@flag.system}"</h1>
-        <p>"{@flag.title}, {@flag.department} · Asked: {@flag.asked}"</p>
+        <div class="row">
+          <span class="muted">"{@flag.title}, {@flag.department} · Asked: {@flag.asked}"</span>
+          if detail.may_hand_over { <HandOver flag={@flag}/> }
+        </div>
       </hgroup>
     </div>
     <Evidence detail={detail}/>
