@@ -155,6 +155,18 @@ pub fn State.obstacle(self, viewer: Viewer, key: FlagKey, flag: Flag) -> Text? {
   none
 }
 
+// Returns the open review and how many of its flags wait for this member, if any do. It's for their
+// reminder, which is sent with no caller.
+pub fn State.waiting_for(self, member: members.Member) -> (Review, Int)? {
+  if member.disabled { return none }
+  viewer = @viewer_for(member.id, member.role) catch _ { return none }
+  count = @flags_in(viewer, @latest_review()).count(((key, flag)) => {
+    viewer.was_asked(flag) and @obstacle(viewer, key, flag) is none
+  })
+
+  if count == 0 { none } else { (try @reviews.get(@latest_review()), count) }
+}
+
 fn State.flag_to_act_on(self, tx: Tx, key: FlagKey) -> Flag {
   viewer = @viewer_for(tx.user_id, tx.role)
   flag = @flag(viewer, key)

@@ -1,10 +1,10 @@
 import calls { ExportCall }
 import test_tabs { css }
-import server/scenarios
+import server/scenarios { Checkpoint, checkpoint, last_as_reply, wait }
 import ./flags { danas_payroll, deciding }
 import ./main { play }
 import ./people { invited }
-import ./reviews { sample_review }
+import ./reviews { sample_company, sample_review, starting }
 
 with scenarios
 
@@ -47,5 +47,46 @@ test "a flag isn't handed to someone who is disabled, or once it's decided" {
     admin.send(deciding(danas_payroll, :keep))
     expect admin.send(handing_to(maya_id)) fails e
       and e.message.starts_with("Admin has already kept")
+  })
+}
+
+// Returns the first line of the newest mail to them.
+fn mail_to(name: Str, since: Checkpoint) -> Text? {
+  wait(20s)
+  sent = since.outgoing_calls("MAIL {name}@example.com")
+  if sent.is_empty() { none } else { last_as_reply(sent).body.lines()[0] }
+}
+
+test "a new review is mailed to those who are asked about something, and so is a hand-over" {
+  play(() => {
+    (admin, _, (_, dana_id)) = (sample_company(), invited("omar"), invited("dana"))
+    since = checkpoint()
+    _ = admin.send(starting("Spring review"))
+    expect mail_to("omar", since) == "Please keep or withdraw 3 permissions by 2027-03-15."
+    expect mail_to("admin", since) == "Please keep or withdraw 1 permission by 2027-03-15."
+    expect mail_to("dana", since) is none
+    admin.send(Server.reviewers.hand_over(1, 11, Seen.of("Omar Farouk"), dana_id))
+    expect mail_to("dana", since) == "Please keep or withdraw 1 permission by 2027-03-15."
+  })
+}
+
+test "an administrator sees who is behind, and reminds or invites them" with test_tabs {
+  play(() => {
+    (admin, (omar, _)) = (sample_review(), invited("omar"))
+    omar.send(deciding(11, :keep))
+    admin.send(deciding(5, :withdraw))
+    tab = admin.open_tab("/reviews/1")
+    tab.click("Reviewers")
+    expect tab.texts(css("tbody .two-lines > div"))[..3]
+      == ["Henrik Olsen", "Maya Okafor", "Omar Farouk"]
+    expect tab.texts(css("tbody .review-progress"))[..3]
+      == ["1 of 5 decided", "0 of 3 decided", "1 of 3 decided"]
+    expect tab.texts(css("tbody td:nth-child(3)")) == ["4", "3", "2", "1", "1", "1"]
+
+    since = checkpoint()
+    tab.click("Remind Omar Farouk")
+    tab.click("Invite Maya Okafor")
+    expect tab.is_visible("Invite Maya Okafor again") and mail_to("maya", since) is not none
+    expect mail_to("omar", since) == "Please keep or withdraw 2 permissions by 2027-03-15."
   })
 }

@@ -5,6 +5,7 @@ import time
 import server/backend { Staff, Tx, User }
 import ../share/comparison { Policy, Scope }
 import ./records { Name, Review }
+import ./reminders
 import ./scan { Scan }
 import ./state { State, Viewer }
 
@@ -89,6 +90,7 @@ export mutation start(
   found = Scan(db.directory(admin), policy)
   if shortage(found, policy) is some(problem) { fail calls.invalid(problem) }
 
+  for member in tx.members.list().items { reminders.add(edit tx, member.id) }
   Scan { headcount, permission_count, flags } = found
   db.add_review(
     admin,

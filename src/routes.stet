@@ -8,6 +8,7 @@ import ./flags
 import ./imports
 import ./people
 import ./queue
+import ./reminders
 import ./removals
 import ./reset
 import ./reviewers
@@ -35,6 +36,7 @@ pub fn add(edit router: backend.Router) {
   reviews.add_routes(edit router)
   backend.add_sign_out(edit router, database)
   router.background(() => account_mail.send_links(database))
+  router.background(() => reminders.send_all())
 }
 
 // Says who sent each request.

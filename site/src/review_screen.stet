@@ -2,12 +2,14 @@
 import browser
 import icons { Icon }
 import widgets/dialog
+import widgets/tabs
 import ../../src/account
 import ../../src/flags
 import ../../src/reviews { Summary }
 import ./flag_table { FlagTable }
 import ./report_csv
 import ./review_parts { DueBadge, Progress }
+import ./reviewer_table { ReviewerTable }
 import ./shell { Shell }
 
 view ReviewScreen(number: Int) at "/reviews/{number}" in Shell {
@@ -44,8 +46,36 @@ view ReviewScreen(number: Int) at "/reviews/{number}" in Shell {
       </div>
     </dl>
     <Progress flagged={@review.flagged} kept={@review.kept} withdrawn={@review.withdrawn}/>
-    <FlagTable rows={@rows}/>
+    if @me.role is :admin {
+      <ReportTabs review={@review} rows={@rows}/>
+    } else {
+      <FlagTable rows={@rows}/>
+    }
   </main>
+}
+
+type Report = by_flag | by_reviewer
+
+view ReportTabs(review: Summary, rows: List<flags.ListedFlag>) {
+  var report = Report.by_flag
+
+  <tabs.Tabs
+    id="report"
+    aria-label="Report"
+    items={Report.all}
+    selected={@report}
+    on.select={@report = value}
+  >
+    view label(choice) {
+      if choice is :by_flag { "Flags" } else { "Reviewers" }
+    }
+  </tabs.Tabs>
+  <tabs.Panel id="report">
+    match @report {
+      :by_flag => <FlagTable rows={rows}/>
+      :by_reviewer => <ReviewerTable review={review.number} is_open={review.closed is none}/>
+    }
+  </tabs.Panel>
 }
 
 fn undecided(review: Summary) -> Int { review.flagged - review.kept - review.withdrawn }
