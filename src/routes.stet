@@ -5,6 +5,7 @@ import ./account
 import ./account_mail
 import ./employees
 import ./flags
+import ./holdings
 import ./imports
 import ./people
 import ./queue
@@ -27,6 +28,7 @@ pub fn add(edit router: backend.Router) {
   account.add_routes(edit router)
   employees.add_routes(edit router)
   flags.add_routes(edit router)
+  holdings.add_routes(edit router)
   router.with(http.Options { max_body: 8_000_000 }, group => imports.add_routes(edit group))
   people.add_routes(edit router)
   queue.add_routes(edit router)

@@ -61,7 +61,8 @@ fn set_up_users(name: Str) -> Customer {
     staff: [copy admin, copy security],
     staff_only: [
       "/_calls/people/*", "/_calls/employees/*", "/_calls/imports/*", "/_calls/reviews/forecast",
-      "/_calls/reviews/start", "/_calls/reviews/close", "/_calls/removals/*", "/_calls/reviewers/*",
+      "/_calls/reviews/start", "/_calls/reviews/close", "/_calls/removals/*", "/_calls/holdings/*",
+      "/_calls/reviewers/*",
     ],
     refused: [
       (signed_out, "/_calls/account/me"),

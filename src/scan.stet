@@ -1,6 +1,6 @@
 // Turns the directory into the flags that a review would raise.
 import extra/text_order
-import ../share/comparison { Policy }
+import ../share/comparison { Comparison, Policy }
 import ./outliers { Outlier }
 import ./peers { Census, Colleague }
 import ./records { Employee, Finding, Flag, key_of }
@@ -19,6 +19,20 @@ pub fn Scan.new(directory: Map<Text, Employee>, policy: Policy) -> Scan {
     permission_count: staff.sum(((_, employee)) => employee.systems.size),
     flags,
   }
+}
+
+// Compares each of one employee's systems, in order. Someone who has left has no peers.
+pub fn compare_all(
+  directory: Map<Text, Employee>,
+  employee_id: Str,
+  policy: Policy,
+) -> List<Comparison> {
+  staff = current_staff(directory)
+  position = staff.find_where(((id, _)) => id == employee_id) else return []
+  census = census_of(staff)
+  staff[position].1.systems.map(
+    system => census.compare(position, key_of(system), policy.least_peers)
+  )
 }
 
 // They're in order of name, which settles ties between flags.

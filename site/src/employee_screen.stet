@@ -1,10 +1,13 @@
 // One employee, and the systems that they can use.
 import widgets/dialog
 import ../../src/employees { Profile }
+import ../../src/holdings
+import ./holding_table { HoldingTable }
 import ./shell { Shell }
 
 view EmployeeScreen(id: Text) at "/employees/{id}" in Shell {
   live profile = await Server.employees.one(id)
+  live held = await Server.holdings.list(id)
   live details = @profile.details
 
   <title>{@details.name}</title>
@@ -25,9 +28,7 @@ view EmployeeScreen(id: Text) at "/employees/{id}" in Shell {
         "{@details.name} has left, so isn't reviewed or counted as anyone's peer."
       </p>
     }
-    <ul class="list">
-      for system in @details.systems { <li>{system}</li> }
-    </ul>
+    <HoldingTable rows={@held}/>
   </main>
 }
 

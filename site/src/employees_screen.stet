@@ -46,6 +46,15 @@ view EmployeesScreen() at "/employees" in Shell {
         }
       }
     </DataTable>
+    if @everyone.is_empty() {
+      <p class="alert">
+        <span>
+          "Just looking? "
+          <a href="/employees/import">"Import the sample company"</a>
+          " to try a review."
+        </span>
+      </p>
+    }
   </main>
 }
 

@@ -1,0 +1,21 @@
+import test_tabs { css }
+import server/scenarios
+import ./flags { deciding }
+import ./imports { employee_id }
+import ./main { play }
+import ./reviews { sample_review }
+
+test "an employee's page compares each system as it is today" with scenarios, test_tabs {
+  play(() => {
+    admin = sample_review()
+    admin.send(deciding(10, :withdraw))
+    tab = admin.open_tab("/employees/{employee_id(admin, "Priya Raman")}")
+    expect tab.texts(css("tbody td:nth-child(2)"))[..3]
+      == ["0 of 11 peers", "7 of 11 peers", "11 of 11 peers"]
+    expect tab.texts(css("tbody .badge")) == ["Unusual", "Waiting"]
+
+    tab.visit("/employees/{employee_id(admin, "Tomás Herrera")}")
+    expect tab.texts(css("tbody del")) == ["AWS Production"]
+    expect tab.texts(css("tbody .badge")) == ["Withdrawn"]
+  })
+}
