@@ -1,6 +1,69 @@
-// The rules that every change has to follow. Each is checked before the change is saved, and those
-// with a `proved require` are also proved of every mutation.
+// The rules that every change has to follow. If one is broken, nothing is saved.
 part of state
+
+pub State is saved_state.Stored {
+  keeps_members = true
+  keeps_jobs = true
+  staff_role = Role.admin.rank()  // An export that takes `Staff` is only for administrators.
+
+  // The rules that have a `proved require` are also proved of every mutation.
+  fn rules(before: State, after: State, edit tx: Tx) {
+    // A new table won't compile until it's listed here, as a reminder to give it rules.
+    State { accounts: _, employees: _, reviews: _, flags, decisions, removals } = after
+    account_rules(before, after, edit tx)
+    directory_rules(before, after, edit tx)
+    review_rules(before, after, edit tx)
+    flag_rules(before, after, edit tx)
+    removal_rules(before, after, edit tx)
+
+    stands = decisions.all_old_rows(before.decisions, _ => false)
+    kept_standing = tx.keeps_rule("the first decision on a flag stands", stands)
+    proved require kept_standing
+
+    is_independent =
+      decisions.all_changes(before.decisions, (key, _, _) => is_about_someone_else(before, key, tx))
+    kept_independent = tx.keeps_rule("nobody reviews their own access", is_independent)
+    proved require kept_independent
+
+    is_entitled = decisions.all_changes(
+      before.decisions,
+      (key, _, _) => is_by_security(tx) or is_by_asked(before, key, tx),
+    )
+    kept_entitled =
+      tx.keeps_rule("a manager decides only the flags that they were asked about", is_entitled)
+    proved require kept_entitled
+
+    is_in_time = decisions.all_changes(before.decisions, (key, _, _) => {
+      before.reviews.get(key.0) is some(review) and review.closed is none
+    })
+
+    kept_in_time = tx.keeps_rule("a flag is only decided while its review is open", is_in_time)
+    proved require kept_in_time
+
+    is_signed = decisions.all_new_values(
+      before.decisions,
+      decision => decision.made,
+      made => made.user_id == tx.user_id and made.at == tx.now,
+    )
+    kept_signed = tx.keeps_rule("a decision says who made it, and when", is_signed)
+    proved require kept_signed
+
+    is_fair_hand_over = flags.all_changes(before.flags, (key, was, _) => {
+      was is none or (is_by_admin(tx) and is_about_someone_else(before, key, tx))
+    })
+
+    kept_hand_over = tx.keeps_rule(
+      "only an administrator hands a flag over, and never their own",
+      is_fair_hand_over,
+    )
+    proved require kept_hand_over
+
+    is_fair_removal =
+      removals.all_changes(before.removals, (key, _, _) => is_about_someone_else(before, key, tx))
+    kept_removal = tx.keeps_rule("nobody confirms the removal of their own access", is_fair_removal)
+    proved require kept_removal
+  }
+}
 
 fn is_by_admin(tx: Tx) -> Bool { tx.role >= Role.admin.rank() }
 fn is_by_security(tx: Tx) -> Bool { tx.role >= Role.security.rank() }
@@ -73,55 +136,16 @@ fn flag_rules(before: State, after: State, edit tx: Tx) {
   tx.guard_rule("a flag has enough peers, and few of them hold it", is_rare)
 }
 
-fn hand_over_rules(before: State, after: State, edit tx: Tx) {
-  is_independent = after.flags.all_changes(before.flags, (key, was, _) => {
-    was is none or (is_by_admin(tx) and is_about_someone_else(before, key, tx))
-  })
-
-  tx.guard_rule("only an administrator hands a flag over, and never their own", is_independent)
-}
-
-fn decision_rules(before: State, after: State, edit tx: Tx) {
-  stands = after.decisions.all_old_rows(before.decisions, _ => false)
-  tx.guard_rule("the first decision on a flag stands", stands)
-
-  is_independent = after.decisions.all_changes(
-    before.decisions,
-    (key, _, _) => is_about_someone_else(before, key, tx),
-  )
-  tx.guard_rule("nobody reviews their own access", is_independent)
-
-  is_by_reviewer = after.decisions.all_changes(before.decisions, (key, _, _) => {
-    is_by_security(tx)
-      or (before.accounts.get(tx.user_id) is some(account)
-        and before.flags.get(key)?.asked == account.email)
-  })
-
-  tx.guard_rule("a manager decides only the flags that they were asked about", is_by_reviewer)
-
-  is_in_time = after.decisions.all_changes(before.decisions, (key, _, _) => before.is_open(key.0))
-  tx.guard_rule("a flag is only decided while its review is open", is_in_time)
-
-  is_signed = after.decisions.all_new_values(
-    before.decisions,
-    decision => decision.made,
-    made => made.user_id == tx.user_id and made.at == tx.now,
-  )
-  tx.guard_rule("a decision says who made it, and when", is_signed)
-}
-
 fn removal_rules(before: State, after: State, edit tx: Tx) {
-  is_independent = after.removals.all_changes(
-    before.removals,
-    (key, _, _) => is_about_someone_else(before, key, tx),
-  )
-  tx.guard_rule("nobody confirms the removal of their own access", is_independent)
-
   is_due = after.removals.all_changes(before.removals, (key, was, _) => {
     was is none and is_by_security(tx) and before.decisions.get(key)?.verdict == :withdraw
   })
 
   tx.guard_rule("the security team confirms each withdrawal's removal once", is_due)
+}
+
+fn is_by_asked(db: State, key: FlagKey, tx: Tx) -> Bool {
+  db.accounts.get(tx.user_id) is some(caller) and db.flags.get(key)?.asked == caller.email
 }
 
 // This shares no code with access.stet's test, so that one slip can't get past both.

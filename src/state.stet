@@ -52,22 +52,3 @@ pub const store_options: saved_state.Options = saved_state.Options {
     top_role: Role.admin.rank(),  // This lets one administrator remove another who has left.
   },
 }
-
-pub State is saved_state.Stored {
-  keeps_members = true
-  keeps_jobs = true
-  staff_role = Role.admin.rank()  // An export that takes `Staff` is only for administrators.
-
-  // This runs after every change. If a rule is broken, nothing is saved.
-  fn rules(before: State, after: State, edit tx: Tx) {
-    // A new table won't compile until it's listed here, as a reminder to give it rules.
-    State { accounts: _, employees: _, reviews: _, flags: _, decisions: _, removals: _ } = after
-    account_rules(before, after, edit tx)
-    directory_rules(before, after, edit tx)
-    review_rules(before, after, edit tx)
-    flag_rules(before, after, edit tx)
-    hand_over_rules(before, after, edit tx)
-    decision_rules(before, after, edit tx)
-    removal_rules(before, after, edit tx)
-  }
-}

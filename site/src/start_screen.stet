@@ -28,6 +28,7 @@ view StartForm(usual: Policy) {
   var now = Clock.now()
   var policy = usual
 
+  // allow(unchecked-edit): this adds a review, and only suggests the last one's policy.
   <form
     on.submit={
       number = await Server.reviews.start(form)
