@@ -1,0 +1,95 @@
+#!/usr/bin/env python3
+"""Reviews a company of 10,000 on the built server, and checks every flag and their order."""
+import collections
+import fractions
+import json
+import os
+import random
+import subprocess
+import time
+import urllib.request
+
+browser = urllib.request.build_opener(urllib.request.HTTPCookieProcessor())
+
+
+def call(export, **arguments):
+    request = urllib.request.Request(
+        f"{os.environ['URL']}/_calls/{export}",
+        json.dumps(arguments).encode(),
+        {"content-type": "application/json", "origin": os.environ["URL"]},
+    )
+    began = time.monotonic()
+    reply = browser.open(request, timeout=60).read()
+    print(f"{export}: {len(reply):,} bytes in {time.monotonic() - began:.2f} s")
+    return json.loads(reply)
+
+
+def wait_for_server():
+    for _ in range(300):
+        try:
+            return browser.open(f"{os.environ['URL']}/healthz", timeout=5)
+        except OSError:
+            time.sleep(0.1)
+    raise SystemExit("The server didn't start.")
+
+
+def make_company():
+    """The groups vary widely in size, so that some widen to the department and the company."""
+    dice = random.Random(1)
+    for number in range(10_000):
+        department, title = int(dice.expovariate(0.2)), int(dice.expovariate(0.3))
+        systems = {f"System {department + usual}" for usual in range(14)}
+        if dice.random() < 0.5:
+            systems.add(f"System {dice.randrange(150)}")
+        yield f"p{number}", f"Department {department}", f"Title {title}", systems
+
+
+def expected_flags(company):
+    groups = collections.defaultdict(list)
+    for name, department, title, systems in company:
+        for group in [(department, title), (department,), ()]:
+            groups[group].append(systems)
+    held = {
+        group: collections.Counter(system for systems in members for system in systems)
+        for group, members in groups.items()
+    }
+    for name, department, title, systems in company:
+        group = next(it for it in [(department, title), (department,), ()] if len(groups[it]) > 5)
+        for system in systems:
+            peers, holders = len(groups[group]) - 1, held[group][system] - 1
+            if 5 * holders <= peers:
+                yield name, system, peers, holders
+
+
+def check_review(company):
+    call("account/sign_in", email="admin@example.com", password="a-long-password")
+    text = "name,email,department,title,manager,systems\n" + "".join(
+        f"{name},{name}@example.com,{department},{title},,{';'.join(systems)}\n"
+        for name, department, title, systems in company
+    )
+    preview = call("imports/preview", text=text, is_everyone=True)
+    call("imports/apply", text=text, is_everyone=True, seen=preview["changes"])
+    assert call("imports/preview", text=text, is_everyone=True)["unchanged"] == len(company)
+    assert len(call("employees/list")) == len(company)
+
+    policy = {"least_peers": 5, "rare_percent": 20}
+    review = call("reviews/start", name="Large", due="2999-01-01", policy=policy)
+    flags = call("flags/list", review=review)
+    found = [(flag["name"], flag["system"], flag["peers"], flag["holders"]) for flag in flags]
+    assert sorted(found) == sorted(expected_flags(company))
+    assert {flag["scope"] for flag in flags} == {"job", "department", "company"}
+    shares = [fractions.Fraction(flag["holders"], flag["peers"]) for flag in flags]
+    assert shares == sorted(shares)
+
+    call("flags/decide", review=review, number=1, verdict="withdraw", reason="Not needed.")
+    assert len(call("queue/mine")["waiting"]) == len(flags) - 1
+
+
+settings = {"ADMIN_EMAIL": "admin@example.com", "ADMIN_PASSWORD": "a-long-password"}
+server = subprocess.Popen([os.environ["PROGRAM"]], env=os.environ | settings)
+try:
+    wait_for_server()
+    check_review(list(make_company()))
+finally:
+    server.terminate()
+    server.wait()
