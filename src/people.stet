@@ -34,6 +34,7 @@ pub data Person {
   name: Text,
   email: Text,
   role: Role,
+  job: Text?,  // This is none if no employee has their address.
   is_invited: Bool,
   is_disabled: Bool,
   may_change: Bool,
@@ -47,10 +48,16 @@ export query list(admin: Staff) -> List<Person> {
     name: database.state().account_name(member.id),
     email: member.name,
     role: roles.with_rank(member.role),
+    job: job_of(database.state(), admin, member.name),
     is_invited: member.invited,
     is_disabled: member.disabled,
     may_change: member.id != admin.id,
   })
+}
+
+fn job_of(db: State, admin: Staff, address: Str) -> Text? {
+  (_, employee) = try db.employee_with_email(admin, unicode.lower(address))
+  "{employee.title}, {employee.department}"
 }
 
 // Adds a member, and mails them a link. Until they've used it, inviting them again sends a new one.

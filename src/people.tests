@@ -5,6 +5,7 @@ import ./main { play }
 import ./people
 import ./reset
 import ./roles { Role }
+import ./reviews
 
 pub fn address_of(name: Str) -> Email {
   Email.read("{name}@example.com") else panic("that isn't an address")
@@ -62,5 +63,13 @@ test "an admin can disable another, even the first, but not themselves" with sce
     ann.send(Server.people.set_disabled(id_of(ann, "admin"), true))
     expect first.send(Server.people.list()) fails e and e.kind is :signed_out
     expect ann.send(Server.people.set_disabled(ann_id, true)) fails e and e.kind is :forbidden
+  })
+}
+
+test "the list points out an account that no employee matches" with scenarios, test_tabs {
+  play(() => {
+    (admin, _) = (reviews.sample_company(), invited("maya"))
+    jobs = admin.open_tab("/people").texts(test_tabs.css("tbody td:nth-child(2)"))
+    expect jobs == ["Not in the directory", "Engineering Manager, Engineering"]
   })
 }

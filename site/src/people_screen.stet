@@ -19,6 +19,7 @@ view PeopleScreen() at "/people" in Shell {
   live everyone = await Server.people.list()
   live columns = [
     column("name", "Name", also_shows: ["email"]),
+    column("job", "Employee"),
     column("role", "Role"),
     column("status", "Status", has_data: false),
     data_table.actions_column("Actions"),
@@ -29,7 +30,12 @@ view PeopleScreen() at "/people" in Shell {
   <title>"Accounts"</title>
   <main class="flow">
     <header>
-      <hgroup><h1>"Accounts"</h1><p>"The people who can sign in."</p></hgroup>
+      <hgroup>
+        <h1>"Accounts"</h1>
+        <p>
+          "An account is matched to an employee by its address, so that nobody reviews their own access."
+        </p>
+      </hgroup>
       <button class="primary" on.click={@is_inviting = true}>
         <Icon name={icons.user_plus}/>"Invite someone"
       </button>
@@ -38,6 +44,11 @@ view PeopleScreen() at "/people" in Shell {
       view cell(person, field) {
         match field {
           "name" => <TwoLines detail={person.email}>{person.name}</TwoLines>
+          "job" => if person.job is some(job) {
+            {job}
+          } else {
+            <span class="badge warning">"Not in the directory"</span>
+          }
           "role" => "{role_label(person.role)}"
           "status" => <AccountStatus person={person}/>
           else => if person.may_change { <PersonMenu person={person}/> }
