@@ -2,6 +2,7 @@
 
 @palette { color: #3f4fc4; gray: cool }
 
+main.narrow > form { max-width: none }
 label [role=combobox] { width: 100% }
 .field { display: grid; gap: .375rem }
 .two-lines { display: grid; min-width: 0; line-height: 1.35 }

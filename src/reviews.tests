@@ -143,7 +143,7 @@ test "a review's report adds up, can be filtered and downloaded, and is closed" 
     tab = admin.open_tab("/reviews/1")
     expect tab.has_text(
       css("hgroup"),
-      "223 permissions of 47 people, for those that at most 20% of 5 or",
+      "223 permissions across 47 people · Flagged if at most 20% of peers hold one · Peer groups of 5",
     )
     expect tab.texts(css(".stats dd")) == ["14", "3", "1", "10"]
     expect tab.texts(css("tbody a"))[..3] == ["Alex Morgan", "Jonas Weber", "Dana Whitfield"]

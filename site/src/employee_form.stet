@@ -67,23 +67,27 @@ view DetailsFields(edit draft: Draft<Details>, everyone: [ListedEmployee], own_i
     <NameField
       label="Department"
       name={edit @draft.department}
-      known={everyone.map(it => it.department)}
+      known={Set.of(everyone.map(it => it.department))}
     />
-    <NameField label="Job title" name={edit @draft.title} known={everyone.map(it => it.title)}/>
+    <NameField
+      label="Job title"
+      name={edit @draft.title}
+      known={Set.of(everyone.map(it => it.title))}
+    />
   </div>
   <ManagerField
     manager_id={edit @draft.manager_id}
     others={everyone.filter(it => it.id != own_id)}
   />
-  <SystemsField draft={edit @draft} known={everyone.flat_map(it => it.systems)}/>
+  <SystemsField draft={edit @draft} known={Set.of(everyone.flat_map(it => it.systems))}/>
 }
 
 const most_suggestions = 8
 
-fn suggestions(known: [Text], typed: Str) -> List<Text> {
+fn suggestions(known: Set<Text>, typed: Str, except: [Text] = []) -> List<Text> {
   var matches = List<Text>()
-  for name in Set.of(known) {
-    if text_search.contains(name, typed) { matches.push(name) }
+  for name in known {
+    if text_search.contains(name, typed) and not except.has(name) { matches.push(name) }
   }
 
   matches.sort()
@@ -92,7 +96,7 @@ fn suggestions(known: [Text], typed: Str) -> List<Text> {
 }
 
 // This suggests the names in use, since a new spelling would start a peer group of its own.
-view NameField(label: Str, edit name: Draft<Name>, known: [Text]) {
+view NameField(label: Str, edit name: Draft<Name>, known: Set<Text>) {
   <div>
     <label>
       {label}
@@ -140,10 +144,10 @@ fn as_option(employee: ListedEmployee) -> Option {
   Option { value: employee.id, label: "{employee.name} ({employee.email})" }
 }
 
-view SystemsField(edit draft: Draft<Details>, known: [Text]) {
+view SystemsField(edit draft: Draft<Details>, known: Set<Text>) {
   var typed = ""
   live chosen: List<Text> = @draft.systems.map(system => Text(system.text()))
-  live offered = suggestions(known.filter(system => not @chosen.has(system)), @typed)
+  live offered = suggestions(known, @typed, except: @chosen)
 
   fn choose(options: List<Option>) {
     @draft.systems.clear()

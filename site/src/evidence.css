@@ -1,4 +1,5 @@
 .evidence { display: grid; gap: .85rem; padding: 1.25rem; border: 1px solid var(--border); border-radius: .75rem; background: var(--card) }
+p { margin: 0 }
 .headline { font-size: 1.3rem; letter-spacing: -.01em }
 
 .crowd { display: flex; flex-wrap: wrap; gap: .35rem }

@@ -1,4 +1,5 @@
 .welcome { display: grid; gap: 1.25rem; padding: clamp(1.25rem, 4vw, 2.5rem); border: 1px solid var(--border); border-radius: 1rem; background: linear-gradient(160deg, var(--selected), var(--card) 65%) }
+.welcome > * { margin: 0 }
 .welcome > .button { justify-self: start }
 .welcome > p { max-width: 36rem; font-size: 1rem }
 

@@ -82,7 +82,7 @@ fn undecided(review: Summary) -> Int { review.flagged - review.kept - review.wit
 
 fn describe(review: Summary) -> Text {
   permissions = review.permission_count.with_noun("permission", "permissions")
-  "Checked {permissions} of {review.headcount.with_commas()} people, for those that at most {review.policy.rare_percent}% of {review.policy.least_peers} or more peers hold."
+  "{permissions} across {review.headcount.with_commas()} people · Flagged if at most {review.policy.rare_percent}% of peers hold one · Peer groups of {review.policy.least_peers} or more"
 }
 
 view CloseButton(review: Summary) {

@@ -12,7 +12,7 @@ pub view ReviewerTable(review: Int, is_open: Bool) {
   live rows = Server.reviewers.list(review)
   live columns = [
     column("name", "Reviewer", also_shows: ["email"]),
-    column("flagged", "Progress"),
+    column("progress", "Progress", has_data: false),
     column("waiting", "Undecided"),
     column("standing", "Follow up"),
   ]
@@ -23,7 +23,7 @@ pub view ReviewerTable(review: Int, is_open: Bool) {
     view cell(reviewer, field) {
       match field {
         "name" => <TwoLines detail={reviewer.email}>{reviewer.name}</TwoLines>
-        "flagged" => <Progress
+        "progress" => <Progress
           flagged={reviewer.flagged}
           kept={reviewer.kept}
           withdrawn={reviewer.withdrawn}

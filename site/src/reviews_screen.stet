@@ -13,7 +13,7 @@ view ReviewsScreen() at "/reviews" in Shell {
   live columns = [
     column("name", "Review"),
     column("due", "Status", sortable: false),
-    column("flagged", "Progress", sortable: false),
+    column("progress", "Progress", has_data: false),
     column("kept", "Kept"),
     column("withdrawn", "Withdrawn"),
   ]
@@ -41,7 +41,7 @@ view ReviewsScreen() at "/reviews" in Shell {
         match field {
           "name" => <ReviewLink review={review}/>
           "due" => <DueBadge review={review}/>
-          "flagged" => <Progress
+          "progress" => <Progress
             flagged={review.flagged}
             kept={review.kept}
             withdrawn={review.withdrawn}

@@ -44,6 +44,18 @@ view StartForm(usual: Policy) {
       />
       <Field label="Due" name="due" type="date" value="{time.date(@now + usual_length)}" required/>
     </div>
+    <PolicyFields usual={usual} policy={edit @policy}/>
+    <ForecastCard policy={@policy}/>
+    <footer>
+      <button type="button" on.click={router.push("/reviews")}>"Cancel"</button>
+      <button class="primary">"Start the review"</button>
+    </footer>
+  </form>
+}
+
+// `policy` follows what's typed, whenever that's valid.
+view PolicyFields(usual: Policy, edit policy: Policy) {
+  <div class="columns">
     <Field
       label="Rare means at most this percentage of peers"
       name="rare_percent"
@@ -66,12 +78,10 @@ view StartForm(usual: Policy) {
         if LeastPeers.of(value.to_int() else return) is some(least) { @policy.least_peers = least }
       }
     />
-    <ForecastCard policy={@policy}/>
-    <footer>
-      <button type="button" on.click={router.push("/reviews")}>"Cancel"</button>
-      <button class="primary">"Start the review"</button>
-    </footer>
-  </form>
+  </div>
+  <small class="muted">
+    "Peers have the same department and title. If there are too few, the whole department is compared, and then the company."
+  </small>
 }
 
 view ForecastCard(policy: Policy) {
