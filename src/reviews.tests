@@ -148,6 +148,8 @@ test "a review's report adds up, can be filtered and downloaded, and is closed" 
     expect tab.texts(css(".stats dd")) == ["14", "3", "1", "10"]
     expect tab.texts(css("tbody a"))[..3] == ["Alex Morgan", "Jonas Weber", "Dana Whitfield"]
     tab.type("Search", "on call")
+    tab.click("Priya Raman")
+    tab.back()
     expect tab.texts(css("tbody a")) == ["Priya Raman"]
     expect tab.is_visible("1 of 11 peers") and tab.texts(css("tbody .badge")) == ["Withdrawn"]
 

@@ -1,10 +1,10 @@
 // A review's flags, to search, filter and sort. They start rarest first.
-import extra/data_table { DataTable, FilterOption, column }
+import extra/data_table { DataTable, FilterOption, Query, column }
 import ../../src/flags { ListedFlag, Status }
 import ./flag_parts { StatusBadge, peer_count, scope_label, status_label }
 import ./layout { TwoLines }
 
-pub view FlagTable(rows: List<ListedFlag>) {
+pub view FlagTable(rows: List<ListedFlag>, query: Query, on.query: Query) {
   live statuses = Status.all.map(it => FilterOption { value: it.name, label: status_label(it) })
   live columns = [
     column("name", "Employee", also_shows: ["title", "department"]),
@@ -14,7 +14,14 @@ pub view FlagTable(rows: List<ListedFlag>) {
     column("status", "Status", options: @statuses, cell_class: "card-top"),
     column("reason", "Reason", sortable: false, cell_class: "wrap", also_shows: ["decided_by"]),
   ]
-  live table = data_table.table(rows, flag => "{flag.number}", @columns, default_sort: "number")
+  live table = data_table.table(
+    rows,
+    flag => "{flag.number}",
+    @columns,
+    query,
+    default_sort: "number",
+    on.query: on.query(value),
+  )
 
   <DataTable table={@table} label="All flags" empty="There are no flags here.">
     view cell(flag, field) {

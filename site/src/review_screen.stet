@@ -1,6 +1,7 @@
 // One review: how far it has got, and each of its flags.
 import browser
 import icons { Icon }
+import extra/data_table { Query }
 import widgets/dialog
 import widgets/tabs
 import ../../src/account
@@ -12,10 +13,25 @@ import ./review_parts { DueBadge, Progress }
 import ./reviewer_table { ReviewerTable }
 import ./shell { Shell }
 
-view ReviewScreen(number: Int) at "/reviews/{number}" in Shell {
+// The table's filters are kept in the address, so they're still there after a visit to a flag.
+view ReviewScreen(
+  number: Int,
+  edit search: Text = "",
+  edit filter: Text = "",
+  edit sort: Text = "",
+  edit page: Int = 1,
+  edit page_size: Int = 25,
+) at "/reviews/{number}" in Shell {
   live me = await Server.account.me()
   live review = await Server.reviews.one(number)
   live rows = await Server.flags.list(number)
+  live query = Query {
+    search: @search,
+    filter: @filter,
+    sort: @sort,
+    page: @page,
+    page_size: @page_size,
+  }
 
   <title>{@review.name}</title>
   <main class="flow">
@@ -46,19 +62,26 @@ view ReviewScreen(number: Int) at "/reviews/{number}" in Shell {
       </div>
     </dl>
     <Progress flagged={@review.flagged} kept={@review.kept} withdrawn={@review.withdrawn}/>
-    if @me.role is :admin {
-      <ReportTabs review={@review} rows={@rows}/>
-    } else {
-      <FlagTable rows={@rows}/>
-    }
+    <ReportTabs review={@review} is_admin={@me.role is :admin}>
+      <FlagTable
+        rows={@rows}
+        query={@query}
+        on.query={(@search, @filter, @sort, @page, @page_size) = value.parts()}
+      />
+    </ReportTabs>
   </main>
 }
 
 type Report = by_flag | by_reviewer
 
-view ReportTabs(review: Summary, rows: List<flags.ListedFlag>) {
+// `children` is the table of flags, which is all that anyone but an administrator gets.
+view ReportTabs(review: Summary, is_admin: Bool, children: view()) {
   var report = Report.by_flag
 
+  if not is_admin {
+    children()
+    return
+  }
   <tabs.Tabs
     id="report"
     aria-label="Report"
@@ -72,7 +95,7 @@ view ReportTabs(review: Summary, rows: List<flags.ListedFlag>) {
   </tabs.Tabs>
   <tabs.Panel id="report">
     match @report {
-      :by_flag => <FlagTable rows={rows}/>
+      :by_flag => children()
       :by_reviewer => <ReviewerTable review={review.number} is_open={review.closed is none}/>
     }
   </tabs.Panel>
