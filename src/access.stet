@@ -5,18 +5,13 @@ part of state
 // ## Accounts
 
 // The caller. Only this module can make one, so a query can't ask as someone else.
-pub check Viewer {
-  pub readonly id: Text,
-  pub readonly name: Text,
-  pub readonly email: Text,
-  pub readonly role: Role,
-}
+pub check Viewer { pub readonly name: Text, pub readonly email: Text, pub readonly role: Role }
 
 pub fn State.viewer(self, user: User) -> Viewer { @viewer_for(user.id, user.role) }
 
 fn State.viewer_for(self, id: Str, rank: Int) -> Viewer {
   account = @accounts.get(id) else fail calls.forbidden("Your account has been removed.")
-  Viewer { id, name: account.name, email: account.email, role: roles.with_rank(rank) }
+  Viewer { name: account.name, email: account.email, role: roles.with_rank(rank) }
 }
 
 pub fn State.account_name(self, id: Str) -> Text { @accounts.get(id)?.name else "" }
@@ -78,7 +73,7 @@ pub fn stamp(tx: Tx) -> Stamp { Stamp { user_id: tx.user_id, at: tx.now } }
 
 // ## Flags
 
-pub fn Viewer.sees_everything(self) -> Bool { @role is not :manager }
+fn Viewer.sees_everything(self) -> Bool { @role is not :manager }
 
 // A flag that no manager was asked about is asked of everyone who sees everything.
 pub fn Viewer.was_asked(self, flag: Flag) -> Bool {
@@ -128,117 +123,4 @@ pub fn State.is_own(self, viewer: Viewer, flag: Flag) -> Bool {
 
 fn State.subject(self, flag: Flag) -> Employee {
   @employees.get(flag.finding.employee_id) else panic("no employee is ever removed")
-}
-
-// ## Decisions
-
-pub fn State.decision(self, viewer: Viewer, key: FlagKey) -> Decision? {
-  if viewer.may_see(try @flags.get(key)) { @decisions.get(key) } else { none }
-}
-
-// Returns why the viewer can't act on a flag that they can see, or none if they can. The page shows
-// this in place of the form.
-pub fn State.obstacle(self, viewer: Viewer, key: FlagKey, flag: Flag) -> Text? {
-  claim (result is none)
-    == (not @is_own(viewer, flag) and not @decisions.has(key) and @is_open(key.0))
-
-  if @decisions.get(key) is some(first) {
-    verb = if first.verdict is :keep { "kept" } else { "withdrawn" }
-    return "{@account_name(first.made.user_id)} has already {verb} this, and the first decision stands."
-  }
-
-  if not @is_open(key.0) { return "The review was closed before anyone decided this." }
-  if @is_own(viewer, flag) {
-    return "This is your own access, so someone else has to review it."
-  }
-
-  none
-}
-
-// Returns the open review and how many of its flags wait for this member, if any do. It's for their
-// reminder, which is sent with no caller.
-pub fn State.waiting_for(self, member: members.Member) -> (Review, Int)? {
-  if member.disabled { return none }
-  viewer = @viewer_for(member.id, member.role) catch _ { return none }
-  count = @flags_in(viewer, @latest_review()).count(((key, flag)) => {
-    viewer.was_asked(flag) and @obstacle(viewer, key, flag) is none
-  })
-
-  if count == 0 { none } else { (try @reviews.get(@latest_review()), count) }
-}
-
-fn State.flag_to_act_on(self, tx: Tx, key: FlagKey) -> Flag {
-  viewer = @viewer_for(tx.user_id, tx.role)
-  flag = @flag(viewer, key)
-  if @obstacle(viewer, key, flag) is some(obstacle) { fail calls.forbidden(obstacle) }
-  flag
-}
-
-pub fn State.decide(edit self, tx: Tx, key: FlagKey, verdict: Verdict, reason: Reason) {
-  flag = @flag_to_act_on(tx, key)
-  @decisions.insert(key, Decision { verdict, reason, made: stamp(tx) })
-  if verdict is :withdraw {
-    @employees.put(flag.finding.employee_id, @subject(flag).without(flag.finding.system))
-  }
-}
-
-pub fn State.may_hand_over(self, viewer: Viewer, key: FlagKey, flag: Flag) -> Bool {
-  viewer.role is :admin and @obstacle(viewer, key, flag) is none
-}
-
-pub fn State.hand_over(edit self, _admin: Staff, tx: Tx, key: FlagKey, account_id: Str) {
-  flag = @flag_to_act_on(tx, key)
-  reviewer = @accounts.get(account_id) else fail calls.not_found("There's no such account.")
-  if @subject(flag).answers_to(reviewer.email) {
-    fail calls.invalid("{reviewer.name} can't review their own access.")
-  }
-
-  @flags.put(key, Flag { ..flag, asked: reviewer.email })
-}
-
-// ## Removals
-
-pub data Withdrawal { key: FlagKey, finding: Finding, email: Text, made: Stamp, removed: Stamp? }
-
-fn Viewer.check_handles_removals(self) {
-  if not @sees_everything() {
-    fail calls.forbidden("Removals are for security reviewers and administrators.")
-  }
-}
-
-pub fn State.withdrawals(self, viewer: Viewer) -> List<Withdrawal> {
-  viewer.check_handles_removals()
-  var withdrawals = List<Withdrawal>()
-  for row in @decisions.all() {
-    (key, decision) = (row.key(), row.value())
-    if decision.verdict is :keep { continue }
-    flag = @flag(viewer, key)
-    withdrawals.push(Withdrawal {
-      key,
-      finding: flag.finding,
-      email: @subject(flag).email,
-      made: decision.made,
-      removed: @removals.get(key),
-    })
-  }
-
-  withdrawals
-}
-
-pub fn State.confirm_removal(edit self, tx: Tx, key: FlagKey) {
-  viewer = @viewer_for(tx.user_id, tx.role)
-  viewer.check_handles_removals()
-  if @is_own(viewer, @flag(viewer, key)) {
-    fail calls.forbidden("This is your own access, so someone else has to confirm that it's gone.")
-  }
-
-  if @decisions.get(key)?.verdict != :withdraw {
-    fail calls.invalid("That permission hasn't been withdrawn.")
-  }
-
-  if @removals.get(key) is some(first) {
-    fail calls.invalid("{@account_name(first.user_id)} has already confirmed that.")
-  }
-
-  @removals.insert(key, stamp(tx))
 }

@@ -45,26 +45,27 @@ export mutation apply(
 
   for entry in file.entries {
     id = ids.get("{entry.details.email}") else panic("everyone has been given an id")
-    saved = directory.get(id)
-    manager_id = if not file.has_managers {
-      saved?.manager_id
-    } else if entry.manager is some(manager) {
-      ids.get("{manager}")
-    } else {
-      none
-    }
-
-    db.put_employee(admin, id, Employee {
-      ..entry.details.to_row(saved),
-      manager_id,
-      has_left: false,
-    })
+    db.put_employee(admin, id, imported_row(entry, directory.get(id), ids, file.has_managers))
   }
 
   for change in planned.changes {
     if change.kind is :left and ids.get(change.email) is some(id) {
       employees.mark_as_left(admin, edit db, edit tx, id)
     }
+  }
+}
+
+fn imported_row(
+  entry: Entry,
+  saved: Employee?,
+  ids: Map<Text, Text>,
+  has_managers: Bool,
+) -> Employee {
+  listed_manager: Text? = if entry.manager is some(manager) { ids.get("{manager}") } else { none }
+  Employee {
+    ..entry.details.to_row(saved),
+    manager_id: if has_managers { listed_manager } else { saved?.manager_id },
+    has_left: false,
   }
 }
 
@@ -83,20 +84,8 @@ fn plan(directory: Map<Text, Employee>, file: Roster, is_everyone: Bool) -> Prev
   if not problems.is_empty() { return Preview { problems } }
 
   var changes = file.entries.filter_map(entry => {
-    saved =
-      directory.get(ids.get("{entry.details.email}") else "") else return addition(entry.details)
-    var differences = differences_from(saved, entry.details.to_row(saved))
-    if file.has_managers and manager_change(directory, saved, entry) is some(change) {
-      differences.push(change)
-    }
-
-    if differences.is_empty() { return none }
-    some(Change {
-      email: saved.email,
-      name: entry.details.name,
-      kind: :changed,
-      summary: differences.join(" · "),
-    })
+    id = ids.get("{entry.details.email}") else return addition(entry.details)
+    alteration(directory, id, entry, file.has_managers)
   })
 
   unchanged = file.entries.size - changes.size
@@ -115,6 +104,23 @@ fn addition(entered: Details) -> Change? {
   row = entered.to_row(none)
   summary = "{row.title}, {row.department} · {row.systems.size.with_noun("system", "systems")}"
   Change { email: row.email, name: row.name, kind: :added, summary }
+}
+
+fn alteration(
+  directory: Map<Text, Employee>,
+  id: Str,
+  entry: Entry,
+  has_managers: Bool,
+) -> Change? {
+  saved = try directory.get(id)
+  var differences = differences_from(saved, entry.details.to_row(saved))
+  if has_managers and manager_change(directory, saved, entry) is some(change) {
+    differences.push(change)
+  }
+
+  if differences.is_empty() { return none }
+  summary = differences.join(" · ")
+  Change { email: saved.email, name: entry.details.name, kind: :changed, summary }
 }
 
 fn departures(directory: Map<Text, Employee>, listed: Set<Text>) -> List<Change> {

@@ -1,6 +1,7 @@
 // What the server saves. The tables are private to this module, so the rest of the server can only
-// reach them through access.stet. Every change has to pass the rules in rules.stet.
+// reach them through access.stet and decisions.stet. Every change has to pass rules.stet.
 part access
+part decisions
 part rules
 
 import calls
