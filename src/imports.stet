@@ -81,6 +81,7 @@ fn plan(directory: Map<Text, Employee>, file: Roster, is_everyone: Bool) -> Prev
   ids = ids_by_email(directory)
   listed = Set.of(file.entries.map(entry => Text("{entry.details.email}")))
   problems = file.entries.filter_map(entry => manager_problem(entry, listed, ids))
+    + outdated_addresses(directory, file, ids)
   if not problems.is_empty() { return Preview { problems } }
 
   var changes = file.entries.filter_map(entry => {
@@ -98,6 +99,24 @@ fn manager_problem(entry: Entry, listed: Set<Text>, ids: Map<Text, Text>) -> Tex
   if manager == entry.details.email { return "Line {entry.line}: nobody can be their own manager." }
   if listed.has("{manager}") or ids.has("{manager}") { return none }
   "Line {entry.line}: the manager {manager} isn't in the file or the directory."
+}
+
+// An older file would otherwise list someone twice, and so make them their own peer.
+fn outdated_addresses(
+  directory: Map<Text, Employee>,
+  file: Roster,
+  ids: Map<Text, Text>,
+) -> List<Text> {
+  var replacements = Map<Text, Text>()
+  for _, employee in directory {
+    for former in employee.former_emails {
+      if not ids.has(former) { replacements[former] = employee.email }
+    }
+  }
+
+  file.entries.filter_map(entry => replacements.get("{entry.details.email}").map(current => {
+    "Line {entry.line}: that address has been changed to {current}. If this is someone new, add them by hand first."
+  }))
 }
 
 fn addition(entered: Details) -> Change? {

@@ -1,9 +1,9 @@
 import test_tabs { css }
 import server/scenarios { TestClient }
 import ./account { signed_in }
-import ./employees { sales_rep }
+import ./employees { edit_employee, sales_rep }
 import ./main { play }
-import ./people { invited }
+import ./people { address_of, invited }
 
 with scenarios
 
@@ -80,6 +80,18 @@ test "someone who was added after the preview isn't marked as having left" {
     _ = admin.send(Server.employees.add(sales_rep("Di")))
     expect admin.send(Server.imports.apply(first_file, true, Seen.of(shown.changes))) fails e
       and e.message == "The directory has changed. Check the preview again."
+  })
+}
+
+test "a file with someone's former address doesn't list them a second time" {
+  play(() => {
+    admin = signed_in("admin")
+    import_file(admin, first_file)
+    edit_employee(admin, employee_id(admin, "Bo"), bo => bo.email = address_of("robert"))
+    expect import_file(admin, first_file) fails e
+      and e.message.starts_with("Line 3: that address has been changed to robert@example.com.")
+    _ = admin.send(Server.employees.add(sales_rep("Bo")))
+    import_file(admin, first_file)
   })
 }
 
