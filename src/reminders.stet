@@ -11,10 +11,10 @@ import ./state { database }
 data Reminders {}
 Reminders is jobs.Queue { name = "reminders" }
 
+// This replaces any that's queued, which may already have counted their flags.
 pub fn add(edit tx: Tx, account_id: Str) {
-  if Reminders {}.count_for(tx, account_id) == 0 {
-    Reminders {}.add(edit tx, account_id, account_id)
-  }
+  Reminders {}.remove_for(edit tx, account_id)
+  Reminders {}.add(edit tx, account_id, account_id)
 }
 
 // Sends the reminders until the server stops. account_mail.stet logs what's wrong with the
