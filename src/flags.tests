@@ -2,8 +2,9 @@ import calls { ExportCall }
 import tasks
 import test_tabs { BrowserTab, css }
 import server/scenarios { TestClient, anonymous, kill, start, wait }
+import ./account { signed_in }
 import ./employees { edit_employee }
-import ./imports { employee_id }
+import ./imports { employee_id, import_file }
 import ./main { play }
 import ./people { address_of, invited }
 import ./reviews { sample_review, starting }
@@ -128,6 +129,24 @@ test "a flag can be decided after the due date, but not once its review is close
   })
 }
 
+test "an earlier decision is shown only for the same system, and to those who could see it" {
+  play(() => {
+    (admin, (grace, _)) = (sample_review(), invited("grace"))
+    admin.send(deciding(danas_payroll, :keep))
+    admin.send(Server.reviews.close(1))
+    grace_id = employee_id(admin, "Grace Liu")
+    edit_employee(admin, employee_id(admin, "Dana Whitfield"), dana => {
+      dana.manager_id = grace_id
+      dana.systems = ["ADP Payroll", "Vault"]
+    })
+
+    _ = admin.send(starting("Summer review"))
+    (payroll, vault) = (Server.flags.one(2, 3), Server.flags.one(2, 4))
+    expect admin.send(payroll).earlier?.status == :kept and grace.send(payroll).earlier is none
+    expect admin.send(vault).flag.system == "Vault" and admin.send(vault).earlier is none
+  })
+}
+
 // ## Through the page
 
 pub fn decide_in(tab: BrowserTab, choice: Str, reason: Str) {
@@ -200,5 +219,20 @@ test "a flag says if it's your own, or if the directory has moved on" with test_
     expect not tab.is_visible("Save decision")
     tab.visit("/reviews/1/flags/3")
     expect tab.is_visible("The directory no longer lists ADP Payroll for Dana Whitfield.")
+  })
+}
+
+test "a large group is drawn as a bar, filled by the share who hold the permission" with test_tabs {
+  play(() => {
+    var file = "name,email,department,title,systems\n"
+    for number in 1..=81 {
+      file.add("Rep,rep{number}@example.com,Sales,Rep,{if number <= 9 { "Vault" } else { "" }}\n")
+    }
+
+    admin = signed_in("admin")
+    import_file(admin, file)
+    tab = admin.open_tab("/reviews/{admin.send(starting("Spring review"))}/flags/1")
+    expect tab.is_visible("8 of 80 peers hold Vault")
+    expect tab.attribute(css(".bar > span"), "style")?.contains("width: 10%") == true
   })
 }

@@ -127,7 +127,11 @@ test "the list shows a review's progress, and says when it's overdue" with test_
     admin.send(deciding(8, :withdraw))
     today = admin.open_tab("/reviews")
     expect today.is_visible("8 of 14 decided") and today.is_visible("Due Mar 1")
-    expect today.attribute(css(".meter .kept"), "style")?.contains("flex-grow: 7") == true
+    for (part, share) in [(".kept", 7), (".withdrawn", 1), (":last-child", 6)] {
+      expect today.attribute(css(".meter > {part}"), "style")?.contains("flex-grow: {share};")
+        == true
+    }
+
     expect not today.is_visible("Start a review")
     today.close()
     scenarios.wait(24h)
