@@ -27,3 +27,25 @@
 | A manager | The reviews, and in them only the flags that they were asked about | Keeps or withdraws those |
 | A security reviewer | Every flag, and the removals | Keeps or withdraws any flag, and confirms removals |
 | An administrator | All that, the directory and the accounts | All that. Also lists employees, runs reviews, hands flags over and invites people |
+
+## Other rules
+
+**Flags**
+- Rarity is the share of peers who hold a permission. Of two equal shares, the one from the larger group comes first, and then they go by name.
+- Departments, titles and systems are compared without regard to case, or to spaces at either end.
+- A flag is asked of the employee's manager when the review starts, and only moves if it's handed over. If there's no manager, or they've left, it's asked of every security reviewer and administrator.
+- Security reviewers and administrators can see the flags on their own access, so that their reports are complete.
+- A permission that was kept is flagged again if it's still rare. The last decision on it is shown to those who may see that earlier flag.
+- A waiting flag says if its employee has left, or no longer has the system, and can still be decided.
+
+**Reviews**
+- A review can't start with a due date that has passed everywhere. After its due date it's shown as overdue, and flags can still be decided.
+- An administrator can close a review that has flags waiting, even their own. Those are recorded as not decided, and the access stays.
+- Reviewers who have an account are mailed when a review asks them about something, when a flag is handed to them, and when an administrator reminds them. The mail names no employee or system.
+
+**The directory and accounts**
+- An employee is never deleted, only marked as having left. Later reviews leave them out, and their account is disabled until an administrator enables it. Nobody can mark themselves.
+- No two employees have the same address. Nobody is their own manager, or has more than 200 systems.
+- An import matches people by address, so edit a changed address by hand first. A row with someone's former address is refused.
+- An import is all or nothing, and replaces the systems of everyone in it, so it can bring back one that was withdrawn. The preview shows that. The page takes files of up to 3 MB.
+- Administrators can demote or disable each other, but not themselves.
