@@ -112,6 +112,9 @@ test "the form forecasts what each policy would flag, and starts the review" wit
     expect tab.texts(css("output dd")) == ["3", "2", "1"]
     tab.type("A comparison needs this many peers", "50")
     expect tab.has_text(css("output"), "the directory needs 51 employees. It has 47.")
+    tab.type("A comparison needs this many peers", "0")
+    tab.click("Start the review")
+    expect tab.is_visible("Choose a number from 1 to 1,000.")
     tab.type("A comparison needs this many peers", "5")
     tab.click("Start the review")
     tab.visit("/reviews")

@@ -26,7 +26,8 @@ view StartScreen() at "/reviews/new" in Shell {
 
 view StartForm(usual: Policy) {
   var now = Clock.now()
-  var policy = usual
+  var rare_percent: RarePercent? = usual.rare_percent
+  var least_peers: LeastPeers? = usual.least_peers
 
   // allow(unchecked-edit): this adds a review, and only suggests the last one's policy.
   <form
@@ -44,8 +45,10 @@ view StartForm(usual: Policy) {
       />
       <Field label="Due" name="due" type="date" value="{time.date(@now + usual_length)}" required/>
     </div>
-    <PolicyFields usual={usual} policy={edit @policy}/>
-    <ForecastCard policy={@policy}/>
+    <PolicyFields rare_percent={edit @rare_percent} least_peers={edit @least_peers}/>
+    if @rare_percent is some(rare_percent) and @least_peers is some(least_peers) {
+      <ForecastCard policy={Policy { least_peers, rare_percent }}/>
+    }
     <footer>
       <button type="button" on.click={router.push("/reviews")}>"Cancel"</button>
       <button class="primary">"Start the review"</button>
@@ -53,30 +56,21 @@ view StartForm(usual: Policy) {
   </form>
 }
 
-// `policy` follows what's typed, whenever that's valid.
-view PolicyFields(usual: Policy, edit policy: Policy) {
+view PolicyFields(edit rare_percent: RarePercent?, edit least_peers: LeastPeers?) {
   <div class="columns">
     <Field
       label="Rare means at most this percentage of peers"
       name="rare_percent"
       type="number"
-      value="{usual.rare_percent}"
+      value={edit @rare_percent}
       required
-      on.input={
-        if RarePercent.of(value.to_int() else return) is some(percent) {
-          @policy.rare_percent = percent
-        }
-      }
     />
     <Field
       label="A comparison needs this many peers"
       name="least_peers"
       type="number"
-      value="{usual.least_peers}"
+      value={edit @least_peers}
       required
-      on.input={
-        if LeastPeers.of(value.to_int() else return) is some(least) { @policy.least_peers = least }
-      }
     />
   </div>
   <small class="muted">
