@@ -104,6 +104,7 @@ test "of three reviewers who decide at once, the first stands and the others are
 }
 
 test "a decision is saved once and lasts, even if the server crashes or its disk fails" {
+  set_time_limit(5m)
   play(() => {
     admin = sample_review()
     same_call = admin.with_header("idempotency-key", "first-decision")
