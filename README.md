@@ -13,7 +13,7 @@ Sign in at http://127.0.0.1:8081. To try it, load the sample company under Emplo
 - Nobody decides, hands over or confirms the removal of a flag on an employee who has, or is recorded as having had, their email address. A second account under another address isn't detected.
 - A flag is only decided while its review is open, by whoever was asked, a security reviewer or an administrator. Only an administrator hands one over.
 
-**Proved for any list of people,** in src/peers.stet and src/outliers.stet:
+**Proved for any list of people,** in src/peers.stet, src/outliers.stet and share/comparison.stet:
 - Each count of peers and holders is exact, and leaves out the person under review.
 - A group widens to the department, and then to the company, just when it's too small.
 - The permissions that are found are just those that the review's policy flags, and they come in order of the share of peers who hold them.
