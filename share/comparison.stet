@@ -28,6 +28,10 @@ pub type RarePercent = Int where 0 <= it <= 50, "Choose a percentage from 0 to 5
 pub data Policy { least_peers: LeastPeers = 5, rare_percent: RarePercent = 20 }
 
 pub fn Policy.flags(self, tally: Tally) -> Bool {
+  // The most holders that are still few is the chosen percentage of the peers, rounded down.
+  spec most_holders = tally.peers * @rare_percent / 100
+  claim result == (tally.peers >= @least_peers and tally.holders <= most_holders)
+
   // A permission that no peer holds is flagged whenever there are enough peers to tell.
   claim if tally.holders == 0 { result == (tally.peers >= @least_peers) }
 
@@ -35,6 +39,13 @@ pub fn Policy.flags(self, tally: Tally) -> Bool {
   claim if 2 * tally.holders > tally.peers { not result }
 
   tally.peers >= @least_peers and 100 * tally.holders <= @rare_percent * tally.peers
+}
+
+// A review never asks about one permission and passes over a rarer one that has enough peers.
+pub proof fn rarer_is_flagged_too(policy: Policy, flagged: Tally, rarer: Tally) {
+  require policy.flags(flagged) and rarer.peers >= policy.least_peers
+  require rarer.holders * flagged.peers <= flagged.holders * rarer.peers
+  claim policy.flags(rarer)
 }
 
 expect Policy {}.flags(Tally { peers: 5, holders: 1 })

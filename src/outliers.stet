@@ -8,15 +8,18 @@ pub data Outlier { position: Size, system: Text, comparison: Comparison }
 // Returns them rarest first. Full ties stay in the census's order.
 pub fn find(census: Census, policy: Policy) -> List<Outlier> {
   claim every outlier: Outlier { result.has(outlier) == is_outlier(outlier, census, policy) }
-  claim every i in 1..result.size {
-    (earlier, later) = (result[i - 1].comparison.tally(), result[i].comparison.tally())
-    earlier.holders * later.peers <= later.holders * earlier.peers
-  }
+  claim every i in 1..result.size { may_precede(result[i - 1], result[i]) }
+  claim has_no_repeats(result)
 
   var found = List<Outlier>()
   for position in 0..census.people.size {
     invariant every outlier: Outlier {
       found.has(outlier) == (outlier.position < position and is_outlier(outlier, census, policy))
+    }
+
+    invariant has_no_repeats(found)
+    invariant every j in 0..found.size {
+      every i in 0..j { found[i].position <= found[j].position }
     }
 
     found.append(outliers_of(census, position, policy))
@@ -32,6 +35,8 @@ fn outliers_of(census: Census, position: Size, policy: Policy) -> List<Outlier> 
     result.has(outlier) == (outlier.position == position and is_outlier(outlier, census, policy))
   }
 
+  claim has_no_repeats(result)
+
   var found = List<Outlier>()
   person = census.people[position]
   for system in person.systems {
@@ -39,6 +44,8 @@ fn outliers_of(census: Census, position: Size, policy: Policy) -> List<Outlier> 
       is_done = outlier.position == position and not _rest.has(outlier.system)
       found.has(outlier) == (is_done and is_outlier(outlier, census, policy))
     }
+
+    invariant has_no_repeats(found)
 
     compared = census.compare(position, system, policy.least_peers)
     if policy.flags(compared.tally()) {
@@ -59,4 +66,18 @@ spec fn is_outlier(outlier: Outlier, census: Census, policy: Policy) -> Bool {
     and census.people[outlier.position].systems.has(outlier.system)
     and outlier.comparison == census.compare(outlier.position, outlier.system, policy.least_peers)
     and policy.flags(outlier.comparison.tally())
+}
+
+// The smaller share comes first, then the larger group, and then the earlier place in the census.
+spec fn may_precede(earlier: Outlier, later: Outlier) -> Bool {
+  (a, b) = (earlier.comparison.tally(), later.comparison.tally())
+  if a.holders * b.peers != b.holders * a.peers { return a.holders * b.peers < b.holders * a.peers }
+  if a.peers != b.peers { return a.peers > b.peers }
+  earlier.position <= later.position
+}
+
+spec fn has_no_repeats(outliers: [Outlier]) -> Bool {
+  every j in 0..outliers.size {
+    every i in 0..j { outliers[i] != outliers[j] }
+  }
 }
