@@ -61,7 +61,7 @@ fn is_rarer(a: Tally, b: Tally) -> Bool {
   (i128(a.holders) * b.peers, b.peers) < (i128(b.holders) * a.peers, a.peers)
 }
 
-spec fn is_outlier(outlier: Outlier, census: Census, policy: Policy) -> Bool {
+pub spec fn is_outlier(outlier: Outlier, census: Census, policy: Policy) -> Bool {
   outlier.position < census.people.size
     and census.people[outlier.position].systems.has(outlier.system)
     and outlier.comparison == census.compare(outlier.position, outlier.system, policy.least_peers)

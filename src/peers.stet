@@ -144,7 +144,7 @@ pub spec fn is_true_tally(
       == others.count(other => are_peers(person, other, scope) and other.systems.has(system))
 }
 
-spec fn are_peers(a: Colleague, b: Colleague, scope: Scope) -> Bool {
+pub spec fn are_peers(a: Colleague, b: Colleague, scope: Scope) -> Bool {
   match scope {
     :job => a.department == b.department and a.title == b.title
     :department => a.department == b.department

@@ -1,18 +1,39 @@
 // Turns the directory into the flags that a review would raise.
+part proofs/scan
+
 import extra/text_order
-import ../share/comparison { Comparison, Policy }
+import ../share/comparison { Comparison, Policy, Scope, Tally }
 import ./outliers { Outlier }
 import ./peers { Census, Colleague }
 import ./records { Employee, Finding, Flag, key_of }
+import ./scan_spec { Directory, Subject, folded }
 
 pub data Scan { headcount: Int, permission_count: Int, flags: List<Flag> }
 
-pub fn Scan.new(directory: Map<Text, Employee>, policy: Policy) -> Scan {
+pub fn Scan.new(directory: Directory, policy: Policy) -> Scan {
+  claim every flag in result.flags { scan_spec.is_true_finding(flag.finding, directory, policy) }
+  claim every flag in result.flags { scan_spec.is_rightly_asked(flag, directory) }
+  claim scan_spec.misses_nothing(result.flags, directory, policy)
+  claim scan_spec.has_no_repeats(result.flags)
+  claim every i in 1..result.flags.size {
+    scan_spec.may_precede(result.flags[i - 1].finding, result.flags[i].finding)
+  }
+
+  claim result.headcount == directory.entry_list().count(it => not it.value.has_left)
+  claim result.permission_count
+    == directory.entry_list().filter(it => not it.value.has_left).sum(it => it.value.systems.size)
+
   staff = current_staff(directory)
-  flags = outliers.find(census_of(staff), policy).map(outlier => {
+  census = census_of(staff)
+  found = outliers.find(census, policy)
+  flags = found.map(outlier => {
     (id, employee) = staff[outlier.position]
     Flag { finding: finding(id, employee, outlier), asked: whom_to_ask(directory, employee) }
   })
+
+  proof staff_are_listed(staff, directory)
+  proof findings_are_true(flags, found, census, staff, directory, policy)
+  proof nothing_is_missed(flags, found, census, staff, directory, policy)
 
   Scan {
     headcount: staff.size,
@@ -22,35 +43,71 @@ pub fn Scan.new(directory: Map<Text, Employee>, policy: Policy) -> Scan {
 }
 
 // Compares each of one employee's systems, in order. Someone who has left has no peers.
-pub fn compare_all(
-  directory: Map<Text, Employee>,
-  employee_id: Str,
-  policy: Policy,
-) -> List<Comparison> {
+pub fn compare_all(directory: Directory, employee_id: Str, policy: Policy) -> List<Comparison> {
+  claim if directory.get(employee_id) is some(employee) and not employee.has_left {
+    result.size == employee.systems.size and every i, held in employee.systems {
+      scan_spec.is_true_comparison(
+        result[i],
+        directory,
+        (employee_id, employee),
+        folded(held),
+        policy,
+      )
+    }
+  } else {
+    result.is_empty()
+  }
+
   staff = current_staff(directory)
+  proof staff_are_listed(staff, directory)
   position = staff.find_where(((id, _)) => id == employee_id) else return []
   census = census_of(staff)
+  prove every held in staff[position].1.systems {
+    compared = census.compare(position, folded(held), policy.least_peers)
+    scan_spec.is_true_comparison(compared, directory, staff[position], folded(held), policy)
+  } by {
+    comparison_is_true(census, staff, directory, position, folded(held), policy)
+  }
+
   staff[position].1.systems.map(
     system => census.compare(position, key_of(system), policy.least_peers)
   )
 }
 
 // They're in order of name, which settles ties between flags.
-fn current_staff(directory: Map<Text, Employee>) -> List<(Text, Employee)> {
+fn current_staff(directory: Directory) -> List<(Text, Employee)> {
+  claim is_staff_of(result, directory)
+  claim every j in 0..result.size {
+    every i in 0..j {
+      text_order.sort_key(result[i].1.name) <= text_order.sort_key(result[j].1.name)
+    }
+  }
+
   var staff = List<(Text, Employee)>()
+  spec var done = 0
   for id, employee in directory {
+    invariant 0 <= done <= directory.size and done + _rest.size() == directory.size
+    invariant staff == directory.entry_list()[..done]
+      .filter(it => not it.value.has_left)
+      .map(it => (it.key, it.value))
+
+    spec done += 1
     if not employee.has_left { staff.push((id, employee)) }
   }
 
-  text_order.sort_by(edit staff, ((_, employee)) => employee.name)
+  staff.sort_by(((_, employee)) => text_order.sort_key(employee.name))
   staff
 }
 
 fn census_of(staff: [(Text, Employee)]) -> Census {
+  claim stand_for(result.people, staff)
+
   Census(staff.map(((_, employee)) => Colleague(employee)))
 }
 
 fn finding(employee_id: Str, employee: Employee, outlier: Outlier) -> Finding {
+  claim is_finding_of(result, employee_id, employee, outlier)
+
   Finding {
     employee_id,
     name: employee.name,
@@ -62,7 +119,7 @@ fn finding(employee_id: Str, employee: Employee, outlier: Outlier) -> Finding {
   }
 }
 
-fn whom_to_ask(directory: Map<Text, Employee>, employee: Employee) -> Text? {
+fn whom_to_ask(directory: Directory, employee: Employee) -> Text? {
   claim if result is some(address) { not employee.answers_to(address) }
 
   manager = try directory.get(try employee.manager_id)
