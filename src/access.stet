@@ -20,7 +20,11 @@ pub fn State.account_with_email(self, _admin: Staff, email: Str) -> Text? {
   @accounts.find(it => it.email, email).map(((id, _)) => id)
 }
 
-pub fn State.put_account(edit self, id: Str, take account: Account) { @accounts.put(id, account) }
+// An account that's already there, as when someone is invited again, only takes the new name.
+pub fn State.put_account(edit self, id: Str, account: Account) {
+  @accounts.put(id, Account { ..account, email: @accounts.get(id)?.email else account.email })
+}
+
 pub fn State.remove_account(edit self, _admin: Staff, id: Str) { @accounts.remove(id) }
 
 // ## The directory
@@ -35,8 +39,26 @@ pub fn State.employee_with_email(self, _admin: Staff, email: Str) -> (Text, Empl
   @employees.find(it => it.email, email)
 }
 
+// Their former addresses come from the saved row, so that no caller can drop one.
 pub fn State.put_employee(edit self, _admin: Staff, id: Str, take employee: Employee) {
+  claim @knows_addresses_in(old self)
+
+  if @employees.get(id) is some(saved) {
+    employee.former_emails = saved.emails_except(employee.email)
+  }
+
   @employees.put(id, employee)
+}
+
+// A loop that puts employees needs this as its invariant.
+pub spec fn State.knows_addresses_in(self, earlier: State) -> Bool {
+  every id: Text {
+    if earlier.employees.row(id) is some(was) {
+      @employees.row(id) is some(now)
+        and now.answers_to(was.email)
+        and every former in was.former_emails { now.answers_to(former) }
+    }
+  }
 }
 
 // ## Reviews

@@ -25,14 +25,11 @@ pub fn details_of(employee: Employee) -> Details {
   }
 }
 
-// `saved` is the row that this replaces, if any.
+// `saved` is the row that this replaces, if any. `put_employee` fills in the former addresses.
 pub fn Details.to_row(self, saved: Employee?) -> Employee {
-  address: Text = "{@email}"
-  known_emails = saved.map(employee => employee.former_emails + [employee.email]) else []
   Employee {
     name: trimmed(@name),
-    email: address,
-    former_emails: known_emails.filter(known => known != address),
+    email: "{@email}",
     department: trimmed(@department),
     title: trimmed(@title),
     manager_id: @manager_id,

@@ -9,6 +9,8 @@ import ./main { play }
 import ./people { address_of, invited }
 import ./reviews { sample_review, starting }
 import ./roles
+import ./reviewers
+import ./removals
 
 with scenarios
 
@@ -73,6 +75,28 @@ test "nobody decides their own flag, whatever their role, even after their addre
     edit_employee(admin, employee_id(admin, "Dana Whitfield"), it => it.email = address_of("dw"))
     expect dana.send(deciding(danas_payroll, :keep)) fails e and e.kind is :forbidden | :not_found
     expect flag_for(admin, danas_payroll).status is :waiting
+  })
+}
+
+test "after several edits of their address, nobody acts on their own flag under any of them" {
+  play(() => {
+    (admin, (_, grace_id)) = (sample_review(), invited("grace"))
+    (dana, _) = invited(each("dana", "dw", "whitfield", "dana.w"), :admin)
+    for name in ["dw", "whitfield", "dw", "dana.w"] {
+      edit_employee(admin, employee_id(admin, "Dana Whitfield"), it => it.email = address_of(name))
+    }
+
+    // An import replaces her whole row.
+    import_file(admin, "name,email,department,title,systems\nDana,dana.w@example.com,Sales,Rep,")
+    handing = Server.reviewers.hand_over(1, danas_payroll, calls.Seen.of("Omar Farouk"), grace_id)
+    for call in [deciding(danas_payroll, :keep), handing] {
+      expect dana.send(call) fails e and e.message.starts_with("This is your own access")
+    }
+
+    admin.send(deciding(danas_payroll, :withdraw))
+    expect dana.send(Server.removals.confirm(1, danas_payroll)) fails e
+      and e.message.starts_with("This is your own access")
+    dana.send(deciding(1, :keep))
   })
 }
 

@@ -57,6 +57,23 @@ test "only an administrator can invite someone, give a role or disable an accoun
   })
 }
 
+test "an invitation can be sent again or withdrawn, but only until it's accepted" with scenarios {
+  play(() => {
+    (admin, (ann, ann_id)) = (signed_in("admin"), invited("ann"))
+    admin.send(Server.people.invite("Bo", address_of("bo"), :manager))
+    admin.send(Server.people.invite("Robert", address_of("BO"), :manager))
+    expect admin.send(Server.people.list()).map(it => it.name).sorted()
+      == ["Admin", "Robert", "ann"]
+    admin.send(Server.people.withdraw(id_of(admin, "bo")))
+
+    // Otherwise her decisions would lose her name, or be shown under another.
+    expect admin.send(Server.people.withdraw(ann_id)) fails _
+    expect admin.send(Server.people.invite("Cy", address_of("ann"), :manager)) fails _
+    expect admin.send(Server.people.list()).map(it => it.name).sorted() == ["Admin", "ann"]
+    expect ann.send(Server.account.me()).name == "ann"
+  })
+}
+
 test "an admin can disable another, even the first, but not themselves" with scenarios {
   play(() => {
     ((ann, ann_id), first) = (invited("ann", :admin), signed_in("admin"))

@@ -26,7 +26,19 @@ pub data Employee {
 }
 
 pub fn Employee.answers_to(self, address: Str) -> Bool {
+  // The rules and the code both call this, so they'd agree on a mistake in it.
+  claim result == (@email == address or any former in @former_emails { former == address })
+
   @email == address or @former_emails.any(former => former == address)
+}
+
+// Returns every other address that they have or have had.
+pub fn Employee.emails_except(self, address: Str) -> List<Text> {
+  claim @email == address or result.has(@email)
+  claim every former in @former_emails { former == address or result.has(former) }
+  claim every known in result { known != address and @answers_to(known) }
+
+  (@former_emails + [@email]).filter(known => known != address)
 }
 
 pub fn Employee.holds(self, system: Str) -> Bool {

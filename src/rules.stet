@@ -6,7 +6,7 @@ pub State is saved_state.Stored {
   keeps_jobs = true
   staff_role = Role.admin.rank()  // An export that takes `Staff` is only for administrators.
 
-  // The rules that have a `proved require` are also proved of every mutation.
+  // Each rule's `proved require` has it proved of every mutation too.
   fn rules(before: State, after: State, edit tx: Tx) {
     // A new table won't compile until it's listed here, as a reminder to give it rules.
     State { accounts: _, employees: _, reviews: _, flags, decisions, removals } = after
@@ -74,13 +74,16 @@ fn account_rules(before: State, after: State, edit tx: Tx) {
     was is none or now is none or was?.email == now?.email
   })
 
-  tx.guard_rule("an account keeps its email address", keeps_address)
+  kept_address = tx.keeps_rule("an account keeps its email address", keeps_address)
+  proved require kept_address
 }
 
 fn directory_rules(before: State, after: State, edit tx: Tx) {
   is_allowed = is_by_admin(tx)
     or after.employees.all_changes(before.employees, (id, _, _) => is_withdrawal(before, after, id))
-  tx.guard_rule("only an administrator or a withdrawal changes the directory", is_allowed)
+  kept_allowed =
+    tx.keeps_rule("only an administrator or a withdrawal changes the directory", is_allowed)
+  proved require kept_allowed
 
   keeps_addresses = after.employees.all_changes(before.employees, (_, was, now) => {
     earlier = was else return true
@@ -89,7 +92,8 @@ fn directory_rules(before: State, after: State, edit tx: Tx) {
       and earlier.former_emails.all(former => later.answers_to(former))
   })
 
-  tx.guard_rule("no employee or address of theirs is forgotten", keeps_addresses)
+  kept_addresses = tx.keeps_rule("no employee or address of theirs is forgotten", keeps_addresses)
+  proved require kept_addresses
 }
 
 // Whether this change withdraws one of the employee's systems, and does nothing else to them.
@@ -104,13 +108,18 @@ fn is_withdrawal(before: State, after: State, employee_id: Str) -> Bool {
 
 fn review_rules(before: State, after: State, edit tx: Tx) {
   is_unchanged = after.reviews.all_changes(before.reviews, (_, _, _) => false)
-  tx.guard_rule("only an administrator starts or closes a review", is_by_admin(tx) or is_unchanged)
+  kept_by_admin = tx.keeps_rule(
+    "only an administrator starts or closes a review",
+    is_by_admin(tx) or is_unchanged,
+  )
+  proved require kept_by_admin
 
   is_in_turn = after.reviews.all_changes(before.reviews, (number, was, _) => {
     was is not none or (number == before.reviews.size() + 1 and not before.is_open(number - 1))
   })
 
-  tx.guard_rule("one review is open at a time", is_in_turn)
+  kept_in_turn = tx.keeps_rule("one review is open at a time", is_in_turn)
+  proved require kept_in_turn
 
   only_closes = after.reviews.all_changes(before.reviews, (_, was, now) => {
     earlier = was else return true
@@ -118,7 +127,8 @@ fn review_rules(before: State, after: State, edit tx: Tx) {
     earlier == Review { ..later, closed: none }
   })
 
-  tx.guard_rule("a review only changes by being closed, once", only_closes)
+  kept_closing = tx.keeps_rule("a review only changes by being closed, once", only_closes)
+  proved require kept_closing
 }
 
 fn flag_rules(before: State, after: State, edit tx: Tx) {
@@ -126,14 +136,17 @@ fn flag_rules(before: State, after: State, edit tx: Tx) {
     if was is none { not before.reviews.has(key.0) } else { was?.finding == now?.finding }
   })
 
-  tx.guard_rule("a review's findings are fixed when it starts", is_fixed)
+  kept_fixed = tx.keeps_rule("a review's findings are fixed when it starts", is_fixed)
+  proved require kept_fixed
 
-  is_rare = after.flags.all_changes(before.flags, (key, _, now) => {
+  is_rare = after.flags.all_changes(before.flags, (key, was, now) => {
     compared = now?.finding.comparison else return true
+    if was?.finding.comparison == compared { return true }
     after.reviews.get(key.0) is some(review) and review.policy.flags(compared.tally())
   })
 
-  tx.guard_rule("a flag has enough peers, and few of them hold it", is_rare)
+  kept_rare = tx.keeps_rule("a flag has enough peers, and few of them hold it", is_rare)
+  proved require kept_rare
 }
 
 fn removal_rules(before: State, after: State, edit tx: Tx) {
@@ -141,7 +154,8 @@ fn removal_rules(before: State, after: State, edit tx: Tx) {
     was is none and is_by_security(tx) and before.decisions.get(key)?.verdict == :withdraw
   })
 
-  tx.guard_rule("the security team confirms each withdrawal's removal once", is_due)
+  kept_due = tx.keeps_rule("the security team confirms each withdrawal's removal once", is_due)
+  proved require kept_due
 }
 
 fn is_by_asked(db: State, key: FlagKey, tx: Tx) -> Bool {

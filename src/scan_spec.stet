@@ -36,24 +36,44 @@ pub spec fn peer_count(directory: Directory, subject: Subject, scope: Scope) -> 
   directory.entry_list().count(it => is_peer(subject, it.key, it.value, scope))
 }
 
-pub spec fn holder_count(directory: Directory, subject: Subject, scope: Scope, system: Text) -> Int {
-  directory.entry_list().count(it => is_peer(subject, it.key, it.value, scope) and has_system(it.value, system))
+pub spec fn holder_count(
+  directory: Directory,
+  subject: Subject,
+  scope: Scope,
+  system: Text,
+) -> Int {
+  directory.entry_list()
+    .count(it => is_peer(subject, it.key, it.value, scope) and has_system(it.value, system))
 }
 
 pub spec fn scope_for(directory: Directory, subject: Subject, policy: Policy) -> Scope {
   if peer_count(directory, subject, :job) >= policy.least_peers { return :job }
-  if peer_count(directory, subject, :department) >= policy.least_peers { :department } else { :company }
+  if peer_count(directory, subject, :department) >= policy.least_peers {
+    :department
+  } else {
+    :company
+  }
 }
 
-pub spec fn is_true_comparison(compared: Comparison, directory: Directory, subject: Subject, system: Text, policy: Policy) -> Bool {
-  compared.scope == scope_for(directory, subject, policy)
-    and every scope: Scope {
-      compared.tally_in(scope).peers == peer_count(directory, subject, scope)
-        and compared.tally_in(scope).holders == holder_count(directory, subject, scope, system)
-    }
+pub spec fn is_true_comparison(
+  compared: Comparison,
+  directory: Directory,
+  subject: Subject,
+  system: Text,
+  policy: Policy,
+) -> Bool {
+  compared.scope == scope_for(directory, subject, policy) and every scope: Scope {
+    compared.tally_in(scope).peers == peer_count(directory, subject, scope)
+      and compared.tally_in(scope).holders == holder_count(directory, subject, scope, system)
+  }
 }
 
-pub spec fn is_unusual(directory: Directory, subject: Subject, system: Text, policy: Policy) -> Bool {
+pub spec fn is_unusual(
+  directory: Directory,
+  subject: Subject,
+  system: Text,
+  policy: Policy,
+) -> Bool {
   scope = scope_for(directory, subject, policy)
   peers = peer_count(directory, subject, scope)
   peers >= policy.least_peers
@@ -79,8 +99,11 @@ pub spec fn is_true_finding(finding: Finding, directory: Directory, policy: Poli
 // of the employee's own.
 pub spec fn is_rightly_asked(flag: Flag, directory: Directory) -> Bool {
   employee = directory.get(flag.finding.employee_id) else return false
-  if employee.manager_id is some(id) and directory.get(id) is some(manager) and not manager.has_left
-      and manager.email != employee.email and not employee.former_emails.has(manager.email) {
+  if employee.manager_id is some(id)
+      and directory.get(id) is some(manager)
+      and not manager.has_left
+      and manager.email != employee.email
+      and not employee.former_emails.has(manager.email) {
     flag.asked == manager.email
   } else {
     flag.asked is none
@@ -103,13 +126,18 @@ pub spec fn misses_nothing(flags: [Flag], directory: Directory, policy: Policy) 
 
 pub spec fn has_no_repeats(flags: [Flag]) -> Bool {
   every j in 0..flags.size {
-    every i in 0..j { not is_about(flags[i], flags[j].finding.employee_id, folded(flags[j].finding.system)) }
+    every i in 0..j {
+      not is_about(flags[i], flags[j].finding.employee_id, folded(flags[j].finding.system))
+    }
   }
 }
 
 // The smaller share comes first, then the larger group, and then the earlier name.
 pub spec fn may_precede(earlier: Finding, later: Finding) -> Bool {
-  (a, b) = (earlier.comparison.tally_in(earlier.comparison.scope), later.comparison.tally_in(later.comparison.scope))
+  (a, b) = (
+    earlier.comparison.tally_in(earlier.comparison.scope),
+    later.comparison.tally_in(later.comparison.scope),
+  )
   if a.holders * b.peers != b.holders * a.peers { return a.holders * b.peers < b.holders * a.peers }
   if a.peers != b.peers { return a.peers > b.peers }
   text_order.sort_key(earlier.name) <= text_order.sort_key(later.name)

@@ -95,6 +95,11 @@ test "no employee or address of theirs is forgotten" {
   expect broken_rule("admin", db => db.employees.put("e1", moved)) is none
   expect broken_rule("admin", db => db.employees.put("e1", employee("amy"))) == rule
   expect broken_rule("admin", db => db.employees.remove("e1")) == rule
+
+  var before = sample_state()
+  before.employees.put("e1", moved)
+  forgetful = Employee { ..employee("ada"), former_emails: ["{each("ann", "amy")}@example.com"] }
+  expect broken_rule_from(before, "admin", db => db.employees.put("e1", forgetful)) == rule
 }
 
 test "only an administrator starts or closes a review" {
