@@ -81,7 +81,12 @@ pub fn State.add_review(edit self, _admin: Staff, take review: Review, flags: [F
 
   number = @latest_review() + 1
   @reviews.insert(number, review)
-  for position, flag in flags { @flags.insert((number, position + 1), flag) }
+  for position, flag in flags {
+    invariant has_gained(old self, self, number, flags[..position])
+
+    @flags.insert((number, position + 1), flag)
+  }
+
   number
 }
 

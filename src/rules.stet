@@ -62,6 +62,15 @@ pub State is saved_state.Stored {
       removals.all_changes(before.removals, (key, _, _) => is_about_someone_else(before, key, tx))
     kept_removal = tx.keeps_rule("nobody confirms the removal of their own access", is_fair_removal)
     proved require kept_removal
+
+    // This one is only proved, since checking it would scan the directory a second time.
+    if not tx.skips_proof {
+      proved require every number: Int {
+        if before.reviews.row(number) is none and after.reviews.row(number) is some(review) {
+          is_saved_as(Scan(before.employees.all().to_map(), review.policy), before, after, number)
+        }
+      }
+    }
   }
 }
 
@@ -129,6 +138,24 @@ fn review_rules(before: State, after: State, edit tx: Tx) {
 
   kept_closing = tx.keeps_rule("a review only changes by being closed, once", only_closes)
   proved require kept_closing
+}
+
+// The review has the scan's totals, and its flags numbered from 1, and has gained no others.
+spec fn is_saved_as(found: Scan, before: State, after: State, number: Int) -> Bool {
+  after.reviews.row(number) is some(review)
+    and review.headcount == found.headcount
+    and review.permission_count == found.permission_count
+    and has_gained(before, after, number, found.flags)
+}
+
+spec fn has_gained(before: State, after: State, number: Int, flags: [Flag]) -> Bool {
+  every key: FlagKey {
+    if key.0 == number and 1 <= key.1 <= flags.size {
+      after.flags.row(key) == flags[key.1 - 1]
+    } else {
+      after.flags.row(key) == before.flags.row(key)
+    }
+  }
 }
 
 fn flag_rules(before: State, after: State, edit tx: Tx) {

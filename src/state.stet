@@ -13,6 +13,7 @@ import ./records {
   Account, Decision, Employee, Finding, Flag, FlagKey, Reason, Review, Stamp, Verdict,
 }
 import ./roles { Role }
+import ./scan { Scan }
 
 pub data AccountIndexes { email: store.Index<Text> }
 
