@@ -9,7 +9,7 @@
 
 ## Rules that must always hold
 
-1. Nobody reviews their own access. They can't decide a flag on it, choose who does, or confirm its removal. That goes for administrators too, and still holds after their email address is edited.
+1. Nobody reviews their own access. They can't decide a flag on it, choose who does, or confirm its removal. That goes for administrators too, and still holds after their email address is edited. A waiting flag is never asked of an address that its subject has or has had.
 2. The first decision saved on a flag stands. Nobody can change it or delete it.
 3. Every decision has a reason, and says who made it and when.
 4. A flag is only decided while its review is open, by the person who was asked, a security reviewer or an administrator.
@@ -46,6 +46,7 @@
 **The directory and accounts**
 - An employee is never deleted, only marked as having left. Later reviews leave them out, and their account is disabled until an administrator enables it. Nobody can mark themselves.
 - No two employees have the same address. Nobody is their own manager, or has more than 200 systems.
+- An employee can't be given an address that a waiting flag on them is asked of. The flag has to be handed over or decided first, or its review closed.
 - An import matches people by address, so edit a changed address by hand first. A row with someone's former address is refused.
 - An import is all or nothing, and replaces the systems of everyone in it, so it can bring back one that was withdrawn. The preview shows that. The page takes files of up to 3 MB.
 - Administrators can demote or disable each other, but not themselves.

@@ -41,17 +41,46 @@ pub fn State.employee_with_email(self, _admin: Staff, email: Str) -> (Text, Empl
 
 // Their former addresses come from the saved row, so that no caller can drop one.
 pub fn State.put_employee(edit self, _admin: Staff, id: Str, take employee: Employee) {
-  claim @knows_addresses_in(old self)
+  claim @keeps_address_rules(old self)
 
   if @employees.get(id) is some(saved) {
+    if employee.email != saved.email and @is_reviewing(employee.email, id) {
+      fail calls.invalid(
+        "That address has been asked to review this person's access. Hand those flags over first.",
+        field: "email",
+      )
+    }
+
     employee.former_emails = saved.emails_except(employee.email)
   }
 
   @employees.put(id, employee)
 }
 
+fn State.is_reviewing(self, address: Str, employee_id: Str) -> Bool {
+  @flags.all_with_key(it => it.employee, employee_id).to_list().any(((key, flag)) => {
+    flag.asked == address and @is_open(key.0) and not @decisions.has(key)
+  })
+}
+
 // A loop that puts employees needs this as its invariant.
-pub spec fn State.knows_addresses_in(self, earlier: State) -> Bool {
+pub spec fn State.keeps_address_rules(self, earlier: State) -> Bool {
+  @knows_addresses_in(earlier) and @asks_no_subject_since(earlier)
+}
+
+spec fn State.asks_no_subject_since(self, earlier: State) -> Bool {
+  every key: FlagKey {
+    if @flags.row(key) is some(flag)
+        and flag.asked is some(address)
+        and is_waiting(self, key)
+        and earlier.employees.row(flag.finding.employee_id) is some(was)
+        and @employees.row(flag.finding.employee_id) is some(now) {
+      was.answers_to(address) or not now.answers_to(address)
+    }
+  }
+}
+
+spec fn State.knows_addresses_in(self, earlier: State) -> Bool {
   every id: Text {
     if earlier.employees.row(id) is some(was) {
       @employees.row(id) is some(now)

@@ -1,9 +1,11 @@
 import calls { ExportCall }
 import test_tabs { css }
 import server/scenarios { Checkpoint, checkpoint, last_as_reply, wait }
+import ./employees { edit_employee }
 import ./flags { danas_payroll, deciding }
+import ./imports { employee_id }
 import ./main { play }
-import ./people { invited }
+import ./people { address_of, invited }
 import ./reviews { sample_company, sample_review, starting }
 
 with scenarios
@@ -36,6 +38,23 @@ test "only an administrator hands a flag over, and never their own or to its sub
       and e.message.starts_with("This is your own access")
     expect admin.send(handing_to(dana_id)) fails e
       and e.message == "dana can't review their own access."
+  })
+}
+
+test "editing an address can't leave a waiting flag with its own subject" {
+  play(() => {
+    // Dana's account has an address that the directory doesn't know yet.
+    (admin, (dana, dana_id), (_, grace_id)) = (sample_review(), invited("dw"), invited("grace"))
+    admin.send(handing_to(dana_id))
+    id = employee_id(admin, "Dana Whitfield")
+    expect edit_employee(admin, id, it => it.email = address_of("dw")) fails e
+      and e.message
+        == "That address has been asked to review this person's access. Hand those flags over first."
+
+    handing_on = Server.reviewers.hand_over(1, danas_payroll, Seen.of("dw"), grace_id)
+    admin.send(each(handing_on, deciding(danas_payroll, :keep), Server.reviews.close(1)))
+    edit_employee(admin, id, it => it.email = address_of("dw"))
+    expect dana.send(Server.flags.list(1)).all(flag => flag.status is not :waiting)
   })
 }
 

@@ -14,6 +14,7 @@ pub State is saved_state.Stored {
     directory_rules(before, after, edit tx)
     review_rules(before, after, edit tx)
     flag_rules(before, after, edit tx)
+    asking_rules(before, after, edit tx)
     removal_rules(before, after, edit tx)
 
     stands = decisions.all_old_rows(before.decisions, _ => false)
@@ -174,6 +175,35 @@ fn flag_rules(before: State, after: State, edit tx: Tx) {
 
   kept_rare = tx.keeps_rule("a flag has enough peers, and few of them hold it", is_rare)
   proved require kept_rare
+}
+
+// A flag could reach its own subject by a change to either of them, so this takes two rules.
+fn asking_rules(before: State, after: State, edit tx: Tx) {
+  asks_another = after.flags.all_changes(before.flags, (_, _, now) => {
+    flag = now else return true
+    address = flag.asked else return true
+    after.employees.get(flag.finding.employee_id) is some(subject)
+      and not subject.answers_to(address)
+  })
+
+  kept_asking = tx.keeps_rule("a flag is never asked of its own subject", asks_another)
+  proved require kept_asking
+
+  stays_apart = after.employees.all_changes(before.employees, (id, was, now) => {
+    (some(earlier), some(later)) = (was, now) else return true
+    after.flags.all_with_key(it => it.employee, id).to_list().all(((key, flag)) => {
+      address = flag.asked else return true
+      earlier.answers_to(address) or not later.answers_to(address) or not is_waiting(after, key)
+    })
+  })
+
+  kept_apart =
+    tx.keeps_rule("nobody gets the address that a flag on them is waiting for", stays_apart)
+  proved require kept_apart
+}
+
+fn is_waiting(db: State, key: FlagKey) -> Bool {
+  db.reviews.get(key.0) is some(review) and review.closed is none and not db.decisions.has(key)
 }
 
 fn removal_rules(before: State, after: State, edit tx: Tx) {

@@ -91,7 +91,7 @@ test "only an administrator or a withdrawal changes the directory" {
 
 test "no employee or address of theirs is forgotten" {
   rule = "no employee or address of theirs is forgotten"
-  moved = Employee { ..employee("amy"), former_emails: ["ann@example.com"] }
+  moved = ann_as("amy")
   expect broken_rule("admin", db => db.employees.put("e1", moved)) is none
   expect broken_rule("admin", db => db.employees.put("e1", employee("amy"))) == rule
   expect broken_rule("admin", db => db.employees.remove("e1")) == rule
@@ -204,4 +204,28 @@ test "only an administrator hands a flag over, and never their own" {
   expect broken_rule("admin", db => db.flags.put((2, 1), anns_flag(asked: "bo"))) is none
   expect broken_rule(each("ann", "sec", "mia"), db => db.flags.put((2, 1), anns_flag(asked: "bo")))
     == "only an administrator hands a flag over, and never their own"
+}
+
+// Ann's address has been edited.
+fn ann_as(name: records.Name) -> Employee {
+  Employee { ..employee(name), former_emails: ["ann@example.com"] }
+}
+
+test "a flag is never asked of its own subject" {
+  rule = "a flag is never asked of its own subject"
+  var before = sample_state()
+  before.employees.put("e1", ann_as("amy"))
+  flag = anns_flag(asked: each("ann", "amy"))
+  expect broken_rule_from(before, "admin", db => db.flags.put((2, 1), flag)) == rule
+  before.reviews.put(2, review(closed: by("admin")))
+  expect broken_rule_from(before, "admin", db => start_next_review(edit db, flag)) == rule
+}
+
+test "nobody gets the address that a flag on them is waiting for" {
+  expect broken_rule("admin", db => db.employees.put("e1", ann_as("mia")))
+    == "nobody gets the address that a flag on them is waiting for"
+
+  var before = sample_state()
+  force_decision(edit before, "mia", :keep)
+  expect broken_rule_from(before, "admin", db => db.employees.put("e1", ann_as("mia"))) is none
 }
