@@ -46,11 +46,36 @@ fn State.flag_to_act_on(self, tx: Tx, key: FlagKey) -> Flag {
 }
 
 pub fn State.decide(edit self, tx: Tx, key: FlagKey, verdict: Verdict, reason: Reason) {
+  // The rules would let this refuse everyone, or save another verdict.
+  claim succeeds == may_decide(old self, key, tx)
+  claim @decisions.differs_only_at(old @decisions, key)
+  claim if succeeds {
+    @decisions.row(key) == Decision { verdict, reason, made: stamp(tx) }
+  }
+
+  claim every id: Text {
+    if succeeds
+        and verdict is :withdraw
+        and @flags.row(key) is some(decided)
+        and decided.finding.employee_id == id {
+      (old @employees).row(id) is some(was)
+        and @employees.row(id) == was.without(decided.finding.system)
+    } else {
+      @employees.row(id) == (old @employees).row(id)
+    }
+  }
+
   flag = @flag_to_act_on(tx, key)
   @decisions.insert(key, Decision { verdict, reason, made: stamp(tx) })
   if verdict is :withdraw {
     @employees.put(flag.finding.employee_id, @subject(flag).without(flag.finding.system))
   }
+}
+
+spec fn may_decide(db: State, key: FlagKey, tx: Tx) -> Bool {
+  is_waiting(db, key)
+    and is_about_someone_else(db, key, tx)
+    and (is_by_security(tx) or is_by_asked(db, key, tx))
 }
 
 pub fn State.may_hand_over(self, viewer: Viewer, key: FlagKey, flag: Flag) -> Bool {

@@ -2,6 +2,7 @@
 import time
 import unicode
 import ../share/comparison { Comparison, Policy }
+import ./scan_spec { folded }
 
 pub type Name = Text
   where not unicode.trim(it).is_empty() and it.char_count() <= 100,
@@ -42,10 +43,17 @@ pub fn Employee.emails_except(self, address: Str) -> List<Text> {
 }
 
 pub fn Employee.holds(self, system: Str) -> Bool {
+  claim result == scan_spec.has_system(self, folded(system))
+
   @systems.any(held => key_of(held) == key_of(system))
 }
 
 pub fn Employee.without(self, system: Str) -> Employee {
+  // It takes away that system, however it's spelled, and nothing else.
+  claim result == Employee { ..self, systems: result.systems }
+  claim every held in result.systems { @systems.has(held) and folded(held) != folded(system) }
+  claim every held in @systems { result.systems.has(held) or folded(held) == folded(system) }
+
   Employee { ..self, systems: @systems.filter(held => key_of(held) != key_of(system)) }
 }
 

@@ -44,7 +44,7 @@ pub State is saved_state.Stored {
     is_signed = decisions.all_new_values(
       before.decisions,
       decision => decision.made,
-      made => made.user_id == tx.user_id and made.at == tx.now,
+      made => is_true_stamp(made, tx),
     )
     kept_signed = tx.keeps_rule("a decision says who made it, and when", is_signed)
     proved require kept_signed
@@ -64,6 +64,8 @@ pub State is saved_state.Stored {
     kept_removal = tx.keeps_rule("nobody confirms the removal of their own access", is_fair_removal)
     proved require kept_removal
 
+    withdrawal_rules(before, after, edit tx)
+
     // This one is only proved, since checking it would scan the directory a second time.
     if not tx.skips_proof {
       proved require every number: Int {
@@ -77,6 +79,7 @@ pub State is saved_state.Stored {
 
 fn is_by_admin(tx: Tx) -> Bool { tx.role >= Role.admin.rank() }
 fn is_by_security(tx: Tx) -> Bool { tx.role >= Role.security.rank() }
+fn is_true_stamp(made: Stamp, tx: Tx) -> Bool { made.user_id == tx.user_id and made.at == tx.now }
 
 fn account_rules(before: State, after: State, edit tx: Tx) {
   // The address says which employee an account is, so a new one would shed their own flags.
@@ -139,6 +142,19 @@ fn review_rules(before: State, after: State, edit tx: Tx) {
 
   kept_closing = tx.keeps_rule("a review only changes by being closed, once", only_closes)
   proved require kept_closing
+
+  is_signed = after.reviews.all_new_values(
+    before.reviews,
+    it => it.started,
+    it => is_true_stamp(it, tx),
+  )
+    and after.reviews.all_new_values(
+      before.reviews,
+      it => it.closed,
+      closed => is_true_stamp(closed else return true, tx),
+    )
+  kept_signed = tx.keeps_rule("a review says who started and closed it, and when", is_signed)
+  proved require kept_signed
 }
 
 // The review has the scan's totals, and its flags numbered from 1, and has gained no others.
@@ -175,6 +191,11 @@ fn flag_rules(before: State, after: State, edit tx: Tx) {
 
   kept_rare = tx.keeps_rule("a flag has enough peers, and few of them hold it", is_rare)
   proved require kept_rare
+
+  is_in_time =
+    after.flags.all_changes(before.flags, (key, was, _) => was is none or is_waiting(before, key))
+  kept_in_time = tx.keeps_rule("a flag is only handed over while it's waiting", is_in_time)
+  proved require kept_in_time
 }
 
 // A flag could reach its own subject by a change to either of them, so this takes two rules.
@@ -206,6 +227,19 @@ fn is_waiting(db: State, key: FlagKey) -> Bool {
   db.reviews.get(key.0) is some(review) and review.closed is none and not db.decisions.has(key)
 }
 
+fn withdrawal_rules(before: State, after: State, edit tx: Tx) {
+  takes_effect = after.decisions.all_changes(before.decisions, (key, _, decision) => {
+    if decision?.verdict != :withdraw { return true }
+    after.flags.get(key) is some(flag)
+      and after.employees.get(flag.finding.employee_id) is some(subject)
+      and not subject.holds(flag.finding.system)
+  })
+
+  kept_effect =
+    tx.keeps_rule("a withdrawal takes the permission out of the directory", takes_effect)
+  proved require kept_effect
+}
+
 fn removal_rules(before: State, after: State, edit tx: Tx) {
   is_due = after.removals.all_changes(before.removals, (key, was, _) => {
     was is none and is_by_security(tx) and before.decisions.get(key)?.verdict == :withdraw
@@ -213,6 +247,10 @@ fn removal_rules(before: State, after: State, edit tx: Tx) {
 
   kept_due = tx.keeps_rule("the security team confirms each withdrawal's removal once", is_due)
   proved require kept_due
+
+  is_signed = after.removals.all_new_values(before.removals, it => it, it => is_true_stamp(it, tx))
+  kept_signed = tx.keeps_rule("a removal says who confirmed it, and when", is_signed)
+  proved require kept_signed
 }
 
 fn is_by_asked(db: State, key: FlagKey, tx: Tx) -> Bool {

@@ -163,6 +163,15 @@ test "a withdrawal takes away its system, and does nothing else" {
   expect broken_rule("mia", db => db.employees.put("e1", stripped)) == rule
 }
 
+test "a withdrawal takes the permission out of the directory, however it's spelled there" {
+  holder = Employee { ..employee("ann"), systems: [each("Vault", "VAULT")] }
+  var before = sample_state()
+  before.employees.put("e1", holder)
+  user_id = each("mia", "admin")
+  expect broken_rule_from(before, user_id, db => force_decision(edit db, user_id, :withdraw))
+    == "a withdrawal takes the permission out of the directory"
+}
+
 test "the first decision on a flag stands" {
   rule = "the first decision on a flag stands"
   var before = sample_state()
@@ -204,6 +213,31 @@ test "only an administrator hands a flag over, and never their own" {
   expect broken_rule("admin", db => db.flags.put((2, 1), anns_flag(asked: "bo"))) is none
   expect broken_rule(each("ann", "sec", "mia"), db => db.flags.put((2, 1), anns_flag(asked: "bo")))
     == "only an administrator hands a flag over, and never their own"
+}
+
+test "a flag is only handed over while it's waiting" {
+  var before = sample_state()
+  force_decision(edit before, "mia", :keep)
+  key = (each(1, 2), 1)
+  expect broken_rule_from(before, "admin", db => db.flags.put(key, anns_flag(asked: "bo")))
+    == "a flag is only handed over while it's waiting"
+}
+
+test "nothing is saved in another's name, or with another time" {
+  forged = each(by("sec"), Stamp { user_id: "admin", at: Moment.epoch() + 1s })
+  decision = Decision { verdict: :keep, reason: "Because", made: forged }
+  expect broken_rule("admin", db => db.decisions.put((2, 1), decision))
+    == "a decision says who made it, and when"
+
+  rule = "a review says who started and closed it, and when"
+  expect broken_rule("admin", db => db.reviews.put(2, review(closed: forged))) == rule
+  var before = sample_state()
+  force_decision(edit before, "mia", :withdraw)
+  before.reviews.put(2, review(closed: by("admin")))
+  next = Review { ..review(), started: forged }
+  expect broken_rule_from(before, "admin", db => db.reviews.put(3, next)) == rule
+  expect broken_rule_from(before, "admin", db => db.removals.put((2, 1), forged))
+    == "a removal says who confirmed it, and when"
 }
 
 // Ann's address has been edited.
