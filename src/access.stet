@@ -103,6 +103,10 @@ pub fn State.review(self, _viewer: Viewer, number: Int) -> Review {
   @reviews.get(number) else fail calls.not_found("There's no such review.")
 }
 
+pub fn State.newest_reviews(self, _viewer: Viewer) -> List<(Int, Review)> {
+  @reviews.all().to_list().reversed()
+}
+
 pub fn State.add_review(edit self, _admin: Staff, take review: Review, flags: [Flag]) -> Int {
   if @is_open(@latest_review()) {
     fail calls.invalid("A review is already open. Close that one first.")
@@ -128,6 +132,12 @@ pub fn State.close_review(edit self, _admin: Staff, tx: Tx, number: Int) {
 pub fn stamp(tx: Tx) -> Stamp { Stamp { user_id: tx.user_id, at: tx.now } }
 
 // ## Flags
+
+// Who may see a flag, for claims. It shares no code with `may_see`.
+pub spec fn State.shows(self, user: User, key: FlagKey) -> Bool {
+  user.role >= Role.security.rank()
+    or (@accounts.row(user.id) is some(account) and @flags.row(key)?.asked == account.email)
+}
 
 fn Viewer.sees_everything(self) -> Bool { @role is not :manager }
 

@@ -138,3 +138,15 @@ pub fn State.confirm_removal(edit self, tx: Tx, key: FlagKey) {
 
   @removals.insert(key, stamp(tx))
 }
+
+// ## For privacy.stet
+
+// What has become of a flag.
+pub data Fate { key: FlagKey, decision: Decision?, removal: Stamp? }
+
+// No mutation can use this, since the rules couldn't be proved of it.
+pub fn State.suppose(edit self, fate: Fate) {
+  Fate { key, decision, removal } = fate
+  if decision is some(made) { @decisions.put(key, made) } else { @decisions.remove(key) }
+  if removal is some(made) { @removals.put(key, made) } else { @removals.remove(key) }
+}

@@ -1,7 +1,8 @@
 // What's waiting for a reviewer.
 import server/backend { User }
+import ./records { Flag, FlagKey }
 import ./reviews { Summary }
-import ./state { State }
+import ./state { State, Viewer }
 
 pub data Waiting {
   key number: Int,
@@ -20,16 +21,21 @@ export query mine(user: User, db: State) -> Queue {
   (viewer, number) = (db.viewer(user), db.latest_review())
   if not db.is_open(number) { return Queue {} }
 
-  decidable =
-    db.flags_in(viewer, number).filter(((key, flag)) => db.obstacle(viewer, key, flag) is none)
-  waiting = decidable.map(((key, flag)) => Waiting {
+  entries = db.flags_in(viewer, number).map(((key, flag)) => entry(db, viewer, key, flag))
+  Queue { review: reviews.summary(db, viewer, number), waiting: present(entries) }
+}
+
+fn entry(db: State, viewer: Viewer, key: FlagKey, flag: Flag) -> Waiting? {
+  if db.obstacle(viewer, key, flag) is not none { return none }
+  Waiting {
     number: key.1,
     name: flag.finding.name,
     system: flag.finding.system,
     peers: flag.finding.comparison.tally().peers,
     holders: flag.finding.comparison.tally().holders,
     is_asked_of_me: viewer.was_asked(flag),
-  })
-
-  Queue { review: reviews.summary(db, viewer, number), waiting }
+  }
 }
+
+// This is kept apart from the State, since privacy.stet's proof can't follow that into a filter.
+fn present(entries: [Waiting?]) -> List<Waiting> { entries.filter_map(it => it) }

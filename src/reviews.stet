@@ -27,7 +27,10 @@ pub data Summary {
 pub Summary is fields.Fields
 
 pub fn summary(db: State, viewer: Viewer, number: Int) -> Summary {
-  review = db.review(viewer, number)
+  summary_of(db, viewer, number, db.review(viewer, number))
+}
+
+fn summary_of(db: State, viewer: Viewer, number: Int, review: Review) -> Summary {
   verdicts = db.flags_in(viewer, number).map(((key, _)) => db.decision(viewer, key)?.verdict)
   Summary {
     number,
@@ -51,9 +54,7 @@ export query one(user: User, db: State, review: Int) -> Summary {
 // Gives the newest first.
 export query list(user: User, db: State) -> List<Summary> {
   viewer = db.viewer(user)
-  var summaries = List<Summary>()
-  for number in reverse 1..=db.latest_review() { summaries.push(summary(db, viewer, number)) }
-  summaries
+  db.newest_reviews(viewer).map(((number, review)) => summary_of(db, viewer, number, review))
 }
 
 // What a review would find if it started now. `scopes` has the peer group of each flag.

@@ -1,0 +1,78 @@
+// Proves that a manager can't tell whether another's flag has been decided or its removal
+// confirmed, or how, why, when or by whom. Each function asks a query, changes those rows, and asks
+// again. Nothing calls them. Add one for each new query that a manager may use.
+import server/backend { User }
+import ./flags
+import ./queue
+import ./removals
+import ./reviews
+import ./state { Fate, State }
+
+// A refusal could give a secret away too, so it's caught and compared.
+type Outcome<T, E> = replied(T) | refused(E)
+
+fn outcome<T, E>(ask: fn() -> T fails E) -> Outcome<T, E> {
+  :replied(ask() catch refusal { return :refused(refusal) })
+}
+
+pub fn flag_list_hides(edit db: State, fate: Fate, user: User, review: Int) -> ProofOnly<Bool>
+    fails nothing {
+  claim result
+
+  before = outcome(() => flags.list(user, db, review))
+  db.suppose(fate)
+  after = outcome(() => flags.list(user, db, review))
+  proof_only(db.shows(user, fate.key) or identical(before, after))
+}
+
+pub fn one_flag_hides(
+  edit db: State,
+  fate: Fate,
+  user: User,
+  review: Int,
+  number: Int,
+) -> ProofOnly<Bool> fails nothing {
+  claim result
+
+  before = outcome(() => flags.one(user, db, review, number))
+  db.suppose(fate)
+  after = outcome(() => flags.one(user, db, review, number))
+  proof_only(db.shows(user, fate.key) or identical(before, after))
+}
+
+pub fn review_list_hides(edit db: State, fate: Fate, user: User) -> ProofOnly<Bool> fails nothing {
+  claim result
+
+  before = outcome(() => reviews.list(user, db))
+  db.suppose(fate)
+  after = outcome(() => reviews.list(user, db))
+  proof_only(db.shows(user, fate.key) or identical(before, after))
+}
+
+pub fn one_review_hides(edit db: State, fate: Fate, user: User, review: Int) -> ProofOnly<Bool>
+    fails nothing {
+  claim result
+
+  before = outcome(() => reviews.one(user, db, review))
+  db.suppose(fate)
+  after = outcome(() => reviews.one(user, db, review))
+  proof_only(db.shows(user, fate.key) or identical(before, after))
+}
+
+pub fn queue_hides(edit db: State, fate: Fate, user: User) -> ProofOnly<Bool> fails nothing {
+  claim result
+
+  before = outcome(() => queue.mine(user, db))
+  db.suppose(fate)
+  after = outcome(() => queue.mine(user, db))
+  proof_only(db.shows(user, fate.key) or identical(before, after))
+}
+
+pub fn removal_list_hides(edit db: State, fate: Fate, user: User) -> ProofOnly<Bool> fails nothing {
+  claim result
+
+  before = outcome(() => removals.list(user, db))
+  db.suppose(fate)
+  after = outcome(() => removals.list(user, db))
+  proof_only(db.shows(user, fate.key) or identical(before, after))
+}
