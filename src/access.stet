@@ -139,6 +139,8 @@ pub spec fn State.shows(self, user: User, key: FlagKey) -> Bool {
     or (@accounts.row(user.id) is some(account) and @flags.row(key)?.asked == account.email)
 }
 
+pub spec fn State.saved_flag(self, key: FlagKey) -> Flag? { @flags.row(key) }
+
 fn Viewer.sees_everything(self) -> Bool { @role is not :manager }
 
 // A flag that no manager was asked about is asked of everyone who sees everything.
@@ -150,7 +152,25 @@ fn Viewer.may_see(self, flag: Flag) -> Bool { @sees_everything() or flag.asked =
 
 // Returns those that the viewer may see, rarest first.
 pub fn State.flags_in(self, viewer: Viewer, review: Int) -> List<(FlagKey, Flag)> {
+  claim every (key, flag) in result {
+    key.0 == review and @flags.row(key) == flag and viewer.may_see(flag)
+  }
+
+  claim every number: Int {
+    if @flags.row((review, number)) is some(flag) and viewer.may_see(flag) {
+      result.has(((review, number), flag))
+    }
+  }
+
+  claim is_in_order(result)
+
   @flags.all().under(review).to_list().filter(((_, flag)) => viewer.may_see(flag))
+}
+
+spec fn is_in_order(flags: [(FlagKey, Flag)]) -> Bool {
+  every j in 0..flags.size {
+    every i in 0..j { flags[i].0.1 < flags[j].0.1 }
+  }
 }
 
 pub fn State.flags_about(self, viewer: Viewer, employee_id: Str) -> List<(FlagKey, Flag)> {

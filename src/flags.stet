@@ -54,8 +54,37 @@ table status_of(verdict: Verdict?, is_open: Bool) -> Status {
   none            | false => :lapsed
 }
 
+// The user may see this flag, and it has the saved one's employee, system and figures.
+spec fn is_fairly_shown(shown: ListedFlag, db: State, user: User) -> Bool {
+  key = (shown.review, shown.number)
+  saved = db.saved_flag(key)?.finding else return false
+  db.shows(user, key)
+    and shown.name == saved.name
+    and shown.system == saved.system
+    and shown.scope == saved.comparison.scope
+    and shown.peers == saved.comparison.tally_in(shown.scope).peers
+    and shown.holders == saved.comparison.tally_in(shown.scope).holders
+}
+
 // Gives the rarest first.
 export query list(user: User, db: State, review: Int) -> List<ListedFlag> {
+  // It has just the flags that the user may see, as they were saved, and in that order.
+  claim if succeeds {
+    every it in result { it.review == review and is_fairly_shown(it, db, user) }
+  }
+
+  claim every number: Int {
+    if succeeds
+        and db.saved_flag((review, number)) is not none
+        and db.shows(user, (review, number)) {
+      any it in result { it.number == number }
+    }
+  }
+
+  claim if succeeds {
+    every i in 1..result.size { result[i - 1].number < result[i].number }
+  }
+
   viewer = db.viewer(user)
   db.flags_in(viewer, review).map(((key, flag)) => listed(db, viewer, key, flag))
 }
@@ -73,6 +102,13 @@ pub data FlagDetail {
 }
 
 export query one(user: User, db: State, review: Int, number: Int) -> FlagDetail {
+  claim if succeeds {
+    result.flag.review == review and result.flag.number == number
+  }
+
+  claim if succeeds { is_fairly_shown(result.flag, db, user) }
+  claim if succeeds and result.earlier is some(earlier) { is_fairly_shown(earlier, db, user) }
+
   viewer = db.viewer(user)
   key = (review, number)
   flag = db.flag(viewer, key)

@@ -1,6 +1,7 @@
 // The withdrawn permissions, which someone has to switch off in the systems themselves.
 import fields
 import server/backend { Tx, User }
+import ./roles { Role }
 import ./state { State }
 
 pub data Removal {
@@ -19,6 +20,8 @@ pub Removal is fields.Fields
 
 // Gives those that are still to do first, and the oldest of them first.
 export query list(user: User, db: State) -> List<Removal> {
+  claim if user.role < Role.security.rank() { fails }
+
   removals = db.withdrawals(db.viewer(user)).map(withdrawal => Removal {
     review: withdrawal.key.0,
     number: withdrawal.key.1,
