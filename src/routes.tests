@@ -7,6 +7,7 @@ import ./flags { deciding }
 import ./imports { import_file }
 import ./main { play }
 import ./people { address_of, invited }
+import ./privacy { pry }
 import ./reviews { starting }
 
 // This finds each export by itself.
@@ -85,6 +86,7 @@ test "only an administrator can tell who has been invited" with scenarios {
       () => admin.post_call(Server.people.invite("Ann", address_of("ann"), :manager)),
       () => admin.post_call(Server.people.invite("Ann", address_of("amy"), :manager)),
     )
+    for outsider in [bo, anonymous()] { pry(outsider) }
   })
 }
 

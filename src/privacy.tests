@@ -1,0 +1,154 @@
+// Each of these plays a scene twice, changing only a secret, and fails if any query or mutation
+// then sends an outsider something different. They cover what privacy.stet's proofs leave out.
+import calls { Edit, Seen }
+import server/scenarios { Reply, TestClient, anonymous }
+import server/two_worlds
+import ../share/comparison { Policy }
+import ./account { signed_in }
+import ./details { Details }
+import ./employees { sales_rep }
+import ./flags { deciding }
+import ./imports { employee_id, import_file }
+import ./main { play }
+import ./people { address_of, invited }
+import ./reviewers
+import ./reviews { starting }
+
+with scenarios
+
+const header = "name,email,department,title,manager,systems\n"
+
+// A review asks Mia about Ann in flag 1, and Ned about Bo in flag 2.
+const company = header + """
+  Mia,mia@example.com,Sales,Rep,,
+  Ned,ned@example.com,Sales,Rep,,
+  Ann,ann@example.com,Sales,Rep,mia@example.com,Vault
+  Bo,bo@example.com,Sales,Rep,ned@example.com,Ledger
+  """
+
+const policy = Policy { least_peers: 1 }
+
+fn play_with_review(scene: fn()) {
+  play(() => {
+    admin = signed_in("admin")
+    import_file(admin, company)
+    _ = admin.send(starting("Spring review", policy: policy))
+    scene()
+  })
+}
+
+// two_worlds makes up calls of its own, but might not hit on these arguments.
+pub fn pry(outsider: TestClient) {
+  _ = outsider.post_call(Server.flags.one(1, 2))
+  _ = outsider.post_call(deciding(2, :keep))
+  _ = outsider.post_call(Server.reviewers.hand_over(1, 2, Seen.of("Ned"), ""))
+  _ = outsider.post_call(Server.removals.confirm(1, 2))
+  _ = outsider.post_call(Server.imports.apply(company, true, Seen.of([])))
+  _ = outsider.post_call(starting("Summer review", policy: policy))
+}
+
+test "only an administrator can tell that an employee has been added" {
+  set_time_limit(5m)
+  two_worlds.run(play_with_review, worlds => {
+    (admin, (mia, _), (sam, _)) = (signed_in("admin"), invited("mia"), invited("sam", :security))
+    admin.send(deciding(2, :withdraw))  // so that Sam has a removal to see
+    newcomer = sales_rep("Cy", systems: ["Vault"], manager_id: employee_id(admin, "Mia"))
+    _ = worlds.secretly(
+      owner: admin,
+      outsiders: [copy mia, copy sam, anonymous()],
+      () => admin.post_call(Server.employees.add(newcomer)),
+    )
+    for outsider in [mia, sam, anonymous()] { pry(outsider) }
+  })
+}
+
+test "a manager can't tell that another's report has been edited, or has left" {
+  set_time_limit(5m)
+  two_worlds.run(play_with_review, worlds => {
+    (admin, (mia, _)) = (signed_in("admin"), invited("mia"))
+    id = employee_id(admin, "Bo")
+    was = admin.send(Server.employees.one(id)).details
+    now = Details {
+      name: "Rob",
+      email: address_of("rob"),
+      department: "IT",
+      title: "Lead",
+      systems: ["Vault"],
+    }
+
+    _ = worlds.secretly(owner: admin, outsiders: [copy mia], () => {
+      admin.send(Server.employees.set_left(id, true))
+      admin.post_call(Server.employees.update(id, Edit.of(was, now)))
+    })
+
+    pry(mia)
+  })
+}
+
+fn start_with(admin: TestClient, bos_systems: Str, neds_systems: Str) -> Reply {
+  import_file(
+    admin,
+    header + """
+      Bo,bo@example.com,Sales,Rep,ned@example.com,{bos_systems}
+      Ned,ned@example.com,Sales,Rep,,{neds_systems}
+      """,
+  )
+  admin.post_call(starting("Spring review", policy: policy))
+}
+
+// Everyone sees a review's total of permissions, so that's the same in both worlds. Bo's flags come
+// after Ann's, since a flag's number does show how many come before it (see NOTES.md).
+test "neither another manager nor the employee can tell that they've been flagged" {
+  set_time_limit(5m)
+  two_worlds.run(play, worlds => {
+    (admin, (mia, _), (bo, _)) = (signed_in("admin"), invited("mia"), invited("bo"))
+    import_file(admin, company)
+    _ = worlds.secretly_either(
+      owner: admin,
+      outsiders: [copy mia, copy bo],
+      () => start_with(admin, "Ledger;Payroll", ""),
+      () => start_with(admin, "Ledger", "Ledger"),
+    )
+    for outsider in [mia, bo] { pry(outsider) }
+  })
+}
+
+test "neither another manager nor the employee can tell that a flag has been handed over" {
+  set_time_limit(5m)
+  two_worlds.run(play_with_review, worlds => {
+    (admin, (mia, _), (bo, _), (_, cy_id)) =
+      (signed_in("admin"), invited("mia"), invited("bo"), invited("cy"))
+    handing = Server.reviewers.hand_over(1, 2, Seen.of("Ned"), cy_id)
+    _ = worlds.secretly(
+      owner: admin,
+      outsiders: [copy mia, copy bo],
+      () => admin.post_call(handing),
+    )
+    for outsider in [mia, bo] { pry(outsider) }
+  })
+}
+
+test "a manager can't tell what became of a flag that was taken from them" {
+  set_time_limit(5m)
+  two_worlds.run(play_with_review, worlds => {
+    ((mia, mia_id), (ned, _)) = (invited("mia"), invited("ned"))
+    signed_in("admin").send(Server.reviewers.hand_over(1, 2, Seen.of("Ned"), mia_id))
+    _ = worlds.secretly(
+      owner: mia,
+      outsiders: [copy ned],
+      () => mia.post_call(deciding(2, :withdraw)),
+    )
+    pry(ned)
+  })
+}
+
+test "a manager can't tell that a removal has been confirmed, even one that they asked for" {
+  set_time_limit(5m)
+  two_worlds.run(play_with_review, worlds => {
+    (admin, (ned, _)) = (signed_in("admin"), invited("ned"))
+    ned.send(deciding(2, :withdraw))
+    confirming = Server.removals.confirm(1, 2)
+    _ = worlds.secretly(owner: admin, outsiders: [copy ned], () => admin.post_call(confirming))
+    pry(ned)
+  })
+}
