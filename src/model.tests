@@ -1,0 +1,337 @@
+// Runs generated actions on the server and on a plain model of NOTES.md, and after each one
+// compares what everyone is sent. The model calls none of the server's code.
+import calls { Seen }
+import server/scenarios { TestClient, kill, start }
+import ../share/comparison { Policy }
+import ./account { signed_in }
+import ./details { Details }
+import ./employees { edit_employee }
+import ./flags
+import ./main { play }
+import ./people { address_of, invited }
+import ./queue
+import ./records { Name, Verdict }
+import ./removals
+import ./reviewers
+import ./reviews { starting }
+import ./roles { Role }
+
+// Each of these is an account and its address.
+table Login | role: Role {
+  ann       | :admin
+  bo        | :security
+  cy        | :manager
+  di        | :manager
+  eve       | :manager
+}
+
+// The employees, in order of name. At first Ann has the address ann, and so on. Fay has no account.
+table Who | department: Name | title: Name {
+  ann     | "Sales"          | "Rep"
+  bo      | "Sales"          | "Rep"
+  cy      | "Sales"          | "Rep"
+  di      | "Sales"          | "Lead"
+  fay     | "IT"             | "Rep"
+}
+
+table System | label: Name {
+  ledger     | "Ledger"
+  payroll    | "Payroll"
+  vault      | "Vault"
+}
+
+type Number = Int where 1 <= it <= 4
+type Least = Int where 1 <= it <= 4
+
+type Action =
+  | toggle(Who, System)
+  | readdress(Who, Login)
+  | report_to(Who, Who)
+  | fay_leaves_or_returns
+  | start_review(Least)
+  | close_review
+  | decide(Login, Number, Verdict)
+  | hand_over(Login, Number, Login)
+  | confirm(Login, Number)
+  | crash
+
+// ## The model
+
+// Their current address is the last.
+data Worker {
+  who: Who,
+  addresses: List<Text>,
+  systems: List<System>,
+  manager: Who? = none,
+  has_left: Bool = false,
+}
+
+data ModelFlag {
+  who: Who,
+  system: System,
+  peers: Int,
+  holders: Int,
+  asked: Text?,
+  verdict: Verdict? = none,
+  decided_by: Text = "",
+  is_removed: Bool = false,
+}
+
+// `flags` has those of the latest review.
+data Model {
+  workers: List<Worker>,
+  disabled: List<Text> = [],
+  review: Int = 0,
+  is_open: Bool = false,
+  flags: List<ModelFlag> = [],
+}
+
+fn Worker.new(who: Who, systems: [System]) -> Worker {
+  Worker { who, addresses: [who.name], systems }
+}
+
+fn Worker.address(self) -> Text { @addresses[@addresses.size - 1] }
+
+// A permission is rare if at most half of the peers hold it.
+fn Model.flags_by_hand(self, least: Int) -> List<ModelFlag> {
+  staff = @workers.filter(it => not it.has_left)
+  var found = List<ModelFlag>()
+  for worker in staff {
+    others = staff.filter(it => it.who != worker.who)
+    department = others.filter(it => it.who.department == worker.who.department)
+    job = department.filter(it => it.who.title == worker.who.title)
+    group = if job.size >= least {
+      job
+    } else if department.size >= least {
+      department
+    } else {
+      others
+    }
+
+    askable = others.filter(it => not worker.addresses.has(it.address()))
+    asked = askable.first_where(it => it.who == worker.manager)?.address()
+    for system in System.all.filter(it => worker.systems.has(it)) {
+      holders = group.count(it => it.systems.has(system))
+      if 2 * holders <= group.size {
+        found.push(ModelFlag { who: worker.who, system, peers: group.size, holders, asked })
+      }
+    }
+  }
+
+  // Every group's size divides 12.
+  found.sorted_by(it => (it.holders * 12 / it.peers, -it.peers, Int(it.who)))
+}
+
+fn Model.is_own(self, login: Login, flag: ModelFlag) -> Bool {
+  @workers[Int(flag.who)].addresses.has(login.name)
+}
+
+fn Model.is_waiting(self, flag: ModelFlag) -> Bool { @is_open and flag.verdict is none }
+
+fn sees(login: Login, flag: ModelFlag) -> Bool {
+  login.role != :manager or flag.asked == login.name
+}
+
+fn Model.may_decide(self, login: Login, flag: ModelFlag) -> Bool {
+  @is_waiting(flag) and sees(login, flag) and not @is_own(login, flag)
+}
+
+fn Model.allows(self, action: Action) -> Bool {
+  match action {
+    :decide(login, _, _) | :hand_over(login, _, _) | :confirm(login, _)
+      if @disabled.has(login.name) => false
+    :readdress(who, login) => @workers.all(it => it.who == who or it.address() != login.name)
+      and not @flags.any(it => it.who == who and it.asked == login.name and @is_waiting(it))
+    :report_to(who, manager) => who != manager
+    :start_review(least) => not @is_open and @workers.count(it => not it.has_left) > least
+    :close_review => @is_open
+    :decide(login, number, _) => @flags.get(number - 1) is some(flag) and @may_decide(login, flag)
+    :hand_over(login, number, chosen) => @flags.get(number - 1) is some(flag)
+      and login.role == :admin
+      and @may_decide(login, flag)
+      and not @is_own(chosen, flag)
+    :confirm(login, number) => @flags.get(number - 1) is some(flag)
+      and login.role != :manager
+      and flag.verdict == :withdraw
+      and not flag.is_removed
+      and not @is_own(login, flag)
+    :toggle(_, _) | :fay_leaves_or_returns | :crash => true
+  }
+}
+
+fn Model.leave_or_return(edit self, who: Who) {
+  in_use = @workers.filter(it => it.who != who).map(it => it.address())
+  edit worker = @workers[Int(who)]
+  worker.has_left = not worker.has_left
+  if worker.has_left {
+    @disabled.append(worker.addresses.filter(it => not in_use.has(it)))
+  }
+}
+
+fn Model.apply(edit self, action: Action) {
+  match action {
+    :toggle(who, system) => {
+      edit worker = @workers[Int(who)]
+      worker.systems = System.all.filter(it => worker.systems.has(it) != (it == system))
+    }
+    :readdress(who, login) => @workers[Int(who)].addresses.push(login.name)
+    :report_to(who, manager) => @workers[Int(who)].manager = manager
+    :fay_leaves_or_returns => @leave_or_return(:fay)
+    :start_review(least) => (@review, @is_open, @flags) = (@review + 1, true, @flags_by_hand(least))
+    :close_review => @is_open = false
+    :decide(login, number, verdict) => {
+      edit flag = @flags[number - 1]
+      (flag.verdict, flag.decided_by) = (verdict, login.name)
+      if verdict == :withdraw {
+        @workers[Int(flag.who)].systems.retain(it => it != flag.system)
+      }
+    }
+    :hand_over(_, number, chosen) => @flags[number - 1].asked = chosen.name
+    :confirm(_, number) => @flags[number - 1].is_removed = true
+    :crash => {}
+  }
+}
+
+// ## The server
+
+// `accounts` has each Login's client and id, and `ids` has each Who's.
+data Company { admin: TestClient, accounts: List<(TestClient, Text)>, ids: List<Text> }
+
+fn Company.new(model: Model) -> Company {
+  admin = signed_in("admin")
+  ids = model.workers.map(worker => admin.send(Server.employees.add(Details {
+    name: Name.of(worker.who.name) else panic("it isn't blank"),
+    email: address_of(worker.address()),
+    department: worker.who.department,
+    title: worker.who.title,
+    systems: worker.systems.map(it => it.label),
+  })))
+
+  Company { admin, accounts: Login.all.map(login => invited(login.name, login.role)), ids }
+}
+
+fn Company.client(self, login: Login) -> TestClient { @accounts[Int(login)].0 }
+
+fn Company.apply(self, action: Action, review: Int) {
+  match action {
+    :toggle(who, system) => edit_employee(@admin, @ids[Int(who)], entered => {
+      entered.systems =
+        System.all.filter(it => entered.systems.has(it.label) != (it == system)).map(it => it.label)
+    })
+    :readdress(who, login) =>
+      edit_employee(@admin, @ids[Int(who)], it => it.email = address_of(login.name))
+    :report_to(who, manager) =>
+      edit_employee(@admin, @ids[Int(who)], it => it.manager_id = @ids[Int(manager)])
+    :fay_leaves_or_returns => {
+      id = @ids[Int(Who.fay)]
+      @admin.send(Server.employees.set_left(id, not @admin.send(Server.employees.one(id)).has_left))
+    }
+    :start_review(least) =>
+      _ = @admin.send(starting("Review", policy: Policy { least_peers: least, rare_percent: 50 }))
+    :close_review => @admin.send(Server.reviews.close(review))
+    :decide(login, number, verdict) =>
+      @client(login).send(Server.flags.decide(review, number, verdict, "I checked."))
+    :hand_over(login, number, chosen) => {
+      seen = Seen.of(@admin.send(Server.flags.one(review, number)).flag.asked)
+      @client(login)
+        .send(Server.reviewers.hand_over(review, number, seen, @accounts[Int(chosen)].1))
+    }
+    :confirm(login, number) => @client(login).send(Server.removals.confirm(review, number))
+    :crash => {
+      kill()
+      start([])
+    }
+  }
+}
+
+// ## Comparing them
+
+fn expect_same_view(company: Company, model: Model, login: Login) {
+  client = company.client(login)
+  if model.disabled.has(login.name) {
+    expect client.send(Server.queue.mine()) fails e and e.kind is :signed_out
+    return
+  }
+
+  var listed = List<Text>(), waiting = List<Int>()
+  for position, flag in model.flags {
+    if model.may_decide(login, flag) { waiting.push(position + 1) }
+    if not sees(login, flag) { continue }
+    status = match flag.verdict {
+      some(:keep) => "kept"
+      some(:withdraw) => "withdrawn"
+      none => if model.is_open { "waiting" } else { "lapsed" }
+    }
+
+    listed.push(
+      "{position + 1} {flag.who.name} {flag.system.label} {flag.holders}/{flag.peers} {status} {flag.decided_by}"
+    )
+  }
+
+  expect client.send(Server.queue.mine()).waiting.map(it => it.number) == waiting
+  expect listed == client.send(Server.flags.list(model.review)).map(it => {
+    "{it.number} {it.name} {it.system} {it.holders}/{it.peers} {it.status.name} {it.decided_by}"
+  })
+}
+
+fn take_step(company: Company, edit model: Model, action: Action) {
+  if model.allows(action) {
+    company.apply(action, model.review)
+    model.apply(action)
+  } else {
+    // A 500 would mean that only a saved rule had stopped it.
+    expect company.apply(action, model.review) fails e
+      and e.kind is :invalid | :forbidden | :not_found | :signed_out
+  }
+
+  for login in Login.all { expect_same_view(company, model, login) }
+  expect company.admin.send(Server.employees.list()).map(it => it.systems)
+    == model.workers.map(worker => worker.systems.map(it => Text(it.label)))
+  removed = company.admin.send(Server.removals.list()).filter(it => it.review == model.review)
+  expect removed
+      .sorted_by(it => it.number)
+      .map(it => "{it.name} {it.system} {it.removed_at is not none}")
+    == model.flags
+      .filter(it => it.verdict == :withdraw)
+      .map(it => "{it.who.name} {it.system.label} {it.is_removed}")
+}
+
+fn compare(actions: [Action]) {
+  play(() => {
+    var model = Model {
+      workers: [
+        Worker(:ann, [:vault]), Worker(:bo, [:ledger]), Worker(:cy, [:vault]),
+        Worker(:di, []), Worker(:fay, [:payroll]),
+      ],
+    }
+
+    company = Company(model)
+    opening: [Action] = [
+      :report_to(:ann, :cy), :report_to(:cy, :di), :report_to(:di, :fay), :start_review(2),
+    ]
+    for action in opening + actions { take_step(company, edit model, action) }
+  })
+}
+
+type Actions = List<Action> where 10 <= it.size <= 30
+
+test "the server agrees with a plain model of the rules" (actions: Actions) with scenarios {
+  set_time_limit(5m)
+  compare(actions)
+}
+
+// Generated actions seldom line up like these.
+test "they agree when two people swap addresses during a review" with scenarios {
+  compare([
+    :readdress(:di, :eve), :readdress(:cy, :di), :decide(:di, 4, :withdraw), :readdress(:cy, :di),
+    :readdress(:di, :cy), :toggle(:cy, :payroll), :confirm(:bo, 4), :close_review, :start_review(2),
+  ])
+}
+
+test "they agree when someone who was handed a flag leaves, and then returns" with scenarios {
+  compare([
+    :readdress(:fay, :eve), :hand_over(:ann, 2, :eve), :hand_over(:ann, 1, :eve),
+    :fay_leaves_or_returns, :decide(:eve, 2, :keep), :decide(:bo, 1, :withdraw), :close_review,
+    :start_review(4), :start_review(3), :fay_leaves_or_returns,
+  ])
+}
