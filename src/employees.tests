@@ -78,6 +78,18 @@ test "someone who has left can't sign in, even under a former address" {
   })
 }
 
+test "when someone leaves, whoever now has their former address can still sign in" {
+  play(() => {
+    admin = signed_in("admin")
+    id = admin.send(Server.employees.add(sales_rep("Ann")))
+    edit_employee(admin, id, leaver => leaver.email = address_of("annie"))
+    _ = admin.send(Server.employees.add(sales_rep("Ann")))
+    (new_ann, _) = invited("ann")
+    admin.send(Server.employees.set_left(id, true))
+    expect new_ann.send(Server.account.me()).name == "ann"
+  })
+}
+
 // ## Through the page
 
 test "an administrator adds an employee, edits them, and marks them as having left" with test_tabs {

@@ -172,6 +172,17 @@ test "an earlier decision is shown only for the same system, and to those who co
   })
 }
 
+test "a flag says if its employee has left, and can still be decided" {
+  play(() => {
+    (admin, (omar, _)) = (sample_review(), invited("omar"))
+    expect omar.send(Server.flags.one(1, danas_payroll)).news is none
+    admin.send(Server.employees.set_left(employee_id(admin, "Dana Whitfield"), true))
+    expect omar.send(Server.flags.one(1, danas_payroll)).news
+      == "Dana Whitfield has left the company since this review started."
+    omar.send(deciding(danas_payroll, :withdraw))
+  })
+}
+
 // ## Through the page
 
 pub fn decide_in(tab: BrowserTab, choice: Str, reason: Str) {

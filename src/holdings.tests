@@ -3,7 +3,7 @@ import server/scenarios
 import ./flags { deciding }
 import ./imports { employee_id }
 import ./main { play }
-import ./reviews { sample_review }
+import ./reviews { sample_review, starting }
 
 test "an employee's page compares each system as it is today" with scenarios, test_tabs {
   play(() => {
@@ -17,5 +17,16 @@ test "an employee's page compares each system as it is today" with scenarios, te
     tab.visit("/employees/{employee_id(admin, "Tomás Herrera")}")
     expect tab.texts(css("tbody del")) == ["AWS Production"]
     expect tab.texts(css("tbody .badge")) == ["Withdrawn"]
+  })
+}
+
+test "what's unusual goes by the latest review's policy" with scenarios {
+  play(() => {
+    admin = sample_review()
+    asking = Server.holdings.list(employee_id(admin, "Priya Raman"))
+    expect admin.send(asking).filter(it => it.is_unusual).map(it => it.system) == ["AWS Production"]
+    admin.send(Server.reviews.close(1))
+    _ = admin.send(starting("Summer review", policy: Policy { rare_percent: 0 }))
+    expect not admin.send(asking).any(it => it.is_unusual)
   })
 }

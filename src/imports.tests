@@ -95,6 +95,20 @@ test "a file with someone's former address doesn't list them a second time" {
   })
 }
 
+test "an import disables those who have left, and is refused if that includes its sender" {
+  play(() => {
+    (admin, (bo, _), (mia, _)) = (signed_in("admin"), invited("bo", :admin), invited("mia"))
+    import_file(admin, first_file)
+    expect import_file(bo, second_file, is_everyone: true) fails e
+      and e.message == "You can't mark yourself as having left."
+    expect admin.send(Server.imports.preview(first_file, true)) == Preview { unchanged: 3 }
+
+    import_file(admin, second_file, is_everyone: true)
+    expect bo.send(Server.account.me()) fails e and e.kind is :signed_out
+    expect mia.send(Server.account.me()).name == "mia"
+  })
+}
+
 test "only an administrator can import" {
   play(() => {
     shown = signed_in("admin").send(Server.imports.preview(first_file, false))

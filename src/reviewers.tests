@@ -89,6 +89,18 @@ test "a new review is mailed to those who are asked about something, and so is a
   })
 }
 
+test "the mail names no employee or system, and isn't sent to a disabled account" {
+  play(() => {
+    (admin, _, (_, maya_id)) = (sample_company(), invited("grace"), invited("maya"))
+    admin.send(Server.people.set_disabled(maya_id, true))
+    since = checkpoint()
+    _ = admin.send(starting("Spring review"))
+    expect mail_to("maya", since) is none
+    expect last_as_reply(since.outgoing_calls("MAIL grace@example.com")).body
+      == "Please keep or withdraw 1 permission by 2027-03-15.\n\nhttps://app.example\n"
+  })
+}
+
 test "an administrator sees who is behind, and reminds or invites them" with test_tabs {
   play(() => {
     (admin, (omar, _)) = (sample_review(), invited("omar"))

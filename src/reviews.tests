@@ -70,6 +70,17 @@ test "a review doesn't start with too few employees, or a date that has passed" 
   })
 }
 
+test "a date hasn't passed until it has in the last time zone" {
+  play(() => {
+    admin = sample_company()
+    due_on_the_first = Server.reviews.start("Rushed review", march(1), Policy {})
+    scenarios.wait(26h + 55m)  // It's now 11:55 UTC on March 2.
+    admin.send(Server.reviews.close(admin.send(due_on_the_first)))
+    scenarios.wait(10m)
+    expect admin.send(due_on_the_first) fails e and e.message == "That date has passed."
+  })
+}
+
 test "of two administrators who start a review at once, one succeeds" {
   play(() => {
     admins = [sample_company(), invited("alex", :admin).0]

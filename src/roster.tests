@@ -19,6 +19,13 @@ test "every bad row is reported, with its line" {
   ]
 }
 
+test "a row may have 200 systems, and no more" {
+  row = "Ann,ann@example.com,Sales,Rep,"
+    + List.filled_by(200, number => "System {number}").join(";")
+  expect read(header + row).problems.is_empty()
+  expect read(header + row + ";Vault").problems == ["Line 2: there are more than 200 systems."]
+}
+
 expect read(header).problems == ["The file lists nobody."]
 expect read("name,email,department,title\n").problems == ["There's no column called “systems”."]
 expect read(header + "Ann,ann@example.com\n").problems[0].starts_with("Line 2: ")

@@ -79,7 +79,8 @@ def check_review(company):
     assert sorted(found) == sorted(expected_flags(company))
     assert {flag["scope"] for flag in flags} == {"job", "department", "company"}
     shares = [fractions.Fraction(flag["holders"], flag["peers"]) for flag in flags]
-    assert shares == sorted(shares)
+    ranks = [(share, -flag["peers"], int(flag["name"][1:])) for share, flag in zip(shares, flags)]
+    assert ranks == sorted(ranks)
 
     call("flags/decide", review=review, number=1, verdict="withdraw", reason="Not needed.")
     assert len(call("queue/mine")["waiting"]) == len(flags) - 1
