@@ -36,6 +36,14 @@ pub fn one_flag_hides(
 
   before = outcome(() => flags.one(user, db, review, number))
   db.suppose(fate)
+
+  // The earlier decision comes from the employee's history, which has only what the user may see.
+  prove every id: Text {
+    if not db.shows(user, fate.key) and db.viewer(user) returns viewer {
+      identical(flags.history(old db, viewer, id), flags.history(db, viewer, id))
+    }
+  }
+
   after = outcome(() => flags.one(user, db, review, number))
   proof_only(db.shows(user, fate.key) or identical(before, after))
 }

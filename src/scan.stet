@@ -84,14 +84,7 @@ fn current_staff(directory: Directory) -> List<(Text, Employee)> {
   }
 
   var staff = List<(Text, Employee)>()
-  spec var done = 0
   for id, employee in directory {
-    invariant 0 <= done <= directory.size and done + _rest.size() == directory.size
-    invariant staff == directory.entry_list()[..done]
-      .filter(it => not it.value.has_left)
-      .map(it => (it.key, it.value))
-
-    spec done += 1
     if not employee.has_left { staff.push((id, employee)) }
   }
 

@@ -175,10 +175,6 @@ proof fn has_its_flag(outlier: Outlier, flags: [Flag], found: [Outlier], staff: 
     and found.has(outlier)
     and outlier.position < staff.size
   claim flags.any(flag => scan_spec.is_about(flag, staff[outlier.position].0, outlier.system))
-
-  if found.find(outlier) is some(i) {
-    prove scan_spec.is_about(flags[i], staff[outlier.position].0, outlier.system)
-  }
 }
 
 proof fn nothing_is_missed(
