@@ -6,6 +6,8 @@
 - **What if even the company is too small?** Nothing is flagged on too few peers, so the review is refused until there are more employees or the minimum is lowered.
 - **Does withdrawing switch the access off?** The app isn't connected to the company's systems. A withdrawal takes the permission out of the directory at once, and waits on a list until someone confirms that it's gone from the system itself.
 - **How far is an administrator trusted?** An account and an employee are the same person if they share an email address. An administrator can't decide their own flags, but they write the directory and send the invitations. So they could leave out a permission of their own, or invite themselves under a second address. The app can't detect either.
+- **May a manager learn a little from numbers?** A flag's number is its rank in the whole review, so it shows how many flags come before it, though not whose. Everyone also sees a review's totals of employees and permissions, and each of their flags counts the holders in the job, the department and the company. Hiding the ranks would change every flag's address, so they stay.
+- **What if an address is given to someone new?** A flag is asked of an address, so whoever signs in with it sees the flags that are still asked of it, even settled ones on themselves. Hand the waiting ones over first.
 
 ## Rules that must always hold
 

@@ -8,26 +8,47 @@ Sign in at http://127.0.0.1:8081. To try it, load the sample company under Emplo
 
 ## What's proved, and what's tested
 
-**Proved for every mutation,** in src/rules.stet:
-- The first decision on a flag is never changed or removed, and it says who made it and when.
-- Nobody decides, hands over or confirms the removal of a flag on an employee who has, or is recorded as having had, their email address. A second account under another address isn't detected.
-- A flag is only decided while its review is open, by whoever was asked, a security reviewer or an administrator. Only an administrator hands one over.
+**Proved for every mutation,** in src/rules.stet. All but the last are also checked on every change.
+- The first decision on a flag is never changed or removed.
+- Nobody decides, hands over or confirms the removal of a flag on an employee who has or has had their email address. An account keeps its address, and no employee or address of theirs is forgotten. A second account under another address isn't detected.
+- No change leaves a waiting flag asked of one of its subject's addresses, unless it already was.
+- A flag is only decided while its review is open, by whoever was asked, a security reviewer or an administrator. Only an administrator hands one over, and only while it's waiting.
+- A withdrawal takes the permission out of the directory, which otherwise only an administrator changes. Only a security reviewer or an administrator confirms its removal, and at most once.
+- Only an administrator starts or closes a review. None starts until the last is closed, and a review only changes by being closed.
+- Each decision and removal, and a review's start and close, says who really did it and when.
+- Once a review has started, no flag is added to it or removed, and no flag's employee, system or figures change.
+- A new review is saved with just the flags and totals that a scan of the directory gives under its policy, in that order.
 
-**Proved for any list of people,** in src/peers.stet, src/outliers.stet and share/comparison.stet:
-- Each count of peers and holders is exact, and leaves out the person under review.
+**Proved of that scan, for any directory and policy.** src/scan_spec.stet defines the terms, and src/scan.stet has the claims.
+- Each count of peers and holders is exact, and leaves out the person under review and anyone who has left.
 - A group widens to the department, and then to the company, just when it's too small.
-- The permissions that are found are just those that the review's policy flags, and they come in order of the share of peers who hold them.
-- A permission that no peer holds is flagged just if there are enough peers, and one that most hold never is. The exact percentage in between is only tested.
+- A current employee's permission is flagged, once, just if there are enough peers and at most the chosen percentage of them hold it. Nothing else is.
+- Each flag names the right employee and system, and is asked of their manager, apart from the cases in NOTES.md.
+- The smallest share comes first, then the larger group, and then the earlier name. One person's tied flags are in no promised order.
 
-Making that list from the directory, and saving what's found as flags, are only tested. That includes a run of the built server with 10,000 employees.
+This takes the word of Stet's libraries for which names are the same, and which comes first.
 
-**Checked on every change,** but not proved: who may change the directory or a review, that no employee or address is forgotten, that one review is open at a time, and that a flag's figures fit its review's policy and never change.
+**Proved of deciding,** in src/decisions.stet: someone who may decide a flag is never refused. Their verdict and reason are saved as given, and the directory changes only by losing a permission that's withdrawn. That the route passes on what it was sent is only tested.
 
-**Only tested:** who may see what, that a fair decision is saved, imports, mail, and everything on the page. The tables are private to src/state.stet and its parts, and a test compares what outsiders are sent with a decision and without one. The proofs trust Stet's store.
+**Proved of what people are sent,** in src/flags.stet, src/queue.stet, src/removals.stet and src/privacy.stet:
+- A review's list has just the flags that the caller may see. A flag's page and the queue show no others. All three give the saved employee, system and counts, and the two lists keep the saved order.
+- A manager is refused the list of removals.
+- If a manager wasn't asked about a flag, its decision and removal make no difference to the six queries about flags, reviews, the queue and removals, or to their refusals.
+
+These don't cover mutations, mail, timing or a query that's added later. That a fair query is answered at all, and that the queue has just the flags that the caller can decide, are only tested.
+
+**Checked at run time,** but not proved: that a reason isn't blank, the limits on names and systems, that no two employees or accounts share an address, and that nobody is their own manager.
+
+**Only tested:**
+- That outsiders can't tell anything of a change to the directory, another manager's flags, a hand-over, a removal or an invitation, beyond what NOTES.md says they learn. src/privacy.tests and src/routes.tests compare the replies to queries and mutations with each secret and without it.
+- Signing in, which routes are for administrators, imports, mail, and everything on the page.
+- The server as a whole. src/model.tests compares it with a plain model on generated actions, and test/large_company.py reviews 10,000 employees on the built program.
+
+The proofs trust Stet's store, and that its sign-in gives the right user and role. They're about this build's changes, so rows that an earlier build saved aren't checked again.
 
 ## Where things are
 
-- src/records.stet has the saved rows, and src/access.stet and src/decisions.stet say who may see and do what. src/scan.stet turns the directory into flags. src/routes.stet lists the files that the page calls.
+- src/records.stet has the saved rows, and src/access.stet and src/decisions.stet say who may see and do what. src/scan.stet turns the directory into flags, and src/proofs/scan.stet has its lemmas. src/routes.stet lists the files that the page calls.
 - site/src/ is the page, which starts in app.stet. share/ is used by both sides.
 - The page uses Stet's look, data_table, uploads, icons, dialog, toasts, tabs, menus, tooltips, shortcuts and combobox. It leaves out extra/panes, since the queue's list needn't be resized and has to give way to the flag on a phone. It leaves out extra/diff_view, since an import's preview compares records and not text.
 
