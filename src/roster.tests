@@ -10,6 +10,11 @@ test "columns are found by name, and cells are tidied" {
   expect ann.systems == ["Mail", "Vault", "Slack"]
 }
 
+test "a no-break space after a heading doesn't lose the managers" {
+  roster = read("manager\u{a0},{header}mia@example.com,Ann,ann@example.com,Sales,Rep,")
+  expect roster.has_managers and roster.entries[0].manager == Email.read("mia@example.com")
+}
+
 test "every bad row is reported, with its line" {
   rows = "Ann,ann@example.com,Sales,Rep,\nBo,bo,Sales,Rep,\nCy,cy@example.com,,Rep,\nAnnie,ANN@example.com,Sales,Rep,\n"
   expect read(header + rows).problems == [
