@@ -38,3 +38,51 @@ test "a doubled space in a title doesn't hide someone's unusual access" {
   if edit directory.get("ann") is some(ann) { ann.title = "Software  Engineer" }
   expect Scan(directory, Policy {}).flags.map(flag => flag.finding.name) == ["ann"]
 }
+
+// These are drawn as one space, and as nothing.
+table Gap    | text: Str {
+  doubled    | "  "
+  no_break   | "\u{a0}"
+  tab        | "\t"
+  line_break | "\r\n"
+}
+
+table Hidden       | text: Str {
+  zero_width_space | "\u{200b}"
+  soft_hyphen      | "\u{ad}"
+  left_to_right    | "\u{200e}"
+}
+
+type Respelling = capitals | padded(Gap) | spaced(Gap) | marked(Hidden, u8)
+
+fn respelled(name: records.Name, respellings: [Respelling]) -> records.Name {
+  var text = Text(name)
+  for respelling in respellings {
+    text = match respelling {
+      :capitals => text.upper_ascii()
+      :padded(gap) => "{gap.text}{text}{gap.text}"
+      :spaced(gap) => text.replace(" ", gap.text)
+      :marked(mark, place) => {
+        start = text.first_bytes(Int(place) % (text.size + 1))
+        "{start}{mark.text}{text[start.size..]}"
+      }
+    }
+  }
+
+  text
+}
+
+type Respellings = List<Respelling> where it.size <= 4
+
+test "names that read the same give the same flags" (respellings: Respellings) {
+  var directory = engineering()
+  if edit directory.get(each("ann", "e1", "e7")) is some(employee) {
+    employee.department = respelled(employee.department, respellings)
+    employee.title = respelled(employee.title, respellings)
+    employee.systems = employee.systems.map(system => respelled(system, respellings))
+    expect employee.without("AWS Production").systems.is_empty()
+  }
+
+  expect Scan(directory, Policy {}).flags.map(it => (it.finding.name, it.finding.comparison))
+    == Scan(engineering(), Policy {}).flags.map(it => (it.finding.name, it.finding.comparison))
+}
