@@ -34,7 +34,7 @@
 
 **Flags**
 - Rarity is the share of peers who hold a permission. Of two equal shares, the one from the larger group comes first, and then they go by name.
-- Departments, titles and systems are compared without regard to case, or to spaces at either end.
+- Departments, titles and systems are compared without regard to case, invisible characters or spaces at either end. Any run of spaces counts as one.
 - A flag is asked of the employee's manager when the review starts, and only moves if it's handed over. If there's no manager, they've left, or their address was once the employee's, it's asked of every security reviewer and administrator but the employee.
 - Security reviewers and administrators can see the flags on their own access, so that their reports are complete.
 - A permission that was kept is flagged again if it's still rare. The last decision on it is shown to those who may see that earlier flag.

@@ -26,7 +26,7 @@ Sign in at http://127.0.0.1:8081. To try it, load the sample company under Emplo
 - Each flag names the right employee and system, and is asked of their manager, apart from the cases in NOTES.md.
 - The smallest share comes first, then the larger group, and then the earlier name. One person's tied flags are in no promised order.
 
-This takes the word of Stet's libraries for which names are the same, and which comes first.
+Which names are the same, and which comes first, is only tested.
 
 **Proved of deciding,** in src/decisions.stet: someone who may decide a flag is never refused. Their verdict and reason are saved as given, and the directory changes only by losing a permission that's withdrawn. That the route passes on what it was sent is only tested.
 

@@ -8,8 +8,14 @@ pub type Name = Text
   where not unicode.trim(it).is_empty() and it.char_count() <= 100,
     "Enter between 1 and 100 characters."
 
-// Departments, titles and systems are the same if their keys are, so case doesn't split a group.
-pub fn key_of(name: Str) -> Text { unicode.name_key(name) }
+// Departments, titles and systems are the same if their keys are, so a group isn't split by case,
+// spacing or invisible characters.
+pub fn key_of(name: Str) -> Text {
+  visible = unicode.split_where(name, unicode.is_default_ignorable).join("")
+  unicode.name_key(unicode.words(visible).join(" "))
+}
+
+expect key_of("Sales Force") != key_of("Salesforce") and key_of("Résumés") != key_of("Resumes")
 
 // Someone who can sign in. Every saved email address is in lower case.
 pub data Account { name: Name, email: Text }

@@ -3,7 +3,7 @@ import csv
 import email { Email }
 import unicode
 import ./details { Details, Systems }
-import ./records { Name }
+import ./records { Name, key_of }
 
 // `manager` is an address, since a file doesn't know the employees' ids.
 pub data Entry { line: Int, details: Details, manager: Email? }
@@ -21,7 +21,7 @@ pub fn read(text: Str) -> Roster {
 
 fn read_rows(text: Str) -> Roster {
   var reader = csv.named_reader(text, csv.guess_separator(text.cut('\n').0))
-  reader.rename_columns(name => name.trim().lower_ascii())
+  reader.rename_columns(key_of)
   missing = required_columns.filter(column => not reader.names.has(column))
   if not missing.is_empty() {
     return Roster { problems: missing.map(column => "There's no column called “{column}”.") }

@@ -1,18 +1,17 @@
 // What a review's flags should be, in terms of the directory alone. It's only for proofs, and it
 // keeps clear of the code in scan.stet and peers.stet, so that one slip can't change both.
-import unicode
 import extra/text_order
 import ../share/comparison { Comparison, Policy, Scope }
-import ./records { Employee, Finding, Flag }
+import ./records { Employee, Finding, Flag, key_of }
 
 pub type Directory = Map<Text, Employee>
 
 // ## Peers
 
-// A name without its case or its outer spaces. The `else` is for running out of memory, and spares
-// each proof from showing that this returns.
+// A name as it's compared. This is shared with the code, so scan.tests checks it. The `else` is for
+// running out of memory, and spares each proof from showing that this returns.
 pub spec fn folded(name: Str) -> Text {
-  if unicode.name_key(name) returns _ { unicode.name_key(name) } else { "" }
+  if key_of(name) returns _ { key_of(name) } else { "" }
 }
 
 // `system` is folded, here and below.
