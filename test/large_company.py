@@ -1,13 +1,17 @@
 #!/usr/bin/env python3
-"""Reviews a company of 10,000 on the built server, and checks every flag and their order."""
+"""Reviews a company of 10,000 on the built server, and imports the largest files."""
 import collections
 import fractions
 import json
 import os
 import random
 import subprocess
+import tempfile
 import time
 import urllib.request
+
+HEADER = "name,email,department,title,manager,systems\n"
+MAX_FILE_BYTES = 3_000_000  # The page takes files of this size.
 
 browser = urllib.request.build_opener(urllib.request.HTTPCookieProcessor())
 
@@ -61,17 +65,22 @@ def expected_flags(company):
                 yield name, system, peers, holders
 
 
-def check_review(company):
-    call("account/sign_in", email="admin@example.com", password="a-long-password")
-    text = "name,email,department,title,manager,systems\n" + "".join(
-        f"{name},{name}@example.com,{department},{title},,{';'.join(systems)}\n"
-        for name, department, title, systems in company
-    )
+def row_of(name, department, title, systems):
+    return f"{name},{name}@example.com,{department},{title},,{';'.join(systems)}\n"
+
+
+def check_import(company):
+    text = HEADER + "".join(row_of(*employee) for employee in company)
+    assert len(text.encode()) <= MAX_FILE_BYTES
     preview = call("imports/preview", text=text, is_everyone=True)
     call("imports/apply", text=text, is_everyone=True, seen=preview["changes"])
     assert call("imports/preview", text=text, is_everyone=True)["unchanged"] == len(company)
     assert len(call("employees/list")) == len(company)
 
+
+def check_review():
+    company = list(make_company())
+    check_import(company)
     policy = {"least_peers": 5, "rare_percent": 20}
     review = call("reviews/start", name="Large", due="2999-01-01", policy=policy)
     flags = call("flags/list", review=review)
@@ -86,11 +95,28 @@ def check_review(company):
     assert len(call("queue/mine")["waiting"]) == len(flags) - 1
 
 
-settings = {"ADMIN_EMAIL": "admin@example.com", "ADMIN_PASSWORD": "a-long-password"}
-server = subprocess.Popen([os.environ["PROGRAM"]], env=os.environ | settings)
-try:
-    wait_for_server()
-    check_review(list(make_company()))
-finally:
-    server.terminate()
-    server.wait()
+def check_renaming():
+    for prefix in ["APP", "SYS"]:
+        systems = [f"{prefix}{number}" for number in range(40)]
+        check_import([(f"p{number}", "Sales", "Rep", systems) for number in range(10_000)])
+
+
+def on_new_server(check, *arguments):
+    with tempfile.TemporaryDirectory() as folder:
+        settings = {
+            "ADMIN_EMAIL": "admin@example.com",
+            "ADMIN_PASSWORD": "a-long-password",
+            "DATA": f"{folder}/data",
+        }
+        server = subprocess.Popen([os.environ["PROGRAM"]], env=os.environ | settings)
+        try:
+            wait_for_server()
+            call("account/sign_in", email="admin@example.com", password="a-long-password")
+            check(*arguments)
+        finally:
+            server.terminate()
+            server.wait()
+
+
+on_new_server(check_review)
+on_new_server(check_renaming)
