@@ -101,6 +101,17 @@ def check_renaming():
         check_import([(f"p{number}", "Sales", "Rep", systems) for number in range(10_000)])
 
 
+def fullest_company(title, systems):
+    count = (MAX_FILE_BYTES - len(HEADER)) // len(row_of("p00000", "D", title, systems).encode())
+    return [(f"p{number:05}", "D", title, systems) for number in range(count)]
+
+
+def check_fullest_files(system_count, letters):
+    """One file adds everyone, and the next changes all their titles and systems."""
+    for letter in letters:
+        check_import(fullest_company(letter, [f"{letter}{it}" for it in range(system_count)]))
+
+
 def on_new_server(check, *arguments):
     with tempfile.TemporaryDirectory() as folder:
         settings = {
@@ -120,3 +131,5 @@ def on_new_server(check, *arguments):
 
 on_new_server(check_review)
 on_new_server(check_renaming)
+for system_count, letters in [(0, "ab"), (10, "ab"), (200, "ab"), (200, "ÉЖ")]:
+    on_new_server(check_fullest_files, system_count, letters)
