@@ -1,10 +1,11 @@
 // Brings the directory into line with a spreadsheet, matching people by their email address.
 import calls { Seen }
 import fields
+import xxh
 import server/backend { Staff, Tx }
 import ./details { Details }
 import ./employees
-import ./records { Employee }
+import ./records { Employee, Name, key_of }
 import ./roster { Entry, Roster }
 import ./state { State }
 
@@ -12,28 +13,34 @@ pub type ChangeKind = left | changed | added
 pub data Change { key email: Text, name: Text, kind: ChangeKind, summary: Text }
 pub Change is fields.Fields
 
-// A file that has any problems changes nothing.
-pub data Preview { changes: List<Change> = [], unchanged: Int = 0, problems: List<Text> = [] }
+// A file that has any problems changes nothing. `digest` stands for the changes, which can be many
+// times the size of the file, and so too large to send back.
+pub data Preview {
+  changes: List<Change> = [],
+  digest: Text = "",
+  unchanged: Int = 0,
+  problems: List<Text> = [],
+}
 
 // `is_everyone` says that anyone who isn't in the file has left the company.
 export query preview(admin: Staff, db: State, text: Text, is_everyone: Bool) -> Preview {
   plan(db.directory(admin), roster.read(text), is_everyone)
 }
 
-// This makes just the changes that the administrator was shown, or none.
+// This makes just the changes that the administrator was shown, or none. `seen` is their digest.
 export mutation apply(
   admin: Staff,
   edit db: State,
   edit tx: Tx,
   text: Text,
   is_everyone: Bool,
-  seen: Seen<List<Change>>,
+  seen: Seen<Text>,
 ) {
   (directory, file) = (db.directory(admin), roster.read(text))
   planned = plan(directory, file, is_everyone)
   if planned.problems.first() is some(problem) { fail calls.invalid(problem) }
   seen.check_unchanged(
-    planned.changes,
+    planned.digest,
     message: "The directory has changed. Check the preview again.",
   )
 
@@ -95,7 +102,17 @@ fn plan(directory: Map<Text, Employee>, file: Roster, is_everyone: Bool) -> Prev
 
   unchanged = file.entries.size - changes.size
   if is_everyone { changes.append(departures(directory, listed)) }
-  Preview { changes, unchanged }
+  Preview { digest: digest_of(changes), changes, unchanged }
+}
+
+fn digest_of(changes: [Change]) -> Text {
+  var hash = xxh.Xxh64.new()
+  for change in changes {
+    Change { email, name, kind, summary } = change
+    hash.add("{email} {kind.name} {name.size} {summary.size} {name}{summary}")
+  }
+
+  "{hash.digest()}"
 }
 
 fn manager_problem(entry: Entry, listed: Set<Text>, ids: Map<Text, Text>) -> Text? {
@@ -158,9 +175,15 @@ fn differences_from(was: Employee, now: Employee) -> List<Text> {
   if was.name != now.name { differences.push("{was.name} → {now.name}") }
   if was.department != now.department { differences.push("{was.department} → {now.department}") }
   if was.title != now.title { differences.push("{was.title} → {now.title}") }
-  differences.append(now.systems.filter(it => not was.holds(it)).map(it => "Gains {it}"))
-  differences.append(was.systems.filter(it => not now.holds(it)).map(it => "Loses {it}"))
+  differences.append(missing_from(was, now.systems).map(it => "Gains {it}"))
+  differences.append(missing_from(now, was.systems).map(it => "Loses {it}"))
   differences
+}
+
+// Calling `holds` for each system would be too slow for a large file.
+fn missing_from(employee: Employee, systems: [Name]) -> List<Name> {
+  held = Set.of(employee.systems.map(system => key_of(system)))
+  systems.filter(system => not held.has(key_of(system)))
 }
 
 fn manager_change(directory: Map<Text, Employee>, saved: Employee, entry: Entry) -> Text? {

@@ -9,7 +9,7 @@ with scenarios
 
 pub fn import_file(admin: TestClient, text: Str, is_everyone: Bool = false) {
   shown = admin.send(Server.imports.preview(text, is_everyone))
-  admin.send(Server.imports.apply(text, is_everyone, Seen.of(shown.changes)))
+  admin.send(Server.imports.apply(text, is_everyone, Seen.of(shown.digest)))
 }
 
 pub fn employee_id(admin: TestClient, name: Str) -> Text {
@@ -31,11 +31,13 @@ const second_file = header + """
   Mia,mia@example.com,Sales,Lead,,Mail
   """
 
+const three_unchanged = Preview { digest: digest_of([]), unchanged: 3 }
+
 test "a second file updates, adds and removes people as its preview says" {
   play(() => {
     admin = signed_in("admin")
     import_file(admin, first_file)
-    expect admin.send(Server.imports.preview(first_file, true)) == Preview { unchanged: 3 }
+    expect admin.send(Server.imports.preview(first_file, true)) == three_unchanged
     expect admin.send(Server.imports.preview(second_file, false)).changes.size == 2
     shown = admin.send(Server.imports.preview(second_file, true))
     expect shown.unchanged == 1
@@ -46,7 +48,7 @@ test "a second file updates, adds and removes people as its preview says" {
     ]
 
     import_file(admin, second_file, is_everyone: true)
-    expect admin.send(Server.imports.preview(second_file, true)) == Preview { unchanged: 3 }
+    expect admin.send(Server.imports.preview(second_file, true)) == three_unchanged
     expect admin.send(Server.employees.one(employee_id(admin, "Ann"))).manager == "Cy"
     expect admin.send(Server.employees.one(employee_id(admin, "Bo"))).has_left
     import_file(admin, first_file)
@@ -78,7 +80,18 @@ test "someone who was added after the preview isn't marked as having left" {
     admin = signed_in("admin")
     shown = admin.send(Server.imports.preview(first_file, true))
     _ = admin.send(Server.employees.add(sales_rep("Di")))
-    expect admin.send(Server.imports.apply(first_file, true, Seen.of(shown.changes))) fails e
+    expect admin.send(Server.imports.apply(first_file, true, Seen.of(shown.digest))) fails e
+      and e.message == "The directory has changed. Check the preview again."
+  })
+}
+
+test "a system that was taken away after the preview isn't brought back" {
+  play(() => {
+    admin = signed_in("admin")
+    import_file(admin, first_file)
+    shown = admin.send(Server.imports.preview(second_file, false))
+    edit_employee(admin, employee_id(admin, "Ann"), ann => ann.systems = ["Vault"])
+    expect admin.send(Server.imports.apply(second_file, false, Seen.of(shown.digest))) fails e
       and e.message == "The directory has changed. Check the preview again."
   })
 }
@@ -101,7 +114,7 @@ test "an import disables those who have left, and is refused if that includes it
     import_file(admin, first_file)
     expect import_file(bo, second_file, is_everyone: true) fails e
       and e.message == "You can't mark yourself as having left."
-    expect admin.send(Server.imports.preview(first_file, true)) == Preview { unchanged: 3 }
+    expect admin.send(Server.imports.preview(first_file, true)) == three_unchanged
 
     import_file(admin, second_file, is_everyone: true)
     expect bo.send(Server.account.me()) fails e and e.kind is :signed_out
@@ -114,7 +127,7 @@ test "only an administrator can import" {
     shown = signed_in("admin").send(Server.imports.preview(first_file, false))
     (ann, _) = invited("ann", :security)
     expect ann.send(Server.imports.preview(first_file, false)) fails e and e.kind is :forbidden
-    expect ann.send(Server.imports.apply(first_file, false, Seen.of(shown.changes))) fails e
+    expect ann.send(Server.imports.apply(first_file, false, Seen.of(shown.digest))) fails e
       and e.kind is :forbidden
   })
 }

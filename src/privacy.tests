@@ -43,7 +43,7 @@ pub fn pry(outsider: TestClient) {
   _ = outsider.post_call(deciding(2, :keep))
   _ = outsider.post_call(Server.reviewers.hand_over(1, 2, Seen.of("Ned"), ""))
   _ = outsider.post_call(Server.removals.confirm(1, 2))
-  _ = outsider.post_call(Server.imports.apply(company, true, Seen.of([])))
+  _ = outsider.post_call(Server.imports.apply(company, true, Seen.of("")))
   _ = outsider.post_call(starting("Summer review", policy: policy))
 }
 

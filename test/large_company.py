@@ -73,7 +73,7 @@ def check_import(company):
     text = HEADER + "".join(row_of(*employee) for employee in company)
     assert len(text.encode()) <= MAX_FILE_BYTES
     preview = call("imports/preview", text=text, is_everyone=True)
-    call("imports/apply", text=text, is_everyone=True, seen=preview["changes"])
+    call("imports/apply", text=text, is_everyone=True, seen=preview["digest"])
     assert call("imports/preview", text=text, is_everyone=True)["unchanged"] == len(company)
     assert len(call("employees/list")) == len(company)
 

@@ -114,7 +114,7 @@ view Problems(problems: [Text]) {
 }
 
 view Changes(text: Text, is_everyone: Bool, preview: Preview) {
-  live decision = calls.deciding_on(preview.changes)
+  live decision = calls.deciding_on(preview.digest)
   live columns = [
     column("name", "Employee", also_shows: ["email"]),
     column("kind", "Change"),
