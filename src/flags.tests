@@ -183,6 +183,15 @@ test "a flag says if its employee has left, and can still be decided" {
   })
 }
 
+test "a settled flag no longer says what has become of its employee" {
+  play(() => {
+    (admin, (omar, _)) = (sample_review(), invited("omar"))
+    admin.send(each(deciding(danas_payroll, :keep), Server.reviews.close(1)))
+    admin.send(Server.employees.set_left(employee_id(admin, "Dana Whitfield"), true))
+    expect omar.send(Server.flags.one(1, danas_payroll)).news is none
+  })
+}
+
 // ## Through the page
 
 pub fn decide_in(tab: BrowserTab, choice: Str, reason: Str) {
