@@ -108,6 +108,7 @@ export query one(user: User, db: State, review: Int, number: Int) -> FlagDetail 
 
   claim if succeeds { is_fairly_shown(result.flag, db, user) }
   claim if succeeds and result.earlier is some(earlier) { is_fairly_shown(earlier, db, user) }
+  claim if succeeds and result.flag.status is not :waiting { result.news is none }
 
   viewer = db.viewer(user)
   key = (review, number)
