@@ -192,8 +192,11 @@ pub fn State.asked_name(self, flag: Flag) -> Text {
   if @accounts.find(it => it.email, address) is some((_, account)) { account.name } else { address }
 }
 
-// This is all that a manager learns of what has changed in the directory since a flag was raised.
-pub fn State.news(self, flag: Flag) -> Text? {
+// This is all that a manager learns of what has changed in the directory since a flag was raised,
+// and they only learn it while the flag is waiting.
+pub fn State.news(self, key: FlagKey, flag: Flag) -> Text? {
+  if not is_waiting(self, key) { return none }
+
   (subject, finding) = (@subject(flag), flag.finding)
   if subject.has_left {
     return "{finding.name} has left the company since this review started."

@@ -123,7 +123,7 @@ export query one(user: User, db: State, review: Int, number: Int) -> FlagDetail 
         and it.decided_at is not none
         and key_of(it.system) == key_of(flag.finding.system)
     }),
-    news: db.news(flag),
+    news: db.news(key, flag),
     obstacle: db.obstacle(viewer, key, flag),
     may_hand_over: db.may_hand_over(viewer, key, flag),
   }
