@@ -1,8 +1,8 @@
 import calls { ExportCall }
 import test_tabs { css }
 import server/scenarios { Checkpoint, checkpoint, last_as_reply, wait }
-import ./employees { edit_employee }
-import ./flags { danas_payroll, deciding }
+import ./employees { edit_employee, sales_rep }
+import ./flags { danas_payroll, deciding, flag_for }
 import ./imports { employee_id }
 import ./main { play }
 import ./people { address_of, invited }
@@ -55,6 +55,27 @@ test "editing an address can't leave a waiting flag with its own subject" {
     admin.send(each(handing_on, deciding(danas_payroll, :keep), Server.reviews.close(1)))
     edit_employee(admin, id, it => it.email = address_of("dw"))
     expect dana.send(Server.flags.list(1)).all(flag => flag.status is not :waiting)
+  })
+}
+
+test "someone who is given a manager's former address doesn't get their flags" {
+  play(() => {
+    admin = sample_review()
+    edit_employee(admin, employee_id(admin, "Omar Farouk"), it => it.email = address_of("farouk"))
+    _ = admin.send(Server.employees.add(sales_rep("Omar")))
+    (newcomer, _) = invited("omar")
+    expect newcomer.send(deciding(danas_payroll, :keep)) fails e and e.kind is :not_found
+    expect newcomer.send(Server.flags.list(1)).is_empty()
+  })
+}
+
+test "a closed review names the manager who was asked, whoever has their address now" {
+  play(() => {
+    admin = sample_review()
+    admin.send(Server.reviews.close(1))
+    edit_employee(admin, employee_id(admin, "Omar Farouk"), it => it.email = address_of("farouk"))
+    edit_employee(admin, employee_id(admin, "Dana Whitfield"), it => it.email = address_of("omar"))
+    expect flag_for(admin, danas_payroll).asked == "Omar Farouk"
   })
 }
 
