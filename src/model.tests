@@ -23,6 +23,7 @@ table Login | role: Role {
   cy        | :manager
   di        | :manager
   eve       | :manager
+  gus       | :manager
 }
 
 // The employees, in order of name. At first Ann has the address ann, and so on. Fay has no account.
@@ -66,12 +67,14 @@ data Worker {
   has_left: Bool = false,
 }
 
+// `asked` is an address, and `asked_worker` is whose it was at the time.
 data ModelFlag {
   who: Who,
   system: System,
   peers: Int,
   holders: Int,
   asked: Text?,
+  asked_worker: Who?,
   verdict: Verdict? = none,
   decided_by: Text = "",
   is_removed: Bool = false,
@@ -109,11 +112,18 @@ fn Model.flags_by_hand(self, least: Int) -> List<ModelFlag> {
     }
 
     askable = others.filter(it => not worker.addresses.has(it.address()))
-    asked = askable.first_where(it => it.who == worker.manager)?.address()
+    manager = askable.first_where(it => it.who == worker.manager)
     for system in System.all.filter(it => worker.systems.has(it)) {
       holders = group.count(it => it.systems.has(system))
       if 2 * holders <= group.size {
-        found.push(ModelFlag { who: worker.who, system, peers: group.size, holders, asked })
+        found.push(ModelFlag {
+          who: worker.who,
+          system,
+          peers: group.size,
+          holders,
+          asked: manager?.address(),
+          asked_worker: manager?.who,
+        })
       }
     }
   }
@@ -128,12 +138,26 @@ fn Model.is_own(self, login: Login, flag: ModelFlag) -> Bool {
 
 fn Model.is_waiting(self, flag: ModelFlag) -> Bool { @is_open and flag.verdict is none }
 
-fn sees(login: Login, flag: ModelFlag) -> Bool {
-  login.role != :manager or flag.asked == login.name
+fn Model.worker_at(self, address: Str) -> Who? {
+  if @workers.first_where(it => it.address() == address) is some(worker) { return worker.who }
+  [only] = @workers.filter(it => it.addresses.has(address)) else return none
+  only.who
+}
+
+fn Model.sees(self, login: Login, flag: ModelFlag) -> Bool {
+  is_same_person = flag.asked_worker is none or flag.asked_worker == @worker_at(login.name)
+  login.role != :manager or (flag.asked == login.name and is_same_person)
+}
+
+// Each account is named after its address.
+fn Model.asked_name(self, flag: ModelFlag) -> Text {
+  address = flag.asked else return "Security team"
+  if flag.asked_worker is some(who) { return who.name }
+  @workers.first_where(it => it.address() == address)?.who.name else address
 }
 
 fn Model.may_decide(self, login: Login, flag: ModelFlag) -> Bool {
-  @is_waiting(flag) and sees(login, flag) and not @is_own(login, flag)
+  @is_waiting(flag) and @sees(login, flag) and not @is_own(login, flag)
 }
 
 fn Model.allows(self, action: Action) -> Bool {
@@ -186,7 +210,10 @@ fn Model.apply(edit self, action: Action) {
         @workers[Int(flag.who)].systems.retain(it => it != flag.system)
       }
     }
-    :hand_over(_, number, chosen) => @flags[number - 1].asked = chosen.name
+    :hand_over(_, number, chosen) => {
+      @flags[number - 1].asked = chosen.name
+      @flags[number - 1].asked_worker = @worker_at(chosen.name)
+    }
     :confirm(_, number) => @flags[number - 1].is_removed = true
     :crash => {}
   }
@@ -256,7 +283,7 @@ fn expect_same_view(company: Company, model: Model, login: Login) {
   var listed = List<Text>(), waiting = List<Int>()
   for position, flag in model.flags {
     if model.may_decide(login, flag) { waiting.push(position + 1) }
-    if not sees(login, flag) { continue }
+    if not model.sees(login, flag) { continue }
     status = match flag.verdict {
       some(:keep) => "kept"
       some(:withdraw) => "withdrawn"
@@ -264,13 +291,13 @@ fn expect_same_view(company: Company, model: Model, login: Login) {
     }
 
     listed.push(
-      "{position + 1} {flag.who.name} {flag.system.label} {flag.holders}/{flag.peers} {status} {flag.decided_by}"
+      "{position + 1} {flag.who.name} {flag.system.label} {flag.holders}/{flag.peers} {model.asked_name(flag)} {status} {flag.decided_by}"
     )
   }
 
   expect client.send(Server.queue.mine()).waiting.map(it => it.number) == waiting
   expect listed == client.send(Server.flags.list(model.review)).map(it => {
-    "{it.number} {it.name} {it.system} {it.holders}/{it.peers} {it.status.name} {it.decided_by}"
+    "{it.number} {it.name} {it.system} {it.holders}/{it.peers} {it.asked} {it.status.name} {it.decided_by}"
   })
 }
 
@@ -333,5 +360,12 @@ test "they agree when someone who was handed a flag leaves, and then returns" wi
     :readdress(:fay, :eve), :hand_over(:ann, 2, :eve), :hand_over(:ann, 1, :eve),
     :fay_leaves_or_returns, :decide(:eve, 2, :keep), :decide(:bo, 1, :withdraw), :close_review,
     :start_review(4), :start_review(3), :fay_leaves_or_returns,
+  ])
+}
+
+test "they agree when a manager's address passes through other hands" with scenarios {
+  compare([
+    :readdress(:di, :gus), :hand_over(:ann, 2, :di), :readdress(:fay, :di), :readdress(:fay, :eve),
+    :decide(:di, 4, :keep), :readdress(:di, :di), :decide(:di, 2, :keep),
   ])
 }
