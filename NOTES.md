@@ -7,7 +7,6 @@
 - **Does withdrawing switch the access off?** The app isn't connected to the company's systems. A withdrawal takes the permission out of the directory at once, and waits on a list until someone confirms that it's gone from the system itself.
 - **How far is an administrator trusted?** An account and an employee are the same person if they share an email address. An administrator can't decide their own flags, but they write the directory and send the invitations. So they could leave out a permission of their own, or invite themselves under a second address. The app can't detect either.
 - **May a manager learn a little from numbers?** A flag's number is its rank in the whole review, so it shows how many flags come before it, though not whose. Everyone also sees a review's totals of employees and permissions, and each of their flags counts the holders in the job, the department and the company. Hiding the ranks would change every flag's address, so they stay.
-- **What if an address is given to someone new?** A flag is asked of an address, so whoever signs in with it sees the flags that are still asked of it, even settled ones on themselves. Hand the waiting ones over first.
 
 ## Rules that must always hold
 
@@ -36,6 +35,7 @@
 - Rarity is the share of peers who hold a permission. Of two equal shares, the one from the larger group comes first, and then they go by name.
 - Departments, titles and systems are compared without regard to case, invisible characters or spaces at either end. Any run of spaces counts as one.
 - A flag is asked of the employee's manager when the review starts, and only moves if it's handed over. If there's no manager, they've left, or their address was once the employee's, it's asked of every security reviewer and administrator but the employee.
+- A manager whose address is edited keeps their flags under the old one, unless another employee has or has had it. Those flags never pass to that employee, and reports go on naming the manager.
 - Security reviewers and administrators can see the flags on their own access, so that their reports are complete.
 - A permission that was kept is flagged again if it's still rare. The last decision on it is shown to those who may see that earlier flag.
 - A waiting flag says if its employee has left, or no longer has the system, and can still be decided.

@@ -12,7 +12,7 @@ Sign in at http://127.0.0.1:8081. To try it, load the sample company under Emplo
 - The first decision on a flag is never changed or removed.
 - Nobody decides, hands over or confirms the removal of a flag on an employee who has or has had their email address. An account keeps its address, and no employee or address of theirs is forgotten. A second account under another address isn't detected.
 - No change leaves a waiting flag asked of one of its subject's addresses, unless it already was.
-- A flag is only decided while its review is open, by whoever was asked, a security reviewer or an administrator. Only an administrator hands one over, and only while it's waiting.
+- A flag is only decided while its review is open, by whoever was asked, a security reviewer or an administrator. Only an administrator hands one over, and only while it's waiting. Working out whose an address is, once it has been edited or reused, is only tested.
 - A withdrawal takes the permission out of the directory, which otherwise only an administrator changes. Only a security reviewer or an administrator confirms its removal, and at most once.
 - Only an administrator starts or closes a review. None starts until the last is closed, and a review only changes by being closed.
 - Each decision and removal, and a review's start and close, says who really did it and when.

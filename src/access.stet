@@ -5,13 +5,29 @@ part of state
 // ## Accounts
 
 // The caller. Only this module can make one, so a query can't ask as someone else.
-pub check Viewer { pub readonly name: Text, pub readonly email: Text, pub readonly role: Role }
+pub check Viewer {
+  pub readonly name: Text,
+  pub readonly email: Text,
+  pub readonly role: Role,
+  employee_id: Text?,
+}
 
-pub fn State.viewer(self, user: User) -> Viewer { @viewer_for(user.id, user.role) }
+pub fn State.viewer(self, user: User) -> Viewer {
+  claim every key: FlagKey {
+    if succeeds and @flags.row(key) is some(flag) { result.may_see(flag) == @shows(user, key) }
+  }
+
+  @viewer_for(user.id, user.role)
+}
 
 fn State.viewer_for(self, id: Str, rank: Int) -> Viewer {
   account = @accounts.get(id) else fail calls.forbidden("Your account has been removed.")
-  Viewer { name: account.name, email: account.email, role: roles.with_rank(rank) }
+  Viewer {
+    name: account.name,
+    email: account.email,
+    role: roles.with_rank(rank),
+    employee_id: @employee_at(account.email),
+  }
 }
 
 pub fn State.account_name(self, id: Str) -> Text { @accounts.get(id)?.name else "" }
@@ -37,6 +53,14 @@ pub fn State.employee(self, _admin: Staff, id: Str) -> Employee {
 
 pub fn State.employee_with_email(self, _admin: Staff, email: Str) -> (Text, Employee)? {
   @employees.find(it => it.email, email)
+}
+
+// Returns the id of whoever has the address, or else of the only employee who has ever had it. The
+// rules and the code both call this, so model.tests checks it.
+fn State.employee_at(self, address: Str) -> Text? {
+  if @employees.find(it => it.email, address) is some((id, _)) { return id }
+  [only] = @employees.all_with_key(it => it.former_email, address).keys() else return none
+  only
 }
 
 // Their former addresses come from the saved row, so that no caller can drop one.
@@ -133,10 +157,9 @@ pub fn stamp(tx: Tx) -> Stamp { Stamp { user_id: tx.user_id, at: tx.now } }
 
 // ## Flags
 
-// Who may see a flag, for claims. It shares no code with `may_see`.
+// Who may see a flag, for claims. It shares only `employee_at` with `may_see`.
 pub spec fn State.shows(self, user: User, key: FlagKey) -> Bool {
-  user.role >= Role.security.rank()
-    or (@accounts.row(user.id) is some(account) and @flags.row(key)?.asked == account.email)
+  user.role >= Role.security.rank() or is_asked_of(self, key, user.id)
 }
 
 pub spec fn State.saved_flag(self, key: FlagKey) -> Flag? { @flags.row(key) }
@@ -145,10 +168,11 @@ fn Viewer.sees_everything(self) -> Bool { @role is not :manager }
 
 // A flag that no manager was asked about is asked of everyone who sees everything.
 pub fn Viewer.was_asked(self, flag: Flag) -> Bool {
-  if flag.asked is some(address) { address == @email } else { @sees_everything() }
+  address = flag.asked else return @sees_everything()
+  address == @email and (flag.asked_id is none or flag.asked_id == @employee_id)
 }
 
-fn Viewer.may_see(self, flag: Flag) -> Bool { @sees_everything() or flag.asked == @email }
+fn Viewer.may_see(self, flag: Flag) -> Bool { @sees_everything() or @was_asked(flag) }
 
 // Returns those that the viewer may see, rarest first.
 pub fn State.flags_in(self, viewer: Viewer, review: Int) -> List<(FlagKey, Flag)> {
@@ -188,6 +212,7 @@ pub fn State.flag(self, viewer: Viewer, key: FlagKey) -> Flag {
 
 pub fn State.asked_name(self, flag: Flag) -> Text {
   address = flag.asked else return "Security team"
+  if flag.asked_id is some(id) { return @known_employee(id).name }
   if @employees.find(it => it.email, address) is some((_, manager)) { return manager.name }
   if @accounts.find(it => it.email, address) is some((_, account)) { account.name } else { address }
 }
@@ -210,6 +235,8 @@ pub fn State.is_own(self, viewer: Viewer, flag: Flag) -> Bool {
   @subject(flag).answers_to(viewer.email)
 }
 
-fn State.subject(self, flag: Flag) -> Employee {
-  @employees.get(flag.finding.employee_id) else panic("no employee is ever removed")
+fn State.subject(self, flag: Flag) -> Employee { @known_employee(flag.finding.employee_id) }
+
+fn State.known_employee(self, id: Str) -> Employee {
+  @employees.get(id) else panic("no employee is ever removed")
 }

@@ -75,7 +75,7 @@ pub fn State.decide(edit self, tx: Tx, key: FlagKey, verdict: Verdict, reason: R
 spec fn may_decide(db: State, key: FlagKey, tx: Tx) -> Bool {
   is_waiting(db, key)
     and is_about_someone_else(db, key, tx)
-    and (is_by_security(tx) or is_by_asked(db, key, tx))
+    and (is_by_security(tx) or is_asked_of(db, key, tx.user_id))
 }
 
 pub fn State.may_hand_over(self, viewer: Viewer, key: FlagKey, flag: Flag) -> Bool {
@@ -89,7 +89,7 @@ pub fn State.hand_over(edit self, _admin: Staff, tx: Tx, key: FlagKey, account_i
     fail calls.invalid("{reviewer.name} can't review their own access.")
   }
 
-  @flags.put(key, Flag { ..flag, asked: reviewer.email })
+  @flags.put(key, Flag { ..flag, asked: reviewer.email, asked_id: @employee_at(reviewer.email) })
 }
 
 // ## Removals

@@ -4,6 +4,7 @@
 import server/backend { User }
 import ./flags
 import ./queue
+import ./records { FlagKey }
 import ./removals
 import ./reviews
 import ./state { Fate, State }
@@ -37,10 +38,19 @@ pub fn one_flag_hides(
   before = outcome(() => flags.one(user, db, review, number))
   db.suppose(fate)
 
+  prove every key: FlagKey {
+    if not db.shows(user, fate.key) and db.viewer(user) returns viewer {
+      identical((old db).decision(viewer, key), db.decision(viewer, key))
+    }
+  }
+
   // The earlier decision comes from the employee's history, which has only what the user may see.
   prove every id: Text {
-    if not db.shows(user, fate.key) and db.viewer(user) returns viewer {
-      identical(flags.history(old db, viewer, id), flags.history(db, viewer, id))
+    if not db.shows(user, fate.key)
+        and db.viewer(user) returns viewer
+        and flags.history(old db, viewer, id) returns was
+        and flags.history(db, viewer, id) returns now {
+      identical(was, now)
     }
   }
 
@@ -53,6 +63,12 @@ pub fn review_list_hides(edit db: State, fate: Fate, user: User) -> ProofOnly<Bo
 
   before = outcome(() => reviews.list(user, db))
   db.suppose(fate)
+  prove every key: FlagKey {
+    if not db.shows(user, fate.key) and db.viewer(user) returns viewer {
+      identical((old db).decision(viewer, key), db.decision(viewer, key))
+    }
+  }
+
   after = outcome(() => reviews.list(user, db))
   proof_only(db.shows(user, fate.key) or identical(before, after))
 }

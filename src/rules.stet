@@ -28,7 +28,7 @@ pub State is saved_state.Stored {
 
     is_entitled = decisions.all_changes(
       before.decisions,
-      (key, _, _) => is_by_security(tx) or is_by_asked(before, key, tx),
+      (key, _, _) => is_by_security(tx) or is_asked_of(before, key, tx.user_id),
     )
     kept_entitled =
       tx.keeps_rule("a manager decides only the flags that they were asked about", is_entitled)
@@ -253,8 +253,11 @@ fn removal_rules(before: State, after: State, edit tx: Tx) {
   proved require kept_signed
 }
 
-fn is_by_asked(db: State, key: FlagKey, tx: Tx) -> Bool {
-  db.accounts.get(tx.user_id) is some(caller) and db.flags.get(key)?.asked == caller.email
+fn is_asked_of(db: State, key: FlagKey, user_id: Str) -> Bool {
+  db.accounts.get(user_id) is some(account)
+    and db.flags.get(key) is some(flag)
+    and flag.asked == account.email
+    and (flag.asked_id is none or flag.asked_id == db.employee_at(account.email))
 }
 
 // This shares no code with access.stet's test, so that one slip can't get past both.

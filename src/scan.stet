@@ -28,7 +28,12 @@ pub fn Scan.new(directory: Directory, policy: Policy) -> Scan {
   found = outliers.find(census, policy)
   flags = found.map(outlier => {
     (id, employee) = staff[outlier.position]
-    Flag { finding: finding(id, employee, outlier), asked: whom_to_ask(directory, employee) }
+    asked = whom_to_ask(directory, employee)
+    Flag {
+      finding: finding(id, employee, outlier),
+      asked,
+      asked_id: if asked is none { none } else { employee.manager_id },
+    }
   })
 
   proof staff_are_listed(staff, directory)

@@ -103,9 +103,9 @@ pub spec fn is_rightly_asked(flag: Flag, directory: Directory) -> Bool {
       and not manager.has_left
       and manager.email != employee.email
       and not employee.former_emails.has(manager.email) {
-    flag.asked == manager.email
+    flag.asked == manager.email and flag.asked_id == id
   } else {
-    flag.asked is none
+    flag.asked is none and flag.asked_id is none
   }
 }
 

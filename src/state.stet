@@ -21,10 +21,13 @@ pub AccountIndexes is store.Indexes<Text, Account> {
   fn add_keys(edit self, _id: Text, account: Account) { @email.add_unique(account.email) }
 }
 
-pub data EmployeeIndexes { email: store.Index<Text> }
+pub data EmployeeIndexes { email: store.Index<Text>, former_email: store.Index<Text> }
 
 pub EmployeeIndexes is store.Indexes<Text, Employee> {
-  fn add_keys(edit self, _id: Text, employee: Employee) { @email.add_unique(employee.email) }
+  fn add_keys(edit self, _id: Text, employee: Employee) {
+    @email.add_unique(employee.email)
+    for former in employee.former_emails { @former_email.add(former) }
+  }
 }
 
 pub data FlagIndexes { employee: store.Index<Text> }

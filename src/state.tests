@@ -263,3 +263,14 @@ test "nobody gets the address that a flag on them is waiting for" {
   force_decision(edit before, "mia", :keep)
   expect broken_rule_from(before, "admin", db => db.employees.put("e1", ann_as("mia"))) is none
 }
+
+test "a flag isn't decided by someone who has since been given the address that was asked" {
+  var before = sample_state()
+  before.flags.put((2, 1), Flag { ..anns_flag(), asked_id: "e2" })
+  before.employees.put("e2", Employee { ..employee("maria"), former_emails: ["mia@example.com"] })
+  expect broken_rule_from(before, "mia", db => force_decision(edit db, "mia", :keep)) is none
+
+  before.employees.put("e3", employee("mia"))
+  expect broken_rule_from(before, "mia", db => force_decision(edit db, "mia", :keep))
+    == "a manager decides only the flags that they were asked about"
+}
