@@ -90,6 +90,19 @@ test "when someone leaves, whoever now has their former address can still sign i
   })
 }
 
+test "an address isn't given to someone else while its last holder can still sign in with it" {
+  play(() => {
+    (admin, (ann, _)) = (signed_in("admin"), invited("ann", :security))
+    id = admin.send(Server.employees.add(sales_rep("Ann")))
+    edit_employee(admin, id, leaver => leaver.email = address_of("annie"))
+    refusal = admin.post_call(Server.employees.add(sales_rep("Ann")))
+    admin.send(Server.employees.set_left(id, true))
+    expect ann.send(Server.account.me()) fails e and e.kind is :signed_out
+    expect refusal.contains("Ann had that address, and may still sign in with it.")
+    _ = admin.send(Server.employees.add(sales_rep("Ann")))
+  })
+}
+
 // ## Through the page
 
 test "an administrator adds an employee, edits them, and marks them as having left" with test_tabs {
