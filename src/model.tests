@@ -49,6 +49,7 @@ type Action =
   | readdress(Who, Login)
   | report_to(Who, Who)
   | fay_leaves_or_returns
+  | disable_or_enable(Login)
   | start_review(Least)
   | close_review
   | decide(Login, Number, Verdict)
@@ -160,11 +161,18 @@ fn Model.may_decide(self, login: Login, flag: ModelFlag) -> Bool {
   @is_waiting(flag) and @sees(login, flag) and not @is_own(login, flag)
 }
 
+fn Model.takes_anothers_account(self, who: Who, login: Login) -> Bool {
+  @workers[Int(who)].address() != login.name
+    and @workers.any(it => it.who != who and it.addresses.has(login.name))
+    and not @disabled.has(login.name)
+}
+
 fn Model.allows(self, action: Action) -> Bool {
   match action {
     :decide(login, _, _) | :hand_over(login, _, _) | :confirm(login, _)
       if @disabled.has(login.name) => false
     :readdress(who, login) => @workers.all(it => it.who == who or it.address() != login.name)
+      and not @takes_anothers_account(who, login)
       and not @flags.any(it => it.who == who and it.asked == login.name and @is_waiting(it))
     :report_to(who, manager) => who != manager
     :start_review(least) => not @is_open and @workers.count(it => not it.has_left) > least
@@ -174,12 +182,13 @@ fn Model.allows(self, action: Action) -> Bool {
       and login.role == :admin
       and @may_decide(login, flag)
       and not @is_own(chosen, flag)
+      and not @disabled.has(chosen.name)
     :confirm(login, number) => @flags.get(number - 1) is some(flag)
       and login.role != :manager
       and flag.verdict == :withdraw
       and not flag.is_removed
       and not @is_own(login, flag)
-    :toggle(_, _) | :fay_leaves_or_returns | :crash => true
+    :toggle(_, _) | :fay_leaves_or_returns | :disable_or_enable(_) | :crash => true
   }
 }
 
@@ -201,6 +210,11 @@ fn Model.apply(edit self, action: Action) {
     :readdress(who, login) => @workers[Int(who)].addresses.push(login.name)
     :report_to(who, manager) => @workers[Int(who)].manager = manager
     :fay_leaves_or_returns => @leave_or_return(:fay)
+    :disable_or_enable(login) => if @disabled.has(login.name) {
+      @disabled.retain(it => it != login.name)
+    } else {
+      @disabled.push(login.name)
+    }
     :start_review(least) => (@review, @is_open, @flags) = (@review + 1, true, @flags_by_hand(least))
     :close_review => @is_open = false
     :decide(login, number, verdict) => {
@@ -239,7 +253,7 @@ fn Company.new(model: Model) -> Company {
 
 fn Company.client(self, login: Login) -> TestClient { @accounts[Int(login)].0 }
 
-fn Company.apply(self, action: Action, review: Int) {
+fn Company.apply(edit self, action: Action, review: Int) {
   match action {
     :toggle(who, system) => edit_employee(@admin, @ids[Int(who)], entered => {
       entered.systems =
@@ -252,6 +266,12 @@ fn Company.apply(self, action: Action, review: Int) {
     :fay_leaves_or_returns => {
       id = @ids[Int(Who.fay)]
       @admin.send(Server.employees.set_left(id, not @admin.send(Server.employees.one(id)).has_left))
+    }
+    :disable_or_enable(login) => {
+      id = @accounts[Int(login)].1
+      is_enabled = @admin.send(Server.people.list()).any(it => it.id == id and not it.is_disabled)
+      @admin.send(Server.people.set_disabled(id, is_enabled))
+      if not is_enabled { @accounts[Int(login)].0 = signed_in(login.name) }
     }
     :start_review(least) =>
       _ = @admin.send(starting("Review", policy: Policy { least_peers: least, rare_percent: 50 }))
@@ -301,7 +321,7 @@ fn expect_same_view(company: Company, model: Model, login: Login) {
   })
 }
 
-fn take_step(company: Company, edit model: Model, action: Action) {
+fn take_step(edit company: Company, edit model: Model, action: Action) {
   if model.allows(action) {
     company.apply(action, model.review)
     model.apply(action)
@@ -332,11 +352,11 @@ fn compare(actions: [Action]) {
       ],
     }
 
-    company = Company(model)
+    var company = Company(model)
     opening: [Action] = [
       :report_to(:ann, :cy), :report_to(:cy, :di), :report_to(:di, :fay), :start_review(2),
     ]
-    for action in opening + actions { take_step(company, edit model, action) }
+    for action in opening + actions { take_step(edit company, edit model, action) }
   })
 }
 
@@ -347,12 +367,26 @@ test "the server agrees with a plain model of the rules" (actions: Actions) with
   compare(actions)
 }
 
+// The first try is refused, since the address's account is still enabled.
+fn passing_on(login: Login, who: Who) -> List<Action> {
+  [
+    :readdress(who, login),
+    :disable_or_enable(login),
+    :readdress(who, login),
+    :disable_or_enable(login),
+  ]
+}
+
 // Generated actions seldom line up like these.
 test "they agree when two people swap addresses during a review" with scenarios {
-  compare([
-    :readdress(:di, :eve), :readdress(:cy, :di), :decide(:di, 4, :withdraw), :readdress(:cy, :di),
-    :readdress(:di, :cy), :toggle(:cy, :payroll), :confirm(:bo, 4), :close_review, :start_review(2),
-  ])
+  compare(
+    [Action.readdress(:di, :eve)]
+      + passing_on(:di, :cy)
+      + [:decide(:di, 4, :withdraw)]
+      + passing_on(:di, :cy)
+      + passing_on(:cy, :di)
+      + [:toggle(:cy, :payroll), :confirm(:bo, 4), :close_review, :start_review(2)]
+  )
 }
 
 test "they agree when someone who was handed a flag leaves, and then returns" with scenarios {
@@ -364,8 +398,11 @@ test "they agree when someone who was handed a flag leaves, and then returns" wi
 }
 
 test "they agree when a manager's address passes through other hands" with scenarios {
-  compare([
-    :readdress(:di, :gus), :hand_over(:ann, 2, :di), :readdress(:fay, :di), :readdress(:fay, :eve),
-    :decide(:di, 4, :keep), :readdress(:di, :di), :decide(:di, 2, :keep),
-  ])
+  compare(
+    [Action.readdress(:di, :gus), :hand_over(:ann, 2, :di)]
+      + passing_on(:di, :fay)
+      + [:readdress(:fay, :eve), :decide(:di, 4, :keep)]
+      + passing_on(:di, :di)
+      + [:decide(:di, 2, :keep)]
+  )
 }
