@@ -49,6 +49,7 @@
 - An employee is never deleted, only marked as having left. Later reviews leave them out, and their account is disabled until an administrator enables it. Nobody can mark themselves.
 - No two employees have the same address. Nobody is their own manager, or has more than 200 systems.
 - An employee can't be given an address that a waiting flag on them is asked of. The flag has to be handed over or decided first, or its review closed.
+- Nobody can be given another employee's former address while its account is enabled.
 - An import matches people by address, so edit a changed address by hand first. A row with someone's former address is refused.
 - An import is all or nothing, and replaces the systems of everyone in it, so it can bring back one that was withdrawn. The preview shows that. The page takes files of up to 3 MB.
 - Administrators can demote or disable each other, but not themselves.

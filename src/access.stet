@@ -55,6 +55,10 @@ pub fn State.employee_with_email(self, _admin: Staff, email: Str) -> (Text, Empl
   @employees.find(it => it.email, email)
 }
 
+pub fn State.former_holders(self, _admin: Staff, email: Str) -> List<(Text, Employee)> {
+  @employees.all_with_key(it => it.former_email, email).to_list()
+}
+
 // Returns the id of whoever has the address, or else of the only employee who has ever had it. The
 // rules and the code both call this, so model.tests checks it.
 fn State.employee_at(self, address: Str) -> Text? {

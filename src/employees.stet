@@ -44,33 +44,53 @@ export query one(admin: Staff, db: State, id: Text) -> Profile {
 
 export mutation add(admin: Staff, edit db: State, edit tx: Tx, entered: Details) -> Text {
   id = tx.new_id()
-  check_details(db, admin, id, entered)
+  check_details(db, admin, tx, id, entered)
   db.put_employee(admin, id, entered.to_row(none))
   id
 }
 
 // An Edit is refused if the row has changed, so an old form can't bring back a withdrawn system.
-export mutation update(admin: Staff, edit db: State, id: Text, change: Edit<Details>) -> Details {
+export mutation update(
+  admin: Staff,
+  edit db: State,
+  edit tx: Tx,
+  id: Text,
+  change: Edit<Details>,
+) -> Details {
   saved = db.employee(admin, id)
   entered = change.over(details_of(saved))
-  check_details(db, admin, id, entered)
+  check_details(db, admin, tx, id, entered)
   edited = entered.to_row(saved)
   db.put_employee(admin, id, edited)
   details_of(edited)
 }
 
-fn check_details(db: State, admin: Staff, id: Str, entered: Details) {
-  if db.employee_with_email(admin, "{entered.email}") is some((other_id, other))
-      and other_id != id {
-    fail calls.invalid("{other.name} already has that address.", field: "email")
-  }
-
+fn check_details(db: State, admin: Staff, tx: Tx, id: Str, entered: Details) {
+  check_address(db, admin, tx, id, "{entered.email}")
   manager_id = entered.manager_id else return
   if manager_id == id {
     fail calls.invalid("Nobody can be their own manager.", field: "manager_id")
   }
 
   _ = db.employee(admin, manager_id)
+}
+
+fn check_address(db: State, admin: Staff, tx: Tx, id: Str, address: Str) {
+  if db.employee_with_email(admin, address) is some((holder_id, holder)) {
+    if holder_id == id { return }
+    fail calls.invalid("{holder.name} already has that address.", field: "email")
+  }
+
+  // An account keeps its address, so an earlier holder's would be taken for this employee's.
+  if db.former_holders(admin, address).first_where(((other_id, _)) => other_id != id)
+        is some((_, other))
+      and db.account_with_email(admin, address) is some(account_id)
+      and tx.members.get(account_id)?.disabled == false {
+    fail calls.invalid(
+      "{other.name} had that address, and may still sign in with it. Disable its account first.",
+      field: "email",
+    )
+  }
 }
 
 export mutation set_left(admin: Staff, edit db: State, edit tx: Tx, id: Text, has_left: Bool) {
