@@ -1,6 +1,8 @@
 import test_tabs { open_tab }
 import server/scenarios { TestClient, anonymous, checkpoint }
 import ./account { mailed_code, signed_in }
+import ./employees
+import ./imports
 import ./main { play }
 import ./people
 import ./reset
@@ -88,5 +90,13 @@ test "the list points out an account that no employee matches" with scenarios, t
     (admin, _) = (reviews.sample_company(), invited("maya"))
     jobs = admin.open_tab("/people").texts(test_tabs.css("tbody td:nth-child(2)"))
     expect jobs == ["Not in the directory", "Engineering Manager, Engineering"]
+  })
+}
+
+test "the list points out an account whose employee has left" with scenarios, test_tabs {
+  play(() => {
+    (admin, _) = (reviews.sample_company(), invited("maya"))
+    admin.send(Server.employees.set_left(imports.employee_id(admin, "Maya Okafor"), true))
+    expect admin.open_tab("/people").is_visible("Has left")
   })
 }

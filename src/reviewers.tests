@@ -142,3 +142,20 @@ test "an administrator sees who is behind, and reminds or invites them" with tes
     expect mail_to("omar", since) == "Please keep or withdraw 2 permissions by 2027-03-15."
   })
 }
+
+test "an administrator isn't prompted to invite a leaver, or an address that has been corrected"
+    with test_tabs {
+  play(() => {
+    admin = sample_review()
+    admin.send(Server.employees.set_left(employee_id(admin, "Maya Okafor"), true))
+    admin.send(Server.people.invite("Omar", address_of("omar"), :manager))
+    edit_employee(admin, employee_id(admin, "Omar Farouk"), it => it.email = address_of("farouk"))
+    tab = admin.open_tab("/reviews/1")
+    tab.click("Reviewers")
+    expect tab.texts(css("tbody td:nth-child(4)"))[..3] == [
+      "Invite",
+      "Has left, so hand their flags over",
+      "Address out of date, so hand their flags over",
+    ]
+  })
+}
