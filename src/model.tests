@@ -145,9 +145,13 @@ fn Model.worker_at(self, address: Str) -> Who? {
   only.who
 }
 
+fn Model.was_asked(self, login: Login, flag: ModelFlag) -> Bool {
+  flag.asked == login.name
+    and (flag.asked_worker is none or flag.asked_worker == @worker_at(login.name))
+}
+
 fn Model.sees(self, login: Login, flag: ModelFlag) -> Bool {
-  is_same_person = flag.asked_worker is none or flag.asked_worker == @worker_at(login.name)
-  login.role != :manager or (flag.asked == login.name and is_same_person)
+  login.role != :manager or @was_asked(login, flag)
 }
 
 // Each account is named after its address.
@@ -321,6 +325,19 @@ fn expect_same_view(company: Company, model: Model, login: Login) {
   })
 }
 
+// An administrator is offered an invitation or a reminder just if it would reach whoever was asked.
+fn expect_same_follow_ups(company: Company, model: Model) {
+  rows = company.admin.send(Server.reviewers.list(model.review))
+  fay = model.workers[Int(Who.fay)]
+  expect rows.filter(it => it.standing is :no_account | :invited).sum(it => it.flagged)
+    == model.flags.count(it => it.asked == "fay" and fay.address() == "fay" and not fay.has_left)
+  for login in Login.all {
+    theirs = rows.filter(it => it.email == "{login.name}@example.com" and it.standing is :active)
+    expect theirs.sum(it => it.flagged)
+      == model.flags.count(it => model.was_asked(login, it) and not model.disabled.has(login.name))
+  }
+}
+
 fn take_step(edit company: Company, edit model: Model, action: Action) {
   if model.allows(action) {
     company.apply(action, model.review)
@@ -332,6 +349,7 @@ fn take_step(edit company: Company, edit model: Model, action: Action) {
   }
 
   for login in Login.all { expect_same_view(company, model, login) }
+  expect_same_follow_ups(company, model)
   expect company.admin.send(Server.employees.list()).map(it => it.systems)
     == model.workers.map(worker => worker.systems.map(it => Text(it.label)))
   removed = company.admin.send(Server.removals.list()).filter(it => it.review == model.review)
@@ -354,7 +372,8 @@ fn compare(actions: [Action]) {
 
     var company = Company(model)
     opening: [Action] = [
-      :report_to(:ann, :cy), :report_to(:cy, :di), :report_to(:di, :fay), :start_review(2),
+      :report_to(:ann, :cy), :report_to(:cy, :di), :report_to(:di, :fay), :report_to(:bo, :fay),
+      :start_review(2),
     ]
     for action in opening + actions { take_step(edit company, edit model, action) }
   })
