@@ -44,6 +44,7 @@
 - A review can't start with a due date that has passed everywhere. After its due date it's shown as overdue, and flags can still be decided.
 - An administrator can close a review that has flags waiting, even their own. Those are recorded as not decided, and the access stays.
 - Reviewers who have an account are mailed when a review asks them about something, when a flag is handed to them, and when an administrator reminds them. The mail names no employee or system.
+- The Reviewers tab offers no invitation to a manager who has left, to an address that has since been edited, or to anyone outside the directory whose invitation was canceled. It says to hand their flags over. Anyone can still be invited from Accounts.
 
 **The directory and accounts**
 - An employee is never deleted, only marked as having left. Later reviews leave them out, and their account is disabled until an administrator enables it. Nobody can mark themselves.

@@ -214,6 +214,16 @@ pub fn State.flag(self, viewer: Viewer, key: FlagKey) -> Flag {
   fail calls.not_found("That isn't one of the flags that you've been asked about.")
 }
 
+// The employee who was asked, as the directory has them today.
+pub fn State.asked_employee(self, _admin: Staff, flag: Flag) -> Employee? {
+  @known_employee(flag.asked_id else try @employee_at(try flag.asked))
+}
+
+// Whether another employee has or has had the address, so that its account can't see the flag.
+pub fn State.has_changed_hands(self, _admin: Staff, flag: Flag) -> Bool {
+  flag.asked is some(address) and flag.asked_id is some(id) and @employee_at(address) != id
+}
+
 pub fn State.asked_name(self, flag: Flag) -> Text {
   address = flag.asked else return "Security team"
   if flag.asked_id is some(id) { return @known_employee(id).name }

@@ -35,6 +35,7 @@ pub data Person {
   email: Text,
   role: Role,
   job: Text?,  // This is none if no employee has their address.
+  has_left: Bool,
   is_invited: Bool,
   is_disabled: Bool,
   may_change: Bool,
@@ -43,21 +44,21 @@ pub data Person {
 pub Person is fields.Fields
 
 export query list(admin: Staff) -> List<Person> {
-  database.members().list().items.map(member => Person {
-    id: member.id,
-    name: database.state().account_name(member.id),
-    email: member.name,
-    role: roles.with_rank(member.role),
-    job: job_of(database.state(), admin, member.name),
-    is_invited: member.invited,
-    is_disabled: member.disabled,
-    may_change: member.id != admin.id,
+  db = database.state()
+  database.members().list().items.map(member => {
+    employee = db.employee_with_email(admin, unicode.lower(member.name)).map(((_, row)) => row)
+    Person {
+      id: member.id,
+      name: db.account_name(member.id),
+      email: member.name,
+      role: roles.with_rank(member.role),
+      job: employee.map(it => "{it.title}, {it.department}"),
+      has_left: employee?.has_left == true,
+      is_invited: member.invited,
+      is_disabled: member.disabled,
+      may_change: member.id != admin.id,
+    }
   })
-}
-
-fn job_of(db: State, admin: Staff, address: Str) -> Text? {
-  (_, employee) = try db.employee_with_email(admin, unicode.lower(address))
-  "{employee.title}, {employee.department}"
 }
 
 // Adds a member, and mails them a link. Until they've used it, inviting them again sends a new one.

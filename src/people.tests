@@ -1,13 +1,13 @@
 import test_tabs { open_tab }
 import server/scenarios { TestClient, anonymous, checkpoint }
 import ./account { mailed_code, signed_in }
-import ./employees
 import ./imports
 import ./main { play }
 import ./people
 import ./reset
 import ./roles { Role }
 import ./reviews
+import ./employees
 
 pub fn address_of(name: Str) -> Email {
   Email.read("{name}@example.com") else panic("that isn't an address")
@@ -21,7 +21,7 @@ pub fn invited(name: Str, role: Role = :manager) -> (TestClient, Text) {
   (signed_in(name), id_of(admin, name))
 }
 
-fn id_of(admin: TestClient, name: Str) -> Text {
+pub fn id_of(admin: TestClient, name: Str) -> Text {
   everyone = admin.send(Server.people.list())
   copy (everyone.first_where(it => it.email == "{name}@example.com") else panic("not listed")).id
 }

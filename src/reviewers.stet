@@ -4,16 +4,19 @@ import fields
 import server/backend { After, Staff, Tx, User }
 import server/members { Member }
 import ./account_mail
-import ./records { Flag }
+import ./records { Employee, Flag }
 import ./reminders
 import ./roles { Role }
 import ./state { database, State }
 
-// `team` stands for everyone who gets the flags that no manager was asked about.
-pub type Standing = no_account | invited | disabled | active | team
+// `team` stands for everyone who gets the flags that no manager was asked about. `outdated` is
+// for an address that no longer reaches whoever was asked.
+pub type Standing = left | outdated | no_account | invited | disabled | active | team
 
+// Two may have the same address, if it has changed hands.
 pub data Reviewer {
-  key email: Text,
+  key id: Text,
+  email: Text,
   name: Text,
   role: Role,
   standing: Standing,
@@ -28,9 +31,10 @@ pub Reviewer is fields.Fields
 export query list(admin: Staff, review: Int) -> List<Reviewer> {
   db = database.state()
   viewer = db.viewer(User.of_staff(admin))
-  var by_email = Map<Text, Reviewer>()
+  var by_id = Map<Text, Reviewer>()
   for (key, flag) in db.flags_in(viewer, review) {
-    edit reviewer = by_email.get_or_insert(flag.asked else "", reviewer_of(db, admin, flag))
+    asked = reviewer_of(db, admin, flag)
+    edit reviewer = by_id.get_or_insert(asked.id, asked)
     reviewer.flagged += 1
     match db.decision(viewer, key)?.verdict {
       some(:keep) => reviewer.kept += 1
@@ -39,24 +43,39 @@ export query list(admin: Staff, review: Int) -> List<Reviewer> {
     }
   }
 
-  by_email.values()
+  by_id.values()
 }
 
 fn reviewer_of(db: State, admin: Staff, flag: Flag) -> Reviewer {
   name = db.asked_name(flag)
-  email = flag.asked else return Reviewer { email: "", name, role: :security, standing: :team }
+  email = flag.asked
+    else return Reviewer { id: "", email: "", name, role: :security, standing: :team }
   member = database.members().get(db.account_with_email(admin, email) else "")
+  employee = db.asked_employee(admin, flag)
   Reviewer {
+    id: "{email} {employee?.email else ""}",
     email,
     name,
     role: roles.with_rank(member?.role else 0),
-    standing: standing_of(member),
+    standing: if db.has_changed_hands(admin, flag) {
+      :outdated
+    } else {
+      standing_of(email, employee, member)
+    },
   }
 }
 
-fn standing_of(found: Member?) -> Standing {
-  member = found else return :no_account
-  if member.disabled { :disabled } else if member.invited { :invited } else { :active }
+// The page offers an invitation for `no_account` and `invited`.
+fn standing_of(email: Str, employee: Employee?, account: Member?) -> Standing {
+  if account is some(member) and not member.disabled and not member.invited { return :active }
+  if employee is some(asked) {
+    if asked.has_left { return :left }
+    if asked.email != email { return :outdated }
+    if account is none { return :no_account }
+  }
+
+  // With neither an employee nor an account, their invitation has been canceled.
+  if (account else return :outdated).disabled { :disabled } else { :invited }
 }
 
 // Checking the mail settings needs a port, so Reminding's `save` is the transaction.

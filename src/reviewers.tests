@@ -159,3 +159,15 @@ test "an administrator isn't prompted to invite a leaver, or an address that has
     ]
   })
 }
+
+test "an outsider whose invitation was canceled isn't offered another" {
+  play(() => {
+    admin = sample_review()
+    admin.send(Server.people.invite("Auditor", address_of("auditor"), :manager))
+    id = people.id_of(admin, "auditor")
+    admin.send(handing_to(id))
+    expect admin.send(Server.reviewers.list(1))[2].standing is :invited
+    admin.send(Server.people.withdraw(id))
+    expect admin.send(Server.reviewers.list(1))[2].standing is :outdated
+  })
+}

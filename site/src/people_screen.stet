@@ -46,6 +46,7 @@ view PeopleScreen() at "/people" in Shell {
           "name" => <TwoLines detail={person.email}>{person.name}</TwoLines>
           "job" => if person.job is some(job) {
             {job}
+            if person.has_left { " " <span class="badge warning">"Has left"</span> }
           } else {
             <span class="badge warning">"Not in the directory"</span>
           }

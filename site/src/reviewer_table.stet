@@ -17,7 +17,7 @@ pub view ReviewerTable(review: Int, is_open: Bool) {
     column("standing", "Follow up"),
   ]
   live table =
-    data_table.table(@rows, reviewer => reviewer.email, @columns, default_sort: "-waiting")
+    data_table.table(@rows, reviewer => reviewer.id, @columns, default_sort: "-waiting")
 
   <DataTable table={@table} label="All reviewers" empty="Nobody was asked about anything.">
     view cell(reviewer, field) {
@@ -66,6 +66,8 @@ view FollowUp(reviewer: Reviewer) {
       "Remind"
     </button>
     :disabled => <span class="status danger">"Account disabled"</span>
+    :left => <span class="status danger">"Has left, so hand their flags over"</span>
+    :outdated => <span class="status danger">"Address out of date, so hand their flags over"</span>
     :team => <span class="muted">"Any security reviewer or administrator"</span>
   }
 }
