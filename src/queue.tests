@@ -40,6 +40,16 @@ test "J and K move through the queue, except while a reason is being typed" {
   })
 }
 
+test "a reason is still there after a look at the next flag" {
+  play(() => {
+    tab = sample_review().open_tab("/queue/1/9")
+    tab.type("Reason", "She's on call until June.")
+    tab.click("Next flag")
+    tab.click("Previous flag")
+    expect tab.value("Reason") == "She's on call until June."
+  })
+}
+
 test "a security reviewer's queue has every flag but their own, and follows others' decisions" {
   play(() => {
     (admin, tab) = (sample_review(), invited("alex", :security).0.open_tab("/"))
