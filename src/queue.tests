@@ -50,6 +50,33 @@ test "a reason is still there after a look at the next flag" {
   })
 }
 
+type Trip = buttons | keys | links | back | reload
+
+test "an unsaved decision stays with its own flag, however the reviewer leaves and comes back" {
+  set_time_limit(5m)
+  play(() => {
+    admin = sample_review()
+    tab = admin.open_tab("/queue/1/2")
+    tab.type("Reason", "He has left Sales.")
+    tab.click("No, withdraw it")
+    match each(Trip.links, :reload, :buttons, :keys, :back) {
+      :buttons => for label in ["Previous flag", "Next flag"] { tab.click(label) }
+      :keys => for key in ["j", "k"] { tab.press(key) }
+      :links => for number in [3, 2] { tab.click(css("aside a[href='/queue/1/{number}']")) }
+      :back => {
+        tab.click("Next flag")
+        expect tab.value("Reason") == "" and not tab.is_checked("No, withdraw it")
+        tab.back()
+      }
+      :reload => tab.reload()
+    }
+
+    tab.click("Save decision")
+    saved = flag_for(admin, 2)
+    expect saved.status is :withdrawn and saved.reason == "He has left Sales."
+  })
+}
+
 test "a security reviewer's queue has every flag but their own, and follows others' decisions" {
   play(() => {
     (admin, tab) = (sample_review(), invited("alex", :security).0.open_tab("/"))
