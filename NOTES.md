@@ -39,6 +39,7 @@
 - Security reviewers and administrators can see the flags on their own access, so that their reports are complete.
 - A permission that was kept is flagged again if it's still rare. The last decision on it is shown to those who may see that earlier flag.
 - A waiting flag says if its employee has left, or no longer has the system, and can still be decided.
+- An unsaved decision is kept on the reviewer's device, with its flag, until they save it or sign out.
 
 **Reviews**
 - A review can't start with a due date that has passed everywhere. After its due date it's shown as overdue, and flags can still be decided.

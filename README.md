@@ -50,7 +50,7 @@ The proofs trust Stet's store, and that its sign-in gives the right user and rol
 
 - src/records.stet has the saved rows, and src/access.stet and src/decisions.stet say who may see and do what. src/scan.stet turns the directory into flags, and src/proofs/scan.stet has its lemmas. src/routes.stet lists the files that the page calls.
 - site/src/ is the page, which starts in app.stet. share/ is used by both sides.
-- The page uses Stet's look, data_table, uploads, icons, dialog, toasts, tabs, menus, tooltips, shortcuts and combobox. It leaves out extra/panes, since the queue's list needn't be resized and has to give way to the flag on a phone. It leaves out extra/diff_view, since an import's preview compares records and not text.
+- The page uses Stet's look, data_table, drafts, uploads, icons, dialog, toasts, tabs, menus, tooltips, shortcuts and combobox. It leaves out extra/panes, since the queue's list needn't be resized and has to give way to the flag on a phone. It leaves out extra/diff_view, since an import's preview compares records and not text.
 
 ## Putting it online
 

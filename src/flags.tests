@@ -252,6 +252,7 @@ test "a reviewer who is overtaken sees the decision that stands" with test_tabs 
       "Admin has already withdrawn this, and the first decision stands.",
     )
     expect tab.is_visible("Withdrawn") and tab.is_visible("She left Finance.")
+    expect tab.is_visible("She runs commissions.") and tab.is_visible("Discard")
   })
 }
 

@@ -89,12 +89,15 @@ test "a security reviewer's queue has every flag but their own, and follows othe
 }
 
 test "a decision whose reply is lost isn't taken for someone else's" {
+  set_time_limit(5m)
   play(() => {
     tab = sample_review().open_tab("/queue/1/1")
     tab.set_network(each(:lost_request(1), :lost_reply(1), :repeat(5s)))
     decide_in(tab, "Yes, keep it", "He runs IT.")
     wait(45s)
     expect tab.address() == "/queue/1/2" and not tab.has_text(css("body"), "already")
+    tab.back()
+    expect tab.is_visible("Kept") and not tab.is_visible("Discard")
   })
 }
 

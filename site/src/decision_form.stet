@@ -1,26 +1,34 @@
 // The form in which a reviewer keeps or withdraws a permission. A decision can't be undone, so
 // choosing it and saving it are separate steps.
-import form_state
+import drafts
+import editing { Draft }
 import ../../src/flags { ListedFlag }
-import ../../src/records { Verdict }
+import ../../src/records { Reason, Verdict }
+
+data Answer { verdict: Verdict, reason: Reason }
 
 pub view DecisionForm(flag: ListedFlag, on.decide) {
-  var reason = ""
-  var verdict: Verdict? = none
+  var draft = Draft<Answer>.blank()
 
   fn add_to_reason(sentence: Text) {
-    await form_state.enter("decision", "reason", "{@reason.trim()} {sentence}.".trim())
+    reason = "{@draft.reason.text().trim()} {sentence}."
+    editing.enter(edit @draft.reason, reason.trim())
+  }
+
+  fn save(answer: Answer) {
+    await Server.flags.decide(flag.review, flag.number, answer.verdict, answer.reason)
   }
 
   <form
-    id="decision"
+    edits={edit @draft}
     key="{flag.review}/{flag.number}"
     on.submit={
-      await Server.flags.decide(flag.review, flag.number, form)
+      await save(form)
+      form.reset()
       await on.decide()
     }
   >
-    <fieldset name="verdict">
+    <fieldset>
       <legend>"Does {flag.name} still need {flag.system}?"</legend>
       <div class="choices">
         for choice in Verdict.all {
@@ -30,7 +38,7 @@ pub view DecisionForm(flag: ListedFlag, on.decide) {
               name="verdict"
               value={choice.name}
               required
-              on.change={@verdict = choice}
+              checked={edit @draft.verdict}
             />
             if choice is :keep { "Yes, keep it" } else { "No, withdraw it" }
           </label>
@@ -39,18 +47,20 @@ pub view DecisionForm(flag: ListedFlag, on.decide) {
     </fieldset>
     <div>
       <label>
-        "Reason" <textarea name="reason" rows="2" on.input={@reason = value}></textarea>
+        "Reason" <textarea rows="2" value={edit @draft.reason}></textarea>
       </label>
     </div>
     <div class="row starters">
-      if @verdict is some(chosen) {
+      if @draft.verdict.value() is some(chosen) {
         for starter in usual_reasons(chosen) {
-          <button type="button" class="small" on.click={await add_to_reason(starter)}>
+          <button type="button" class="small" on.click={add_to_reason(starter)}>
             {starter}
           </button>
         }
       }
     </div>
+    // The queue's buttons and keys leave by code, which would otherwise discard what's typed.
+    <drafts.Autosave name="/decision/{flag.review}/{flag.number}"/>
     <div class="row">
       <button class="primary">"Save decision"</button>
       <small class="muted">"The first decision saved is final."</small>

@@ -1,5 +1,6 @@
 // Everything about one flag: who and what, the evidence, and the decision or the form for it.
 import avatar { Avatar }
+import drafts
 import locale
 import ../../src/flags { FlagDetail, ListedFlag }
 import ./decision_form { DecisionForm }
@@ -32,6 +33,7 @@ pub view FlagCard(detail: FlagDetail, on.decide) {
       if detail.news is some(news) { <p class="alert warning">{news}</p> }
       <DecisionForm flag={@flag} on.decide={await on.decide()}/>
     }
+    <drafts.UnsavedDrafts/>
   </div>
 }
 
