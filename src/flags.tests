@@ -239,6 +239,31 @@ test "a decision needs a reason, and is shown again in the next review" with tes
   })
 }
 
+// Closes this review and starts the next, in which that manager is asked about Dana's payroll.
+fn review_again(admin: TestClient, review: Int, name: records.Name, manager: Str) {
+  admin.send(Server.reviews.close(review))
+  manager_id = employee_id(admin, manager)
+  edit_employee(admin, employee_id(admin, "Dana Whitfield"), dana => {
+    dana.manager_id = manager_id
+    dana.systems = ["ADP Payroll"]
+  })
+
+  _ = admin.send(starting(name))
+}
+
+test "a manager isn't told that a permission was kept last time, when it was withdrawn"
+    with test_tabs {
+  play(() => {
+    admin = sample_review()
+    admin.send(deciding(danas_payroll, :keep))
+    review_again(admin, 1, "Summer review", "Grace Liu")
+    admin.send(Server.flags.decide(2, danas_payroll, :withdraw, "She misused it."))
+    review_again(admin, 2, "Fall review", "Omar Farouk")
+    tab = invited("omar").0.open_tab("/reviews/3/flags/3")
+    expect not (tab.is_visible("Last time") and tab.is_visible("Kept"))
+  })
+}
+
 test "a reviewer who is overtaken sees the decision that stands" with test_tabs {
   play(() => {
     admin = sample_review()
