@@ -264,6 +264,26 @@ test "a manager isn't told that a permission was kept last time, when it was wit
   })
 }
 
+test "an earlier decision names its review, whatever has happened since" with test_tabs {
+  play(() => {
+    admin = sample_review()
+    admin.send(deciding(danas_payroll, :keep, reason: "Spring"))
+    (manager, verdict) =
+      (each("Omar Farouk", "Grace Liu"), each(none, some(Verdict.keep), some(:withdraw)))
+    review_again(admin, 1, "Summer review", manager)
+    if verdict is some(given) {
+      admin.send(Server.flags.decide(2, danas_payroll, given, "Summer"))
+    }
+
+    review_again(admin, 2, "Fall review", "Omar Farouk")
+
+    season = if manager == "Omar Farouk" and verdict is not none { "Summer" } else { "Spring" }
+    tab = invited("omar").0.open_tab("/reviews/3/flags/3")
+    expect tab.texts(css(".saved-decision h2")) == ["Earlier, in {season} review"]
+    expect tab.texts(css("blockquote")) == [season]
+  })
+}
+
 test "a reviewer who is overtaken sees the decision that stands" with test_tabs {
   play(() => {
     admin = sample_review()
