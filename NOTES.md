@@ -37,7 +37,7 @@
 - A flag is asked of the employee's manager when the review starts, and only moves if it's handed over. If there's no manager, they've left, or their address was once the employee's, it's asked of every security reviewer and administrator but the employee.
 - A manager whose address is edited keeps their flags under the old one, unless another employee has or has had it. Those flags never pass to that employee, and reports go on naming the manager.
 - Security reviewers and administrators can see the flags on their own access, so that their reports are complete.
-- A permission that was kept is flagged again if it's still rare. The last decision on it is shown to those who may see that earlier flag.
+- A permission that was kept is flagged again if it's still rare. Each reviewer is shown the last decision on it that they may see, with its review's name.
 - A waiting flag says if its employee has left, or no longer has the system, and can still be decided.
 - An unsaved decision is kept on the reviewer's device, with its flag, until they save it or sign out.
 

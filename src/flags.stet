@@ -89,13 +89,15 @@ export query list(user: User, db: State, review: Int) -> List<ListedFlag> {
   db.flags_in(viewer, review).map(((key, flag)) => listed(db, viewer, key, flag))
 }
 
-// `earlier` is the last decision on the same permission, in a previous review.
+// `earlier` is the last decision on the same permission that the user may see. There may have been
+// others since.
 pub data FlagDetail {
   flag: ListedFlag,
   comparison: Comparison,
   policy: Policy,
   review_name: Text,
   earlier: ListedFlag?,
+  earlier_review_name: Text?,
   news: Text?,
   obstacle: Text?,
   may_hand_over: Bool,
@@ -113,16 +115,19 @@ export query one(user: User, db: State, review: Int, number: Int) -> FlagDetail 
   viewer = db.viewer(user)
   key = (review, number)
   flag = db.flag(viewer, key)
+  earlier = history(db, viewer, flag.finding.employee_id).last_where(it => {
+    it.review < review
+      and it.decided_at is not none
+      and key_of(it.system) == key_of(flag.finding.system)
+  })
+
   FlagDetail {
     flag: listed(db, viewer, key, flag),
     comparison: flag.finding.comparison,
     policy: db.review(viewer, review).policy,
     review_name: db.review(viewer, review).name,
-    earlier: history(db, viewer, flag.finding.employee_id).last_where(it => {
-      it.review < review
-        and it.decided_at is not none
-        and key_of(it.system) == key_of(flag.finding.system)
-    }),
+    earlier,
+    earlier_review_name: earlier.map(it => Text(db.review(viewer, it.review).name)),
     news: db.news(key, flag),
     obstacle: db.obstacle(viewer, key, flag),
     may_hand_over: db.may_hand_over(viewer, key, flag),

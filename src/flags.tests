@@ -234,7 +234,7 @@ test "a decision needs a reason, and is shown again in the next review" with tes
 
     admin.send(Server.reviews.close(1))
     tab.visit("/reviews/{admin.send(starting("Summer review"))}/flags/3")
-    expect tab.is_visible("Last time") and tab.is_visible("Part of their duties.")
+    expect tab.is_visible("Earlier, in Spring review") and tab.is_visible("Part of their duties.")
     expect tab.is_visible("Save decision")
   })
 }
