@@ -15,7 +15,7 @@ Sign in at http://127.0.0.1:8081. To try it, load the sample company under Emplo
 - A flag is only decided while its review is open, by whoever was asked, a security reviewer or an administrator. Only an administrator hands one over, and only while it's waiting. Working out whose an address is, once it has been edited or reused, is only tested.
 - A withdrawal takes the permission out of the directory, which otherwise only an administrator changes. Only a security reviewer or an administrator confirms its removal, and at most once.
 - Only an administrator starts or closes a review. None starts until the last is closed, and a review only changes by being closed.
-- Each decision and removal, and a review's start and close, says who really did it and when.
+- Each decision and removal, and a review's start and close, is saved with the account that really did it, and the time. That the account then stays, and keeps its name, is only tested.
 - Once a review has started, no flag is added to it or removed, and no flag's employee, system or figures change.
 - A new review is saved with just the flags and totals that a scan of the directory gives under its policy, in that order.
 
@@ -31,7 +31,8 @@ Which names are the same, and which comes first, is only tested.
 **Proved of deciding,** in src/decisions.stet: someone who may decide a flag is never refused. Their verdict and reason are saved as given, and the directory changes only by losing a permission that's withdrawn. That the route passes on what it was sent is only tested.
 
 **Proved of what people are sent,** in src/flags.stet, src/queue.stet, src/removals.stet and src/privacy.stet:
-- A review's list has just the flags that the caller may see. A flag's page and the queue show no others. All three give the saved employee, system and counts, and the two lists keep the saved order.
+- A review's list has just the flags that the caller may see. A flag's page and the queue show no others. All three give the saved employee, system and counts, and the two lists keep the saved order. A review's list and a flag's page give the saved verdict and reason too.
+- Only a waiting flag's page says what has since become of its employee.
 - A manager is refused the list of removals.
 - If a manager wasn't asked about a flag, its decision and removal make no difference to the six queries about flags, reviews, the queue and removals, or to their refusals.
 

@@ -167,6 +167,7 @@ pub spec fn State.shows(self, user: User, key: FlagKey) -> Bool {
 }
 
 pub spec fn State.saved_flag(self, key: FlagKey) -> Flag? { @flags.row(key) }
+pub spec fn State.saved_decision(self, key: FlagKey) -> Decision? { @decisions.row(key) }
 
 fn Viewer.sees_everything(self) -> Bool { @role is not :manager }
 

@@ -54,16 +54,20 @@ table status_of(verdict: Verdict?, is_open: Bool) -> Status {
   none            | false => :lapsed
 }
 
-// The user may see this flag, and it has the saved one's employee, system and figures.
+// The user may see this flag, and it has the saved one's employee, system, figures and decision.
 spec fn is_fairly_shown(shown: ListedFlag, db: State, user: User) -> Bool {
   key = (shown.review, shown.number)
   saved = db.saved_flag(key)?.finding else return false
+  decision = db.saved_decision(key)
   db.shows(user, key)
     and shown.name == saved.name
     and shown.system == saved.system
     and shown.scope == saved.comparison.scope
     and shown.peers == saved.comparison.tally_in(shown.scope).peers
     and shown.holders == saved.comparison.tally_in(shown.scope).holders
+    and (shown.status is :kept) == (decision?.verdict == :keep)
+    and (shown.status is :withdrawn) == (decision?.verdict == :withdraw)
+    and shown.reason == (decision?.reason else "")
 }
 
 // Gives the rarest first.
@@ -109,6 +113,12 @@ export query one(user: User, db: State, review: Int, number: Int) -> FlagDetail 
   }
 
   claim if succeeds { is_fairly_shown(result.flag, db, user) }
+
+  // The page draws its counts from this, and not from `flag`.
+  claim if succeeds {
+    result.comparison == db.saved_flag((review, number))?.finding.comparison
+  }
+
   claim if succeeds and result.earlier is some(earlier) { is_fairly_shown(earlier, db, user) }
   claim if succeeds and result.flag.status is not :waiting { result.news is none }
 

@@ -87,8 +87,8 @@ pub data Finding {
 }
 
 // `asked` is an email address, so that a manager can be asked before they have an account. If it's
-// none, the flag is left to the security team. `asked_id` is the employee whose address that was, if
-// any, so that the flag doesn't pass to whoever has the address next.
+// none, the flag is left to the security team. `asked_id` is the employee whose address that was,
+// if any, so that the flag doesn't pass to whoever has the address next.
 pub data Flag { finding: Finding, asked: Text?, asked_id: Text? = none }
 
 // A review's number, and the flag's number in it. Both count from 1, and flag 1 is the rarest.

@@ -9,6 +9,9 @@ pub table Role.rank(self) -> Int {
   :admin    => 5
 }
 
+// The rules go by these ranks too, so they wouldn't notice a slip in one. A new member's is 0.
+claim 0 == Role.manager.rank() and Role.manager.rank() < Role.security.rank() < Role.admin.rank()
+
 pub fn with_rank(rank: Int) -> Role {
   Role.all.filter(role => role.rank() <= rank).max_by(role => role.rank()) else :manager
 }

@@ -53,9 +53,7 @@ pub view DecisionForm(flag: ListedFlag, on.decide) {
     <div class="row starters">
       if @draft.verdict.value() is some(chosen) {
         for starter in usual_reasons(chosen) {
-          <button type="button" class="small" on.click={add_to_reason(starter)}>
-            {starter}
-          </button>
+          <button type="button" class="small" on.click={add_to_reason(starter)}>{starter}</button>
         }
       }
     </div>

@@ -24,7 +24,9 @@ pub view FlagCard(detail: FlagDetail, on.decide) {
       </hgroup>
     </div>
     <Evidence detail={detail}/>
-    if detail.earlier is some(earlier) and detail.earlier_review_name is some(name) { <SavedDecision heading="Earlier, in {name}" flag={earlier}/> }
+    if detail.earlier is some(earlier) and detail.earlier_review_name is some(name) {
+      <SavedDecision heading="Earlier, in {name}" flag={earlier}/>
+    }
     if @flag.decided_at is not none {
       <SavedDecision heading="Decision" flag={@flag}/>
     } else if detail.obstacle is some(obstacle) {

@@ -16,8 +16,7 @@ pub view ReviewerTable(review: Int, is_open: Bool) {
     column("waiting", "Undecided"),
     column("standing", "Follow up"),
   ]
-  live table =
-    data_table.table(@rows, reviewer => reviewer.id, @columns, default_sort: "-waiting")
+  live table = data_table.table(@rows, reviewer => reviewer.id, @columns, default_sort: "-waiting")
 
   <DataTable table={@table} label="All reviewers" empty="Nobody was asked about anything.">
     view cell(reviewer, field) {
