@@ -72,7 +72,8 @@ fn imported_row(
   ids: Map<Text, Text>,
   has_managers: Bool,
 ) -> Employee {
-  listed_manager: Text? = if entry.manager is some(manager) { ids.get("{manager}") } else { none }
+  listed_manager =
+    entry.manager.map(it => Text(ids.get("{it}") else panic("each manager has been checked")))
   Employee {
     ..entry.details.to_row(saved),
     manager_id: if has_managers { listed_manager } else { saved?.manager_id },
@@ -152,7 +153,7 @@ fn alteration(
   entry: Entry,
   has_managers: Bool,
 ) -> Change? {
-  saved = try directory.get(id)
+  saved = directory.get(id) else panic("the id came from the directory")
   var differences = differences_from(saved, entry.details.to_row(saved))
   if has_managers and manager_change(directory, saved, entry) is some(change) {
     differences.push(change)
