@@ -43,7 +43,7 @@ These don't cover mutations, mail, timing or a query that's added later. That a 
 **Only tested:**
 - That outsiders can't tell anything of a change to the directory, another manager's flags, a hand-over, a removal or an invitation, beyond what NOTES.md says they learn. src/privacy.tests and src/routes.tests compare the replies to queries and mutations with each secret and without it.
 - Signing in, which routes are for administrators, imports, mail, and everything on the page.
-- The server as a whole. src/model.tests compares it with a plain model on generated actions, and test/large_company.py reviews 10,000 employees on the built program.
+- The server as a whole. src/model.tests compares it with a plain model on generated actions, and test/large_company.py reviews 10,000 employees on the built program, and imports the largest files.
 
 The proofs trust Stet's store, and that its sign-in gives the right user and role. They're about this build's changes, so rows that an earlier build saved aren't checked again.
 
