@@ -74,9 +74,8 @@ pub fn compare_all(directory: Directory, employee_id: Str, policy: Policy) -> Li
     comparison_is_true(census, staff, directory, position, folded(held), policy)
   }
 
-  staff[position].1.systems.map(
-    system => census.compare(position, key_of(system), policy.least_peers)
-  )
+  keys = staff[position].1.systems.map(system => key_of(system))
+  keys.map(key => census.compare(position, key, policy.least_peers))
 }
 
 // They're in order of name, which settles ties between flags.
