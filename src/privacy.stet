@@ -69,6 +69,15 @@ pub fn review_list_hides(edit db: State, fate: Fate, user: User) -> ProofOnly<Bo
     }
   }
 
+  prove every number: Int {
+    if not db.shows(user, fate.key)
+        and db.viewer(user) returns viewer
+        and reviews.summary(old db, viewer, number) returns was
+        and reviews.summary(db, viewer, number) returns now {
+      identical(was, now)
+    }
+  }
+
   after = outcome(() => reviews.list(user, db))
   proof_only(db.shows(user, fate.key) or identical(before, after))
 }
