@@ -3,14 +3,7 @@
 ## Open questions
 
 - **How far is an administrator trusted? Please settle this before a release.** An account and an employee are the same person if they share an email address. An administrator can't decide their own flags, but they write the directory and send the invitations. So they can get round rule 1: by inviting themselves under a second address, even name+2@, by editing their own systems, title or manager before a review, or by closing it with their flags undecided. A security reviewer who was invited under another address can decide their own too. The alternative is to have a second administrator approve those steps, and to let only listed employees decide. A company with one administrator couldn't then use the app.
-- **How few is "few", and how small is "too small"?** The brief doesn't say, so the administrator chooses both for each review. At first, a permission is flagged if at most 20% of peers hold it, and a group needs at least 5 peers.
-- **What if even the company is too small?** Nothing is flagged on too few peers, so the review is refused until there are more employees or the minimum is lowered.
-- **Does withdrawing switch the access off?** The app isn't connected to the company's systems. A withdrawal takes the permission out of the directory at once, and waits on a list until someone confirms that it's gone from the system itself.
-- **May a manager learn a little from numbers?** A flag's number is its rank in the whole review, so it shows how many flags come before it, though not whose. Everyone also sees a review's totals of employees and permissions, and each of their flags counts the holders in the job, the department and the company. Hiding the ranks would change every flag's address, so they stay.
-- **What if an address that has an account is given to someone new?** An account keeps its address and name, so the newcomer can't have one of their own. If the old one is enabled for them, they get its role, and decide under its name. An import takes a newcomer with a leaver's address for the leaver. The alternative is to retire such accounts, or never to reuse an address.
 - **What if a withdrawn permission comes back before it's removed?** An import's preview only says that it's gained. If the next review keeps it, the list of removals still says to switch it off. The alternative is to have the later decision cancel the removal.
-- **Should a manager hear of another's withdrawal?** They see only their own flags, so they may keep a permission without knowing that a colleague once withdrew it.
-- **Should security reviewers and administrators see the flags on their own access?** They do, with the reasons, so that their reports are complete.
 - **May a system's name have a comma?** An import splits at commas as well as semicolons, so "Payroll, read only" becomes two systems. The alternative would misread files that list systems with commas.
 - **What counts as a reason?** Anything but spaces does, even a full stop or an invisible character.
 
@@ -44,9 +37,16 @@
 - A manager whose address is edited keeps their flags under the old one, unless another employee has or has had it. Those flags never pass to that employee, and reports go on naming the manager. A flag that records only an address, as when it's handed to someone outside the directory, goes with that address.
 - A permission that was kept is flagged again if it's still rare. Each reviewer is shown the last decision on it that they may see, with its review's name.
 - A waiting flag says if its employee has left, or no longer has the system, and can still be decided.
+- A manager learns each of their flags' rank in the whole review, the review's totals of employees and permissions, and the counts of holders in the job, the department and the company. They don't hear of another's withdrawal.
+- Security reviewers and administrators see the flags on their own access, with the reasons.
 - An unsaved decision is kept on the reviewer's device, with its flag, until they save it or sign out.
 
+**Removals**
+- The app isn't connected to the company's systems. A withdrawal takes the permission out of the directory at once, and waits for someone to confirm its removal from the system itself.
+
 **Reviews**
+- Each review has its own policy, which the administrator chooses. At first, a permission is flagged if at most 20% of peers hold it, and a group needs at least 5 peers.
+- If even the company has too few peers, the review is refused.
 - A review can't start with a due date that has passed everywhere. After its due date it's shown as overdue, and flags can still be decided.
 - An administrator can close a review that has flags waiting, even their own. Those are recorded as not decided, and the access stays.
 - Reviewers who have an account are mailed when a review asks them about something, when a flag is handed to them, and when an administrator reminds them. The mail names no employee or system.
@@ -57,6 +57,7 @@
 - No two employees have the same address. Nobody is their own manager, or has more than 200 systems.
 - An employee can't be given an address that a waiting flag on them is asked of. The flag has to be handed over or decided first, or its review closed.
 - Nobody can be given another employee's former address while its account is enabled.
+- Accounts aren't retired, and each keeps its address and name. A newcomer who is given a used address can't have an account of their own, and an import takes them for the leaver who had it.
 - An import matches people by address, so edit a changed address by hand first. A row with someone's former address is refused.
 - An import is all or nothing, and replaces the systems of everyone in it, so it can bring back one that was withdrawn. The page takes files of up to 3 MB.
 - Administrators can demote or disable each other, but not themselves.

@@ -6,6 +6,10 @@ An access review that asks managers about only the permissions that few of a per
 
 Sign in at http://127.0.0.1:8081. To try it, load the sample company under Employees, Import, and start a review. Invite a manager from the review's Reviewers tab, and `stet run` prints the link that it would mail them. Running it this way, and `stet test`, need Node 22.15 or later.
 
+## For administrators and auditors
+
+- **Never give a newcomer an address that someone has used.** Accounts aren't retired, so the newcomer couldn't have their own. With the old one, they'd get its role and decide under its name. An import would also take them for the leaver who had that address.
+
 ## What's proved, and what's tested
 
 **Proved for every mutation,** in src/rules.stet. All but the last are also checked on every change.
