@@ -6,10 +6,13 @@ import server/scenarios {
 import ./main { play }
 import ./people { invited }
 
+// The helpers take a whole address, or just a name for one at example.com.
+pub fn whole_address(name: Str) -> Text { if name.has('@') { name } else { "{name}@example.com" } }
+
 // Returns the code in the newest mail to them, which starts with that or with a link that ends in
 // it.
 pub fn mailed_code(name: Str, since: Checkpoint) -> Text {
-  to_them: Text = "MAIL {name.lower_ascii()}@example.com"
+  to_them: Text = "MAIL {whole_address(name).lower_ascii()}"
   expect becomes_true(20s, () => not since.outgoing_calls(to_them).is_empty())
   line = copy last_as_reply(since.outgoing_calls(to_them)).body.lines()[0]
   Text(line.cut('#').1 else line)
@@ -17,7 +20,7 @@ pub fn mailed_code(name: Str, since: Checkpoint) -> Text {
 
 // The settings in `play` add an admin, who is `signed_in("admin")`.
 pub fn signed_in(name: Str) -> TestClient {
-  signing_in = Server.account.sign_in("{name}@example.com", "a-password")
+  signing_in = Server.account.sign_in(whole_address(name), "a-password")
   as_user(name).with_login(anonymous().post_call(signing_in))
 }
 

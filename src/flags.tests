@@ -6,8 +6,9 @@ import ./account { signed_in }
 import ./employees { edit_employee }
 import ./imports { employee_id, import_file }
 import ./main { play }
-import ./people { address_of, invited }
-import ./reviews { sample_review, starting }
+import ./people { address_of, invited, invited_at }
+import ./reviews { sales_team, sample_review, starting }
+import ./queue
 import ./roles
 import ./reviewers
 import ./removals
@@ -97,6 +98,46 @@ test "after several edits of their address, nobody acts on their own flag under 
     expect dana.send(Server.removals.confirm(1, danas_payroll)) fails e
       and e.message.starts_with("This is your own access")
     dana.send(deciding(1, :keep))
+  })
+}
+
+test "a tag on an address doesn't let an administrator act on her own flag" {
+  play(() => {
+    (in_directory, in_account) = each(("ann", "ann+2"), ("ann+hr", "ann"))
+    (admin, (mia, mia_id)) = (sales_team(ann: in_directory), invited("mia"))
+    (ann, ann_id) = invited_at(in_account, "Mia", :admin)
+    _ = admin.send(starting("Spring"))
+
+    asked = calls.Seen.of(Text("Mia"))
+    for call in [deciding(1, :keep), Server.reviewers.hand_over(1, 1, asked, mia_id)] {
+      expect ann.send(call) fails e and e.message.starts_with("This is your own access")
+    }
+
+    expect admin.send(Server.reviewers.hand_over(1, 1, asked, ann_id)) fails e
+      and e.message == "Mia can't review their own access."
+    expect ann.send(Server.queue.mine()).waiting.is_empty()
+
+    mia.send(deciding(1, :withdraw))
+    expect ann.send(Server.removals.confirm(1, 1)) fails e
+      and e.message.starts_with("This is your own access")
+  })
+}
+
+test "an address that differs by more than a tag is someone else's" {
+  play(() => {
+    _ = sales_team().send(starting("Spring"))
+    (other, _) = invited(each("ann2@example.com", "ann+2@example.org"), :security)
+    other.send(deciding(1, :keep))
+    expect flag_for(other, 1).status is :kept
+  })
+}
+
+test "a flag goes to the security team if the manager's address is the employee's with a tag" {
+  play(() => {
+    admin = sales_team(mia: "ann+boss")
+    _ = admin.send(starting("Spring"))
+    expect admin.send(Server.employees.list()).size == 8
+    expect flag_for(admin, 1).asked == "Security team"
   })
 }
 

@@ -1,6 +1,6 @@
 import test_tabs { open_tab }
 import server/scenarios { TestClient, anonymous, checkpoint }
-import ./account { mailed_code, signed_in }
+import ./account { mailed_code, signed_in, whole_address }
 import ./imports
 import ./main { play }
 import ./people
@@ -10,20 +10,24 @@ import ./reviews
 import ./employees
 
 pub fn address_of(name: Str) -> Email {
-  Email.read("{name}@example.com") else panic("that isn't an address")
+  Email.read(whole_address(name)) else panic("that isn't an address")
 }
 
 // Returns someone whom the admin has invited, and their account's id.
 pub fn invited(name: Str, role: Role = :manager) -> (TestClient, Text) {
+  invited_at(name, name, role)
+}
+
+pub fn invited_at(address: Str, name: Str, role: Role) -> (TestClient, Text) {
   (admin, since) = (signed_in("admin"), checkpoint())
-  admin.send(Server.people.invite(name, address_of(name), role))
-  anonymous().send(Server.reset.set_password(mailed_code(name, since), "a-password"))
-  (signed_in(name), id_of(admin, name))
+  admin.send(Server.people.invite(name, address_of(address), role))
+  anonymous().send(Server.reset.set_password(mailed_code(address, since), "a-password"))
+  (signed_in(address), id_of(admin, address))
 }
 
 pub fn id_of(admin: TestClient, name: Str) -> Text {
   everyone = admin.send(Server.people.list())
-  copy (everyone.first_where(it => it.email == "{name}@example.com") else panic("not listed")).id
+  copy (everyone.first_where(it => it.email == whole_address(name)) else panic("not listed")).id
 }
 
 test "an admin invites a security reviewer, demotes them, and disables them"
