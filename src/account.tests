@@ -7,7 +7,9 @@ import ./main { play }
 import ./people { invited }
 
 // The helpers take a whole address, or just a name for one at example.com.
-pub fn whole_address(name: Str) -> Text { if name.has('@') { name } else { "{name}@example.com" } }
+pub fn whole_address(name: Str) -> Text {
+  if name.has('@') { name } else { "{name}@example.com" }
+}
 
 // Returns the code in the newest mail to them, which starts with that or with a link that ends in
 // it.

@@ -17,13 +17,21 @@ import ./reviews { starting }
 import ./roles { Role }
 
 // Each of these is an account and its address.
-table Login | role: Role {
-  ann       | :admin
-  bo        | :security
-  cy        | :manager
-  di        | :manager
-  eve       | :manager
-  gus       | :manager
+table Login  | address: Str | role: Role {
+  ann        | "ann"        | :admin
+  ann_tagged | "ann+2"      | :admin
+  bo         | "bo"         | :security
+  cy         | "cy"         | :manager
+  di         | "di"         | :manager
+  di_tagged  | "di+a+b"     | :security
+  eve        | "eve"        | :manager
+  gus        | "gus"        | :manager
+}
+
+table person_at(address: Str) -> Text {
+  "ann+2"  => "ann"
+  "di+a+b" => "di"
+  else     => address
 }
 
 // The employees, in order of name. At first Ann has the address ann, and so on. Fay has no account.
@@ -96,6 +104,10 @@ fn Worker.new(who: Who, systems: [System]) -> Worker {
 
 fn Worker.address(self) -> Text { @addresses[@addresses.size - 1] }
 
+fn Worker.owns(self, address: Str) -> Bool {
+  @addresses.any(it => person_at(it) == person_at(address))
+}
+
 // A permission is rare if at most half of the peers hold it.
 fn Model.flags_by_hand(self, least: Int) -> List<ModelFlag> {
   staff = @workers.filter(it => not it.has_left)
@@ -112,7 +124,7 @@ fn Model.flags_by_hand(self, least: Int) -> List<ModelFlag> {
       others
     }
 
-    askable = others.filter(it => not worker.addresses.has(it.address()))
+    askable = others.filter(it => not worker.owns(it.address()))
     manager = askable.first_where(it => it.who == worker.manager)
     for system in System.all.filter(it => worker.systems.has(it)) {
       holders = group.count(it => it.systems.has(system))
@@ -134,7 +146,7 @@ fn Model.flags_by_hand(self, least: Int) -> List<ModelFlag> {
 }
 
 fn Model.is_own(self, login: Login, flag: ModelFlag) -> Bool {
-  @workers[Int(flag.who)].addresses.has(login.name)
+  @workers[Int(flag.who)].owns(login.address)
 }
 
 fn Model.is_waiting(self, flag: ModelFlag) -> Bool { @is_open and flag.verdict is none }
@@ -146,8 +158,8 @@ fn Model.worker_at(self, address: Str) -> Who? {
 }
 
 fn Model.was_asked(self, login: Login, flag: ModelFlag) -> Bool {
-  flag.asked == login.name
-    and (flag.asked_worker is none or flag.asked_worker == @worker_at(login.name))
+  flag.asked == login.address
+    and (flag.asked_worker is none or flag.asked_worker == @worker_at(login.address))
 }
 
 fn Model.sees(self, login: Login, flag: ModelFlag) -> Bool {
@@ -166,18 +178,23 @@ fn Model.may_decide(self, login: Login, flag: ModelFlag) -> Bool {
 }
 
 fn Model.takes_anothers_account(self, who: Who, login: Login) -> Bool {
-  @workers[Int(who)].address() != login.name
-    and @workers.any(it => it.who != who and it.addresses.has(login.name))
-    and not @disabled.has(login.name)
+  @workers[Int(who)].address() != login.address
+    and @workers.any(it => it.who != who and it.addresses.has(login.address))
+    and not @disabled.has(login.address)
+}
+
+fn Model.is_reviewing(self, login: Login, who: Who) -> Bool {
+  asked = @flags.filter(it => it.who == who and @is_waiting(it)).filter_map(it => it.asked)
+  asked.any(address => person_at(address) == person_at(login.address))
 }
 
 fn Model.allows(self, action: Action) -> Bool {
   match action {
     :decide(login, _, _) | :hand_over(login, _, _) | :confirm(login, _)
-      if @disabled.has(login.name) => false
-    :readdress(who, login) => @workers.all(it => it.who == who or it.address() != login.name)
+      if @disabled.has(login.address) => false
+    :readdress(who, login) => @workers.all(it => it.who == who or it.address() != login.address)
       and not @takes_anothers_account(who, login)
-      and not @flags.any(it => it.who == who and it.asked == login.name and @is_waiting(it))
+      and not @is_reviewing(login, who)
     :report_to(who, manager) => who != manager
     :start_review(least) => not @is_open and @workers.count(it => not it.has_left) > least
     :close_review => @is_open
@@ -186,7 +203,7 @@ fn Model.allows(self, action: Action) -> Bool {
       and login.role == :admin
       and @may_decide(login, flag)
       and not @is_own(chosen, flag)
-      and not @disabled.has(chosen.name)
+      and not @disabled.has(chosen.address)
     :confirm(login, number) => @flags.get(number - 1) is some(flag)
       and login.role != :manager
       and flag.verdict == :withdraw
@@ -211,26 +228,26 @@ fn Model.apply(edit self, action: Action) {
       edit worker = @workers[Int(who)]
       worker.systems = System.all.filter(it => worker.systems.has(it) != (it == system))
     }
-    :readdress(who, login) => @workers[Int(who)].addresses.push(login.name)
+    :readdress(who, login) => @workers[Int(who)].addresses.push(login.address)
     :report_to(who, manager) => @workers[Int(who)].manager = manager
     :fay_leaves_or_returns => @leave_or_return(:fay)
-    :disable_or_enable(login) => if @disabled.has(login.name) {
-      @disabled.retain(it => it != login.name)
+    :disable_or_enable(login) => if @disabled.has(login.address) {
+      @disabled.retain(it => it != login.address)
     } else {
-      @disabled.push(login.name)
+      @disabled.push(login.address)
     }
     :start_review(least) => (@review, @is_open, @flags) = (@review + 1, true, @flags_by_hand(least))
     :close_review => @is_open = false
     :decide(login, number, verdict) => {
       edit flag = @flags[number - 1]
-      (flag.verdict, flag.decided_by) = (verdict, login.name)
+      (flag.verdict, flag.decided_by) = (verdict, login.address)
       if verdict == :withdraw {
         @workers[Int(flag.who)].systems.retain(it => it != flag.system)
       }
     }
     :hand_over(_, number, chosen) => {
-      @flags[number - 1].asked = chosen.name
-      @flags[number - 1].asked_worker = @worker_at(chosen.name)
+      @flags[number - 1].asked = chosen.address
+      @flags[number - 1].asked_worker = @worker_at(chosen.address)
     }
     :confirm(_, number) => @flags[number - 1].is_removed = true
     :crash => {}
@@ -252,7 +269,7 @@ fn Company.new(model: Model) -> Company {
     systems: worker.systems.map(it => it.label),
   })))
 
-  Company { admin, accounts: Login.all.map(login => invited(login.name, login.role)), ids }
+  Company { admin, accounts: Login.all.map(login => invited(login.address, login.role)), ids }
 }
 
 fn Company.client(self, login: Login) -> TestClient { @accounts[Int(login)].0 }
@@ -264,7 +281,7 @@ fn Company.apply(edit self, action: Action, review: Int) {
         System.all.filter(it => entered.systems.has(it.label) != (it == system)).map(it => it.label)
     })
     :readdress(who, login) =>
-      edit_employee(@admin, @ids[Int(who)], it => it.email = address_of(login.name))
+      edit_employee(@admin, @ids[Int(who)], it => it.email = address_of(login.address))
     :report_to(who, manager) =>
       edit_employee(@admin, @ids[Int(who)], it => it.manager_id = @ids[Int(manager)])
     :fay_leaves_or_returns => {
@@ -275,7 +292,7 @@ fn Company.apply(edit self, action: Action, review: Int) {
       id = @accounts[Int(login)].1
       is_enabled = @admin.send(Server.people.list()).any(it => it.id == id and not it.is_disabled)
       @admin.send(Server.people.set_disabled(id, is_enabled))
-      if not is_enabled { @accounts[Int(login)].0 = signed_in(login.name) }
+      if not is_enabled { @accounts[Int(login)].0 = signed_in(login.address) }
     }
     :start_review(least) =>
       _ = @admin.send(starting("Review", policy: Policy { least_peers: least, rare_percent: 50 }))
@@ -299,7 +316,7 @@ fn Company.apply(edit self, action: Action, review: Int) {
 
 fn expect_same_view(company: Company, model: Model, login: Login) {
   client = company.client(login)
-  if model.disabled.has(login.name) {
+  if model.disabled.has(login.address) {
     expect client.send(Server.queue.mine()) fails e and e.kind is :signed_out
     return
   }
@@ -332,9 +349,10 @@ fn expect_same_follow_ups(company: Company, model: Model) {
   expect rows.filter(it => it.standing is :no_account | :invited).sum(it => it.flagged)
     == model.flags.count(it => it.asked == "fay" and fay.address() == "fay" and not fay.has_left)
   for login in Login.all {
-    theirs = rows.filter(it => it.email == "{login.name}@example.com" and it.standing is :active)
-    expect theirs.sum(it => it.flagged)
-      == model.flags.count(it => model.was_asked(login, it) and not model.disabled.has(login.name))
+    theirs = rows.filter(it => it.email == "{login.address}@example.com" and it.standing is :active)
+    expect theirs.sum(it => it.flagged) == model.flags.count(
+      it => model.was_asked(login, it) and not model.disabled.has(login.address)
+    )
   }
 }
 
@@ -424,4 +442,15 @@ test "they agree when a manager's address passes through other hands" with scena
       + passing_on(:di, :di)
       + [:decide(:di, 2, :keep)]
   )
+}
+
+// Flag 4 is on Cy, and is asked of Di.
+test "they agree when someone takes their reviewer's address with a tag, and then drops it"
+    with scenarios {
+  compare([
+    :readdress(:cy, :di_tagged), :hand_over(:ann, 4, :eve), :readdress(:cy, :di_tagged),
+    :readdress(:cy, :gus), :hand_over(:ann, 4, :di), :decide(:di_tagged, 4, :keep),
+    :decide(:ann_tagged, 4, :withdraw), :confirm(:di_tagged, 4), :toggle(:cy, :vault),
+    :close_review, :start_review(2),
+  ])
 }

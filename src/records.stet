@@ -2,6 +2,7 @@
 import time
 import unicode
 import ../share/comparison { Comparison, Policy }
+import ./addresses { are_one_persons }
 import ./scan_spec { folded }
 
 pub type Name = Text
@@ -37,6 +38,13 @@ pub fn Employee.answers_to(self, address: Str) -> Bool {
   claim result == (@email == address or any former in @former_emails { former == address })
 
   @email == address or @former_emails.any(former => former == address)
+}
+
+// Whether they have or have had the address, with any tag or none.
+pub fn Employee.owns(self, address: Str) -> Bool {
+  claim result == any known in @former_emails + [@email] { are_one_persons(known, address) }
+
+  are_one_persons(@email, address) or @former_emails.any(former => are_one_persons(former, address))
 }
 
 // Returns every other address that they have or have had.

@@ -29,13 +29,15 @@ pub fn sample_review() -> TestClient {
   admin
 }
 
-// Imports eight Sales Reps who have Mail, and returns the administrator. Ann also has Vault, which is
-// all that a review flags, and reports to Mia. `ann` and `mia` are their addresses.
+// Imports eight Sales Reps who have Mail, and returns the administrator. Ann also has Vault, which
+// is all that a review flags, and reports to Mia. `ann` and `mia` are their addresses.
 pub fn sales_team(ann: Str = "ann", mia: Str = "mia", vault: Str = "Vault") -> TestClient {
   var file = "name,email,department,title,manager,systems\n"
   file.add("Ann,{address_of(ann)},Sales,Rep,{address_of(mia)},Mail;{vault}\n")
   file.add("Mia,{address_of(mia)},Sales,Rep,,Mail\n")
-  for number in 1..=6 { file.add("Rep {number},rep{number}@example.com,Sales,Rep,,Mail\n") }
+  for number in 1..=6 {
+    file.add("Rep {number},rep{number}@example.com,Sales,Rep,,Mail\n")
+  }
 
   admin = signed_in("admin")
   import_file(admin, file)

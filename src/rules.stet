@@ -203,8 +203,7 @@ fn asking_rules(before: State, after: State, edit tx: Tx) {
   asks_another = after.flags.all_changes(before.flags, (_, _, now) => {
     flag = now else return true
     address = flag.asked else return true
-    after.employees.get(flag.finding.employee_id) is some(subject)
-      and not subject.answers_to(address)
+    after.employees.get(flag.finding.employee_id) is some(subject) and not subject.owns(address)
   })
 
   kept_asking = tx.keeps_rule("a flag is never asked of its own subject", asks_another)
@@ -214,7 +213,7 @@ fn asking_rules(before: State, after: State, edit tx: Tx) {
     (some(earlier), some(later)) = (was, now) else return true
     after.flags.all_with_key(it => it.employee, id).to_list().all(((key, flag)) => {
       address = flag.asked else return true
-      earlier.answers_to(address) or not later.answers_to(address) or not is_waiting(after, key)
+      earlier.owns(address) or not later.owns(address) or not is_waiting(after, key)
     })
   })
 
@@ -265,6 +264,6 @@ fn is_about_someone_else(db: State, key: FlagKey, tx: Tx) -> Bool {
   db.flags.get(key) is some(flag)
     and db.employees.get(flag.finding.employee_id) is some(subject)
     and db.accounts.get(tx.user_id) is some(caller)
-    and subject.email != caller.email
-    and subject.former_emails.all(former => former != caller.email)
+    and not are_one_persons(subject.email, caller.email)
+    and subject.former_emails.all(former => not are_one_persons(former, caller.email))
 }

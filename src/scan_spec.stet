@@ -2,6 +2,7 @@
 // keeps clear of the code in scan.stet and peers.stet, so that one slip can't change both.
 import extra/text_order
 import ../share/comparison { Comparison, Policy, Scope }
+import ./addresses { are_one_persons }
 import ./records { Employee, Finding, Flag, key_of }
 
 pub type Directory = Map<Text, Employee>
@@ -95,14 +96,14 @@ pub spec fn is_true_finding(finding: Finding, directory: Directory, policy: Poli
 }
 
 // It's asked of the employee's manager, unless there's none, they've left, or their address is one
-// of the employee's own.
+// of the employee's own, apart from a tag.
 pub spec fn is_rightly_asked(flag: Flag, directory: Directory) -> Bool {
   employee = directory.get(flag.finding.employee_id) else return false
   if employee.manager_id is some(id)
       and directory.get(id) is some(manager)
       and not manager.has_left
-      and manager.email != employee.email
-      and not employee.former_emails.has(manager.email) {
+      and not are_one_persons(employee.email, manager.email)
+      and not employee.former_emails.any(former => are_one_persons(former, manager.email)) {
     flag.asked == manager.email and flag.asked_id == id
   } else {
     flag.asked is none and flag.asked_id is none

@@ -93,7 +93,7 @@ test "no employee or address of theirs is forgotten" {
   rule = "no employee or address of theirs is forgotten"
   moved = ann_as("amy")
   expect broken_rule("admin", db => db.employees.put("e1", moved)) is none
-  expect broken_rule("admin", db => db.employees.put("e1", employee("amy"))) == rule
+  expect broken_rule("admin", db => db.employees.put("e1", employee(each("amy", "ann+2")))) == rule
   expect broken_rule("admin", db => db.employees.remove("e1")) == rule
 
   var before = sample_state()
@@ -256,7 +256,7 @@ test "a flag is never asked of its own subject" {
 }
 
 test "nobody gets the address that a flag on them is waiting for" {
-  expect broken_rule("admin", db => db.employees.put("e1", ann_as("mia")))
+  expect broken_rule("admin", db => db.employees.put("e1", ann_as(each("mia", "mia+2"))))
     == "nobody gets the address that a flag on them is waiting for"
 
   var before = sample_state()
@@ -273,4 +273,19 @@ test "a flag isn't decided by someone who has since been given the address that 
   before.employees.put("e3", employee("mia"))
   expect broken_rule_from(before, "mia", db => force_decision(edit db, "mia", :keep))
     == "a manager decides only the flags that they were asked about"
+}
+
+test "the rules on someone's own access see through a tag, even on a former address" {
+  var before = sample_state()
+  moved = Employee { ..employee("amy"), former_emails: ["ann+hr@example.com"] }
+  before.employees.put("e1", each(employee("ann+hr"), moved))
+  expect broken_rule_from(before, "ann", db => force_decision(edit db, "ann", :keep))
+    == "nobody reviews their own access"
+  expect broken_rule_from(before, "ann", db => db.flags.put((2, 1), anns_flag(asked: "bo")))
+    == "only an administrator hands a flag over, and never their own"
+  expect broken_rule_from(before, "admin", db => db.flags.put((2, 1), anns_flag(asked: "ann+2")))
+    == "a flag is never asked of its own subject"
+  force_decision(edit before, "mia", :withdraw)
+  expect broken_rule_from(before, "ann", db => db.removals.put((2, 1), by("ann")))
+    == "nobody confirms the removal of their own access"
 }
