@@ -2,14 +2,14 @@
 
 ## Open questions
 
-- **How far is an administrator trusted? Please settle this before a release.** An account and an employee are the same person if they share an email address. An administrator can't decide their own flags, but they write the directory and send the invitations. So they can get round rule 1: by inviting themselves under a second address, even name+2@, by editing their own systems, title or manager before a review, or by closing it with their flags undecided. A security reviewer who was invited under another address can decide their own too. The alternative is to have a second administrator approve those steps, and to let only listed employees decide. A company with one administrator couldn't then use the app.
+- **How far is an administrator trusted? Please settle this before a release.** An account and an employee are the same person if they share an email address. An administrator can't decide their own flags, but they write the directory and send the invitations. So they can get round rule 1: by inviting themselves under a second address, by editing their own systems, title or manager before a review, or by closing it with their flags undecided. A security reviewer who was invited under another address can decide their own too. The alternative is to have a second administrator approve those steps, and to let only listed employees decide. A company with one administrator couldn't then use the app.
 - **What if a withdrawn permission comes back before it's removed?** An import's preview only says that it's gained. If the next review keeps it, the list of removals still says to switch it off. The alternative is to have the later decision cancel the removal.
 - **May a system's name have a comma?** An import splits at commas as well as semicolons, so "Payroll, read only" becomes two systems. The alternative would misread files that list systems with commas.
 - **What counts as a reason?** Anything but spaces does, even a full stop or an invisible character.
 
 ## Rules that must always hold
 
-1. Nobody reviews their own access. They can't decide a flag on it, choose who does, or confirm its removal. That goes for administrators too, and still holds after their email address is edited. A waiting flag is never asked of an address that its subject has or has had.
+1. Nobody reviews their own access. They can't decide a flag on it, choose who does, or confirm its removal. That goes for administrators too, and still holds after their email address is edited. A waiting flag is never asked of an address that its subject has or has had. Throughout this rule, addresses that differ only by a tag, from the first + up to the @, are one person's. In every other way they're different addresses.
 2. The first decision saved on a flag stands. Nobody can change it or delete it.
 3. Every decision has a reason, and says who made it and when.
 4. A flag is only decided while its review is open, by the person who was asked, a security reviewer or an administrator.
@@ -33,8 +33,9 @@
 **Flags**
 - Rarity is the share of peers who hold a permission. Of two equal shares, the one from the larger group comes first, and then they go by name.
 - Departments, titles and systems are compared without regard to case, invisible characters or spaces at either end. Any run of spaces counts as one.
-- A flag is asked of the employee's manager when the review starts, and only moves if it's handed over. If there's no manager, they've left, or their address was once the employee's, it's asked of every security reviewer and administrator but the employee.
+- A flag is asked of the employee's manager when the review starts, and only moves if it's handed over. If there's no manager, they've left, or their address is one of the employee's own by rule 1, it's asked of every security reviewer and administrator but the employee.
 - A manager whose address is edited keeps their flags under the old one, unless another employee has or has had it. Those flags never pass to that employee, and reports go on naming the manager. A flag that records only an address, as when it's handed to someone outside the directory, goes with that address.
+- An earlier release may have asked a flag of its subject's address with another tag. That account can't decide it, so it waits for the security team to decide it or hand it over.
 - A permission that was kept is flagged again if it's still rare. Each reviewer is shown the last decision on it that they may see, with its review's name.
 - A waiting flag says if its employee has left, or no longer has the system, and can still be decided.
 - A manager learns each of their flags' rank in the whole review, the review's totals of employees and permissions, and the counts of holders in the job, the department and the company. They don't hear of another's withdrawal.
@@ -55,7 +56,7 @@
 **The directory and accounts**
 - An employee is never deleted, only marked as having left. Later reviews leave them out, and their account is disabled until an administrator enables it. Nobody can mark themselves.
 - No two employees have the same address. Nobody is their own manager, or has more than 200 systems.
-- An employee can't be given an address that a waiting flag on them is asked of. The flag has to be handed over or decided first, or its review closed.
+- An employee can't be given an address that a waiting flag on them is asked of, whatever its tag. The flag has to be handed over or decided first, or its review closed.
 - Nobody can be given another employee's former address while its account is enabled.
 - Accounts aren't retired, and each keeps its address and name. A newcomer who is given a used address can't have an account of their own, and an import takes them for the leaver who had it.
 - An import matches people by address, so edit a changed address by hand first. A row with someone's former address is refused.

@@ -87,7 +87,10 @@ pub fn State.put_employee(edit self, _admin: Staff, id: Str, take employee: Empl
 
 fn State.is_reviewing(self, address: Str, employee_id: Str) -> Bool {
   @flags.all_with_key(it => it.employee, employee_id).to_list().any(((key, flag)) => {
-    flag.asked == address and @is_open(key.0) and not @decisions.has(key)
+    flag.asked is some(asked)
+      and are_one_persons(asked, address)
+      and @is_open(key.0)
+      and not @decisions.has(key)
   })
 }
 
@@ -103,7 +106,7 @@ spec fn State.asks_no_subject_since(self, earlier: State) -> Bool {
         and is_waiting(self, key)
         and earlier.employees.row(flag.finding.employee_id) is some(was)
         and @employees.row(flag.finding.employee_id) is some(now) {
-      was.answers_to(address) or not now.answers_to(address)
+      was.owns(address) or not now.owns(address)
     }
   }
 }
@@ -246,9 +249,7 @@ pub fn State.news(self, key: FlagKey, flag: Flag) -> Text? {
   "The directory no longer lists {finding.system} for {finding.name}."
 }
 
-pub fn State.is_own(self, viewer: Viewer, flag: Flag) -> Bool {
-  @subject(flag).answers_to(viewer.email)
-}
+pub fn State.is_own(self, viewer: Viewer, flag: Flag) -> Bool { @subject(flag).owns(viewer.email) }
 
 fn State.subject(self, flag: Flag) -> Employee { @known_employee(flag.finding.employee_id) }
 

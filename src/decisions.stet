@@ -85,7 +85,7 @@ pub fn State.may_hand_over(self, viewer: Viewer, key: FlagKey, flag: Flag) -> Bo
 pub fn State.hand_over(edit self, _admin: Staff, tx: Tx, key: FlagKey, account_id: Str) {
   flag = @flag_to_act_on(tx, key)
   reviewer = @accounts.get(account_id) else fail calls.not_found("There's no such account.")
-  if @subject(flag).answers_to(reviewer.email) {
+  if @subject(flag).owns(reviewer.email) {
     fail calls.invalid("{reviewer.name} can't review their own access.")
   }
 

@@ -117,8 +117,8 @@ fn finding(employee_id: Str, employee: Employee, outlier: Outlier) -> Finding {
 }
 
 fn whom_to_ask(directory: Directory, employee: Employee) -> Text? {
-  claim if result is some(address) { not employee.answers_to(address) }
+  claim if result is some(address) { not employee.owns(address) }
 
   manager = try directory.get(try employee.manager_id)
-  if manager.has_left or employee.answers_to(manager.email) { none } else { manager.email }
+  if manager.has_left or employee.owns(manager.email) { none } else { manager.email }
 }
