@@ -1,4 +1,5 @@
 import calls { ExportCall }
+import csv
 import tasks
 import test_tabs { BrowserTab, css }
 import server/scenarios { TestClient, anonymous, kill, start, wait }
@@ -277,6 +278,23 @@ test "a decision needs a reason, and is shown again in the next review" with tes
     tab.visit("/reviews/{admin.send(starting("Summer review"))}/flags/3")
     expect tab.is_visible("Earlier, in Spring review") and tab.is_visible("Part of their duties.")
     expect tab.is_visible("Save decision")
+  })
+}
+
+test "a decision gives its account's address, so a namesake can't pass for the manager"
+    with test_tabs {
+  play(() => {
+    admin = sales_team()
+    _ = admin.send(starting("Spring"))
+    invited_at("x@example.org", "Mia", :security).0.send(deciding(1, :keep))
+    tab = admin.open_tab("/reviews/1/flags/1")
+    expect tab.has_text(css(".saved-decision"), "by Mia (x@example.org), ")
+
+    tab.visit("/reviews/1")
+    tab.click("Download CSV")
+    rows = csv.rows(tab.downloads()[0].text(), ',')
+    expect rows[0][10..13] == ["Decided by", "Decider's address", "Decided at"]
+    expect rows[1][10..12] == ["Mia", "x@example.org"]
   })
 }
 
