@@ -2,8 +2,8 @@ import test_tabs { css }
 import server/scenarios
 import ./flags { deciding }
 import ./main { play }
-import ./people { invited }
-import ./reviews { sample_review }
+import ./people { invited, invited_at }
+import ./reviews { sales_team, sample_review, starting }
 
 with scenarios
 
@@ -37,5 +37,27 @@ test "a removal isn't confirmed by a manager or by its subject, or if nothing wa
       and e.message == "This is your own access, so someone else has to confirm that it's gone."
     expect admin.send(Server.removals.confirm(1, each(2, 3))) fails e
       and e.message == "That permission hasn't been withdrawn."
+  })
+}
+
+test "namesakes are told apart, whichever of them withdraws and whichever confirms" with test_tabs {
+  play(() => {
+    (admin, addresses) = (sales_team(), ["mia@example.com", "x+mia@example.org"])
+    accounts = addresses.map(address => invited_at(address, "Mia", :security).0)
+    (decider, confirmer) = each((0, 1), (1, 0))
+    _ = admin.send(starting("Spring"))
+    accounts[decider].send(deciding(1, :withdraw))
+    accounts[confirmer].send(Server.removals.confirm(1, 1))
+    tab = admin.open_tab("/removals")
+    expect tab.texts(css("tbody small"))
+      == ["ann@example.com", "Mia ({addresses[decider]})", "Mia ({addresses[confirmer]})"]
+
+    // The next review's flag shows it as the earlier decision.
+    admin.send(Server.reviews.close(1))
+    _ = sales_team().send(starting("Summer"))
+    for review in [1, 2] {
+      tab.visit("/reviews/{review}/flags/1")
+      expect tab.has_text(css(".saved-decision"), "by Mia ({addresses[decider]}), ")
+    }
   })
 }
