@@ -2,7 +2,6 @@
 
 ## Open questions
 
-- **How far is an administrator trusted? Please settle this before a release.** An account and an employee are the same person if they share an email address. An administrator can't decide their own flags, but they write the directory and send the invitations. So they can get round rule 1: by inviting themselves under a second address, by editing their own systems, title or manager before a review, or by closing it with their flags undecided. A security reviewer who was invited under another address can decide their own too. The alternative is to have a second administrator approve those steps, and to let only listed employees decide. A company with one administrator couldn't then use the app.
 - **What if a withdrawn permission comes back before it's removed?** An import's preview only says that it's gained. If the next review keeps it, the list of removals still says to switch it off. The alternative is to have the later decision cancel the removal.
 - **May a system's name have a comma?** An import splits at commas as well as semicolons, so "Payroll, read only" becomes two systems. The alternative would misread files that list systems with commas.
 - **What counts as a reason?** Anything but spaces does, even a full stop or an invisible character.
@@ -37,6 +36,7 @@
 - A manager whose address is edited keeps their flags under the old one, unless another employee has or has had it. Those flags never pass to that employee, and reports go on naming the manager. A flag that records only an address, as when it's handed to someone outside the directory, goes with that address.
 - An earlier release may have asked a flag of its subject's address with another tag. That account can't decide it, so it waits for the security team to decide it or hand it over.
 - A permission that was kept is flagged again if it's still rare. Each reviewer is shown the last decision on it that they may see, with its review's name.
+- Whoever may see a decision or a confirmed removal is given its account's address beside its name, on the flag's page, in Removals and in the download.
 - A waiting flag says if its employee has left, or no longer has the system, and can still be decided.
 - A manager learns each of their flags' rank in the whole review, the review's totals of employees and permissions, and the counts of holders in the job, the department and the company. They don't hear of another's withdrawal.
 - Security reviewers and administrators see the flags on their own access, with the reasons.
@@ -61,4 +61,5 @@
 - Accounts aren't retired, and each keeps its address and name. A newcomer who is given a used address can't have an account of their own, and an import takes them for the leaver who had it.
 - An import matches people by address, so edit a changed address by hand first. A row with someone's former address is refused.
 - An import is all or nothing, and replaces the systems of everyone in it, so it can bring back one that was withdrawn. The page takes files of up to 3 MB.
+- Apart from rule 1, administrators are trusted, and nothing that they do needs a second approval.
 - Administrators can demote or disable each other, but not themselves.

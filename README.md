@@ -8,14 +8,15 @@ Sign in at http://127.0.0.1:8081. To try it, load the sample company under Emplo
 
 ## For administrators and auditors
 
+- **An auditor should check the download's "Decider's address" column.** Nobody can review their own access under their address with another tag, such as ann+2@ for ann@, but an account at an unrelated address isn't detected. Administrators are trusted: they write the directory, and choose each account's name.
 - **Never give a newcomer an address that someone has used.** Accounts aren't retired, so the newcomer couldn't have their own. With the old one, they'd get its role and decide under its name. An import would also take them for the leaver who had that address.
 
 ## What's proved, and what's tested
 
 **Proved for every mutation,** in src/rules.stet. All but the last are also checked on every change.
 - The first decision on a flag is never changed or removed.
-- Nobody decides, hands over or confirms the removal of a flag on an employee who has or has had their email address. An account keeps its address, and no employee or address of theirs is forgotten. A second account under another address isn't detected.
-- No change leaves a waiting flag asked of one of its subject's addresses, unless it already was.
+- Nobody decides, hands over or confirms the removal of a flag on an employee who has or has had their email address, with any tag or none. An account keeps its address, and no employee or address of theirs is forgotten. A second account under an unrelated address isn't detected.
+- No change leaves a waiting flag asked of one of its subject's addresses, with any tag or none, unless it already was.
 - A flag is only decided while its review is open, by whoever was asked, a security reviewer or an administrator. Only an administrator hands one over, and only while it's waiting. Working out whose an address is, once it has been edited or reused, is only tested.
 - A withdrawal takes the permission out of the directory, which otherwise only an administrator changes. Only a security reviewer or an administrator confirms its removal, and at most once.
 - Only an administrator starts or closes a review. None starts until the last is closed, and a review only changes by being closed.
@@ -35,7 +36,7 @@ Which names are the same, and which comes first, is only tested.
 **Proved of deciding,** in src/decisions.stet: someone who may decide a flag is never refused. Their verdict and reason are saved as given, and the directory changes only by losing a permission that's withdrawn. That the route passes on what it was sent is only tested.
 
 **Proved of what people are sent,** in src/flags.stet, src/queue.stet, src/removals.stet and src/privacy.stet:
-- A review's list has just the flags that the caller may see. A flag's page and the queue show no others. All three give the saved employee, system and counts, and the two lists keep the saved order. A review's list and a flag's page give the saved verdict and reason too.
+- A review's list has just the flags that the caller may see. A flag's page and the queue show no others. All three give the saved employee, system and counts, and the two lists keep the saved order. A review's list and a flag's page give the saved verdict and reason too, with the name and address of the account that decided.
 - Only a waiting flag's page says what has since become of its employee.
 - A manager is refused the list of removals.
 - If a manager wasn't asked about a flag, its decision and removal make no difference to the six queries about flags, reviews, the queue and removals, or to their refusals.

@@ -31,6 +31,7 @@ fn State.viewer_for(self, id: Str, rank: Int) -> Viewer {
 }
 
 pub fn State.account_name(self, id: Str) -> Text { @accounts.get(id)?.name else "" }
+pub fn State.account_email(self, id: Str) -> Text { @accounts.get(id)?.email else "" }
 
 pub fn State.account_with_email(self, _admin: Staff, email: Str) -> Text? {
   @accounts.find(it => it.email, email).map(((id, _)) => id)
@@ -171,6 +172,7 @@ pub spec fn State.shows(self, user: User, key: FlagKey) -> Bool {
 
 pub spec fn State.saved_flag(self, key: FlagKey) -> Flag? { @flags.row(key) }
 pub spec fn State.saved_decision(self, key: FlagKey) -> Decision? { @decisions.row(key) }
+pub spec fn State.saved_account(self, id: Text) -> Account? { @accounts.row(id) }
 
 fn Viewer.sees_everything(self) -> Bool { @role is not :manager }
 

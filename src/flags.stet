@@ -22,6 +22,7 @@ pub data ListedFlag {
   status: Status,
   reason: Text,
   decided_by: Text,
+  decided_by_email: Text,
   decided_at: Moment?,
 }
 
@@ -43,6 +44,7 @@ pub fn listed(db: State, viewer: Viewer, key: FlagKey, flag: Flag) -> ListedFlag
     status: status_of(decision?.verdict, db.is_open(key.0)),
     reason: decision?.reason else "",
     decided_by: decision.map(it => db.account_name(it.made.user_id)) else "",
+    decided_by_email: decision.map(it => db.account_email(it.made.user_id)) else "",
     decided_at: decision?.made.at,
   }
 }
@@ -68,6 +70,9 @@ spec fn is_fairly_shown(shown: ListedFlag, db: State, user: User) -> Bool {
     and (shown.status is :kept) == (decision?.verdict == :keep)
     and (shown.status is :withdrawn) == (decision?.verdict == :withdraw)
     and shown.reason == (decision?.reason else "")
+    and if decision is some(first) and db.saved_account(first.made.user_id) is some(decider) {
+      shown.decided_by == decider.name and shown.decided_by_email == decider.email
+    }
 }
 
 // Gives the rarest first.

@@ -11,8 +11,10 @@ pub data Removal {
   email: Text,
   system: Text,
   withdrawn_by: Text,
+  withdrawn_by_email: Text,
   withdrawn_at: Moment,
   removed_by: Text,
+  removed_by_email: Text,
   removed_at: Moment?,
 }
 
@@ -29,8 +31,10 @@ export query list(user: User, db: State) -> List<Removal> {
     email: withdrawal.email,
     system: withdrawal.finding.system,
     withdrawn_by: db.account_name(withdrawal.made.user_id),
+    withdrawn_by_email: db.account_email(withdrawal.made.user_id),
     withdrawn_at: withdrawal.made.at,
     removed_by: withdrawal.removed.map(removed => db.account_name(removed.user_id)) else "",
+    removed_by_email: withdrawal.removed.map(removed => db.account_email(removed.user_id)) else "",
     removed_at: withdrawal.removed?.at,
   })
 

@@ -192,7 +192,8 @@ test "a review's report adds up, can be filtered and downloaded, and is closed" 
     expect rows[9][..5]
       == ["9", "Priya Raman", "Engineering", "Software Engineer", "AWS Production"]
     expect rows[9][5..11] == ["Same job", "11", "1", "Maya Okafor", "Withdrawn", "maya"]
-    expect rows[9][11].starts_with("2027-03-01T") and rows[9][12] == "'=On call no more"
+    expect rows[9][11] == "maya@example.com"
+    expect rows[9][12].starts_with("2027-03-01T") and rows[9][13] == "'=On call no more"
 
     tab.click("Close the review")
     expect tab.has_text(css("dialog"), "10 flags will be recorded as not decided.")

@@ -5,7 +5,7 @@ import locale
 import ../../src/flags { FlagDetail, ListedFlag }
 import ./decision_form { DecisionForm }
 import ./evidence { Evidence }
-import ./flag_parts { StatusBadge }
+import ./flag_parts { StatusBadge, account_label }
 import ./hand_over { HandOver }
 
 pub view FlagCard(detail: FlagDetail, on.decide) {
@@ -45,7 +45,9 @@ view SavedDecision(heading: Str, flag: ListedFlag) {
       <h2>{heading}</h2>
       <StatusBadge status={flag.status}/>
       if flag.decided_at is some(moment) {
-        <span class="muted">"by {flag.decided_by}, {locale.date_time(moment)}"</span>
+        <span class="muted">
+          "by {account_label(flag.decided_by, flag.decided_by_email)}, {locale.date_time(moment)}"
+        </span>
       }
     </div>
     <blockquote>{flag.reason}</blockquote>

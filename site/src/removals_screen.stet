@@ -3,6 +3,7 @@ import locale
 import extra/data_table { DataTable, column }
 import widgets/dialog
 import ../../src/removals { Removal }
+import ./flag_parts { account_label }
 import ./layout { TwoLines }
 import ./shell { Shell }
 
@@ -40,11 +41,13 @@ view RemovalCell(removal: Removal, field: Str) {
       <a href="/reviews/{removal.review}/flags/{removal.number}">{removal.name}</a>
     </TwoLines>
     "system" => "{removal.system}"
-    "withdrawn_at" => <TwoLines detail={removal.withdrawn_by}>
+    "withdrawn_at" => <TwoLines
+      detail={account_label(removal.withdrawn_by, removal.withdrawn_by_email)}
+    >
       {locale.moment_date(removal.withdrawn_at)}
     </TwoLines>
     else => if removal.removed_at is some(moment) {
-      <TwoLines detail={removal.removed_by}>
+      <TwoLines detail={account_label(removal.removed_by, removal.removed_by_email)}>
         <span class="status success">{locale.moment_date(moment)}</span>
       </TwoLines>
     } else {

@@ -7,7 +7,7 @@ pub fn text_of(rows: [ListedFlag]) -> Text {
   var sheet = csv.Writer.for_people(',')
   sheet.write_row([
     "Flag", "Employee", "Department", "Title", "System", "Peer group", "Peers", "Holders", "Asked",
-    "Status", "Decided by", "Decided at", "Reason",
+    "Status", "Decided by", "Decider's address", "Decided at", "Reason",
   ])
 
   for flag in rows {
@@ -23,6 +23,7 @@ pub fn text_of(rows: [ListedFlag]) -> Text {
       flag.asked,
       status_label(flag.status),
       flag.decided_by,
+      flag.decided_by_email,
       if flag.decided_at is some(moment) { "{moment}" } else { "" },
       flag.reason,
     ])
