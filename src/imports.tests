@@ -2,8 +2,10 @@ import test_tabs { css }
 import server/scenarios { TestClient }
 import ./account { signed_in }
 import ./employees { edit_employee, sales_rep }
+import ./flags
 import ./main { play }
 import ./people { address_of, invited }
+import ./reviews { starting }
 
 with scenarios
 
@@ -62,6 +64,22 @@ test "a file with no column for managers leaves them as they are" {
     import_file(admin, first_file)
     import_file(admin, "name,email,department,title,systems\nAnn,ann@example.com,Sales,Rep,Mail")
     expect admin.send(Server.employees.one(employee_id(admin, "Ann"))).manager == "Mia"
+  })
+}
+
+test "a comma in a system's name doesn't hide the only payroll administrator" {
+  play(() => {
+    var file = header + "Mia,mia@example.com,Sales,Rep,,Mail\n"
+    file.add("Ann,ann@example.com,Sales,Rep,mia@example.com,\"Payroll, admin\"\n")
+    for number in 1..=6 {
+      file.add("Rep,rep{number}@example.com,Sales,Rep,,\"Mail;Payroll, read only;Wiki, admin\"\n")
+    }
+
+    admin = signed_in("admin")
+    import_file(admin, file)
+    found = admin.send(Server.flags.list(admin.send(starting("Spring"))))
+    expect found.map(it => "{it.name}: {it.system}: {it.holders} of {it.peers}")
+      == ["Ann: Payroll, admin: 0 of 7"]
   })
 }
 
