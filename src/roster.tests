@@ -39,3 +39,43 @@ test "any text gives either entries or a problem" (text: Text) {
   roster = read(each("", header) + text)
   expect not roster.entries.is_empty() or not roster.problems.is_empty()
 }
+
+// ## Separating systems
+
+// Writes a file with a row for each of these cells, and returns the systems that are read from it.
+fn systems_read_from(cells: [Text], separator: csv.Separator) -> List<List<Text>> {
+  var file = csv.Writer.for_programs(separator)
+  file.write_row(required_columns)
+  for number, systems in cells {
+    file.write_row(["Ann", "ann{number}@example.com", "Sales; north", "Rep", systems])
+  }
+
+  read(file.take_text()).entries.map(entry => entry.details.systems.map(it => Text(it)))
+}
+
+table System | label: Text {
+  mail       | "Mail"
+  vault      | "Vault"
+  payroll    | "Payroll, admin"
+  wiki       | "Wiki,read,write"
+}
+
+type Rows = List<List<System>> where it.size <= 5 and it.all(systems => systems.size <= 5)
+
+test "one semicolon between systems, in any row, keeps every name in the file whole" (rows: Rows) {
+  var names = rows.map(systems => systems.map(it => it.label))
+  between = each(";", " ; ", "\n", "\r\n", "\r")
+  var cells = names.map(it => it.join(between))
+  place = each(0, rows.size / 2, rows.size)
+  names.insert(place, ["Mail", "Vault"])
+  cells.insert(place, "Mail;Vault")
+  expect systems_read_from(cells, each(',', ';', '\t')) == names
+}
+
+test "commas separate systems if a file's semicolons are all outside that column" (rows: Rows) {
+  names = rows.map(systems => systems.map(it => it.label).filter(it => not it.has(',')))
+  between = each(",", ", ", "\n", ",\r\n", "\r")
+  expect systems_read_from(names.map(it => it.join(between)), each(',', ';', '\t')) == names
+}
+
+expect systems_read_from(["Mail, Vault"], each(',', ';')) == [["Mail", "Vault"]]
