@@ -2,8 +2,8 @@
 
 ## Open questions
 
+- **Should the employee's form take a comma in a new system's name?** Typing one there ends the name, so "Payroll, admin" shows as two chips before it's saved. Such a name can only be imported, or picked from the list once someone has it. The alternative would stop people from typing or pasting "Mail, Vault".
 - **What if a withdrawn permission comes back before it's removed?** An import's preview only says that it's gained. If the next review keeps it, the list of removals still says to switch it off. The alternative is to have the later decision cancel the removal.
-- **May a system's name have a comma?** An import splits at commas as well as semicolons, so "Payroll, read only" becomes two systems. The alternative would misread files that list systems with commas.
 - **What counts as a reason?** Anything but spaces does, even a full stop or an invisible character.
 
 ## Rules that must always hold

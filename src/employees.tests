@@ -138,3 +138,21 @@ test "an administrator adds an employee, edits them, and marks them as having le
     expect tab.texts(css("tbody a")) == ["Ann"]
   })
 }
+
+test "the form and the directory keep a saved name that has a comma whole" with test_tabs {
+  play(() => {
+    admin = signed_in("admin")
+    id = admin.send(Server.employees.add(sales_rep("Ann", systems: ["Payroll, admin"])))
+    _ = admin.send(Server.employees.add(sales_rep("Bo", systems: ["Wiki, admin"])))
+    _ = admin.send(Server.employees.add(sales_rep("Cy", systems: ["Mail", "Vault"])))
+    tab = admin.open_tab("/employees/{id}/edit")
+    tab.click("Payroll, admin")  // This puts it back in the field, to be corrected.
+    tab.press("enter")
+    tab.type("Systems", "Wiki")
+    tab.click("Wiki, admin")
+    tab.click("Save")
+    tab.click("Employees")
+    expect tab.texts(css("tbody td:nth-child(4)"))
+      == ["Payroll, admin; Wiki, admin", "Wiki, admin", "Mail, Vault"]
+  })
+}

@@ -157,6 +157,10 @@ test "a dropped file's problems are listed, and a good one's changes are counted
     admin = signed_in("admin")
     import_file(admin, first_file)
     tab = admin.open_tab("/employees/import")
+    expect tab.has_text(
+      css("main"),
+      "If any systems cell has a semicolon, commas are part of the names",
+    )
     tab.add_file("bad.csv", "text/csv", header + "Di,di,Sales,Rep,,")
     tab.drop_files(css(".drop-zone"), ["bad.csv"])
     expect tab.texts(css("main li")) == ["Line 2: “di” isn't an email address."]

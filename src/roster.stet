@@ -20,17 +20,17 @@ pub fn read(text: Str) -> Roster {
 }
 
 fn read_rows(text: Str) -> Roster {
-  var reader = csv.named_reader(text, csv.guess_separator(text.cut('\n').0))
-  reader.rename_columns(key_of)
+  var reader = open(text)
   missing = required_columns.filter(column => not reader.names.has(column))
   if not missing.is_empty() {
     return Roster { problems: missing.map(column => "There's no column called “{column}”.") }
   }
 
+  commas_separate = not has_semicolon_in_systems(text)
   var roster = Roster { has_managers: reader.names.has("manager") }, addresses = Set<Text>()
   while reader.next() {
     if reader.row.all(it => it.is_blank()) { continue }
-    entry = read_entry(reader) catch bad {
+    entry = read_entry(reader, commas_separate) catch bad {
       roster.problems.push("Line {reader.line}: {bad.reason}.")
       continue
     }
@@ -49,7 +49,23 @@ fn read_rows(text: Str) -> Roster {
   roster
 }
 
-fn read_entry(reader: csv.Reader) -> Entry {
+fn open(text: Str) -> csv.Reader {
+  var reader = csv.named_reader(text, csv.guess_separator(text.cut('\n').0))
+  reader.rename_columns(key_of)
+  reader
+}
+
+// This goes by the whole file, since a cell with just one system has no semicolon.
+fn has_semicolon_in_systems(text: Str) -> Bool {
+  var reader = open(text)
+  while reader.next() {
+    if cell(reader, "systems").has(';') { return true }
+  }
+
+  false
+}
+
+fn read_entry(reader: csv.Reader, commas_separate: Bool) -> Entry {
   manager = cell(reader, "manager")
   Entry {
     line: reader.line,
@@ -58,7 +74,7 @@ fn read_entry(reader: csv.Reader) -> Entry {
       email: read_address(cell(reader, "email")),
       department: read_name(cell(reader, "department"), "the department"),
       title: read_name(cell(reader, "title"), "the title"),
-      systems: read_systems(cell(reader, "systems")),
+      systems: read_systems(cell(reader, "systems"), commas_separate),
     },
     manager: if manager.is_empty() { none } else { read_address(manager) },
   }
@@ -74,10 +90,12 @@ fn read_address(text: Str) -> Email {
   Email.read(text) else fail BadCell { reason: "“{text.first_bytes(100)}” isn't an email address" }
 }
 
-// These are the separators that the employee's form takes too.
-fn read_systems(text: Str) -> Systems {
+fn read_systems(text: Str, commas_separate: Bool) -> Systems {
   var systems = List<Name>()
-  for part in text.replace(",", ";").replace("\n", ";").split(';') {
+  for part in unicode.split_where(
+    text,
+    c => c is ';' | '\n' | '\r' or (commas_separate and c == ','),
+  ) {
     name = unicode.trim(part)
     if not name.is_empty() { systems.push(read_name(name, "each system")) }
   }

@@ -7,7 +7,7 @@ test "columns are found by name, and cells are tidied" {
   ann = roster.entries[0].details
   expect ann.name == "Ann" and "{ann.email}" == "ann@example.com"
   expect ann.department == "Sales" and ann.title == "Rep"
-  expect ann.systems == ["Mail", "Vault", "Slack"]
+  expect ann.systems == ["Mail", "Vault,Slack"]
 }
 
 test "a no-break space after a heading doesn't lose the managers" {

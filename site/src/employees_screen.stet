@@ -34,7 +34,7 @@ view EmployeesScreen() at "/employees" in Shell {
       view cell(employee, field) {
         match field {
           "name" => <EmployeeLink employee={employee}/>
-          "systems" => <span class="muted">{employee.systems.join(", ")}</span>
+          "systems" => <span class="muted">{list_of(employee.systems)}</span>
           else => "{@table.cell_text(employee, field)}"
         }
       }
@@ -56,6 +56,10 @@ view EmployeesScreen() at "/employees" in Shell {
       </p>
     }
   </main>
+}
+
+fn list_of(systems: [Text]) -> Text {
+  systems.join(if systems.any(system => system.has(',')) { "; " } else { ", " })
 }
 
 view EmployeeLink(employee: ListedEmployee) {

@@ -67,6 +67,9 @@ view FileChooser(on.choose: Chosen) {
     <p class="muted">
       "A row for each person, under these headings. Put semicolons between systems. The manager is an email address, and is optional."
     </p>
+    <p class="muted">
+      "If any systems cell has a semicolon, commas are part of the names throughout the file, as in “Payroll, read only”. Otherwise commas separate systems. Line breaks always do."
+    </p>
     <pre>{sample.company_csv().lines()[..4].join("\n")}</pre>
     <div class="row">
       <button
