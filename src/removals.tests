@@ -1,8 +1,9 @@
-import test_tabs { css }
-import server/scenarios
-import ./flags { deciding }
+import test_tabs { BrowserTab, css }
+import server/scenarios { TestClient }
+import ./flags { deciding, flag_for }
 import ./main { play }
 import ./people { invited, invited_at }
+import ./records { Name }
 import ./reviews { sales_team, sample_review, starting }
 
 with scenarios
@@ -40,6 +41,12 @@ test "a removal isn't confirmed by a manager or by its subject, or if nothing wa
   })
 }
 
+// Closes this review, imports Ann's Vault again in lower case, and starts the next.
+fn review_again(admin: TestClient, review: Int, name: Name) {
+  admin.send(Server.reviews.close(review))
+  _ = sales_team(vault: "vault").send(starting(name))
+}
+
 test "namesakes are told apart, whichever of them withdraws and whichever confirms" with test_tabs {
   play(() => {
     (admin, addresses) = (sales_team(), ["mia@example.com", "x+mia@example.org"])
@@ -53,11 +60,43 @@ test "namesakes are told apart, whichever of them withdraws and whichever confir
       == ["ann@example.com", "Mia ({addresses[decider]})", "Mia ({addresses[confirmer]})"]
 
     // The next review's flag shows it as the earlier decision.
-    admin.send(Server.reviews.close(1))
-    _ = sales_team().send(starting("Summer"))
+    review_again(admin, 1, "Summer")
     for review in [1, 2] {
       tab.visit("/reviews/{review}/flags/1")
       expect tab.has_text(css(".saved-decision"), "by Mia ({addresses[decider]}), ")
     }
   })
+}
+
+test "a removal is set aside once its permission is kept, until it's withdrawn again"
+    with test_tabs {
+  play(() => {
+    admin = sales_team()
+    _ = admin.send(starting("Spring"))
+    admin.send(deciding(1, :withdraw))
+    review_again(admin, 1, "Summer")
+    tab = admin.open_tab("/removals")
+    expect tab.is_visible("1 to do")
+
+    admin.send(Server.flags.decide(2, 1, :keep, "She needs it after all."))
+    expect_set_aside(admin, tab)
+    review_again(admin, 2, "Autumn")
+    review_again(admin, 3, "Winter")
+    expect_set_aside(admin, tab)
+
+    admin.send(Server.flags.decide(4, 1, :withdraw, "The project has ended."))
+    tab.reload()
+    expect tab.is_visible("2 to do") and not tab.is_visible("Kept since, in Summer")
+    admin.send(Server.removals.confirm(1, 1))
+  })
+}
+
+fn expect_set_aside(admin: TestClient, tab: BrowserTab) {
+  tab.reload()
+  expect tab.count(css("hgroup .badge")) == 0 and tab.count(css("tbody button")) == 0
+  expect tab.is_visible("Kept since, in Summer")
+  expect admin.send(Server.removals.confirm(1, 1)) fails e
+    and e.message
+      == "That permission has been kept since, in Summer, so it should stay switched on."
+  expect flag_for(admin, 1).status is :withdrawn
 }
