@@ -96,6 +96,24 @@ pub fn State.hand_over(edit self, _admin: Staff, tx: Tx, key: FlagKey, account_i
 
 pub data Withdrawal { key: FlagKey, finding: Finding, email: Text, made: Stamp, removed: Stamp? }
 
+// Whether `kept` is a later review's flag on the same permission, and keeping it is the latest
+// decision on that permission.
+pub spec fn State.is_kept_since(self, key: FlagKey, kept: FlagKey) -> Bool {
+  key.0 < kept.0
+    and @is_same_permission(key, kept)
+    and @decisions.row(kept)?.verdict == :keep
+    and every later: FlagKey {
+      if kept < later and @is_same_permission(key, later) { @decisions.row(later) is none }
+    }
+}
+
+spec fn State.is_same_permission(self, key: FlagKey, other_key: FlagKey) -> Bool {
+  @flags.row(key) is some(flag)
+    and @flags.row(other_key) is some(other)
+    and flag.finding.employee_id == other.finding.employee_id
+    and folded(flag.finding.system) == folded(other.finding.system)
+}
+
 fn Viewer.check_handles_removals(self) {
   if not @sees_everything() {
     fail calls.forbidden("Removals are for security reviewers and administrators.")

@@ -1,9 +1,11 @@
 // The withdrawn permissions, which someone has to switch off in the systems themselves.
 import fields
 import server/backend { Tx, User }
+import ./records { FlagKey }
 import ./roles { Role }
 import ./state { State }
 
+// If it's set aside, `kept_in` names the review that has since kept the permission.
 pub data Removal {
   review: Int,
   number: Int,
@@ -16,13 +18,29 @@ pub data Removal {
   removed_by: Text,
   removed_by_email: Text,
   removed_at: Moment?,
+  kept_in: Text?,
 }
 
 pub Removal is fields.Fields
 
+// Nobody is told to switch off a permission that was last kept, and no other removal is put off.
+spec fn is_rightly_set_aside(shown: Removal, db: State) -> Bool {
+  key = (shown.review, shown.number)
+  if shown.removed_at is not none { return shown.kept_in is none }
+  match shown.kept_in {
+    none => every kept: FlagKey { not db.is_kept_since(key, kept) }
+    some(name) => any kept: FlagKey {
+      db.is_kept_since(key, kept) and db.saved_review(kept.0)?.name == name
+    }
+  }
+}
+
 // Gives those that are still to do first, and the oldest of them first.
 export query list(user: User, db: State) -> List<Removal> {
   claim if user.role < Role.security.rank() { fails }
+  claim if succeeds {
+    every it in result { is_rightly_set_aside(it, db) }
+  }
 
   removals = db.withdrawals(db.viewer(user)).map(withdrawal => Removal {
     review: withdrawal.key.0,
@@ -36,6 +54,7 @@ export query list(user: User, db: State) -> List<Removal> {
     removed_by: withdrawal.removed.map(removed => db.account_name(removed.user_id)) else "",
     removed_by_email: withdrawal.removed.map(removed => db.account_email(removed.user_id)) else "",
     removed_at: withdrawal.removed?.at,
+    kept_in: none,
   })
 
   removals.sorted_by(removal => (removal.removed_at is not none, removal.withdrawn_at))

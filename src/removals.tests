@@ -1,9 +1,12 @@
+import tasks
 import test_tabs { BrowserTab, css }
 import server/scenarios { TestClient }
+import ./account { signed_in }
 import ./flags { deciding, flag_for }
+import ./imports { import_file }
 import ./main { play }
 import ./people { invited, invited_at }
-import ./records { Name }
+import ./records { Name, Verdict }
 import ./reviews { sales_team, sample_review, starting }
 
 with scenarios
@@ -99,4 +102,108 @@ fn expect_set_aside(admin: TestClient, tab: BrowserTab) {
     and e.message
       == "That permission has been kept since, in Summer, so it should stay switched on."
   expect flag_for(admin, 1).status is :withdrawn
+}
+
+test "if one person keeps a permission as another confirms its removal, the earlier counts" {
+  play(() => {
+    (admin, (mia, _)) = (sales_team(), invited("mia"))
+    _ = admin.send(starting("Spring"))
+    mia.send(deciding(1, :withdraw))
+    review_again(admin, 1, "Summer")
+    racing = [
+      (mia, Server.flags.decide(2, 1, :keep, "Needed")),
+      (copy admin, Server.removals.confirm(1, 1)),
+    ]
+    replies = simulate(only: [], () => tasks.map_index(2, i => racing[i].0.post_call(racing[i].1)))
+    [removal] = admin.send(Server.removals.list()) else panic("there's one withdrawal")
+    is_confirmed = replies[1].status() == 200
+    expect replies[0].status() == 200 and (is_confirmed or replies[1].contains("kept since"))
+    expect (removal.removed_at is not none) == is_confirmed
+      and (removal.kept_in is none) == is_confirmed
+  })
+}
+
+// ## Generated histories
+
+// What one review decides of its three flags, and which decision so far someone tries to confirm.
+data Round { anns_vault: Verdict?, anns_ledger: Verdict?, bos_vault: Verdict?, confirmed: u8? }
+type Rounds = List<Round> where 2 <= it.size <= 5
+
+// A history has these in the order that they were made.
+data Decided {
+  review: Int,
+  number: Int,
+  permission: Text,
+  verdict: Verdict,
+  is_removed: Bool = false,
+}
+
+fn start_round(admin: TestClient, review: Int) {
+  vault = if review % 2 == 0 { "vault" } else { "Vault" }
+  var file = "name,email,department,title,systems\n"
+  file.add("Ann,ann@example.com,Sales,Rep,Ledger;{vault}\nBo,bo@example.com,Sales,Rep,{vault}\n")
+  for number in 1..=4 { file.add("Rep,rep{number}@example.com,Sales,Rep,\n") }
+  import_file(admin, file)
+  _ = admin.send(starting("Review {review}"))
+}
+
+fn Round.verdict_on(self, permission: Str) -> Verdict? {
+  match permission {
+    "ann vault" => @anns_vault
+    "ann ledger" => @anns_ledger
+    else => @bos_vault
+  }
+}
+
+// Returns the removal's part of the list, and what it says.
+fn standing_of(withdrawal: Decided, history: [Decided]) -> (Int, Text) {
+  if withdrawal.is_removed { return (3, "removed") }
+  latest = history.last_where(it => it.permission == withdrawal.permission) else panic("it's there")
+  if latest.verdict is :keep { (2, "Review {latest.review}") } else { (1, "to do") }
+}
+
+fn expect_removals(admin: TestClient, history: [Decided]) {
+  withdrawals =
+    history.filter(it => it.verdict is :withdraw).sorted_by(it => standing_of(it, history).0)
+  expect withdrawals.map(it => (it.review, it.number, standing_of(it, history).1))
+    == admin.send(Server.removals.list()).map(it => {
+      (
+        it.review,
+        it.number,
+        it.kept_in else Text(if it.removed_at is none { "to do" } else { "removed" }),
+      )
+    })
+}
+
+test "each removal follows the latest decision on its own employee and system" (rounds: Rounds) {
+  play(() => {
+    admin = signed_in("admin")
+    var history = List<Decided>()
+    for done, round in rounds {
+      review = done + 1
+      start_round(admin, review)
+      for flag in admin.send(Server.flags.list(review)) {
+        permission = "{flag.name} {flag.system}".lower_ascii()
+        verdict = round.verdict_on(permission) else continue
+        admin.send(Server.flags.decide(review, flag.number, verdict, "I checked."))
+        history.push(Decided { review, number: flag.number, permission, verdict })
+      }
+
+      if round.confirmed is some(choice) { try_confirming(admin, edit history, choice) }
+      expect_removals(admin, history)
+      admin.send(Server.reviews.close(review))
+    }
+  })
+}
+
+fn try_confirming(admin: TestClient, edit history: List<Decided>, choice: u8) {
+  if history.is_empty() { return }
+  place = Int(choice) % history.size
+  confirming = Server.removals.confirm(history[place].review, history[place].number)
+  if history[place].verdict is :withdraw and standing_of(history[place], history).1 == "to do" {
+    admin.send(confirming)
+    history[place].is_removed = true
+  } else {
+    expect admin.send(confirming) fails e and e.kind is :invalid
+  }
 }

@@ -66,8 +66,12 @@ pub State is saved_state.Stored {
 
     withdrawal_rules(before, after, edit tx)
 
-    // This one is only proved, since checking it would scan the directory a second time.
+    // These are only proved, since checking them would do the change's work a second time.
     if not tx.skips_proof {
+      proved require every key: FlagKey, kept: FlagKey {
+        if before.is_kept_since(key, kept) { removals.row(key) == before.removals.row(key) }
+      }
+
       proved require every number: Int {
         if before.reviews.row(number) is none and after.reviews.row(number) is some(review) {
           is_saved_as(Scan(before.employees.all().to_map(), review.policy), before, after, number)

@@ -15,6 +15,7 @@ import ./records {
 }
 import ./roles { Role }
 import ./scan { Scan }
+import ./scan_spec { folded }
 
 pub data AccountIndexes { email: store.Index<Text> }
 
