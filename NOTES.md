@@ -3,7 +3,6 @@
 ## Open questions
 
 - **Should the employee's form take a comma in a new system's name?** Typing one there ends the name, so "Payroll, admin" shows as two chips before it's saved. Such a name can only be imported, or picked from the list once someone has it. The alternative would stop people from typing or pasting "Mail, Vault".
-- **What if a withdrawn permission comes back before it's removed?** An import's preview only says that it's gained. If the next review keeps it, the list of removals still says to switch it off. The alternative is to have the later decision cancel the removal.
 - **What counts as a reason?** Anything but spaces does, even a full stop or an invisible character.
 
 ## Rules that must always hold
@@ -18,7 +17,9 @@
 8. Flags come rarest first. Each shows how many peers were compared and how many hold the permission, and those figures never change.
 9. Only an administrator changes the directory, apart from the permission that a withdrawal takes out of it.
 10. Only an administrator starts or closes a review. One is open at a time, and a closed one stays closed.
-11. Each person sees and does only this:
+11. Nobody is told to switch off a permission whose latest decision was to keep it.
+12. Everything that's saved still opens in a later release, with each decision and reason as it was.
+13. Each person sees and does only this:
 
 | Who | Sees | Does |
 |-|-|-|
@@ -44,6 +45,8 @@
 
 **Removals**
 - The app isn't connected to the company's systems. A withdrawal takes the permission out of the directory at once, and waits for someone to confirm its removal from the system itself.
+- An unconfirmed removal is set aside while the latest decision on that employee and system, in a later review, is to keep it. It's listed after those to do and before those confirmed, and says "Kept since, in" and that review's name. It isn't counted as to do, and confirming it is refused.
+- A flag that's waiting, or was never decided, makes no difference to that. If the permission is withdrawn again, the removal is to do again. The earlier report still says Withdrawn, and a confirmed removal is untouched.
 
 **Reviews**
 - Each review has its own policy, which the administrator chooses. At first, a permission is flagged if at most 20% of peers hold it, and a group needs at least 5 peers.

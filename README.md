@@ -14,7 +14,7 @@ Sign in at http://127.0.0.1:8081. To try it, load the sample company under Emplo
 
 ## What's proved, and what's tested
 
-**Proved for every mutation,** in src/rules.stet. All but the last are also checked on every change.
+**Proved for every mutation,** in src/rules.stet. All but the last two are also checked on every change.
 - The first decision on a flag is never changed or removed.
 - Nobody decides, hands over or confirms the removal of a flag on an employee who has or has had their email address, with any tag or none. An account keeps its address, and no employee or address of theirs is forgotten. A second account under an unrelated address isn't detected.
 - No change leaves a waiting flag asked of one of its subject's addresses, with any tag or none, unless it already was.
@@ -23,6 +23,7 @@ Sign in at http://127.0.0.1:8081. To try it, load the sample company under Emplo
 - Only an administrator starts or closes a review. None starts until the last is closed, and a review only changes by being closed.
 - Each decision and removal, and a review's start and close, is saved with the account that really did it, and the time. That the account then stays, and keeps its name, is only tested.
 - Once a review has started, no flag is added to it or removed, and no flag's employee, system or figures change.
+- A removal isn't confirmed while the latest decision on that employee and system, in a later review, is to keep it.
 - A new review is saved with just the flags and totals that a scan of the directory gives under its policy, in that order.
 
 **Proved of that scan, for any directory and policy.** src/scan_spec.stet defines the terms, and src/scan.stet has the claims.
@@ -34,12 +35,12 @@ Sign in at http://127.0.0.1:8081. To try it, load the sample company under Emplo
 
 Which names are the same, and which comes first, is only tested.
 
-**Proved of deciding,** in src/decisions.stet: someone who may decide a flag is never refused. Their verdict and reason are saved as given, and the directory changes only by losing a permission that's withdrawn. That the route passes on what it was sent is only tested.
+**Proved of deciding,** in src/decisions.stet: someone who may decide a flag, or confirm a removal, is never refused. Their verdict and reason are saved as given, and the directory changes only by losing a permission that's withdrawn. That the route passes on what it was sent is only tested.
 
 **Proved of what people are sent,** in src/flags.stet, src/queue.stet, src/removals.stet and src/privacy.stet:
 - A review's list has just the flags that the caller may see. A flag's page and the queue show no others. All three give the saved employee, system and counts, and the two lists keep the saved order. A review's list and a flag's page give the saved verdict and reason too, with the name and address of the account that decided.
 - Only a waiting flag's page says what has since become of its employee.
-- A manager is refused the list of removals.
+- A manager is refused the list of removals. It sets an unconfirmed one aside just while the latest decision on that permission, in a later review, is to keep it, and names that review. Its order, and that it has every withdrawal, are only tested.
 - If a manager wasn't asked about a flag, its decision and removal make no difference to the six queries about flags, reviews, the queue and removals, or to their refusals.
 
 These don't cover mutations, mail, timing or a query that's added later. That a fair query is answered at all, and that the queue has just the flags that the caller can decide, are only tested.

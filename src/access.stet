@@ -135,8 +135,6 @@ pub fn State.review(self, _viewer: Viewer, number: Int) -> Review {
   @reviews.get(number) else fail calls.not_found("There's no such review.")
 }
 
-pub spec fn State.saved_review(self, number: Int) -> Review? { @reviews.row(number) }
-
 pub fn State.newest_reviews(self, _viewer: Viewer) -> List<(Int, Review)> {
   @reviews.all().to_list().reversed()
 }

@@ -94,11 +94,27 @@ pub fn State.hand_over(edit self, _admin: Staff, tx: Tx, key: FlagKey, account_i
 
 // ## Removals
 
-pub data Withdrawal { key: FlagKey, finding: Finding, email: Text, made: Stamp, removed: Stamp? }
+pub data Withdrawal {
+  key: FlagKey,
+  finding: Finding,
+  email: Text,
+  made: Stamp,
+  removed: Stamp?,
+  kept_in: Text?,
+}
+
+// `kept_in` names the review that has set this removal aside, and is none if none has.
+pub spec fn State.is_rightly_set_aside(self, key: FlagKey, kept_in: Text?) -> Bool {
+  if @removals.row(key) is not none { return kept_in is none }
+  name = kept_in else return every kept: FlagKey { not @is_kept_since(key, kept) }
+  any kept: FlagKey {
+    @is_kept_since(key, kept) and @reviews.row(kept.0)?.name == name
+  }
+}
 
 // Whether `kept` is a later review's flag on the same permission, and keeping it is the latest
 // decision on that permission.
-pub spec fn State.is_kept_since(self, key: FlagKey, kept: FlagKey) -> Bool {
+spec fn State.is_kept_since(self, key: FlagKey, kept: FlagKey) -> Bool {
   key.0 < kept.0
     and @is_same_permission(key, kept)
     and @decisions.row(kept)?.verdict == :keep
@@ -114,6 +130,65 @@ spec fn State.is_same_permission(self, key: FlagKey, other_key: FlagKey) -> Bool
     and folded(flag.finding.system) == folded(other.finding.system)
 }
 
+// An employee's id, and a system's key.
+type Permission = (Text, Text)
+
+fn State.permission_at(self, key: FlagKey) -> Permission? {
+  @flags.get(key).map(flag => (flag.finding.employee_id, key_of(flag.finding.system)))
+}
+
+// Finds which of these flags has the latest decision on each permission.
+fn State.latest_decisions(self, keys: [FlagKey]) -> Map<Permission, FlagKey> {
+  claim @are_latest_of(result, keys)
+
+  var latest = Map<Permission, FlagKey>()
+  for done, key in keys {
+    invariant @are_latest_of(latest, keys[..done])
+
+    if not @decisions.has(key) { continue }
+    permission = @permission_at(key) else panic("only a flag is ever decided")
+    if latest.get(permission) is some(known) and key < known { continue }
+    latest[permission] = key
+  }
+
+  latest
+}
+
+spec fn State.are_latest_of(self, latest: Map<Permission, FlagKey>, keys: [FlagKey]) -> Bool {
+  @has_only_decisions(latest) and every key in keys { @covers(latest, key) }
+}
+
+spec fn State.has_only_decisions(self, latest: Map<Permission, FlagKey>) -> Bool {
+  every permission, key in latest {
+    @decisions.row(key) is not none
+      and @flags.row(key) is some(flag)
+      and permission == (flag.finding.employee_id, folded(flag.finding.system))
+  }
+}
+
+// If the flag has been decided, `latest` has it or a later one.
+spec fn State.covers(self, latest: Map<Permission, FlagKey>, key: FlagKey) -> Bool {
+  if @decisions.row(key) is not none and @flags.row(key) is some(flag) {
+    latest.get((flag.finding.employee_id, folded(flag.finding.system))) is some(last)
+      and key <= last
+  }
+}
+
+// If this flag's removal is set aside, returns the name of the review that kept the permission.
+fn State.kept_in(self, key: FlagKey, latest: Map<Permission, FlagKey>) -> Text? {
+  proved require @has_only_decisions(latest)
+  proved require every other: FlagKey {
+    if @is_same_permission(key, other) { @covers(latest, other) }
+  }
+
+  claim @is_rightly_set_aside(key, result)
+
+  if @removals.has(key) { return none }
+  last = try latest.get(try @permission_at(key))
+  if last.0 <= key.0 or @decisions.get(last)?.verdict != :keep { return none }
+  @reviews.get(last.0)?.name else panic("no review is ever removed")
+}
+
 fn Viewer.check_handles_removals(self) {
   if not @sees_everything() {
     fail calls.forbidden("Removals are for security reviewers and administrators.")
@@ -121,9 +196,16 @@ fn Viewer.check_handles_removals(self) {
 }
 
 pub fn State.withdrawals(self, viewer: Viewer) -> List<Withdrawal> {
+  claim if succeeds {
+    every it in result { @is_rightly_set_aside(it.key, it.kept_in) }
+  }
+
   viewer.check_handles_removals()
+  latest = @latest_decisions(@decisions.all().keys())
   var withdrawals = List<Withdrawal>()
   for row in @decisions.all() {
+    invariant every it in withdrawals { @is_rightly_set_aside(it.key, it.kept_in) }
+
     (key, decision) = (row.key(), row.value())
     if decision.verdict is :keep { continue }
     flag = @flag(viewer, key)
@@ -133,6 +215,7 @@ pub fn State.withdrawals(self, viewer: Viewer) -> List<Withdrawal> {
       email: @subject(flag).email,
       made: decision.made,
       removed: @removals.get(key),
+      kept_in: @kept_in(key, latest),
     })
   }
 
@@ -140,9 +223,12 @@ pub fn State.withdrawals(self, viewer: Viewer) -> List<Withdrawal> {
 }
 
 pub fn State.confirm_removal(edit self, tx: Tx, key: FlagKey) {
+  claim succeeds == may_confirm(old self, key, tx)  // The rules would let this refuse everyone.
+
   viewer = @viewer_for(tx.user_id, tx.role)
   viewer.check_handles_removals()
-  if @is_own(viewer, @flag(viewer, key)) {
+  flag = @flag(viewer, key)
+  if @is_own(viewer, flag) {
     fail calls.forbidden("This is your own access, so someone else has to confirm that it's gone.")
   }
 
@@ -154,7 +240,22 @@ pub fn State.confirm_removal(edit self, tx: Tx, key: FlagKey) {
     fail calls.invalid("{@account_name(first.user_id)} has already confirmed that.")
   }
 
+  their_flags = @flags.all_with_key(it => it.employee, flag.finding.employee_id).keys()
+  if @kept_in(key, @latest_decisions(their_flags)) is some(review) {
+    fail calls.invalid(
+      "That permission has been kept since, in {review}, so it should stay switched on."
+    )
+  }
+
   @removals.insert(key, stamp(tx))
+}
+
+spec fn may_confirm(db: State, key: FlagKey, tx: Tx) -> Bool {
+  is_by_security(tx)
+    and is_about_someone_else(db, key, tx)
+    and db.decisions.row(key)?.verdict == :withdraw
+    and db.removals.row(key) is none
+    and every kept: FlagKey { not db.is_kept_since(key, kept) }
 }
 
 // ## For privacy.stet

@@ -1,7 +1,6 @@
 // The withdrawn permissions, which someone has to switch off in the systems themselves.
 import fields
 import server/backend { Tx, User }
-import ./records { FlagKey }
 import ./roles { Role }
 import ./state { State }
 
@@ -23,23 +22,13 @@ pub data Removal {
 
 pub Removal is fields.Fields
 
-// Nobody is told to switch off a permission that was last kept, and no other removal is put off.
-spec fn is_rightly_set_aside(shown: Removal, db: State) -> Bool {
-  key = (shown.review, shown.number)
-  if shown.removed_at is not none { return shown.kept_in is none }
-  match shown.kept_in {
-    none => every kept: FlagKey { not db.is_kept_since(key, kept) }
-    some(name) => any kept: FlagKey {
-      db.is_kept_since(key, kept) and db.saved_review(kept.0)?.name == name
-    }
-  }
-}
-
-// Gives those that are still to do first, and the oldest of them first.
+// Gives those that are to do, then those set aside, and then those confirmed, each oldest first.
 export query list(user: User, db: State) -> List<Removal> {
   claim if user.role < Role.security.rank() { fails }
+
+  // Nobody is told to switch off a permission that was last kept, and no other removal is put off.
   claim if succeeds {
-    every it in result { is_rightly_set_aside(it, db) }
+    every it in result { db.is_rightly_set_aside((it.review, it.number), it.kept_in) }
   }
 
   removals = db.withdrawals(db.viewer(user)).map(withdrawal => Removal {
@@ -54,10 +43,12 @@ export query list(user: User, db: State) -> List<Removal> {
     removed_by: withdrawal.removed.map(removed => db.account_name(removed.user_id)) else "",
     removed_by_email: withdrawal.removed.map(removed => db.account_email(removed.user_id)) else "",
     removed_at: withdrawal.removed?.at,
-    kept_in: none,
+    kept_in: withdrawal.kept_in,
   })
 
-  removals.sorted_by(removal => (removal.removed_at is not none, removal.withdrawn_at))
+  removals.sorted_by(
+    removal => (removal.removed_at is not none, removal.kept_in is not none, removal.withdrawn_at)
+  )
 }
 
 export mutation confirm(edit db: State, edit tx: Tx, review: Int, number: Int) {

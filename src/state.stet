@@ -11,7 +11,7 @@ import server/saved_state { Tx }
 import server/store
 import ./addresses { are_one_persons }
 import ./records {
-  Account, Decision, Employee, Finding, Flag, FlagKey, Reason, Review, Stamp, Verdict,
+  Account, Decision, Employee, Finding, Flag, FlagKey, Reason, Review, Stamp, Verdict, key_of,
 }
 import ./roles { Role }
 import ./scan { Scan }

@@ -9,7 +9,7 @@ import ./shell { Shell }
 
 view RemovalsScreen() at "/removals" in Shell {
   live rows = await Server.removals.list()
-  live to_do = @rows.count(removal => removal.removed_at is none)
+  live to_do = @rows.count(removal => removal.removed_at is none and removal.kept_in is none)
   live columns = [
     column("name", "Employee", also_shows: ["email"]),
     column("system", "System", filter: true),
@@ -26,7 +26,9 @@ view RemovalsScreen() at "/removals" in Shell {
           <h1>"Removals"</h1>
           if @to_do > 0 { <span class="badge warning">"{@to_do} to do"</span> }
         </div>
-        <p>"Switch each withdrawn permission off in its own system, and then confirm that here."</p>
+        <p>
+          "Switch each withdrawn permission off in its own system, and then confirm that here. Leave on any that has been kept since."
+        </p>
       </hgroup>
     </header>
     <DataTable table={@table} label="Withdrawn permissions" empty="Nothing has been withdrawn.">
@@ -50,6 +52,8 @@ view RemovalCell(removal: Removal, field: Str) {
       <TwoLines detail={account_label(removal.removed_by, removal.removed_by_email)}>
         <span class="status success">{locale.moment_date(moment)}</span>
       </TwoLines>
+    } else if removal.kept_in is some(review) {
+      <span class="muted">"Kept since, in {review}"</span>
     } else {
       <ConfirmButton removal={removal}/>
     }
