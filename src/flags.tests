@@ -196,6 +196,28 @@ test "a flag can be decided after the due date, but not once its review is close
   })
 }
 
+test "a reason with no visible letter or digit is refused, and the flag still waits" {
+  play(() => {
+    admin = sales_team()
+    _ = admin.send(starting("Spring"))
+    reason = each("\u{200b}", "\u{3164}", ".", "👍")
+    body = `{"review":1,"number":1,"verdict":"keep","reason":"` + reason + `"}`
+    expect admin.post("/_calls/flags/decide", body)
+      .contains("A reason needs a visible letter or digit.")
+    expect flag_for(admin, 1).status is :waiting
+  })
+}
+
+test "a reason in any script is saved as given" {
+  play(() => {
+    admin = sales_team()
+    _ = admin.send(starting("Spring"))
+    reason = each("4711", "必要", "OK.", " \u{200b}٣ ")
+    admin.send(deciding(1, :keep, reason: reason))
+    expect flag_for(admin, 1).reason == reason
+  })
+}
+
 test "an earlier decision is shown only for the same system, and to those who could see it" {
   play(() => {
     (admin, (grace, _)) = (sample_review(), invited("grace"))
