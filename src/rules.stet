@@ -49,6 +49,14 @@ pub State is saved_state.Stored {
     kept_signed = tx.keeps_rule("a decision says who made it, and when", is_signed)
     proved require kept_signed
 
+    is_explained = decisions.all_new_values(
+      before.decisions,
+      decision => decision.reason,
+      reason => reasons.has_visible_letter_or_digit(reason),
+    )
+    kept_explained = tx.keeps_rule("a new reason has a visible letter or digit", is_explained)
+    proved require kept_explained
+
     is_fair_hand_over = flags.all_changes(before.flags, (key, was, _) => {
       was is none or (is_by_admin(tx) and is_about_someone_else(before, key, tx))
     })

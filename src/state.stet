@@ -9,6 +9,7 @@ import server/backend { Staff, User }
 import server/members
 import server/saved_state { Tx }
 import server/store
+import ../share/reasons
 import ./addresses { are_one_persons }
 import ./records {
   Account, Decision, Employee, Finding, Flag, FlagKey, Reason, Review, Stamp, Verdict, key_of,

@@ -2,6 +2,7 @@
 // one were weakened.
 import time
 import ../share/comparison { Comparison, Policy, Tally }
+import ./flags { listed }
 
 fn employee(name: records.Name) -> Employee {
   Employee {
@@ -288,4 +289,19 @@ test "the rules on someone's own access see through a tag, even on a former addr
   force_decision(edit before, "mia", :withdraw)
   expect broken_rule_from(before, "ann", db => db.removals.put((2, 1), by("ann")))
     == "nobody confirms the removal of their own access"
+}
+
+fn unexplained() -> Decision { Decision { verdict: :keep, reason: ".", made: by("mia") } }
+
+test "a new reason has a visible letter or digit" {
+  expect broken_rule("mia", db => db.decisions.put((2, 1), unexplained()))
+    == "a new reason has a visible letter or digit"
+}
+
+test "a reason that an earlier release saved without one is still shown, and holds nothing up" {
+  var before = sample_state()
+  before.decisions.put((1, 1), unexplained())
+  shown = listed(before, before.viewer_for("mia", Role.manager.rank()), (1, 1), anns_flag())
+  expect shown.reason == "." and shown.decided_by_email == "mia@example.com"
+  expect broken_rule_from(before, "mia", db => force_decision(edit db, "mia", :keep)) is none
 }
