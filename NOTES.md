@@ -3,13 +3,12 @@
 ## Open questions
 
 - **Should the employee's form take a comma in a new system's name?** Typing one there ends the name, so "Payroll, admin" shows as two chips before it's saved. Such a name can only be imported, or picked from the list once someone has it. The alternative would stop people from typing or pasting "Mail, Vault".
-- **What counts as a reason?** Anything but spaces does, even a full stop or an invisible character.
 
 ## Rules that must always hold
 
 1. Nobody reviews their own access. They can't decide a flag on it, choose who does, or confirm its removal. That goes for administrators too, and still holds after their email address is edited. A waiting flag is never asked of an address that its subject has or has had. Throughout this rule, addresses that differ only by a tag, from the first + up to the @, are one person's. In every other way they're different addresses.
 2. The first decision saved on a flag stands. Nobody can change it or delete it.
-3. Every decision has a reason, and says who made it and when.
+3. Every decision has a reason, and says who made it and when. A new reason has a visible letter or digit, in any script.
 4. A flag is only decided while its review is open, by the person who was asked, a security reviewer or an administrator.
 5. Peer counts never include the person under review.
 6. Peers have the same department and title. If there are too few, the group widens to the department, and then to the company. Nothing is flagged on too few peers.
@@ -41,6 +40,7 @@
 - A waiting flag says if its employee has left, or no longer has the system, and can still be decided.
 - A manager learns each of their flags' rank in the whole review, the review's totals of employees and permissions, and the counts of holders in the job, the department and the company. They don't hear of another's withdrawal.
 - Security reviewers and administrators see the flags on their own access, with the reasons.
+- A reason with no visible letter or decimal digit is refused, with the cause, and its flag goes on waiting. One that an earlier release saved is still shown.
 - An unsaved decision is kept on the reviewer's device, with its flag, until they save it or sign out.
 
 **Removals**

@@ -19,6 +19,7 @@ Sign in at http://127.0.0.1:8081. To try it, load the sample company under Emplo
 - Nobody decides, hands over or confirms the removal of a flag on an employee who has or has had their email address, with any tag or none. An account keeps its address, and no employee or address of theirs is forgotten. A second account under an unrelated address isn't detected.
 - No change leaves a waiting flag asked of one of its subject's addresses, with any tag or none, unless it already was.
 - A flag is only decided while its review is open, by whoever was asked, a security reviewer or an administrator. Only an administrator hands one over, and only while it's waiting. Working out whose an address is, once it has been edited or reused, is only tested.
+- A new decision's reason has a visible letter or digit. Which characters those are is only tested.
 - A withdrawal takes the permission out of the directory, which otherwise only an administrator changes. Only a security reviewer or an administrator confirms its removal, and at most once.
 - Only an administrator starts or closes a review. None starts until the last is closed, and a review only changes by being closed.
 - Each decision and removal, and a review's start and close, is saved with the account that really did it, and the time. That the account then stays, and keeps its name, is only tested.
@@ -45,7 +46,7 @@ Which names are the same, and which comes first, is only tested.
 
 These don't cover mutations, mail, timing or a query that's added later. That a fair query is answered at all, and that the queue has just the flags that the caller can decide, are only tested.
 
-**Checked at run time,** but not proved: that a reason isn't blank, the limits on names and systems, that no two employees or accounts share an address, and that nobody is their own manager.
+**Checked at run time,** but not proved: the limits on reasons, names and systems, that no two employees or accounts share an address, and that nobody is their own manager.
 
 **Only tested:**
 - That outsiders can't tell anything of a change to the directory, another manager's flags, a hand-over, a removal or an invitation, beyond what NOTES.md says they learn. src/privacy.tests and src/routes.tests compare the replies to queries and mutations with each secret and without it.

@@ -45,7 +45,7 @@ fn State.flag_to_act_on(self, tx: Tx, key: FlagKey) -> Flag {
   flag
 }
 
-pub fn State.decide(edit self, tx: Tx, key: FlagKey, verdict: Verdict, reason: Reason) {
+pub fn State.decide(edit self, tx: Tx, key: FlagKey, verdict: Verdict, reason: NewReason) {
   // The rules would let this refuse everyone, or save another verdict.
   claim succeeds == may_decide(old self, key, tx)
   claim @decisions.differs_only_at(old @decisions, key)

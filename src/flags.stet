@@ -2,7 +2,7 @@
 import fields
 import server/backend { Tx, User }
 import ../share/comparison { Comparison, Policy, Scope }
-import ./records { Flag, FlagKey, Reason, Verdict, key_of }
+import ./records { Flag, FlagKey, NewReason, Verdict, key_of }
 import ./state { State, Viewer }
 
 // A flag has `lapsed` if its review was closed before anyone decided it.
@@ -161,7 +161,7 @@ export mutation decide(
   review: Int,
   number: Int,
   verdict: Verdict,
-  reason: Reason,
+  reason: NewReason,
 ) {
   db.decide(tx, (review, number), verdict, reason)
 }

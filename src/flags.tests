@@ -19,7 +19,7 @@ with scenarios
 // In the sample's review, this flag asks Omar about Dana's access to payroll.
 pub const danas_payroll = 3
 
-pub fn deciding(number: Int, verdict: Verdict, reason: Reason = "I checked.") -> ExportCall<()> {
+pub fn deciding(number: Int, verdict: Verdict, reason: NewReason = "I checked.") -> ExportCall<()> {
   Server.flags.decide(1, number, verdict, reason)
 }
 
@@ -292,6 +292,9 @@ test "a decision needs a reason, and is shown again in the next review" with tes
     expect tab.is_visible("Give a reason, in up to 1,000 characters.")
     blank = `{"review":1,"number":3,"verdict":"keep","reason":" "}`
     expect admin.post("/_calls/flags/decide", blank).contains("Give a reason")
+    decide_in(tab, "Yes, keep it", "\u{3164}")
+    expect tab.is_visible("A reason needs a visible letter or digit.")
+    tab.type("Reason", " ")
     tab.click("Part of their duties")
     tab.click("Save decision")
     expect tab.is_visible("Kept") and not tab.is_visible("Save decision")

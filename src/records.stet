@@ -2,6 +2,7 @@
 import time
 import unicode
 import ../share/comparison { Comparison, Policy }
+import ../share/reasons
 import ./addresses { are_one_persons }
 import ./scan_spec { folded }
 
@@ -107,5 +108,9 @@ pub type Verdict = keep | withdraw
 pub type Reason = Text
   where not unicode.trim(it).is_empty() and it.char_count() <= 1_000,
     "Give a reason, in up to 1,000 characters."
+
+// Earlier releases saved reasons that aren't like this, so a Decision can hold any Reason.
+pub type NewReason = Reason
+  where reasons.has_visible_letter_or_digit(it), "A reason needs a visible letter or digit."
 
 pub data Decision { verdict: Verdict, reason: Reason, made: Stamp }

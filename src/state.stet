@@ -12,7 +12,7 @@ import server/store
 import ../share/reasons
 import ./addresses { are_one_persons }
 import ./records {
-  Account, Decision, Employee, Finding, Flag, FlagKey, Reason, Review, Stamp, Verdict, key_of,
+  Account, Decision, Employee, Finding, Flag, FlagKey, NewReason, Review, Stamp, Verdict, key_of,
 }
 import ./roles { Role }
 import ./scan { Scan }

@@ -3,9 +3,9 @@
 import drafts
 import editing { Draft }
 import ../../src/flags { ListedFlag }
-import ../../src/records { Reason, Verdict }
+import ../../src/records { NewReason, Verdict }
 
-data Answer { verdict: Verdict, reason: Reason }
+data Answer { verdict: Verdict, reason: NewReason }
 
 pub view DecisionForm(flag: ListedFlag, on.decide) {
   var draft = Draft<Answer>.blank()
