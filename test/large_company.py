@@ -129,7 +129,8 @@ def on_new_server(check, *arguments):
             server.wait()
 
 
-on_new_server(check_review)
-on_new_server(check_renaming)
-for system_count, letters in [(0, "ab"), (10, "ab"), (200, "ab"), (200, "ÉЖ")]:
-    on_new_server(check_fullest_files, system_count, letters)
+if __name__ == "__main__":
+    on_new_server(check_review)
+    on_new_server(check_renaming)
+    for system_count, letters in [(0, "ab"), (10, "ab"), (200, "ab"), (200, "ÉЖ")]:
+        on_new_server(check_fullest_files, system_count, letters)

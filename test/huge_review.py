@@ -1,0 +1,43 @@
+#!/usr/bin/env python3
+"""Tries reviews on both sides of the limit of 200,000 flags, on the built server."""
+import json
+import urllib.error
+
+from large_company import call, check_import, on_new_server
+
+POLICY = {"least_peers": 5, "rare_percent": 20}
+
+
+def start_review():
+    return call("reviews/start", name="Huge", due="2999-01-01", policy=POLICY)
+
+
+def check_refused(count):
+    problem = call("reviews/forecast", policy=POLICY).get("problem", "")
+    assert f"{count:,}" in problem and "200,000" in problem, "The forecast gave no warning."
+    try:
+        start_review()
+    except urllib.error.HTTPError as refusal:
+        assert json.load(refusal)["message"] == problem
+    assert call("reviews/list") == []
+
+
+def check_starts_at_the_limit():
+    forecast = call("reviews/forecast", policy=POLICY)
+    assert "problem" not in forecast and len(forecast["scopes"]) == 200_000
+    review = start_review()
+    assert call("reviews/one", review=review)["flagged"] == 200_000
+    assert len(call("flags/list", review=review)) == 200_000
+    assert len(call("queue/mine")["waiting"]) == 200_000
+    assert sum(it["flagged"] for it in call("reviewers/list", review=review)) == 200_000
+
+
+def check_one_employee_too_many():
+    names = [f"p{number}" for number in range(1_001)]
+    check_import([(name, "Sales", "Rep", [f"{name}-{it}" for it in range(200)]) for name in names])
+    check_refused(200_200)
+    call("employees/set_left", id=call("employees/list")[0]["id"], has_left=True)
+    check_starts_at_the_limit()
+
+
+on_new_server(check_one_employee_too_many)
