@@ -103,6 +103,8 @@ pub data Flag { finding: Finding, asked: Text?, asked_id: Text? = none }
 // A review's number, and the flag's number in it. Both count from 1, and flag 1 is the rarest.
 pub type FlagKey = (Int, Int)
 
+pub const max_flags = 200_000  // in one review
+
 pub type Verdict = keep | withdraw
 
 pub type Reason = Text

@@ -195,6 +195,11 @@ fn flag_rules(before: State, after: State, edit tx: Tx) {
   kept_fixed = tx.keeps_rule("a review's findings are fixed when it starts", is_fixed)
   proved require kept_fixed
 
+  is_bounded =
+    after.flags.all_changes(before.flags, (key, was, _) => was is not none or key.1 <= max_flags)
+  kept_bounded = tx.keeps_rule("a new review doesn't have too many flags", is_bounded)
+  proved require kept_bounded
+
   is_rare = after.flags.all_changes(before.flags, (key, was, now) => {
     compared = now?.finding.comparison else return true
     if was?.finding.comparison == compared { return true }

@@ -13,6 +13,7 @@ import ../share/reasons
 import ./addresses { are_one_persons }
 import ./records {
   Account, Decision, Employee, Finding, Flag, FlagKey, NewReason, Review, Stamp, Verdict, key_of,
+  max_flags,
 }
 import ./roles { Role }
 import ./scan { Scan }

@@ -142,6 +142,23 @@ test "a flag has enough peers, and few of them hold it" {
     == "a flag has enough peers, and few of them hold it"
 }
 
+test "a new review has at most 200,000 flags, though an older one's can all be handed over" {
+  var before = sample_state()
+  before.flags.put((2, 200_001), anns_flag())
+  handed = anns_flag(asked: "bo")
+  expect broken_rule_from(before, "admin", db => db.flags.put((2, 200_001), handed)) is none
+
+  before.reviews.put(2, review(closed: by("admin")))
+  last = each(200_000, 200_001)
+  broken = broken_rule_from(before, "admin", db => {
+    db.reviews.put(3, review())
+    db.flags.put((3, last), anns_flag())
+  })
+
+  expect broken
+    == if last > 200_000 { some("a new review doesn't have too many flags") } else { none }
+}
+
 // Saves a decision without any of the checks in `decide`.
 fn force_decision(edit db: State, user_id: Str, verdict: Verdict, number: Int = 2) {
   db.decisions.put((number, 1), Decision { verdict, reason: "Because", made: by(user_id) })
