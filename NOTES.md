@@ -51,6 +51,7 @@
 **Reviews**
 - Each review has its own policy, which the administrator chooses. At first, a permission is flagged if at most 20% of peers hold it, and a group needs at least 5 peers.
 - If even the company has too few peers, the review is refused.
+- A review of more than 200,000 flags is refused, with the count and the limit, and nothing is saved. The forecast says the same beforehand.
 - A review can't start with a due date that has passed everywhere. After its due date it's shown as overdue, and flags can still be decided.
 - An administrator can close a review that has flags waiting, even their own. Those are recorded as not decided, and the access stays.
 - Reviewers who have an account are mailed when a review asks them about something, when a flag is handed to them, and when an administrator reminds them. The mail names no employee or system.

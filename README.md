@@ -11,6 +11,7 @@ Sign in at http://127.0.0.1:8081. To try it, load the sample company under Emplo
 - **An auditor should check the download's "Decider's address" column.** Nobody can review their own access under their address with another tag, such as ann+2@ for ann@, but an account at an unrelated address isn't detected. Administrators are trusted: they write the directory, and choose each account's name.
 - **Never give a newcomer an address that someone has used.** Accounts aren't retired, so the newcomer couldn't have their own. With the old one, they'd get its role and decide under its name. An import would also take them for the leaver who had that address.
 - **Commas in an import.** If any systems cell in a file has a semicolon, commas are part of the names throughout that file, as in `Mail;Payroll, read only`. Otherwise they separate systems. Line breaks always do. Systems that are already saved stay as they are, so import a file again if its names were split.
+- **A review can have up to 200,000 flags.** A larger one is refused, and the forecast gives its count beforehand.
 
 ## What's proved, and what's tested
 
@@ -24,17 +25,18 @@ Sign in at http://127.0.0.1:8081. To try it, load the sample company under Emplo
 - Only an administrator starts or closes a review. None starts until the last is closed, and a review only changes by being closed.
 - Each decision and removal, and a review's start and close, is saved with the account that really did it, and the time. That the account then stays, and keeps its name, is only tested.
 - Once a review has started, no flag is added to it or removed, and no flag's employee, system or figures change.
+- A new review has at most 200,000 flags.
 - A removal isn't confirmed while the latest decision on that employee and system, in a later review, is to keep it.
 - A new review is saved with just the flags and totals that a scan of the directory gives under its policy, in that order.
 
-**Proved of that scan, for any directory and policy.** src/scan_spec.stet defines the terms, and src/scan.stet has the claims.
+**Proved of that scan, for any directory and policy that it doesn't refuse for having too many flags.** src/scan_spec.stet defines the terms, and src/scan.stet has the claims.
 - Each count of peers and holders is exact, and leaves out the person under review and anyone who has left.
 - A group widens to the department, and then to the company, just when it's too small.
 - A current employee's permission is flagged, once, just if there are enough peers and at most the chosen percentage of them hold it. Nothing else is.
 - Each flag names the right employee and system, and is asked of their manager, apart from the cases in NOTES.md.
 - The smallest share comes first, then the larger group, and then the earlier name. One person's tied flags are in no promised order.
 
-Which names are the same, and which comes first, is only tested.
+Which names are the same, and which comes first, is only tested. A refusal gives a count that's over the limit, and that the count is right is only tested too.
 
 **Proved of deciding,** in src/decisions.stet: someone who may decide a flag, or confirm a removal, is never refused. Their verdict and reason are saved as given, and the directory changes only by losing a permission that's withdrawn. That the route passes on what it was sent is only tested.
 
@@ -51,7 +53,7 @@ These don't cover mutations, mail, timing or a query that's added later. That a 
 **Only tested:**
 - That outsiders can't tell anything of a change to the directory, another manager's flags, a hand-over, a removal or an invitation, beyond what NOTES.md says they learn. src/privacy.tests and src/routes.tests compare the replies to queries and mutations with each secret and without it.
 - Signing in, which routes are for administrators, imports, mail, and everything on the page.
-- The server as a whole. src/model.tests compares it with a plain model on generated actions, and test/large_company.py reviews 10,000 employees on the built program, and imports the largest files.
+- The server as a whole. src/model.tests compares it with a plain model on generated actions. On the built program, test/large_company.py reviews 10,000 employees and imports the largest files, and test/huge_review.py tries both sides of the limit on flags.
 
 The proofs trust Stet's store, and that its sign-in gives the right user and role. They're about this build's changes, so rows that an earlier build saved aren't checked again.
 
@@ -67,5 +69,6 @@ For a hosting service, run `stet release --verify --target x86_64-linux-gnu` and
 - HOST=0.0.0.0 serves other machines, and PORT is 8080 by default. HOSTS lists the names that people call it by, separated by commas, such as notes.example.com or a router's nas.lan or nas.fritz.box. The server refuses any other, apart from an address or a local name such as localhost.
 - STET_BEHIND_PROXY=https says that a proxy in front of it handles TLS. With no proxy, as on a local network, set it to `none`. Passwords and cookies then travel unencrypted.
 - DATA is the folder that it saves in, which has to be on a disk that lasts. After the first start, set DATA_THERE=1, so that it won't start empty if that disk is missing. Back it up with `out/backup --from FOLDER --to NEW_FOLDER`, and never with cp.
+- For the largest reviews, give it 2 GB of memory. A call about a review may use 1 GiB and save 256 MiB. That's enough to count a million flags, or to save 200,000 whose four names have 200 bytes each. Far past either, the call fails with a message about that limit, and saves nothing.
 - ADMIN_EMAIL and ADMIN_PASSWORD add an admin. Use an address that's yours, since its mail can reset the password. If no admin can sign in, a new address adds another.
 - SMTP is the mail relay's HOST:PORT, and SMTP_LOGIN is user:password@HOST if it needs a login. MAIL_FROM is the sender's address, and SITE_URL is where a mail's links lead.

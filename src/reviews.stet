@@ -4,9 +4,9 @@ import fields
 import time
 import server/backend { Staff, Tx, User }
 import ../share/comparison { Policy, Scope }
-import ./records { Name, Review }
+import ./records { Name, Review, max_flags }
 import ./reminders
-import ./scan { Scan }
+import ./scan { Scan, TooManyFlags }
 import ./state { State, Viewer }
 
 // The counts of flags cover only those that the viewer may see.
@@ -57,11 +57,17 @@ export query list(user: User, db: State) -> List<Summary> {
   db.newest_reviews(viewer).map(((number, review)) => summary_of(db, viewer, number, review))
 }
 
-// What a review would find if it started now. `scopes` has the peer group of each flag.
-pub data Forecast { headcount: Int, permission_count: Int, scopes: List<Scope>, problem: Text? }
+// What a review would find if it started now. `scopes` has the peer group of each flag. If there
+// are too many flags, it has only the problem.
+pub data Forecast {
+  headcount: Int = 0,
+  permission_count: Int = 0,
+  scopes: List<Scope> = [],
+  problem: Text?,
+}
 
 export query forecast(admin: Staff, db: State, policy: Policy) -> Forecast {
-  found = Scan(db.directory(admin), policy)
+  found = Scan(db.directory(admin), policy) catch e { return Forecast { problem: excess(e) } }
   Forecast {
     headcount: found.headcount,
     permission_count: found.permission_count,
@@ -76,6 +82,10 @@ fn shortage(found: Scan, policy: Policy) -> Text? {
   "For everyone to have enough peers, the directory needs {policy.least_peers + 1} employees. It has {found.headcount}."
 }
 
+fn excess(refusal: TooManyFlags) -> Text {
+  "This review would have {refusal.count.with_commas()} flags, and the limit is {max_flags.with_commas()}."
+}
+
 // Returns the review's number.
 export mutation start(
   admin: Staff,
@@ -88,7 +98,7 @@ export mutation start(
   // A day ends in the last time zone twelve hours after it does in UTC.
   if due < time.date(tx.now - 12h) { fail calls.invalid("That date has passed.", field: "due") }
 
-  found = Scan(db.directory(admin), policy)
+  found = Scan(db.directory(admin), policy) catch e { fail calls.invalid(excess(e)) }
   if shortage(found, policy) is some(problem) { fail calls.invalid(problem) }
 
   for member in tx.members.list().items { reminders.add(edit tx, member.id) }

@@ -27,15 +27,20 @@ pub fn config() -> http.Config {
 pub fn add(edit router: backend.Router) {
   account.add_routes(edit router)
   employees.add_routes(edit router)
-  flags.add_routes(edit router)
   holdings.add_routes(edit router)
   router.with(http.Options { max_body: 8_000_000 }, group => imports.add_routes(edit group))
   people.add_routes(edit router)
-  queue.add_routes(edit router)
   removals.add_routes(edit router)
   reset.add_routes(edit router)
-  reviewers.add_routes(edit router)
-  reviews.add_routes(edit router)
+
+  // These go through a whole review, which can take more than a request is usually allowed.
+  router.with(http.Options { memory: 1 << 30, cpu: 30s }, group => {
+    flags.add_routes(edit group)
+    queue.add_routes(edit group)
+    reviewers.add_routes(edit group)
+    reviews.add_routes(edit group)
+  })
+
   backend.add_sign_out(edit router, database)
   router.background(() => account_mail.send_links(database))
   router.background(() => reminders.send_all())

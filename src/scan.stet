@@ -5,32 +5,55 @@ import extra/text_order
 import ../share/comparison { Comparison, Policy, Scope, Tally }
 import ./outliers { Outlier }
 import ./peers { Census, Colleague }
-import ./records { Employee, Finding, Flag, key_of }
+import ./records { Employee, Finding, Flag, key_of, max_flags }
 import ./scan_spec { Directory, Subject, folded }
 
 pub data Scan { headcount: Int, permission_count: Int, flags: List<Flag> }
 
+pub data TooManyFlags { count: Int }
+
 pub fn Scan.new(directory: Directory, policy: Policy) -> Scan {
-  claim every flag in result.flags { scan_spec.is_true_finding(flag.finding, directory, policy) }
-  claim every flag in result.flags { scan_spec.is_rightly_asked(flag, directory) }
-  claim scan_spec.misses_nothing(result.flags, directory, policy)
-  claim scan_spec.has_no_repeats(result.flags)
-  claim every i in 1..result.flags.size {
-    scan_spec.may_precede(result.flags[i - 1].finding, result.flags[i].finding)
+  claim if succeeds {
+    every flag in result.flags { scan_spec.is_true_finding(flag.finding, directory, policy) }
   }
 
-  claim result.headcount == directory.entry_list().count(it => not it.value.has_left)
-  claim result.permission_count
-    == directory.entry_list().filter(it => not it.value.has_left).sum(it => it.value.systems.size)
+  claim if succeeds {
+    every flag in result.flags { scan_spec.is_rightly_asked(flag, directory) }
+  }
+
+  claim if succeeds { scan_spec.misses_nothing(result.flags, directory, policy) }
+  claim if succeeds { scan_spec.has_no_repeats(result.flags) }
+  claim if succeeds {
+    every i in 1..result.flags.size {
+      scan_spec.may_precede(result.flags[i - 1].finding, result.flags[i].finding)
+    }
+  }
+
+  claim if succeeds {
+    result.headcount == directory.entry_list().count(it => not it.value.has_left)
+  }
+
+  claim if succeeds {
+    result.permission_count
+      == directory.entry_list().filter(it => not it.value.has_left).sum(it => it.value.systems.size)
+  }
+
+  claim if succeeds { result.flags.size <= max_flags }
+  claim if fails e { e.count > max_flags }
 
   staff = current_staff(directory)
   census = census_of(staff)
   found = outliers.find(census, policy)
+
+  // This comes before the flags are built, since they take far more memory than the outliers.
+  if found.size > max_flags { fail TooManyFlags { count: found.size } }
+
+  keys = staff.map(((_, employee)) => system_keys(employee))  // once, and not for each flag
   flags = found.map(outlier => {
     (id, employee) = staff[outlier.position]
     asked = whom_to_ask(directory, employee)
     Flag {
-      finding: finding(id, employee, outlier),
+      finding: finding(id, employee, keys[outlier.position], outlier),
       asked,
       asked_id: if asked is none { none } else { employee.manager_id },
     }
@@ -102,16 +125,23 @@ fn census_of(staff: [(Text, Employee)]) -> Census {
   Census(staff.map(((_, employee)) => Colleague(employee)))
 }
 
-fn finding(employee_id: Str, employee: Employee, outlier: Outlier) -> Finding {
+fn system_keys(employee: Employee) -> List<Text> {
+  claim are_keys_of(result, employee)
+
+  employee.systems.map(system => key_of(system))
+}
+
+fn finding(employee_id: Str, employee: Employee, keys: [Text], outlier: Outlier) -> Finding {
+  proved require are_keys_of(keys, employee)
   claim is_finding_of(result, employee_id, employee, outlier)
 
+  place = keys.find(outlier.system) else panic("an outlier is a system that they hold")
   Finding {
     employee_id,
     name: employee.name,
     department: employee.department,
     title: employee.title,
-    system: employee.systems.first_where(it => key_of(it) == outlier.system)
-      else panic("an outlier is a system that they hold"),
+    system: employee.systems[place],
     comparison: outlier.comparison,
   }
 }

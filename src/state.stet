@@ -60,4 +60,5 @@ pub const store_options: saved_state.Options = saved_state.Options {
     names: :confirmed_emails,
     top_role: Role.admin.rank(),  // This lets one administrator remove another who has left.
   },
+  max_change_bytes: 256 << 20,  // All of a review's flags are saved in one change.
 }

@@ -133,6 +133,11 @@ proof fn comparison_is_true(
 
 // ## From outliers to flags
 
+spec fn are_keys_of(keys: [Text], employee: Employee) -> Bool {
+  keys.size == employee.systems.size
+    and every i, held in employee.systems { keys[i] == folded(held) }
+}
+
 spec fn is_finding_of(made: Finding, id: Str, employee: Employee, outlier: Outlier) -> Bool {
   made.employee_id == id
     and made.name == employee.name
