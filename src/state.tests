@@ -22,6 +22,10 @@ table role_of(user_id: Str) -> Role {
 
 fn by(user_id: Str) -> Stamp { Stamp { user_id, at: Moment.epoch() } }
 
+fn tx_of(user_id: Str) -> Tx {
+  saved_state.fake_tx(user_id, Moment.epoch(), role_of(user_id).rank())
+}
+
 fn review(closed: Stamp? = none) -> Review {
   due = time.date(Moment.epoch())
   Review {
@@ -70,7 +74,7 @@ fn broken_rule(user_id: Str, make_edit: fn(edit State)) -> Text? {
 
 fn broken_rule_from(before: State, user_id: Str, make_edit: fn(edit State)) -> Text? {
   var after = copy before
-  var tx = saved_state.fake_tx(user_id, Moment.epoch(), role_of(user_id).rank())
+  var tx = tx_of(user_id)
   make_edit(edit after)
   saved_state.run_rules(before, after, edit tx)
   tx.broken_rule.map(rule => "{rule.text()}")
@@ -321,4 +325,15 @@ test "a reason that an earlier release saved without one is still shown, and hol
   shown = listed(before, before.viewer_for("mia", Role.manager.rank()), (1, 1), anns_flag())
   expect shown.reason == "." and shown.decided_by_email == "mia@example.com"
   expect broken_rule_from(before, "mia", db => force_decision(edit db, "mia", :keep)) is none
+}
+
+test "a flag that an earlier release asked of its subject's tagged address waits for someone else" {
+  var db = sample_state()
+  db.accounts.insert("boss", Account { name: "Mia", email: "ann+boss@example.com" })
+  db.flags.put((2, 1), anns_flag(asked: "ann+boss"))
+  expect db.decide(tx_of("boss"), (2, 1), :keep, "Mine") fails e
+    and e.message.starts_with("This is your own access")
+  expect broken_rule_from(db, "sec", after => after.decide(tx_of("sec"), (2, 1), :withdraw, "No"))
+    is none
+  expect broken_rule_from(db, "admin", after => after.flags.put((2, 1), anns_flag())) is none
 }
