@@ -82,7 +82,8 @@ pub State is saved_state.Stored {
 
       proved require every number: Int {
         if before.reviews.row(number) is none and after.reviews.row(number) is some(review) {
-          is_saved_as(Scan(before.employees.all().to_map(), review.policy), before, after, number)
+          Scan(before.employees.all().to_map(), review.policy) returns found
+            and is_saved_as(found, before, after, number)
         }
       }
     }
