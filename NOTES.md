@@ -36,7 +36,7 @@
 - A manager whose address is edited keeps their flags under the old one, unless another employee has or has had it. Those flags never pass to that employee, and reports go on naming the manager. A flag that records only an address, as when it's handed to someone outside the directory, goes with that address.
 - An earlier release may have asked a flag of its subject's address with another tag. That account can't decide it, so it waits for the security team to decide it or hand it over.
 - A permission that was kept is flagged again if it's still rare. Each reviewer is shown the last decision on it that they may see, with its review's name.
-- Whoever may see a decision or a confirmed removal is given its account's address beside its name, on the flag's page, in Removals and in the download.
+- A decision gives its account's address beside its name, on the flag's page, in Removals and in the download. So does a confirmed removal, in Removals.
 - A waiting flag says if its employee has left, or no longer has the system, and can still be decided.
 - A manager learns each of their flags' rank in the whole review, the review's totals of employees and permissions, and the counts of holders in the job, the department and the company. They don't hear of another's withdrawal.
 - Security reviewers and administrators see the flags on their own access, with the reasons.
@@ -59,6 +59,7 @@
 
 **The directory and accounts**
 - An employee is never deleted, only marked as having left. Later reviews leave them out, and their account is disabled until an administrator enables it. Nobody can mark themselves.
+- The directory lists an employee's systems with commas between them, or with semicolons if one's name has a comma.
 - No two employees have the same address. Nobody is their own manager, or has more than 200 systems.
 - An employee can't be given an address that a waiting flag on them is asked of, whatever its tag. The flag has to be handed over or decided first, or its review closed.
 - Nobody can be given another employee's former address while its account is enabled.

@@ -38,7 +38,7 @@ Sign in at http://127.0.0.1:8081. To try it, load the sample company under Emplo
 
 Which names are the same, and which comes first, is only tested. A refusal gives a count that's over the limit, and that the count is right is only tested too.
 
-**Proved of deciding,** in src/decisions.stet: someone who may decide a flag, or confirm a removal, is never refused. Their verdict and reason are saved as given, and the directory changes only by losing a permission that's withdrawn. That the route passes on what it was sent is only tested.
+**Proved of deciding,** in src/decisions.stet: someone who may decide a flag, and gives a valid reason, is never refused. Nor is someone who may confirm a removal. A verdict and its reason are saved as given, and the directory changes only by losing a permission that's withdrawn. That the route passes on what it was sent is only tested.
 
 **Proved of what people are sent,** in src/flags.stet, src/queue.stet, src/removals.stet and src/privacy.stet:
 - A review's list has just the flags that the caller may see. A flag's page and the queue show no others. All three give the saved employee, system and counts, and the two lists keep the saved order. A review's list and a flag's page give the saved verdict and reason too, with the name and address of the account that decided.
@@ -52,7 +52,7 @@ These don't cover mutations, mail, timing or a query that's added later. That a 
 
 **Only tested:**
 - That outsiders can't tell anything of a change to the directory, another manager's flags, a hand-over, a removal or an invitation, beyond what NOTES.md says they learn. src/privacy.tests and src/routes.tests compare the replies to queries and mutations with each secret and without it.
-- Signing in, which routes are for administrators, imports, mail, and everything on the page.
+- Signing in, which routes are for administrators, the names and addresses in the list of removals, imports, mail, and everything on the page.
 - The server as a whole. src/model.tests compares it with a plain model on generated actions. On the built program, test/large_company.py reviews 10,000 employees and imports the largest files, and test/huge_review.py tries both sides of the limit on flags.
 
 The proofs trust Stet's store, and that its sign-in gives the right user and role. They're about this build's changes, so rows that an earlier build saved aren't checked again.

@@ -97,7 +97,7 @@ pub fn compare_all(directory: Directory, employee_id: Str, policy: Policy) -> Li
     comparison_is_true(census, staff, directory, position, folded(held), policy)
   }
 
-  keys = staff[position].1.systems.map(system => key_of(system))
+  keys = system_keys(staff[position].1)
   keys.map(key => census.compare(position, key, policy.least_peers))
 }
 

@@ -2,6 +2,7 @@
 // reach them through access.stet and decisions.stet. Every change has to pass rules.stet.
 part access
 part decisions
+part proofs/state
 part rules
 
 import calls
