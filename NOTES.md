@@ -2,12 +2,12 @@
 
 ## Open questions
 
-- **Should the employee's form take a comma in a new system's name?** Typing one there ends the name, so "Payroll, admin" shows as two chips before it's saved. Such a name can only be imported, or picked from the list once someone has it. The alternative would stop people from typing or pasting "Mail, Vault".
+- **Should an approval end if its employee is later given its decider's address?** That edit suggests that they approved their own access, from an account that the directory didn't know was theirs. The ticket says that no other edit ends an approval, so it stays in force. Approvals shows the decider's address, and someone else can end it there.
 
 ## Rules that must always hold
 
-1. Nobody reviews their own access. They can't decide a flag on it, choose who does, or confirm its removal. That goes for administrators too, and still holds after their email address is edited. A waiting flag is never asked of an address that its subject has or has had. Throughout this rule, addresses that differ only by a tag, from the first + up to the @, are one person's. In every other way they're different addresses.
-2. The first decision saved on a flag stands. Nobody can change it or delete it.
+1. Nobody reviews their own access. They can't decide a flag on it, choose who does, confirm its removal, or give an approval of it or end one by hand. That goes for administrators too, and still holds after their email address is edited. A flag that can still be decided is never asked of an address that its subject has or has had. Throughout this rule, addresses that differ only by a tag, from the first + up to the @, are one person's. In every other way they're different addresses.
+2. The first decision saved on a flag stands, with any date. Nobody can change it or delete it.
 3. Every decision has a reason, and says who made it and when. A new reason has a visible letter or digit, in any script.
 4. A flag is only decided while its review is open, by the person who was asked, a security reviewer or an administrator.
 5. Peer counts never include the person under review.
@@ -15,16 +15,17 @@
 7. A review flags every permission that few peers hold, and no other.
 8. Flags come rarest first. Each shows how many peers were compared and how many hold the permission, and those figures never change.
 9. Only an administrator changes the directory, apart from the permission that a withdrawal takes out of it.
-10. Only an administrator starts or closes a review. One is open at a time, and a closed one stays closed.
+10. Only an administrator starts or closes a review. One is open at a time, and a closed one stays closed. No flag's status changes once its review is closed.
 11. Nobody is told to switch off a permission whose latest decision was to keep it.
 12. Everything that's saved still opens in a later release, with each decision and reason as it was.
-13. Each person sees and does only this:
+13. A review skips asking about a rare permission only if, at its start, an approval was in force for that person, job and system.
+14. Each person sees and does only this:
 
 | Who | Sees | Does |
 |-|-|-|
 | A visitor | Nothing | Signs in. Nobody can join without an invitation |
-| A manager | The reviews, and in them only the flags that they were asked about | Keeps or withdraws those |
-| A security reviewer | Every flag, and the removals | Keeps or withdraws any flag, and confirms removals |
+| A manager | The reviews, and in them only the flags that they were asked about. Of an approval on any other flag, only the date that's carried over to theirs | Keeps or withdraws those |
+| A security reviewer | Every flag, the approvals and the removals | Keeps or withdraws any flag, ends approvals and confirms removals |
 | An administrator | All that, the directory and the accounts | All that. Also lists employees, runs reviews, hands flags over and invites people |
 
 ## Other rules
@@ -35,7 +36,7 @@
 - A flag is asked of the employee's manager when the review starts, and only moves if it's handed over. If there's no manager, they've left, or their address is one of the employee's own by rule 1, it's asked of every security reviewer and administrator but the employee.
 - A manager whose address is edited keeps their flags under the old one, unless another employee has or has had it. Those flags never pass to that employee, and reports go on naming the manager. A flag that records only an address, as when it's handed to someone outside the directory, goes with that address.
 - An earlier release may have asked a flag of its subject's address with another tag. That account can't decide it, so it waits for the security team to decide it or hand it over.
-- A permission that was kept is flagged again if it's still rare. Each reviewer is shown the last decision on it that they may see, with its review's name.
+- A permission that was kept is flagged again if it's still rare, and waits unless it's carried over. Each reviewer is shown the last decision on it that they may see, with its review's name.
 - A decision gives its account's address beside its name, on the flag's page, in Removals and in the download. So does a confirmed removal, in Removals.
 - A waiting flag says if its employee has left, or no longer has the system, and can still be decided.
 - A manager learns each of their flags' rank in the whole review, the review's totals of employees and permissions, and the counts of holders in the job, the department and the company. They don't hear of another's withdrawal.
@@ -43,10 +44,25 @@
 - A reason with no visible letter or decimal digit is refused, with the cause, and its flag goes on waiting. One that an earlier release saved is still shown.
 - An unsaved decision is kept on the reviewer's device, with its flag, until they save it or sign out.
 
+**Approvals**
+- A keep may have a date, "Don't ask again through", which makes it an approval. It's empty at first, and is shown with the decision. It has to be 1 to 365 days after today. Any other date, or a withdrawal with one, is refused with the cause, and nothing is saved. These days are all in UTC.
+- An approval is in force through its date, unless it ends early, which is for good. It ends when there's a later decision on that employee and system, or when someone ends it by hand.
+- It also ends when the employee leaves, loses the system, or has another department or title than its flag shows. If that's already so when it's saved, it ends at once. Changing back revives nothing, and no other edit ends it.
+- Approvals lists those in force, soonest date first and then by the employee's name, as its flag has it. Each has its system, decider, address and reason. Those ended by hand come last, in the same order, with who, when and why, and stay listed after their date.
+- Only one that's in force can be ended by hand, and that takes a reason like a decision's. The original decision stands. If the open review carries it over, that flag starts waiting, and whoever it's asked of is mailed. Expiry and changes to the directory affect only later reviews.
+
+**Carrying over**
+- A flag is "Carried over" if its permission has an approval in force when its review starts. That isn't a decision, and extends no date. Closing the review leaves it carried over.
+- It's in no queue, causes no mail and can't be handed over. It can be decided while its review is open, as a waiting flag can, and is then just kept or withdrawn. It doesn't say what has since become of its employee.
+- Its page gives the approval's date, review, decider, address, time and reason, and so does its row in the download. A manager who may not see the original flag gets only the date.
+- The download's last columns are "Approved through", for an approval or a carried flag, and "Carried from".
+- The forecast, a review's totals and the Reviewers tab count carried flags apart from the rest. Progress is out of the flags that aren't carried over.
+- A review that's started with "Ask about everything" carries nothing over, and says so on its page. Starting it ends no approval. The forecast follows that choice.
+
 **Removals**
 - The app isn't connected to the company's systems. A withdrawal takes the permission out of the directory at once, and waits for someone to confirm its removal from the system itself.
 - An unconfirmed removal is set aside while the latest decision on that employee and system, in a later review, is to keep it. It's listed after those to do and before those confirmed, and says "Kept since, in" and that review's name. It isn't counted as to do, and confirming it is refused.
-- A flag that's waiting, or was never decided, makes no difference to that. If the permission is withdrawn again, the removal is to do again. The earlier report still says Withdrawn, and a confirmed removal is untouched.
+- A flag that's waiting, is carried over or was never decided makes no difference to that. If the permission is withdrawn again, the removal is to do again. The earlier report still says Withdrawn, and a confirmed removal is untouched.
 
 **Reviews**
 - Each review has its own policy, which the administrator chooses. At first, a permission is flagged if at most 20% of peers hold it, and a group needs at least 5 peers.
@@ -54,14 +70,15 @@
 - A review of more than 200,000 flags is refused, with the count and the limit, and nothing is saved. The forecast says the same beforehand.
 - A review can't start with a due date that has passed everywhere. After its due date it's shown as overdue, and flags can still be decided.
 - An administrator can close a review that has flags waiting, even their own. Those are recorded as not decided, and the access stays.
-- Reviewers who have an account are mailed when a review asks them about something, when a flag is handed to them, and when an administrator reminds them. The mail names no employee or system.
+- Reviewers who have an account are mailed when a review asks them about something, when a flag is handed to them or stops being carried over, and when an administrator reminds them. The mail names no employee or system.
 - The Reviewers tab offers no invitation to a manager who has left, to an address that has since been edited, or to anyone outside the directory whose invitation was canceled. It says to hand their flags over. Anyone can still be invited from Accounts.
 
 **The directory and accounts**
 - An employee is never deleted, only marked as having left. Later reviews leave them out, and their account is disabled until an administrator enables it. Nobody can mark themselves.
 - The directory lists an employee's systems with commas between them, or with semicolons if one's name has a comma.
+- A comma that's typed in the employee's form ends a system's name. A name with one can only be imported, or picked from the list once someone has it.
 - No two employees have the same address. Nobody is their own manager, or has more than 200 systems.
-- An employee can't be given an address that a waiting flag on them is asked of, whatever its tag. The flag has to be handed over or decided first, or its review closed.
+- An employee can't be given an address that a flag on them is asked of, whatever its tag, while that flag is waiting or is carried over in the open review. The flag has to be decided first, or handed over if it's waiting, or its review closed.
 - Nobody can be given another employee's former address while its account is enabled.
 - Accounts aren't retired, and each keeps its address and name. A newcomer who is given a used address can't have an account of their own, and an import takes them for the leaver who had it.
 - An import matches people by address, so edit a changed address by hand first. A row with someone's former address is refused.
