@@ -45,12 +45,19 @@ fn State.flag_to_act_on(self, tx: Tx, key: FlagKey) -> Flag {
   flag
 }
 
-pub fn State.decide(edit self, tx: Tx, key: FlagKey, verdict: Verdict, reason: NewReason) {
+pub fn State.decide(
+  edit self,
+  tx: Tx,
+  key: FlagKey,
+  verdict: Verdict,
+  reason: NewReason,
+  through: time.Date? = none,
+) {
   // The rules would let this refuse everyone, or save another verdict.
-  claim succeeds == may_decide(old self, key, tx)
+  claim succeeds == (may_decide(old self, key, tx) and is_well_dated(verdict, through, tx))
   claim @decisions.differs_only_at(old @decisions, key)
   claim if succeeds {
-    @decisions.row(key) == Decision { verdict, reason, made: stamp(tx) }
+    @decisions.row(key) == Decision { verdict, reason, made: stamp(tx), through }
   }
 
   claim every id: Text {
@@ -66,7 +73,8 @@ pub fn State.decide(edit self, tx: Tx, key: FlagKey, verdict: Verdict, reason: N
   }
 
   flag = @flag_to_act_on(tx, key)
-  @decisions.insert(key, Decision { verdict, reason, made: stamp(tx) })
+  if through is some(last_day) { check_approval_date(verdict, last_day, time.date(tx.now)) }
+  @decisions.insert(key, Decision { verdict, reason, made: stamp(tx), through })
   if verdict is :withdraw {
     @employees.put(flag.finding.employee_id, @subject(flag).without(flag.finding.system))
   }

@@ -1,5 +1,6 @@
 // The flags as reviewers see them, and deciding one.
 import fields
+import time
 import server/backend { Tx, User }
 import ../share/comparison { Comparison, Policy, Scope }
 import ./records { Flag, FlagKey, NewReason, Verdict, key_of }
@@ -24,6 +25,7 @@ pub data ListedFlag {
   decided_by: Text,
   decided_by_email: Text,
   decided_at: Moment?,
+  approved_through: time.Date?,
 }
 
 pub ListedFlag is fields.Fields
@@ -46,6 +48,7 @@ pub fn listed(db: State, viewer: Viewer, key: FlagKey, flag: Flag) -> ListedFlag
     decided_by: decision.map(it => db.account_name(it.made.user_id)) else "",
     decided_by_email: decision.map(it => db.account_email(it.made.user_id)) else "",
     decided_at: decision?.made.at,
+    approved_through: decision?.through,
   }
 }
 
@@ -70,6 +73,7 @@ spec fn is_fairly_shown(shown: ListedFlag, db: State, user: User) -> Bool {
     and (shown.status is :kept) == (decision?.verdict == :keep)
     and (shown.status is :withdrawn) == (decision?.verdict == :withdraw)
     and shown.reason == (decision?.reason else "")
+    and shown.approved_through == decision?.through
     and if decision is some(first) and db.saved_account(first.made.user_id) is some(decider) {
       shown.decided_by == decider.name and shown.decided_by_email == decider.email
     }
@@ -162,6 +166,7 @@ export mutation decide(
   number: Int,
   verdict: Verdict,
   reason: NewReason,
+  through: time.Date? = none,
 ) {
-  db.decide(tx, (review, number), verdict, reason)
+  db.decide(tx, (review, number), verdict, reason, through: through)
 }

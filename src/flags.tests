@@ -23,6 +23,13 @@ pub fn deciding(number: Int, verdict: Verdict, reason: NewReason = "I checked.")
   Server.flags.decide(1, number, verdict, reason)
 }
 
+pub fn day(text: Str) -> time.Date { time.Date.parse(text) else panic("that isn't a date") }
+
+// Keeps a review's first flag through that day.
+pub fn approving(through: Str, review: Int = 1) -> ExportCall<()> {
+  Server.flags.decide(review, 1, :keep, "On call", through: day(through))
+}
+
 pub fn flag_for(reader: TestClient, number: Int) -> ListedFlag {
   reader.send(Server.flags.list(1)).first_where(it => it.number == number) else panic("not listed")
 }
@@ -218,6 +225,37 @@ test "a reason in any script is saved as given" {
   })
 }
 
+test "a keep may have a date that's 1 to 365 days after today in UTC" {
+  play(() => {
+    admin = sales_team()
+    _ = admin.send(starting("Spring"))
+    wait(each(0s, 14h + 55m))  // It's still March 1, at 09:00 or 23:55.
+    for refused in ["2027-02-28", "2027-03-01", "2028-03-01", "9999-12-31"] {
+      expect admin.send(approving(refused)) fails e
+        and e.message == "Choose a date from 1 to 365 days after today, which is 2027-03-01 in UTC."
+    }
+
+    expect flag_for(admin, 1).status is :waiting
+    through = each("2027-03-02", "2028-02-29")
+    admin.send(approving(through))
+    expect flag_for(admin, 1).status is :kept
+      and flag_for(admin, 1).approved_through == day(through)
+  })
+}
+
+test "a withdrawal with a date is refused, and takes nothing away" {
+  play(() => {
+    admin = sales_team()
+    _ = admin.send(starting("Spring"))
+    for through in ["2027-03-01", "2027-09-30"] {
+      expect admin.send(Server.flags.decide(1, 1, :withdraw, "No", through: day(through))) fails e
+        and e.message == "Only a keep can have a date. Clear it to withdraw."
+    }
+
+    expect flag_for(admin, 1).status is :waiting and admin.send(Server.flags.one(1, 1)).news is none
+  })
+}
+
 test "an earlier decision is shown only for the same system, and to those who could see it" {
   play(() => {
     (admin, (grace, _)) = (sample_review(), invited("grace"))
@@ -303,6 +341,29 @@ test "a decision needs a reason, and is shown again in the next review" with tes
     tab.visit("/reviews/{admin.send(starting("Summer review"))}/flags/3")
     expect tab.is_visible("Earlier, in Spring review") and tab.is_visible("Part of their duties.")
     expect tab.is_visible("Save decision")
+  })
+}
+
+test "a keep's date is empty at first, is refused with the cause, and is shown with the decision"
+    with test_tabs {
+  play(() => {
+    _ = sales_team().send(starting("Spring"))
+    tab = invited("mia").0.open_tab("/reviews/1/flags/1")
+    expect tab.value("Don't ask again through") == ""
+    tab.type("Don't ask again through", "2028-03-01")
+    decide_in(tab, "No, withdraw it", "On call")
+    expect tab.texts(css(".field-error")) == ["Only a keep can have a date. Clear it to withdraw."]
+    decide_in(tab, "Yes, keep it", "On call")
+    expect tab.has_text(css(".field-error"), "from 1 to 365 days after today")
+    tab.type("Don't ask again through", "2027-09-30")
+    tab.click("Save decision")
+    expect tab.is_visible("Kept") and tab.is_visible("Approved through Sep 30, 2027")
+
+    tab.visit("/reviews/1")
+    expect tab.is_visible("Through Sep 30, 2027")
+    tab.click("Download CSV")
+    rows = csv.rows(tab.downloads()[0].text(), ',')
+    expect rows[0][14] == "Approved through" and rows[1][14] == "2027-09-30"
   })
 }
 

@@ -73,6 +73,7 @@ pub State is saved_state.Stored {
     proved require kept_removal
 
     withdrawal_rules(before, after, edit tx)
+    approval_rules(before, after, edit tx)
 
     // These are only proved, since checking them would do the change's work a second time.
     if not tx.skips_proof {
@@ -268,6 +269,21 @@ fn removal_rules(before: State, after: State, edit tx: Tx) {
   is_signed = after.removals.all_new_values(before.removals, it => it, it => is_true_stamp(it, tx))
   kept_signed = tx.keeps_rule("a removal says who confirmed it, and when", is_signed)
   proved require kept_signed
+}
+
+fn approval_rules(before: State, after: State, edit tx: Tx) {
+  is_dated = after.decisions.all_changes(before.decisions, (_, _, now) => {
+    decision = now else return true
+    is_well_dated(decision.verdict, decision.through, tx)
+  })
+
+  kept_dated = tx.keeps_rule("only a keep has a date, which is 1 to 365 days away", is_dated)
+  proved require kept_dated
+}
+
+fn is_well_dated(verdict: Verdict, through: time.Date?, tx: Tx) -> Bool {
+  (last_day, today) = ((through else return true).day_number(), time.date(tx.now).day_number())
+  verdict is :keep and today < last_day and last_day <= today + 365
 }
 
 fn is_asked_of(db: State, key: FlagKey, user_id: Str) -> Bool {

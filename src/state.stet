@@ -1,11 +1,13 @@
 // What the server saves. The tables are private to this module, so the rest of the server can only
 // reach them through access.stet and decisions.stet. Every change has to pass rules.stet.
 part access
+part approving
 part decisions
 part proofs/state
 part rules
 
 import calls
+import time
 import server/backend { Staff, User }
 import server/members
 import server/saved_state { Tx }
@@ -14,7 +16,7 @@ import ../share/reasons
 import ./addresses { are_one_persons }
 import ./records {
   Account, Decision, Employee, Finding, Flag, FlagKey, NewReason, Review, Stamp, Verdict, key_of,
-  max_flags,
+  max_approval_days, max_flags,
 }
 import ./roles { Role }
 import ./scan { Scan }

@@ -1,6 +1,5 @@
 // These tests break each rule on purpose. The mutations never do, so nothing else would notice if
 // one were weakened.
-import time
 import ../share/comparison { Comparison, Policy, Tally }
 import ./flags { listed }
 
@@ -336,4 +335,20 @@ test "a flag that an earlier release asked of its subject's tagged address waits
   expect broken_rule_from(db, "sec", after => after.decide(tx_of("sec"), (2, 1), :withdraw, "No"))
     is none
   expect broken_rule_from(db, "admin", after => after.flags.put((2, 1), anns_flag())) is none
+}
+
+// Mia's decision at the start of 1970, with a date that many days later.
+fn dated(days: Int, verdict: Verdict = :keep) -> Decision {
+  through = time.date(Moment.epoch()).plus_days(days)
+  Decision { verdict, reason: "On call", made: by("mia"), through }
+}
+
+test "only a keep has a date, which is 1 to 365 days away" {
+  rule = "only a keep has a date, which is 1 to 365 days away"
+  expect broken_rule("mia", db => db.decisions.put((2, 1), dated(each(1, 365)))) is none
+  expect broken_rule("mia", db => db.decisions.put((2, 1), dated(each(0, 366)))) == rule
+  expect broken_rule("mia", db => {
+    db.decisions.put((2, 1), dated(30, verdict: :withdraw))
+    db.employees.put("e1", Employee { ..employee("ann"), systems: [] })
+  }) == rule
 }

@@ -5,3 +5,4 @@ legend { font-size: 1rem; font-weight: 600 }
 .keep:has(:checked) { border-color: var(--success); background: var(--success-soft) }
 .withdraw:has(:checked) { border-color: var(--destructive); background: var(--destructive-soft) }
 .starters:not(:has(button)) { display: none }
+input[type=date] { max-width: 12rem }

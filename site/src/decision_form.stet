@@ -2,10 +2,11 @@
 // choosing it and saving it are separate steps.
 import drafts
 import editing { Draft }
+import time
 import ../../src/flags { ListedFlag }
 import ../../src/records { NewReason, Verdict }
 
-data Answer { verdict: Verdict, reason: NewReason }
+data Answer { verdict: Verdict, reason: NewReason, through: time.Date? }
 
 pub view DecisionForm(flag: ListedFlag, on.decide) {
   var draft = Draft<Answer>.blank()
@@ -16,7 +17,7 @@ pub view DecisionForm(flag: ListedFlag, on.decide) {
   }
 
   fn save(answer: Answer) {
-    await Server.flags.decide(flag.review, flag.number, answer.verdict, answer.reason)
+    await Server.flags.decide(flag.review, flag.number, answer.verdict, answer.reason, through: answer.through)
   }
 
   <form
@@ -56,6 +57,15 @@ pub view DecisionForm(flag: ListedFlag, on.decide) {
           <button type="button" class="small" on.click={add_to_reason(starter)}>{starter}</button>
         }
       }
+    </div>
+    <div>
+      <label>
+        "Don't ask again through"
+        <input type="date" name="through" aria-describedby="through-hint" value={edit @draft.through}/>
+      </label>
+      <small id="through-hint" class="muted">
+        "Optional, for a keep. Later reviews won't ask until after this day in UTC, unless their job or this access changes."
+      </small>
     </div>
     // The queue's buttons and keys leave by code, which would otherwise discard what's typed.
     <drafts.Autosave name="/decision/{flag.review}/{flag.number}"/>

@@ -50,6 +50,7 @@ view SavedDecision(heading: Str, flag: ListedFlag) {
         </span>
       }
     </div>
+    if flag.approved_through is some(last_day) { <p>"Approved through {locale.date(last_day)}"</p> }
     <blockquote>{flag.reason}</blockquote>
   </div>
 }

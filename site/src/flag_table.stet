@@ -1,4 +1,5 @@
 // A review's flags, to search, filter and sort. They start rarest first.
+import locale
 import extra/data_table { DataTable, FilterOption, Query, column }
 import ../../src/flags { ListedFlag, Status }
 import ./flag_parts { StatusBadge, peer_count, scope_label, status_label }
@@ -30,7 +31,7 @@ pub view FlagTable(rows: List<ListedFlag>, query: Query, on.query: Query) {
         "number" => <TwoLines detail={scope_label(flag.scope)}>
           {peer_count(flag.holders, flag.peers)}
         </TwoLines>
-        "status" => <StatusBadge status={flag.status}/>
+        "status" => <FlagStatus flag={flag}/>
         "reason" => if flag.decided_at is not none {
           <TwoLines detail={flag.decided_by}>{flag.reason}</TwoLines>
         }
@@ -44,4 +45,12 @@ view FlagLink(flag: ListedFlag) {
   <TwoLines detail="{flag.title}, {flag.department}">
     <a class="row-link" href="/reviews/{flag.review}/flags/{flag.number}">{flag.name}</a>
   </TwoLines>
+}
+
+view FlagStatus(flag: ListedFlag) {
+  if flag.approved_through is some(last_day) {
+    <TwoLines detail="Through {locale.date(last_day)}"><StatusBadge status={flag.status}/></TwoLines>
+  } else {
+    <StatusBadge status={flag.status}/>
+  }
 }

@@ -7,7 +7,7 @@ pub fn text_of(rows: [ListedFlag]) -> Text {
   var sheet = csv.Writer.for_people(',')
   sheet.write_row([
     "Flag", "Employee", "Department", "Title", "System", "Peer group", "Peers", "Holders", "Asked",
-    "Status", "Decided by", "Decider's address", "Decided at", "Reason",
+    "Status", "Decided by", "Decider's address", "Decided at", "Reason", "Approved through",
   ])
 
   for flag in rows {
@@ -26,6 +26,7 @@ pub fn text_of(rows: [ListedFlag]) -> Text {
       flag.decided_by_email,
       if flag.decided_at is some(moment) { "{moment}" } else { "" },
       flag.reason,
+      if flag.approved_through is some(last_day) { "{last_day}" } else { "" },
     ])
   }
 
