@@ -84,6 +84,7 @@ pub fn State.put_employee(edit self, _admin: Staff, id: Str, take employee: Empl
   }
 
   @employees.put(id, employee)
+  @end_outdated_approvals(id)
 }
 
 fn State.is_reviewing(self, address: Str, employee_id: Str) -> Bool {

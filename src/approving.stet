@@ -15,3 +15,67 @@ fn check_approval_date(verdict: Verdict, through: time.Date, today: time.Date) {
     )
   }
 }
+
+// ## Being in force
+
+// Whether this flag has an approval that's in force, unless there has been a later decision.
+fn State.is_running(self, key: FlagKey, today: time.Date) -> Bool {
+  @decisions.get(key)?.through is some(last_day) and today <= last_day and not @endings.has(key)
+}
+
+fn State.approvals_in_force(self, today: time.Date) -> Map<Permission, FlagKey> {
+  // Older decisions make no difference, however many years of them there are.
+  oldest = @decisions.all().keys().first_where(key => @is_running(key, today)) else return Map()
+  var latest = @latest_decisions(@decisions.all().from(oldest).keys())
+  latest.retain((_, key) => @is_running(key, today))
+  latest
+}
+
+pub data Approval { key: FlagKey, flag: Flag, decision: Decision }
+
+pub fn State.approvals(self, viewer: Viewer, today: time.Date) -> List<Approval> {
+  viewer.check_handles_approvals()
+  @approvals_in_force(today).values().sorted().map(key => Approval {
+    key,
+    flag: @known_flag(key),
+    decision: @decisions.get(key) else panic("an approval is a decision"),
+  })
+}
+
+fn Viewer.check_handles_approvals(self) {
+  if not @sees_everything() {
+    fail calls.forbidden("Approvals are for security reviewers and administrators.")
+  }
+}
+
+fn State.known_flag(self, key: FlagKey) -> Flag {
+  @flags.get(key) else panic("only a flag is ever decided")
+}
+
+// ## Ending one
+
+// The ending is saved, so that changing the directory back revives nothing.
+fn State.end_outdated_approvals(edit self, employee_id: Str) {
+  for key in @outdated_approvals(employee_id) { @endings.put(key, :by_directory) }
+}
+
+fn State.outdated_approvals(self, employee_id: Str) -> List<FlagKey> {
+  approvals = @flags
+    .all_with_key(it => it.employee, employee_id)
+    .keys()
+    .filter(key => @decisions.get(key)?.through is not none and not @endings.has(key))
+  if approvals.is_empty() { return [] }
+
+  // Calling `holds` for each approval would be too slow for a large import.
+  employee = @known_employee(employee_id)
+  held = Set.of(employee.systems.map(system => key_of(system)))
+  job = job_key(employee.department, employee.title)
+  approvals.filter(key => {
+    finding = @known_flag(key).finding
+    employee.has_left
+      or not held.has(key_of(finding.system))
+      or job_key(finding.department, finding.title) != job
+  })
+}
+
+fn job_key(department: Str, title: Str) -> (Text, Text) { (key_of(department), key_of(title)) }

@@ -78,6 +78,8 @@ pub fn State.decide(
   if verdict is :withdraw {
     @employees.put(flag.finding.employee_id, @subject(flag).without(flag.finding.system))
   }
+
+  @end_outdated_approvals(flag.finding.employee_id)
 }
 
 spec fn may_decide(db: State, key: FlagKey, tx: Tx) -> Bool {

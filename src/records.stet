@@ -119,3 +119,6 @@ pub type NewReason = Reason
 pub data Decision { verdict: Verdict, reason: Reason, made: Stamp, through: time.Date? = none }
 
 pub const max_approval_days = 365
+
+// Why an approval ended early. A later decision ends one too, and is its own record of that.
+pub type Ending = by_directory

@@ -3,6 +3,7 @@ import server/backend
 import server/http
 import ./account
 import ./account_mail
+import ./approvals
 import ./employees
 import ./flags
 import ./holdings
@@ -35,6 +36,7 @@ pub fn add(edit router: backend.Router) {
 
   // These go through a whole review, which can take more than a request is usually allowed.
   router.with(http.Options { memory: 1 << 30, cpu: 30s }, group => {
+    approvals.add_routes(edit group)
     flags.add_routes(edit group)
     queue.add_routes(edit group)
     reviewers.add_routes(edit group)

@@ -44,7 +44,7 @@ const not_for_managers = """
   /_calls/queue/mine
   """
 
-const not_for_security = not_for_managers + " /_calls/removals/*"
+const not_for_security = not_for_managers + " /_calls/removals/* /_calls/approvals/*"
 
 // This is called for each of the two managers, on one server.
 fn set_up_users(name: Str) -> Customer {
@@ -63,7 +63,7 @@ fn set_up_users(name: Str) -> Customer {
     staff_only: [
       "/_calls/people/*", "/_calls/employees/*", "/_calls/imports/*", "/_calls/reviews/forecast",
       "/_calls/reviews/start", "/_calls/reviews/close", "/_calls/removals/*", "/_calls/holdings/*",
-      "/_calls/reviewers/*",
+      "/_calls/reviewers/*", "/_calls/approvals/*",
     ],
     refused: [
       (signed_out, "/_calls/account/me"),

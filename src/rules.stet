@@ -9,7 +9,7 @@ pub State is saved_state.Stored {
   // Each rule's `proved require` has it proved of every mutation too.
   fn rules(before: State, after: State, edit tx: Tx) {
     // A new table won't compile until it's listed here, as a reminder to give it rules.
-    State { accounts: _, employees: _, reviews: _, flags, decisions, removals } = after
+    State { accounts: _, employees: _, reviews: _, flags, decisions, removals, endings: _ } = after
     account_rules(before, after, edit tx)
     directory_rules(before, after, edit tx)
     review_rules(before, after, edit tx)
@@ -279,6 +279,10 @@ fn approval_rules(before: State, after: State, edit tx: Tx) {
 
   kept_dated = tx.keeps_rule("only a keep has a date, which is 1 to 365 days away", is_dated)
   proved require kept_dated
+
+  is_final = after.endings.all_old_rows(before.endings, _ => false)
+  kept_final = tx.keeps_rule("an approval that has ended stays ended", is_final)
+  proved require kept_final
 }
 
 fn is_well_dated(verdict: Verdict, through: time.Date?, tx: Tx) -> Bool {

@@ -352,3 +352,11 @@ test "only a keep has a date, which is 1 to 365 days away" {
     db.employees.put("e1", Employee { ..employee("ann"), systems: [] })
   }) == rule
 }
+
+test "an approval that has ended stays ended" {
+  var before = sample_state()
+  before.decisions.put((1, 1), dated(30))
+  before.endings.put((1, 1), :by_directory)
+  expect broken_rule_from(before, "admin", db => db.endings.remove((1, 1)))
+    == "an approval that has ended stays ended"
+}

@@ -4,6 +4,7 @@ import calls { CallError }
 import site
 import ./layout { Layout, Porch }
 import ./account_screen
+import ./approvals_screen
 import ./employee_form
 import ./employee_screen
 import ./employees_screen

@@ -24,6 +24,9 @@ pub view Shell(children: view()) in Layout {
           <Icon name={icons.clipboard_list}/>"Reviews"
         </a>
         if @me.role is not :manager {
+          <a href="/approvals" aria-current={current("approvals")}>
+            <Icon name={icons.calendar_check}/>"Approvals"
+          </a>
           <a href="/removals" aria-current={current("removals")}>
             <Icon name={icons.shield_minus}/>"Removals"
           </a>
