@@ -73,9 +73,15 @@ pub fn State.put_employee(edit self, _admin: Staff, id: Str, take employee: Empl
   claim @keeps_address_rules(old self)
 
   if @employees.get(id) is some(saved) {
-    if employee.email != saved.email and @is_reviewing(employee.email, id) {
+    if employee.email != saved.email and @flag_asked_of(employee.email, id) is some(key) {
+      remedy: Str = if @is_carried(key) {
+        "A flag that's carried over has to be decided first, or its review closed."
+      } else {
+        "Hand those flags over first."
+      }
+
       fail calls.invalid(
-        "That address has been asked to review this person's access. Hand those flags over first.",
+        "That address has been asked to review this person's access. {remedy}",
         field: "email",
       )
     }
@@ -87,13 +93,19 @@ pub fn State.put_employee(edit self, _admin: Staff, id: Str, take employee: Empl
   @end_outdated_approvals(id)
 }
 
-fn State.is_reviewing(self, address: Str, employee_id: Str) -> Bool {
-  @flags.all_with_key(it => it.employee, employee_id).to_list().any(((key, flag)) => {
-    flag.asked is some(asked)
-      and are_one_persons(asked, address)
-      and @is_open(key.0)
-      and not @decisions.has(key)
-  })
+// Finds a flag on this employee that's asked of the address, and can still be decided.
+fn State.flag_asked_of(self, address: Str, employee_id: Str) -> FlagKey? {
+  found = @flags
+    .all_with_key(it => it.employee, employee_id)
+    .to_list()
+    .first_where(((key, flag)) => {
+      flag.asked is some(asked)
+        and are_one_persons(asked, address)
+        and @is_open(key.0)
+        and not @decisions.has(key)
+    })
+
+  found.map(((key, _)) => key)
 }
 
 // A loop that puts employees needs this as its invariant.
@@ -105,7 +117,7 @@ spec fn State.asks_no_subject_since(self, earlier: State) -> Bool {
   every key: FlagKey {
     if @flags.row(key) is some(flag)
         and flag.asked is some(address)
-        and is_waiting(self, key)
+        and is_decidable(self, key)
         and earlier.employees.row(flag.finding.employee_id) is some(was)
         and @employees.row(flag.finding.employee_id) is some(now) {
       was.owns(address) or not now.owns(address)
@@ -136,21 +148,25 @@ pub fn State.review(self, _viewer: Viewer, number: Int) -> Review {
   @reviews.get(number) else fail calls.not_found("There's no such review.")
 }
 
+pub fn State.review_name(self, number: Int) -> Text { @reviews.get(number)?.name else "" }
+
 pub fn State.newest_reviews(self, _viewer: Viewer) -> List<(Int, Review)> {
   @reviews.all().to_list().reversed()
 }
 
-pub fn State.add_review(edit self, _admin: Staff, take review: Review, flags: [Flag]) -> Int {
+pub fn State.add_review(edit self, admin: Staff, take review: Review, flags: [Flag]) -> Int {
   if @is_open(@latest_review()) {
     fail calls.invalid("A review is already open. Close that one first.")
   }
 
+  carries = @carries_for(admin, flags, time.date(review.started.at))
   number = @latest_review() + 1
   @reviews.insert(number, review)
   for position, flag in flags {
     invariant has_gained(old self, self, number, flags[..position])
 
     @flags.insert((number, position + 1), flag)
+    if carries[position] is some(carry) { @carries.insert((number, position + 1), carry) }
   }
 
   number
@@ -173,6 +189,7 @@ pub spec fn State.shows(self, user: User, key: FlagKey) -> Bool {
 
 pub spec fn State.saved_flag(self, key: FlagKey) -> Flag? { @flags.row(key) }
 pub spec fn State.saved_decision(self, key: FlagKey) -> Decision? { @decisions.row(key) }
+pub spec fn State.saved_carry(self, key: FlagKey) -> Carry? { @carries.row(key) }
 pub spec fn State.saved_account(self, id: Text) -> Account? { @accounts.row(id) }
 
 fn Viewer.sees_everything(self) -> Bool { @role is not :manager }

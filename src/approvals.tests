@@ -1,13 +1,19 @@
-import test_tabs { css }
-import server/scenarios { TestClient, anonymous, kill, start, wait }
+import calls { Seen }
+import csv
+import test_tabs { BrowserTab, css }
+import server/scenarios { TestClient, anonymous, checkpoint, kill, start, wait }
+import ../share/comparison { Policy }
 import ./account { signed_in }
 import ./employees { edit_employee }
-import ./flags { approving, day, deciding, flag_for }
+import ./flags { Status, approving, day, decide_in, deciding, flag_for }
 import ./imports { employee_id, import_file }
 import ./main { play }
 import ./people { address_of, invited }
 import ./records { Name }
+import ./reviewers { mail_to }
 import ./reviews { sales_team, sample_review, starting }
+import ./queue
+import ./removals
 
 with scenarios
 
@@ -34,6 +40,17 @@ pub fn skip_to(moment: Str) -> TestClient {
   wait((time.parse(moment) else panic("that isn't a time")) - Clock.now())
   start([])
   signed_in("admin")
+}
+
+// Starts a review, and returns the status of its first flag, which is on Ann's Vault.
+fn next_status(admin: TestClient, name: Name) -> Status {
+  status_in(admin, admin.send(Server.reviews.start(name, day("2028-12-31"), Policy {})))
+}
+
+fn status_in(reader: TestClient, review: Int) -> Status {
+  flag = reader.send(Server.flags.one(review, 1)).flag
+  expect flag.name == "Ann" and flag.system.lower_ascii() == "vault"
+  flag.status
 }
 
 pub fn import_ann(admin: TestClient, job_and_systems: Str) {
@@ -101,6 +118,7 @@ test "an approval ends for good if its employee leaves, changes job or loses the
     take_detour(admin, each(Detour.all))
     expect in_force(admin).is_empty()
     expect flag_for(admin, 1).approved_through == day("2027-09-30")
+    expect next_status(admin, "Summer") is :waiting
   })
 }
 
@@ -108,7 +126,7 @@ test "no other edit ends an approval" {
   play(() => {
     (admin, _) = approved_team()
     make_edit(admin, each(HarmlessEdit.all))
-    expect in_force(admin) == [mias_approval]
+    expect in_force(admin) == [mias_approval] and next_status(admin, "Summer") is :carried
   })
 }
 
@@ -122,6 +140,8 @@ test "an approval ends at once if the directory has already moved on, but not if
     import_ann(admin, "Sales,Rep,Mail;Vault")
     expect flag_for(admin, 1).approved_through == day("2027-09-30")
     expect in_force(admin).size == if is_back { 1 } else { 0 }
+    admin.send(Server.reviews.close(1))
+    expect next_status(admin, "Summer") == if is_back { :carried } else { :waiting }
   })
 }
 
@@ -167,5 +187,210 @@ test "Approvals lists those in force, soonest date first and then by name" with 
     for text in ["Zendesk", "Apr 1, 2027", "Escalations", "omar (omar@example.com)"] {
       expect tab.has_text(css("tbody tr:first-child"), text)
     }
+  })
+}
+
+// ## Carrying over
+
+test "after a keep with no date, the next review's flag waits" {
+  play(() => {
+    admin = sales_team()
+    _ = admin.send(starting("Spring"))
+    admin.send(deciding(1, :keep))
+    admin.send(Server.reviews.close(1))
+    expect next_status(admin, "Summer") is :waiting
+  })
+}
+
+// Bo reports to Mia, and gains Vault.
+fn add_bo(admin: TestClient) {
+  mia_id = employee_id(admin, "Mia")
+  edit_employee(admin, employee_id(admin, "Rep 1"), bo => {
+    (bo.name, bo.manager_id) = ("Bo", mia_id)
+    bo.systems = ["Mail", "Vault"]
+  })
+}
+
+test "a carried flag is found as usual, but is in no queue or mail, and isn't handed over" {
+  play(() => {
+    ((admin, mia), (_, sam_id)) = (approved_team(), invited("sam", :security))
+    add_bo(admin)
+    coming = admin.send(Server.reviews.forecast(Policy {}))
+    expect coming.scopes.size == 2 and coming.carried == 1
+
+    since = checkpoint()
+    _ = admin.send(starting("Summer"))
+    expect mia.send(Server.flags.list(2))
+        .map(it => "{it.number} {it.name} {it.holders}/{it.peers} {it.asked} {it.status.name}")
+      == ["1 Ann 1/7 Mia carried", "2 Bo 1/7 Mia waiting"]
+    for reviewer in [copy mia, copy admin] {
+      expect reviewer.send(Server.queue.mine()).waiting.map(it => it.name) == ["Bo"]
+    }
+
+    expect mail_to("mia", since) == "Please keep or withdraw 1 permission by 2027-03-15."
+    expect not admin.send(Server.flags.one(2, 1)).may_hand_over
+    expect admin.send(Server.reviewers.hand_over(2, 1, Seen.of("Mia"), sam_id)) fails e
+      and e.message == "A flag that's carried over can't be handed over."
+  })
+}
+
+test "a review on an approval's last day carries it over for good, and the next one doesn't" {
+  play(() => {
+    _ = approved_team()
+    (admin, since) = (skip_to("2027-09-30T23:59:00Z"), checkpoint())
+    expect next_status(admin, "Summer") is :carried
+    wait(2m)
+    expect mail_to("mia", since) is none and mail_to("admin", since) is none
+    expect status_in(admin, 2) is :carried and in_force(admin).is_empty()
+    admin.send(Server.reviews.close(2))
+    expect next_status(admin, "Autumn") is :waiting and status_in(admin, 2) is :carried
+  })
+}
+
+test "a change to the directory leaves the open review's flag carried over" {
+  play(() => {
+    (admin, _) = approved_team()
+    _ = admin.send(starting("Summer"))
+    take_detour(admin, :title)
+    expect status_in(admin, 2) is :carried and in_force(admin).is_empty()
+  })
+}
+
+test "carrying over isn't a decision, so each review carries the original" {
+  play(() => {
+    (admin, _) = approved_team()
+    admin.send(Server.reviews.close(admin.send(starting("Summer"))))
+    expect admin.send(approving("2027-12-31", review: 2)) fails e
+      and e.message == "The review has been closed, so this stays carried over."
+    autumn = admin.send(Server.flags.one(admin.send(starting("Autumn")), 1))
+    expect autumn.flag.carried_from == "Spring" and autumn.earlier_review_name == "Spring"
+    expect autumn.flag.approved_through == day("2027-09-30") and in_force(admin) == [mias_approval]
+  })
+}
+
+test "a carried flag blocks the same edits of an address as a waiting one" {
+  play(() => {
+    (admin, _) = approved_team()
+    (_, id) = (admin.send(starting("Summer")), employee_id(admin, "Ann"))
+    expect edit_employee(admin, id, it => it.email = address_of("mia+2")) fails e
+      and e.message.ends_with("has to be decided first, or its review closed.")
+    admin.send(each(Server.flags.decide(2, 1, :keep, "Fine"), Server.reviews.close(2)))
+    edit_employee(admin, id, it => it.email = address_of("mia+2"))
+  })
+}
+
+// Ann now reports to Noa, and Summer is open. Returns the administrator and Noa.
+fn under_noa() -> (TestClient, TestClient) {
+  (admin, _) = approved_team()
+  noa_id = employee_id(admin, "Rep 2")
+  edit_employee(admin, noa_id, noa => (noa.name, noa.email) = ("Noa", address_of("noa")))
+  edit_employee(admin, employee_id(admin, "Ann"), it => it.manager_id = noa_id)
+  _ = admin.send(starting("Summer"))
+  (admin, invited("noa").0)
+}
+
+test "deciding a carried flag with no date ends its approval" {
+  play(() => {
+    ((admin, noa), verdict) = (under_noa(), each(records.Verdict.keep, :withdraw))
+    noa.send(Server.flags.decide(2, 1, verdict, "I checked."))
+    decided = admin.send(Server.flags.one(2, 1)).flag
+    expect decided.decided_by == "noa" and decided.approved_through is none
+    expect decided.carried_from is none and admin.send(Server.reviews.one(2)).carried == 0
+    to_do = admin.send(Server.removals.list()).count(it => it.kept_in is none)
+    expect (to_do, decided.status) == if verdict is :keep { (0, :kept) } else { (1, :withdrawn) }
+    expect in_force(admin).is_empty()
+
+    admin.send(Server.reviews.close(2))
+    import_ann(admin, "Sales,Rep,Mail;Vault")
+    expect next_status(admin, "Autumn") is :waiting
+  })
+}
+
+test "a new approval of a carried flag replaces the old, even if its date is sooner" {
+  play(() => {
+    ((admin, noa), through) = (under_noa(), each("2027-12-31", "2027-03-02"))
+    noa.send(approving(through, review: 2))
+    expect in_force(admin) == ["Ann, Vault, {through}, noa"]
+    admin.send(Server.reviews.close(2))
+    expect next_status(admin, "Autumn") is :carried
+    expect admin.send(Server.flags.one(3, 1)).flag.carried_from == "Summer"
+    expect in_force(skip_to("2027-03-03T00:00:00Z")).size
+      == if through == "2027-12-31" { 1 } else { 0 }
+  })
+}
+
+// Returns the last columns of the download, from Status on.
+fn download(tab: BrowserTab, review: Int) -> List<List<Text>> {
+  tab.visit("/reviews/{review}")
+  tab.click("Download CSV")
+  csv.rows(tab.downloads()[0].text(), ',').map(row => row[9..].map(cell => Text(cell)))
+}
+
+test "the forecast, the totals and the download count a carried flag apart" with test_tabs {
+  play(() => {
+    (admin, _) = approved_team()
+    add_bo(admin)
+    wait(1h)
+    tab = admin.open_tab("/reviews/new")
+    expect tab.has_text(css("output"), "2 of 10 permissions")
+    expect tab.has_text(css("output"), "1 of them would be carried over")
+    tab.click("Start the review")
+    expect tab.texts(css("tbody .badge")) == ["Carried over", "Waiting"]
+    expect tab.is_visible("0 of 1 decided")
+    tab.click("Reviewers")
+    expect tab.texts(css("tbody td"))[1..4] == ["0 of 1 decided", "1", "1"]
+
+    tab.click("Close the review")
+    expect tab.has_text(css("dialog"), "1 flag will be recorded as not decided.")
+    tab.click("Close it")
+    expect tab.texts(css(".stats dt"))
+      == ["Flagged", "Kept", "Withdrawn", "Carried over", "Not decided"]
+    expect tab.texts(css(".stats dd")) == ["2", "0", "0", "1", "1"]
+
+    (rows, in_spring) = (download(tab, 2), flag_for(admin, 1).decided_at else panic("it was kept"))
+    expect rows[0][5..] == ["Approved through", "Carried from"]
+    expect rows[1] == [
+      "Carried over",
+      "mia",
+      "mia@example.com",
+      "{in_spring}",
+      "On call",
+      "2027-09-30",
+      "Spring",
+    ]
+    expect rows[2] == ["Not decided", "", "", "", "", "", ""]
+  })
+}
+
+test "a carried flag's page gives its approval, and takes a decision" with test_tabs {
+  play(() => {
+    (admin, mia) = approved_team()
+    _ = admin.send(starting("Summer"))
+    tab = mia.open_tab("/")
+    expect tab.is_visible("Nothing is waiting for you") and tab.is_visible("All carried over")
+    tab.visit("/reviews/2/flags/1")
+    expect tab.texts(css(".saved-decision h2")) == ["Approved in Spring"]
+    expect tab.has_text(css(".saved-decision"), "by mia (mia@example.com), Mar 1, 2027")
+    expect tab.is_visible("Carried over") and tab.is_visible("Approved through Sep 30, 2027")
+    expect tab.texts(css("blockquote")) == ["On call"]
+      and tab.value("Don't ask again through") == ""
+    decide_in(tab, "No, withdraw it", "Off the rota")
+    expect tab.texts(css(".saved-decision h2")) == ["Earlier, in Spring", "Decision"]
+  })
+}
+
+test "a manager who may not see the original flag is sent only its date" with test_tabs {
+  play(() => {
+    (_, noa) = under_noa()
+    for reply in [noa.post_call(Server.flags.one(2, 1)), noa.post_call(Server.flags.list(2))] {
+      expect reply.contains("2027-09-30")
+      for secret in ["mia", "Mia", "On call", "Spring", "2027-03-01"] {
+        expect not reply.contains(secret)
+      }
+    }
+
+    tab = noa.open_tab("/reviews/2/flags/1")
+    expect tab.is_visible("Carried over") and tab.is_visible("Approved through Sep 30, 2027")
+    expect download(tab, 2)[1] == ["Carried over", "", "", "", "", "2027-09-30", ""]
   })
 }

@@ -52,6 +52,39 @@ fn State.known_flag(self, key: FlagKey) -> Flag {
   @flags.get(key) else panic("only a flag is ever decided")
 }
 
+// ## Carrying over
+
+// Returns what each of these flags would carry over, in a review that started today.
+pub fn State.carries_for(self, _admin: Staff, flags: [Flag], today: time.Date) -> List<Carry?> {
+  approvals = @approvals_in_force(today)
+  flags.map(flag => @carry_for(flag.finding, approvals))
+}
+
+fn State.carry_for(self, finding: Finding, approvals: Map<Permission, FlagKey>) -> Carry? {
+  if approvals.is_empty() { return none }  // This saves working out the system's key.
+  approval = try approvals.get((finding.employee_id, key_of(finding.system)))
+
+  // A change of job has already ended the approval, but this way the proof needn't rely on that.
+  approved = @known_flag(approval).finding
+  if job_key(approved.department, approved.title) != job_key(finding.department, finding.title) {
+    return none
+  }
+
+  Carry {
+    approval,
+    through: @decisions.get(approval)?.through else panic("an approval has a date"),
+  }
+}
+
+// A flag that has since been decided is no longer carried over.
+pub fn State.is_carried(self, key: FlagKey) -> Bool {
+  @carries.has(key) and not @decisions.has(key)
+}
+
+pub fn State.carry(self, viewer: Viewer, key: FlagKey) -> Carry? {
+  if @is_carried(key) and viewer.may_see(try @flags.get(key)) { @carries.get(key) } else { none }
+}
+
 // ## Ending one
 
 // The ending is saved, so that changing the directory back revives nothing.

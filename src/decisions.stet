@@ -18,7 +18,14 @@ pub fn State.obstacle(self, viewer: Viewer, key: FlagKey, flag: Flag) -> Text? {
     return "{@account_name(first.made.user_id)} has already {verb} this, and the first decision stands."
   }
 
-  if not @is_open(key.0) { return "The review was closed before anyone decided this." }
+  if not @is_open(key.0) {
+    if @is_carried(key) {
+      return "The review has been closed, so this stays carried over."
+    }
+
+    return "The review was closed before anyone decided this."
+  }
+
   if @is_own(viewer, flag) {
     return "This is your own access, so someone else has to review it."
   }
@@ -26,14 +33,18 @@ pub fn State.obstacle(self, viewer: Viewer, key: FlagKey, flag: Flag) -> Text? {
   none
 }
 
+// A flag that's carried over can be decided, but is in nobody's queue.
+pub fn State.is_in_queue(self, viewer: Viewer, key: FlagKey, flag: Flag) -> Bool {
+  @obstacle(viewer, key, flag) is none and not @is_carried(key)
+}
+
 // Returns the open review and how many of its flags wait for this member, if any do. It's for their
 // reminder, which is sent with no caller.
 pub fn State.waiting_for(self, member: members.Member) -> (Review, Int)? {
   if member.disabled { return none }
   viewer = @viewer_for(member.id, member.role) catch _ { return none }
-  count = @flags_in(viewer, @latest_review()).count(((key, flag)) => {
-    viewer.was_asked(flag) and @obstacle(viewer, key, flag) is none
-  })
+  count = @flags_in(viewer, @latest_review())
+    .count(((key, flag)) => { viewer.was_asked(flag) and @is_in_queue(viewer, key, flag) })
 
   if count == 0 { none } else { (try @reviews.get(@latest_review()), count) }
 }
@@ -83,17 +94,21 @@ pub fn State.decide(
 }
 
 spec fn may_decide(db: State, key: FlagKey, tx: Tx) -> Bool {
-  is_waiting(db, key)
+  is_decidable(db, key)
     and is_about_someone_else(db, key, tx)
     and (is_by_security(tx) or is_asked_of(db, key, tx.user_id))
 }
 
 pub fn State.may_hand_over(self, viewer: Viewer, key: FlagKey, flag: Flag) -> Bool {
-  viewer.role is :admin and @obstacle(viewer, key, flag) is none
+  viewer.role is :admin and @is_in_queue(viewer, key, flag)
 }
 
 pub fn State.hand_over(edit self, _admin: Staff, tx: Tx, key: FlagKey, account_id: Str) {
   flag = @flag_to_act_on(tx, key)
+  if @is_carried(key) {
+    fail calls.invalid("A flag that's carried over can't be handed over.")
+  }
+
   reviewer = @accounts.get(account_id) else fail calls.not_found("There's no such account.")
   if @subject(flag).owns(reviewer.email) {
     fail calls.invalid("{reviewer.name} can't review their own access.")

@@ -3,12 +3,14 @@ import fields
 import time
 import server/backend { Tx, User }
 import ../share/comparison { Comparison, Policy, Scope }
-import ./records { Flag, FlagKey, NewReason, Verdict, key_of }
+import ./records { Decision, Flag, FlagKey, NewReason, Verdict, key_of }
 import ./state { State, Viewer }
 
 // A flag has `lapsed` if its review was closed before anyone decided it.
-pub type Status = waiting | lapsed | withdrawn | kept
+pub type Status = waiting | lapsed | withdrawn | kept | carried
 
+// A flag that's carried over has its approval's date. If the user may see the approval's own flag,
+// it has that decision too, and `carried_from` names its review.
 pub data ListedFlag {
   review: Int,
   key number: Int,
@@ -26,12 +28,15 @@ pub data ListedFlag {
   decided_by_email: Text,
   decided_at: Moment?,
   approved_through: time.Date?,
+  carried_from: Text?,
 }
 
 pub ListedFlag is fields.Fields
 
 pub fn listed(db: State, viewer: Viewer, key: FlagKey, flag: Flag) -> ListedFlag {
-  (finding, decision) = (flag.finding, db.decision(viewer, key))
+  (finding, carry) = (flag.finding, db.carry(viewer, key))
+  decided_key = carry?.approval else key
+  decision = db.decision(viewer, decided_key)
   ListedFlag {
     review: key.0,
     number: key.1,
@@ -43,12 +48,17 @@ pub fn listed(db: State, viewer: Viewer, key: FlagKey, flag: Flag) -> ListedFlag
     peers: finding.comparison.tally().peers,
     holders: finding.comparison.tally().holders,
     asked: db.asked_name(flag),
-    status: status_of(decision?.verdict, db.is_open(key.0)),
+    status: if carry is none { status_of(decision?.verdict, db.is_open(key.0)) } else { :carried },
     reason: decision?.reason else "",
     decided_by: decision.map(it => db.account_name(it.made.user_id)) else "",
     decided_by_email: decision.map(it => db.account_email(it.made.user_id)) else "",
     decided_at: decision?.made.at,
-    approved_through: decision?.through,
+    approved_through: if carry is none { decision?.through } else { carry?.through },
+    carried_from: if carry is none or decision is none {
+      none
+    } else {
+      db.review_name(decided_key.0)
+    },
   }
 }
 
@@ -63,19 +73,39 @@ table status_of(verdict: Verdict?, is_open: Bool) -> Status {
 spec fn is_fairly_shown(shown: ListedFlag, db: State, user: User) -> Bool {
   key = (shown.review, shown.number)
   saved = db.saved_flag(key)?.finding else return false
-  decision = db.saved_decision(key)
   db.shows(user, key)
     and shown.name == saved.name
     and shown.system == saved.system
     and shown.scope == saved.comparison.scope
     and shown.peers == saved.comparison.tally_in(shown.scope).peers
     and shown.holders == saved.comparison.tally_in(shown.scope).holders
-    and (shown.status is :kept) == (decision?.verdict == :keep)
-    and (shown.status is :withdrawn) == (decision?.verdict == :withdraw)
-    and shown.reason == (decision?.reason else "")
-    and shown.approved_through == decision?.through
-    and if decision is some(first) and db.saved_account(first.made.user_id) is some(decider) {
-      shown.decided_by == decider.name and shown.decided_by_email == decider.email
+    and if db.saved_decision(key) is none and db.saved_carry(key) is some(carry) {
+      shown.status is :carried
+        and shown.approved_through == carry.through
+        and if db.shows(user, carry.approval) and db.saved_flag(carry.approval) is not none {
+          gives_decision(shown, db, db.saved_decision(carry.approval))
+        } else {
+          gives_decision(shown, db, none) and shown.carried_from is none
+        }
+    } else {
+      decision = db.saved_decision(key)
+      shown.status is not :carried
+        and (shown.status is :kept) == (decision?.verdict == :keep)
+        and (shown.status is :withdrawn) == (decision?.verdict == :withdraw)
+        and shown.approved_through == decision?.through
+        and gives_decision(shown, db, decision)
+    }
+}
+
+spec fn gives_decision(shown: ListedFlag, db: State, decision: Decision?) -> Bool {
+  shown.reason == (decision?.reason else "")
+    and shown.decided_at == decision?.made.at
+    and if decision is some(first) {
+      if db.saved_account(first.made.user_id) is some(decider) {
+        shown.decided_by == decider.name and shown.decided_by_email == decider.email
+      }
+    } else {
+      shown.decided_by == "" and shown.decided_by_email == ""
     }
 }
 
@@ -136,7 +166,7 @@ export query one(user: User, db: State, review: Int, number: Int) -> FlagDetail 
   flag = db.flag(viewer, key)
   earlier = history(db, viewer, flag.finding.employee_id).last_where(it => {
     it.review < review
-      and it.decided_at is not none
+      and it.status is :kept | :withdrawn
       and key_of(it.system) == key_of(flag.finding.system)
   })
 

@@ -16,7 +16,7 @@ pub data Waiting {
 // `review` is the one that's open, if any.
 pub data Queue { review: Summary? = none, waiting: List<Waiting> = [] }
 
-// Gives every flag that the user could decide now, rarest first.
+// Gives every waiting flag that the user could decide now, rarest first.
 export query mine(user: User, db: State) -> Queue {
   claim if succeeds {
     every it in result.waiting { is_fairly_shown(it, db, user) }
@@ -44,7 +44,7 @@ spec fn is_fairly_shown(shown: Waiting, db: State, user: User) -> Bool {
 }
 
 fn entry(db: State, viewer: Viewer, key: FlagKey, flag: Flag) -> Waiting? {
-  if db.obstacle(viewer, key, flag) is not none { return none }
+  if not db.is_in_queue(viewer, key, flag) { return none }
   Waiting {
     number: key.1,
     name: flag.finding.name,

@@ -122,3 +122,7 @@ pub const max_approval_days = 365
 
 // Why an approval ended early. A later decision ends one too, and is its own record of that.
 pub type Ending = by_directory
+
+// The approval that spared a flag from being asked about. Its date is copied here, since that's all
+// that a manager may learn of another's decision.
+pub data Carry { approval: FlagKey, through: time.Date }

@@ -23,6 +23,7 @@ pub data Reviewer {
   flagged: Int = 0,
   kept: Int = 0,
   withdrawn: Int = 0,
+  carried: Int = 0,
   waiting: Int = 0,
 }
 
@@ -39,6 +40,7 @@ export query list(admin: Staff, review: Int) -> List<Reviewer> {
     match db.decision(viewer, key)?.verdict {
       some(:keep) => reviewer.kept += 1
       some(:withdraw) => reviewer.withdrawn += 1
+      none if db.is_carried(key) => reviewer.carried += 1
       none => reviewer.waiting += 1
     }
   }

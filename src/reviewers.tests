@@ -91,7 +91,7 @@ test "a flag isn't handed to someone who is disabled, or once it's decided" {
 }
 
 // Returns the first line of the newest mail to them.
-fn mail_to(name: Str, since: Checkpoint) -> Text? {
+pub fn mail_to(name: Str, since: Checkpoint) -> Text? {
   wait(20s)
   sent = since.outgoing_calls("MAIL {name}@example.com")
   if sent.is_empty() { none } else { last_as_reply(sent).body.lines()[0] }

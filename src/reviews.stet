@@ -2,7 +2,7 @@
 import calls
 import fields
 import time
-import server/backend { Staff, Tx, User }
+import server/backend { Now, Staff, Tx, User }
 import ../share/comparison { Policy, Scope }
 import ./records { Name, Review, max_flags }
 import ./reminders
@@ -22,6 +22,7 @@ pub data Summary {
   flagged: Int,
   kept: Int,
   withdrawn: Int,
+  carried: Int,
 }
 
 pub Summary is fields.Fields
@@ -31,7 +32,9 @@ pub fn summary(db: State, viewer: Viewer, number: Int) -> Summary {
 }
 
 fn summary_of(db: State, viewer: Viewer, number: Int, review: Review) -> Summary {
-  verdicts = db.flags_in(viewer, number).map(((key, _)) => db.decision(viewer, key)?.verdict)
+  flags = db.flags_in(viewer, number)
+  verdicts = flags.map(((key, _)) => db.decision(viewer, key)?.verdict)
+  are_carried = flags.map(((key, _)) => db.is_carried(key))
   Summary {
     number,
     name: review.name,
@@ -44,6 +47,7 @@ fn summary_of(db: State, viewer: Viewer, number: Int, review: Review) -> Summary
     flagged: verdicts.size,
     kept: verdicts.count(verdict => verdict is some(:keep)),
     withdrawn: verdicts.count(verdict => verdict is some(:withdraw)),
+    carried: are_carried.count(it => it),
   }
 }
 
@@ -63,15 +67,17 @@ pub data Forecast {
   headcount: Int = 0,
   permission_count: Int = 0,
   scopes: List<Scope> = [],
+  carried: Int = 0,
   problem: Text?,
 }
 
-export query forecast(admin: Staff, db: State, policy: Policy) -> Forecast {
+export query forecast(admin: Staff, db: State, now: Now, policy: Policy) -> Forecast {
   found = Scan(db.directory(admin), policy) catch e { return Forecast { problem: excess(e) } }
   Forecast {
     headcount: found.headcount,
     permission_count: found.permission_count,
     scopes: found.flags.map(flag => flag.finding.comparison.scope),
+    carried: db.carries_for(admin, found.flags, time.date(now)).count(it => it is not none),
     problem: shortage(found, policy),
   }
 }

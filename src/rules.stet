@@ -9,7 +9,17 @@ pub State is saved_state.Stored {
   // Each rule's `proved require` has it proved of every mutation too.
   fn rules(before: State, after: State, edit tx: Tx) {
     // A new table won't compile until it's listed here, as a reminder to give it rules.
-    State { accounts: _, employees: _, reviews: _, flags, decisions, removals, endings: _ } = after
+    State {
+      accounts: _,
+      employees: _,
+      reviews: _,
+      flags,
+      decisions,
+      removals,
+      endings: _,
+      carries: _,
+    } = after
+
     account_rules(before, after, edit tx)
     directory_rules(before, after, edit tx)
     review_rules(before, after, edit tx)
@@ -74,6 +84,7 @@ pub State is saved_state.Stored {
 
     withdrawal_rules(before, after, edit tx)
     approval_rules(before, after, edit tx)
+    carrying_rules(before, after, edit tx)
 
     // These are only proved, since checking them would do the change's work a second time.
     if not tx.skips_proof {
@@ -232,7 +243,7 @@ fn asking_rules(before: State, after: State, edit tx: Tx) {
     (some(earlier), some(later)) = (was, now) else return true
     after.flags.all_with_key(it => it.employee, id).to_list().all(((key, flag)) => {
       address = flag.asked else return true
-      earlier.owns(address) or not later.owns(address) or not is_waiting(after, key)
+      earlier.owns(address) or not later.owns(address) or not is_decidable(after, key)
     })
   })
 
@@ -241,7 +252,10 @@ fn asking_rules(before: State, after: State, edit tx: Tx) {
   proved require kept_apart
 }
 
-fn is_waiting(db: State, key: FlagKey) -> Bool {
+fn is_waiting(db: State, key: FlagKey) -> Bool { is_decidable(db, key) and not db.carries.has(key) }
+
+// It's waiting, or is carried over in the open review.
+fn is_decidable(db: State, key: FlagKey) -> Bool {
   db.reviews.get(key.0) is some(review) and review.closed is none and not db.decisions.has(key)
 }
 
@@ -288,6 +302,26 @@ fn approval_rules(before: State, after: State, edit tx: Tx) {
 fn is_well_dated(verdict: Verdict, through: time.Date?, tx: Tx) -> Bool {
   (last_day, today) = ((through else return true).day_number(), time.date(tx.now).day_number())
   verdict is :keep and today < last_day and last_day <= today + 365
+}
+
+fn carrying_rules(before: State, after: State, edit tx: Tx) {
+  is_at_start = after.carries.all_changes(before.carries, (key, _, now) => {
+    now is not none and not before.reviews.has(key.0)
+  })
+
+  kept_at_start = tx.keeps_rule("a flag is only carried over as its review starts", is_at_start)
+  proved require kept_at_start
+
+  is_approved = after.carries.all_changes(before.carries, (_, _, now) => {
+    carry = now else return true
+    before.decisions.get(carry.approval)?.through == carry.through
+      and time.date(tx.now) <= carry.through
+      and not before.endings.has(carry.approval)
+  })
+
+  kept_approved =
+    tx.keeps_rule("a carried flag has its approval's date, and that hasn't run out", is_approved)
+  proved require kept_approved
 }
 
 fn is_asked_of(db: State, key: FlagKey, user_id: Str) -> Bool {

@@ -15,8 +15,8 @@ import server/store
 import ../share/reasons
 import ./addresses { are_one_persons }
 import ./records {
-  Account, Decision, Employee, Ending, Finding, Flag, FlagKey, NewReason, Review, Stamp, Verdict,
-  key_of, max_approval_days, max_flags,
+  Account, Carry, Decision, Employee, Ending, Finding, Flag, FlagKey, NewReason, Review, Stamp,
+  Verdict, key_of, max_approval_days, max_flags,
 }
 import ./roles { Role }
 import ./scan { Scan }
@@ -51,6 +51,7 @@ pub type State {
   decisions: store.Table<FlagKey, Decision> = store.Table(),
   removals: store.Table<FlagKey, Stamp> = store.Table(),
   endings: store.Table<FlagKey, Ending> = store.Table(),  // by the approval's flag
+  carries: store.Table<FlagKey, Carry> = store.Table(),   // by the flag that's carried over
 }
 
 pub State is store.Tables

@@ -360,3 +360,54 @@ test "an approval that has ended stays ended" {
   expect broken_rule_from(before, "admin", db => db.endings.remove((1, 1)))
     == "an approval that has ended stays ended"
 }
+
+const carry = Carry { approval: (1, 1), through: time.date(Moment.epoch()) }
+
+// Review 1's flag was kept through today, and review 2's is carried over.
+fn carried_state() -> State {
+  var db = sample_state()
+  db.decisions.put((1, 1), dated(0))
+  db.carries.put((2, 1), carry)
+  db
+}
+
+test "a flag is only carried over as its review starts" {
+  rule = "a flag is only carried over as its review starts"
+  var before = carried_state()
+  expect broken_rule_from(before, "admin", db => db.carries.remove((2, 1))) == rule
+  before.carries.remove((2, 1))
+  expect broken_rule_from(before, "admin", db => db.carries.put((2, 1), carry)) == rule
+}
+
+fn broken_by_carrying(before: State, carried: Carry) -> Text? {
+  broken_rule_from(before, "admin", db => {
+    start_next_review(edit db, anns_flag())
+    db.carries.put((3, 1), carried)
+  })
+}
+
+test "a carried flag has its approval's date, and that hasn't run out" {
+  rule = "a carried flag has its approval's date, and that hasn't run out"
+  var before = carried_state()
+  before.reviews.put(2, review(closed: by("admin")))
+  expect broken_by_carrying(before, carry) is none
+
+  (yesterday, tomorrow) = (time.date(Moment.epoch() - 24h), time.date(Moment.epoch() + 24h))
+  expect broken_by_carrying(before, Carry { ..carry, through: tomorrow }) == rule
+  expect broken_by_carrying(before, Carry { ..carry, approval: (2, 1) }) == rule
+  var expired = copy before
+  expired.decisions.put((1, 1), dated(-1))
+  expect broken_by_carrying(expired, Carry { ..carry, through: yesterday }) == rule
+  before.endings.put((1, 1), :by_directory)
+  expect broken_by_carrying(before, carry) == rule
+}
+
+test "a carried flag isn't handed over, and its subject doesn't get the address that it's asked of" {
+  expect broken_rule_from(
+    carried_state(),
+    "admin",
+    db => db.flags.put((2, 1), anns_flag(asked: "bo")),
+  ) == "a flag is only handed over while it's waiting"
+  expect broken_rule_from(carried_state(), "admin", db => db.employees.put("e1", ann_as("mia")))
+    == "nobody gets the address that a flag on them is waiting for"
+}

@@ -24,15 +24,23 @@ pub view FlagCard(detail: FlagDetail, on.decide) {
       </hgroup>
     </div>
     <Evidence detail={detail}/>
-    if detail.earlier is some(earlier) and detail.earlier_review_name is some(name) {
-      <SavedDecision heading="Earlier, in {name}" flag={earlier}/>
+    if @flag.carried_from is some(name) {
+      <SavedDecision heading="Approved in {name}" flag={@flag}/>
+    } else {
+      if detail.earlier is some(earlier) and detail.earlier_review_name is some(name) {
+        <SavedDecision heading="Earlier, in {name}" flag={earlier}/>
+      }
+      if @flag.status is :carried { <SavedDecision heading="Approved earlier" flag={@flag}/> }
     }
-    if @flag.decided_at is not none {
+    if @flag.status is :kept | :withdrawn {
       <SavedDecision heading="Decision" flag={@flag}/>
     } else if detail.obstacle is some(obstacle) {
       <p class="alert">{obstacle}</p>
     } else {
       if detail.news is some(news) { <p class="alert warning">{news}</p> }
+      if @flag.status is :carried {
+        <p class="alert">"Nobody has to decide this. If you do, your decision replaces the approval."</p>
+      }
       <DecisionForm flag={@flag} on.decide={await on.decide()}/>
     }
     <drafts.UnsavedDrafts/>
@@ -51,6 +59,6 @@ view SavedDecision(heading: Str, flag: ListedFlag) {
       }
     </div>
     if flag.approved_through is some(last_day) { <p>"Approved through {locale.date(last_day)}"</p> }
-    <blockquote>{flag.reason}</blockquote>
+    if flag.decided_at is not none { <blockquote>{flag.reason}</blockquote> }
   </div>
 }

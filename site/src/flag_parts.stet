@@ -13,6 +13,7 @@ pub table status_label(status: Status) -> Str {
   :lapsed    => "Not decided"
   :withdrawn => "Withdrawn"
   :kept      => "Kept"
+  :carried   => "Carried over"
 }
 
 pub view StatusBadge(status: Status) {
@@ -21,6 +22,7 @@ pub view StatusBadge(status: Status) {
     class.warning={status is :waiting}
     class.danger={status is :withdrawn}
     class.success={status is :kept}
+    class.primary={status is :carried}
   >
     {status_label(status)}
   </span>

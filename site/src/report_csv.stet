@@ -7,7 +7,7 @@ pub fn text_of(rows: [ListedFlag]) -> Text {
   var sheet = csv.Writer.for_people(',')
   sheet.write_row([
     "Flag", "Employee", "Department", "Title", "System", "Peer group", "Peers", "Holders", "Asked",
-    "Status", "Decided by", "Decider's address", "Decided at", "Reason", "Approved through",
+    "Status", "Decided by", "Decider's address", "Decided at", "Reason", "Approved through", "Carried from",
   ])
 
   for flag in rows {
@@ -27,6 +27,7 @@ pub fn text_of(rows: [ListedFlag]) -> Text {
       if flag.decided_at is some(moment) { "{moment}" } else { "" },
       flag.reason,
       if flag.approved_through is some(last_day) { "{last_day}" } else { "" },
+      flag.carried_from else "",
     ])
   }
 

@@ -15,15 +15,23 @@ pub view DueBadge(review: Summary) {
   }
 }
 
-pub view Progress(flagged: Int, kept: Int, withdrawn: Int) {
+// Nobody has to decide a flag that's carried over, so those are left out of the count.
+pub view Progress(flagged: Int, kept: Int, withdrawn: Int, carried: Int) {
+  live asked = flagged - carried
+
   <div class="review-progress">
     <div class="meter" aria-hidden="true">
+      <span class="carried" style.flex-grow="{carried}"></span>
       <span class="kept" style.flex-grow="{kept}"></span>
       <span class="withdrawn" style.flex-grow="{withdrawn}"></span>
-      <span style.flex-grow="{flagged - kept - withdrawn}"></span>
+      <span style.flex-grow="{@asked - kept - withdrawn}"></span>
     </div>
     <span class="muted">
-      "{(kept + withdrawn).with_commas()} of {flagged.with_commas()} decided"
+      if @asked == 0 and carried > 0 {
+        "All carried over"
+      } else {
+        "{(kept + withdrawn).with_commas()} of {@asked.with_commas()} decided"
+      }
     </span>
   </div>
 }

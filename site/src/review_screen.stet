@@ -54,6 +54,9 @@ view ReviewScreen(
       </div>
       <div><dt>"Kept"</dt><dd>{@review.kept.with_commas()}</dd></div>
       <div><dt>"Withdrawn"</dt><dd>{@review.withdrawn.with_commas()}</dd></div>
+      if @review.carried > 0 {
+        <div><dt>"Carried over"</dt><dd>{@review.carried.with_commas()}</dd></div>
+      }
       <div>
         <dt>
           if @review.closed is none { "Waiting" } else { "Not decided" }
@@ -61,7 +64,7 @@ view ReviewScreen(
         <dd>{undecided(@review).with_commas()}</dd>
       </div>
     </dl>
-    <Progress flagged={@review.flagged} kept={@review.kept} withdrawn={@review.withdrawn}/>
+    <Progress flagged={@review.flagged} kept={@review.kept} withdrawn={@review.withdrawn} carried={@review.carried}/>
     <ReportTabs review={@review} is_admin={@me.role is :admin}>
       <FlagTable
         rows={@rows}
@@ -96,12 +99,12 @@ view ReportTabs(review: Summary, is_admin: Bool, children: view()) {
   <tabs.Panel id="report">
     match @report {
       :by_flag => children()
-      :by_reviewer => <ReviewerTable review={review.number} is_open={review.closed is none}/>
+      :by_reviewer => <ReviewerTable review={review.number} is_open={review.closed is none} has_carried={review.carried > 0}/>
     }
   </tabs.Panel>
 }
 
-fn undecided(review: Summary) -> Int { review.flagged - review.kept - review.withdrawn }
+fn undecided(review: Summary) -> Int { review.flagged - review.kept - review.withdrawn - review.carried }
 
 fn describe(review: Summary) -> Text {
   permissions = review.permission_count.with_noun("permission", "permissions")
@@ -110,7 +113,7 @@ fn describe(review: Summary) -> Text {
 
 view CloseButton(review: Summary) {
   live warning: Text = if undecided(review) == 0 {
-    "Every flag has been decided."
+    "Every flag has been decided{if review.carried > 0 { " or carried over" } else { "" }}."
   } else {
     "{undecided(review).with_noun("flag", "flags")} will be recorded as not decided."
   }

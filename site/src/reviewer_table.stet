@@ -8,14 +8,15 @@ import ../../src/reviewers { Reviewer }
 import ./layout { TwoLines }
 import ./review_parts { Progress }
 
-pub view ReviewerTable(review: Int, is_open: Bool) {
+pub view ReviewerTable(review: Int, is_open: Bool, has_carried: Bool) {
   live rows = Server.reviewers.list(review)
   live columns = [
     column("name", "Reviewer", also_shows: ["email"]),
     column("progress", "Progress", has_data: false),
+    column("carried", "Carried over"),
     column("waiting", "Undecided"),
     column("standing", "Follow up"),
-  ]
+  ].filter(it => has_carried or it.field != "carried")
   live table = data_table.table(@rows, reviewer => reviewer.id, @columns, default_sort: "-waiting")
 
   <DataTable table={@table} label="All reviewers" empty="Nobody was asked about anything.">
@@ -26,7 +27,9 @@ pub view ReviewerTable(review: Int, is_open: Bool) {
           flagged={reviewer.flagged}
           kept={reviewer.kept}
           withdrawn={reviewer.withdrawn}
+          carried={reviewer.carried}
         />
+        "carried" => "{reviewer.carried}"
         "waiting" => "{reviewer.waiting}"
         else => if is_open and reviewer.waiting > 0 { <FollowUp reviewer={reviewer}/> }
       }

@@ -16,6 +16,7 @@ view ReviewsScreen() at "/reviews" in Shell {
     column("progress", "Progress", has_data: false),
     column("kept", "Kept"),
     column("withdrawn", "Withdrawn"),
+    column("carried", "Carried over"),
   ]
   live table = data_table.table(@summaries, review => "{review.number}", @columns)
 
@@ -45,6 +46,7 @@ view ReviewsScreen() at "/reviews" in Shell {
             flagged={review.flagged}
             kept={review.kept}
             withdrawn={review.withdrawn}
+            carried={review.carried}
           />
           else => "{@table.cell_text(review, field)}"
         }

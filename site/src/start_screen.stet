@@ -104,5 +104,9 @@ view ForecastFigures(forecast: Forecast) {
         </div>
       }
     </dl>
+    <p>
+      <strong>"{forecast.carried.with_commas()} of them"</strong>
+      " would be carried over by an approval, and not asked about."
+    </p>
   }
 }
