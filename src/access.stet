@@ -159,7 +159,7 @@ pub fn State.add_review(edit self, admin: Staff, take review: Review, flags: [Fl
     fail calls.invalid("A review is already open. Close that one first.")
   }
 
-  carries = @carries_for(admin, flags, time.date(review.started.at))
+  carries = @carries_for(admin, flags, time.date(review.started.at), review.asks_everything)
   number = @latest_review() + 1
   @reviews.insert(number, review)
   for position, flag in flags {

@@ -394,3 +394,24 @@ test "a manager who may not see the original flag is sent only its date" with te
     expect download(tab, 2)[1] == ["Carried over", "", "", "", "", "2027-09-30", ""]
   })
 }
+
+test "a review that asks about everything carries nothing over, and ends no approval"
+    with test_tabs {
+  play(() => {
+    (admin, mia) = approved_team()
+    tab = admin.open_tab("/reviews/new")
+    expect tab.has_text(css("output"), "1 of them would be carried over")
+    tab.click("Ask about everything")
+    expect tab.has_text(css("output"), "0 of them would be carried over")
+    tab.click("Start the review")
+    expect tab.is_visible("Asks about everything") and status_in(admin, 2) is :waiting
+    expect mia.send(Server.queue.mine()).waiting.size == 1 and in_force(admin) == [mias_approval]
+
+    admin.send(Server.reviews.close(2))
+    expect status_in(admin, 2) is :lapsed
+    tab.visit("/reviews/new")
+    tab.click("Start the review")
+    expect admin.send(Server.flags.one(3, 1)).flag.carried_from == "Spring"
+    expect not tab.is_visible("Asks about everything")
+  })
+}

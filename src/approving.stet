@@ -55,8 +55,14 @@ fn State.known_flag(self, key: FlagKey) -> Flag {
 // ## Carrying over
 
 // Returns what each of these flags would carry over, in a review that started today.
-pub fn State.carries_for(self, _admin: Staff, flags: [Flag], today: time.Date) -> List<Carry?> {
-  approvals = @approvals_in_force(today)
+pub fn State.carries_for(
+  self,
+  _admin: Staff,
+  flags: [Flag],
+  today: time.Date,
+  asks_everything: Bool,
+) -> List<Carry?> {
+  approvals = if asks_everything { Map<Permission, FlagKey>() } else { @approvals_in_force(today) }
   flags.map(flag => @carry_for(flag.finding, approvals))
 }
 

@@ -83,6 +83,7 @@ pub data Review {
   permission_count: Int,
   started: Stamp,
   closed: Stamp? = none,
+  asks_everything: Bool = false,  // If so, it carries nothing over.
 }
 
 // An unusual permission, as things stood when its review started.

@@ -15,6 +15,7 @@ pub data Summary {
   name: Text,
   due: time.Date,
   policy: Policy,
+  asks_everything: Bool,
   started: Moment,
   closed: Moment?,
   headcount: Int,
@@ -40,6 +41,7 @@ fn summary_of(db: State, viewer: Viewer, number: Int, review: Review) -> Summary
     name: review.name,
     due: review.due,
     policy: review.policy,
+    asks_everything: review.asks_everything,
     started: review.started.at,
     closed: review.closed?.at,
     headcount: review.headcount,
@@ -71,13 +73,20 @@ pub data Forecast {
   problem: Text?,
 }
 
-export query forecast(admin: Staff, db: State, now: Now, policy: Policy) -> Forecast {
+export query forecast(
+  admin: Staff,
+  db: State,
+  now: Now,
+  policy: Policy,
+  asks_everything: Bool = false,
+) -> Forecast {
   found = Scan(db.directory(admin), policy) catch e { return Forecast { problem: excess(e) } }
+  carries = db.carries_for(admin, found.flags, time.date(now), asks_everything)
   Forecast {
     headcount: found.headcount,
     permission_count: found.permission_count,
     scopes: found.flags.map(flag => flag.finding.comparison.scope),
-    carried: db.carries_for(admin, found.flags, time.date(now)).count(it => it is not none),
+    carried: carries.count(it => it is not none),
     problem: shortage(found, policy),
   }
 }
@@ -100,6 +109,7 @@ export mutation start(
   name: Name,
   due: time.Date,
   policy: Policy,
+  asks_everything: Bool = false,
 ) -> Int {
   // A day ends in the last time zone twelve hours after it does in UTC.
   if due < time.date(tx.now - 12h) { fail calls.invalid("That date has passed.", field: "due") }
@@ -111,7 +121,15 @@ export mutation start(
   Scan { headcount, permission_count, flags } = found
   db.add_review(
     admin,
-    Review { name, due, policy, headcount, permission_count, started: state.stamp(tx) },
+    Review {
+      name,
+      due,
+      policy,
+      headcount,
+      permission_count,
+      started: state.stamp(tx),
+      asks_everything,
+    },
     flags,
   )
 }

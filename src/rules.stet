@@ -312,6 +312,13 @@ fn carrying_rules(before: State, after: State, edit tx: Tx) {
   kept_at_start = tx.keeps_rule("a flag is only carried over as its review starts", is_at_start)
   proved require kept_at_start
 
+  is_wanted = after.carries.all_changes(before.carries, (key, _, now) => {
+    now is none or after.reviews.get(key.0)?.asks_everything == false
+  })
+
+  kept_wanted = tx.keeps_rule("a review that asks about everything carries nothing", is_wanted)
+  proved require kept_wanted
+
   is_approved = after.carries.all_changes(before.carries, (_, _, now) => {
     carry = now else return true
     before.decisions.get(carry.approval)?.through == carry.through

@@ -402,6 +402,16 @@ test "a carried flag has its approval's date, and that hasn't run out" {
   expect broken_by_carrying(before, carry) == rule
 }
 
+test "a review that asks about everything carries nothing" {
+  var before = carried_state()
+  before.reviews.put(2, review(closed: by("admin")))
+  expect broken_rule_from(before, "admin", db => {
+    db.reviews.put(3, Review { ..review(), asks_everything: true })
+    db.flags.put((3, 1), anns_flag())
+    db.carries.put((3, 1), carry)
+  }) == "a review that asks about everything carries nothing"
+}
+
 test "a carried flag isn't handed over, and its subject doesn't get the address that it's asked of" {
   expect broken_rule_from(
     carried_state(),

@@ -37,7 +37,10 @@ view ReviewScreen(
   <main class="flow">
     <header>
       <hgroup>
-        <div class="row"><h1>{@review.name}</h1><DueBadge review={@review}/></div>
+        <div class="row">
+          <h1>{@review.name}</h1><DueBadge review={@review}/>
+          if @review.asks_everything { <span class="badge">"Asks about everything"</span> }
+        </div>
         <p>{describe(@review)}</p>
       </hgroup>
       <button on.click={Files.download(File([report_csv.text_of(@rows)], "{@review.name}.csv"))}>

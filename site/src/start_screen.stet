@@ -28,6 +28,7 @@ view StartForm(usual: Policy) {
   var now = Clock.now()
   var rare_percent: RarePercent? = usual.rare_percent
   var least_peers: LeastPeers? = usual.least_peers
+  var asks_everything = false
 
   // allow(unchecked-edit): this adds a review, and only suggests the last one's policy.
   <form
@@ -46,8 +47,17 @@ view StartForm(usual: Policy) {
       <Field label="Due" name="due" type="date" value="{time.date(@now + usual_length)}" required/>
     </div>
     <PolicyFields rare_percent={edit @rare_percent} least_peers={edit @least_peers}/>
+    <div class="field">
+      <label>
+        <input type="checkbox" name="asks_everything" aria-describedby="everything-hint" checked={edit @asks_everything}/>
+        "Ask about everything"
+      </label>
+      <small id="everything-hint" class="muted">
+        "Carries nothing over, as for a yearly audit. An approval stays in force unless its flag is decided."
+      </small>
+    </div>
     if @rare_percent is some(rare_percent) and @least_peers is some(least_peers) {
-      <ForecastCard policy={Policy { least_peers, rare_percent }}/>
+      <ForecastCard policy={Policy { least_peers, rare_percent }} asks_everything={@asks_everything}/>
     }
     <footer>
       <button type="button" on.click={router.push("/reviews")}>"Cancel"</button>
@@ -78,8 +88,8 @@ view PolicyFields(edit rare_percent: RarePercent?, edit least_peers: LeastPeers?
   </small>
 }
 
-view ForecastCard(policy: Policy) {
-  live latest = Server.reviews.forecast(policy)
+view ForecastCard(policy: Policy, asks_everything: Bool) {
+  live latest = Server.reviews.forecast(policy, asks_everything: asks_everything)
   live shown = calls.keep_previous(@latest)
 
   <output class="card stack">
