@@ -2,10 +2,12 @@
 import fields
 import time
 import extra/text_order
-import server/backend { Now, User }
-import ./state { Approval, State }
+import server/backend { Now, Tx, User }
+import ./records { NewReason }
+import ./reminders
+import ./state { Approval, State, Viewer }
 
-// The employee and their job are as the flag shows them.
+// The employee and their job are as the flag shows them. It's in force unless it has `ended_at`.
 pub data ListedApproval {
   review: Int,
   number: Int,
@@ -17,18 +19,24 @@ pub data ListedApproval {
   decided_by: Text,
   decided_by_email: Text,
   reason: Text,
+  is_own: Bool,
+  ended_by: Text,
+  ended_by_email: Text,
+  ended_at: Moment?,
+  ending_reason: Text,
 }
 
 pub ListedApproval is fields.Fields
 
-// Gives those in force, soonest date first and then by name.
+// Gives those in force and then those ended by hand, each soonest date first and then by name.
 export query list(user: User, db: State, now: Now) -> List<ListedApproval> {
-  approvals = db.approvals(db.viewer(user), time.date(now)).map(approval => listed(db, approval))
-  approvals.sorted_by(it => (it.through, text_order.sort_key(it.name)))
+  viewer = db.viewer(user)
+  approvals = db.approvals(viewer, time.date(now)).map(approval => listed(db, viewer, approval))
+  approvals.sorted_by(it => (it.ended_at is not none, it.through, text_order.sort_key(it.name)))
 }
 
-fn listed(db: State, approval: Approval) -> ListedApproval {
-  (finding, decision) = (approval.flag.finding, approval.decision)
+fn listed(db: State, viewer: Viewer, approval: Approval) -> ListedApproval {
+  (finding, decision, ended) = (approval.flag.finding, approval.decision, approval.ended)
   ListedApproval {
     review: approval.key.0,
     number: approval.key.1,
@@ -40,5 +48,18 @@ fn listed(db: State, approval: Approval) -> ListedApproval {
     decided_by: db.account_name(decision.made.user_id),
     decided_by_email: db.account_email(decision.made.user_id),
     reason: decision.reason,
+    is_own: db.is_own(viewer, approval.flag),
+    ended_by: ended.map(it => db.account_name(it.made.user_id)) else "",
+    ended_by_email: ended.map(it => db.account_email(it.made.user_id)) else "",
+    ended_at: ended?.made.at,
+    ending_reason: ended?.reason else "",
+  }
+}
+
+// This needs no `Seen`, since an approval never changes and one that isn't in force is refused.
+export mutation end(edit db: State, edit tx: Tx, review: Int, number: Int, reason: NewReason) {
+  waiting = db.end_approval(tx, (review, number), reason) else return
+  for member in tx.members.list().items {
+    if db.waits_for(waiting, member) { reminders.add(edit tx, member.id) }
   }
 }

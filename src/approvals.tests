@@ -1,5 +1,6 @@
-import calls { Seen }
+import calls { ExportCall, Seen }
 import csv
+import tasks
 import test_tabs { BrowserTab, css }
 import server/scenarios { TestClient, anonymous, checkpoint, kill, start, wait }
 import ../share/comparison { Policy }
@@ -29,6 +30,7 @@ pub fn approved_team() -> (TestClient, TestClient) {
 
 pub fn in_force(admin: TestClient) -> List<Text> {
   admin.send(Server.approvals.list())
+    .filter(it => it.ended_at is none)
     .map(it => "{it.name}, {it.system}, {it.through}, {it.decided_by}")
 }
 
@@ -413,5 +415,129 @@ test "a review that asks about everything carries nothing over, and ends no appr
     tab.click("Start the review")
     expect admin.send(Server.flags.one(3, 1)).flag.carried_from == "Spring"
     expect not tab.is_visible("Asks about everything")
+  })
+}
+
+// ## Ending one by hand
+
+pub fn ending(number: Int = 1, reason: NewReason = "Rota changed") -> ExportCall<()> {
+  Server.approvals.end(1, number, reason)
+}
+
+test "nobody ends or replaces their own approval, and a manager ends none" with test_tabs {
+  play(() => {
+    ((admin, mia), (ann, _)) = (approved_team(), invited("ann+2", :admin))
+    _ = admin.send(starting("Summer"))
+    expect mia.send(ending()) fails e and e.kind is :forbidden
+    for call in [ending(), approving("2027-12-31", review: 2)] {
+      expect ann.send(call) fails e and e.message.starts_with("This is your own access")
+    }
+
+    tab = ann.open_tab("/approvals")
+    expect tab.is_visible("Your own access") and not tab.is_visible("End now")
+    expect in_force(admin) == [mias_approval] and status_in(admin, 2) is :carried
+  })
+}
+
+test "ending an approval takes a reason, and its carried flag starts waiting" with test_tabs {
+  play(() => {
+    ((admin, mia), (sam, _)) = (approved_team(), invited("sam", :security))
+    _ = admin.send(starting("Summer"))
+    wait(1h)
+    expect sam.post("/_calls/approvals/end", `{"review":1,"number":1,"reason":"."}`)
+      .contains("A reason needs a visible letter or digit.")
+    (tab, since) = (sam.open_tab("/approvals"), checkpoint())
+    tab.click("End the approval of Vault for Ann")
+    tab.type("Reason", ".")
+    tab.click("End the approval")
+    expect tab.is_visible("A reason needs a visible letter or digit.")
+    tab.type("Reason", "Rota changed")
+    tab.click("End the approval")
+    expect tab.has_text(css("tbody"), "Rota changed") and not tab.is_visible("End now")
+    expect tab.has_text(css("tbody"), "sam (sam@example.com), Mar 1, 2027, 10:0")
+
+    expect mia.send(Server.queue.mine()).waiting.map(it => it.name) == ["Ann"]
+    expect mail_to("mia", since) == "Please keep or withdraw 1 permission by 2027-03-15."
+    expect admin.send(Server.flags.one(2, 1)).flag.approved_through is none
+    expect admin.send(ending()) fails e and e.message == "sam has already ended that approval."
+    original = flag_for(mia, 1)
+    expect original.status is :kept and original.approved_through == day("2027-09-30")
+  })
+}
+
+test "ending an approval changes no closed review, and the next one asks" {
+  play(() => {
+    (admin, _) = approved_team()
+    admin.send(Server.reviews.close(admin.send(starting("Summer"))))
+    admin.send(ending())
+    expect next_status(admin, "Autumn") is :waiting and status_in(admin, 2) is :carried
+  })
+}
+
+test "ending an approval mails just those whom its flag is asked of" {
+  play(() => {
+    ((admin, _), _, _) = (approved_team(), invited("sam", :security), invited("ann", :admin))
+    add_bo(admin)
+    has_manager = each(true, false)
+    if not has_manager {
+      edit_employee(admin, employee_id(admin, "Ann"), it => it.manager_id = none)
+    }
+
+    edit_employee(admin, employee_id(admin, "Bo"), it => it.manager_id = none)
+    _ = admin.send(starting("Summer"))  // Bo's flag waits for the security team.
+    wait(1m)
+    since = checkpoint()
+    admin.send(ending())
+    expect ["mia", "sam", "admin", "ann"].map(name => mail_to(name, since) is not none)
+      == [has_manager, not has_manager, not has_manager, false]
+  })
+}
+
+test "only an approval that's in force can be ended" {
+  play(() => {
+    (admin, _) = approved_team()
+    _ = admin.send(starting("Summer"))
+    var ender = copy admin
+    match each("expired", "outdated", "replaced") {
+      "expired" => ender = skip_to("2027-10-01T00:00:00Z")
+      "outdated" => take_detour(admin, :title)
+      else => admin.send(Server.flags.decide(2, 1, :keep, "I checked."))
+    }
+
+    for call in [ending(), Server.approvals.end(2, 1, "Rota changed")] {
+      expect ender.send(call) fails e and e.message == "That approval isn't in force."
+    }
+
+    expect ender.send(Server.approvals.list()).is_empty() and status_in(ender, 2) is not :waiting
+  })
+}
+
+test "those ended by hand are listed last, even after their date" {
+  play(() => {
+    admin = sample_review()
+    for (number, through) in [(1, "2027-04-01"), (2, "2027-09-30"), (3, "2027-03-15")] {
+      admin.send(Server.flags.decide(1, number, :keep, "On call", through: day(through)))
+    }
+
+    for number in [1, 3] { admin.send(ending(number: number)) }
+    admin.send(Server.employees.set_left(employee_id(admin, "Alex Morgan"), true))
+    expect skip_to("2027-05-01T00:00:00Z")
+        .send(Server.approvals.list())
+        .map(it => "{it.name} {it.ended_by}")
+      == ["Jonas Weber ", "Dana Whitfield Admin", "Alex Morgan Admin"]
+  })
+}
+
+test "of two who end an approval while a review starts, one succeeds, and the flag waits" {
+  play(() => {
+    ((admin, _), (sam, _)) = (approved_team(), invited("sam", :security))
+    replies = simulate(only: [], () => tasks.map_index(3, i => match i {
+      0 => admin.post_call(starting("Summer"))
+      1 => admin.post_call(ending())
+      else => sam.post_call(ending())
+    }))
+
+    expect replies.count(it => it.status() == 200) == 2
+    expect replies.any(it => it.contains("has already ended")) and status_in(admin, 2) is :waiting
   })
 }

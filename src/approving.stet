@@ -31,15 +31,22 @@ fn State.approvals_in_force(self, today: time.Date) -> Map<Permission, FlagKey> 
   latest
 }
 
-pub data Approval { key: FlagKey, flag: Flag, decision: Decision }
+pub data Approval { key: FlagKey, flag: Flag, decision: Decision, ended: HandEnding? }
 
+// Returns those in force, and those that were ended by hand.
 pub fn State.approvals(self, viewer: Viewer, today: time.Date) -> List<Approval> {
   viewer.check_handles_approvals()
-  @approvals_in_force(today).values().sorted().map(key => Approval {
+  ended = @endings.all().keys().filter(key => @hand_ending(key) is not none)
+  (@approvals_in_force(today).values() + ended).map(key => Approval {
     key,
     flag: @known_flag(key),
     decision: @decisions.get(key) else panic("an approval is a decision"),
+    ended: @hand_ending(key),
   })
+}
+
+fn State.hand_ending(self, key: FlagKey) -> HandEnding? {
+  if @endings.get(key) is some(:by_hand(ended)) { ended } else { none }
 }
 
 fn Viewer.check_handles_approvals(self) {
@@ -92,6 +99,33 @@ pub fn State.carry(self, viewer: Viewer, key: FlagKey) -> Carry? {
 }
 
 // ## Ending one
+
+// Returns the flag that starts waiting, if the open review had carried the approval over.
+pub fn State.end_approval(edit self, tx: Tx, key: FlagKey, reason: NewReason) -> FlagKey? {
+  viewer = @viewer_for(tx.user_id, tx.role)
+  viewer.check_handles_approvals()
+  flag = @flag(viewer, key)
+  if @is_own(viewer, flag) {
+    fail calls.forbidden("This is your own access, so someone else has to end its approval.")
+  }
+
+  if @hand_ending(key) is some(first) {
+    fail calls.invalid("{@account_name(first.made.user_id)} has already ended that approval.")
+  }
+
+  their_flags = @flags.all_with_key(it => it.employee, flag.finding.employee_id).keys()
+  latest =
+    @latest_decisions(their_flags).get((flag.finding.employee_id, key_of(flag.finding.system)))
+  if latest != key or not @is_running(key, time.date(tx.now)) {
+    fail calls.invalid("That approval isn't in force.")
+  }
+
+  carrier =
+    their_flags.first_where(it => is_decidable(self, it) and @carries.get(it)?.approval == key)
+  @endings.insert(key, :by_hand(HandEnding { reason, made: stamp(tx) }))
+  if carrier is some(carried) { @carries.remove(carried) }
+  carrier
+}
 
 // The ending is saved, so that changing the directory back revives nothing.
 fn State.end_outdated_approvals(edit self, employee_id: Str) {

@@ -49,6 +49,12 @@ pub fn State.waiting_for(self, member: members.Member) -> (Review, Int)? {
   if count == 0 { none } else { (try @reviews.get(@latest_review()), count) }
 }
 
+// Whether this flag is one of those that `waiting_for` counts.
+pub fn State.waits_for(self, key: FlagKey, member: members.Member) -> Bool {
+  viewer = @viewer_for(member.id, member.role) catch _ { return false }
+  @flags.get(key) is some(flag) and viewer.was_asked(flag) and @is_in_queue(viewer, key, flag)
+}
+
 fn State.flag_to_act_on(self, tx: Tx, key: FlagKey) -> Flag {
   viewer = @viewer_for(tx.user_id, tx.role)
   flag = @flag(viewer, key)

@@ -122,7 +122,8 @@ pub data Decision { verdict: Verdict, reason: Reason, made: Stamp, through: time
 pub const max_approval_days = 365
 
 // Why an approval ended early. A later decision ends one too, and is its own record of that.
-pub type Ending = by_directory
+pub type Ending = by_directory | by_hand(HandEnding)
+pub data HandEnding { reason: Reason, made: Stamp }
 
 // The approval that spared a flag from being asked about. Its date is copied here, since that's all
 // that a manager may learn of another's decision.

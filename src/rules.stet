@@ -297,6 +297,22 @@ fn approval_rules(before: State, after: State, edit tx: Tx) {
   is_final = after.endings.all_old_rows(before.endings, _ => false)
   kept_final = tx.keeps_rule("an approval that has ended stays ended", is_final)
   proved require kept_final
+
+  is_fair = after.endings.all_changes(before.endings, (key, _, now) => {
+    now is not some(:by_hand(_)) or (is_by_security(tx) and is_about_someone_else(before, key, tx))
+  })
+
+  kept_fair =
+    tx.keeps_rule("only the security team ends an approval by hand, and never their own", is_fair)
+  proved require kept_fair
+
+  is_explained = after.endings.all_changes(before.endings, (_, _, now) => {
+    some(:by_hand(ended)) = now else return true
+    is_true_stamp(ended.made, tx) and reasons.has_visible_letter_or_digit(ended.reason)
+  })
+
+  kept_explained = tx.keeps_rule("an ending by hand says who, when and why", is_explained)
+  proved require kept_explained
 }
 
 fn is_well_dated(verdict: Verdict, through: time.Date?, tx: Tx) -> Bool {
@@ -306,11 +322,22 @@ fn is_well_dated(verdict: Verdict, through: time.Date?, tx: Tx) -> Bool {
 
 fn carrying_rules(before: State, after: State, edit tx: Tx) {
   is_at_start = after.carries.all_changes(before.carries, (key, _, now) => {
-    now is not none and not before.reviews.has(key.0)
+    now is none or not before.reviews.has(key.0)
   })
 
   kept_at_start = tx.keeps_rule("a flag is only carried over as its review starts", is_at_start)
   proved require kept_at_start
+
+  stays = after.carries.all_changes(before.carries, (key, was, _) => {
+    carry = was else return true
+    is_decidable(before, key) and after.endings.get(carry.approval) is some(:by_hand(_))
+  })
+
+  kept_staying = tx.keeps_rule(
+    "a carried flag only starts waiting in the open review, when its approval is ended by hand",
+    stays,
+  )
+  proved require kept_staying
 
   is_wanted = after.carries.all_changes(before.carries, (key, _, now) => {
     now is none or after.reviews.get(key.0)?.asks_everything == false

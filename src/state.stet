@@ -15,8 +15,8 @@ import server/store
 import ../share/reasons
 import ./addresses { are_one_persons }
 import ./records {
-  Account, Carry, Decision, Employee, Ending, Finding, Flag, FlagKey, NewReason, Review, Stamp,
-  Verdict, key_of, max_approval_days, max_flags,
+  Account, Carry, Decision, Employee, Ending, Finding, Flag, FlagKey, HandEnding, NewReason, Review,
+  Stamp, Verdict, key_of, max_approval_days, max_flags,
 }
 import ./roles { Role }
 import ./scan { Scan }

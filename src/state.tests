@@ -374,7 +374,6 @@ fn carried_state() -> State {
 test "a flag is only carried over as its review starts" {
   rule = "a flag is only carried over as its review starts"
   var before = carried_state()
-  expect broken_rule_from(before, "admin", db => db.carries.remove((2, 1))) == rule
   before.carries.remove((2, 1))
   expect broken_rule_from(before, "admin", db => db.carries.put((2, 1), carry)) == rule
 }
@@ -420,4 +419,38 @@ test "a carried flag isn't handed over, and its subject doesn't get the address 
   ) == "a flag is only handed over while it's waiting"
   expect broken_rule_from(carried_state(), "admin", db => db.employees.put("e1", ann_as("mia")))
     == "nobody gets the address that a flag on them is waiting for"
+}
+
+fn force_ending(edit db: State, made: Stamp, reason: records.Reason = "Rota changed") {
+  db.endings.put((1, 1), :by_hand(HandEnding { reason, made }))
+}
+
+test "only the security team ends an approval by hand, never their own, and says who, when and why" {
+  before = carried_state()
+  for user_id in ["sec", "admin"] {
+    expect broken_rule_from(before, user_id, db => force_ending(edit db, by(user_id))) is none
+  }
+
+  for user_id in ["mia", "ann"] {
+    expect broken_rule_from(before, user_id, db => force_ending(edit db, by(user_id)))
+      == "only the security team ends an approval by hand, and never their own"
+  }
+
+  rule = "an ending by hand says who, when and why"
+  forged = each(by("admin"), Stamp { user_id: "sec", at: Moment.epoch() + 1s })
+  expect broken_rule_from(before, "sec", db => force_ending(edit db, forged)) == rule
+  expect broken_rule_from(before, "sec", db => force_ending(edit db, by("sec"), reason: "."))
+    == rule
+}
+
+test "a carried flag only starts waiting in the open review, when its approval is ended by hand" {
+  rule = "a carried flag only starts waiting in the open review, when its approval is ended by hand"
+  var before = carried_state()
+  expect broken_rule_from(before, "sec", db => db.carries.remove((2, 1))) == rule
+  before.endings.put((1, 1), :by_directory)
+  expect broken_rule_from(before, "sec", db => db.carries.remove((2, 1))) == rule
+  force_ending(edit before, by("sec"))
+  expect broken_rule_from(before, "sec", db => db.carries.remove((2, 1))) is none
+  before.reviews.put(2, review(closed: by("admin")))
+  expect broken_rule_from(before, "sec", db => db.carries.remove((2, 1))) == rule
 }

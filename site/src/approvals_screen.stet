@@ -1,6 +1,8 @@
-// The approvals that are in force, for security reviewers and administrators.
+// The approvals that are in force or were ended by hand, for security reviewers and administrators.
 import locale
 import extra/data_table { DataTable, column }
+import widgets/dialog
+import widgets/toasts
 import ../../src/approvals { ListedApproval }
 import ./flag_parts { account_label }
 import ./layout { TwoLines }
@@ -8,6 +10,7 @@ import ./shell { Shell }
 
 view ApprovalsScreen() at "/approvals" in Shell {
   live rows = await Server.approvals.list()
+  var chosen: ListedApproval? = none
   live columns = [
     column("name", "Employee", also_shows: ["title", "department"]),
     column("system", "System", filter: true),
@@ -18,6 +21,13 @@ view ApprovalsScreen() at "/approvals" in Shell {
       sortable: false,
       cell_class: "wrap",
       also_shows: ["decided_by", "decided_by_email"],
+    ),
+    column(
+      "ending_reason",
+      "Ended",
+      sortable: false,
+      cell_class: "wrap",
+      also_shows: ["ended_by", "ended_by_email"],
     ),
   ]
   live table = data_table.table(@rows, approval => "{approval.review}/{approval.number}", @columns)
@@ -33,20 +43,61 @@ view ApprovalsScreen() at "/approvals" in Shell {
       </hgroup>
     </header>
     <DataTable table={@table} label="All approvals" empty="No approval is in force.">
-      view cell(approval, field) { <ApprovalCell approval={approval} field={field}/> }
+      view cell(approval, field) { <ApprovalCell approval={approval} field={field} on.end={@chosen = approval}/> }
     </DataTable>
+    if @chosen is some(approval) { <EndDialog approval={approval} on.close={@chosen = none}/> }
   </main>
 }
 
-view ApprovalCell(approval: ListedApproval, field: Str) {
+view ApprovalCell(approval: ListedApproval, field: Str, on.end) {
   match field {
     "name" => <TwoLines detail="{approval.title}, {approval.department}">
       <a href="/reviews/{approval.review}/flags/{approval.number}">{approval.name}</a>
     </TwoLines>
     "system" => "{approval.system}"
     "through" => "{locale.date(approval.through)}"
-    else => <TwoLines detail={account_label(approval.decided_by, approval.decided_by_email)}>
+    "reason" => <TwoLines detail={account_label(approval.decided_by, approval.decided_by_email)}>
       {approval.reason}
     </TwoLines>
+    else => if approval.ended_at is some(moment) {
+      <TwoLines
+        detail="{account_label(approval.ended_by, approval.ended_by_email)}, {locale.date_time(moment)}"
+      >
+        <span class="badge danger">"Ended"</span>" {approval.ending_reason}"
+      </TwoLines>
+    } else if approval.is_own {
+      <span class="muted">"Your own access"</span>
+    } else {
+      <button
+        class="small"
+        aria-label="End the approval of {approval.system} for {approval.name}"
+        on.click={on.end()}
+      >
+        "End now"
+      </button>
+    }
   }
+}
+
+view EndDialog(approval: ListedApproval, on.close) {
+  <dialog.Dialog aria-label="End this approval" on.close={on.close()}>
+    <form
+      key="{approval.review}/{approval.number}"
+      on.submit={
+        await Server.approvals.end(approval.review, approval.number, form)
+        toasts.show("The approval has been ended.", kind: :success)
+        await on.close()
+      }
+    >
+      <h2>"End the approval of {approval.system} for {approval.name}?"</h2>
+      <p class="muted">
+        "They keep the access, and it's asked about again. If the open review has carried it over, that flag starts waiting. This can't be undone."
+      </p>
+      <div><label>"Reason" <textarea name="reason" rows="2"></textarea></label></div>
+      <footer>
+        <button type="button" on.click={on.close()}>"Cancel"</button>
+        <button class="danger">"End the approval"</button>
+      </footer>
+    </form>
+  </dialog.Dialog>
 }
