@@ -1,9 +1,11 @@
 // Runs generated actions on the server and on a plain model of NOTES.md, and after each one
 // compares what everyone is sent. The model calls none of the server's code.
 import calls { Seen }
-import server/scenarios { TestClient, kill, start }
+import time
+import server/scenarios { TestClient, kill, start, wait }
 import ../share/comparison { Policy }
 import ./account { signed_in }
+import ./approvals
 import ./details { Details }
 import ./employees { edit_employee }
 import ./flags
@@ -13,7 +15,7 @@ import ./queue
 import ./records { Name, Verdict }
 import ./removals
 import ./reviewers
-import ./reviews { starting }
+import ./reviews { march }
 import ./roles { Role }
 
 // Each of these is an account and its address.
@@ -51,6 +53,7 @@ table System | label: Name {
 
 type Number = Int where 1 <= it <= 4
 type Least = Int where 1 <= it <= 4
+type Days = Int where 0 <= it <= 3
 
 type Action =
   | toggle(Who, System)
@@ -64,12 +67,18 @@ type Action =
   | hand_over(Login, Number, Login)
   | confirm(Login, Number)
   | crash
+  | approve(Login, Number, Days)
+  | end_approval(Login, Number)
+  | retitle(Who)
+  | start_audit
+  | next_day
 
 // ## The model
 
 // Their current address is the last.
 data Worker {
   who: Who,
+  title: Name,
   addresses: List<Text>,
   systems: List<System>,
   manager: Who? = none,
@@ -79,6 +88,7 @@ data Worker {
 // `asked` is an address, and `asked_worker` is whose it was at the time.
 data ModelFlag {
   who: Who,
+  title: Name,
   system: System,
   peers: Int,
   holders: Int,
@@ -87,6 +97,18 @@ data ModelFlag {
   verdict: Verdict? = none,
   decided_by: Text = "",
   is_removed: Bool = false,
+  through: Int? = none,
+  carried: Int? = none,  // This is its approval's position.
+}
+
+// Days are counted from the first. `is_over` says that it has ended early.
+data ModelApproval {
+  review: Int,
+  number: Int,
+  flag: ModelFlag,
+  through: Int,
+  is_over: Bool = false,
+  ended_by: Text = "",
 }
 
 // `flags` has those of the latest review.
@@ -96,10 +118,18 @@ data Model {
   review: Int = 0,
   is_open: Bool = false,
   flags: List<ModelFlag> = [],
+  approvals: List<ModelApproval> = [],
+  today: Int = 0,
+}
+
+fn date_of(day: Int) -> time.Date { march(1).plus_days(day) else panic("it isn't that far off") }
+
+fn other_title(title: Name) -> Name {
+  if title == "Rep" { "Lead" } else { "Rep" }
 }
 
 fn Worker.new(who: Who, systems: [System]) -> Worker {
-  Worker { who, addresses: [who.name], systems }
+  Worker { who, title: who.title, addresses: [who.name], systems }
 }
 
 fn Worker.address(self) -> Text { @addresses[@addresses.size - 1] }
@@ -115,7 +145,7 @@ fn Model.flags_by_hand(self, least: Int) -> List<ModelFlag> {
   for worker in staff {
     others = staff.filter(it => it.who != worker.who)
     department = others.filter(it => it.who.department == worker.who.department)
-    job = department.filter(it => it.who.title == worker.who.title)
+    job = department.filter(it => it.title == worker.title)
     group = if job.size >= least {
       job
     } else if department.size >= least {
@@ -131,6 +161,7 @@ fn Model.flags_by_hand(self, least: Int) -> List<ModelFlag> {
       if 2 * holders <= group.size {
         found.push(ModelFlag {
           who: worker.who,
+          title: worker.title,
           system,
           peers: group.size,
           holders,
@@ -149,7 +180,11 @@ fn Model.is_own(self, login: Login, flag: ModelFlag) -> Bool {
   @workers[Int(flag.who)].owns(login.address)
 }
 
-fn Model.is_waiting(self, flag: ModelFlag) -> Bool { @is_open and flag.verdict is none }
+fn Model.is_undecided(self, flag: ModelFlag) -> Bool { @is_open and flag.verdict is none }
+
+fn Model.is_in_force(self, approval: ModelApproval) -> Bool {
+  not approval.is_over and @today <= approval.through
+}
 
 fn Model.worker_at(self, address: Str) -> Who? {
   if @workers.first_where(it => it.address() == address) is some(worker) { return worker.who }
@@ -174,7 +209,7 @@ fn Model.asked_name(self, flag: ModelFlag) -> Text {
 }
 
 fn Model.may_decide(self, login: Login, flag: ModelFlag) -> Bool {
-  @is_waiting(flag) and @sees(login, flag) and not @is_own(login, flag)
+  @is_undecided(flag) and @sees(login, flag) and not @is_own(login, flag)
 }
 
 fn Model.takes_anothers_account(self, who: Who, login: Login) -> Bool {
@@ -184,13 +219,13 @@ fn Model.takes_anothers_account(self, who: Who, login: Login) -> Bool {
 }
 
 fn Model.is_reviewing(self, login: Login, who: Who) -> Bool {
-  asked = @flags.filter(it => it.who == who and @is_waiting(it)).filter_map(it => it.asked)
+  asked = @flags.filter(it => it.who == who and @is_undecided(it)).filter_map(it => it.asked)
   asked.any(address => person_at(address) == person_at(login.address))
 }
 
 fn Model.allows(self, action: Action) -> Bool {
   match action {
-    :decide(login, _, _) | :hand_over(login, _, _) | :confirm(login, _)
+    :decide(login, _, _) | :hand_over(login, _, _) | :confirm(login, _) | :end_approval(login, _)
       if @disabled.has(login.address) => false
     :readdress(who, login) => @workers.all(it => it.who == who or it.address() != login.address)
       and not @takes_anothers_account(who, login)
@@ -201,6 +236,7 @@ fn Model.allows(self, action: Action) -> Bool {
     :decide(login, number, _) => @flags.get(number - 1) is some(flag) and @may_decide(login, flag)
     :hand_over(login, number, chosen) => @flags.get(number - 1) is some(flag)
       and login.role == :admin
+      and flag.carried is none
       and @may_decide(login, flag)
       and not @is_own(chosen, flag)
       and not @disabled.has(chosen.address)
@@ -209,7 +245,14 @@ fn Model.allows(self, action: Action) -> Bool {
       and flag.verdict == :withdraw
       and not flag.is_removed
       and not @is_own(login, flag)
+    :approve(login, number, days) => days > 0 and @allows(:decide(login, number, :keep))
+    :end_approval(login, nth) => @approvals.get(nth - 1) is some(approval)
+      and login.role != :manager
+      and @is_in_force(approval)
+      and not @is_own(login, approval.flag)
+    :start_audit => @allows(:start_review(2))
     :toggle(_, _) | :fay_leaves_or_returns | :disable_or_enable(_) | :crash => true
+    :retitle(_) | :next_day => true
   }
 }
 
@@ -219,6 +262,42 @@ fn Model.leave_or_return(edit self, who: Who) {
   worker.has_left = not worker.has_left
   if worker.has_left {
     @disabled.append(worker.addresses.filter(it => not in_use.has(it)))
+  }
+}
+
+fn Model.start(edit self, least: Int, carries_over: Bool) {
+  flags = @flags_by_hand(least).map(flag => {
+    approval = @approvals.find_where(
+      it => @is_in_force(it) and it.flag.who == flag.who and it.flag.system == flag.system
+    )
+    ModelFlag { ..flag, carried: if carries_over { approval } else { none } }
+  })
+
+  (@review, @is_open, @flags) = (@review + 1, true, flags)
+}
+
+fn Model.decide(edit self, login: Login, number: Int, verdict: Verdict, through: Int?) {
+  flag = ModelFlag {
+    ..@flags[number - 1],
+    verdict,
+    decided_by: login.address,
+    through,
+    carried: none,
+  }
+
+  @flags[number - 1] = flag
+  if verdict == :withdraw {
+    @workers[Int(flag.who)].systems.retain(it => it != flag.system)
+  }
+
+  for edit earlier in @approvals {
+    if earlier.flag.who == flag.who and earlier.flag.system == flag.system {
+      earlier.is_over = true
+    }
+  }
+
+  if through is some(day) {
+    @approvals.push(ModelApproval { review: @review, number, flag, through: day })
   }
 }
 
@@ -236,21 +315,33 @@ fn Model.apply(edit self, action: Action) {
     } else {
       @disabled.push(login.address)
     }
-    :start_review(least) => (@review, @is_open, @flags) = (@review + 1, true, @flags_by_hand(least))
+    :start_review(least) => @start(least, true)
     :close_review => @is_open = false
-    :decide(login, number, verdict) => {
-      edit flag = @flags[number - 1]
-      (flag.verdict, flag.decided_by) = (verdict, login.address)
-      if verdict == :withdraw {
-        @workers[Int(flag.who)].systems.retain(it => it != flag.system)
-      }
-    }
+    :decide(login, number, verdict) => @decide(login, number, verdict, none)
     :hand_over(_, number, chosen) => {
       @flags[number - 1].asked = chosen.address
       @flags[number - 1].asked_worker = @worker_at(chosen.address)
     }
     :confirm(_, number) => @flags[number - 1].is_removed = true
     :crash => {}
+    :approve(login, number, days) => @decide(login, number, :keep, @today + days)
+    :end_approval(login, nth) => {
+      @approvals[nth - 1].is_over = true
+      @approvals[nth - 1].ended_by = login.address
+      for edit flag in @flags {
+        if @is_open and flag.carried == nth - 1 { flag.carried = none }
+      }
+    }
+    :retitle(who) => @workers[Int(who)].title = other_title(@workers[Int(who)].title)
+    :start_audit => @start(2, false)
+    :next_day => @today += 1
+  }
+
+  for edit approval in @approvals {
+    (worker, flag) = (@workers[Int(approval.flag.who)], approval.flag)
+    if worker.has_left or worker.title != flag.title or not worker.systems.has(flag.system) {
+      approval.is_over = true
+    }
   }
 }
 
@@ -274,7 +365,15 @@ fn Company.new(model: Model) -> Company {
 
 fn Company.client(self, login: Login) -> TestClient { @accounts[Int(login)].0 }
 
-fn Company.apply(edit self, action: Action, review: Int) {
+fn Company.start(self, least: Least, asks_everything: Bool) {
+  policy = Policy { least_peers: least, rare_percent: 50 }
+  _ = @admin.send(
+    Server.reviews.start("Review", date_of(99), policy, asks_everything: asks_everything)
+  )
+}
+
+fn Company.apply(edit self, action: Action, model: Model) {
+  review = model.review
   match action {
     :toggle(who, system) => edit_employee(@admin, @ids[Int(who)], entered => {
       entered.systems =
@@ -294,8 +393,7 @@ fn Company.apply(edit self, action: Action, review: Int) {
       @admin.send(Server.people.set_disabled(id, is_enabled))
       if not is_enabled { @accounts[Int(login)].0 = signed_in(login.address) }
     }
-    :start_review(least) =>
-      _ = @admin.send(starting("Review", policy: Policy { least_peers: least, rare_percent: 50 }))
+    :start_review(least) => @start(least, false)
     :close_review => @admin.send(Server.reviews.close(review))
     :decide(login, number, verdict) =>
       @client(login).send(Server.flags.decide(review, number, verdict, "I checked."))
@@ -309,6 +407,17 @@ fn Company.apply(edit self, action: Action, review: Int) {
       kill()
       start([])
     }
+    :approve(login, number, days) => @client(login).send(
+      Server.flags.decide(review, number, :keep, "I checked.", through: date_of(model.today + days))
+    )
+    :end_approval(login, nth) => {
+      chosen = model.approvals.get(nth - 1)
+      @client(login)
+        .send(Server.approvals.end(chosen?.review else 0, chosen?.number else 0, "No more."))
+    }
+    :retitle(who) => edit_employee(@admin, @ids[Int(who)], it => it.title = other_title(it.title))
+    :start_audit => @start(2, true)
+    :next_day => wait(24h)
   }
 }
 
@@ -323,28 +432,50 @@ fn expect_same_view(company: Company, model: Model, login: Login) {
 
   var listed = List<Text>(), waiting = List<Int>()
   for position, flag in model.flags {
-    if model.may_decide(login, flag) { waiting.push(position + 1) }
+    if model.may_decide(login, flag) and flag.carried is none { waiting.push(position + 1) }
     if not model.sees(login, flag) { continue }
     status = match flag.verdict {
       some(:keep) => "kept"
       some(:withdraw) => "withdrawn"
+      none if flag.carried is not none => "carried"
       none => if model.is_open { "waiting" } else { "lapsed" }
     }
 
+    decided = flag.carried.map(it => model.approvals[it].flag) else flag
+    decided_by: Text = if model.sees(login, decided) { decided.decided_by } else { "" }
+    through = shown_date(decided.through.map(day => date_of(day)))
+
     listed.push(
-      "{position + 1} {flag.who.name} {flag.system.label} {flag.holders}/{flag.peers} {model.asked_name(flag)} {status} {flag.decided_by}"
+      "{position + 1} {flag.who.name} {flag.system.label} {flag.holders}/{flag.peers} {model.asked_name(flag)} {status} {decided_by} {through}"
     )
   }
 
   expect client.send(Server.queue.mine()).waiting.map(it => it.number) == waiting
   expect listed == client.send(Server.flags.list(model.review)).map(it => {
-    "{it.number} {it.name} {it.system} {it.holders}/{it.peers} {it.asked} {it.status.name} {it.decided_by}"
+    "{it.number} {it.name} {it.system} {it.holders}/{it.peers} {it.asked} {it.status.name} {it.decided_by} {shown_date(it.approved_through)}"
   })
+}
+
+fn shown_date(date: time.Date?) -> Text {
+  if date is some(day) { "{day}" } else { "" }
+}
+
+// One person's approvals that have the same date are in no promised order.
+fn expect_same_approvals(company: Company, model: Model) {
+  expected = model.approvals
+    .filter(it => model.is_in_force(it) or it.ended_by != "")
+    .sorted_by(it => (it.ended_by != "", it.through, Int(it.flag.who)))
+  rows = company.admin.send(Server.approvals.list())
+  expect rows.map(it => "{it.through} {it.name}")
+    == expected.map(it => "{date_of(it.through)} {it.flag.who.name}")
+  expect rows.map(it => (it.review, it.number, it.decided_by, it.ended_by)).sorted()
+    == expected.map(it => (it.review, it.number, it.flag.decided_by, it.ended_by)).sorted()
 }
 
 // An administrator is offered an invitation or a reminder just if it would reach whoever was asked.
 fn expect_same_follow_ups(company: Company, model: Model) {
   rows = company.admin.send(Server.reviewers.list(model.review))
+  expect rows.sum(it => it.carried) == model.flags.count(it => it.carried is not none)
   fay = model.workers[Int(Who.fay)]
   expect rows.filter(it => it.standing is :no_account | :invited).sum(it => it.flagged)
     == model.flags.count(it => it.asked == "fay" and fay.address() == "fay" and not fay.has_left)
@@ -358,16 +489,17 @@ fn expect_same_follow_ups(company: Company, model: Model) {
 
 fn take_step(edit company: Company, edit model: Model, action: Action) {
   if model.allows(action) {
-    company.apply(action, model.review)
+    company.apply(action, model)
     model.apply(action)
   } else {
     // A 500 would mean that only a saved rule had stopped it.
-    expect company.apply(action, model.review) fails e
+    expect company.apply(action, model) fails e
       and e.kind is :invalid | :forbidden | :not_found | :signed_out
   }
 
   for login in Login.all { expect_same_view(company, model, login) }
   expect_same_follow_ups(company, model)
+  expect_same_approvals(company, model)
   expect company.admin.send(Server.employees.list()).map(it => it.systems)
     == model.workers.map(worker => worker.systems.map(it => Text(it.label)))
   removed = company.admin.send(Server.removals.list()).filter(it => it.review == model.review)
@@ -402,6 +534,28 @@ type Actions = List<Action> where 10 <= it.size <= 30
 test "the server agrees with a plain model of the rules" (actions: Actions) with scenarios {
   set_time_limit(5m)
   compare(actions)
+}
+
+const carrying_three: List<Action> = [
+  :approve(:cy, 3, 1), :approve(:ann, 2, 2), :approve(:di, 4, 3), :close_review, :start_review(2),
+]
+
+// A last review shows which approvals have survived.
+test "they agree once flags have been carried over" (actions: Actions) with scenarios {
+  set_time_limit(5m)
+  compare(carrying_three + actions + [:close_review, :start_review(2)])
+}
+
+test "they agree as approvals expire, are ended and are replaced" with scenarios {
+  compare(
+    carrying_three + [
+      :hand_over(:ann, 2, :eve), :end_approval(:ann_tagged, 1), :end_approval(:bo, 2),
+      :end_approval(:ann, 2), :hand_over(:ann, 2, :eve), :approve(:eve, 2, 1), :next_day,
+      :close_review, :start_audit, :end_approval(:bo, 3), :close_review, :start_review(2),
+      :next_day, :end_approval(:bo, 1), :retitle(:bo), :retitle(:bo), :close_review,
+      :start_review(2),
+    ]
+  )
 }
 
 // The first try is refused, since the address's account is still enabled.

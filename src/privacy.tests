@@ -5,9 +5,10 @@ import server/scenarios { Reply, TestClient, anonymous }
 import server/two_worlds
 import ../share/comparison { Policy }
 import ./account { signed_in }
+import ./approvals { ending }
 import ./details { Details }
-import ./employees { sales_rep }
-import ./flags { deciding }
+import ./employees { edit_employee, sales_rep }
+import ./flags { approving, day, deciding }
 import ./imports { employee_id, import_file }
 import ./main { play }
 import ./people { address_of, invited }
@@ -43,6 +44,7 @@ pub fn pry(outsider: TestClient) {
   _ = outsider.post_call(deciding(2, :keep))
   _ = outsider.post_call(Server.reviewers.hand_over(1, 2, Seen.of("Ned"), ""))
   _ = outsider.post_call(Server.removals.confirm(1, 2))
+  _ = outsider.post_call(ending(number: 2))
   _ = outsider.post_call(Server.imports.apply(company, true, Seen.of("")))
   _ = outsider.post_call(starting("Summer review", policy: policy))
 }
@@ -51,13 +53,15 @@ test "only an administrator can tell that an employee has been added" {
   set_time_limit(5m)
   two_worlds.run(play_with_review, worlds => {
     (admin, (mia, _), (sam, _)) = (signed_in("admin"), invited("mia"), invited("sam", :security))
-    admin.send(deciding(2, :withdraw))  // so that Sam has a removal to see
+    admin.send(deciding(2, :withdraw))   // so that Sam has a removal to see
+    admin.send(approving("2027-09-30"))  // and an approval to end
     newcomer = sales_rep("Cy", systems: ["Vault"], manager_id: employee_id(admin, "Mia"))
     _ = worlds.secretly(
       owner: admin,
       outsiders: [copy mia, copy sam, anonymous()],
       () => admin.post_call(Server.employees.add(newcomer)),
     )
+    _ = sam.post_call(ending())
     for outsider in [mia, sam, anonymous()] { pry(outsider) }
   })
 }
@@ -166,5 +170,49 @@ test "a manager can't tell that a removal has been confirmed, even one that they
     confirming = Server.removals.confirm(1, 2)
     _ = worlds.secretly(owner: admin, outsiders: [copy ned], () => admin.post_call(confirming))
     pry(ned)
+  })
+}
+
+fn approve_bo(decider: TestClient, reason: records.NewReason) -> Reply {
+  decider.post_call(Server.flags.decide(1, 2, :keep, reason, through: day("2027-09-30")))
+}
+
+test "a manager who is carried another's approval can't tell who gave it, or why" {
+  set_time_limit(5m)
+  two_worlds.run(play_with_review, worlds => {
+    (admin, (mia, _), (ned, _)) = (signed_in("admin"), invited("mia"), invited("ned"))
+    mia_id = employee_id(admin, "Mia")
+    edit_employee(admin, employee_id(admin, "Bo"), it => it.manager_id = mia_id)
+    carry_over = Server.reviews.start("Summer review", day("2027-03-15"), policy)
+    _ = worlds.secretly_either(
+      owner: admin,
+      outsiders: [copy mia],
+      () => {
+        _ = approve_bo(ned, "On call")
+        admin.send(Server.reviews.close(1))
+        admin.post_call(carry_over)
+      },
+      () => {
+        _ = approve_bo(admin, "Audits")
+        admin.send(Server.reviews.close(1))
+        admin.post_call(carry_over)
+      },
+    )
+    expect mia.send(Server.flags.one(2, 2)).flag.status is :carried
+    pry(mia)
+  })
+}
+
+test "a manager can't tell that an approval has been ended, unless their flag carried it over" {
+  set_time_limit(5m)
+  two_worlds.run(play_with_review, worlds => {
+    (admin, (mia, _), (ned, _)) = (signed_in("admin"), invited("mia"), invited("ned"))
+    _ = approve_bo(ned, "On call")
+    _ = worlds.secretly(
+      owner: admin,
+      outsiders: [copy mia, copy ned],
+      () => admin.post_call(ending(number: 2)),
+    )
+    for outsider in [mia, ned] { pry(outsider) }
   })
 }
