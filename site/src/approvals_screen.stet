@@ -15,20 +15,12 @@ view ApprovalsScreen() at "/approvals" in Shell {
     column("name", "Employee", also_shows: ["title", "department"]),
     column("system", "System", filter: true),
     column("through", "Through"),
-    column(
-      "reason",
-      "Reason",
-      sortable: false,
-      cell_class: "wrap",
-      also_shows: ["decided_by", "decided_by_email"],
-    ),
-    column(
-      "ending_reason",
-      "Ended",
-      sortable: false,
-      cell_class: "wrap",
-      also_shows: ["ended_by", "ended_by_email"],
-    ),
+    column("reason", "Reason", sortable: false, cell_class: "wrap", also_shows: [
+      "decided_by", "decided_by_email",
+    ]),
+    column("ending_reason", "Ended", sortable: false, cell_class: "wrap", also_shows: [
+      "ended_by", "ended_by_email",
+    ]),
   ]
   live table = data_table.table(@rows, approval => "{approval.review}/{approval.number}", @columns)
 
@@ -43,9 +35,13 @@ view ApprovalsScreen() at "/approvals" in Shell {
       </hgroup>
     </header>
     <DataTable table={@table} label="All approvals" empty="No approval is in force.">
-      view cell(approval, field) { <ApprovalCell approval={approval} field={field} on.end={@chosen = approval}/> }
+      view cell(approval, field) {
+        <ApprovalCell approval={approval} field={field} on.end={@chosen = approval}/>
+      }
     </DataTable>
-    if @chosen is some(approval) { <EndDialog approval={approval} on.close={@chosen = none}/> }
+    if @chosen is some(approval) {
+      <EndDialog approval={approval} on.close={@chosen = none}/>
+    }
   </main>
 }
 
@@ -60,9 +56,7 @@ view ApprovalCell(approval: ListedApproval, field: Str, on.end) {
       {approval.reason}
     </TwoLines>
     else => if approval.ended_at is some(moment) {
-      <TwoLines
-        detail="{account_label(approval.ended_by, approval.ended_by_email)}, {locale.date_time(moment)}"
-      >
+      <TwoLines detail="{account_label(approval.ended_by, approval.ended_by_email)}, {locale.date_time(moment)}">
         <span class="badge danger">"Ended"</span>" {approval.ending_reason}"
       </TwoLines>
     } else if approval.is_own {

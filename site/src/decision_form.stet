@@ -17,7 +17,13 @@ pub view DecisionForm(flag: ListedFlag, on.decide) {
   }
 
   fn save(answer: Answer) {
-    await Server.flags.decide(flag.review, flag.number, answer.verdict, answer.reason, through: answer.through)
+    await Server.flags.decide(
+      flag.review,
+      flag.number,
+      answer.verdict,
+      answer.reason,
+      through: answer.through,
+    )
   }
 
   <form
@@ -61,7 +67,12 @@ pub view DecisionForm(flag: ListedFlag, on.decide) {
     <div>
       <label>
         "Don't ask again through"
-        <input type="date" name="through" aria-describedby="through-hint" value={edit @draft.through}/>
+        <input
+          type="date"
+          name="through"
+          aria-describedby="through-hint"
+          value={edit @draft.through}
+        />
       </label>
       <small id="through-hint" class="muted">
         "Optional, for a keep. Later reviews won't ask until after this day in UTC, unless their job or this access changes."

@@ -39,7 +39,9 @@ pub view FlagCard(detail: FlagDetail, on.decide) {
     } else {
       if detail.news is some(news) { <p class="alert warning">{news}</p> }
       if @flag.status is :carried {
-        <p class="alert">"Nobody has to decide this. If you do, your decision replaces the approval."</p>
+        <p class="alert">
+          "Nobody has to decide this. If you do, your decision replaces the approval."
+        </p>
       }
       <DecisionForm flag={@flag} on.decide={await on.decide()}/>
     }

@@ -49,7 +49,9 @@ view FlagLink(flag: ListedFlag) {
 
 view FlagStatus(flag: ListedFlag) {
   if flag.approved_through is some(last_day) {
-    <TwoLines detail="Through {locale.date(last_day)}"><StatusBadge status={flag.status}/></TwoLines>
+    <TwoLines detail="Through {locale.date(last_day)}">
+      <StatusBadge status={flag.status}/>
+    </TwoLines>
   } else {
     <StatusBadge status={flag.status}/>
   }

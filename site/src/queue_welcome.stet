@@ -26,7 +26,12 @@ pub view Welcome(review: Summary, waiting: [Waiting]) {
       <a class="button" href="/reviews/{review.number}">"See the review"</a>
     }
     if review.flagged > 0 {
-      <Progress flagged={review.flagged} kept={review.kept} withdrawn={review.withdrawn} carried={review.carried}/>
+      <Progress
+        flagged={review.flagged}
+        kept={review.kept}
+        withdrawn={review.withdrawn}
+        carried={review.carried}
+      />
     }
   </div>
 }

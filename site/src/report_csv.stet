@@ -7,7 +7,8 @@ pub fn text_of(rows: [ListedFlag]) -> Text {
   var sheet = csv.Writer.for_people(',')
   sheet.write_row([
     "Flag", "Employee", "Department", "Title", "System", "Peer group", "Peers", "Holders", "Asked",
-    "Status", "Decided by", "Decider's address", "Decided at", "Reason", "Approved through", "Carried from",
+    "Status", "Decided by", "Decider's address", "Decided at", "Reason", "Approved through",
+    "Carried from",
   ])
 
   for flag in rows {

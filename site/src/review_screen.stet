@@ -67,7 +67,12 @@ view ReviewScreen(
         <dd>{undecided(@review).with_commas()}</dd>
       </div>
     </dl>
-    <Progress flagged={@review.flagged} kept={@review.kept} withdrawn={@review.withdrawn} carried={@review.carried}/>
+    <Progress
+      flagged={@review.flagged}
+      kept={@review.kept}
+      withdrawn={@review.withdrawn}
+      carried={@review.carried}
+    />
     <ReportTabs review={@review} is_admin={@me.role is :admin}>
       <FlagTable
         rows={@rows}
@@ -102,12 +107,18 @@ view ReportTabs(review: Summary, is_admin: Bool, children: view()) {
   <tabs.Panel id="report">
     match @report {
       :by_flag => children()
-      :by_reviewer => <ReviewerTable review={review.number} is_open={review.closed is none} has_carried={review.carried > 0}/>
+      :by_reviewer => <ReviewerTable
+        review={review.number}
+        is_open={review.closed is none}
+        has_carried={review.carried > 0}
+      />
     }
   </tabs.Panel>
 }
 
-fn undecided(review: Summary) -> Int { review.flagged - review.kept - review.withdrawn - review.carried }
+fn undecided(review: Summary) -> Int {
+  review.flagged - review.kept - review.withdrawn - review.carried
+}
 
 fn describe(review: Summary) -> Text {
   permissions = review.permission_count.with_noun("permission", "permissions")

@@ -49,7 +49,12 @@ view StartForm(usual: Policy) {
     <PolicyFields rare_percent={edit @rare_percent} least_peers={edit @least_peers}/>
     <div class="field">
       <label>
-        <input type="checkbox" name="asks_everything" aria-describedby="everything-hint" checked={edit @asks_everything}/>
+        <input
+          type="checkbox"
+          name="asks_everything"
+          aria-describedby="everything-hint"
+          checked={edit @asks_everything}
+        />
         "Ask about everything"
       </label>
       <small id="everything-hint" class="muted">
@@ -57,7 +62,10 @@ view StartForm(usual: Policy) {
       </small>
     </div>
     if @rare_percent is some(rare_percent) and @least_peers is some(least_peers) {
-      <ForecastCard policy={Policy { least_peers, rare_percent }} asks_everything={@asks_everything}/>
+      <ForecastCard
+        policy={Policy { least_peers, rare_percent }}
+        asks_everything={@asks_everything}
+      />
     }
     <footer>
       <button type="button" on.click={router.push("/reviews")}>"Cancel"</button>
