@@ -71,6 +71,12 @@ fn State.employee_at(self, address: Str) -> Text? {
 // Their former addresses come from the saved row, so that no caller can drop one.
 pub fn State.put_employee(edit self, _admin: Staff, id: Str, take employee: Employee) {
   claim @keeps_address_rules(old self)
+  claim @keeps_ending_rules(old self)
+
+  // No other edit ends an approval.
+  claim every key: FlagKey {
+    if @endings.row(key) != (old @endings).row(key) { @is_outdated(key) }
+  }
 
   if @employees.get(id) is some(saved) {
     if employee.email != saved.email and @flag_asked_of(employee.email, id) is some(key) {
@@ -164,6 +170,7 @@ pub fn State.add_review(edit self, admin: Staff, take review: Review, flags: [Fl
   @reviews.insert(number, review)
   for position, flag in flags {
     invariant has_gained(old self, self, number, flags[..position])
+    invariant has_gained_carries(old self, self, number, carries[..position])
 
     @flags.insert((number, position + 1), flag)
     if carries[position] is some(carry) { @carries.insert((number, position + 1), carry) }

@@ -3,8 +3,9 @@ import fields
 import time
 import extra/text_order
 import server/backend { Now, Tx, User }
-import ./records { NewReason }
+import ./records { FlagKey, NewReason }
 import ./reminders
+import ./roles { Role }
 import ./state { Approval, State, Viewer }
 
 // The employee and their job are as the flag shows them. It's in force unless it has `ended_at`.
@@ -30,6 +31,19 @@ pub ListedApproval is fields.Fields
 
 // Gives those in force and then those ended by hand, each soonest date first and then by name.
 export query list(user: User, db: State, now: Now) -> List<ListedApproval> {
+  claim if user.role < Role.security.rank() { fails }
+  claim if succeeds {
+    every it in result {
+      db.is_fairly_listed((it.review, it.number), it.ended_at is not none, time.date(now))
+    }
+  }
+
+  claim every key: FlagKey {
+    if succeeds and db.is_in_force(key, time.date(now)) {
+      any it in result { (it.review, it.number) == key and it.ended_at is none }
+    }
+  }
+
   viewer = db.viewer(user)
   approvals = db.approvals(viewer, time.date(now)).map(approval => listed(db, viewer, approval))
   approvals.sorted_by(it => (it.ended_at is not none, it.through, text_order.sort_key(it.name)))

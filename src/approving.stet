@@ -18,15 +18,46 @@ fn check_approval_date(verdict: Verdict, through: time.Date, today: time.Date) {
 
 // ## Being in force
 
+// This flag was kept through today or later, and the approval hasn't ended early.
+pub spec fn State.is_in_force(self, key: FlagKey, today: time.Date) -> Bool {
+  @flags.row(key) is not none
+    and @decisions.row(key)?.through is some(last_day)
+    and today <= last_day
+    and @endings.row(key) is none
+    and every later: FlagKey {
+      if key < later and @is_same_permission(key, later) { @decisions.row(later) is none }
+    }
+}
+
 // Whether this flag has an approval that's in force, unless there has been a later decision.
 fn State.is_running(self, key: FlagKey, today: time.Date) -> Bool {
   @decisions.get(key)?.through is some(last_day) and today <= last_day and not @endings.has(key)
 }
 
 fn State.approvals_in_force(self, today: time.Date) -> Map<Permission, FlagKey> {
+  claim @are_in_force(result, today)
+
   // Older decisions make no difference, however many years of them there are.
   oldest = @decisions.all().keys().first_where(key => @is_running(key, today)) else return Map()
   var latest = @latest_decisions(@decisions.all().from(oldest).keys())
+  prove every key: FlagKey {
+    if @is_running(key, today) { oldest <= key }
+  }
+
+  prove every key: FlagKey {
+    if oldest <= key { @covers(latest, key) }
+  }
+
+  prove every _, key in latest {
+    if @is_running(key, today) { @is_in_force(key, today) }
+  }
+
+  prove every key: FlagKey {
+    if @is_in_force(key, today) and @flags.row(key) is some(flag) {
+      latest.get((flag.finding.employee_id, folded(flag.finding.system))) == key
+    }
+  }
+
   latest.retain((_, key) => @is_running(key, today))
   latest
 }
@@ -35,6 +66,16 @@ pub data Approval { key: FlagKey, flag: Flag, decision: Decision, ended: HandEnd
 
 // Returns those in force, and those that were ended by hand.
 pub fn State.approvals(self, viewer: Viewer, today: time.Date) -> List<Approval> {
+  claim if succeeds {
+    every it in result { @is_fairly_listed(it.key, it.ended is not none, today) }
+  }
+
+  claim every key: FlagKey {
+    if succeeds and @is_in_force(key, today) {
+      any it in result { it.key == key and it.ended is none }
+    }
+  }
+
   viewer.check_handles_approvals()
   ended = @endings.all().keys().filter(key => @hand_ending(key) is not none)
   (@approvals_in_force(today).values() + ended).map(key => Approval {
@@ -43,6 +84,10 @@ pub fn State.approvals(self, viewer: Viewer, today: time.Date) -> List<Approval>
     decision: @decisions.get(key) else panic("an approval is a decision"),
     ended: @hand_ending(key),
   })
+}
+
+pub spec fn State.is_fairly_listed(self, key: FlagKey, is_ended: Bool, today: time.Date) -> Bool {
+  if is_ended { @endings.row(key) is some(:by_hand(_)) } else { @is_in_force(key, today) }
 }
 
 fn State.hand_ending(self, key: FlagKey) -> HandEnding? {
@@ -61,6 +106,26 @@ fn State.known_flag(self, key: FlagKey) -> Flag {
 
 // ## Carrying over
 
+// There's a carry just if an approval is in force for this person, job and system, and it's of
+// that.
+spec fn State.is_right_carry(self, carry: Carry?, finding: Finding, today: time.Date) -> Bool {
+  if carry is some(given) {
+    @approves(given.approval, finding, today)
+      and @decisions.row(given.approval)?.through == given.through
+  } else {
+    every key: FlagKey { not @approves(key, finding, today) }
+  }
+}
+
+spec fn State.approves(self, key: FlagKey, finding: Finding, today: time.Date) -> Bool {
+  @is_in_force(key, today)
+    and @flags.row(key)?.finding is some(approved)
+    and approved.employee_id == finding.employee_id
+    and folded(approved.department) == folded(finding.department)
+    and folded(approved.title) == folded(finding.title)
+    and folded(approved.system) == folded(finding.system)
+}
+
 // Returns what each of these flags would carry over, in a review that started today.
 pub fn State.carries_for(
   self,
@@ -69,11 +134,24 @@ pub fn State.carries_for(
   today: time.Date,
   asks_everything: Bool,
 ) -> List<Carry?> {
+  claim result.size == flags.size
+  claim every i, flag in flags {
+    if asks_everything {
+      result[i] is none
+    } else {
+      @is_right_carry(result[i], flag.finding, today)
+    }
+  }
+
   approvals = if asks_everything { Map<Permission, FlagKey>() } else { @approvals_in_force(today) }
   flags.map(flag => @carry_for(flag.finding, approvals))
 }
 
 fn State.carry_for(self, finding: Finding, approvals: Map<Permission, FlagKey>) -> Carry? {
+  claim every today: time.Date {
+    if @are_in_force(approvals, today) { @is_right_carry(result, finding, today) }
+  }
+
   if approvals.is_empty() { return none }  // This saves working out the system's key.
   approval = try approvals.get((finding.employee_id, key_of(finding.system)))
 
@@ -102,6 +180,12 @@ pub fn State.carry(self, viewer: Viewer, key: FlagKey) -> Carry? {
 
 // Returns the flag that starts waiting, if the open review had carried the approval over.
 pub fn State.end_approval(edit self, tx: Tx, key: FlagKey, reason: NewReason) -> FlagKey? {
+  claim succeeds == may_end(old self, key, tx)  // The rules would let this refuse everyone.
+  claim @endings.differs_only_at(old @endings, key)
+  claim if succeeds {
+    @endings.row(key) == Ending.by_hand(HandEnding { reason, made: stamp(tx) })
+  }
+
   viewer = @viewer_for(tx.user_id, tx.role)
   viewer.check_handles_approvals()
   flag = @flag(viewer, key)
@@ -127,28 +211,84 @@ pub fn State.end_approval(edit self, tx: Tx, key: FlagKey, reason: NewReason) ->
   carrier
 }
 
-// The ending is saved, so that changing the directory back revives nothing.
-fn State.end_outdated_approvals(edit self, employee_id: Str) {
-  for key in @outdated_approvals(employee_id) { @endings.put(key, :by_directory) }
+spec fn may_end(db: State, key: FlagKey, tx: Tx) -> Bool {
+  is_by_security(tx)
+    and is_about_someone_else(db, key, tx)
+    and db.is_in_force(key, time.date(tx.now))
 }
 
-fn State.outdated_approvals(self, employee_id: Str) -> List<FlagKey> {
-  approvals = @flags
-    .all_with_key(it => it.employee, employee_id)
-    .keys()
-    .filter(key => @decisions.get(key)?.through is not none and not @endings.has(key))
-  if approvals.is_empty() { return [] }
+// This is an approval whose employee has left, no longer has the system, or has another job than
+// its flag shows.
+spec fn State.is_outdated(self, key: FlagKey) -> Bool {
+  finding = @flags.row(key)?.finding else return false
+  employee = @employees.row(finding.employee_id) else return false
+  @decisions.row(key)?.through is not none
+    and (employee.has_left
+      or not scan_spec.has_system(employee, folded(finding.system))
+      or folded(employee.department) != folded(finding.department)
+      or folded(employee.title) != folded(finding.title))
+}
+
+// It's outdated and has no ending yet.
+spec fn State.is_due_to_end(self, key: FlagKey) -> Bool {
+  @is_outdated(key) and @endings.row(key) is none
+}
+
+// The ending is saved, so that changing the directory back revives nothing.
+fn State.end_outdated_approvals(edit self, employee_id: Str) {
+  claim identical(self, State { ..old self, endings: @endings })
+  claim every key: FlagKey {
+    if old @is_due_to_end(key) and @flags.row(key)?.finding.employee_id == employee_id {
+      @endings.row(key) == Ending.by_directory
+    } else {
+      @endings.row(key) == (old @endings).row(key)
+    }
+  }
+
+  their_flags = @flags.all_with_key(it => it.employee, employee_id).keys()
+  if not their_flags.any(key => @has_unended_approval(key)) { return }
 
   // Calling `holds` for each approval would be too slow for a large import.
   employee = @known_employee(employee_id)
-  held = Set.of(employee.systems.map(system => key_of(system)))
-  job = job_key(employee.department, employee.title)
-  approvals.filter(key => {
-    finding = @known_flag(key).finding
-    employee.has_left
-      or not held.has(key_of(finding.system))
-      or job_key(finding.department, finding.title) != job
-  })
+  held = system_keys(employee)
+  for done, key in their_flags {
+    invariant every other: FlagKey {
+      if old @is_due_to_end(other) and their_flags[..done].has(other) {
+        @endings.row(other) == Ending.by_directory
+      } else {
+        @endings.row(other) == (old @endings).row(other)
+      }
+    }
+
+    if @has_unended_approval(key) and has_moved_on(employee, held, @known_flag(key).finding) {
+      @endings.put(key, :by_directory)
+    }
+  }
+}
+
+fn State.has_unended_approval(self, key: FlagKey) -> Bool {
+  @decisions.get(key)?.through is not none and not @endings.has(key)
+}
+
+fn system_keys(employee: Employee) -> Set<Text> {
+  claim every system: Text { result.has(system) == scan_spec.has_system(employee, system) }
+
+  Set.of(employee.systems.map(system => key_of(system)))
+}
+
+fn has_moved_on(employee: Employee, held: Set<Text>, finding: Finding) -> Bool {
+  employee.has_left
+    or not held.has(key_of(finding.system))
+    or job_key(employee.department, employee.title) != job_key(finding.department, finding.title)
+}
+
+// A loop that puts employees needs this as its invariant.
+pub spec fn State.keeps_ending_rules(self, earlier: State) -> Bool {
+  every key: FlagKey {
+    (if @is_due_to_end(key) { earlier.is_due_to_end(key) })
+      and (@endings.row(key) == earlier.endings.row(key)
+        or (earlier.endings.row(key) is none and @endings.row(key) == Ending.by_directory))
+  }
 }
 
 fn job_key(department: Str, title: Str) -> (Text, Text) { (key_of(department), key_of(title)) }

@@ -89,6 +89,10 @@ pub fn State.decide(
     }
   }
 
+  claim if succeeds and verdict is :withdraw and @flags.row(key) is some(decided) {
+    is_withdrawal(old self, self, decided.finding.employee_id)
+  }
+
   flag = @flag_to_act_on(tx, key)
   if through is some(last_day) { check_approval_date(verdict, last_day, time.date(tx.now)) }
   @decisions.insert(key, Decision { verdict, reason, made: stamp(tx), through })
@@ -97,6 +101,7 @@ pub fn State.decide(
   }
 
   @end_outdated_approvals(flag.finding.employee_id)
+  prove flags_on(self, flag.finding.employee_id).has((key, flag))
 }
 
 spec fn may_decide(db: State, key: FlagKey, tx: Tx) -> Bool {
@@ -272,11 +277,12 @@ spec fn may_confirm(db: State, key: FlagKey, tx: Tx) -> Bool {
 // ## For privacy.stet
 
 // What has become of a flag.
-pub data Fate { key: FlagKey, decision: Decision?, removal: Stamp? }
+pub data Fate { key: FlagKey, decision: Decision?, removal: Stamp?, ending: Ending? }
 
 // No mutation can use this, since the rules couldn't be proved of it.
 pub fn State.suppose(edit self, fate: Fate) {
-  Fate { key, decision, removal } = fate
+  Fate { key, decision, removal, ending } = fate
   if decision is some(made) { @decisions.put(key, made) } else { @decisions.remove(key) }
   if removal is some(made) { @removals.put(key, made) } else { @removals.remove(key) }
+  if ending is some(made) { @endings.put(key, made) } else { @endings.remove(key) }
 }

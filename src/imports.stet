@@ -51,14 +51,14 @@ export mutation apply(
   }
 
   for entry in file.entries {
-    invariant db.keeps_address_rules(old db)
+    invariant db.keeps_address_rules(old db) and db.keeps_ending_rules(old db)
 
     id = ids.get("{entry.details.email}") else panic("everyone has been given an id")
     db.put_employee(admin, id, imported_row(entry, directory.get(id), ids, file.has_managers))
   }
 
   for change in planned.changes {
-    invariant db.keeps_address_rules(old db)
+    invariant db.keeps_address_rules(old db) and db.keeps_ending_rules(old db)
 
     if change.kind is :left and ids.get(change.email) is some(id) {
       employees.mark_as_left(admin, edit db, edit tx, id)

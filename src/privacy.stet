@@ -1,7 +1,9 @@
-// Proves that a manager can't tell whether another's flag has been decided or its removal
-// confirmed, or how, why, when or by whom. Each function asks a query, changes those rows, and asks
-// again. Nothing calls them. Add one for each new query that a manager may use.
-import server/backend { User }
+// Proves that a manager can't tell whether another's flag has been decided, its removal confirmed
+// or its approval ended, or how, why, when or by whom, apart from the date that a flag of their own
+// carries over. Each function asks a query, changes those rows, and asks again. Nothing calls them.
+// Add one for each new query that a manager may use.
+import server/backend { Now, User }
+import ./approvals
 import ./flags
 import ./queue
 import ./records { FlagKey }
@@ -107,5 +109,15 @@ pub fn removal_list_hides(edit db: State, fate: Fate, user: User) -> ProofOnly<B
   before = outcome(() => removals.list(user, db))
   db.suppose(fate)
   after = outcome(() => removals.list(user, db))
+  proof_only(db.shows(user, fate.key) or identical(before, after))
+}
+
+pub fn approval_list_hides(edit db: State, fate: Fate, user: User, now: Now) -> ProofOnly<Bool>
+    fails nothing {
+  claim result
+
+  before = outcome(() => approvals.list(user, db, now))
+  db.suppose(fate)
+  after = outcome(() => approvals.list(user, db, now))
   proof_only(db.shows(user, fate.key) or identical(before, after))
 }

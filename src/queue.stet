@@ -31,12 +31,14 @@ export query mine(user: User, db: State) -> Queue {
   Queue { review: reviews.summary(db, viewer, number), waiting: present(entries) }
 }
 
-// The user may see this flag, and it has the saved one's employee, system and figures.
+// The user may see this flag, it isn't carried over, and it has the saved one's employee, system
+// and figures.
 spec fn is_fairly_shown(shown: Waiting, db: State, user: User) -> Bool {
   key = (db.latest_review(), shown.number)
   saved = db.saved_flag(key)?.finding else return false
   tally = saved.comparison.tally_in(saved.comparison.scope)
   db.shows(user, key)
+    and db.saved_carry(key) is none
     and shown.name == saved.name
     and shown.system == saved.system
     and shown.peers == tally.peers

@@ -116,7 +116,8 @@ pub type Reason = Text
 pub type NewReason = Reason
   where reasons.has_visible_letter_or_digit(it), "A reason needs a visible letter or digit."
 
-// A keep that has a date is an approval, which lasts `through` that day in UTC unless it ends early.
+// A keep that has a date is an approval, which lasts `through` that day in UTC unless it ends
+// early.
 pub data Decision { verdict: Verdict, reason: Reason, made: Stamp, through: time.Date? = none }
 
 pub const max_approval_days = 365

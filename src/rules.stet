@@ -98,6 +98,32 @@ pub State is saved_state.Stored {
             and is_saved_as(found, before, after, number)
         }
       }
+
+      // A new flag is carried over just if an approval is in force for that person, job and system.
+      proved require every key: FlagKey {
+        if before.flags.row(key) is none
+            and before.carries.row(key) is none
+            and after.flags.row(key) is some(flag)
+            and after.reviews.row(key.0)?.asks_everything == false {
+          before.is_right_carry(after.carries.row(key), flag.finding, time.date(tx.now))
+        }
+      }
+
+      // No change outdates an approval, or saves one that's already outdated, without ending it.
+      proved require every key: FlagKey {
+        if before.flags.row(key) is not none and after.is_due_to_end(key) {
+          before.is_due_to_end(key)
+        }
+      }
+
+      // A flag's status goes by these rows alone, so it never changes once its review is closed.
+      proved require every key: FlagKey {
+        if before.reviews.row(key.0)?.closed is not none {
+          after.reviews.row(key.0) == before.reviews.row(key.0)
+            and decisions.row(key) == before.decisions.row(key)
+            and after.carries.row(key) == before.carries.row(key)
+        }
+      }
     }
   }
 }
@@ -137,11 +163,21 @@ fn directory_rules(before: State, after: State, edit tx: Tx) {
 // Whether this change withdraws one of the employee's systems, and does nothing else to them.
 fn is_withdrawal(before: State, after: State, employee_id: Str) -> Bool {
   earlier = before.employees.get(employee_id) else return false
-  after.flags.all_with_key(it => it.employee, employee_id).to_list().any(((key, flag)) => {
+  flags_on(after, employee_id).any(((key, flag)) => {
     not before.decisions.has(key)
       and after.decisions.get(key)?.verdict == :withdraw
       and after.employees.get(employee_id) == earlier.without(flag.finding.system)
   })
+}
+
+fn flags_on(db: State, employee_id: Str) -> List<(FlagKey, Flag)> {
+  claim every key: FlagKey {
+    if db.flags.row(key) is some(flag) and flag.finding.employee_id == employee_id {
+      result.has((key, flag))
+    }
+  }
+
+  db.flags.all_with_key(it => it.employee, employee_id).to_list()
 }
 
 fn review_rules(before: State, after: State, edit tx: Tx) {
