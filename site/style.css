@@ -8,6 +8,11 @@ label [role=combobox] { width: 100% }
 .two-lines { display: grid; min-width: 0; line-height: 1.35 }
 .two-lines > small { color: var(--muted-foreground); font-weight: 400 }
 
+/* On a tablet, an administrator's six links only fit in the bar without their icons. */
+@media (48rem < width < 64rem) {
+  .shell > header > nav svg, .shell > header .wide-only { display: none }
+}
+
 /* Signing in */
 .porch { display: grid; gap: 1.5rem; align-content: center; max-width: 27rem; min-height: 90dvh; margin-inline: auto; padding: 1.5rem }
 .porch > hgroup { display: grid; gap: .4rem; justify-items: center; text-align: center }

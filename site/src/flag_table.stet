@@ -48,11 +48,7 @@ view FlagLink(flag: ListedFlag) {
 }
 
 view FlagStatus(flag: ListedFlag) {
-  if flag.approved_through is some(last_day) {
-    <TwoLines detail="Through {locale.date(last_day)}">
-      <StatusBadge status={flag.status}/>
-    </TwoLines>
-  } else {
+  <TwoLines detail={flag.approved_through.map(day => Text("Through {locale.date(day)}")) else ""}>
     <StatusBadge status={flag.status}/>
-  }
+  </TwoLines>
 }

@@ -17,7 +17,7 @@ view ReviewsScreen() at "/reviews" in Shell {
     column("kept", "Kept"),
     column("withdrawn", "Withdrawn"),
     column("carried", "Carried over"),
-  ]
+  ].filter(it => it.field != "carried" or @summaries.any(review => review.carried > 0))
   live table = data_table.table(@summaries, review => "{review.number}", @columns)
 
   <title>"Reviews"</title>
