@@ -1,6 +1,6 @@
 # Unusual Access Review
 
-An access review that asks managers about only the permissions that few of a person's peers hold. An administrator lists employees, by hand or from a CSV file, and starts a review. Each manager gets a queue of flags, rarest first, and keeps or withdraws each with a reason. Withdrawals wait on a list until someone confirms that the access is gone, and a review can be downloaded for an auditor. NOTES.md has the roles and the rules.
+An access review that asks managers about only the permissions that few of a person's peers hold. An administrator lists employees, by hand or from a CSV file, and starts a review. Each manager gets a queue of flags, rarest first, and keeps or withdraws each with a reason. A keep that has a date is an approval, and later reviews carry it over until then instead of asking again. Withdrawals wait on a list until someone confirms that the access is gone, and a review can be downloaded for an auditor. NOTES.md has the roles and the rules.
 
     ADMIN_EMAIL=you@example.com ADMIN_PASSWORD=a-long-password stet run --watch
 
@@ -9,25 +9,33 @@ Sign in at http://127.0.0.1:8081. To try it, load the sample company under Emplo
 ## For administrators and auditors
 
 - **An auditor should check the download's "Decider's address" column.** Nobody can review their own access under their address with another tag, such as ann+2@ for ann@, but an account at an unrelated address isn't detected. Administrators are trusted: they write the directory, and choose each account's name.
+- **A row that says "Carried over" wasn't decided in that review.** Its decider, address, time and reason are those of the approval, from the review in "Carried from". To have everything looked at afresh, start a review with "Ask about everything".
+- **An import can end approvals for good.** One that changes someone's job, leaves out a system or marks them as having left ends theirs, and correcting it revives none. So read the preview first.
 - **Never give a newcomer an address that someone has used.** Accounts aren't retired, so the newcomer couldn't have their own. With the old one, they'd get its role and decide under its name. An import would also take them for the leaver who had that address.
 - **Commas in an import.** If any systems cell in a file has a semicolon, commas are part of the names throughout that file, as in `Mail;Payroll, read only`. Otherwise they separate systems. Line breaks always do. Systems that are already saved stay as they are, so import a file again if its names were split.
 - **A review can have up to 200,000 flags.** A larger one is refused, and the forecast gives its count beforehand.
 
 ## What's proved, and what's tested
 
-**Proved for every mutation,** in src/rules.stet. All but the last two are also checked on every change.
+**Proved for every mutation,** in src/rules.stet. All but the last five are also checked on every change.
 - The first decision on a flag is never changed or removed.
-- Nobody decides, hands over or confirms the removal of a flag on an employee who has or has had their email address, with any tag or none. An account keeps its address, and no employee or address of theirs is forgotten. A second account under an unrelated address isn't detected.
-- No change leaves a waiting flag asked of one of its subject's addresses, with any tag or none, unless it already was.
+- Nobody decides, hands over, confirms the removal of or ends by hand the approval of a flag on an employee who has or has had their email address, with any tag or none. An account keeps its address, and no employee or address of theirs is forgotten. A second account under an unrelated address isn't detected.
+- No change leaves a flag that can still be decided asked of one of its subject's addresses, with any tag or none, unless it already was.
 - A flag is only decided while its review is open, by whoever was asked, a security reviewer or an administrator. Only an administrator hands one over, and only while it's waiting. Working out whose an address is, once it has been edited or reused, is only tested.
 - A new decision's reason has a visible letter or digit. Which characters those are is only tested.
+- Only a keep has a date, which is 1 to 365 days after the day in UTC on which it's saved.
+- An approval that has ended stays ended. Only a security reviewer or an administrator ends one by hand, with a reason that has a visible letter or digit.
+- A flag is only carried over as its review starts, with its approval's own date, and never in a review that asks about everything. It only starts waiting while its review is open, once that approval has been ended by hand.
 - A withdrawal takes the permission out of the directory, which otherwise only an administrator changes. Only a security reviewer or an administrator confirms its removal, and at most once.
 - Only an administrator starts or closes a review. None starts until the last is closed, and a review only changes by being closed.
-- Each decision and removal, and a review's start and close, is saved with the account that really did it, and the time. That the account then stays, and keeps its name, is only tested.
+- Each decision, removal and ending by hand, and a review's start and close, is saved with the account that really did it, and the time. That the account then stays, and keeps its name, is only tested.
 - Once a review has started, no flag is added to it or removed, and no flag's employee, system or figures change.
 - A new review has at most 200,000 flags.
 - A removal isn't confirmed while the latest decision on that employee and system, in a later review, is to keep it.
 - A new review is saved with just the flags and totals that a scan of the directory gives under its policy, in that order.
+- Unless a review asks about everything, it carries a flag over just if an approval is then in force for that person, job and system. That means that its date hasn't passed, it has no ending, and there's no later decision on the permission.
+- No change leaves an approval without an ending if its employee has left, lacks the system or has another job than its flag shows, unless that was already so.
+- Once a review is closed, none of its flags is decided, or starts or stops being carried over.
 
 **Proved of that scan, for any directory and policy that it doesn't refuse for having too many flags.** src/scan_spec.stet defines the terms, and src/scan.stet has the claims.
 - Each count of peers and holders is exact, and leaves out the person under review and anyone who has left.
@@ -38,28 +46,30 @@ Sign in at http://127.0.0.1:8081. To try it, load the sample company under Emplo
 
 Which names are the same, and which comes first, is only tested. A refusal gives a count that's over the limit, and that the count is right is only tested too.
 
-**Proved of deciding,** in src/decisions.stet: someone who may decide a flag, and gives a valid reason, is never refused. Nor is someone who may confirm a removal. A verdict and its reason are saved as given, and the directory changes only by losing a permission that's withdrawn. That the route passes on what it was sent is only tested.
+**Proved of deciding,** in src/decisions.stet and src/approving.stet: someone who may decide a flag, and gives a valid reason and any valid date, is never refused. Nor is someone who may confirm a removal. An approval can be ended by hand just while it's in force. A verdict, its reason and its date are saved as given, and the directory changes only by losing a permission that's withdrawn. Saving an employee ends only approvals that no longer fit their employee. That the routes pass on what they were sent, and that ending an approval makes its carried flag wait, are only tested.
 
-**Proved of what people are sent,** in src/flags.stet, src/queue.stet, src/removals.stet and src/privacy.stet:
-- A review's list has just the flags that the caller may see. A flag's page and the queue show no others. All three give the saved employee, system and counts, and the two lists keep the saved order. A review's list and a flag's page give the saved verdict and reason too, with the name and address of the account that decided.
+**Proved of what people are sent,** in src/flags.stet, src/queue.stet, src/removals.stet, src/approvals.stet and src/privacy.stet:
+- A review's list has just the flags that the caller may see. A flag's page and the queue show no others. All three give the saved employee, system and counts, and the two lists keep the saved order. A review's list and a flag's page give the saved verdict, reason and date too, with the name and address of the account that decided.
+- For a carried flag, those two give the approval's date. They give its reason, decider, address and time just if the caller may see its flag, and otherwise don't name its review. That they name the right one is only tested. The queue has no carried flag.
 - Only a waiting flag's page says what has since become of its employee.
 - A manager is refused the list of removals. It sets an unconfirmed one aside just while the latest decision on that permission, in a later review, is to keep it, and names that review. Its order, and that it has every withdrawal, are only tested.
-- If a manager wasn't asked about a flag, its decision and removal make no difference to the six queries about flags, reviews, the queue and removals, or to their refusals.
+- A manager is refused the list of approvals. The ones that it gives as in force are just those that are. Its order and details, and that it has every one ended by hand, are only tested.
+- If a manager wasn't asked about a flag, its decision, its removal and its approval's ending make no difference to the seven queries about flags, reviews, the queue, approvals and removals, or to their refusals. This leaves out what a later flag of their own records, which is whether it's carried over and through what date.
 
-These don't cover mutations, mail, timing or a query that's added later. That a fair query is answered at all, and that the queue has just the flags that the caller can decide, are only tested.
+These don't cover mutations, mail, timing or a query that's added later. That a fair query is answered at all, and that the queue has just the waiting flags that the caller can decide, are only tested.
 
 **Checked at run time,** but not proved: the limits on reasons, names and systems, that no two employees or accounts share an address, and that nobody is their own manager.
 
 **Only tested:**
-- That outsiders can't tell anything of a change to the directory, another manager's flags, a hand-over, a removal or an invitation, beyond what NOTES.md says they learn. src/privacy.tests and src/routes.tests compare the replies to queries and mutations with each secret and without it.
-- Signing in, which routes are for administrators, the names and addresses in the list of removals, imports, mail, and everything on the page.
-- The server as a whole. src/model.tests compares it with a plain model on generated actions. On the built program, test/large_company.py reviews 10,000 employees and imports the largest files, and test/huge_review.py tries both sides of the limit on flags.
+- That outsiders can't tell anything of a change to the directory, another manager's flags, a hand-over, an approval, a removal or an invitation, beyond what NOTES.md says they learn. src/privacy.tests and src/routes.tests compare the replies to queries and mutations with each secret and without it.
+- Signing in, which routes are for administrators, the names and addresses in the list of removals, the counts of carried flags, imports, mail, and everything on the page.
+- The server as a whole. src/model.tests compares it with a plain model on generated actions. On the built program, test/large_company.py reviews 10,000 employees and imports the largest files, and test/huge_review.py tries both sides of the limit on flags, and carries flags over at it.
 
 The proofs trust Stet's store, and that its sign-in gives the right user and role. They're about this build's changes, so rows that an earlier build saved aren't checked again.
 
 ## Where things are
 
-- src/records.stet has the saved rows, and src/access.stet and src/decisions.stet say who may see and do what. src/scan.stet turns the directory into flags, and src/proofs/scan.stet has its lemmas. src/routes.stet lists the files that the page calls.
+- src/records.stet has the saved rows, and src/access.stet, src/decisions.stet and src/approving.stet say who may see and do what. src/scan.stet turns the directory into flags, and src/proofs/scan.stet has its lemmas. src/routes.stet lists the files that the page calls.
 - site/src/ is the page, which starts in app.stet. share/ is used by both sides.
 - The page uses Stet's look, data_table, drafts, uploads, icons, dialog, toasts, tabs, menus, tooltips, shortcuts and combobox. It leaves out extra/panes, since the queue's list needn't be resized and has to give way to the flag on a phone. It leaves out extra/diff_view, since an import's preview compares records and not text.
 
@@ -69,6 +79,7 @@ For a hosting service, run `stet release --verify --target x86_64-linux-gnu` and
 - HOST=0.0.0.0 serves other machines, and PORT is 8080 by default. HOSTS lists the names that people call it by, separated by commas, such as notes.example.com or a router's nas.lan or nas.fritz.box. The server refuses any other, apart from an address or a local name such as localhost.
 - STET_BEHIND_PROXY=https says that a proxy in front of it handles TLS. With no proxy, as on a local network, set it to `none`. Passwords and cookies then travel unencrypted.
 - DATA is the folder that it saves in, which has to be on a disk that lasts. After the first start, set DATA_THERE=1, so that it won't start empty if that disk is missing. Back it up with `out/backup --from FOLDER --to NEW_FOLDER`, and never with cp.
+- Back it up before you upgrade to the release that added approvals. That opens the older data as it was, but an earlier release can't open what it saves.
 - For the largest reviews, give it 2 GB of memory. A call about a review may use 1 GiB and save 256 MiB. That's enough to count a million flags, or to save 200,000 whose four names have 200 bytes each. Far past either, the call fails with a message about that limit, and saves nothing.
 - ADMIN_EMAIL and ADMIN_PASSWORD add an admin. Use an address that's yours, since its mail can reset the password. If no admin can sign in, a new address adds another.
 - SMTP is the mail relay's HOST:PORT, and SMTP_LOGIN is user:password@HOST if it needs a login. MAIL_FROM is the sender's address, and SITE_URL is where a mail's links lead.
