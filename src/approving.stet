@@ -106,8 +106,7 @@ fn State.known_flag(self, key: FlagKey) -> Flag {
 
 // ## Carrying over
 
-// There's a carry just if an approval is in force for this person, job and system, and it's of
-// that.
+// `carry` is of the approval in force for this person, job and system, or is none if there's none.
 spec fn State.is_right_carry(self, carry: Carry?, finding: Finding, today: time.Date) -> Bool {
   if carry is some(given) {
     @approves(given.approval, finding, today)

@@ -89,6 +89,7 @@ pub fn State.decide(
     }
   }
 
+  // The proof of the directory's rule needs this.
   claim if succeeds and verdict is :withdraw and @flags.row(key) is some(decided) {
     is_withdrawal(old self, self, decided.finding.employee_id)
   }
