@@ -63,7 +63,7 @@ These don't cover mutations, mail, timing or a query that's added later. That a 
 **Only tested:**
 - That outsiders can't tell anything of a change to the directory, another manager's flags, a hand-over, an approval, a removal or an invitation, beyond what NOTES.md says they learn. src/privacy.tests and src/routes.tests compare the replies to queries and mutations with each secret and without it.
 - Signing in, which routes are for administrators, the names and addresses in the list of removals, the counts of carried flags, imports, mail, and everything on the page.
-- The server as a whole. src/model.tests compares it with a plain model on generated actions. On the built program, test/large_company.py reviews 10,000 employees and imports the largest files, and test/huge_review.py tries both sides of the limit on flags, and carries flags over at it.
+- The server as a whole. src/model.tests compares it with a plain model on generated actions. On the built program, test/large_company.py reviews 10,000 employees and imports the largest files, test/huge_review.py tries both sides of the limit on flags, and test/huge_carry.py carries flags over at that limit.
 
 The proofs trust Stet's store, and that its sign-in gives the right user and role. They're about this build's changes, so rows that an earlier build saved aren't checked again.
 

@@ -1,7 +1,5 @@
 #!/usr/bin/env python3
-"""Tries reviews on both sides of the limit of 200,000 flags, and carrying over at it."""
-import contextlib
-import datetime
+"""Tries reviews on both sides of the limit of 200,000 flags, on the built server."""
 import json
 import urllib.error
 
@@ -63,29 +61,6 @@ def check_long_names():
     check_starts_at_the_limit()
 
 
-def check_carrying_over(approved=1_000):
-    """The first flags are approved, 200 to an employee, and then everyone changes job."""
-    import_in_parts(1_000, 1_000, lambda name: name)
-    first = start_review()
-    through = str(datetime.date.today() + datetime.timedelta(days=100))
-    with contextlib.redirect_stdout(None):
-        for number in range(1, approved + 1):
-            call("flags/decide", review=first, number=number, verdict="keep", reason="Needed.", through=through)
-    call("reviews/close", review=first)
-    import_in_parts(1_000, 1_000, str.upper)
-
-    assert call("reviews/forecast", policy=POLICY)["carried"] == approved
-    second = start_review()
-    call("approvals/end", review=first, number=1, reason="No longer.")
-    assert len(call("approvals/list")) == approved
-    assert sum(it["status"] == "carried" for it in call("flags/list", review=second)) == approved - 1
-    assert len(call("queue/mine")["waiting"]) == 200_000 - approved + 1
-    assert sum(it["carried"] for it in call("reviewers/list", review=second)) == approved - 1
-
-    import_in_parts(1_000, 1_000, lambda name: name.replace("Rep", "Lead"))
-    assert len(call("approvals/list")) == 1
-    assert call("reviews/one", review=second)["carried"] == approved - 1
-
-
-for check in [check_one_employee_too_many, check_far_too_many, check_long_names, check_carrying_over]:
-    on_new_server(check)
+if __name__ == "__main__":
+    for check in [check_one_employee_too_many, check_far_too_many, check_long_names]:
+        on_new_server(check)
