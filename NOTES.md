@@ -2,7 +2,7 @@
 
 ## Open questions
 
-- **Should an approval end if its employee is later given its decider's address?** That edit suggests that they approved their own access, from an account that the directory didn't know was theirs. The ticket says that no other edit ends an approval, so it stays in force. Approvals shows the decider's address, and someone else can end it there.
+None.
 
 ## Rules that must always hold
 
@@ -19,7 +19,8 @@
 11. Nobody is told to switch off a permission whose latest decision was to keep it.
 12. Everything that's saved still opens in a later release, with each decision and reason as it was.
 13. A review skips asking about a rare permission only if, at its start, an approval was in force for that person, job and system.
-14. Each person sees and does only this:
+14. A save decides the open flag and the ticked ones, all or none, and no other. Each of those decisions has the same effects as one that's saved alone.
+15. Each person sees and does only this:
 
 | Who | Sees | Does |
 |-|-|-|
@@ -36,18 +37,25 @@
 - A flag is asked of the employee's manager when the review starts, and only moves if it's handed over. If there's no manager, they've left, or their address is one of the employee's own by rule 1, it's asked of every security reviewer and administrator but the employee.
 - A manager whose address is edited keeps their flags under the old one, unless another employee has or has had it. Those flags never pass to that employee, and reports go on naming the manager. A flag that records only an address, as when it's handed to someone outside the directory, goes with that address.
 - An earlier release may have asked a flag of its subject's address with another tag. That account can't decide it, so it waits for the security team to decide it or hand it over.
-- A permission that was kept is flagged again if it's still rare, and waits unless it's carried over. Each reviewer is shown the last decision on it that they may see, with its review's name.
+- A permission that was kept is flagged again if it's still rare, and waits unless it's carried over. Each reviewer is shown the last decision on it that they may see, with its review's name. Any date there says "Originally approved through", whether or not that approval has ended.
 - A decision gives its account's address beside its name, on the flag's page, in Removals and in the download. So does a confirmed removal, in Removals.
 - A waiting flag says if its employee has left, or no longer has the system, and can still be decided.
 - A manager learns each of their flags' rank in the whole review, the review's totals of employees and permissions, and the counts of holders in the job, the department and the company. They don't hear of another's withdrawal.
 - Security reviewers and administrators see the flags on their own access, with the reasons.
 - A reason with no visible letter or decimal digit is refused, with the cause, and its flag goes on waiting. One that an earlier release saved is still shown.
-- An unsaved decision is kept on the reviewer's device, with its flag, until they save it or sign out.
+- An unsaved decision is kept on the reviewer's device, with its flag, until they save it or sign out. Its ticks aren't.
+
+**One answer for several flags**
+- A waiting flag's form lists, under "Same answer for", the review's other waiting flags that show the same department, title and system. A carried flag has no list, and is in none.
+- By rules 1 and 4, it has only those that the reviewer could decide alone, so never their own access or, for a manager, a flag asked of someone else. Of those it has the first 100, in the review's order.
+- Each line has a tick box and the employee's name, and says what that flag's page does if they've left or no longer have the system. None is ticked at first, and "Tick all" ticks those that are listed at that moment.
+- With any ticked, the button gives the total, as in "Save 3 decisions". Each flag gets a decision of its own, with the same verdict, reason, date, decider and time. The queue then moves on to the next flag that's still waiting.
+- If someone else decides a ticked flag or takes it away, it leaves the list and the total. A save that was sent before the page heard of that is refused whole, with the cause, and what was typed stays.
 
 **Approvals**
 - A keep may have a date, "Don't ask again through", which makes it an approval. It's empty at first, and is shown with the decision. It has to be 1 to 365 days after today. Any other date, or a withdrawal with one, is refused with the cause, and nothing is saved. These days are all in UTC.
 - An approval is in force through its date, unless it ends early, which is for good. It ends when there's a later decision on that employee and system, or when someone ends it by hand.
-- It also ends when the employee leaves, loses the system, or has another department or title than its flag shows. If that's already so when it's saved, it ends at once. Changing back revives nothing, and no other edit ends it.
+- It also ends when the employee leaves, loses the system, or has another department or title than its flag shows. If that's already so when it's saved, it ends at once. Changing back revives nothing, and no other edit ends it, even one that gives the employee its decider's address.
 - Approvals lists those in force, soonest date first and then by the employee's name, as its flag has it. Each has its system, decider, address and reason. Those ended by hand come last, in the same order, with who, when and why, and stay listed after their date.
 - Only one that's in force can be ended by hand, and that takes a reason like a decision's. The original decision stands. If the open review carries it over, that flag starts waiting, and whoever it's asked of is mailed. Expiry and changes to the directory affect only later reviews.
 
@@ -56,7 +64,7 @@
 - It's in no queue, causes no mail and can't be handed over. It can be decided while its review is open, as a waiting flag can, and is then just kept or withdrawn. It doesn't say what has since become of its employee.
 - Its page gives the approval's date, review, decider, address, time and reason, and so does its row in the download. A manager who may not see the original flag gets only the date.
 - The download's last columns are "Approved through", for an approval or a carried flag, and "Carried from".
-- The forecast, a review's totals and the Reviewers tab count carried flags apart from the rest. Progress is out of the flags that aren't carried over.
+- The forecast, a review's totals and the Reviewers tab count carried flags apart from the rest. Progress, in words and in its bar, is out of the flags that aren't carried over. If all are, both show that instead.
 - A review that's started with "Ask about everything" carries nothing over, and says so on its page. Starting it ends no approval. The forecast follows that choice.
 
 **Removals**
