@@ -364,6 +364,31 @@ test "the forecast, the totals and the download count a carried flag apart" with
   })
 }
 
+// Returns how many flags each part of the progress bar stands for, from the left.
+pub fn bar_parts(tab: BrowserTab) -> List<Text> {
+  List.filled_by(tab.count(css(".meter > span")), position => {
+    part = css(".meter > span:nth-child({position + 1})")
+    style = tab.attribute(part, "style") else panic("it has no width")
+    "{tab.attribute(part, "class") else "empty"} {style.replace("flex-grow:", "").replace(";", "").trim()}"
+  })
+}
+
+test "the progress bar leaves out carried flags, unless they're all that there is" with test_tabs {
+  play(() => {
+    (admin, mia) = approved_team()
+    _ = admin.send(starting("Summer"))
+    tab = mia.open_tab("/reviews/2")
+    expect tab.is_visible("All carried over")
+    expect bar_parts(tab) == ["carried 1", "kept 0", "withdrawn 0", "empty 0"]
+
+    admin.send(Server.reviews.close(2))
+    add_bo(admin)
+    tab.visit("/reviews/{admin.send(starting("Autumn"))}")
+    expect tab.is_visible("0 of 1 decided")
+    expect bar_parts(tab) == ["kept 0", "withdrawn 0", "empty 1"]
+  })
+}
+
 test "a carried flag's page gives its approval, and takes a decision" with test_tabs {
   play(() => {
     (admin, mia) = approved_team()

@@ -15,19 +15,20 @@ pub view DueBadge(review: Summary) {
   }
 }
 
-// Nobody has to decide a flag that's carried over, so those are left out of the count.
+// Nobody has to decide a flag that's carried over, so those are left out of the count and the bar.
 pub view Progress(flagged: Int, kept: Int, withdrawn: Int, carried: Int) {
   live asked = flagged - carried
+  live is_all_carried = @asked == 0 and carried > 0
 
   <div class="review-progress">
     <div class="meter" aria-hidden="true">
-      <span class="carried" style.flex-grow="{carried}"></span>
+      if @is_all_carried { <span class="carried" style.flex-grow="{carried}"></span> }
       <span class="kept" style.flex-grow="{kept}"></span>
       <span class="withdrawn" style.flex-grow="{withdrawn}"></span>
       <span style.flex-grow="{@asked - kept - withdrawn}"></span>
     </div>
     <span class="muted">
-      if @asked == 0 and carried > 0 {
+      if @is_all_carried {
         "All carried over"
       } else {
         "{(kept + withdrawn).with_commas()} of {@asked.with_commas()} decided"
