@@ -132,6 +132,16 @@ test "no other edit ends an approval" {
   })
 }
 
+test "an approval stays in force if its employee is given its decider's address" {
+  play(() => {
+    (admin, (sam, _)) = (sales_team(), invited("sam", :security))
+    _ = admin.send(starting("Spring"))
+    sam.send(approving("2027-09-30"))
+    edit_employee(admin, employee_id(admin, "Ann"), it => it.email = address_of("sam"))
+    expect in_force(admin) == ["Ann, Vault, 2027-09-30, sam"]
+  })
+}
+
 test "an approval ends at once if the directory has already moved on, but not if it has moved back" {
   play(() => {
     (admin, (mia, _), is_back) = (sales_team(), invited("mia"), each(false, true))
@@ -403,6 +413,20 @@ test "a carried flag's page gives its approval, and takes a decision" with test_
       and tab.value("Don't ask again through") == ""
     decide_in(tab, "No, withdraw it", "Off the rota")
     expect tab.texts(css(".saved-decision h2")) == ["Earlier, in Spring", "Decision"]
+  })
+}
+
+test "an earlier decision's date is what it was originally approved through" with test_tabs {
+  play(() => {
+    (admin, mia) = approved_team()
+    _ = admin.send(starting("Summer"))
+    admin.send(ending())
+    tab = mia.open_tab("/reviews/2/flags/1")
+    expect tab.texts(css(".saved-decision p")) == ["Originally approved through Sep 30, 2027"]
+    tab.type("Don't ask again through", "2027-12-31")
+    decide_in(tab, "Yes, keep it", "On call")
+    expect tab.texts(css(".saved-decision p"))
+      == ["Originally approved through Sep 30, 2027", "Approved through Dec 31, 2027"]
   })
 }
 

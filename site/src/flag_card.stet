@@ -28,7 +28,7 @@ pub view FlagCard(detail: FlagDetail, on.decide) {
       <SavedDecision heading="Approved in {name}" flag={@flag}/>
     } else {
       if detail.earlier is some(earlier) and detail.earlier_review_name is some(name) {
-        <SavedDecision heading="Earlier, in {name}" flag={earlier}/>
+        <SavedDecision heading="Earlier, in {name}" flag={earlier} is_earlier={true}/>
       }
       if @flag.status is :carried { <SavedDecision heading="Approved earlier" flag={@flag}/> }
     }
@@ -49,7 +49,8 @@ pub view FlagCard(detail: FlagDetail, on.decide) {
   </div>
 }
 
-view SavedDecision(heading: Str, flag: ListedFlag) {
+// An earlier decision's approval may have ended since, so its date isn't given as current.
+view SavedDecision(heading: Str, flag: ListedFlag, is_earlier: Bool = false) {
   <div class="saved-decision">
     <div class="row">
       <h2>{heading}</h2>
@@ -60,7 +61,10 @@ view SavedDecision(heading: Str, flag: ListedFlag) {
         </span>
       }
     </div>
-    if flag.approved_through is some(last_day) { <p>"Approved through {locale.date(last_day)}"</p> }
+    if flag.approved_through is some(last_day) {
+      label = if is_earlier { "Originally approved through" } else { "Approved through" }
+      <p>"{label} {locale.date(last_day)}"</p>
+    }
     if flag.decided_at is not none { <blockquote>{flag.reason}</blockquote> }
   </div>
 }
