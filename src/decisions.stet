@@ -129,6 +129,35 @@ pub fn State.hand_over(edit self, _admin: Staff, tx: Tx, key: FlagKey, account_i
   @flags.put(key, Flag { ..flag, asked: reviewer.email, asked_id: @employee_at(reviewer.email) })
 }
 
+// ## One answer for several flags
+
+// The keys of a flag's department, title and system. Flags are alike if these are the same.
+data Likeness { department: Text, title: Text, system: Text }
+
+fn Likeness.of(finding: Finding) -> Likeness {
+  Likeness {
+    department: key_of(finding.department),
+    title: key_of(finding.title),
+    system: key_of(finding.system),
+  }
+}
+
+// A key is slow to work out, so this starts with the one that most often differs.
+fn Likeness.fits(self, finding: Finding) -> Bool {
+  key_of(finding.system) == @system
+    and key_of(finding.title) == @title
+    and key_of(finding.department) == @department
+}
+
+// Returns the review's other flags that are like this one and that the viewer may see, in order.
+pub fn State.flags_like(self, viewer: Viewer, key: FlagKey, flag: Flag) -> List<FlagKey> {
+  likeness = Likeness.of(flag.finding)
+  @flags.all().under(key.0).filter_map(row => {
+    is_alike = row.read(other => viewer.may_see(other) and likeness.fits(other.finding))
+    if is_alike and row.key() != key { some(row.key()) } else { none }
+  })
+}
+
 // ## Removals
 
 pub data Withdrawal {

@@ -3,6 +3,7 @@ import fields
 import time
 import server/backend { Tx, User }
 import ../share/comparison { Comparison, Policy, Scope }
+import ./alike { AlikeFlag }
 import ./records { Decision, Flag, FlagKey, NewReason, Verdict, key_of }
 import ./state { State, Viewer }
 
@@ -144,6 +145,7 @@ pub data FlagDetail {
   news: Text?,
   obstacle: Text?,
   may_hand_over: Bool,
+  alike: List<AlikeFlag>,
 }
 
 export query one(user: User, db: State, review: Int, number: Int) -> FlagDetail {
@@ -180,6 +182,7 @@ export query one(user: User, db: State, review: Int, number: Int) -> FlagDetail 
     news: db.news(key, flag),
     obstacle: db.obstacle(viewer, key, flag),
     may_hand_over: db.may_hand_over(viewer, key, flag),
+    alike: alike.list(db, viewer, key, flag),
   }
 }
 

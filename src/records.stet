@@ -106,6 +106,8 @@ pub type FlagKey = (Int, Int)
 
 pub const max_flags = 200_000  // in one review
 
+pub const max_alike = 100  // that one answer can cover, besides the flag that's open
+
 pub type Verdict = keep | withdraw
 
 pub type Reason = Text
