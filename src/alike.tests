@@ -1,11 +1,17 @@
-import calls { Seen }
-import server/scenarios { TestClient }
+import calls { ExportCall, Seen }
+import tasks
+import time
+import server/scenarios { TestClient, kill, start }
 import ./account { signed_in }
+import ./approvals { in_force }
 import ./employees { edit_employee }
-import ./flags { deciding }
+import ./flags { day, deciding }
 import ./imports { employee_id, import_file }
 import ./main { play }
 import ./people { invited }
+import ./queue
+import ./records { Verdict }
+import ./removals
 import ./reviewers
 import ./reviews { starting }
 
@@ -120,5 +126,154 @@ test "a list has the first 100 that the reviewer could decide" {
     expect names_on(mia, 102) == List.filled_by(100, i => "P{(i + 1).zero_pad(3)}")
     if each(true, false) { mia.send(deciding(2, :keep)) } else { _ = hand_to_ned(admin, 2) }
     expect names_on(mia, 1) == List.filled_by(100, i => "P{(i + 3).zero_pad(3)}")
+  })
+}
+
+// ## Saving
+
+fn ticking(number: Int, ticked: List<Int>, verdict: Verdict = :keep) -> ExportCall<()> {
+  Server.flags.decide(1, number, verdict, "I checked.", ticked: ticked)
+}
+
+fn approving_with(number: Int, ticked: List<Int>, review: Int = 1) -> ExportCall<()> {
+  Server.flags.decide(review, number, :keep, "On call", through: day("2027-09-30"), ticked: ticked)
+}
+
+fn waiting(reviewer: TestClient) -> List<Int> {
+  reviewer.send(Server.queue.mine()).waiting.map(it => it.number)
+}
+
+fn vault_holders(admin: TestClient) -> List<Text> {
+  admin.send(Server.employees.list())
+    .filter(it => it.systems.has("Vault") or it.systems.has("vault"))
+    .map(it => it.name)
+}
+
+// Returns all that the administrator is shown of the decisions and their effects, but for the time.
+// Removals is in order of time, so that's sorted here.
+fn effects(admin: TestClient) -> List<Text> {
+  admin.send(Server.flags.list(1)).map(it => Text("{it.status.name} {it.decided_by} {it.reason}"))
+    + admin.send(Server.removals.list()).map(it => Text("remove {it.name}")).sorted()
+    + vault_holders(admin)
+    + in_force(admin)
+}
+
+test "decisions that are saved together have the effects of those that are saved one by one" {
+  (verdict, through) =
+    each<(Verdict, time.Date?)>((:keep, none), (:keep, day("2027-09-30")), (:withdraw, none))
+  (leaver, ticked) = (each("Ann", "Bo", "Di"), each<List<Int>>([3, 4], [4, 3], [4]))
+  var outcomes = List<List<Text>>()
+  for is_together in [true, false] {
+    play(() => {
+      (admin, mia) = spring()
+      admin.send(Server.employees.set_left(employee_id(admin, leaver), true))
+      if is_together {
+        mia.send(Server.flags.decide(1, 2, verdict, "OK", through: through, ticked: ticked))
+      } else {
+        for number in [2] + ticked {
+          mia.send(Server.flags.decide(1, number, verdict, "OK", through: through))
+        }
+      }
+
+      outcomes.push(effects(admin))
+    })
+  }
+
+  expect outcomes[0] == outcomes[1]
+}
+
+test "a save is refused whole if any ticked flag couldn't have been listed" {
+  play(() => {
+    (admin, mia) = spring()
+    before = effects(admin)
+    refusals: List<(Int, Text)> = [
+      (1, "because of the tick for Bo. That flag has another job or system."),
+      (5, "because of the tick for Di. That flag has another job or system."),
+      (2, "because of the tick for Ann. That flag was given twice."),
+      (3, "because of the tick for Bo. That flag was given twice."),
+      (99, "since a ticked flag isn't one that's asked of you."),
+    ]
+
+    for (number, cause) in refusals {
+      expect mia.send(ticking(2, [3, number], verdict: :withdraw)) fails e
+        and e.message == "Nothing was saved, {cause}"
+    }
+
+    expect effects(admin) == before
+  })
+}
+
+test "a tick doesn't let anyone decide their own access, or another manager's flag" {
+  play(() => {
+    (admin, mia) = spring()
+    (cy, _) = invited(each("cy", "cy+2"), :admin)
+    expect cy.send(ticking(2, [3, 4])) fails e
+      and e.message.ends_with("Cy. This is your own access, so someone else has to review it.")
+    expect cy.send(ticking(4, [2, 3])) fails e and e.message.starts_with("This is your own access")
+    _ = hand_to_ned(admin, 4)
+    expect mia.send(ticking(2, [3, 4])) fails e
+      and e.message == "Nothing was saved, since a ticked flag isn't one that's asked of you."
+    expect waiting(admin) == [1, 2, 3, 4, 5]
+  })
+}
+
+test "a carried flag has no list, is in none, and can only be decided alone" {
+  play(() => {
+    (admin, mia) = spring()
+    mia.send(approving_with(2, []))
+    admin.send(Server.reviews.close(1))
+    _ = admin.send(starting("Summer"))
+    expect [2, 3].map(number => mia.send(Server.flags.one(2, number)).alike.map(it => it.number))
+      == [[], [4]]
+    for call in [approving_with(2, [3], review: 2), approving_with(3, [4, 2], review: 2)] {
+      expect mia.send(call) fails e and e.message.ends_with("has to be decided alone.")
+    }
+
+    expect waiting(mia) == [1, 3, 4, 5]
+    admin.send(Server.approvals.end(1, 2, "Rota changed"))
+    mia.send(approving_with(3, [4, 2], review: 2))
+    expect waiting(mia) == [1, 5]
+  })
+}
+
+test "one answer covers at most 100 other flags" {
+  play(() => {
+    (_, mia) = large_spring()
+    expect mia.send(ticking(1, List.filled_by(101, i => i + 2))) fails e
+      and e.message == "One answer can cover at most 100 other flags."
+    mia.send(ticking(1, List.filled_by(100, i => i + 3)))
+    expect waiting(mia) == [2]
+  })
+}
+
+test "of two saves at once that share a flag, one decides all of its own and the other none" {
+  play(() => {
+    (admin, mia) = spring()
+    replies = simulate(only: [], () => tasks.map_index(2, i => match i {
+      0 => mia.post_call(ticking(2, [3]))
+      else => admin.post_call(ticking(4, [3], verdict: :withdraw))
+    }))
+
+    expect replies.count(it => it.status() == 200) == 1
+    if replies[0].status() == 200 {
+      expect replies[1].contains("the tick for Bo. mia has already kept this")
+      expect waiting(mia) == [1, 4, 5] and vault_holders(admin) == ["Ann", "Bo", "Cy", "Di"]
+    } else {
+      expect replies[0].contains("the tick for Bo. Admin has already withdrawn this")
+      expect waiting(mia) == [1, 2, 5] and vault_holders(admin) == ["Ann", "Di"]
+    }
+  })
+}
+
+test "a save is all or none, even if the server crashes or its disk fails" {
+  set_time_limit(5m)
+  play(() => {
+    (admin, mia) = spring()
+    reply = simulate(() => mia.post_call(ticking(2, [3, 4], verdict: :withdraw)))
+    kill()
+    start([])
+    outcome = (waiting(mia), vault_holders(admin))
+    expect outcome == ([1, 5], ["Di"])
+      or (reply.end != :status(200) and outcome == ([1, 2, 3, 4, 5], ["Ann", "Bo", "Cy", "Di"]))
   })
 }

@@ -158,6 +158,54 @@ pub fn State.flags_like(self, viewer: Viewer, key: FlagKey, flag: Flag) -> List<
   })
 }
 
+// Gives the open flag and each ticked one a decision of its own. `ticked` has their numbers.
+pub fn State.decide_together(
+  edit self,
+  tx: Tx,
+  key: FlagKey,
+  ticked: [Int],
+  verdict: Verdict,
+  reason: NewReason,
+  through: time.Date?,
+) {
+  if not ticked.is_empty() { @check_ticked(tx, key, ticked) }
+  for number in [key.1] + ticked { @decide(tx, (key.0, number), verdict, reason, through: through) }
+}
+
+// A ticked flag needn't still be among the first that are listed, since another may have started
+// waiting.
+fn State.check_ticked(self, tx: Tx, key: FlagKey, ticked: [Int]) {
+  viewer = @viewer_for(tx.user_id, tx.role)
+  likeness = Likeness.of(@flag_to_act_on(tx, key).finding)
+  if ticked.size > max_alike {
+    fail calls.invalid("One answer can cover at most {max_alike} other flags.")
+  }
+
+  for position, number in ticked {
+    other_key = (key.0, number)
+    other = @flag(viewer, other_key) catch _ {
+      fail calls.not_found("Nothing was saved, since a ticked flag isn't one that's asked of you.")
+    }
+
+    refusal = "Nothing was saved, because of the tick for {other.finding.name}."
+    if @obstacle(viewer, other_key, other) is some(obstacle) {
+      fail calls.forbidden("{refusal} {obstacle}")
+    }
+
+    if @is_carried(key) or @is_carried(other_key) {
+      fail calls.invalid("{refusal} A flag that's carried over has to be decided alone.")
+    }
+
+    if not likeness.fits(other.finding) {
+      fail calls.invalid("{refusal} That flag has another job or system.")
+    }
+
+    if number == key.1 or ticked[..position].has(number) {
+      fail calls.invalid("{refusal} That flag was given twice.")
+    }
+  }
+}
+
 // ## Removals
 
 pub data Withdrawal {

@@ -191,6 +191,7 @@ pub fn history(db: State, viewer: Viewer, employee_id: Str) -> List<ListedFlag> 
   db.flags_about(viewer, employee_id).map(((key, flag)) => listed(db, viewer, key, flag))
 }
 
+// `ticked` has the numbers of the other flags that get the same answer.
 // This needs no `Seen`, since a finding never changes and a second decision is refused.
 export mutation decide(
   edit db: State,
@@ -200,6 +201,7 @@ export mutation decide(
   verdict: Verdict,
   reason: NewReason,
   through: time.Date? = none,
+  ticked: List<Int> = [],
 ) {
-  db.decide(tx, (review, number), verdict, reason, through: through)
+  db.decide_together(tx, (review, number), ticked, verdict, reason, through)
 }

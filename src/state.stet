@@ -17,7 +17,7 @@ import ../share/reasons
 import ./addresses { are_one_persons }
 import ./records {
   Account, Carry, Decision, Employee, Ending, Finding, Flag, FlagKey, HandEnding, NewReason, Review,
-  Stamp, Verdict, key_of, max_approval_days, max_flags,
+  Stamp, Verdict, key_of, max_alike, max_approval_days, max_flags,
 }
 import ./roles { Role }
 import ./scan { Scan }
