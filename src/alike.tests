@@ -1,11 +1,13 @@
 import calls { ExportCall, Seen }
+import csv
 import tasks
+import test_tabs { BrowserTab, css }
 import time
-import server/scenarios { TestClient, kill, start }
+import server/scenarios { TestClient, becomes_true, kill, start, wait }
 import ./account { signed_in }
-import ./approvals { in_force }
+import ./approvals { bar_parts, ending, in_force }
 import ./employees { edit_employee }
-import ./flags { day, deciding }
+import ./flags { day, decide_in, deciding }
 import ./imports { employee_id, import_file }
 import ./main { play }
 import ./people { invited }
@@ -230,7 +232,7 @@ test "a carried flag has no list, is in none, and can only be decided alone" {
     }
 
     expect waiting(mia) == [1, 3, 4, 5]
-    admin.send(Server.approvals.end(1, 2, "Rota changed"))
+    admin.send(ending(number: 2))
     mia.send(approving_with(3, [4, 2], review: 2))
     expect waiting(mia) == [1, 5]
   })
@@ -275,5 +277,223 @@ test "a save is all or none, even if the server crashes or its disk fails" {
     outcome = (waiting(mia), vault_holders(admin))
     expect outcome == ([1, 5], ["Di"])
       or (reply.end != :status(200) and outcome == ([1, 2, 3, 4, 5], ["Ann", "Bo", "Cy", "Di"]))
+  })
+}
+
+// ## Through the page
+
+fn lines(tab: BrowserTab) -> List<Text> { tab.texts(css(".alike li label")) }
+
+fn fill_in(tab: BrowserTab, choice: Str, reason: Str, through: Str = "") {
+  tab.click(choice)
+  tab.type("Reason", reason)
+  tab.type("Don't ask again through", through)
+}
+
+test "nothing is ticked at first, and a save then decides only the open flag" with test_tabs {
+  play(() => {
+    (_, mia) = spring()
+    tab = mia.open_tab("/queue/1/4")
+    expect tab.is_visible("Same answer for") and lines(tab) == ["Ann", "Bo"]
+    for number in [1, 5] {
+      tab.visit("/queue/1/{number}")
+      expect not tab.is_visible("Same answer for") and not tab.is_visible("Tick all")
+    }
+
+    tab.visit("/queue/1/2")
+    expect lines(tab) == ["Bo", "Cy"] and not tab.is_checked("Bo") and not tab.is_checked("Cy")
+    decide_in(tab, "Yes, keep it", "On call")
+    expect waiting(mia) == [1, 3, 4, 5] and tab.is_visible("Saved your decision on Ann.")
+  })
+}
+
+test "ticking all gives each flag an approval of its own, and the queue moves past them"
+    with test_tabs {
+  play(() => {
+    (admin, mia) = spring()
+    tab = mia.open_tab("/queue/1/2")
+    tab.click("Tick all")
+    fill_in(tab, "Yes, keep it", "On call", through: "2027-09-30")
+    tab.click("Save 3 decisions")
+    expect tab.address() == "/queue/1/5" and tab.texts(css("aside strong")) == ["Bo", "Di"]
+    expect waiting(mia) == [1, 5] and tab.is_visible("Saved your decisions on Ann and 2 others.")
+
+    tab.visit("/reviews/1")
+    tab.click("Download CSV")
+    kept = csv.rows(tab.downloads()[0].text(), ',').filter(row => row[9] == "Kept")
+    expect kept.size == 3
+      and kept.all(
+        row => row[10..15] == ["mia", "mia@example.com", kept[0][12], "On call", "2027-09-30"]
+      )
+
+    expect in_force(admin).size == 3
+    admin.send(ending(number: 3))
+    expect in_force(admin) == ["Ann, Vault, 2027-09-30, mia", "Cy, vault, 2027-09-30, mia"]
+  })
+}
+
+test "a withdrawal takes the system from just those who were ticked" with test_tabs {
+  play(() => {
+    (admin, mia) = spring()
+    tab = mia.open_tab("/queue/1/2")
+    tab.click("Cy")
+    fill_in(tab, "No, withdraw it", "Off the rota")
+    tab.click("Save 2 decisions")
+    expect vault_holders(admin) == ["Bo", "Di"]
+    expect admin.send(Server.removals.list()).map(it => (it.name, it.removed_at, it.kept_in))
+      == [("Ann", none, none), ("Cy", none, none)]
+    expect tab.address() == "/queue/1/3" and tab.is_visible("2 of 15 peers hold Vault")
+    expect not tab.is_visible("Same answer for") and tab.is_visible("Save decision")
+  })
+}
+
+test "a refusal gives the cause, and leaves what was typed and ticked" with test_tabs {
+  play(() => {
+    (_, mia) = spring()
+    tab = mia.open_tab("/queue/1/2")
+    for name in ["Bo", "Cy"] { tab.click(name) }
+    (choice, reason, cause) = each(
+      ("Yes, keep it", ".", "A reason needs a visible letter or digit."),
+      ("No, withdraw it", "Off the rota", "Only a keep can have a date. Clear it to withdraw."),
+    )
+
+    fill_in(tab, choice, reason, through: "2027-09-30")
+    tab.click("Save 3 decisions")
+    expect tab.texts(css(".field-error")) == [cause] and waiting(mia) == [1, 2, 3, 4, 5]
+    expect tab.value("Reason") == reason and tab.value("Don't ask again through") == "2027-09-30"
+    expect tab.is_checked(choice) and tab.is_checked("Bo") and tab.is_checked("Cy")
+  })
+}
+
+test "those who have left or changed job are listed and kept, but get no approval" with test_tabs {
+  play(() => {
+    (admin, mia) = spring()
+    admin.send(Server.employees.set_left(employee_id(admin, "Bo"), true))
+    edit_employee(admin, employee_id(admin, "Cy"), it => it.title = "Lead")
+    tab = mia.open_tab("/reviews/1/flags/2")
+    expect lines(tab) == ["Bo", "Cy"]
+    expect tab.texts(css(".alike small")) == ["Bo has left the company since this review started."]
+    tab.click("Tick all")
+    fill_in(tab, "Yes, keep it", "On call", through: "2027-09-30")
+    tab.click("Save 3 decisions")
+    expect mia.send(Server.flags.list(1)).filter(it => it.status is :kept).size == 3
+    expect tab.is_visible("Kept") and in_force(admin) == ["Ann, Vault, 2027-09-30, mia"]
+  })
+}
+
+test "a carried flag is left out of the list and the bar, and its approval can end" with test_tabs {
+  play(() => {
+    (admin, mia) = spring()
+    mia.send(approving_with(2, []))
+    admin.send(Server.reviews.close(1))
+    wait(24h)
+    _ = admin.send(starting("Summer"))
+    tab = mia.open_tab("/reviews/2/flags/2")
+    expect tab.is_visible("Save decision") and not tab.is_visible("Same answer for")
+    tab.visit("/")
+    expect tab.is_visible("0 of 4 decided")
+      and bar_parts(tab) == ["kept 0", "withdrawn 0", "empty 4"]
+
+    tab.visit("/queue/2/3")
+    expect lines(tab) == ["Cy"]
+    tab.click("Cy")
+    fill_in(tab, "Yes, keep it", "On call")
+    tab.click("Save 2 decisions")
+    tab.visit("/")
+    expect tab.is_visible("2 of 4 decided")
+      and bar_parts(tab) == ["kept 2", "withdrawn 0", "empty 2"]
+
+    admin.send(ending(number: 2))
+    tab.visit("/queue/2/2")
+    expect tab.texts(css(".saved-decision h2")) == ["Earlier, in Spring"]
+    expect tab.is_visible("Originally approved through Sep 30, 2027")
+  })
+}
+
+test "ticking all of a full list saves 101 decisions" with test_tabs {
+  play(() => {
+    (_, mia) = large_spring()
+    tab = mia.open_tab("/queue/1/1")
+    expect lines(tab) == List.filled_by(100, i => "P{(i + 2).zero_pad(3)}")
+    tab.click("Tick all")
+    fill_in(tab, "Yes, keep it", "On call")
+    tab.click("Save 101 decisions")
+    expect waiting(mia) == [102] and tab.address() == "/queue/1/102"
+  })
+}
+
+test "a tick can be taken back, and doesn't follow the reviewer to another flag" with test_tabs {
+  play(() => {
+    tab = spring().1.open_tab("/queue/1/2")
+    for label in ["Tick all", "Bo"] { tab.click(label) }
+    expect tab.is_visible("Save 2 decisions") and not tab.is_checked("Tick all")
+    for label in ["Tick all", "Tick all"] { tab.click(label) }
+    expect tab.is_visible("Save decision") and not tab.is_checked("Cy")
+
+    tab.click("Cy")
+    tab.type("Reason", "On call")
+    tab.click("Next flag")
+    expect lines(tab) == ["Ann", "Cy"] and not tab.is_checked("Cy")
+    tab.click("Previous flag")
+    tab.click("Bo")
+    tab.reload()
+    expect tab.value("Reason") == "On call" and tab.is_visible("Save decision")
+    expect not tab.is_checked("Bo") and not tab.is_checked("Cy")
+  })
+}
+
+test "a flag that joins the list after all were ticked isn't ticked, or decided" with test_tabs {
+  play(() => {
+    (admin, mia) = large_spring()
+    tab = mia.open_tab("/queue/1/1")
+    tab.click("Tick all")
+    admin.send(deciding(2, :keep))
+    expect becomes_true(15s, () => lines(tab).has("P102"))
+    fill_in(tab, "No, withdraw it", "Off the rota")
+    tab.click("Save 100 decisions")
+    expect waiting(mia) == [102] and vault_holders(admin) == ["P002", "P102"]
+  })
+}
+
+test "a reviewer who is overtaken on a ticked flag is told, and can save the rest" with test_tabs {
+  play(() => {
+    (admin, mia) = spring()
+    tab = mia.open_tab("/queue/1/2")
+    tab.click("Tick all")
+    fill_in(tab, "Yes, keep it", "On call")
+    tab.set_network(:late_request(2s))
+    tab.click("Save 3 decisions")
+    is_decided = each(true, false)
+    if is_decided { admin.send(deciding(3, :withdraw)) } else { _ = hand_to_ned(admin, 3) }
+    wait(15s)
+    tab.set_network(:ok)
+    expect tab.has_text(
+      css("form"),
+      if is_decided {
+        "the tick for Bo. Admin has already withdrawn"
+      } else {
+        "a ticked flag isn't"
+      },
+    )
+
+    expect waiting(mia) == [1, 2, 4, 5] and tab.value("Reason") == "On call"
+    tab.click("Save 2 decisions")
+    expect waiting(mia) == [1, 5]
+  })
+}
+
+test "a save whose reply is lost is made once, and the queue still moves past its flags"
+    with test_tabs {
+  set_time_limit(5m)
+  play(() => {
+    (_, mia) = spring()
+    tab = mia.open_tab("/queue/1/2")
+    tab.click("Tick all")
+    fill_in(tab, "Yes, keep it", "On call")
+    tab.set_network(each(:lost_request(1), :lost_reply(1), :repeat(5s)))
+    tab.click("Save 3 decisions")
+    wait(45s)
+    expect tab.address() == "/queue/1/5" and not tab.has_text(css("body"), "already")
+    expect waiting(mia) == [1, 5]
   })
 }

@@ -3,13 +3,20 @@
 import drafts
 import editing { Draft }
 import time
+import ../../src/alike { AlikeFlag }
 import ../../src/flags { ListedFlag }
 import ../../src/records { NewReason, Verdict }
+import ./alike_list { AlikeList }
 
 data Answer { verdict: Verdict, reason: NewReason, through: time.Date? }
 
-pub view DecisionForm(flag: ListedFlag, on.decide) {
+// `on.decide` is given the numbers of the other flags that got the same answer.
+pub view DecisionForm(flag: ListedFlag, alike: [AlikeFlag], on.decide: List<Int>) {
   var draft = Draft<Answer>.blank()
+  var ticks = Set<Int>()
+
+  // A flag leaves the list if someone else decides it, and its tick then counts for nothing.
+  live ticked = alike.map(other => other.number).filter(number => @ticks.has(number))
 
   fn add_to_reason(sentence: Text) {
     reason = "{@draft.reason.text().trim()} {sentence}."
@@ -23,6 +30,7 @@ pub view DecisionForm(flag: ListedFlag, on.decide) {
       answer.verdict,
       answer.reason,
       through: answer.through,
+      ticked: @ticked,
     )
   }
 
@@ -30,9 +38,10 @@ pub view DecisionForm(flag: ListedFlag, on.decide) {
     edits={edit @draft}
     key="{flag.review}/{flag.number}"
     on.submit={
+      others = copy @ticked
       await save(form)
       form.reset()
-      await on.decide()
+      await on.decide(others)
     }
   >
     <fieldset>
@@ -78,10 +87,13 @@ pub view DecisionForm(flag: ListedFlag, on.decide) {
         "Optional, for a keep. Later reviews won't ask until after this day in UTC, unless their job or this access changes."
       </small>
     </div>
+    if not alike.is_empty() { <AlikeList flags={alike} ticks={edit @ticks}/> }
     // The queue's buttons and keys leave by code, which would otherwise discard what's typed.
     <drafts.Autosave name="/decision/{flag.review}/{flag.number}"/>
     <div class="row">
-      <button class="primary">"Save decision"</button>
+      <button class="primary">
+        if @ticked.is_empty() { "Save decision" } else { "Save {@ticked.size + 1} decisions" }
+      </button>
       <small class="muted">"The first decision saved is final."</small>
     </div>
   </form>

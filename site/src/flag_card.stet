@@ -8,7 +8,7 @@ import ./evidence { Evidence }
 import ./flag_parts { StatusBadge, account_label }
 import ./hand_over { HandOver }
 
-pub view FlagCard(detail: FlagDetail, on.decide) {
+pub view FlagCard(detail: FlagDetail, on.decide: List<Int>) {
   live flag = detail.flag
 
   <title>"{@flag.name} · {@flag.system}"</title>
@@ -43,7 +43,7 @@ pub view FlagCard(detail: FlagDetail, on.decide) {
           "Nobody has to decide this. If you do, your decision replaces the approval."
         </p>
       }
-      <DecisionForm flag={@flag} on.decide={await on.decide()}/>
+      <DecisionForm flag={@flag} alike={detail.alike} on.decide={await on.decide(value)}/>
     }
     <drafts.UnsavedDrafts/>
   </div>

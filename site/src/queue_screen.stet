@@ -97,9 +97,10 @@ view QueuedFlag(review: Int, number: Int) at "/queue/{review}/{number}" in Queue
   ]
   var listener = shortcuts.Listener()
 
-  fn go(move: Move) {
-    if @mine.review?.number == review
-        and neighbor(shown(@mine.waiting, @showing), number, move) is some(other) {
+  // The queue may still have the flags that have just been `decided`.
+  fn go(move: Move, decided: [Int] = []) {
+    waiting = shown(@mine.waiting, @showing).filter(flag => not decided.has(flag.number))
+    if @mine.review?.number == review and neighbor(waiting, number, move) is some(other) {
       router.push("/queue/{review}/{other}")
     } else {
       router.push("/")
@@ -131,11 +132,16 @@ view QueuedFlag(review: Int, number: Int) at "/queue/{review}/{number}" in Queue
     <FlagCard
       detail={@detail}
       on.decide={
-        toasts.show("Saved your decision on {@detail.flag.name}.", kind: :success, duration: 3s)
-        go(:next)
+        toasts.show(saved_message(@detail.flag.name, value.size), kind: :success, duration: 3s)
+        go(:next, decided: value)
       }
     />
   </div>
+}
+
+fn saved_message(name: Str, others: Int) -> Text {
+  if others == 0 { return "Saved your decision on {name}." }
+  "Saved your decisions on {name} and {others.with_noun("other", "others")}."
 }
 
 // This wraps around, so that a flag that was skipped comes up again.

@@ -1,0 +1,37 @@
+// The other flags that a reviewer can tick, to give them the same answer.
+import ../../src/alike { AlikeFlag }
+
+// `ticks` has the ticked flags' numbers. They aren't stored with an unsaved decision.
+pub view AlikeList(flags: [AlikeFlag], edit ticks: Set<Int>) {
+  fn tick(number: Int, is_ticked: Bool) {
+    if is_ticked { _ = @ticks.add(number) } else { _ = @ticks.swap_remove(number) }
+  }
+
+  <fieldset class="alike" data-never-store="">
+    <legend>"Same answer for"</legend>
+    <label class="all">
+      <input
+        type="checkbox"
+        checked={flags.all(flag => @ticks.has(flag.number))}
+        on.change={for flag in flags { tick(flag.number, checked) }}
+      />
+      "Tick all"
+    </label>
+    <ul>
+      for flag in flags {
+        <li>
+          <label>
+            <input
+              type="checkbox"
+              aria-describedby={if flag.news is not none { "news-{flag.number}" }}
+              checked={@ticks.has(flag.number)}
+              on.change={tick(flag.number, checked)}
+            />
+            {flag.name}
+          </label>
+          if flag.news is some(news) { <small id="news-{flag.number}" class="warning">{news}</small> }
+        </li>
+      }
+    </ul>
+  </fieldset>
+}
