@@ -72,6 +72,8 @@ type Action =
   | retitle(Who)
   | start_audit
   | next_day
+  | tick_one(Login, Number, Number, Verdict)  // The open flag comes first.
+  | tick_all(Login, Number, Verdict, Days?)
 
 // ## The model
 
@@ -212,6 +214,22 @@ fn Model.may_decide(self, login: Login, flag: ModelFlag) -> Bool {
   @is_undecided(flag) and @sees(login, flag) and not @is_own(login, flag)
 }
 
+// Returns the numbers of the flags under "Same answer for". There are never as many as 100.
+fn Model.alike(self, login: Login, number: Int) -> List<Int> {
+  open = @flags.get(number - 1) else return []
+  var found = List<Int>()
+  for position, other in @flags {
+    if position + 1 != number
+        and [open, other].all(it => it.carried is none and @may_decide(login, it))
+        and (other.who.department, other.title, other.system)
+          == (open.who.department, open.title, open.system) {
+      found.push(position + 1)
+    }
+  }
+
+  found
+}
+
 fn Model.takes_anothers_account(self, who: Who, login: Login) -> Bool {
   @workers[Int(who)].address() != login.address
     and @workers.any(it => it.who != who and it.addresses.has(login.address))
@@ -250,6 +268,11 @@ fn Model.allows(self, action: Action) -> Bool {
       and login.role != :manager
       and @is_in_force(approval)
       and not @is_own(login, approval.flag)
+    :tick_one(login, number, other, verdict) =>
+      @allows(:decide(login, number, verdict)) and @alike(login, number).has(other)
+    :tick_all(login, number, verdict, none) => @allows(:decide(login, number, verdict))
+    :tick_all(login, number, verdict, some(days)) =>
+      verdict == :keep and @allows(:approve(login, number, days))
     :start_audit => @allows(:start_review(2))
     :toggle(_, _) | :fay_leaves_or_returns | :disable_or_enable(_) | :crash => true
     :retitle(_) | :next_day => true
@@ -335,6 +358,13 @@ fn Model.apply(edit self, action: Action) {
     :retitle(who) => @workers[Int(who)].title = other_title(@workers[Int(who)].title)
     :start_audit => @start(2, false)
     :next_day => @today += 1
+    :tick_one(login, number, other, verdict) => for chosen in [number, other] {
+      @decide(login, chosen, verdict, none)
+    }
+    :tick_all(login, number, verdict, days) => {
+      (numbers, through) = ([number] + @alike(login, number), days.map(it => @today + it))
+      for chosen in numbers { @decide(login, chosen, verdict, through) }
+    }
   }
 
   for edit approval in @approvals {
@@ -418,6 +448,14 @@ fn Company.apply(edit self, action: Action, model: Model) {
     :retitle(who) => edit_employee(@admin, @ids[Int(who)], it => it.title = other_title(it.title))
     :start_audit => @start(2, true)
     :next_day => wait(24h)
+    :tick_one(login, number, other, verdict) => @client(login)
+      .send(Server.flags.decide(review, number, verdict, "I checked.", ticked: [other]))
+    :tick_all(login, number, verdict, days) => {
+      (through, ticked) = (days.map(it => date_of(model.today + it)), model.alike(login, number))
+      @client(login).send(
+        Server.flags.decide(review, number, verdict, "I checked.", through: through, ticked: ticked)
+      )
+    }
   }
 }
 
@@ -434,6 +472,11 @@ fn expect_same_view(company: Company, model: Model, login: Login) {
   for position, flag in model.flags {
     if model.may_decide(login, flag) and flag.carried is none { waiting.push(position + 1) }
     if not model.sees(login, flag) { continue }
+    if model.flags.count(it => it.system == flag.system) > 1 {
+      expect client.send(Server.flags.one(model.review, position + 1)).alike.map(it => it.number)
+        == model.alike(login, position + 1)
+    }
+
     status = match flag.verdict {
       some(:keep) => "kept"
       some(:withdraw) => "withdrawn"
@@ -556,6 +599,19 @@ test "they agree as approvals expire, are ended and are replaced" with scenarios
       :start_review(2),
     ]
   )
+}
+
+// Flags 3 and 4 are on the Vault of Ann and Cy, who are both Sales Reps.
+test "they agree on one answer for several flags, whoever gives it" with scenarios {
+  set_time_limit(5m)
+  login = each(Login.ann_tagged, :bo, :cy, :di)
+  compare([
+    :tick_one(login, 3, 2, :keep), :tick_one(login, 4, 4, :keep), :hand_over(:ann, 4, :eve),
+    :hand_over(:ann, 4, :di), :tick_all(login, 4, :withdraw, 1), :tick_all(login, 4, :keep, 2),
+    :close_review, :start_review(2), :tick_one(:bo, 3, 4, :keep), :end_approval(:bo, 1),
+    :tick_one(:bo, 3, 4, :keep), :end_approval(:bo, 2), :retitle(:cy),
+    :tick_all(:bo, 3, :withdraw, none), :confirm(:bo, 4),
+  ])
 }
 
 // The first try is refused, since the address's account is still enabled.

@@ -42,6 +42,7 @@ fn play_with_review(scene: fn()) {
 pub fn pry(outsider: TestClient) {
   _ = outsider.post_call(Server.flags.one(1, 2))
   _ = outsider.post_call(deciding(2, :keep))
+  _ = outsider.post_call(Server.flags.decide(1, 1, :keep, "I checked.", ticked: [2]))
   _ = outsider.post_call(Server.reviewers.hand_over(1, 2, Seen.of("Ned"), ""))
   _ = outsider.post_call(Server.removals.confirm(1, 2))
   _ = outsider.post_call(ending(number: 2))
@@ -214,5 +215,23 @@ test "a manager can't tell that an approval has been ended, unless their flag ca
       () => admin.post_call(ending(number: 2)),
     )
     for outsider in [mia, ned] { pry(outsider) }
+  })
+}
+
+test "a manager can't tell what becomes of another's flag that's like one of their own" {
+  set_time_limit(5m)
+  two_worlds.run(play, worlds => {
+    (admin, (mia, _)) = (signed_in("admin"), invited("mia"))
+    import_file(admin, company.replace("Ledger", "Vault"))
+    _ = admin.send(starting("Spring review", policy: Policy { least_peers: 1, rare_percent: 50 }))
+    expect admin.send(Server.flags.one(1, 1)).alike.map(it => it.name) == ["Bo"]
+    id = employee_id(admin, "Bo")
+    _ = worlds.secretly(owner: admin, outsiders: [copy mia], () => {
+      admin.send(Server.employees.set_left(id, true))
+      admin.post_call(deciding(2, :withdraw))
+    })
+
+    _ = mia.post_call(Server.flags.one(1, 1))
+    pry(mia)
   })
 }
