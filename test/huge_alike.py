@@ -1,0 +1,39 @@
+#!/usr/bin/env python3
+"""Saves one answer for 101 flags in a review of 200,000, on the built server."""
+import datetime
+
+from huge_review import start_review
+from large_company import HEADER, call, on_new_server, row_of
+
+
+def import_teams(spell):
+    """There are 1,000 in one job. Each fifth of them shares 200 systems that nobody else has."""
+    for first in range(0, 1_000, 50):
+        systems = [spell(f"{first // 200}-{it}") for it in range(200)]
+        rows = [row_of(f"p{first + it}", spell("Sales"), spell("Rep"), systems) for it in range(50)]
+        text = HEADER + "".join(rows)
+        seen = call("imports/preview", text=text, is_everyone=False)["digest"]
+        call("imports/apply", text=text, is_everyone=False, seen=seen)
+
+
+def answer_all(review, number, **answer):
+    """Returns how many other flags were listed."""
+    ticked = [it["number"] for it in call("flags/one", review=review, number=number)["alike"]]
+    call("flags/decide", review=review, number=number, reason="ж" * 1_000, ticked=ticked, **answer)
+    return len(ticked)
+
+
+def check_one_answer(spell):
+    import_teams(spell)
+    review = start_review()
+    through = str(datetime.date.today() + datetime.timedelta(days=100))
+    assert answer_all(review, 1, verdict="keep", through=through) == 100
+    assert answer_all(review, 2, verdict="withdraw") == 100
+    assert answer_all(review, 200_000, verdict="withdraw") == 100
+
+    totals = call("reviews/one", review=review)
+    assert (totals["flagged"], totals["kept"], totals["withdrawn"]) == (200_000, 101, 202)
+    assert len(call("approvals/list")) == 101 and len(call("removals/list")) == 202
+
+
+on_new_server(check_one_answer, lambda name: name.ljust(100, "ж"))
