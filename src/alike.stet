@@ -1,24 +1,89 @@
 // The other flags that one answer can cover, which a flag's form lists under "Same answer for".
+part proofs/alike
+
+import server/backend { User }
 import ./records { Flag, FlagKey, max_alike }
-import ./state { State, Viewer }
+import ./state { State, Viewer, are_ascending }
 
 pub data AlikeFlag { key number: Int, name: Text, news: Text? }
 
-// Gives the first of those that are like this flag and are in the viewer's queue, if it is too.
+// The list has the first 100 flags that the user could decide along with this one, in order.
+pub spec fn is_fair_list(shown: [AlikeFlag], db: State, user: User, key: FlagKey) -> Bool {
+  shown.size <= 100
+    and (every it in shown {
+      is_offered(db, user, key, it.number)
+        and it.name == db.saved_flag((key.0, it.number))?.finding.name
+    })
+    and (every i in 1..shown.size { shown[i - 1].number < shown[i].number })
+    and every number: Int {
+      if is_offered(db, user, key, number) {
+        (any it in shown { it.number == number })
+          or (shown.size == 100 and shown[99].number < number)
+      }
+    }
+}
+
+spec fn is_offered(db: State, user: User, key: FlagKey, number: Int) -> Bool {
+  opaque
+
+  db.awaits(user, key) and db.awaits(user, (key.0, number)) and db.are_alike(key, (key.0, number))
+}
+
 pub fn list(db: State, viewer: Viewer, key: FlagKey, flag: Flag) -> List<AlikeFlag> {
-  if not db.is_in_queue(viewer, key, flag) { return [] }
-  var found = List<AlikeFlag>()
-  for other_key in db.flags_like(viewer, key, flag) {
-    if found.size == max_alike { break }
-    other = db.flag(viewer, other_key)
-    if db.is_in_queue(viewer, other_key, other) {
-      found.push(AlikeFlag {
-        number: other_key.1,
-        name: other.finding.name,
-        news: db.news(other_key, other),
-      })
+  proved require db.saved_flag(key) == flag
+  claim every user: User {
+    if db.viewer(user) returns caller and caller == viewer { is_fair_list(result, db, user, key) }
+  }
+
+  keys = listed_keys(db, viewer, key, flag)
+  lines = keys.map(other => line(db, viewer, other))
+  prove every user: User {
+    if db.viewer(user) returns caller and caller == viewer { is_fair_list(lines, db, user, key) }
+  } by {
+    prove every other: FlagKey { db.awaits(user, other) == db.is_queued(viewer, other) }
+    fair_lines(lines, keys, db, user, viewer, key)
+  }
+
+  lines
+}
+
+fn listed_keys(db: State, viewer: Viewer, key: FlagKey, flag: Flag) -> List<FlagKey> {
+  proved require db.saved_flag(key) == flag
+  claim are_first_queued(result, db, viewer, key)
+
+  if db.if_queued(viewer, key) is none { return [] }
+  keys = db.flags_like(viewer, key, flag)
+  queued = keys.map(other => db.if_queued(viewer, other))
+  prove every i in 0..keys.size {
+    queued[i] == if db.is_queued(viewer, keys[i]) { some(keys[i]) } else { none }
+  }
+
+  first_present(queued)
+}
+
+// This is kept apart from the State, since privacy.stet's proof can't follow that into a filter.
+fn first_present(keys: [FlagKey?]) -> List<FlagKey> {
+  proved require every j in 0..keys.size {
+    every i in 0..j {
+      if keys[i] is some(a) and keys[j] is some(b) { a.1 < b.1 }
     }
   }
 
-  found
+  claim result.size <= 100 and are_ascending(result)
+  claim every key in result { keys.has(key) }
+  claim every it in keys {
+    if it is some(key) {
+      result.has(key) or (result.size == 100 and result[99].1 < key.1)
+    }
+  }
+
+  var present = keys.filter_map(it => it)
+  prove are_ascending(present)
+  present.truncate(max_alike)
+  present
+}
+
+fn line(db: State, viewer: Viewer, key: FlagKey) -> AlikeFlag {
+  flag = db.flag(viewer, key) catch _ { panic("only a flag that the viewer may see is listed") }
+  AlikeFlag { number: key.1, name: flag.finding.name, news: db.news(key, flag) }
 }

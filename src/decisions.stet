@@ -62,6 +62,7 @@ fn State.flag_to_act_on(self, tx: Tx, key: FlagKey) -> Flag {
   flag
 }
 
+// Gives the open flag and each ticked one a decision of its own. `ticked` has their numbers.
 pub fn State.decide(
   edit self,
   tx: Tx,
@@ -69,40 +70,70 @@ pub fn State.decide(
   verdict: Verdict,
   reason: NewReason,
   through: time.Date? = none,
+  ticked: [Int] = [],
 ) {
   // The rules would let this refuse everyone, or save another verdict.
-  claim succeeds == (may_decide(old self, key, tx) and is_well_dated(verdict, through, tx))
-  claim @decisions.differs_only_at(old @decisions, key)
+  claim succeeds
+    == (may_decide(old self, key, tx)
+      and may_tick(old self, key, ticked, tx)
+      and is_well_dated(verdict, through, tx))
+
+  // It decides the open flag and the ticked ones, all or none, and no other.
+  claim if fails { identical(self, old self) }
   claim if succeeds {
-    @decisions.row(key) == Decision { verdict, reason, made: stamp(tx), through }
+    @has_decided(old self, key, ticked, Decision { verdict, reason, made: stamp(tx), through })
   }
+
+  // However many are ticked, each decision has the same effects, and there are no others.
+  claim if succeeds { @has_directory_effects(old self, key, ticked, verdict) }
+  claim if succeeds { @has_approval_effects(old self, key, ticked) }
+
+  // No tick gets a flag decided that the caller couldn't have decided alone.
+  claim every other: FlagKey {
+    if @decisions.row(other) != (old @decisions).row(other) { may_decide(old self, other, tx) }
+  }
+
+  // The proofs of the rules need these.
+  claim if succeeds and through is some(last_day) {
+    verdict is :keep and 1 <= last_day.day_number() - time.date(tx.now).day_number() <= 365
+  }
+
+  claim if succeeds { @has_lost_withdrawn(old self) }
 
   claim every id: Text {
-    if succeeds
-        and verdict is :withdraw
-        and @flags.row(key) is some(decided)
-        and decided.finding.employee_id == id {
-      (old @employees).row(id) is some(was)
-        and @employees.row(id) == was.without(decided.finding.system)
-    } else {
-      @employees.row(id) == (old @employees).row(id)
-    }
+    if @employees.row(id) != (old @employees).row(id) { is_withdrawal(old self, self, id) }
   }
 
-  // The proof of the directory's rule needs this.
-  claim if succeeds and verdict is :withdraw and @flags.row(key) is some(decided) {
-    is_withdrawal(old self, self, decided.finding.employee_id)
-  }
-
-  flag = @flag_to_act_on(tx, key)
+  @check_ticked(tx, key, @flag_to_act_on(tx, key), ticked)
   if through is some(last_day) { check_approval_date(verdict, last_day, time.date(tx.now)) }
-  @decisions.insert(key, Decision { verdict, reason, made: stamp(tx), through })
-  if verdict is :withdraw {
+  decision = Decision { verdict, reason, made: stamp(tx), through }
+  @save_decision(key, decision)
+  for done, number in ticked {
+    invariant @has_decided(old self, key, ticked[..done], decision)
+    invariant @has_directory_effects(old self, key, ticked[..done], verdict)
+    invariant @has_approval_effects(old self, key, ticked[..done])
+
+    spec previous = self
+    prove (old self).are_alike(key, (key.0, number))
+    @save_decision((key.0, number), decision)
+    proof directory_step(old self, previous, self, key, ticked, done, decision)
+    proof approval_step(old self, previous, self, key, ticked, done, decision)
+  }
+
+  prove ticked[..ticked.size] == ticked
+  proof withdrawals_are_followed(old self, self, key, ticked, decision)
+}
+
+fn State.save_decision(edit self, key: FlagKey, decision: Decision) {
+  claim @is_one_decision_after(old self, key, decision)
+
+  flag = @known_flag(key)
+  @decisions.insert(key, decision)
+  if decision.verdict is :withdraw {
     @employees.put(flag.finding.employee_id, @subject(flag).without(flag.finding.system))
   }
 
   @end_outdated_approvals(flag.finding.employee_id)
-  prove flags_on(self, flag.finding.employee_id).has((key, flag))
 }
 
 spec fn may_decide(db: State, key: FlagKey, tx: Tx) -> Bool {
@@ -127,83 +158,6 @@ pub fn State.hand_over(edit self, _admin: Staff, tx: Tx, key: FlagKey, account_i
   }
 
   @flags.put(key, Flag { ..flag, asked: reviewer.email, asked_id: @employee_at(reviewer.email) })
-}
-
-// ## One answer for several flags
-
-// The keys of a flag's department, title and system. Flags are alike if these are the same.
-data Likeness { department: Text, title: Text, system: Text }
-
-fn Likeness.of(finding: Finding) -> Likeness {
-  Likeness {
-    department: key_of(finding.department),
-    title: key_of(finding.title),
-    system: key_of(finding.system),
-  }
-}
-
-// A key is slow to work out, so this starts with the one that most often differs.
-fn Likeness.fits(self, finding: Finding) -> Bool {
-  key_of(finding.system) == @system
-    and key_of(finding.title) == @title
-    and key_of(finding.department) == @department
-}
-
-// Returns the review's other flags that are like this one and that the viewer may see, in order.
-pub fn State.flags_like(self, viewer: Viewer, key: FlagKey, flag: Flag) -> List<FlagKey> {
-  likeness = Likeness.of(flag.finding)
-  @flags.all().under(key.0).filter_map(row => {
-    is_alike = row.read(other => viewer.may_see(other) and likeness.fits(other.finding))
-    if is_alike and row.key() != key { some(row.key()) } else { none }
-  })
-}
-
-// Gives the open flag and each ticked one a decision of its own. `ticked` has their numbers.
-pub fn State.decide_together(
-  edit self,
-  tx: Tx,
-  key: FlagKey,
-  ticked: [Int],
-  verdict: Verdict,
-  reason: NewReason,
-  through: time.Date?,
-) {
-  if not ticked.is_empty() { @check_ticked(tx, key, ticked) }
-  for number in [key.1] + ticked { @decide(tx, (key.0, number), verdict, reason, through: through) }
-}
-
-// A ticked flag needn't still be among the first that are listed, since another may have started
-// waiting.
-fn State.check_ticked(self, tx: Tx, key: FlagKey, ticked: [Int]) {
-  viewer = @viewer_for(tx.user_id, tx.role)
-  likeness = Likeness.of(@flag_to_act_on(tx, key).finding)
-  if ticked.size > max_alike {
-    fail calls.invalid("One answer can cover at most {max_alike} other flags.")
-  }
-
-  for position, number in ticked {
-    other_key = (key.0, number)
-    other = @flag(viewer, other_key) catch _ {
-      fail calls.not_found("Nothing was saved, since a ticked flag isn't one that's asked of you.")
-    }
-
-    refusal = "Nothing was saved, because of the tick for {other.finding.name}."
-    if @obstacle(viewer, other_key, other) is some(obstacle) {
-      fail calls.forbidden("{refusal} {obstacle}")
-    }
-
-    if @is_carried(key) or @is_carried(other_key) {
-      fail calls.invalid("{refusal} A flag that's carried over has to be decided alone.")
-    }
-
-    if not likeness.fits(other.finding) {
-      fail calls.invalid("{refusal} That flag has another job or system.")
-    }
-
-    if number == key.1 or ticked[..position].has(number) {
-      fail calls.invalid("{refusal} That flag was given twice.")
-    }
-  }
 }
 
 // ## Removals
@@ -363,4 +317,12 @@ pub fn State.suppose(edit self, fate: Fate) {
   if decision is some(made) { @decisions.put(key, made) } else { @decisions.remove(key) }
   if removal is some(made) { @removals.put(key, made) } else { @removals.remove(key) }
   if ending is some(made) { @endings.put(key, made) } else { @endings.remove(key) }
+}
+
+// All that differs is what has become of flags that the viewer may not see.
+pub spec fn State.looks_like(self, other: State, viewer: Viewer) -> Bool {
+  identical(self, State { ..other, decisions: @decisions, removals: @removals, endings: @endings })
+    and every key: FlagKey {
+      if @is_visible(viewer, key) { identical(@decisions.row(key), other.decisions.row(key)) }
+    }
 }

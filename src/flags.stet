@@ -162,6 +162,7 @@ export query one(user: User, db: State, review: Int, number: Int) -> FlagDetail 
 
   claim if succeeds and result.earlier is some(earlier) { is_fairly_shown(earlier, db, user) }
   claim if succeeds and result.flag.status is not :waiting { result.news is none }
+  claim if succeeds { alike.is_fair_list(result.alike, db, user, (review, number)) }
 
   viewer = db.viewer(user)
   key = (review, number)
@@ -203,5 +204,5 @@ export mutation decide(
   through: time.Date? = none,
   ticked: List<Int> = [],
 ) {
-  db.decide_together(tx, (review, number), ticked, verdict, reason, through)
+  db.decide(tx, (review, number), verdict, reason, through: through, ticked: ticked)
 }

@@ -3,6 +3,7 @@
 // carries over. Each function asks a query, changes those rows, and asks again. Nothing calls them.
 // Add one for each new query that a manager may use.
 import server/backend { Now, User }
+import ./alike
 import ./approvals
 import ./flags
 import ./queue
@@ -53,6 +54,15 @@ pub fn one_flag_hides(
         and flags.history(old db, viewer, id) returns was
         and flags.history(db, viewer, id) returns now {
       identical(was, now)
+    }
+  }
+
+  // The list of alike flags has only those too.
+  proof {
+    if not db.shows(user, fate.key)
+        and db.viewer(user) returns viewer
+        and db.saved_flag((review, number)) is some(flag) {
+      alike.list_hides(old db, db, viewer, (review, number), flag)
     }
   }
 

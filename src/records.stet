@@ -68,8 +68,15 @@ pub fn Employee.without(self, system: Str) -> Employee {
   claim result == Employee { ..self, systems: result.systems }
   claim every held in result.systems { @systems.has(held) and folded(held) != folded(system) }
   claim every held in @systems { result.systems.has(held) or folded(held) == folded(system) }
+  claim result.is_without(self, folded(system))
 
   Employee { ..self, systems: @systems.filter(held => key_of(held) != key_of(system)) }
+}
+
+// This is `was` without that system, which is folded.
+pub spec fn Employee.is_without(self, was: Employee, system: Text) -> Bool {
+  self == Employee { ..was, systems: @systems }
+    and @systems == was.systems.filter(held => folded(held) != system)
 }
 
 // Who did something, and when.

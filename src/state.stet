@@ -1,11 +1,12 @@
 // What the server saves. The tables are private to this module, so the rest of the server can only
-// reach them through access.stet, decisions.stet and approving.stet. Every change has to pass
-// rules.stet.
+// reach them through access.stet, decisions.stet, ticking.stet and approving.stet. Every change has
+// to pass rules.stet.
 part access
 part approving
 part decisions
 part proofs/state
 part rules
+part ticking
 
 import calls
 import time

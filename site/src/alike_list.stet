@@ -29,7 +29,9 @@ pub view AlikeList(flags: [AlikeFlag], edit ticks: Set<Int>) {
             />
             {flag.name}
           </label>
-          if flag.news is some(news) { <small id="news-{flag.number}" class="warning">{news}</small> }
+          if flag.news is some(news) {
+            <small id="news-{flag.number}" class="warning">{news}</small>
+          }
         </li>
       }
     </ul>

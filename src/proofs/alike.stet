@@ -1,0 +1,69 @@
+// What the proofs need to know of the list under "Same answer for".
+part of alike
+
+spec fn are_first_queued(keys: [FlagKey], db: State, viewer: Viewer, key: FlagKey) -> Bool {
+  keys.size <= 100
+    and are_ascending(keys)
+    and (every it in keys {
+      db.is_queued(viewer, key) and db.is_queued(viewer, it) and db.are_alike(key, it)
+    })
+    and every it: FlagKey {
+      if db.is_queued(viewer, key) and db.is_queued(viewer, it) and db.are_alike(key, it) {
+        keys.has(it) or (keys.size == 100 and keys[99].1 < it.1)
+      }
+    }
+}
+
+proof fn fair_lines(
+  lines: [AlikeFlag],
+  keys: [FlagKey],
+  db: State,
+  user: User,
+  viewer: Viewer,
+  key: FlagKey,
+) {
+  require are_first_queued(keys, db, viewer, key) and lines.size == keys.size
+  require every other: FlagKey { db.awaits(user, other) == db.is_queued(viewer, other) }
+  require every i in 0..keys.size {
+    lines[i].number == keys[i].1 and lines[i].name == db.saved_flag(keys[i])?.finding.name
+  }
+
+  claim is_fair_list(lines, db, user, key)
+
+  prove every i in 0..keys.size { keys[i].0 == key.0 and is_offered(db, user, key, keys[i].1) }
+  prove every number: Int {
+    if is_offered(db, user, key, number) {
+      keys.has((key.0, number)) or (keys.size == 100 and keys[99].1 < number)
+    }
+  }
+}
+
+// This is for privacy.stet.
+pub proof fn list_hides(one: State, other: State, viewer: Viewer, key: FlagKey, flag: Flag) {
+  require one.looks_like(other, viewer) and one.saved_flag(key) == flag
+  claim if list(one, viewer, key, flag) returns was and list(other, viewer, key, flag) returns now {
+    identical(was, now)
+  }
+
+  prove if one.flags_like(viewer, key, flag) returns was
+      and other.flags_like(viewer, key, flag) returns now {
+    identical(was, now)
+  }
+
+  prove every it: FlagKey {
+    if one.if_queued(viewer, it) returns was and other.if_queued(viewer, it) returns now {
+      identical(was, now)
+    }
+  }
+
+  prove if listed_keys(one, viewer, key, flag) returns was
+      and listed_keys(other, viewer, key, flag) returns now {
+    identical(was, now)
+  }
+
+  prove every it: FlagKey {
+    if line(one, viewer, it) returns was and line(other, viewer, it) returns now {
+      identical(was, now)
+    }
+  }
+}

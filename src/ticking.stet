@@ -1,0 +1,212 @@
+// Which flags one answer can cover. This goes on from decisions.stet.
+part of state
+
+// The keys of a flag's department, title and system. Flags are alike if these are the same.
+data Likeness { department: Text, title: Text, system: Text }
+
+fn Likeness.of(finding: Finding) -> Likeness {
+  claim result.department == folded(finding.department)
+    and result.title == folded(finding.title)
+    and result.system == folded(finding.system)
+
+  Likeness {
+    department: key_of(finding.department),
+    title: key_of(finding.title),
+    system: key_of(finding.system),
+  }
+}
+
+// A key is slow to work out, so this starts with the one that most often differs.
+fn Likeness.fits(self, finding: Finding) -> Bool {
+  claim result
+    == (@department == folded(finding.department)
+      and @title == folded(finding.title)
+      and @system == folded(finding.system))
+
+  key_of(finding.system) == @system
+    and key_of(finding.title) == @title
+    and key_of(finding.department) == @department
+}
+
+// They're two flags of one review, and show the same department, title and system.
+pub spec fn State.are_alike(self, key: FlagKey, other_key: FlagKey) -> Bool {
+  key.0 == other_key.0
+    and key.1 != other_key.1
+    and @flags.row(key)?.finding is some(one)
+    and @flags.row(other_key)?.finding is some(other)
+    and folded(one.department) == folded(other.department)
+    and folded(one.title) == folded(other.title)
+    and folded(one.system) == folded(other.system)
+}
+
+// ## Listing them
+
+// Returns the review's other flags that are like this one and that the viewer may see, in order.
+pub fn State.flags_like(self, viewer: Viewer, key: FlagKey, flag: Flag) -> List<FlagKey> {
+  proved require @flags.row(key) == flag
+  claim every other in result { @are_alike(key, other) and @is_visible(viewer, other) }
+  claim every other: FlagKey {
+    if @are_alike(key, other) and @is_visible(viewer, other) { result.has(other) }
+  }
+
+  claim are_ascending(result)
+
+  keys_like(@flags, viewer, key, Likeness.of(flag.finding))
+}
+
+// This is given only the flags, so that privacy.stet's proof can see that it reads no decision.
+fn keys_like(
+  flags: store.Table<FlagKey, Flag, store.InMemory, FlagIndexes>,
+  viewer: Viewer,
+  key: FlagKey,
+  likeness: Likeness,
+) -> List<FlagKey> {
+  claim every it in result {
+    it.0 == key.0 and it != key and is_match(flags.row(it), viewer, likeness)
+  }
+
+  claim every it: FlagKey {
+    if it.0 == key.0 and it != key and is_match(flags.row(it), viewer, likeness) { result.has(it) }
+  }
+
+  claim are_ascending(result)
+
+  keys = flags.all().under(key.0).keys()
+  prove every it in keys { it.0 == key.0 }
+  prove are_ascending(keys)
+  keys.filter(it => it != key and is_match(flags.get(it), viewer, likeness))
+}
+
+fn is_match(flag: Flag?, viewer: Viewer, likeness: Likeness) -> Bool {
+  flag is some(other) and viewer.may_see(other) and likeness.fits(other.finding)
+}
+
+// Returns the key again if that flag is in the viewer's queue.
+pub fn State.if_queued(self, viewer: Viewer, key: FlagKey) -> FlagKey? {
+  claim result is none or result == key
+  claim (result is not none) == @is_queued(viewer, key)
+
+  flag = try @flags.get(key)
+  if viewer.may_see(flag) and @is_in_queue(viewer, key, flag) { key } else { none }
+}
+
+// It's waiting, and the user may decide it.
+pub spec fn State.awaits(self, user: User, key: FlagKey) -> Bool {
+  is_waiting(self, key)
+    and @shows(user, key)
+    and @flags.row(key) is some(flag)
+    and @employees.row(flag.finding.employee_id) is some(subject)
+    and @accounts.row(user.id) is some(account)
+    and not subject.owns(account.email)
+}
+
+// ## Ticking them
+
+// A ticked flag needn't still be among the first that are listed, since another may have started
+// waiting.
+fn State.check_ticked(self, tx: Tx, key: FlagKey, flag: Flag, ticked: [Int]) {
+  proved require may_decide(self, key, tx) and @flags.row(key) == flag
+  claim succeeds == may_tick(self, key, ticked, tx)
+
+  (viewer, likeness) = (@viewer_for(tx.user_id, tx.role), Likeness.of(flag.finding))
+  if ticked.size > max_alike {
+    fail calls.invalid("One answer can cover at most {max_alike} other flags.")
+  }
+
+  for position, number in ticked {
+    invariant may_tick(self, key, ticked[..position], tx)
+
+    other_key = (key.0, number)
+    other = @flag(viewer, other_key) catch _ {
+      fail calls.not_found("Nothing was saved, since a ticked flag isn't one that's asked of you.")
+    }
+
+    refusal = "Nothing was saved, because of the tick for {other.finding.name}."
+    if @obstacle(viewer, other_key, other) is some(obstacle) {
+      fail calls.forbidden("{refusal} {obstacle}")
+    }
+
+    if @is_carried(key) or @is_carried(other_key) {
+      fail calls.invalid("{refusal} A flag that's carried over has to be decided alone.")
+    }
+
+    if not likeness.fits(other.finding) {
+      fail calls.invalid("{refusal} That flag has another job or system.")
+    }
+
+    if number == key.1 or ticked[..position].has(number) {
+      fail calls.invalid("{refusal} That flag was given twice.")
+    }
+  }
+}
+
+spec fn may_tick(db: State, key: FlagKey, ticked: [Int], tx: Tx) -> Bool {
+  ticked.size <= 100 and every position, number in ticked {
+    is_waiting(db, key)
+      and is_waiting(db, (key.0, number))
+      and may_decide(db, (key.0, number), tx)
+      and db.are_alike(key, (key.0, number))
+      and not ticked[..position].has(number)
+  }
+}
+
+// ## What a save does
+
+// The open flag and the ticked ones have this decision, and no other decision has changed.
+spec fn State.has_decided(
+  self,
+  earlier: State,
+  key: FlagKey,
+  ticked: [Int],
+  decision: Decision,
+) -> Bool {
+  every other: FlagKey {
+    if other.0 == key.0 and (other.1 == key.1 or ticked.has(other.1)) {
+      @decisions.row(other) == decision
+    } else {
+      @decisions.row(other) == earlier.decisions.row(other)
+    }
+  }
+}
+
+// The open flag or a ticked one is on this employee.
+spec fn State.is_on_any(self, id: Text, key: FlagKey, ticked: [Int]) -> Bool {
+  opaque
+
+  @flags.row(key)?.finding.employee_id == id
+    or any number in ticked { @flags.row((key.0, number))?.finding.employee_id == id }
+}
+
+// A withdrawal has taken the system from each of their employees, and nothing else has changed.
+spec fn State.has_directory_effects(
+  self,
+  earlier: State,
+  key: FlagKey,
+  ticked: [Int],
+  verdict: Verdict,
+) -> Bool {
+  system = earlier.flags.row(key)?.finding.system else return false
+  every id: Text {
+    if verdict is :withdraw and earlier.is_on_any(id, key, ticked) {
+      earlier.employees.row(id) is some(was)
+        and @employees.row(id) is some(now)
+        and now.is_without(was, folded(system))
+    } else {
+      @employees.row(id) == earlier.employees.row(id)
+    }
+  }
+}
+
+// Their employees' outdated approvals have ended, and no other has.
+spec fn State.has_approval_effects(self, earlier: State, key: FlagKey, ticked: [Int]) -> Bool {
+  every approval: FlagKey {
+    if earlier.endings.row(approval) is none
+        and @is_outdated(approval)
+        and @flags.row(approval) is some(flag)
+        and earlier.is_on_any(flag.finding.employee_id, key, ticked) {
+      @endings.row(approval) == Ending.by_directory
+    } else {
+      @endings.row(approval) == earlier.endings.row(approval)
+    }
+  }
+}
