@@ -1,6 +1,6 @@
 # Unusual Access Review
 
-An access review that asks managers about only the permissions that few of a person's peers hold. An administrator lists employees, by hand or from a CSV file, and starts a review. Each manager gets a queue of flags, rarest first, and keeps or withdraws each with a reason. A keep that has a date is an approval, and later reviews carry it over until then instead of asking again. Withdrawals wait on a list until someone confirms that the access is gone, and a review can be downloaded for an auditor. NOTES.md has the roles and the rules.
+An access review that asks managers about only the permissions that few of a person's peers hold. An administrator lists employees, by hand or from a CSV file, and starts a review. Each manager gets a queue of flags, rarest first, and keeps or withdraws each with a reason. One answer can cover others with the same job and system. A keep that has a date is an approval, and later reviews carry it over until then instead of asking again. Withdrawals wait on a list until someone confirms that the access is gone, and a review can be downloaded for an auditor. NOTES.md has the roles and the rules.
 
     ADMIN_EMAIL=you@example.com ADMIN_PASSWORD=a-long-password stet run --watch
 
@@ -10,6 +10,7 @@ Sign in at http://127.0.0.1:8081. To try it, load the sample company under Emplo
 
 - **An auditor should check the download's "Decider's address" column.** Nobody can review their own access under their address with another tag, such as ann+2@ for ann@, but an account at an unrelated address isn't detected. Administrators are trusted: they write the directory, and choose each account's name.
 - **A row that says "Carried over" wasn't decided in that review.** Its decider, address, time and reason are those of the approval, from the review in "Carried from". To have everything looked at afresh, start a review with "Ask about everything".
+- **Rows with the same decider, time and reason were saved with one answer.** A reviewer can tick up to 100 other flags with the same job and system. Each is still a decision of its own, and its approval or removal is ended or confirmed by itself.
 - **An import can end approvals for good.** One that changes someone's job, leaves out a system or marks them as having left ends theirs, and correcting it revives none. So read the preview first.
 - **Never give a newcomer an address that someone has used.** Accounts aren't retired, so the newcomer couldn't have their own. With the old one, they'd get its role and decide under its name. An import would also take them for the leaver who had that address.
 - **Commas in an import.** If any systems cell in a file has a semicolon, commas are part of the names throughout that file, as in `Mail;Payroll, read only`. Otherwise they separate systems. Line breaks always do. Systems that are already saved stay as they are, so import a file again if its names were split.
@@ -44,14 +45,21 @@ Sign in at http://127.0.0.1:8081. To try it, load the sample company under Emplo
 - Each flag names the right employee and system, and is asked of their manager, apart from the cases in NOTES.md.
 - The smallest share comes first, then the larger group, and then the earlier name. One person's tied flags are in no promised order.
 
-Which names are the same, and which comes first, is only tested. A refusal gives a count that's over the limit, and that the count is right is only tested too.
+Which names are the same, here and below, and which comes first, is only tested. A refusal gives a count that's over the limit, and that the count is right is only tested too.
 
-**Proved of deciding,** in src/decisions.stet and src/approving.stet: someone who may decide a flag, and gives a valid reason and any valid date, is never refused. Nor is someone who may confirm a removal. An approval can be ended by hand just while it's in force. A verdict, its reason and its date are saved as given, and the directory changes only by losing a permission that's withdrawn. Saving an employee ends only approvals that no longer fit their employee. That the routes pass on what they were sent, and that ending an approval makes its carried flag wait, are only tested.
+**Proved of deciding,** in src/decisions.stet, src/ticking.stet and src/approving.stet:
+- Someone who may decide a flag, and gives a valid reason and any valid date, is never refused, unless it's for a tick. Ticks are accepted just if the open flag is waiting, and they're on up to 100 other waiting flags of its review, once each, that show its job and system and that the caller could decide alone.
+- A save decides the open flag and the ticked ones, all or none, and no other. Each gets the verdict, reason and date as given, and the same decider and time.
+- However many are ticked, a withdrawal takes that system from each of their employees, and the directory changes in no other way. Those employees' approvals that no longer fit them are given an ending, and no other is.
+- Someone who may confirm a removal is never refused. An approval can be ended by hand just while it's in force. Saving an employee ends only approvals that no longer fit their employee.
 
-**Proved of what people are sent,** in src/flags.stet, src/queue.stet, src/removals.stet, src/approvals.stet and src/privacy.stet:
+That the page sends just the flags that are ticked, that the routes pass on what they were sent, and that ending an approval makes its carried flag wait, are only tested.
+
+**Proved of what people are sent,** in src/flags.stet, src/alike.stet, src/queue.stet, src/removals.stet, src/approvals.stet and src/privacy.stet:
 - A review's list has just the flags that the caller may see. A flag's page and the queue show no others. All three give the saved employee, system and counts, and the two lists keep the saved order. A review's list and a flag's page give the saved verdict, reason and date too, with the name and address of the account that decided.
 - For a carried flag, those two give the approval's date. They give its reason, decider, address and time just if the caller may see its flag, and otherwise don't name its review. That they name the right one is only tested. The queue has no carried flag.
 - Only a waiting flag's page says what has since become of its employee.
+- "Same answer for" has just the first 100, in the review's order, of its other waiting flags that show the same job and system and that the caller could decide, each with its saved name. It's empty unless the open flag is waiting and the caller could decide that too. What a line says has become of its employee is only tested.
 - A manager is refused the list of removals. It sets an unconfirmed one aside just while the latest decision on that permission, in a later review, is to keep it, and names that review. Its order, and that it has every withdrawal, are only tested.
 - A manager is refused the list of approvals. The ones that it gives as in force are just those that are. Its order and details, and that it has every one ended by hand, are only tested.
 - If a manager wasn't asked about a flag, its decision, its removal and its approval's ending make no difference to the seven queries about flags, reviews, the queue, approvals and removals, or to their refusals. This leaves out what a later flag of their own records, which is whether it's carried over and through what date.
@@ -63,15 +71,15 @@ These don't cover mutations, mail, timing or a query that's added later. That a 
 **Only tested:**
 - That outsiders can't tell anything of a change to the directory, another manager's flags, a hand-over, an approval, a removal or an invitation, beyond what NOTES.md says they learn. src/privacy.tests and src/routes.tests compare the replies to queries and mutations with each secret and without it.
 - Signing in, which routes are for administrators, the names and addresses in the list of removals, the counts of carried flags, imports, mail, and everything on the page.
-- The server as a whole. src/model.tests compares it with a plain model on generated actions. On the built program, test/large_company.py reviews 10,000 employees and imports the largest files, test/huge_review.py tries both sides of the limit on flags, and test/huge_carry.py carries flags over at that limit.
+- The server as a whole. src/model.tests compares it with a plain model on generated actions. On the built program, test/large_company.py reviews 10,000 employees and imports the largest files, test/huge_review.py tries both sides of the limit on flags, test/huge_carry.py carries flags over at that limit, and test/huge_alike.py saves one answer for 101 flags there.
 
 The proofs trust Stet's store, and that its sign-in gives the right user and role. They're about this build's changes, so rows that an earlier build saved aren't checked again.
 
 ## Where things are
 
-- src/records.stet has the saved rows, and src/access.stet, src/decisions.stet and src/approving.stet say who may see and do what. src/scan.stet turns the directory into flags, and src/proofs/scan.stet has its lemmas. src/routes.stet lists the files that the page calls.
+- src/records.stet has the saved rows, and src/access.stet, src/decisions.stet, src/ticking.stet and src/approving.stet say who may see and do what. src/scan.stet turns the directory into flags, and src/proofs/scan.stet has its lemmas. src/routes.stet lists the files that the page calls.
 - site/src/ is the page, which starts in app.stet. share/ is used by both sides.
-- The page uses Stet's look, data_table, drafts, uploads, icons, dialog, toasts, tabs, menus, tooltips, shortcuts and combobox. It leaves out extra/panes, since the queue's list needn't be resized and has to give way to the flag on a phone. It leaves out extra/diff_view, since an import's preview compares records and not text.
+- The page uses Stet's look, data_table, drafts, uploads, icons, dialog, toasts, tabs, menus, tooltips, shortcuts and combobox. It leaves out extra/panes, since the queue's list needn't be resized and has to give way to the flag on a phone. It leaves out extra/diff_view, since an import's preview compares records and not text. "Same answer for" is plain tick boxes, and not data_table's selection or combobox's MultiSelect, since it has nothing to sort or search, and every name and warning should be in view before a final decision.
 
 ## Putting it online
 
