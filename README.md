@@ -10,7 +10,7 @@ Sign in at http://127.0.0.1:8081. To try it, load the sample company under Emplo
 
 - **An auditor should check the download's "Decider's address" column.** Nobody can review their own access under their address with another tag, such as ann+2@ for ann@, but an account at an unrelated address isn't detected. Administrators are trusted: they write the directory, and choose each account's name.
 - **A row that says "Carried over" wasn't decided in that review.** Its decider, address, time and reason are those of the approval, from the review in "Carried from". To have everything looked at afresh, start a review with "Ask about everything".
-- **Rows with the same decider, time and reason were saved with one answer.** A reviewer can tick up to 100 other flags with the same job and system. Each is still a decision of its own, and its approval or removal is ended or confirmed by itself.
+- **Several rows can have the same decider, time and reason,** since a reviewer can give one answer for up to 100 other flags with the same job and system. Each is still a decision of its own, and its approval or removal is ended or confirmed by itself.
 - **An import can end approvals for good.** One that changes someone's job, leaves out a system or marks them as having left ends theirs, and correcting it revives none. So read the preview first.
 - **Never give a newcomer an address that someone has used.** Accounts aren't retired, so the newcomer couldn't have their own. With the old one, they'd get its role and decide under its name. An import would also take them for the leaver who had that address.
 - **Commas in an import.** If any systems cell in a file has a semicolon, commas are part of the names throughout that file, as in `Mail;Payroll, read only`. Otherwise they separate systems. Line breaks always do. Systems that are already saved stay as they are, so import a file again if its names were split.
