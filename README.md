@@ -18,10 +18,14 @@ Sign in at http://127.0.0.1:8081. To try it, load the sample company under Emplo
 
 ## What's proved, and what's tested
 
-**Proved for every mutation,** in src/rules.stet. All but the last five are also checked on every change.
+The proofs are about the server. They trust Stet's store, and that its sign-in gives the right user and role. They cover this build's changes, so rows that an earlier build saved aren't checked again.
+
+**Every proof takes the comparing of names on trust.** Which departments, titles and systems count as the same, how people's names are sorted, and that an address's case is ignored, are only tested.
+
+**Proved of every change to the saved data,** in src/rules.stet. All but the last five are also checked as each change is made.
 - The first decision on a flag is never changed or removed.
-- Nobody decides, hands over, confirms the removal of or ends by hand the approval of a flag on an employee who has or has had their email address, with any tag or none. An account keeps its address, and no employee or address of theirs is forgotten. A second account under an unrelated address isn't detected.
-- No change leaves a flag that can still be decided asked of one of its subject's addresses, with any tag or none, unless it already was.
+- Nobody decides their own flag, hands it over, confirms its removal or ends its approval by hand. A flag is their own if its employee has or has had their account's address, with any tag or none. An account keeps its address, and no employee or former address is forgotten. A second account under an unrelated address isn't detected.
+- A flag that can still be decided never comes to be asked of its own employee's address, past or present, with any tag or none.
 - A flag is only decided while its review is open, by whoever was asked, a security reviewer or an administrator. Only an administrator hands one over, and only while it's waiting. Working out whose an address is, once it has been edited or reused, is only tested.
 - A new decision's reason has a visible letter or digit. Which characters those are is only tested.
 - Only a keep has a date, which is 1 to 365 days after the day in UTC on which it's saved.
@@ -32,48 +36,53 @@ Sign in at http://127.0.0.1:8081. To try it, load the sample company under Emplo
 - Each decision, removal and ending by hand, and a review's start and close, is saved with the account that really did it, and the time. That the account then stays, and keeps its name, is only tested.
 - Once a review has started, no flag is added to it or removed, and no flag's employee, system or figures change.
 - A new review has at most 200,000 flags.
-- A removal isn't confirmed while the latest decision on that employee and system, in a later review, is to keep it.
+- A removal can't be confirmed while the latest decision on that employee and system, in a later review, is to keep it.
 - A new review is saved with just the flags and totals that a scan of the directory gives under its policy, in that order.
-- Unless a review asks about everything, it carries a flag over just if an approval is then in force for that person, job and system. That means that its date hasn't passed, it has no ending, and there's no later decision on the permission.
-- No change leaves an approval without an ending if its employee has left, lacks the system or has another job than its flag shows, unless that was already so.
+- Unless a review asks about everything, it carries over every flag that has an approval in force for that person, job and system, and no other. An approval is in force until its date passes, it's ended, or there's a later decision on the permission.
+- An approval is ended as soon as its employee has left, lacks the system or has another job than its flag shows.
 - Once a review is closed, none of its flags is decided, or starts or stops being carried over.
 
-**Proved of that scan, for any directory and policy that it doesn't refuse for having too many flags.** src/scan_spec.stet defines the terms, and src/scan.stet has the claims.
+**Proved of the scan that finds the flags,** in src/scan.stet. src/scan_spec.stet defines the terms.
 - Each count of peers and holders is exact, and leaves out the person under review and anyone who has left.
 - A group widens to the department, and then to the company, just when it's too small.
-- A current employee's permission is flagged, once, just if there are enough peers and at most the chosen percentage of them hold it. Nothing else is.
+- A current employee's permission is flagged, once, if there are enough peers and at most the chosen percentage of them hold it. Nothing else is.
 - Each flag names the right employee and system, and is asked of their manager, apart from the cases in NOTES.md.
 - The smallest share comes first, then the larger group, and then the earlier name. One person's tied flags are in no promised order.
 
-Which names are the same, here and below, and which comes first, is only tested. A refusal gives a count that's over the limit, and that the count is right is only tested too.
+That holds for any directory and policy, unless the scan is refused for having too many flags. That a refused scan really has that many is only tested.
 
 **Proved of deciding,** in src/decisions.stet, src/ticking.stet and src/approving.stet:
-- Someone who may decide a flag, and gives a valid reason and any valid date, is never refused, unless it's for a tick. Ticks are accepted just if the open flag is waiting, and they're on up to 100 other waiting flags of its review, once each, that show its job and system and that the caller could decide alone.
+- Someone who may decide a flag is never refused if their reason, date and ticks are valid.
+- Ticks are only valid on a waiting flag's form. They can be on up to 100 other waiting flags of its review, once each. Each has to show the same job and system, and be one that the reviewer could decide alone.
 - A save decides the open flag and the ticked ones, all or none, and no other. Each gets the verdict, reason and date as given, and the same decider and time.
-- However many are ticked, a withdrawal takes that system from each of their employees, and the directory changes in no other way. Those employees' approvals that no longer fit them are given an ending, and no other is.
-- Someone who may confirm a removal is never refused. An approval can be ended by hand just while it's in force. Saving an employee ends only approvals that no longer fit their employee.
+- A withdrawal takes the system from each of those flags' employees, and a save changes the directory in no other way.
+- A save ends those employees' approvals that no longer fit, because they've left, changed job or lost the system. It ends no other, except by being a later decision on the same permission. Editing an employee also ends only approvals that no longer fit.
+- Someone who may confirm a removal is never refused. Someone who may end an approval by hand can do so while it's in force, and at no other time.
 
 That the page sends just the flags that are ticked, that the routes pass on what they were sent, and that ending an approval makes its carried flag wait, are only tested.
 
 **Proved of what people are sent,** in src/flags.stet, src/alike.stet, src/queue.stet, src/removals.stet, src/approvals.stet and src/privacy.stet:
-- A review's list has just the flags that the caller may see. A flag's page and the queue show no others. All three give the saved employee, system and counts, and the two lists keep the saved order. A review's list and a flag's page give the saved verdict, reason and date too, with the name and address of the account that decided.
-- For a carried flag, those two give the approval's date. They give its reason, decider, address and time just if the caller may see its flag, and otherwise don't name its review. That they name the right one is only tested. The queue has no carried flag.
-- Only a waiting flag's page says what has since become of its employee.
-- "Same answer for" has just the first 100, in the review's order, of its other waiting flags that show the same job and system and that the caller could decide, each with its saved name. It's empty unless the open flag is waiting and the caller could decide that too. What a line says has become of its employee is only tested.
-- A manager is refused the list of removals. It sets an unconfirmed one aside just while the latest decision on that permission, in a later review, is to keep it, and names that review. Its order, and that it has every withdrawal, are only tested.
-- A manager is refused the list of approvals. The ones that it gives as in force are just those that are. Its order and details, and that it has every one ended by hand, are only tested.
-- If a manager wasn't asked about a flag, its decision, its removal and its approval's ending make no difference to the seven queries about flags, reviews, the queue, approvals and removals, or to their refusals. This leaves out what a later flag of their own records, which is whether it's carried over and through what date.
+- A review's list has all the flags that the user may see, and no others. A flag's page and the queue show no others either.
+- All three give each flag's saved name, system and counts, and the list and the queue keep the saved order. The job shown, and who was asked, are only tested.
+- A review's list and a flag's page give the saved verdict, reason and date, with the name and address of the account that decided. That the earlier decision on a flag's page is the right one is only tested. So is whether an undecided flag says Waiting or Not decided.
+- For a carried flag, they give the approval's date. They give its reason, decider, address and time if the user may see the approval's own flag. Otherwise they give none of that, and don't name its review. That they name the right review is only tested.
+- The queue has no carried flag. That it has just the waiting flags that the user can decide is only tested.
+- Only a waiting flag's page says that its employee has since left or lost the system. That it says so rightly, there or under "Same answer for", is only tested.
+- "Same answer for" lists the first 100 flags that could be ticked, in the review's order and with their saved names, and no others. It's empty unless the user could decide the open flag too.
+- A manager is refused Removals and Approvals.
+- Removals sets an unconfirmed row aside just while the latest decision on that permission, in a later review, is to keep it, and names that review. That its rows are all the withdrawals and nothing else, with the right people and systems, and in order, is only tested.
+- Approvals gives every approval that's in force, and calls no other one in force. Its order and details, and that it has every one ended by hand, are only tested.
+- A manager who wasn't asked about a flag can't read its decision, its removal or its approval's ending from any reply or refusal about flags, reviews, the queue, approvals or removals. Two knock-on effects are outside that proof. A withdrawal changes the directory, and so later reviews' counts. And an approval can carry over a later flag of their own, which shows its date.
 
-These don't cover mutations, mail, timing or a query that's added later. That a fair query is answered at all, and that the queue has just the waiting flags that the caller can decide, are only tested.
+These cover today's seven queries on those subjects. They don't cover the replies to changes, mail or timing. That a fair query is answered at all is only tested.
 
 **Checked at run time,** but not proved: the limits on reasons, names and systems, that no two employees or accounts share an address, and that nobody is their own manager.
 
 **Only tested:**
 - That outsiders can't tell anything of a change to the directory, another manager's flags, a hand-over, an approval, a removal or an invitation, beyond what NOTES.md says they learn. src/privacy.tests and src/routes.tests compare the replies to queries and mutations with each secret and without it.
-- Signing in, which routes are for administrators, the names and addresses in the list of removals, the counts of carried flags, imports, mail, and everything on the page.
+- Signing in, and that only an administrator can see the directory, invite someone, give a role or disable an account.
+- The forecast, the totals of kept, withdrawn and carried flags, imports, mail, and everything on the page, including the auditor's download.
 - The server as a whole. src/model.tests compares it with a plain model on generated actions. On the built program, test/large_company.py reviews 10,000 employees and imports the largest files, test/huge_review.py tries both sides of the limit on flags, test/huge_carry.py carries flags over at that limit, and test/huge_alike.py saves one answer for 101 flags there.
-
-The proofs trust Stet's store, and that its sign-in gives the right user and role. They're about this build's changes, so rows that an earlier build saved aren't checked again.
 
 ## Where things are
 
