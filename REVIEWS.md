@@ -1,5 +1,38 @@
 # Reviews
 
+## 2027-01-08, of dcb1ad2
+
+One new bug, in the employee's form. This review looked where the one below didn't. The code hasn't changed since that one, so its two bugs and its questions are still open.
+
+### Bug
+
+**Typing a system's name and pressing Enter gives the employee a different system, which can hide unusual access.**
+- **Input:** Import eight Sales Reps with `Mail;Payroll Self Service`. Under "Add an employee", enter Ann, another Sales Rep. In Systems, type `Mail` and Enter, and then `Payroll` and Enter. Save, and start a review at 20% and 5 peers.
+- **Right answer:** Ann has Mail and Payroll, and her Payroll is flagged, held by 0 of 8 peers. The field's own hint says "Pick from the list, or type a new system and press Enter", and nothing was picked.
+- **What it did:** Ann is saved with Payroll Self Service, held by 8 of 8, and the review has no flags. The only signs are a shaded suggestion, and the other name in the field afterward.
+- **Also seen:** It happens when editing too, and to a name that's already in use. Typing `Vault` in full gives "Azure Key Vault" if someone has each. In the sample company, `Okta` gives "Okta Admin" and `AWS` gives "AWS Production". Leaving the field by Tab keeps what was typed.
+
+### For the owner to decide
+
+Each of these was seen, and could hurt someone, but may be what you want.
+
+- **Removals can say to switch off access that a new job needs.** Ann's Vault is withdrawn, and before that's confirmed she moves to a job where everyone has Vault, and is given it again. It's no longer rare, so no review lets anyone keep it. The removal stays to do, and can only be cleared by confirming it.
+- **A mistyped address stays with the employee after it's corrected.** Bo is given sam@ by mistake, which is a security reviewer's account, and it's changed straight back. Sam can't then be added to the directory while his account is enabled, and marking Bo as having left disables Sam's account. If the slip was the administrator's own address, they're refused with "You can't mark yourself as having left".
+- **An import ignores a column headed "Manager email", and doesn't say so.** The preview shows no new employee's manager, so it looks right. Everyone is added with no manager, and their flags go to the security team, where they have to be handed over one at a time.
+
+### What was tried
+
+It was on the built server, by direct calls and in Chromium, apart from the date running out, which was a scene. Nothing else was wrong.
+- **Forms:** adding and editing an employee, starting a review, and handing a flag over while moving to another. Also 16 odd addresses, files in other encodings, odd names in a filter, and bad numbers in a page's address.
+- **Accounts:** used, canceled and disabled invitations, two administrators demoting each other at once, a new ADMIN_EMAIL, and a role changed or an account disabled while its page is open.
+- **Mail, through a relay on this machine:** refused and deferred addresses among good ones, an outage with a restart, and 1,000 invitations and reminders.
+- **An approval's date running out** while Approvals and the forecast are open.
+- **Earlier data:** what 94e3cba, f282548 and ecc0203 saved in the middle of a review. Each opened as it was, and the review could go on.
+- **Storage:** writes that fail and then work again, which lost no saved decision. A file cut short, a missing folder with DATA_THERE, and a second server on the same data each stop it from starting, with the cause.
+- **Size:** 20,000 employees through 12 reviews, with 450,000 decisions. No call that was timed took over 1.5 s, and the server stayed near 400 MB at most. The import and the employee's form were quick in the browser with 10,000.
+
+Not tried: a relay with TLS or a login, and the Docker files and backups, whose tool isn't on this machine.
+
 ## 2027-01-08, of 11461aa
 
 Two bugs, both about names that differ only by case. None was found in "Same answer for", or in who may see and do what.
