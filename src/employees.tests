@@ -1,9 +1,11 @@
-import test_tabs { css }
+import test_tabs { BrowserTab, css }
 import server/scenarios { TestClient, anonymous }
 import ./records { Name }
 import ./account { signed_in }
+import ./flags
 import ./main { play }
 import ./people { address_of, invited }
+import ./reviews { starting }
 
 with scenarios
 
@@ -154,5 +156,65 @@ test "the form and the directory keep a saved name that has a comma whole" with 
     tab.click("Employees")
     expect tab.texts(css("tbody td:nth-child(4)"))
       == ["Payroll, admin; Wiki, admin", "Wiki, admin", "Mail, Vault"]
+  })
+}
+
+// ## Entering systems
+
+fn enter_system(tab: BrowserTab, text: Str) {
+  tab.type("Systems", text)
+  tab.press("enter")
+}
+
+fn systems_of(admin: TestClient, name: Str) -> List<Text> {
+  admin.send(Server.employees.list()).first_where(it => it.name == name)?.systems
+    else panic("not listed")
+}
+
+test "Enter adds the system that was typed, unless the arrows have moved to a suggestion"
+    with test_tabs {
+  play(() => {
+    admin = signed_in("admin")
+    for name in ["Bo", "Cy", "Di", "Ed", "Fay", "Gus", "Hal", "Ida"] {
+      _ = admin.send(Server.employees.add(sales_rep(name, systems: [
+        "Mail",
+        "Payroll Self Service",
+      ])))
+    }
+
+    tab = admin.open_tab("/employees/new")
+    tab.type("Name", "Ann")
+    tab.type("Email", "ann@example.com")
+    tab.type("Department", "Sales")
+    tab.type("Job title", "Rep")
+    enter_system(tab, "Mail")
+    tab.type("Systems", "Payroll")
+    moves_down = each(false, true)
+    if moves_down { tab.press("down") }
+    tab.press("enter")
+    tab.click("Save")
+
+    found = admin.send(Server.flags.list(admin.send(starting("Spring"))))
+    if moves_down {
+      expect systems_of(admin, "Ann") == ["Mail", "Payroll Self Service"] and found.is_empty()
+    } else {
+      expect systems_of(admin, "Ann") == ["Mail", "Payroll"]
+      expect found.map(it => "{it.name} {it.system} {it.holders}/{it.peers}") == ["Ann Payroll 0/8"]
+    }
+  })
+}
+
+test "Enter adds just the name that was typed in full, and keeps a corrected one whole"
+    with test_tabs {
+  play(() => {
+    admin = signed_in("admin")
+    _ = admin.send(Server.employees.add(sales_rep("Bo", systems: ["Azure Key Vault", "Vault"])))
+    id = admin.send(Server.employees.add(sales_rep("Ann", systems: ["Payroll, admin"])))
+    tab = admin.open_tab("/employees/{id}/edit")
+    enter_system(tab, "Vault")
+    tab.click("Payroll, admin")
+    tab.press("enter")
+    tab.click("Save")
+    expect systems_of(admin, "Ann") == ["Payroll, admin", "Vault"]
   })
 }
