@@ -218,3 +218,52 @@ test "Enter adds just the name that was typed in full, and keeps a corrected one
     expect systems_of(admin, "Ann") == ["Payroll, admin", "Vault"]
   })
 }
+
+// These are in use, and sort before the shorter names that they contain.
+const in_use: List<Name> = ["A Payroll", "Azure Key Vault", "Key Vault", "Vault"]
+
+type Gesture = enter | enter_while_pointing | comma | leave | arrow | click
+
+// Types the text and makes the gesture. Returns the system that the administrator meant by that.
+fn make_entry(tab: BrowserTab, text: Str, gesture: Gesture) -> Text {
+  tab.type("Systems", "{text}x")
+  tab.press("backspace")  // This leaves the list open, even if the field is empty.
+  suggested = tab.texts(css("[role=option]")).filter(shown => in_use.any(it => it == shown))
+  match (gesture, suggested.last()) {
+    (:arrow, some(picked)) => {
+      for key in ["up", "enter"] { tab.press(key) }
+      return picked
+    }
+    (:click, some(picked)) => {
+      tab.click(css("[role=option]", text: picked))
+      return picked
+    }
+    (:enter_while_pointing, some(passed)) => {
+      tab.hover(css("[role=option]", text: passed))
+      tab.press("enter")
+    }
+    (:comma, _) => tab.press(",")
+    (:leave, _) => tab.focus("Name")
+    (_, none) if text.is_empty() => {}  // Enter would send the form.
+    else => tab.press("enter")
+  }
+
+  text.trim()
+}
+
+test "the form gains just the systems that were typed or picked, by any gesture" with test_tabs {
+  play(() => {
+    admin = signed_in("admin")
+    _ = admin.send(Server.employees.add(sales_rep("Bo", systems: in_use)))
+    tab = admin.open_tab("/employees/new")
+    gesture = each(Gesture.enter, :enter_while_pointing, :comma, :leave, :arrow, :click)
+    var meant = List<Text>()
+
+    // These are a part of a name, a whole one, nothing, and one that's already chosen.
+    for text in ["Payroll", "Vault", "Key", "", " Key Vault ", "Vault", "Key"] {
+      system = make_entry(tab, text, gesture)
+      if not system.is_empty() and not meant.has(system) { meant.push(system) }
+      expect tab.texts(css(".chip")).map(it => Text(it.replace("×", "").trim())) == meant
+    }
+  })
+}
