@@ -84,6 +84,7 @@ None.
 **The directory and accounts**
 - An employee is never deleted, only marked as having left. Later reviews leave them out, and their account is disabled until an administrator enables it. Nobody can mark themselves.
 - The directory lists an employee's systems with commas between them, or with semicolons if one's name has a comma.
+- In the employee's form, Enter adds just the system that was typed, or none if nothing was, unless the arrow keys have moved to a suggestion. A click picks one too.
 - A comma that's typed in the employee's form ends a system's name. A name with one can only be imported, or picked from the list once someone has it.
 - No two employees have the same address. Nobody is their own manager, or has more than 200 systems.
 - An employee can't be given an address that a flag on them is asked of, whatever its tag, while that flag is waiting or is carried over in the open review. The flag has to be decided first, or handed over if it's waiting, or its review closed.

@@ -151,7 +151,9 @@ view SystemsField(edit draft: Draft<Details>, known: Set<Text>) {
 
   fn choose(options: List<Option>) {
     @draft.systems.clear()
-    for option in options { editing.enter(edit @draft.systems.add(), option.value) }
+    for system in Set.of(options.map(option => option.label)) {
+      if not system.is_empty() { editing.enter(edit @draft.systems.add(), system) }
+    }
   }
 
   <div class="field">
@@ -160,12 +162,29 @@ view SystemsField(edit draft: Draft<Details>, known: Set<Text>) {
       id="systems"
       allows_custom={true}
       chosen={@chosen.map(plain_option)}
-      options={@offered.map(plain_option)}
+      options={system_options(@typed, @offered)}
       on.search={@typed = value}
       on.change={choose(value)}
-    />
+    >
+      view row(option) {
+        if not option.value.is_empty() {
+          {option.label}
+        } else if option.label.is_empty() {
+          <span class="muted">"Type a system, or pick one below"</span>
+        } else {
+          "Add “{option.label}”"
+        }
+      }
+    </combobox.MultiSelect>
     <small class="muted">"Pick from the list, or type a new system and press Enter."</small>
   </div>
+}
+
+// Enter takes a MultiSelect's first option, so that has to be what was typed. It has no value,
+// since the list would leave it out if it were already chosen.
+fn system_options(typed: Str, offered: [Text]) -> List<Option> {
+  if offered.is_empty() { return [] }
+  [Option { value: "", label: typed.trim() }] + offered.map(plain_option)
 }
 
 fn plain_option(text: Text) -> Option { Option { value: text, label: text } }
