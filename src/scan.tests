@@ -86,3 +86,36 @@ test "names that read the same give the same flags" (respellings: Respellings) {
   expect Scan(directory, Policy {}).flags.map(it => (it.finding.name, it.finding.comparison))
     == Scan(engineering(), Policy {}).flags.map(it => (it.finding.name, it.finding.comparison))
 }
+
+// Six Reps in the department have Mail, and six Clerks in Finans have Vault too. So does Ali, a
+// Rep.
+fn flags_with(department: records.Name, alis_department: records.Name) -> List<Text> {
+  var directory = Directory()
+  for number in 0..13 {
+    id: Text = if number == 0 { "Ali" } else { "e{number}" }
+    directory[id] = Employee {
+      name: id,
+      email: id,
+      department: if number == 0 {
+        alis_department
+      } else if number < 7 {
+        department
+      } else {
+        "Finans"
+      },
+      title: if number < 7 { "Rep" } else { "Clerk" },
+      systems: if 0 < number < 7 { ["Mail"] } else { ["Mail", "Vault"] },
+    }
+  }
+
+  Scan(directory, Policy {}).flags.map(flag => {
+    tally = flag.finding.comparison.tally()
+    "{flag.finding.name} {flag.finding.system} {tally.holders}/{tally.peers}"
+  })
+}
+
+test "a Turkish department in capitals doesn't hide someone's unusual access" {
+  expect flags_with("Satış", "SATIŞ") == ["Ali Vault 0/6"]
+  expect flags_with("Bilişim", "BİLİŞİM") == ["Ali Vault 0/6"]
+  expect flags_with("Satış", "Satis").is_empty()
+}
