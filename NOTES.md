@@ -17,10 +17,11 @@ None.
 9. Only an administrator changes the directory, apart from the permission that a withdrawal takes out of it.
 10. Only an administrator starts or closes a review. One is open at a time, and a closed one stays closed. No flag's status changes once its review is closed.
 11. Nobody is told to switch off a permission whose latest decision was to keep it.
-12. Everything that's saved still opens in a later release, with each decision and reason as it was.
+12. Everything that's saved still opens in a later release, with its flags, figures, decisions and reasons as they were.
 13. A review skips asking about a rare permission only if, at its start, an approval was in force for that person, job and system.
 14. A save decides the open flag and the ticked ones, all or none, and no other. Each of those decisions has the same effects as one that's saved alone.
-15. Each person sees and does only this:
+15. Two spellings that count as one name in a peer group are one name in decisions, approvals, removals and filters too.
+16. Each person sees and does only this:
 
 | Who | Sees | Does |
 |-|-|-|
@@ -33,7 +34,8 @@ None.
 
 **Flags**
 - Rarity is the share of peers who hold a permission. Of two equal shares, the one from the larger group comes first, and then they go by name.
-- Departments, titles and systems are compared without regard to case, invisible characters or spaces at either end. Any run of spaces counts as one.
+- Departments, titles and systems are compared without regard to case, invisible characters or spaces at either end. Any run of spaces counts as one, and I, i, İ and ı are one letter. Other accents count. An import's headings are matched in the same way.
+- An earlier release may have saved two spellings of one system for an employee. New reviews count it and flag it once, and it's saved once when they're next edited or imported.
 - A flag is asked of the employee's manager when the review starts, and only moves if it's handed over. If there's no manager, they've left, or their address is one of the employee's own by rule 1, it's asked of every security reviewer and administrator but the employee.
 - A manager whose address is edited keeps their flags under the old one, unless another employee has or has had it. Those flags never pass to that employee, and reports go on naming the manager. A flag that records only an address, as when it's handed to someone outside the directory, goes with that address.
 - An earlier release may have asked a flag of its subject's address with another tag. That account can't decide it, so it waits for the security team to decide it or hand it over.

@@ -13,6 +13,7 @@ Sign in at http://127.0.0.1:8081. To try it, load the sample company under Emplo
 - **Several rows can have the same decider, time and reason,** since a reviewer can give one answer for up to 100 other flags with the same job and system. Each is still a decision of its own, and its approval or removal is ended or confirmed by itself.
 - **An import can end approvals for good.** One that changes someone's job, leaves out a system or marks them as having left ends theirs, and correcting it revives none. So read the preview first.
 - **Never give a newcomer an address that someone has used.** Accounts aren't retired, so the newcomer couldn't have their own. With the old one, they'd get its role and decide under its name. An import would also take them for the leaver who had that address.
+- **Accents count, even where capitals usually drop them.** Satis is another department than Satış, and ETUDES another than Études. Only I, i, İ and ı are one letter.
 - **Commas in an import.** If any systems cell in a file has a semicolon, commas are part of the names throughout that file, as in `Mail;Payroll, read only`. Otherwise they separate systems. Line breaks always do. Systems that are already saved stay as they are, so import a file again if its names were split.
 - **A review can have up to 200,000 flags.** A larger one is refused, and the forecast gives its count beforehand.
 

@@ -34,8 +34,9 @@ pub fn Scan.new(directory: Directory, policy: Policy) -> Scan {
   }
 
   claim if succeeds {
-    result.permission_count
-      == directory.entry_list().filter(it => not it.value.has_left).sum(it => it.value.systems.size)
+    result.permission_count == directory.entry_list()
+      .filter(it => not it.value.has_left)
+      .sum(it => scan_spec.system_count(it.value))
   }
 
   claim if succeeds { result.flags.size <= max_flags }
@@ -63,11 +64,7 @@ pub fn Scan.new(directory: Directory, policy: Policy) -> Scan {
   proof findings_are_true(flags, found, census, staff, directory, policy)
   proof nothing_is_missed(flags, found, census, staff, directory, policy)
 
-  Scan {
-    headcount: staff.size,
-    permission_count: staff.sum(((_, employee)) => employee.systems.size),
-    flags,
-  }
+  Scan { headcount: staff.size, permission_count: keys.sum(held => Set.of(held).size), flags }
 }
 
 // Compares each of one employee's systems, in order. Someone who has left has no peers.

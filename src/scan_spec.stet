@@ -20,6 +20,11 @@ pub spec fn has_system(employee: Employee, system: Text) -> Bool {
   any held in employee.systems { folded(held) == system }
 }
 
+// An earlier release may have saved two spellings of one system, which count once.
+pub spec fn system_count(employee: Employee) -> Int {
+  Set.of(employee.systems.map(held => folded(held))).size
+}
+
 pub spec fn are_alike(a: Employee, b: Employee, scope: Scope) -> Bool {
   (scope is :company or folded(a.department) == folded(b.department))
     and (scope is not :job or folded(a.title) == folded(b.title))

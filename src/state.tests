@@ -454,3 +454,45 @@ test "a carried flag only starts waiting in the open review, when its approval i
   before.reviews.put(2, review(closed: by("admin")))
   expect broken_rule_from(before, "sec", db => db.carries.remove((2, 1))) == rule
 }
+
+// ## Two spellings of one system
+
+fn tx_at(user_id: Str, minute: Int) -> Tx {
+  saved_state.fake_tx(user_id, Moment.epoch() + 1m * minute, role_of(user_id).rank())
+}
+
+// An earlier release took these for two systems of Ann's, and so flagged each in both reviews. She
+// is one of 14 Reps.
+fn twice_flagged_state() -> State {
+  var db = sample_state()
+  spellings: List<records.Name> = ["Işık", "IŞIK"]
+  db.employees.put("e1", Employee { ..employee("ann"), systems: spellings })
+  for number in 2..=14 {
+    db.employees.put("e{number}", Employee { ..employee("rep"), email: "{number}", systems: [] })
+  }
+
+  for position, system in spellings {
+    var flag = anns_flag(peers: 13)
+    flag.finding.system = system
+    for review in [1, 2] { db.flags.put((review, position + 1), flag) }
+  }
+
+  db
+}
+
+test "two flags on what is now one system are each decided, and the next review has one" {
+  var before = twice_flagged_state()
+  before.decide(tx_at("mia", 0), (2, 1), :keep, "On call")
+  expect flags.list(backend.fake_user("mia"), before, 2).map(it => {
+    "{it.system} {it.holders}/{it.peers} {it.status.name} {it.reason}"
+  }) == ["Işık 0/13 kept On call", "IŞIK 0/13 waiting "]
+
+  verdict = each(Verdict.keep, :withdraw)
+  var after = copy before
+  after.decide(tx_of("mia"), (2, 2), verdict, "I checked.")
+  expect broken_rule_from(before, "mia", db => db = copy after) is none
+  next = Scan(after.employees.all().to_map(), Policy {})
+  systems: List<Text> = if verdict is :keep { ["Işık"] } else { [] }
+  expect next.flags.map(it => it.finding.system) == systems
+    and next.permission_count == systems.size
+}
