@@ -496,3 +496,15 @@ test "two flags on what is now one system are each decided, and the next review 
   expect next.flags.map(it => it.finding.system) == systems
     and next.permission_count == systems.size
 }
+
+fn security_viewer(db: State) -> Viewer { db.viewer_for("sec", Role.security.rank()) }
+
+test "if one of two such flags is withdrawn and the other then kept, the removal is set aside" {
+  var db = twice_flagged_state()
+  (withdrawn, kept) = each((1, 2), (2, 1))
+  db.decide(tx_at("mia", 1), (2, withdrawn), :withdraw, "Listed twice")
+  db.decide(tx_at("mia", 2), (2, kept), :keep, "On call")
+  expect db.withdrawals(security_viewer(db)).map(it => it.kept_in) == [some("Spring")]
+  expect db.confirm_removal(tx_at("sec", 3), (2, withdrawn)) fails e
+    and e.message.starts_with("That permission has been kept since")
+}
