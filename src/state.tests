@@ -508,3 +508,41 @@ test "if one of two such flags is withdrawn and the other then kept, the removal
   expect db.confirm_removal(tx_at("sec", 3), (2, withdrawn)) fails e
     and e.message.starts_with("That permission has been kept since")
 }
+
+type Answer = keep | approve | withdraw
+
+// These are in the order that they're given. One on a flag that has been decided is skipped.
+type Answers = List<(Bool, Bool, Answer)> where it.size <= 8
+
+// They're saved as an earlier release would have, with no effect on the other spelling.
+fn save_answers(edit db: State, answers: Answers) -> List<(FlagKey, Answer)> {
+  var history = List<(FlagKey, Answer)>()
+  for minute, (is_second_review, is_second_flag, answer) in answers.sorted_by(it => it.0) {
+    key: FlagKey = (1 + Int(is_second_review), 1 + Int(is_second_flag))
+    if db.decisions.has(key) { continue }
+    history.push((key, answer))
+    db.decisions.put(key, Decision {
+      verdict: if answer is :withdraw { :withdraw } else { :keep },
+      reason: "I checked.",
+      made: stamp(tx_at("mia", minute)),
+      through: if answer is :approve { dated(30).through } else { none },
+    })
+  }
+
+  history
+}
+
+test "whichever flag it's on, the decision that was made last counts" (answers: Answers) {
+  var db = twice_flagged_state()
+  history = save_answers(edit db, answers)
+  (viewer, last) = (security_viewer(db), history.last())
+  expect db.withdrawals(viewer).all(it => (it.kept_in is none) == (last?.1 == :withdraw))
+  expect db.approvals(viewer, time.date(Moment.epoch())).map(it => it.key)
+    == history.filter(it => it == last and it.1 is :approve).map(it => it.0)
+
+  for key in db.flags.all().keys() {
+    own_turn = history.find_where(it => it.0 == key) else history.count(it => it.0.0 <= key.0)
+    earlier = flags.one(backend.fake_user("mia"), db, key.0, key.1).earlier
+    expect earlier.map(it => (it.review, it.number)) == history[..own_turn].last()?.0
+  }
+}
