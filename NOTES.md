@@ -36,6 +36,7 @@ None.
 - Rarity is the share of peers who hold a permission. Of two equal shares, the one from the larger group comes first, and then they go by name.
 - Departments, titles and systems are compared without regard to case, invisible characters or spaces at either end. Any run of spaces counts as one, and I, i, İ and ı are one letter. Other accents count. An import's headings are matched in the same way.
 - An earlier release may have saved two spellings of one system for an employee. New reviews count it and flag it once, and it's saved once when they're next edited or imported.
+- A review that already has a flag for each spelling keeps both, and each can be decided. Whichever is decided second is the later decision, for Removals, approvals and the earlier decision on a flag's page.
 - A flag is asked of the employee's manager when the review starts, and only moves if it's handed over. If there's no manager, they've left, or their address is one of the employee's own by rule 1, it's asked of every security reviewer and administrator but the employee.
 - A manager whose address is edited keeps their flags under the old one, unless another employee has or has had it. Those flags never pass to that employee, and reports go on naming the manager. A flag that records only an address, as when it's handed to someone outside the directory, goes with that address.
 - An earlier release may have asked a flag of its subject's address with another tag. That account can't decide it, so it waits for the security team to decide it or hand it over.
@@ -71,7 +72,7 @@ None.
 
 **Removals**
 - The app isn't connected to the company's systems. A withdrawal takes the permission out of the directory at once, and waits for someone to confirm its removal from the system itself.
-- An unconfirmed removal is set aside while the latest decision on that employee and system, in a later review, is to keep it. It's listed after those to do and before those confirmed, and says "Kept since, in" and that review's name. It isn't counted as to do, and confirming it is refused.
+- An unconfirmed removal is set aside while the latest decision on that employee and system is to keep it. It's listed after those to do and before those confirmed, and says "Kept since, in" and that review's name. It isn't counted as to do, and confirming it is refused.
 - A flag that's waiting, is carried over or was never decided makes no difference to that. If the permission is withdrawn again, the removal is to do again. The earlier report still says Withdrawn, and a confirmed removal is untouched.
 
 **Reviews**

@@ -25,7 +25,9 @@ pub spec fn State.is_in_force(self, key: FlagKey, today: time.Date) -> Bool {
     and today <= last_day
     and @endings.row(key) is none
     and every later: FlagKey {
-      if key < later and @is_same_permission(key, later) { @decisions.row(later) is none }
+      if @turn(key) < @turn(later) and @is_same_permission(key, later) {
+        @decisions.row(later) is none
+      }
     }
 }
 
@@ -37,15 +39,16 @@ fn State.is_running(self, key: FlagKey, today: time.Date) -> Bool {
 fn State.approvals_in_force(self, today: time.Date) -> Map<Permission, FlagKey> {
   claim @are_in_force(result, today)
 
-  // Older decisions make no difference, however many years of them there are.
-  oldest = @decisions.all().keys().first_where(key => @is_running(key, today)) else return Map()
-  var latest = @latest_decisions(@decisions.all().from(oldest).keys())
+  // Older reviews' decisions make no difference, however many years of them there are.
+  decided = @decisions.all().keys()
+  oldest = decided.first_where(key => @is_running(key, today)) else return Map()
+  var latest = @latest_decisions(decided.filter(key => oldest.0 <= key.0))
   prove every key: FlagKey {
-    if @is_running(key, today) { oldest <= key }
+    if @is_running(key, today) { oldest.0 <= key.0 }
   }
 
   prove every key: FlagKey {
-    if oldest <= key { @covers(latest, key) }
+    if oldest.0 <= key.0 { @covers(latest, key) }
   }
 
   prove every _, key in latest {

@@ -7,6 +7,51 @@ pub fn State.decision(self, viewer: Viewer, key: FlagKey) -> Decision? {
   if viewer.may_see(try @flags.get(key)) { @decisions.get(key) } else { none }
 }
 
+// Where a flag comes among the decisions on its permission. A review that an earlier release
+// started can have a flag for each of two spellings. Those go by when they're decided.
+fn State.turn(self, key: FlagKey) -> (Int, Int, Int) {
+  made_at: Int? = @decisions.read(key, it => Int(it.made.at.ms()))
+  (key.0, made_at else Int.max_value(), key.1)
+}
+
+// `found` has the last decision on this flag's permission, before its own, that the viewer may see.
+pub spec fn State.is_earlier_decision(self, viewer: Viewer, key: FlagKey, found: FlagKey?) -> Bool {
+  (if found is some(last) { @is_seen_before(viewer, key, last) }) and every other: FlagKey {
+    if @is_seen_before(viewer, key, other) { found is some(last) and @turn(other) <= @turn(last) }
+  }
+}
+
+spec fn State.is_seen_before(self, viewer: Viewer, key: FlagKey, other: FlagKey) -> Bool {
+  @is_same_permission(key, other)
+    and @is_visible(viewer, other)
+    and @decisions.row(other) is not none
+    and @turn(other) < @turn(key)
+}
+
+pub fn State.earlier_decision(self, viewer: Viewer, key: FlagKey, flag: Flag) -> FlagKey? {
+  proved require @flags.row(key) == flag
+  claim @is_earlier_decision(viewer, key, result)
+
+  (system, own_turn) = (key_of(flag.finding.system), @turn(key))
+  their_flags = @flags.all_with_key(it => it.employee, flag.finding.employee_id).keys()
+  var found: FlagKey? = none
+
+  // This starts with the newest, so that once it has found one it works out few more keys.
+  for position, other in reverse their_flags {
+    invariant if found is some(last) { @is_seen_before(viewer, key, last) }
+    invariant every done in their_flags[position + 1..] {
+      if @is_seen_before(viewer, key, done) { found is some(last) and @turn(done) <= @turn(last) }
+    }
+
+    if not @decisions.has(other) or own_turn <= @turn(other) { continue }
+    if found is some(last) and @turn(other) <= @turn(last) { continue }
+    decided = @known_flag(other)
+    if viewer.may_see(decided) and key_of(decided.finding.system) == system { found = other }
+  }
+
+  found
+}
+
 // Returns why the viewer can't act on a flag that they can see, or none if they can. The page shows
 // this in place of the form.
 pub fn State.obstacle(self, viewer: Viewer, key: FlagKey, flag: Flag) -> Text? {
@@ -180,14 +225,16 @@ pub spec fn State.is_rightly_set_aside(self, key: FlagKey, kept_in: Text?) -> Bo
   }
 }
 
-// Whether `kept` is a later review's flag on the same permission, and keeping it is the latest
+// Whether `kept` is a later flag on the same permission, and keeping it is the latest
 // decision on that permission.
 spec fn State.is_kept_since(self, key: FlagKey, kept: FlagKey) -> Bool {
-  key.0 < kept.0
+  @turn(key) < @turn(kept)
     and @is_same_permission(key, kept)
     and @decisions.row(kept)?.verdict == :keep
     and every later: FlagKey {
-      if kept < later and @is_same_permission(key, later) { @decisions.row(later) is none }
+      if @turn(kept) < @turn(later) and @is_same_permission(key, later) {
+        @decisions.row(later) is none
+      }
     }
 }
 
@@ -215,7 +262,7 @@ fn State.latest_decisions(self, keys: [FlagKey]) -> Map<Permission, FlagKey> {
 
     if not @decisions.has(key) { continue }
     permission = @permission_at(key) else panic("only a flag is ever decided")
-    if latest.get(permission) is some(known) and key < known { continue }
+    if latest.get(permission) is some(known) and @turn(key) < @turn(known) { continue }
     latest[permission] = key
   }
 
@@ -233,7 +280,7 @@ fn State.kept_in(self, key: FlagKey, latest: Map<Permission, FlagKey>) -> Text? 
 
   if @removals.has(key) { return none }
   last = try latest.get(try @permission_at(key))
-  if last.0 <= key.0 or @decisions.get(last)?.verdict != :keep { return none }
+  if @turn(last) <= @turn(key) or @decisions.get(last)?.verdict != :keep { return none }
   @reviews.get(last.0)?.name else panic("no review is ever removed")
 }
 

@@ -4,7 +4,7 @@ import time
 import server/backend { Tx, User }
 import ../share/comparison { Comparison, Policy, Scope }
 import ./alike { AlikeFlag }
-import ./records { Decision, Flag, FlagKey, NewReason, Verdict, key_of }
+import ./records { Decision, Flag, FlagKey, NewReason, Verdict }
 import ./state { State, Viewer }
 
 // A flag has `lapsed` if its review was closed before anyone decided it.
@@ -161,18 +161,17 @@ export query one(user: User, db: State, review: Int, number: Int) -> FlagDetail 
   }
 
   claim if succeeds and result.earlier is some(earlier) { is_fairly_shown(earlier, db, user) }
+  claim if succeeds and db.viewer(user) returns caller {
+    db.is_earlier_decision(caller, (review, number), result.earlier.map(it => (it.review, it.number)))
+  }
+
   claim if succeeds and result.flag.status is not :waiting { result.news is none }
   claim if succeeds { alike.is_fair_list(result.alike, db, user, (review, number)) }
 
   viewer = db.viewer(user)
   key = (review, number)
   flag = db.flag(viewer, key)
-  earlier = history(db, viewer, flag.finding.employee_id).last_where(it => {
-    it.review < review
-      and it.status is :kept | :withdrawn
-      and key_of(it.system) == key_of(flag.finding.system)
-  })
-
+  earlier = db.earlier_decision(viewer, key, flag).map(it => listed(db, viewer, it, db.flag(viewer, it)))
   FlagDetail {
     flag: listed(db, viewer, key, flag),
     comparison: flag.finding.comparison,

@@ -47,21 +47,12 @@ pub fn one_flag_hides(
     }
   }
 
-  // The earlier decision comes from the employee's history, which has only what the user may see.
-  prove every id: Text {
-    if not db.shows(user, fate.key)
-        and db.viewer(user) returns viewer
-        and flags.history(old db, viewer, id) returns was
-        and flags.history(db, viewer, id) returns now {
-      identical(was, now)
-    }
-  }
-
-  // The list of alike flags has only those too.
+  // The earlier decision and the list of alike flags come only from flags that the user may see.
   proof {
     if not db.shows(user, fate.key)
         and db.viewer(user) returns viewer
         and db.saved_flag((review, number)) is some(flag) {
+      state.earlier_decision_hides(old db, db, viewer, (review, number), flag)
       alike.list_hides(old db, db, viewer, (review, number), flag)
     }
   }

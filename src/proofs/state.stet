@@ -18,7 +18,7 @@ spec fn State.has_only_decisions(self, latest: Map<Permission, FlagKey>) -> Bool
 spec fn State.covers(self, latest: Map<Permission, FlagKey>, key: FlagKey) -> Bool {
   if @decisions.row(key) is not none and @flags.row(key) is some(flag) {
     latest.get((flag.finding.employee_id, folded(flag.finding.system))) is some(last)
-      and key <= last
+      and @turn(key) <= @turn(last)
   }
 }
 
@@ -232,5 +232,21 @@ proof fn withdrawals_are_followed(
         is some(number) {
       prove db.flags.row((key.0, number)) is some(flag) and flag.finding.employee_id == id
     }
+  }
+}
+
+// This is for privacy.stet.
+pub proof fn earlier_decision_hides(
+  one: State,
+  other: State,
+  viewer: Viewer,
+  key: FlagKey,
+  flag: Flag,
+) {
+  require one.looks_like(other, viewer) and one.saved_flag(key) == flag
+  claim if one.is_visible(viewer, key)
+      and one.earlier_decision(viewer, key, flag) returns was
+      and other.earlier_decision(viewer, key, flag) returns now {
+    was == now
   }
 }
