@@ -31,7 +31,7 @@ const named_staff = header + """
 
 // Starts Spring, in which flag 1 is Bo's Wiki, and flags 2 to 5 are Ann's, Bo's, Cy's and Di's
 // Vault. Returns the administrator and Mia.
-fn spring(more_rows: Str = "") -> (TestClient, TestClient) {
+pub fn spring(more_rows: Str = "") -> (TestClient, TestClient) {
   var file = "{named_staff}\n{more_rows}"
   for number in 1..=13 {
     file.add("Rep {number},rep{number}@example.com,Sales,Rep,mia@example.com,Mail\n")
