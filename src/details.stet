@@ -1,7 +1,8 @@
 // What an administrator enters about an employee, and how that becomes a saved row.
 import email { Email }
 import unicode
-import ./records { Employee, Name, key_of }
+import ../share/names { key_of }
+import ./records { Employee, Name }
 
 pub type Systems = List<Name> where it.size <= 200, "List up to 200 systems."
 

@@ -162,7 +162,11 @@ export query one(user: User, db: State, review: Int, number: Int) -> FlagDetail 
 
   claim if succeeds and result.earlier is some(earlier) { is_fairly_shown(earlier, db, user) }
   claim if succeeds and db.viewer(user) returns caller {
-    db.is_earlier_decision(caller, (review, number), result.earlier.map(it => (it.review, it.number)))
+    db.is_earlier_decision(
+      caller,
+      (review, number),
+      result.earlier.map(it => (it.review, it.number)),
+    )
   }
 
   claim if succeeds and result.flag.status is not :waiting { result.news is none }
@@ -171,7 +175,8 @@ export query one(user: User, db: State, review: Int, number: Int) -> FlagDetail 
   viewer = db.viewer(user)
   key = (review, number)
   flag = db.flag(viewer, key)
-  earlier = db.earlier_decision(viewer, key, flag).map(it => listed(db, viewer, it, db.flag(viewer, it)))
+  earlier =
+    db.earlier_decision(viewer, key, flag).map(it => listed(db, viewer, it, db.flag(viewer, it)))
   FlagDetail {
     flag: listed(db, viewer, key, flag),
     comparison: flag.finding.comparison,

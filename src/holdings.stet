@@ -2,8 +2,8 @@
 import fields
 import server/backend { Staff, User }
 import ../share/comparison { Policy, Scope }
+import ../share/names { key_of }
 import ./flags { ListedFlag }
-import ./records { key_of }
 import ./scan
 import ./state { State }
 

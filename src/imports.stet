@@ -3,9 +3,10 @@ import calls { Seen }
 import fields
 import xxh
 import server/backend { Staff, Tx }
+import ../share/names { key_of }
 import ./details { Details }
 import ./employees
-import ./records { Employee, Name, key_of }
+import ./records { Employee, Name }
 import ./roster { Entry, Roster }
 import ./state { State }
 

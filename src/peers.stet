@@ -1,7 +1,8 @@
 // Finds a person's peers, and counts how many of them hold a permission. A Census counts every
 // group once, so that a comparison takes a few lookups however large the company is.
 import ../share/comparison { Comparison, LeastPeers, Scope, Tally }
-import ./records { Employee, key_of }
+import ../share/names { key_of }
+import ./records { Employee }
 
 // An employee as they're compared, with each name as its key.
 pub data Colleague { department: Text, title: Text, systems: Set<Text> }

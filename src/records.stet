@@ -2,6 +2,7 @@
 import time
 import unicode
 import ../share/comparison { Comparison, Policy }
+import ../share/names { key_of }
 import ../share/reasons
 import ./addresses { are_one_persons }
 import ./scan_spec { folded }
@@ -9,29 +10,6 @@ import ./scan_spec { folded }
 pub type Name = Text
   where not unicode.trim(it).is_empty() and it.char_count() <= 100,
     "Enter between 1 and 100 characters."
-
-// Departments, titles and systems are the same if their keys are, so a group isn't split by case,
-// spacing or invisible characters.
-pub fn key_of(name: Str) -> Text {
-  visible = unicode.split_where(name, unicode.is_default_ignorable).join("")
-  with_one_i(unicode.name_key(unicode.words(visible).join(" ")))
-}
-
-// Turkish pairs I with ı and İ with i, so all four count as i. In a key, İ is an i and a dot.
-fn with_one_i(take key: Text) -> Text {
-  if not key.contains("ı") and not key.contains("\u{307}") { return key }
-
-  var letters = "", is_on_i = false
-  decomposed = unicode.nfd(key.replace("ı", "i"))
-  for c in decomposed.chars {
-    if unicode.mark_category(c) is none { is_on_i = c == 'i' }
-    if not (is_on_i and c == '\u{307}') { letters.push_char(c) }
-  }
-
-  unicode.nfc(letters)
-}
-
-expect key_of("Sales Force") != key_of("Salesforce") and key_of("Résumés") != key_of("Resumes")
 
 // Someone who can sign in. Every saved email address is in lower case.
 pub data Account { name: Name, email: Text }

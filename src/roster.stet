@@ -2,8 +2,9 @@
 import csv
 import email { Email }
 import unicode
+import ../share/names { key_of }
 import ./details { Details, Systems }
-import ./records { Name, key_of }
+import ./records { Name }
 
 // `manager` is an address, since a file doesn't know the employees' ids.
 pub data Entry { line: Int, details: Details, manager: Email? }

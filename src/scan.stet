@@ -3,9 +3,10 @@ part proofs/scan
 
 import extra/text_order
 import ../share/comparison { Comparison, Policy, Scope, Tally }
+import ../share/names { key_of }
 import ./outliers { Outlier }
 import ./peers { Census, Colleague }
-import ./records { Employee, Finding, Flag, key_of, max_flags }
+import ./records { Employee, Finding, Flag, max_flags }
 import ./scan_spec { Directory, Subject, folded }
 
 pub data Scan { headcount: Int, permission_count: Int, flags: List<Flag> }

@@ -2,15 +2,16 @@
 // keeps clear of the code in scan.stet and peers.stet, so that one slip can't change both.
 import extra/text_order
 import ../share/comparison { Comparison, Policy, Scope }
+import ../share/names { key_of }
 import ./addresses { are_one_persons }
-import ./records { Employee, Finding, Flag, key_of }
+import ./records { Employee, Finding, Flag }
 
 pub type Directory = Map<Text, Employee>
 
 // ## Peers
 
-// A name as it's compared. This is shared with the code, so scan.tests checks it. The `else` is for
-// running out of memory, and spares each proof from showing that this returns.
+// A name as it's compared. This is shared with the code, so scan.tests and names.tests check it.
+// The `else` is for running out of memory, and spares each proof from showing that this returns.
 pub spec fn folded(name: Str) -> Text {
   if key_of(name) returns _ { key_of(name) } else { "" }
 }

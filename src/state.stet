@@ -14,11 +14,12 @@ import server/backend { Staff, User }
 import server/members
 import server/saved_state { Tx }
 import server/store
+import ../share/names { key_of }
 import ../share/reasons
 import ./addresses { are_one_persons }
 import ./records {
   Account, Carry, Decision, Employee, Ending, Finding, Flag, FlagKey, HandEnding, NewReason, Review,
-  Stamp, Verdict, key_of, max_alike, max_approval_days, max_flags,
+  Stamp, Verdict, max_alike, max_approval_days, max_flags,
 }
 import ./roles { Role }
 import ./scan { Scan }
