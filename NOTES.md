@@ -47,6 +47,7 @@ None.
 - Security reviewers and administrators see the flags on their own access, with the reasons.
 - A reason with no visible letter or decimal digit is refused, with the cause, and its flag goes on waiting. One that an earlier release saved is still shown.
 - An unsaved decision is kept on the reviewer's device, with its flag, until they save it or sign out. Its ticks aren't.
+- A filter by system, department or job title has one choice for each name, labeled with one of its rows' spellings. It counts and shows all of those rows, and each keeps its own spelling.
 
 **One answer for several flags**
 - A waiting flag's form lists, under "Same answer for", the review's other waiting flags that show the same department, title and system. A carried flag has no list, and is in none.

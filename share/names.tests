@@ -38,3 +38,9 @@ test "every character is the same name as its capital and its small letter" {
       and key_of(unicode.lower(text)) == key_of(text)
   }
 }
+
+// A filter's link has a key, or else a spelling, and the page doesn't know which.
+test "a key is its own key" (name: Text, word: Word) {
+  key = key_of(name + written(word))
+  expect key_of(key) == key
+}

@@ -41,6 +41,8 @@ test "a system's choice shows all of its rows, each in its own spelling" with te
     toggle_choice(tab, 0)
     expect names(tab) == ["Ann", "Bo", "Cy"]
     expect tab.texts(css("tbody td:nth-child(2)")) == ["Vault", "Vault", "vault"]
+    tab.type("Search", "cy vault")
+    expect names(tab) == ["Cy"]
   })
 }
 
@@ -67,10 +69,10 @@ test "a review's systems and the directory's titles have one choice for each nam
 const spellings: List<(Text, Text)> = [
   ("A1", "Satış Ekibi"), ("A2", "SATIŞ EKİBİ"), ("A3", "Satış \u{a0}Ekibi"),
   ("A4", "Sa\u{200b}tıs\u{327} Ekibi"), ("B1", "Satis Ekibi"), ("B2", "SATIS EKIBI"),
-  ("C1", "Straße, 100%"), ("C2", "STRASSE, 100%"),
+  ("C1", "Straße, 100%"), ("C2", "STRASSE, 100%"), ("D1", "\u{200b}"), ("D2", "\u{ad}"),
 ]
 
-// All eight are compared with the whole company, and flagged. Returns the administrator.
+// All ten are compared with the whole company, and flagged. Returns the administrator.
 fn respelled_review() -> TestClient {
   var file = "name,email,department,title,systems\n"
   for (name, spelling) in spellings {
@@ -79,7 +81,7 @@ fn respelled_review() -> TestClient {
 
   admin = signed_in("admin")
   import_file(admin, file)
-  _ = admin.send(starting("Spring", policy: Policy { least_peers: 7, rare_percent: 50 }))
+  _ = admin.send(starting("Spring", policy: Policy { least_peers: 9, rare_percent: 50 }))
   admin
 }
 
@@ -108,12 +110,12 @@ test "each choice of each filter counts and shows just one peer group" with test
     var groups = List<Text>()
     for position, choice in choices(tab, filter) {
       toggle_choice(tab, position)
-      expect choice.ends_with(" {names(tab).size}")
+      expect choice.ends_with("{names(tab).size}")
       groups.push(names(tab).sorted().join(" "))
       toggle_choice(tab, position)
     }
 
-    expect groups.sorted() == ["A1 A2 A3 A4", "B1 B2", "C1 C2"]
+    expect groups.sorted() == ["A1 A2 A3 A4", "B1 B2", "C1 C2", "D1 D2"]
   })
 }
 

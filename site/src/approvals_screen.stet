@@ -1,4 +1,5 @@
 // The approvals that are in force or were ended by hand, for security reviewers and administrators.
+import fields
 import locale
 import extra/data_table { DataTable, column }
 import widgets/dialog
@@ -6,23 +7,30 @@ import widgets/toasts
 import ../../src/approvals { ListedApproval }
 import ./flag_parts { account_label }
 import ./layout { TwoLines }
+import ./name_filter { NameFilter }
 import ./shell { Shell }
 
+data Row { approval: ListedApproval, system_key: Text }
+
+Row is fields.Fields
+
 view ApprovalsScreen() at "/approvals" in Shell {
-  live rows = await Server.approvals.list()
+  live listed = await Server.approvals.list()
+  live systems = NameFilter(@listed.map(approval => approval.system))
+  live rows = @listed.map(approval => Row { approval, system_key: @systems.key(approval.system) })
   var chosen: ListedApproval? = none
   live columns = [
-    column("name", "Employee", also_shows: ["title", "department"]),
-    column("system", "System", filter: true),
-    column("through", "Through"),
-    column("reason", "Reason", sortable: false, cell_class: "wrap", also_shows: [
-      "decided_by", "decided_by_email",
+    column("approval.name", "Employee", also_shows: ["approval.title", "approval.department"]),
+    @systems.column("system_key", "System", "approval.system"),
+    column("approval.through", "Through"),
+    column("approval.reason", "Reason", sortable: false, cell_class: "wrap", also_shows: [
+      "approval.decided_by", "approval.decided_by_email",
     ]),
-    column("ending_reason", "Ended", sortable: false, cell_class: "wrap", also_shows: [
-      "ended_by", "ended_by_email",
+    column("approval.ending_reason", "Ended", sortable: false, cell_class: "wrap", also_shows: [
+      "approval.ended_by", "approval.ended_by_email",
     ]),
   ]
-  live table = data_table.table(@rows, approval => "{approval.review}/{approval.number}", @columns)
+  live table = data_table.table(@rows, row => "{row.approval.review}/{row.approval.number}", @columns)
 
   <title>"Approvals"</title>
   <main class="flow">
@@ -35,8 +43,8 @@ view ApprovalsScreen() at "/approvals" in Shell {
       </hgroup>
     </header>
     <DataTable table={@table} label="All approvals" empty="No approval is in force.">
-      view cell(approval, field) {
-        <ApprovalCell approval={approval} field={field} on.end={@chosen = approval}/>
+      view cell(row, field) {
+        <ApprovalCell approval={row.approval} field={field} on.end={@chosen = row.approval}/>
       }
     </DataTable>
     if @chosen is some(approval) {
@@ -47,12 +55,12 @@ view ApprovalsScreen() at "/approvals" in Shell {
 
 view ApprovalCell(approval: ListedApproval, field: Str, on.end) {
   match field {
-    "name" => <TwoLines detail="{approval.title}, {approval.department}">
+    "approval.name" => <TwoLines detail="{approval.title}, {approval.department}">
       <a href="/reviews/{approval.review}/flags/{approval.number}">{approval.name}</a>
     </TwoLines>
-    "system" => "{approval.system}"
-    "through" => "{locale.date(approval.through)}"
-    "reason" => <TwoLines detail={account_label(approval.decided_by, approval.decided_by_email)}>
+    "system_key" => "{approval.system}"
+    "approval.through" => "{locale.date(approval.through)}"
+    "approval.reason" => <TwoLines detail={account_label(approval.decided_by, approval.decided_by_email)}>
       {approval.reason}
     </TwoLines>
     else => if approval.ended_at is some(moment) {

@@ -1,22 +1,35 @@
 // The directory, which only administrators can open.
+import fields
 import icons { Icon }
 import extra/data_table { DataTable, column }
 import ../../src/employees { ListedEmployee }
 import ./layout { TwoLines }
+import ./name_filter { NameFilter }
 import ./shell { Shell }
+
+data Row { employee: ListedEmployee, department_key: Text, title_key: Text }
+
+Row is fields.Fields
 
 view EmployeesScreen() at "/employees" in Shell {
   live everyone = await Server.employees.list()
   live leaver_count = @everyone.count(employee => employee.has_left)
   var shows_leavers = false
   live shown = @everyone.filter(employee => @shows_leavers or not employee.has_left)
+  live departments = NameFilter(@shown.map(employee => employee.department))
+  live titles = NameFilter(@shown.map(employee => employee.title))
+  live rows = @shown.map(employee => Row {
+    employee,
+    department_key: @departments.key(employee.department),
+    title_key: @titles.key(employee.title),
+  })
   live columns = [
-    column("name", "Employee", also_shows: ["email"]),
-    column("department", "Department", filter: true),
-    column("title", "Job title", filter: true),
-    column("systems", "Systems", sortable: false, cell_class: "wrap"),
+    column("employee.name", "Employee", also_shows: ["employee.email"]),
+    @departments.column("department_key", "Department", "employee.department"),
+    @titles.column("title_key", "Job title", "employee.title"),
+    column("employee.systems", "Systems", sortable: false, cell_class: "wrap"),
   ]
-  live table = data_table.table(@shown, employee => employee.id, @columns, default_sort: "name")
+  live table = data_table.table(@rows, row => row.employee.id, @columns, default_sort: "employee.name")
 
   <title>"Employees"</title>
   <main class="flow">
@@ -31,11 +44,13 @@ view EmployeesScreen() at "/employees" in Shell {
       <a class="button primary" href="/employees/new"><Icon name={icons.plus}/>"Add an employee"</a>
     </header>
     <DataTable table={@table} label="All employees" empty="Nobody is listed yet.">
-      view cell(employee, field) {
+      view cell(row, field) {
+        employee = row.employee
         match field {
-          "name" => <EmployeeLink employee={employee}/>
-          "systems" => <span class="muted">{list_of(employee.systems)}</span>
-          else => "{@table.cell_text(employee, field)}"
+          "employee.name" => <EmployeeLink employee={employee}/>
+          "department_key" => "{employee.department}"
+          "title_key" => "{employee.title}"
+          else => <span class="muted">{list_of(employee.systems)}</span>
         }
       }
       view filters() {

@@ -75,7 +75,7 @@ view ReviewScreen(
     />
     <ReportTabs review={@review} is_admin={@me.role is :admin}>
       <FlagTable
-        rows={@rows}
+        flags={@rows}
         query={@query}
         on.query={(@search, @filter, @sort, @page, @page_size) = value.parts()}
       />
