@@ -10,7 +10,7 @@ import ./employees { edit_employee }
 import ./flags { day, decide_in, deciding }
 import ./imports { employee_id, import_file }
 import ./main { play }
-import ./people { invited }
+import ./people { address_of, invited }
 import ./queue
 import ./records { Verdict }
 import ./removals
@@ -495,5 +495,45 @@ test "a save whose reply is lost is made once, and the queue still moves past it
     wait(45s)
     expect tab.address() == "/queue/1/5" and not tab.has_text(css("body"), "already")
     expect waiting(mia) == [1, 5]
+  })
+}
+
+// ## Namesakes
+
+const second_bo = "Bo,bo2@example.com,Sales,Rep,mia@example.com,Mail;Vault\n"
+
+fn id_at(admin: TestClient, address: Str) -> Text {
+  admin.send(Server.employees.list()).first_where(it => it.email == address)?.id
+    else panic("not listed")
+}
+
+// Returns the download's last column, from its heading down.
+fn last_column(tab: BrowserTab, review: Int) -> List<Text> {
+  tab.visit("/reviews/{review}")
+  tab.click("Download CSV")
+  file = tab.downloads().last()?.text() else panic("nothing was downloaded")
+  csv.rows(file, ',').map(row => row[row.size - 1])
+}
+
+test "a manager can tell which of two namesakes she's withdrawing" with test_tabs {
+  play(() => {
+    (admin, mia) = spring(more_rows: second_bo)
+    tab = mia.open_tab("/queue/1/2")
+    expect tab.is_visible("3 of 16 peers hold Vault")
+    expect lines(tab) == ["Bo (bo@example.com)", "Bo (bo2@example.com)", "Cy (cy@example.com)"]
+    tab.click("Bo (bo2@example.com)")
+    fill_in(tab, "No, withdraw it", "Off the rota")
+    tab.click("Save 2 decisions")
+    expect admin.send(Server.removals.list()).map(it => it.email)
+      == ["ann@example.com", "bo2@example.com"]
+
+    id = id_at(admin, "bo2@example.com")
+    for name in ["bo2", "robert"] {
+      edit_employee(admin, id, it => it.email = address_of(name))
+      tab.visit("/reviews/1/flags/4")
+      expect tab.has_text(css(".subject"), "Rep, Sales · {name}@example.com · ")
+      column = last_column(tab, 1)
+      expect column[0] == "Employee's address" and column[4] == "{name}@example.com"
+    }
   })
 }
