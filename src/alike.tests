@@ -537,3 +537,41 @@ test "a manager can tell which of two namesakes she's withdrawing" with test_tab
     }
   })
 }
+
+// Flags 1 to 3 are on the Vault of three Reps called Bo, in both reviews. In Spring they're
+// approved, kept and never decided, and so in Summer they're carried over, waiting and waiting.
+test "whatever a flag's status, its page, line and row give its employee's address as it is now"
+    with test_tabs {
+  play(() => {
+    var file = header + "Mia,mia@example.com,Sales,Lead,,\n"
+    for number in 1..=12 {
+      file.add(
+        "Bo,bo{number}@example.com,Sales,Rep,mia@example.com,{if number <= 3 { "Vault" } else { "" }}\n"
+      )
+    }
+
+    (admin, mia) = spring_of(file)
+    mia.send(approving_with(1, []))
+    mia.send(deciding(2, :keep))
+    admin.send(Server.reviews.close(1))
+    _ = admin.send(starting("Summer"))
+
+    // Each takes an address that another had when they were flagged.
+    for (was, now) in [("bo3", "bo0"), ("bo2", "bo3"), ("bo1", "bo2")] {
+      edit_employee(admin, id_at(admin, "{was}@example.com"), it => it.email = address_of(now))
+    }
+
+    admin.send(Server.employees.set_left(id_at(admin, "bo0@example.com"), each(false, true)))
+    addresses: List<Text> = ["bo2@example.com", "bo3@example.com", "bo0@example.com"]
+    tab = (if each(true, false) { mia } else { admin }).open_tab("/")
+    for review in [1, 2] {
+      expect last_column(tab, review)[1..] == addresses
+      for position, address in addresses {
+        tab.visit("/reviews/{review}/flags/{position + 1}")
+        expect tab.has_text(css(".subject"), " {address} ")
+      }
+    }
+
+    expect lines(tab) == ["Bo (bo3@example.com)"]
+  })
+}
