@@ -26,7 +26,7 @@ None.
 | Who | Sees | Does |
 |-|-|-|
 | A visitor | Nothing | Signs in. Nobody can join without an invitation |
-| A manager | The reviews, and in them only the flags that they were asked about. Of an approval on any other flag, only the date that's carried over to theirs | Keeps or withdraws those |
+| A manager | The reviews, and in them only the flags that they were asked about, with those employees' current addresses. Of an approval on any other flag, only the date that's carried over to theirs | Keeps or withdraws those |
 | A security reviewer | Every flag, the approvals and the removals | Keeps or withdraws any flag, ends approvals and confirms removals |
 | An administrator | All that, the directory and the accounts | All that. Also lists employees, runs reviews, hands flags over and invites people |
 
@@ -41,6 +41,7 @@ None.
 - A manager whose address is edited keeps their flags under the old one, unless another employee has or has had it. Those flags never pass to that employee, and reports go on naming the manager. A flag that records only an address, as when it's handed to someone outside the directory, goes with that address.
 - An earlier release may have asked a flag of its subject's address with another tag. That account can't decide it, so it waits for the security team to decide it or hand it over.
 - A permission that was kept is flagged again if it's still rare, and waits unless it's carried over. Each reviewer is shown the last decision on it that they may see, with its review's name. Any date there says "Originally approved through", whether or not that approval has ended.
+- A flag's page, its line under "Same answer for" and its row in the download give the employee's current address, in earlier reviews too.
 - A decision gives its account's address beside its name, on the flag's page, in Removals and in the download. So does a confirmed removal, in Removals.
 - A waiting flag says if its employee has left, or no longer has the system, and can still be decided.
 - A manager learns each of their flags' rank in the whole review, the review's totals of employees and permissions, and the counts of holders in the job, the department and the company. They don't hear of another's withdrawal.
@@ -52,7 +53,7 @@ None.
 **One answer for several flags**
 - A waiting flag's form lists, under "Same answer for", the review's other waiting flags that show the same department, title and system. A carried flag has no list, and is in none.
 - By rules 1 and 4, it has only those that the reviewer could decide alone, so never their own access or, for a manager, a flag asked of someone else. Of those it has the first 100, in the review's order.
-- Each line has a tick box and the employee's name, and says what that flag's page does if they've left or no longer have the system. None is ticked at first, and "Tick all" ticks those that are listed at that moment.
+- Each line has a tick box and the employee's name and address, and says what that flag's page does if they've left or no longer have the system. None is ticked at first, and "Tick all" ticks those that are listed at that moment.
 - With any ticked, the button gives the total, as in "Save 3 decisions". Each flag gets a decision of its own, with the same verdict, reason, date, decider and time. The queue then moves on to the next flag that's still waiting.
 - If someone else decides a ticked flag or takes it away, it leaves the list and the total. A save that was sent before the page heard of that is refused whole, with the cause, and what was typed stays.
 
@@ -65,9 +66,9 @@ None.
 
 **Carrying over**
 - A flag is "Carried over" if its permission has an approval in force when its review starts. That isn't a decision, and extends no date. Closing the review leaves it carried over.
-- It's in no queue, causes no mail and can't be handed over. It can be decided while its review is open, as a waiting flag can, and is then just kept or withdrawn. It doesn't say what has since become of its employee.
+- It's in no queue, causes no mail and can't be handed over. It can be decided while its review is open, as a waiting flag can, and is then just kept or withdrawn. It doesn't say if its employee has since left or lost the system.
 - Its page gives the approval's date, review, decider, address, time and reason, and so does its row in the download. A manager who may not see the original flag gets only the date.
-- The download's last columns are "Approved through", for an approval or a carried flag, and "Carried from".
+- The download's last columns are "Approved through", for an approval or a carried flag, "Carried from" and "Employee's address".
 - The forecast, a review's totals and the Reviewers tab count carried flags apart from the rest. Progress, in words and in its bar, is out of the flags that aren't carried over. If all are, both show that instead.
 - A review that's started with "Ask about everything" carries nothing over, and says so on its page. Starting it ends no approval. The forecast follows that choice.
 

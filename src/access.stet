@@ -197,6 +197,7 @@ pub spec fn State.shows(self, user: User, key: FlagKey) -> Bool {
 pub spec fn State.saved_flag(self, key: FlagKey) -> Flag? { @flags.row(key) }
 pub spec fn State.saved_decision(self, key: FlagKey) -> Decision? { @decisions.row(key) }
 pub spec fn State.saved_carry(self, key: FlagKey) -> Carry? { @carries.row(key) }
+pub spec fn State.saved_employee(self, id: Text) -> Employee? { @employees.row(id) }
 pub spec fn State.saved_account(self, id: Text) -> Account? { @accounts.row(id) }
 
 fn Viewer.sees_everything(self) -> Bool { @role is not :manager }
@@ -262,8 +263,8 @@ pub fn State.asked_name(self, flag: Flag) -> Text {
   if @accounts.find(it => it.email, address) is some((_, account)) { account.name } else { address }
 }
 
-// This is all that a manager learns of what has changed in the directory since a flag was raised,
-// and they only learn it while the flag is waiting.
+// Apart from the employee's address, this is all that a manager learns of what has changed in the
+// directory since a flag was raised, and they only learn it while the flag is waiting.
 pub fn State.news(self, key: FlagKey, flag: Flag) -> Text? {
   if not is_waiting(self, key) { return none }
 
@@ -274,6 +275,11 @@ pub fn State.news(self, key: FlagKey, flag: Flag) -> Text? {
 
   if subject.holds(finding.system) { return none }
   "The directory no longer lists {finding.system} for {finding.name}."
+}
+
+// The address that a flag's employee has today, which tells namesakes apart.
+pub fn State.subject_email(self, flag: Flag) -> Text {
+  @employees.read(flag.finding.employee_id, it => it.email) else panic("no employee is ever removed")
 }
 
 pub fn State.is_own(self, viewer: Viewer, flag: Flag) -> Bool { @subject(flag).owns(viewer.email) }

@@ -5,14 +5,13 @@ import server/backend { User }
 import ./records { Flag, FlagKey, max_alike }
 import ./state { State, Viewer, are_ascending }
 
-pub data AlikeFlag { key number: Int, name: Text, news: Text? }
+pub data AlikeFlag { key number: Int, name: Text, email: Text, news: Text? }
 
 // The list has the first 100 flags that the user could decide along with this one, in order.
 pub spec fn is_fair_list(shown: [AlikeFlag], db: State, user: User, key: FlagKey) -> Bool {
   shown.size <= 100
     and (every it in shown {
-      is_offered(db, user, key, it.number)
-        and it.name == db.saved_flag((key.0, it.number))?.finding.name
+      is_offered(db, user, key, it.number) and is_fair_line(it, db, (key.0, it.number))
     })
     and (every i in 1..shown.size { shown[i - 1].number < shown[i].number })
     and every number: Int {
@@ -21,6 +20,12 @@ pub spec fn is_fair_list(shown: [AlikeFlag], db: State, user: User, key: FlagKey
           or (shown.size == 100 and shown[99].number < number)
       }
     }
+}
+
+// It gives the same name and address as that flag's own page.
+spec fn is_fair_line(shown: AlikeFlag, db: State, key: FlagKey) -> Bool {
+  saved = db.saved_flag(key)?.finding else return false
+  shown.name == saved.name and shown.email == db.saved_employee(saved.employee_id)?.email
 }
 
 spec fn is_offered(db: State, user: User, key: FlagKey, number: Int) -> Bool {
@@ -85,5 +90,10 @@ fn first_present(keys: [FlagKey?]) -> List<FlagKey> {
 
 fn line(db: State, viewer: Viewer, key: FlagKey) -> AlikeFlag {
   flag = db.flag(viewer, key) catch _ { panic("only a flag that the viewer may see is listed") }
-  AlikeFlag { number: key.1, name: flag.finding.name, news: db.news(key, flag) }
+  AlikeFlag {
+    number: key.1,
+    name: flag.finding.name,
+    email: db.subject_email(flag),
+    news: db.news(key, flag),
+  }
 }

@@ -284,6 +284,10 @@ test "a save is all or none, even if the server crashes or its disk fails" {
 
 fn lines(tab: BrowserTab) -> List<Text> { tab.texts(css(".alike li label")) }
 
+fn names_in(tab: BrowserTab) -> List<Text> { lines(tab).map(it => Text(it.cut(' ').0)) }
+
+fn box_of(name: Str) -> Text { "{name} ({address_of(name)})" }
+
 fn fill_in(tab: BrowserTab, choice: Str, reason: Str, through: Str = "") {
   tab.click(choice)
   tab.type("Reason", reason)
@@ -294,14 +298,16 @@ test "nothing is ticked at first, and a save then decides only the open flag" wi
   play(() => {
     (_, mia) = spring()
     tab = mia.open_tab("/queue/1/4")
-    expect tab.is_visible("Same answer for") and lines(tab) == ["Ann", "Bo"]
+    expect tab.is_visible("Same answer for") and names_in(tab) == ["Ann", "Bo"]
     for number in [1, 5] {
       tab.visit("/queue/1/{number}")
       expect not tab.is_visible("Same answer for") and not tab.is_visible("Tick all")
     }
 
     tab.visit("/queue/1/2")
-    expect lines(tab) == ["Bo", "Cy"] and not tab.is_checked("Bo") and not tab.is_checked("Cy")
+    expect names_in(tab) == ["Bo", "Cy"]
+      and not tab.is_checked(box_of("Bo"))
+      and not tab.is_checked(box_of("Cy"))
     decide_in(tab, "Yes, keep it", "On call")
     expect waiting(mia) == [1, 3, 4, 5] and tab.is_visible("Saved your decision on Ann.")
   })
@@ -336,7 +342,7 @@ test "a withdrawal takes the system from just those who were ticked" with test_t
   play(() => {
     (admin, mia) = spring()
     tab = mia.open_tab("/queue/1/2")
-    tab.click("Cy")
+    tab.click(box_of("Cy"))
     fill_in(tab, "No, withdraw it", "Off the rota")
     tab.click("Save 2 decisions")
     expect vault_holders(admin) == ["Bo", "Di"]
@@ -351,7 +357,7 @@ test "a refusal gives the cause, and leaves what was typed and ticked" with test
   play(() => {
     (_, mia) = spring()
     tab = mia.open_tab("/queue/1/2")
-    for name in ["Bo", "Cy"] { tab.click(name) }
+    for name in ["Bo", "Cy"] { tab.click(box_of(name)) }
     (choice, reason, cause) = each(
       ("Yes, keep it", ".", "A reason needs a visible letter or digit."),
       ("No, withdraw it", "Off the rota", "Only a keep can have a date. Clear it to withdraw."),
@@ -361,7 +367,7 @@ test "a refusal gives the cause, and leaves what was typed and ticked" with test
     tab.click("Save 3 decisions")
     expect tab.texts(css(".field-error")) == [cause] and waiting(mia) == [1, 2, 3, 4, 5]
     expect tab.value("Reason") == reason and tab.value("Don't ask again through") == "2027-09-30"
-    expect tab.is_checked(choice) and tab.is_checked("Bo") and tab.is_checked("Cy")
+    expect tab.is_checked(choice) and tab.is_checked(box_of("Bo")) and tab.is_checked(box_of("Cy"))
   })
 }
 
@@ -371,7 +377,7 @@ test "those who have left or changed job are listed and kept, but get no approva
     admin.send(Server.employees.set_left(employee_id(admin, "Bo"), true))
     edit_employee(admin, employee_id(admin, "Cy"), it => it.title = "Lead")
     tab = mia.open_tab("/reviews/1/flags/2")
-    expect lines(tab) == ["Bo", "Cy"]
+    expect names_in(tab) == ["Bo", "Cy"]
     expect tab.texts(css(".alike small")) == ["Bo has left the company since this review started."]
     tab.click("Tick all")
     fill_in(tab, "Yes, keep it", "On call", through: "2027-09-30")
@@ -395,8 +401,8 @@ test "a carried flag is left out of the list and the bar, and its approval can e
       and bar_parts(tab) == ["kept 0", "withdrawn 0", "empty 4"]
 
     tab.visit("/queue/2/3")
-    expect lines(tab) == ["Cy"]
-    tab.click("Cy")
+    expect names_in(tab) == ["Cy"]
+    tab.click(box_of("Cy"))
     fill_in(tab, "Yes, keep it", "On call")
     tab.click("Save 2 decisions")
     tab.visit("/")
@@ -414,7 +420,7 @@ test "ticking all of a full list saves 101 decisions" with test_tabs {
   play(() => {
     (_, mia) = large_spring()
     tab = mia.open_tab("/queue/1/1")
-    expect lines(tab) == List.filled_by(100, i => "P{(i + 2).zero_pad(3)}")
+    expect names_in(tab) == List.filled_by(100, i => "P{(i + 2).zero_pad(3)}")
     tab.click("Tick all")
     fill_in(tab, "Yes, keep it", "On call")
     tab.click("Save 101 decisions")
@@ -425,20 +431,20 @@ test "ticking all of a full list saves 101 decisions" with test_tabs {
 test "a tick can be taken back, and doesn't follow the reviewer to another flag" with test_tabs {
   play(() => {
     tab = spring().1.open_tab("/queue/1/2")
-    for label in ["Tick all", "Bo"] { tab.click(label) }
+    for label in [Text("Tick all"), box_of("Bo")] { tab.click(label) }
     expect tab.is_visible("Save 2 decisions") and not tab.is_checked("Tick all")
     for label in ["Tick all", "Tick all"] { tab.click(label) }
-    expect tab.is_visible("Save decision") and not tab.is_checked("Cy")
+    expect tab.is_visible("Save decision") and not tab.is_checked(box_of("Cy"))
 
-    tab.click("Cy")
+    tab.click(box_of("Cy"))
     tab.type("Reason", "On call")
     tab.click("Next flag")
-    expect lines(tab) == ["Ann", "Cy"] and not tab.is_checked("Cy")
+    expect names_in(tab) == ["Ann", "Cy"] and not tab.is_checked(box_of("Cy"))
     tab.click("Previous flag")
-    tab.click("Bo")
+    tab.click(box_of("Bo"))
     tab.reload()
     expect tab.value("Reason") == "On call" and tab.is_visible("Save decision")
-    expect not tab.is_checked("Bo") and not tab.is_checked("Cy")
+    expect not tab.is_checked(box_of("Bo")) and not tab.is_checked(box_of("Cy"))
   })
 }
 
@@ -448,7 +454,7 @@ test "a flag that joins the list after all were ticked isn't ticked, or decided"
     tab = mia.open_tab("/queue/1/1")
     tab.click("Tick all")
     admin.send(deciding(2, :keep))
-    expect becomes_true(15s, () => lines(tab).has("P102"))
+    expect becomes_true(15s, () => names_in(tab).has("P102"))
     fill_in(tab, "No, withdraw it", "Off the rota")
     tab.click("Save 100 decisions")
     expect waiting(mia) == [102] and vault_holders(admin) == ["P002", "P102"]

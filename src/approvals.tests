@@ -360,7 +360,7 @@ test "the forecast, the totals and the download count a carried flag apart" with
     expect tab.texts(css(".stats dd")) == ["2", "0", "0", "1", "1"]
 
     (rows, in_spring) = (download(tab, 2), flag_for(admin, 1).decided_at else panic("it was kept"))
-    expect rows[0][5..] == ["Approved through", "Carried from"]
+    expect rows[0][5..] == ["Approved through", "Carried from", "Employee's address"]
     expect rows[1] == [
       "Carried over",
       "mia",
@@ -369,8 +369,9 @@ test "the forecast, the totals and the download count a carried flag apart" with
       "On call",
       "2027-09-30",
       "Spring",
+      "ann@example.com",
     ]
-    expect rows[2] == ["Not decided", "", "", "", "", "", ""]
+    expect rows[2] == ["Not decided", "", "", "", "", "", "", "rep1@example.com"]
   })
 }
 
@@ -442,7 +443,8 @@ test "a manager who may not see the original flag is sent only its date" with te
 
     tab = noa.open_tab("/reviews/2/flags/1")
     expect tab.is_visible("Carried over") and tab.is_visible("Approved through Sep 30, 2027")
-    expect download(tab, 2)[1] == ["Carried over", "", "", "", "", "2027-09-30", ""]
+    expect download(tab, 2)[1]
+      == ["Carried over", "", "", "", "", "2027-09-30", "", "ann@example.com"]
   })
 }
 

@@ -10,12 +10,13 @@ import ./state { State, Viewer }
 // A flag has `lapsed` if its review was closed before anyone decided it.
 pub type Status = waiting | lapsed | withdrawn | kept | carried
 
-// A flag that's carried over has its approval's date. If the user may see the approval's own flag,
+// `email` is the employee's current address. A flag that's carried over has its approval's date. If the user may see the approval's own flag,
 // it has that decision too, and `carried_from` names its review.
 pub data ListedFlag {
   review: Int,
   key number: Int,
   name: Text,
+  email: Text,
   department: Text,
   title: Text,
   system: Text,
@@ -42,6 +43,7 @@ pub fn listed(db: State, viewer: Viewer, key: FlagKey, flag: Flag) -> ListedFlag
     review: key.0,
     number: key.1,
     name: finding.name,
+    email: db.subject_email(flag),
     department: finding.department,
     title: finding.title,
     system: finding.system,
@@ -76,6 +78,7 @@ spec fn is_fairly_shown(shown: ListedFlag, db: State, user: User) -> Bool {
   saved = db.saved_flag(key)?.finding else return false
   db.shows(user, key)
     and shown.name == saved.name
+    and shown.email == db.saved_employee(saved.employee_id)?.email
     and shown.system == saved.system
     and shown.scope == saved.comparison.scope
     and shown.peers == saved.comparison.tally_in(shown.scope).peers

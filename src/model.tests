@@ -182,6 +182,10 @@ fn Model.is_own(self, login: Login, flag: ModelFlag) -> Bool {
   @workers[Int(flag.who)].owns(login.address)
 }
 
+fn Model.address_on(self, flag: ModelFlag) -> Text {
+  "{@workers[Int(flag.who)].address()}@example.com"
+}
+
 fn Model.is_undecided(self, flag: ModelFlag) -> Bool { @is_open and flag.verdict is none }
 
 fn Model.is_in_force(self, approval: ModelApproval) -> Bool {
@@ -489,13 +493,13 @@ fn expect_same_view(company: Company, model: Model, login: Login) {
     through = shown_date(decided.through.map(day => date_of(day)))
 
     listed.push(
-      "{position + 1} {flag.who.name} {flag.system.label} {flag.holders}/{flag.peers} {model.asked_name(flag)} {status} {decided_by} {through}"
+      "{position + 1} {flag.who.name} {model.address_on(flag)} {flag.system.label} {flag.holders}/{flag.peers} {model.asked_name(flag)} {status} {decided_by} {through}"
     )
   }
 
   expect client.send(Server.queue.mine()).waiting.map(it => it.number) == waiting
   expect listed == client.send(Server.flags.list(model.review)).map(it => {
-    "{it.number} {it.name} {it.system} {it.holders}/{it.peers} {it.asked} {it.status.name} {it.decided_by} {shown_date(it.approved_through)}"
+    "{it.number} {it.name} {it.email} {it.system} {it.holders}/{it.peers} {it.asked} {it.status.name} {it.decided_by} {shown_date(it.approved_through)}"
   })
 }
 

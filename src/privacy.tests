@@ -90,16 +90,17 @@ test "a manager can't tell that another's report has been edited, or has left" {
   })
 }
 
-test "once their flags are settled, a manager can't tell what becomes of their own report" {
+test "once their flags are settled, a manager learns nothing more of a report but their address" {
   set_time_limit(5m)
   two_worlds.run(play_with_review, worlds => {
     (admin, (ned, _)) = (signed_in("admin"), invited("ned"))
     ned.send(deciding(2, :keep))
     id = employee_id(admin, "Bo")
     was = admin.send(Server.employees.one(id)).details
+    now = Details { ..sales_rep("Rob"), email: was.email }
     _ = worlds.secretly(owner: admin, outsiders: [copy ned], () => {
       admin.send(Server.employees.set_left(id, true))
-      admin.post_call(Server.employees.update(id, Edit.of(was, sales_rep("Rob"))))
+      admin.post_call(Server.employees.update(id, Edit.of(was, now)))
     })
 
     pry(ned)

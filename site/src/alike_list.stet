@@ -27,7 +27,7 @@ pub view AlikeList(flags: [AlikeFlag], edit ticks: Set<Int>) {
               checked={@ticks.has(flag.number)}
               on.change={tick(flag.number, checked)}
             />
-            {flag.name}
+            "{flag.name} ({flag.email})"
           </label>
           if flag.news is some(news) {
             <small id="news-{flag.number}" class="warning">{news}</small>

@@ -8,7 +8,7 @@ pub fn text_of(rows: [ListedFlag]) -> Text {
   sheet.write_row([
     "Flag", "Employee", "Department", "Title", "System", "Peer group", "Peers", "Holders", "Asked",
     "Status", "Decided by", "Decider's address", "Decided at", "Reason", "Approved through",
-    "Carried from",
+    "Carried from", "Employee's address",
   ])
 
   for flag in rows {
@@ -29,6 +29,7 @@ pub fn text_of(rows: [ListedFlag]) -> Text {
       flag.reason,
       if flag.approved_through is some(last_day) { "{last_day}" } else { "" },
       flag.carried_from else "",
+      flag.email,
     ])
   }
 

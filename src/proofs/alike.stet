@@ -25,7 +25,7 @@ proof fn fair_lines(
   require are_first_queued(keys, db, viewer, key) and lines.size == keys.size
   require every other: FlagKey { db.awaits(user, other) == db.is_queued(viewer, other) }
   require every i in 0..keys.size {
-    lines[i].number == keys[i].1 and lines[i].name == db.saved_flag(keys[i])?.finding.name
+    lines[i].number == keys[i].1 and is_fair_line(lines[i], db, keys[i])
   }
 
   claim is_fair_list(lines, db, user, key)
