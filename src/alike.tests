@@ -12,7 +12,7 @@ import ./imports { employee_id, import_file }
 import ./main { play }
 import ./people { address_of, invited }
 import ./queue
-import ./records { Verdict }
+import ./records { Name, Verdict }
 import ./removals
 import ./reviewers
 import ./reviews { starting }
@@ -29,15 +29,19 @@ const named_staff = header + """
   Di,di@example.com,Sales,Analyst,mia@example.com,Mail;Vault
   """
 
-// Starts Spring, in which flag 1 is Bo's Wiki, and flags 2 to 5 are Ann's, Bo's, Cy's and Di's
-// Vault. Returns the administrator and Mia.
-pub fn spring(more_rows: Str = "") -> (TestClient, TestClient) {
+fn company_file(more_rows: Str = "") -> Text {
   var file = "{named_staff}\n{more_rows}"
   for number in 1..=13 {
     file.add("Rep {number},rep{number}@example.com,Sales,Rep,mia@example.com,Mail\n")
   }
 
-  spring_of(file)
+  file
+}
+
+// Starts Spring, in which flag 1 is Bo's Wiki, and flags 2 to 5 are Ann's, Bo's, Cy's and Di's
+// Vault. Returns the administrator and Mia.
+pub fn spring(more_rows: Str = "") -> (TestClient, TestClient) {
+  spring_of(company_file(more_rows: more_rows))
 }
 
 fn spring_of(file: Str) -> (TestClient, TestClient) {
@@ -579,5 +583,47 @@ test "whatever a flag's status, its page, line and row give its employee's addre
     }
 
     expect lines(tab) == ["Bo (bo3@example.com)"]
+  })
+}
+
+// ## Earlier decisions
+
+// Returns what each line says under its tick box.
+fn notes(tab: BrowserTab, count: Int) -> List<Text> {
+  List.filled_by(count, i => tab.texts(css(".alike li:nth-child({i + 1}) small")).join(" "))
+}
+
+// Closes this review, imports the same file, and starts the next with the same five flags.
+fn review_again(admin: TestClient, review: Int, name: Name) {
+  admin.send(Server.reviews.close(review))
+  import_file(admin, company_file())
+  _ = admin.send(starting(name))
+}
+
+test "a line warns of an earlier withdrawal, and gives an earlier keep" with test_tabs {
+  play(() => {
+    (admin, mia) = spring()
+    mia.send(deciding(3, :withdraw, reason: "Misused it"))
+    mia.send(deciding(4, :keep, reason: "On call"))
+    review_again(admin, 1, "Summer")
+    tab = mia.open_tab("/queue/2/2")
+    expect names_in(tab) == ["Bo", "Cy"]
+    expect notes(tab, 2) == ["Withdrawn in Spring: “Misused it”", "Kept in Spring: “On call”"]
+    expect tab.texts(css(".alike .warning")) == ["Withdrawn in Spring: “Misused it”"]
+    tab.visit("/queue/2/3")
+    expect names_in(tab) == ["Ann", "Cy"] and notes(tab, 2) == ["", "Kept in Spring: “On call”"]
+  })
+}
+
+test "a line doesn't give a manager the decision on a flag that was taken from them"
+    with test_tabs {
+  play(() => {
+    (admin, mia) = spring()
+    hand_to_ned(admin, 3).send(deciding(3, :withdraw, reason: "Misused it"))
+    review_again(admin, 1, "Summer")
+    tab = mia.open_tab("/queue/2/2")
+    expect names_in(tab) == ["Bo", "Cy"] and notes(tab, 2) == ["", ""]
+    expect not tab.received_text().contains("Misused it")
+    expect notes(admin.open_tab("/queue/2/2"), 2) == ["Withdrawn in Spring: “Misused it”", ""]
   })
 }
