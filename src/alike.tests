@@ -627,3 +627,61 @@ test "a line doesn't give a manager the decision on a flag that was taken from t
     expect notes(admin.open_tab("/queue/2/2"), 2) == ["Withdrawn in Spring: “Misused it”", ""]
   })
 }
+
+// What becomes of a flag that Mia is asked about. She can't see the last two.
+table Fate      | verdict: Verdict? | is_handed_over: Bool {
+  undecided     | none              | false
+  kept          | some(:keep)       | false
+  withdrawn     | some(:withdraw)   | false
+  ned_keeps     | some(:keep)       | true
+  ned_withdraws | some(:withdraw)   | true
+}
+
+// Flags 1 to 25 each have their own pair of fates, in Spring and Summer. Flag 26 lists them.
+test "whatever has gone before, a line gives the earlier decision that its flag's page does"
+    with test_tabs {
+  set_time_limit(5m)
+  play(() => {
+    var file = header + "Mia,mia@example.com,Sales,Lead,,\n"
+    for number in 1..=130 {
+      file.add("P{number},p{number}@example.com,Sales,Rep,mia@example.com,")
+      file.add(if number <= 26 { "Vault\n" } else { "\n" })
+    }
+
+    ((admin, mia), (ned, ned_id)) = (spring_of(file), invited("ned"))
+    for review in [1, 2] {
+      for number in 1..=25 {
+        fate = Fate.all[if review == 1 { number % 5 } else { (number - 1) / 5 }]
+        verdict = fate.verdict else continue
+        if fate.is_handed_over {
+          admin.send(Server.reviewers.hand_over(review, number, Seen.of("Mia"), ned_id))
+        }
+
+        call = Server.flags.decide(review, number, verdict, "Reason {review}/{number}")
+        if fate.is_handed_over { ned.send(call) } else { mia.send(call) }
+      }
+
+      admin.send(Server.reviews.close(review))
+      import_file(admin, if review == 1 { file.replace("Vault", "vault") } else { file })
+      _ = admin.send(starting(if review == 1 { "Summer" } else { "Autumn" }))
+    }
+
+    (reader, with_decision) = if each(true, false) { (mia, 16) } else { (admin, 24) }
+    tab = reader.open_tab("/reviews/3/flags/26")
+    (shown, warnings) = (notes(tab, 25), tab.texts(css(".alike .warning")))
+    for position, note in shown {
+      tab.visit("/reviews/3/flags/{position + 1}")
+      expect note == earlier_on_page(tab)
+    }
+
+    expect shown.count(it => not it.is_empty()) == with_decision
+    expect warnings == shown.filter(it => it.starts_with("Withdrawn"))
+  })
+}
+
+// Puts the page's earlier decision in a line's words.
+fn earlier_on_page(tab: BrowserTab) -> Text {
+  [heading, verdict, reason] =
+    tab.texts(css(".saved-decision :is(h2, .badge, blockquote)")) else return ""
+  "{verdict} {heading.replace("Earlier, ", "")}: “{reason}”"
+}
