@@ -21,7 +21,8 @@ None.
 13. A review skips asking about a rare permission only if, at its start, an approval was in force for that person, job and system.
 14. A save decides the open flag and the ticked ones, all or none, and no other. Each of those decisions has the same effects as one that's saved alone.
 15. Two spellings that count as one name in a peer group are one name in decisions, approvals, removals and filters too.
-16. Each person sees and does only this:
+16. A line under "Same answer for" gives the same address and earlier decision as that flag's page gives that reviewer, and tells a manager nothing of anyone else's flags.
+17. Each person sees and does only this:
 
 | Who | Sees | Does |
 |-|-|-|
@@ -54,6 +55,7 @@ None.
 - A waiting flag's form lists, under "Same answer for", the review's other waiting flags that show the same department, title and system. A carried flag has no list, and is in none.
 - By rules 1 and 4, it has only those that the reviewer could decide alone, so never their own access or, for a manager, a flag asked of someone else. Of those it has the first 100, in the review's order.
 - Each line has a tick box and the employee's name and address, and says what that flag's page does if they've left or no longer have the system. None is ticked at first, and "Tick all" ticks those that are listed at that moment.
+- Each line also gives the earlier decision that its flag's page shows that reviewer: the verdict, the review's name and the reason. A withdrawal is shown as a warning, and can be ticked like any other.
 - With any ticked, the button gives the total, as in "Save 3 decisions". Each flag gets a decision of its own, with the same verdict, reason, date, decider and time. The queue then moves on to the next flag that's still waiting.
 - If someone else decides a ticked flag or takes it away, it leaves the list and the total. A save that was sent before the page heard of that is refused whole, with the cause, and what was typed stays.
 

@@ -2,10 +2,18 @@
 part proofs/alike
 
 import server/backend { User }
-import ./records { Flag, FlagKey, max_alike }
+import ./records { Flag, FlagKey, Verdict, max_alike }
 import ./state { State, Viewer, are_ascending }
 
-pub data AlikeFlag { key number: Int, name: Text, email: Text, news: Text? }
+pub data AlikeFlag {
+  key number: Int,
+  name: Text,
+  email: Text,
+  earlier: EarlierDecision?,
+  news: Text?,
+}
+
+pub data EarlierDecision { verdict: Verdict, review_name: Text, reason: Text }
 
 // The list has the first 100 flags that the user could decide along with this one, in order.
 pub spec fn is_fair_list(shown: [AlikeFlag], db: State, user: User, key: FlagKey) -> Bool {
@@ -94,6 +102,17 @@ fn line(db: State, viewer: Viewer, key: FlagKey) -> AlikeFlag {
     number: key.1,
     name: flag.finding.name,
     email: db.subject_email(flag),
+    earlier: described(db, viewer, db.earlier_decision(viewer, key, flag)),
     news: db.news(key, flag),
+  }
+}
+
+fn described(db: State, viewer: Viewer, decided: FlagKey?) -> EarlierDecision? {
+  key = try decided
+  decision = db.decision(viewer, key) else panic("the viewer may see an earlier decision")
+  EarlierDecision {
+    verdict: decision.verdict,
+    review_name: db.review_name(key.0),
+    reason: decision.reason,
   }
 }

@@ -113,13 +113,14 @@ data ModelApproval {
   ended_by: Text = "",
 }
 
-// `flags` has those of the latest review.
+// `flags` has those of the latest review, and `past` those that were decided before it.
 data Model {
   workers: List<Worker>,
   disabled: List<Text> = [],
   review: Int = 0,
   is_open: Bool = false,
   flags: List<ModelFlag> = [],
+  past: List<ModelFlag> = [],
   approvals: List<ModelApproval> = [],
   today: Int = 0,
 }
@@ -234,6 +235,12 @@ fn Model.alike(self, login: Login, number: Int) -> List<Int> {
   found
 }
 
+fn Model.earlier_verdict(self, login: Login, flag: ModelFlag) -> Verdict? {
+  @past.last_where(
+    it => it.who == flag.who and it.system == flag.system and @sees(login, it)
+  )?.verdict
+}
+
 fn Model.takes_anothers_account(self, who: Who, login: Login) -> Bool {
   @workers[Int(who)].address() != login.address
     and @workers.any(it => it.who != who and it.addresses.has(login.address))
@@ -300,6 +307,7 @@ fn Model.start(edit self, least: Int, carries_over: Bool) {
     ModelFlag { ..flag, carried: if carries_over { approval } else { none } }
   })
 
+  @past.append(@flags.filter(it => it.verdict is not none))
   (@review, @is_open, @flags) = (@review + 1, true, flags)
 }
 
@@ -477,8 +485,12 @@ fn expect_same_view(company: Company, model: Model, login: Login) {
     if model.may_decide(login, flag) and flag.carried is none { waiting.push(position + 1) }
     if not model.sees(login, flag) { continue }
     if model.flags.count(it => it.system == flag.system) > 1 {
-      expect client.send(Server.flags.one(model.review, position + 1)).alike.map(it => it.number)
-        == model.alike(login, position + 1)
+      expect client.send(Server.flags.one(model.review, position + 1)).alike
+          .map(it => (it.number, it.email, it.earlier?.verdict))
+        == model.alike(login, position + 1).map(number => {
+          other = model.flags[number - 1]
+          (number, model.address_on(other), model.earlier_verdict(login, other))
+        })
     }
 
     status = match flag.verdict {

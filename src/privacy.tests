@@ -236,3 +236,23 @@ test "a manager can't tell what becomes of another's flag that's like one of the
     pry(mia)
   })
 }
+
+test "a line tells a manager nothing of an earlier decision that they weren't asked for" {
+  set_time_limit(5m)
+  two_worlds.run(play, worlds => {
+    (admin, (mia, _), (ned, _)) = (signed_in("admin"), invited("mia"), invited("ned"))
+    (file, half) = (company.replace("Ledger", "Vault"), Policy { least_peers: 1, rare_percent: 50 })
+    import_file(admin, file)
+    _ = admin.send(starting("Spring review", policy: half))
+    _ = worlds.secretly(
+      owner: ned,
+      outsiders: [copy mia],
+      () => ned.post_call(deciding(2, :withdraw, reason: "Misused it")),
+    )
+    admin.send(Server.reviews.close(1))
+    import_file(admin, file.replace("Rep,ned@", "Rep,mia@"))
+    _ = admin.send(starting("Summer review", policy: half))
+    expect mia.send(Server.flags.one(2, 1)).alike.map(it => it.name) == ["Bo"]
+    pry(mia)
+  })
+}

@@ -1,5 +1,5 @@
 // The other flags that a reviewer can tick, to give them the same answer.
-import ../../src/alike { AlikeFlag }
+import ../../src/alike { AlikeFlag, EarlierDecision }
 
 // `ticks` has the ticked flags' numbers. They aren't stored with an unsaved decision.
 pub view AlikeList(flags: [AlikeFlag], edit ticks: Set<Int>) {
@@ -23,17 +23,27 @@ pub view AlikeList(flags: [AlikeFlag], edit ticks: Set<Int>) {
           <label>
             <input
               type="checkbox"
-              aria-describedby={if flag.news is not none { "news-{flag.number}" }}
+              aria-describedby={if flag.earlier is not none or flag.news is not none { "notes-{flag.number}" }}
               checked={@ticks.has(flag.number)}
               on.change={tick(flag.number, checked)}
             />
             "{flag.name} ({flag.email})"
           </label>
-          if flag.news is some(news) {
-            <small id="news-{flag.number}" class="warning">{news}</small>
-          }
+          <div id="notes-{flag.number}" class="notes">
+            if flag.earlier is some(earlier) { <EarlierNote earlier={earlier}/> }
+            if flag.news is some(news) { <small class="warning">{news}</small> }
+          </div>
         </li>
       }
     </ul>
   </fieldset>
+}
+
+view EarlierNote(earlier: EarlierDecision) {
+  live detail = " in {earlier.review_name}: “{earlier.reason}”"
+
+  match earlier.verdict {
+    :keep => <small class="muted">"Kept{@detail}"</small>
+    :withdraw => <small class="warning"><span class="badge danger">"Withdrawn"</span>{@detail}</small>
+  }
 }
