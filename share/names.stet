@@ -10,16 +10,18 @@ pub fn key_of(name: Str) -> Text {
 
 // Turkish pairs I with ı and İ with i, so all four count as i. In a key, İ is an i and a dot.
 fn with_one_i(take key: Text) -> Text {
-  if not key.contains("ı") and not key.contains("\u{307}") { return key }
+  if key.contains("\u{307}") { return without_dots_on_i(unicode.nfd(key.replace("ı", "i"))) }
+  if key.contains("ı") { unicode.nfc(key.replace("ı", "i")) } else { key }
+}
 
-  var letters = "", is_on_i = false
-  decomposed = unicode.nfd(key.replace("ı", "i"))
+fn without_dots_on_i(decomposed: Str) -> Text {
+  var kept = "", is_on_i = false
   for c in decomposed.chars {
     if unicode.mark_category(c) is none { is_on_i = c == 'i' }
-    if not (is_on_i and c == '\u{307}') { letters.push_char(c) }
+    if not (is_on_i and c == '\u{307}') { kept.push_char(c) }
   }
 
-  unicode.nfc(letters)
+  unicode.nfc(kept)
 }
 
 expect key_of("Sales Force") != key_of("Salesforce") and key_of("Résumés") != key_of("Resumes")
