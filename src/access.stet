@@ -279,7 +279,8 @@ pub fn State.news(self, key: FlagKey, flag: Flag) -> Text? {
 
 // The address that a flag's employee has today, which tells namesakes apart.
 pub fn State.subject_email(self, flag: Flag) -> Text {
-  @employees.read(flag.finding.employee_id, it => it.email) else panic("no employee is ever removed")
+  @employees.read(flag.finding.employee_id, it => it.email)
+    else panic("no employee is ever removed")
 }
 
 pub fn State.is_own(self, viewer: Viewer, flag: Flag) -> Bool { @subject(flag).owns(viewer.email) }

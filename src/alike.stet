@@ -36,6 +36,22 @@ spec fn is_fair_line(shown: AlikeFlag, db: State, key: FlagKey) -> Bool {
   shown.name == saved.name and shown.email == db.saved_employee(saved.employee_id)?.email
 }
 
+pub spec fn gives_earlier_decision(
+  shown: AlikeFlag,
+  db: State,
+  viewer: Viewer,
+  key: FlagKey,
+) -> Bool {
+  given = shown.earlier else return db.is_earlier_decision(viewer, key, none)
+  any decided: FlagKey {
+    db.is_earlier_decision(viewer, key, decided)
+      and db.saved_decision(decided) is some(decision)
+      and given.verdict == decision.verdict
+      and given.reason == decision.reason
+      and given.review_name == db.review_name(decided.0)
+  }
+}
+
 spec fn is_offered(db: State, user: User, key: FlagKey, number: Int) -> Bool {
   opaque
 
@@ -47,6 +63,8 @@ pub fn list(db: State, viewer: Viewer, key: FlagKey, flag: Flag) -> List<AlikeFl
   claim every user: User {
     if db.viewer(user) returns caller and caller == viewer { is_fair_list(result, db, user, key) }
   }
+
+  claim every it in result { gives_earlier_decision(it, db, viewer, (key.0, it.number)) }
 
   keys = listed_keys(db, viewer, key, flag)
   lines = keys.map(other => line(db, viewer, other))
@@ -97,6 +115,9 @@ fn first_present(keys: [FlagKey?]) -> List<FlagKey> {
 }
 
 fn line(db: State, viewer: Viewer, key: FlagKey) -> AlikeFlag {
+  claim result.number == key.1 and is_fair_line(result, db, key)
+  claim gives_earlier_decision(result, db, viewer, key)
+
   flag = db.flag(viewer, key) catch _ { panic("only a flag that the viewer may see is listed") }
   AlikeFlag {
     number: key.1,

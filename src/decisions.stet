@@ -39,7 +39,7 @@ pub fn State.earlier_decision(self, viewer: Viewer, key: FlagKey, flag: Flag) ->
   // This starts with the newest, so that once it has found one it works out few more keys.
   for position, other in reverse their_flags {
     invariant if found is some(last) { @is_seen_before(viewer, key, last) }
-    invariant every done in their_flags[position + 1..] {
+    invariant every done in their_flags[position..] {
       if @is_seen_before(viewer, key, done) { found is some(last) and @turn(done) <= @turn(last) }
     }
 

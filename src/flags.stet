@@ -10,8 +10,9 @@ import ./state { State, Viewer }
 // A flag has `lapsed` if its review was closed before anyone decided it.
 pub type Status = waiting | lapsed | withdrawn | kept | carried
 
-// `email` is the employee's current address. A flag that's carried over has its approval's date. If the user may see the approval's own flag,
-// it has that decision too, and `carried_from` names its review.
+// `email` is the employee's current address. A flag that's carried over has its approval's date. If
+// the user may see the approval's own flag, it has that decision too, and `carried_from` names its
+// review.
 pub data ListedFlag {
   review: Int,
   key number: Int,
@@ -172,8 +173,17 @@ export query one(user: User, db: State, review: Int, number: Int) -> FlagDetail 
     )
   }
 
+  claim if succeeds {
+    result.earlier_review_name == result.earlier.map(it => db.review_name(it.review))
+  }
+
   claim if succeeds and result.flag.status is not :waiting { result.news is none }
   claim if succeeds { alike.is_fair_list(result.alike, db, user, (review, number)) }
+  claim if succeeds and db.viewer(user) returns caller {
+    every it in result.alike {
+      alike.gives_earlier_decision(it, db, caller, (review, it.number))
+    }
+  }
 
   viewer = db.viewer(user)
   key = (review, number)
@@ -191,6 +201,38 @@ export query one(user: User, db: State, review: Int, number: Int) -> FlagDetail 
     obstacle: db.obstacle(viewer, key, flag),
     may_hand_over: db.may_hand_over(viewer, key, flag),
     alike: alike.list(db, viewer, key, flag),
+  }
+}
+
+// A line under "Same answer for" gives the same address and earlier decision as its flag's page.
+pub proof fn lines_agree_with_pages(
+  user: User,
+  db: State,
+  review: Int,
+  number: Int,
+  position: Int,
+) {
+  claim if one(user, db, review, number) returns open
+      and open.alike.get(position) is some(line)
+      and one(user, db, review, line.number) returns page {
+    line.email == page.flag.email
+      and line.earlier?.review_name == page.earlier_review_name
+      and line.earlier?.reason == page.earlier?.reason
+      and (line.earlier?.verdict == :withdraw) == (page.earlier?.status == :withdrawn)
+  }
+
+  if one(user, db, review, number) returns open
+      and open.alike.get(position) is some(line)
+      and one(user, db, review, line.number) returns page
+      and db.viewer(user) returns viewer {
+    (key, found) = ((review, line.number), page.earlier.map(it => (it.review, it.number)))
+    prove alike.gives_earlier_decision(line, db, viewer, key)
+      and db.is_earlier_decision(viewer, key, found)
+    prove every other: FlagKey? {
+      if db.is_earlier_decision(viewer, key, other) { other == found }
+    }
+
+    prove line.email == page.flag.email
   }
 }
 

@@ -62,10 +62,11 @@ pub fn Scan.new(directory: Directory, policy: Policy) -> Scan {
   })
 
   proof staff_are_listed(staff, directory)
+  proof systems_are_counted(keys, staff, directory)
   proof findings_are_true(flags, found, census, staff, directory, policy)
   proof nothing_is_missed(flags, found, census, staff, directory, policy)
 
-  Scan { headcount: staff.size, permission_count: keys.sum(held => Set.of(held).size), flags }
+  Scan { headcount: staff.size, permission_count: keys.sum(held => count_distinct(held)), flags }
 }
 
 // Compares each of one employee's systems, in order. Someone who has left has no peers.
@@ -127,6 +128,20 @@ fn system_keys(employee: Employee) -> List<Text> {
   claim are_keys_of(result, employee)
 
   employee.systems.map(system => key_of(system))
+}
+
+fn count_distinct(keys: [Text]) -> Int {
+  claim result == scan_spec.distinct_count(keys)
+
+  var seen = Set<Text>()
+  for done, key in keys {
+    invariant seen.size == scan_spec.distinct_count(keys[..done])
+    invariant every it: Text { seen.has(it) == keys[..done].has(it) }
+
+    _ = seen.add(key)
+  }
+
+  seen.size
 }
 
 fn finding(employee_id: Str, employee: Employee, keys: [Text], outlier: Outlier) -> Finding {

@@ -23,7 +23,13 @@ pub spec fn has_system(employee: Employee, system: Text) -> Bool {
 
 // An earlier release may have saved two spellings of one system, which count once.
 pub spec fn system_count(employee: Employee) -> Int {
-  Set.of(employee.systems.map(held => folded(held))).size
+  distinct_count(employee.systems.map(held => folded(held)))
+}
+
+pub spec fn distinct_count(keys: [Text]) -> Int {
+  last = keys.last() else return 0
+  others = keys[..keys.size - 1]
+  distinct_count(others) + Int(not others.has(last))
 }
 
 pub spec fn are_alike(a: Employee, b: Employee, scope: Scope) -> Bool {

@@ -4,10 +4,14 @@ part of state
 // The keys of a flag's department, title and system. Flags are alike if these are the same.
 data Likeness { department: Text, title: Text, system: Text }
 
+spec fn Likeness.is_of(self, finding: Finding) -> Bool {
+  @department == folded(finding.department)
+    and @title == folded(finding.title)
+    and @system == folded(finding.system)
+}
+
 fn Likeness.of(finding: Finding) -> Likeness {
-  claim result.department == folded(finding.department)
-    and result.title == folded(finding.title)
-    and result.system == folded(finding.system)
+  claim result.is_of(finding)
 
   Likeness {
     department: key_of(finding.department),
@@ -18,10 +22,7 @@ fn Likeness.of(finding: Finding) -> Likeness {
 
 // A key is slow to work out, so this starts with the one that most often differs.
 fn Likeness.fits(self, finding: Finding) -> Bool {
-  claim result
-    == (@department == folded(finding.department)
-      and @title == folded(finding.title)
-      and @system == folded(finding.system))
+  claim result == @is_of(finding)
 
   key_of(finding.system) == @system
     and key_of(finding.title) == @title
@@ -78,6 +79,8 @@ fn keys_like(
 }
 
 fn is_match(flag: Flag?, viewer: Viewer, likeness: Likeness) -> Bool {
+  claim result == (flag is some(other) and viewer.may_see(other) and likeness.is_of(other.finding))
+
   flag is some(other) and viewer.may_see(other) and likeness.fits(other.finding)
 }
 

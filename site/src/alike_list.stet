@@ -23,7 +23,9 @@ pub view AlikeList(flags: [AlikeFlag], edit ticks: Set<Int>) {
           <label>
             <input
               type="checkbox"
-              aria-describedby={if flag.earlier is not none or flag.news is not none { "notes-{flag.number}" }}
+              aria-describedby={
+                if flag.earlier is not none or flag.news is not none { "notes-{flag.number}" }
+              }
               checked={@ticks.has(flag.number)}
               on.change={tick(flag.number, checked)}
             />
@@ -44,6 +46,8 @@ view EarlierNote(earlier: EarlierDecision) {
 
   match earlier.verdict {
     :keep => <small class="muted">"Kept{@detail}"</small>
-    :withdraw => <small class="warning"><span class="badge danger">"Withdrawn"</span>{@detail}</small>
+    :withdraw => <small class="warning">
+      <span class="badge danger">"Withdrawn"</span>{@detail}
+    </small>
   }
 }

@@ -30,7 +30,8 @@ view ApprovalsScreen() at "/approvals" in Shell {
       "approval.ended_by", "approval.ended_by_email",
     ]),
   ]
-  live table = data_table.table(@rows, row => "{row.approval.review}/{row.approval.number}", @columns)
+  live table =
+    data_table.table(@rows, row => "{row.approval.review}/{row.approval.number}", @columns)
 
   <title>"Approvals"</title>
   <main class="flow">
@@ -60,7 +61,9 @@ view ApprovalCell(approval: ListedApproval, field: Str, on.end) {
     </TwoLines>
     "system_key" => "{approval.system}"
     "approval.through" => "{locale.date(approval.through)}"
-    "approval.reason" => <TwoLines detail={account_label(approval.decided_by, approval.decided_by_email)}>
+    "approval.reason" => <TwoLines
+      detail={account_label(approval.decided_by, approval.decided_by_email)}
+    >
       {approval.reason}
     </TwoLines>
     else => if approval.ended_at is some(moment) {

@@ -23,13 +23,15 @@ view EmployeesScreen() at "/employees" in Shell {
     department_key: @departments.key(employee.department),
     title_key: @titles.key(employee.title),
   })
+
   live columns = [
     column("employee.name", "Employee", also_shows: ["employee.email"]),
     @departments.column("department_key", "Department", "employee.department"),
     @titles.column("title_key", "Job title", "employee.title"),
     column("employee.systems", "Systems", sortable: false, cell_class: "wrap"),
   ]
-  live table = data_table.table(@rows, row => row.employee.id, @columns, default_sort: "employee.name")
+  live table =
+    data_table.table(@rows, row => row.employee.id, @columns, default_sort: "employee.name")
 
   <title>"Employees"</title>
   <main class="flow">

@@ -18,7 +18,9 @@ pub view FlagCard(detail: FlagDetail, on.decide: List<Int>) {
       <hgroup>
         <h1>"{@flag.name} · {@flag.system}"</h1>
         <div class="row">
-          <span class="muted">"{@flag.title}, {@flag.department} · {@flag.email} · Asked: {@flag.asked}"</span>
+          <span class="muted">
+            "{@flag.title}, {@flag.department} · {@flag.email} · Asked: {@flag.asked}"
+          </span>
           if detail.may_hand_over { <HandOver flag={@flag}/> }
         </div>
       </hgroup>

@@ -22,6 +22,7 @@ pub view FlagTable(flags: List<ListedFlag>, query: Query, on.query: Query) {
     status: flag.status,
     flag,
   })
+
   live statuses = Status.all.map(it => FilterOption { value: it.name, label: status_label(it) })
   live columns = [
     column("name", "Employee", also_shows: ["flag.title", "flag.department"]),
@@ -29,7 +30,9 @@ pub view FlagTable(flags: List<ListedFlag>, query: Query, on.query: Query) {
     column("number", "Held by", searchable: false),
     column("asked", "Asked", filter: true),
     column("status", "Status", options: @statuses, cell_class: "card-top"),
-    column("flag.reason", "Reason", sortable: false, cell_class: "wrap", also_shows: ["flag.decided_by"]),
+    column("flag.reason", "Reason", sortable: false, cell_class: "wrap", also_shows: [
+      "flag.decided_by",
+    ]),
   ]
   live table = data_table.table(
     @rows,

@@ -65,5 +65,9 @@ pub proof fn list_hides(one: State, other: State, viewer: Viewer, key: FlagKey, 
     if line(one, viewer, it) returns was and line(other, viewer, it) returns now {
       identical(was, now)
     }
+  } by {
+    if one.saved_flag(it) is some(its_flag) {
+      state.earlier_decision_hides(one, other, viewer, it, its_flag)
+    }
   }
 }

@@ -131,6 +131,24 @@ proof fn comparison_is_true(
   )
 }
 
+proof fn systems_are_counted(keys: [List<Text>], staff: [Subject], directory: Directory) {
+  require is_staff_of(staff, directory) and keys.size == staff.size
+  require every i in 0..staff.size { are_keys_of(keys[i], staff[i].1) }
+  claim keys.sum(held => scan_spec.distinct_count(held))
+    == directory.entry_list()
+      .filter(it => not it.value.has_left)
+      .sum(it => scan_spec.system_count(it.value))
+
+  prove every i in 0..staff.size {
+    scan_spec.distinct_count(keys[i]) == scan_spec.system_count(staff[i].1)
+  } by {
+    prove keys[i] == staff[i].1.systems.map(held => folded(held))
+  }
+
+  prove keys.sum(held => scan_spec.distinct_count(held))
+    == staff.sum(it => scan_spec.system_count(it.1))
+}
+
 // ## From outliers to flags
 
 spec fn are_keys_of(keys: [Text], employee: Employee) -> Bool {
