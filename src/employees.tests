@@ -267,3 +267,19 @@ test "the form gains just the systems that were typed or picked, by any gesture"
     }
   })
 }
+
+test "a name that's corrected becomes just what was typed, even while others are suggested"
+    with test_tabs {
+  play(() => {
+    admin = signed_in("admin")
+    _ = admin.send(Server.employees.add(sales_rep("Bo", systems: in_use + ["A Payroll, admin"])))
+    id = admin.send(Server.employees.add(sales_rep("Ann", systems: ["Payroll, admin", "Vaults"])))
+    tab = admin.open_tab("/employees/{id}/edit")
+    tab.click("Vaults")
+    for key in ["end", "backspace", "enter"] { tab.press(key) }
+    tab.click("Payroll, admin")
+    tab.press("enter")
+    tab.click("Save")
+    expect systems_of(admin, "Ann") == ["Payroll, admin", "Vault"]
+  })
+}
