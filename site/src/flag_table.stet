@@ -7,31 +7,39 @@ import ./flag_parts { StatusBadge, peer_count, scope_label, status_label }
 import ./layout { TwoLines }
 import ./name_filter { NameFilter }
 
-// A link names these fields to sort and filter by. `system` is a key.
-data Row { name: Text, system: Text, number: Int, asked: Text, status: Status, flag: ListedFlag }
+// What the table sorts, filters and searches by. A link names these fields, and `system` is a key.
+// It has its flag's position and not the flag, since a table is slower for every field in a row.
+data Row {
+  position: Int,
+  number: Int,
+  name: Text,
+  title: Text,
+  department: Text,
+  system: Text,
+  spelling: Text,
+  asked: Text,
+  status: Status,
+  reason: Text,
+  decided_by: Text,
+}
 
 Row is fields.Fields
 
 pub view FlagTable(flags: List<ListedFlag>, query: Query, on.query: Query) {
   live systems = NameFilter(flags.map(flag => flag.system))
-  live rows = flags.map(flag => Row {
-    name: flag.name,
-    system: @systems.key(flag.system),
-    number: flag.number,
-    asked: flag.asked,
-    status: flag.status,
-    flag,
+  live rows = List.filled_by(flags.size, position => {
+    ListedFlag { number, name, title, department, system, asked, status, reason, decided_by, .. } = flags[position]
+    Row { position, number, name, title, department, system: @systems.key(system), spelling: system, asked, status, reason, decided_by }
   })
-
   live statuses = Status.all.map(it => FilterOption { value: it.name, label: status_label(it) })
   live columns = [
-    column("name", "Employee", also_shows: ["flag.title", "flag.department"]),
-    @systems.column("system", "System", "flag.system"),
+    column("name", "Employee", also_shows: ["title", "department"]),
+    @systems.column("system", "System", "spelling"),
     column("number", "Held by", searchable: false),
     column("asked", "Asked", filter: true),
     column("status", "Status", options: @statuses, cell_class: "card-top"),
-    column("flag.reason", "Reason", sortable: false, cell_class: "wrap", also_shows: [
-      "flag.decided_by",
+    column("reason", "Reason", sortable: false, cell_class: "wrap", also_shows: [
+      "decided_by",
     ]),
   ]
   live table = data_table.table(
@@ -45,7 +53,7 @@ pub view FlagTable(flags: List<ListedFlag>, query: Query, on.query: Query) {
 
   <DataTable table={@table} label="All flags" empty="There are no flags here.">
     view cell(row, field) {
-      flag = row.flag
+      flag = flags.get(row.position) else return
       match field {
         "name" => <FlagLink flag={flag}/>
         "system" => "{flag.system}"
@@ -53,7 +61,7 @@ pub view FlagTable(flags: List<ListedFlag>, query: Query, on.query: Query) {
           {peer_count(flag.holders, flag.peers)}
         </TwoLines>
         "status" => <FlagStatus flag={flag}/>
-        "flag.reason" => if flag.decided_at is not none {
+        "reason" => if flag.decided_at is not none {
           <TwoLines detail={flag.decided_by}>{flag.reason}</TwoLines>
         }
         else => "{@table.cell_text(row, field)}"
