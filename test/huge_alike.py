@@ -1,5 +1,5 @@
 #!/usr/bin/env python3
-"""Saves one answer for 101 flags in a review of 200,000, on the built server."""
+"""Saves one answer for 101 flags in a review of 200,000, and lists them in the next."""
 import datetime
 
 from huge_review import start_review
@@ -34,6 +34,12 @@ def check_one_answer(spell):
     totals = call("reviews/one", review=review)
     assert (totals["flagged"], totals["kept"], totals["withdrawn"]) == (200_000, 101, 202)
     assert len(call("approvals/list")) == 101 and len(call("removals/list")) == 202
+
+    call("reviews/close", review=review)
+    import_teams(spell)
+    lines = call("flags/one", review=start_review(), number=2)["alike"]
+    assert [it["email"] for it in lines] == [f"p{it}@example.com" for it in range(1, 101)]
+    assert [it["earlier"]["verdict"] for it in lines] == ["withdraw"] * 100
 
 
 on_new_server(check_one_answer, lambda name: name.ljust(100, "ж"))
