@@ -6,7 +6,7 @@ None.
 
 ## Rules that must always hold
 
-1. Nobody reviews their own access. They can't decide a flag on it, choose who does, confirm its removal, or give an approval of it or end one by hand. That goes for administrators too, and still holds after their email address is edited. A flag that can still be decided is never asked of an address that its subject has or has had. Throughout this rule, addresses that differ only by a tag, from the first + up to the @, are one person's. In every other way they're different addresses.
+1. Nobody reviews their own access. They can't decide a flag on it, choose who does, confirm its removal, or give an approval of it or end one by hand. "Choose who does" means handing a flag over: administrators may still set anyone's manager, even their own. The rule goes for administrators too, and still holds after their email address is edited. A flag that can still be decided is never asked of an address that its subject has or has had. Throughout this rule, addresses that differ only by a tag, from the first + up to the @, are one person's. In every other way they're different addresses.
 2. The first decision saved on a flag stands, with any date. Nobody can change it or delete it.
 3. Every decision has a reason, and says who made it and when. A new reason has a visible letter or digit, in any script.
 4. A flag is only decided while its review is open, by the person who was asked, a security reviewer or an administrator.

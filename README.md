@@ -13,6 +13,11 @@ Sign in at http://127.0.0.1:8081. To try it, load the sample company under Emplo
 - **Several rows can have the same decider, time and reason,** since a reviewer can give one answer for up to 100 other flags with the same job and system. Each is still a decision of its own, and its approval or removal is ended or confirmed by itself.
 - **An import can end approvals for good.** One that changes someone's job, leaves out a system or marks them as having left ends theirs, and correcting it revives none. So read the preview first.
 - **Never give a newcomer an address that someone has used.** Accounts aren't retired, so the newcomer couldn't have their own. With the old one, they'd get its role and decide under its name. An import would also take them for the leaver who had that address.
+- **A mistyped address goes on counting as that employee's,** even once it's corrected.
+- **A leaver's account under a tagged address has to be disabled by hand,** such as di+2@ for di@.
+- **A removal stays to do when a new job brings the system back.**
+- **A flag gives its approval's original date.** Only Approvals says what's in force.
+- **An import ignores other headings,** such as "Manager email". It reads name, email, department, title, manager and systems.
 - **Accents count, even where capitals usually drop them.** Satis is another department than Satış, and ETUDES another than Études. Only I, i, İ and ı are one letter.
 - **Commas in an import.** If any systems cell in a file has a semicolon, commas are part of the names throughout that file, as in `Mail;Payroll, read only`. Otherwise they separate systems. Line breaks always do. Systems that are already saved stay as they are, so import a file again if its names were split.
 - **A review can have up to 200,000 flags.** A larger one is refused, and the forecast gives its count beforehand.
@@ -21,7 +26,7 @@ Sign in at http://127.0.0.1:8081. To try it, load the sample company under Emplo
 
 The proofs are about the server. They trust Stet's store, and that its sign-in gives the right user and role. They cover this build's changes, so rows that an earlier build saved aren't checked again.
 
-**Every proof takes the comparing of names on trust.** Which departments, titles and systems count as the same, how people's names are sorted, and that an address's case is ignored, are only tested.
+**Every proof takes a few comparisons on trust.** Which departments, titles and systems count as the same, which of two decisions on one permission in one review is the later, how people's names are sorted, and that an address's case is ignored, are only tested.
 
 **Proved of every change to the saved data,** in src/rules.stet. All but the last five are also checked as each change is made.
 - The first decision on a flag is never changed or removed.
@@ -37,7 +42,7 @@ The proofs are about the server. They trust Stet's store, and that its sign-in g
 - Each decision, removal and ending by hand, and a review's start and close, is saved with the account that really did it, and the time. That the account then stays, and keeps its name, is only tested.
 - Once a review has started, no flag is added to it or removed, and no flag's employee, system or figures change.
 - A new review has at most 200,000 flags.
-- A removal can't be confirmed while the latest decision on that employee and system, in a later review, is to keep it.
+- A removal can't be confirmed while the latest decision on that employee and system is to keep it.
 - A new review is saved with just the flags and totals that a scan of the directory gives under its policy, in that order.
 - Unless a review asks about everything, it carries over every flag that has an approval in force for that person, job and system, and no other. An approval is in force until its date passes, it's ended, or there's a later decision on the permission.
 - An approval is ended as soon as its employee has left, lacks the system or has another job than its flag shows.
@@ -65,13 +70,16 @@ That the page sends just the flags that are ticked, that the routes pass on what
 **Proved of what people are sent,** in src/flags.stet, src/alike.stet, src/queue.stet, src/removals.stet, src/approvals.stet and src/privacy.stet:
 - A review's list has all the flags that the user may see, and no others. A flag's page and the queue show no others either.
 - All three give each flag's saved name, system and counts, and the list and the queue keep the saved order. The job shown, and who was asked, are only tested.
-- A review's list and a flag's page give the saved verdict, reason and date, with the name and address of the account that decided. That the earlier decision on a flag's page is the right one is only tested. So is whether an undecided flag says Waiting or Not decided.
+- A review's list and a flag's page give the saved verdict, reason and date, with the name and address of the account that decided. Whether an undecided flag says Waiting or Not decided is only tested.
+- A review's list and a flag's page give the employee's current address.
+- The earlier decision on a flag's page is the last one before its own, on that employee and system, that the user may see. There's none only if they may see none.
 - For a carried flag, they give the approval's date. They give its reason, decider, address and time if the user may see the approval's own flag. Otherwise they give none of that, and don't name its review. That they name the right review is only tested.
 - The queue has no carried flag. That it has just the waiting flags that the user can decide is only tested.
 - Only a waiting flag's page says that its employee has since left or lost the system. That it says so rightly, there or under "Same answer for", is only tested.
 - "Same answer for" lists the first 100 flags that could be ticked, in the review's order and with their saved names, and no others. It's empty unless the user could decide the open flag too.
+- Each of those lines has the same address as its flag's page gives that user, and the same earlier verdict, review's name and reason, or none if the page has none.
 - A manager is refused Removals and Approvals.
-- Removals sets an unconfirmed row aside just while the latest decision on that permission, in a later review, is to keep it, and names that review. That its rows are all the withdrawals and nothing else, with the right people and systems, and in order, is only tested.
+- Removals sets an unconfirmed row aside just while the latest decision on that permission is to keep it, and names that review. That its rows are all the withdrawals and nothing else, with the right people and systems, and in order, is only tested.
 - Approvals gives every approval that's in force, and calls no other one in force. Its order and details, and that it has every one ended by hand, are only tested.
 - A manager who wasn't asked about a flag can't read its decision, its removal or its approval's ending from any reply or refusal about flags, reviews, the queue, approvals or removals. Two knock-on effects are outside that proof. A withdrawal changes the directory, and so later reviews' counts. And an approval can carry over a later flag of their own, which shows its date.
 
@@ -82,13 +90,13 @@ These cover today's seven queries on those subjects. They don't cover the replie
 **Only tested:**
 - That outsiders can't tell anything of a change to the directory, another manager's flags, a hand-over, an approval, a removal or an invitation, beyond what NOTES.md says they learn. src/privacy.tests and src/routes.tests compare the replies to queries and mutations with each secret and without it.
 - Signing in, and that only an administrator can see the directory, invite someone, give a role or disable an account.
-- The forecast, the totals of kept, withdrawn and carried flags, imports, mail, and everything on the page, including the auditor's download.
-- The server as a whole. src/model.tests compares it with a plain model on generated actions. On the built program, test/large_company.py reviews 10,000 employees and imports the largest files, test/huge_review.py tries both sides of the limit on flags, test/huge_carry.py carries flags over at that limit, and test/huge_alike.py saves one answer for 101 flags there.
+- The forecast, the totals of kept, withdrawn and carried flags, imports, mail, and everything on the page, including the filters and the auditor's download.
+- The server as a whole. src/model.tests compares it with a plain model on generated actions. On the built program, test/large_company.py reviews 10,000 employees and imports the largest files, test/huge_review.py tries both sides of the limit on flags, test/huge_carry.py carries flags over at that limit, and test/huge_alike.py saves one answer for 101 flags there and lists them in the next review.
 
 ## Where things are
 
 - src/records.stet has the saved rows, and src/access.stet, src/decisions.stet, src/ticking.stet and src/approving.stet say who may see and do what. src/scan.stet turns the directory into flags, and src/proofs/scan.stet has its lemmas. src/routes.stet lists the files that the page calls.
-- site/src/ is the page, which starts in app.stet. share/ is used by both sides.
+- site/src/ is the page, which starts in app.stet. share/ is used by both sides, and share/names.stet says which names are the same.
 - The page uses Stet's look, data_table, drafts, uploads, icons, dialog, toasts, tabs, menus, tooltips, shortcuts and combobox. It leaves out extra/panes, since the queue's list needn't be resized and has to give way to the flag on a phone. It leaves out extra/diff_view, since an import's preview compares records and not text. "Same answer for" is plain tick boxes, and not data_table's selection or combobox's MultiSelect, since it has nothing to sort or search, and every name and warning should be in view before a final decision.
 
 ## Putting it online
