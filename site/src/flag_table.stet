@@ -28,9 +28,23 @@ Row is fields.Fields
 pub view FlagTable(flags: List<ListedFlag>, query: Query, on.query: Query) {
   live systems = NameFilter(flags.map(flag => flag.system))
   live rows = List.filled_by(flags.size, position => {
-    ListedFlag { number, name, title, department, system, asked, status, reason, decided_by, .. } = flags[position]
-    Row { position, number, name, title, department, system: @systems.key(system), spelling: system, asked, status, reason, decided_by }
+    ListedFlag { number, name, title, department, system, asked, status, reason, decided_by, .. } =
+      flags[position]
+    Row {
+      position,
+      number,
+      name,
+      title,
+      department,
+      system: @systems.key(system),
+      spelling: system,
+      asked,
+      status,
+      reason,
+      decided_by,
+    }
   })
+
   live statuses = Status.all.map(it => FilterOption { value: it.name, label: status_label(it) })
   live columns = [
     column("name", "Employee", also_shows: ["title", "department"]),
@@ -38,9 +52,7 @@ pub view FlagTable(flags: List<ListedFlag>, query: Query, on.query: Query) {
     column("number", "Held by", searchable: false),
     column("asked", "Asked", filter: true),
     column("status", "Status", options: @statuses, cell_class: "card-top"),
-    column("reason", "Reason", sortable: false, cell_class: "wrap", also_shows: [
-      "decided_by",
-    ]),
+    column("reason", "Reason", sortable: false, cell_class: "wrap", also_shows: ["decided_by"]),
   ]
   live table = data_table.table(
     @rows,
