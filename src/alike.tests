@@ -4,52 +4,23 @@ import tasks
 import test_tabs { BrowserTab, css }
 import time
 import server/scenarios { TestClient, becomes_true, kill, start, wait }
-import ./account { signed_in }
-import ./approvals { bar_parts, ending, in_force }
-import ./employees { edit_employee }
-import ./flags { day, decide_in, deciding }
-import ./imports { employee_id, import_file }
+import ./employees
+import ./flags
+import ./helpers/browsing { bar_parts, decide_in }
+import ./helpers/companies { company_file, spring, spring_of }
+import ./helpers/directory { edit_employee, employee_id, import_file }
+import ./helpers/reviewing { day, deciding, ending, in_force, starting }
 import ./main { play }
 import ./people { address_of, invited }
 import ./queue
 import ./records { Name, Verdict }
 import ./removals
 import ./reviewers
-import ./reviews { starting }
+import ./reviews
 
 with scenarios
 
 const header = "name,email,department,title,manager,systems\n"
-
-const named_staff = header + """
-  Mia,mia@example.com,Sales,Lead,,Mail
-  Ann,ann@example.com,Sales,Rep,mia@example.com,Mail;Vault
-  Bo,bo@example.com,Sales,Rep,mia@example.com,Mail;Vault;Wiki
-  Cy,cy@example.com,Sales,REP,mia@example.com,Mail;vault
-  Di,di@example.com,Sales,Analyst,mia@example.com,Mail;Vault
-  """
-
-fn company_file(more_rows: Str = "") -> Text {
-  var file = "{named_staff}\n{more_rows}"
-  for number in 1..=13 {
-    file.add("Rep {number},rep{number}@example.com,Sales,Rep,mia@example.com,Mail\n")
-  }
-
-  file
-}
-
-// Starts Spring, in which flag 1 is Bo's Wiki, and flags 2 to 5 are Ann's, Bo's, Cy's and Di's
-// Vault. Returns the administrator and Mia.
-pub fn spring(more_rows: Str = "") -> (TestClient, TestClient) {
-  spring_of(company_file(more_rows: more_rows))
-}
-
-fn spring_of(file: Str) -> (TestClient, TestClient) {
-  (admin, (mia, _)) = (signed_in("admin"), invited("mia"))
-  import_file(admin, file)
-  _ = admin.send(starting("Spring"))
-  (admin, mia)
-}
 
 // Mia has 600 Reps, and flags 1 to 102 are on the Vault of P001 to P102.
 fn large_spring() -> (TestClient, TestClient) {

@@ -5,22 +5,27 @@ import test_tabs { BrowserTab, css }
 import server/scenarios { TestClient, anonymous, checkpoint, kill, start, wait }
 import ../share/comparison { Policy }
 import ./account { signed_in }
-import ./employees { edit_employee }
-import ./flags { Status, approving, day, decide_in, deciding, flag_for }
-import ./imports { employee_id, import_file }
+import ./employees
+import ./flags { Status }
+import ./helpers/browsing { bar_parts, decide_in }
+import ./helpers/companies { sales_team, sample_review }
+import ./helpers/directory { edit_employee, employee_id, import_file }
+import ./helpers/reviewing {
+  approving, day, deciding, ending, flag_for, in_force, mail_to, starting,
+}
 import ./main { play }
 import ./people { address_of, invited }
-import ./records { Name }
-import ./reviewers { mail_to }
-import ./reviews { sales_team, sample_review, starting }
 import ./queue
+import ./records { Name }
 import ./removals
+import ./reviewers
+import ./reviews
 
 with scenarios
 
 // In Spring, which is then closed, Mia keeps Ann's Vault through September 30. Returns the
 // administrator and Mia.
-pub fn approved_team() -> (TestClient, TestClient) {
+fn approved_team() -> (TestClient, TestClient) {
   (admin, (mia, _)) = (sales_team(), invited("mia"))
   _ = admin.send(starting("Spring"))
   mia.send(approving("2027-09-30"))
@@ -28,16 +33,10 @@ pub fn approved_team() -> (TestClient, TestClient) {
   (admin, mia)
 }
 
-pub fn in_force(admin: TestClient) -> List<Text> {
-  admin.send(Server.approvals.list())
-    .filter(it => it.ended_at is none)
-    .map(it => "{it.name}, {it.system}, {it.through}, {it.decided_by}")
-}
-
-pub const mias_approval = "Ann, Vault, 2027-09-30, mia"
+const mias_approval = "Ann, Vault, 2027-09-30, mia"
 
 // Stops the server until that moment, and returns the administrator, who has signed in again.
-pub fn skip_to(moment: Str) -> TestClient {
+fn skip_to(moment: Str) -> TestClient {
   kill()
   wait((time.parse(moment) else panic("that isn't a time")) - Clock.now())
   start([])
@@ -55,21 +54,14 @@ fn status_in(reader: TestClient, review: Int) -> Status {
   flag.status
 }
 
-pub fn import_ann(admin: TestClient, job_and_systems: Str) {
+fn import_ann(admin: TestClient, job_and_systems: Str) {
   import_file(admin, "name,email,department,title,systems\nAnn,ann@example.com,{job_and_systems}")
 }
 
-pub type Detour =
-  | title
-  | department
-  | imported_title
-  | system
-  | imported_system
-  | leaving
-  | left_out
+type Detour = title | department | imported_title | system | imported_system | leaving | left_out
 
 // Changes Ann in the directory, and then changes her back.
-pub fn take_detour(admin: TestClient, detour: Detour) {
+fn take_detour(admin: TestClient, detour: Detour) {
   id = employee_id(admin, "Ann")
   match detour {
     :title => edit_employee(admin, id, it => it.title = "Lead")
@@ -91,9 +83,9 @@ pub fn take_detour(admin: TestClient, detour: Detour) {
   import_ann(admin, "Sales,Rep,Mail;Vault")
 }
 
-pub type HarmlessEdit = respelled | new_address | new_manager | other_systems | mia_leaves
+type HarmlessEdit = respelled | new_address | new_manager | other_systems | mia_leaves
 
-pub fn make_edit(admin: TestClient, harmless: HarmlessEdit) {
+fn make_edit(admin: TestClient, harmless: HarmlessEdit) {
   (id, other_id) = (employee_id(admin, "Ann"), employee_id(admin, "Rep 1"))
   match harmless {
     :respelled => import_ann(admin, " sales,REP,Mail;vault")
@@ -375,15 +367,6 @@ test "the forecast, the totals and the download count a carried flag apart" with
   })
 }
 
-// Returns how many flags each part of the progress bar stands for, from the left.
-pub fn bar_parts(tab: BrowserTab) -> List<Text> {
-  List.filled_by(tab.count(css(".meter > span")), position => {
-    part = css(".meter > span:nth-child({position + 1})")
-    style = tab.attribute(part, "style") else panic("it has no width")
-    "{tab.attribute(part, "class") else "empty"} {style.replace("flex-grow:", "").replace(";", "").trim()}"
-  })
-}
-
 test "the progress bar leaves out carried flags, unless they're all that there is" with test_tabs {
   play(() => {
     (admin, mia) = approved_team()
@@ -470,10 +453,6 @@ test "a review that asks about everything carries nothing over, and ends no appr
 }
 
 // ## Ending one by hand
-
-pub fn ending(number: Int = 1, reason: NewReason = "Rota changed") -> ExportCall<()> {
-  Server.approvals.end(1, number, reason)
-}
 
 test "nobody ends or replaces their own approval, and a manager ends none" with test_tabs {
   play(() => {

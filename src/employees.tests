@@ -1,24 +1,14 @@
 import test_tabs { BrowserTab, css }
 import server/scenarios { TestClient, anonymous }
-import ./records { Name }
 import ./account { signed_in }
 import ./flags
+import ./helpers/directory { edit_employee, sales_rep }
+import ./helpers/reviewing { starting }
 import ./main { play }
 import ./people { address_of, invited }
-import ./reviews { starting }
+import ./records { Name }
 
 with scenarios
-
-pub fn sales_rep(name: Name, systems: [Name] = [], manager_id: Text? = none) -> Details {
-  Details { name, email: address_of(name), department: "Sales", title: "Rep", manager_id, systems }
-}
-
-pub fn edit_employee(admin: TestClient, id: Str, change: fn(edit Details)) {
-  was = admin.send(Server.employees.one(id)).details
-  var now = copy was
-  change(edit now)
-  _ = admin.send(Server.employees.update(id, Edit.of(was, now)))
-}
 
 test "the directory starts empty, and only an administrator can read it" with test_tabs {
   play(() => {

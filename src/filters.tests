@@ -3,11 +3,11 @@ import test_tabs { BrowserTab, css }
 import server/scenarios { TestClient, becomes_true }
 import ../share/comparison { Policy }
 import ./account { signed_in }
-import ./alike { spring }
-import ./flags { day }
-import ./imports { import_file }
+import ./flags
+import ./helpers/companies { spring }
+import ./helpers/directory { import_file }
+import ./helpers/reviewing { day, starting }
 import ./main { play }
-import ./reviews { starting }
 import ./removals
 
 with scenarios

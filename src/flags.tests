@@ -4,35 +4,20 @@ import tasks
 import test_tabs { BrowserTab, css }
 import server/scenarios { TestClient, anonymous, kill, start, wait }
 import ./account { signed_in }
-import ./employees { edit_employee }
-import ./imports { employee_id, import_file }
+import ./employees
+import ./helpers/browsing { decide_in }
+import ./helpers/companies { danas_payroll, sales_team, sample_company, sample_review }
+import ./helpers/directory { edit_employee, employee_id, import_file }
+import ./helpers/reviewing { approving, day, deciding, flag_for, march, starting }
 import ./main { play }
 import ./people { address_of, invited, invited_at }
-import ./reviews { sales_team, sample_review, starting }
 import ./queue
-import ./roles
-import ./reviewers
 import ./removals
+import ./reviewers
+import ./reviews
+import ./roles
 
 with scenarios
-
-// In the sample's review, this flag asks Omar about Dana's access to payroll.
-pub const danas_payroll = 3
-
-pub fn deciding(number: Int, verdict: Verdict, reason: NewReason = "I checked.") -> ExportCall<()> {
-  Server.flags.decide(1, number, verdict, reason)
-}
-
-pub fn day(text: Str) -> time.Date { time.Date.parse(text) else panic("that isn't a date") }
-
-// Keeps a review's first flag through that day.
-pub fn approving(through: Str, review: Int = 1) -> ExportCall<()> {
-  Server.flags.decide(review, 1, :keep, "On call", through: day(through))
-}
-
-pub fn flag_for(reader: TestClient, number: Int) -> ListedFlag {
-  reader.send(Server.flags.list(1)).first_where(it => it.number == number) else panic("not listed")
-}
 
 test "the sample's flags are those that were worked out by hand, rarest first" {
   play(() => {
@@ -192,8 +177,8 @@ test "a decision is saved once and lasts, even if the server crashes or its disk
 
 test "a flag can be decided after the due date, but not once its review is closed" {
   play(() => {
-    admin = reviews.sample_company()
-    _ = admin.send(Server.reviews.start("Rushed review", reviews.march(1), comparison.Policy {}))
+    admin = sample_company()
+    _ = admin.send(Server.reviews.start("Rushed review", march(1), comparison.Policy {}))
     wait(48h)
     admin.send(deciding(1, :keep))
     admin.send(Server.reviews.close(1))
@@ -295,12 +280,6 @@ test "a settled flag no longer says what has become of its employee" {
 }
 
 // ## Through the page
-
-pub fn decide_in(tab: BrowserTab, choice: Str, reason: Str) {
-  tab.click(choice)
-  tab.type("Reason", reason)
-  tab.click("Save decision")
-}
 
 test "a flag shows how many peers were compared, how many hold it, and why the group widened"
     with test_tabs {

@@ -1,9 +1,10 @@
 import test_tabs { css }
 import server/scenarios
-import ./flags { deciding }
-import ./imports { employee_id }
+import ./helpers/companies { sample_review }
+import ./helpers/directory { employee_id }
+import ./helpers/reviewing { deciding, starting }
 import ./main { play }
-import ./reviews { sample_review, starting }
+import ./reviews
 
 test "an employee's page compares each system as it is today" with scenarios, test_tabs {
   play(() => {

@@ -1,23 +1,14 @@
 import test_tabs { css }
 import server/scenarios { TestClient }
 import ./account { signed_in }
-import ./employees { edit_employee, sales_rep }
+import ./employees
 import ./flags
+import ./helpers/directory { edit_employee, employee_id, import_file, sales_rep }
+import ./helpers/reviewing { starting }
 import ./main { play }
 import ./people { address_of, invited }
-import ./reviews { starting }
 
 with scenarios
-
-pub fn import_file(admin: TestClient, text: Str, is_everyone: Bool = false) {
-  shown = admin.send(Server.imports.preview(text, is_everyone))
-  admin.send(Server.imports.apply(text, is_everyone, Seen.of(shown.digest)))
-}
-
-pub fn employee_id(admin: TestClient, name: Str) -> Text {
-  admin.send(Server.employees.list()).first_where(it => it.name == name)?.id
-    else panic("not listed")
-}
 
 const header = "name,email,department,title,manager,systems\n"
 

@@ -7,15 +7,17 @@ import ../share/comparison { Policy }
 import ./account { signed_in }
 import ./approvals
 import ./details { Details }
-import ./employees { edit_employee }
+import ./employees
 import ./flags
+import ./helpers/directory { edit_employee }
+import ./helpers/reviewing { march }
 import ./main { play }
 import ./people { address_of, invited }
 import ./queue
 import ./records { Name, Verdict }
 import ./removals
 import ./reviewers
-import ./reviews { march }
+import ./reviews
 import ./roles { Role }
 
 // Each of these is an account and its address.

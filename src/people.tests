@@ -1,13 +1,13 @@
 import test_tabs { open_tab }
 import server/scenarios { TestClient, anonymous, checkpoint }
 import ./account { mailed_code, signed_in, whole_address }
-import ./imports
+import ./employees
+import ./helpers/companies { sample_company }
+import ./helpers/directory { employee_id }
 import ./main { play }
 import ./people
 import ./reset
 import ./roles { Role }
-import ./reviews
-import ./employees
 
 pub fn address_of(name: Str) -> Email {
   Email.read(whole_address(name)) else panic("that isn't an address")
@@ -91,7 +91,7 @@ test "an admin can disable another, even the first, but not themselves" with sce
 
 test "the list points out an account that no employee matches" with scenarios, test_tabs {
   play(() => {
-    (admin, _) = (reviews.sample_company(), invited("maya"))
+    (admin, _) = (sample_company(), invited("maya"))
     jobs = admin.open_tab("/people").texts(test_tabs.css("tbody td:nth-child(2)"))
     expect jobs == ["Not in the directory", "Engineering Manager, Engineering"]
   })
@@ -99,8 +99,8 @@ test "the list points out an account that no employee matches" with scenarios, t
 
 test "the list points out an account whose employee has left" with scenarios, test_tabs {
   play(() => {
-    (admin, _) = (reviews.sample_company(), invited("maya"))
-    admin.send(Server.employees.set_left(imports.employee_id(admin, "Maya Okafor"), true))
+    (admin, _) = (sample_company(), invited("maya"))
+    admin.send(Server.employees.set_left(employee_id(admin, "Maya Okafor"), true))
     expect admin.open_tab("/people").is_visible("Has left")
   })
 }

@@ -5,15 +5,16 @@ import server/scenarios { Reply, TestClient, anonymous }
 import server/two_worlds
 import ../share/comparison { Policy }
 import ./account { signed_in }
-import ./approvals { ending }
 import ./details { Details }
-import ./employees { edit_employee, sales_rep }
-import ./flags { approving, day, deciding }
-import ./imports { employee_id, import_file }
+import ./employees
+import ./flags
+import ./helpers/directory { edit_employee, employee_id, import_file, sales_rep }
+import ./helpers/reviewing { approving, day, deciding, ending, starting }
+import ./imports
 import ./main { play }
 import ./people { address_of, invited }
 import ./reviewers
-import ./reviews { starting }
+import ./reviews
 
 with scenarios
 

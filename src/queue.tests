@@ -1,10 +1,11 @@
 import test_tabs { css }
 import server/scenarios { becomes_true, wait }
 import ./account { signed_in }
-import ./flags { decide_in, deciding, flag_for }
+import ./helpers/browsing { decide_in }
+import ./helpers/companies { sample_review }
+import ./helpers/reviewing { deciding, flag_for }
 import ./main { play }
 import ./people { invited }
-import ./reviews { sample_review }
 
 with scenarios, test_tabs
 

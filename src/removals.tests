@@ -2,12 +2,14 @@ import tasks
 import test_tabs { BrowserTab, css }
 import server/scenarios { TestClient }
 import ./account { signed_in }
-import ./flags { deciding, flag_for }
-import ./imports { import_file }
+import ./flags
+import ./helpers/companies { sales_team, sample_review }
+import ./helpers/directory { import_file }
+import ./helpers/reviewing { deciding, flag_for, starting }
 import ./main { play }
 import ./people { invited, invited_at }
 import ./records { Name, Verdict }
-import ./reviews { sales_team, sample_review, starting }
+import ./reviews
 
 with scenarios
 

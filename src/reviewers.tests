@@ -1,12 +1,14 @@
 import calls { ExportCall }
 import test_tabs { css }
 import server/scenarios { Checkpoint, checkpoint, last_as_reply, wait }
-import ./employees { edit_employee, sales_rep }
-import ./flags { danas_payroll, deciding, flag_for }
-import ./imports { employee_id }
+import ./employees
+import ./flags
+import ./helpers/companies { danas_payroll, sample_company, sample_review }
+import ./helpers/directory { edit_employee, employee_id, sales_rep }
+import ./helpers/reviewing { deciding, flag_for, mail_to, starting }
 import ./main { play }
 import ./people { address_of, invited }
-import ./reviews { sample_company, sample_review, starting }
+import ./reviews
 
 with scenarios
 
@@ -88,13 +90,6 @@ test "a flag isn't handed to someone who is disabled, or once it's decided" {
     expect admin.send(handing_to(maya_id)) fails e
       and e.message.starts_with("Admin has already kept")
   })
-}
-
-// Returns the first line of the newest mail to them.
-pub fn mail_to(name: Str, since: Checkpoint) -> Text? {
-  wait(20s)
-  sent = since.outgoing_calls("MAIL {name}@example.com")
-  if sent.is_empty() { none } else { last_as_reply(sent).body.lines()[0] }
 }
 
 test "a new review is mailed to those who are asked about something, and so is a hand-over" {

@@ -2,51 +2,14 @@ import csv
 import tasks
 import test_tabs { css }
 import server/scenarios { TestClient }
-import ../share/sample
-import ./account { signed_in }
-import ./flags { deciding }
-import ./imports { employee_id, import_file }
+import ./employees
+import ./helpers/companies { sample_company, sample_review }
+import ./helpers/directory { employee_id }
+import ./helpers/reviewing { deciding, march, starting }
 import ./main { play }
 import ./people { address_of, invited }
-import ./employees
 
 with scenarios
-
-// Scenes begin on March 1.
-pub fn march(day: Int) -> time.Date { time.Date.of(2027, 3, day) else panic("there's no such day") }
-
-// Loads the sample company, and returns the administrator.
-pub fn sample_company() -> TestClient {
-  admin = signed_in("admin")
-  import_file(admin, sample.company_csv())
-  admin
-}
-
-// Also starts review 1, which has 14 flags.
-pub fn sample_review() -> TestClient {
-  admin = sample_company()
-  _ = admin.send(starting("Spring review"))
-  admin
-}
-
-// Imports eight Sales Reps who have Mail, and returns the administrator. Ann also has Vault, which
-// is all that a review flags, and reports to Mia. `ann` and `mia` are their addresses.
-pub fn sales_team(ann: Str = "ann", mia: Str = "mia", vault: Str = "Vault") -> TestClient {
-  var file = "name,email,department,title,manager,systems\n"
-  file.add("Ann,{address_of(ann)},Sales,Rep,{address_of(mia)},Mail;{vault}\n")
-  file.add("Mia,{address_of(mia)},Sales,Rep,,Mail\n")
-  for number in 1..=6 {
-    file.add("Rep {number},rep{number}@example.com,Sales,Rep,,Mail\n")
-  }
-
-  admin = signed_in("admin")
-  import_file(admin, file)
-  admin
-}
-
-pub fn starting(name: Name, policy: Policy = Policy {}) -> calls.ExportCall<Int> {
-  Server.reviews.start(name, march(15), policy)
-}
 
 test "a review's counts cover just the flags that each person may see" {
   play(() => {

@@ -3,12 +3,12 @@ import server/scenarios { anonymous }
 import server/two_worlds
 import ../share/comparison { Policy }
 import ./account { signed_in }
-import ./flags { deciding }
-import ./imports { import_file }
+import ./flags
+import ./helpers/directory { import_file }
+import ./helpers/reviewing { deciding, starting }
 import ./main { play }
 import ./people { address_of, invited }
 import ./privacy { pry }
-import ./reviews { starting }
 
 // This finds each export by itself.
 test "each route keeps managers apart, and refuses the roles that it isn't for" with scenarios {

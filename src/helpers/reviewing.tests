@@ -1,0 +1,48 @@
+// The calls that run a review, and what they leave behind.
+import calls { ExportCall }
+import time
+import server/scenarios { Checkpoint, TestClient, last_as_reply, wait }
+import ../../share/comparison { Policy }
+import ../approvals
+import ../flags { ListedFlag }
+import ../records { Name, NewReason, Verdict }
+import ../reviews
+
+// Scenes begin on March 1.
+pub fn march(day: Int) -> time.Date { time.Date.of(2027, 3, day) else panic("there's no such day") }
+
+pub fn day(text: Str) -> time.Date { time.Date.parse(text) else panic("that isn't a date") }
+
+pub fn starting(name: Name, policy: Policy = Policy {}) -> ExportCall<Int> {
+  Server.reviews.start(name, march(15), policy)
+}
+
+pub fn deciding(number: Int, verdict: Verdict, reason: NewReason = "I checked.") -> ExportCall<()> {
+  Server.flags.decide(1, number, verdict, reason)
+}
+
+// Keeps a review's first flag through that day.
+pub fn approving(through: Str, review: Int = 1) -> ExportCall<()> {
+  Server.flags.decide(review, 1, :keep, "On call", through: day(through))
+}
+
+pub fn ending(number: Int = 1, reason: NewReason = "Rota changed") -> ExportCall<()> {
+  Server.approvals.end(1, number, reason)
+}
+
+pub fn flag_for(reader: TestClient, number: Int) -> ListedFlag {
+  reader.send(Server.flags.list(1)).first_where(it => it.number == number) else panic("not listed")
+}
+
+pub fn in_force(admin: TestClient) -> List<Text> {
+  admin.send(Server.approvals.list())
+    .filter(it => it.ended_at is none)
+    .map(it => "{it.name}, {it.system}, {it.through}, {it.decided_by}")
+}
+
+// Returns the first line of the newest mail to them.
+pub fn mail_to(name: Str, since: Checkpoint) -> Text? {
+  wait(20s)
+  sent = since.outgoing_calls("MAIL {name}@example.com")
+  if sent.is_empty() { none } else { last_as_reply(sent).body.lines()[0] }
+}
