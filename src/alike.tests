@@ -2,14 +2,13 @@ import calls { ExportCall, Seen }
 import csv
 import tasks
 import test_tabs { BrowserTab, css }
-import time
 import server/scenarios { TestClient, becomes_true, kill, start, wait }
 import ./employees
 import ./flags
 import ./helpers/browsing { bar_parts, decide_in }
 import ./helpers/companies { company_file, spring, spring_of }
 import ./helpers/directory { edit_employee, employee_id, import_file }
-import ./helpers/reviewing { day, deciding, ending, in_force, starting }
+import ./helpers/reviewing { deciding, ending, in_force, starting }
 import ./main { play }
 import ./people { address_of, invited }
 import ./queue
@@ -108,14 +107,6 @@ test "a list has the first 100 that the reviewer could decide" {
 
 // ## Saving
 
-fn ticking(number: Int, ticked: List<Int>, verdict: Verdict = :keep) -> ExportCall<()> {
-  Server.flags.decide(1, number, verdict, "I checked.", ticked: ticked)
-}
-
-fn approving_with(number: Int, ticked: List<Int>, review: Int = 1) -> ExportCall<()> {
-  Server.flags.decide(review, number, :keep, "On call", through: day("2027-09-30"), ticked: ticked)
-}
-
 fn waiting(reviewer: TestClient) -> List<Int> {
   reviewer.send(Server.queue.mine()).waiting.map(it => it.number)
 }
@@ -137,7 +128,7 @@ fn effects(admin: TestClient) -> List<Text> {
 
 test "decisions that are saved together have the effects of those that are saved one by one" {
   (verdict, through) =
-    each<(Verdict, time.Date?)>((:keep, none), (:keep, day("2027-09-30")), (:withdraw, none))
+    each<(Verdict, Str?)>((:keep, none), (:keep, "2027-09-30"), (:withdraw, none))
   (leaver, ticked) = (each("Ann", "Bo", "Di"), each<List<Int>>([3, 4], [4, 3], [4]))
   var outcomes = List<List<Text>>()
   for is_together in [true, false] {
@@ -145,10 +136,10 @@ test "decisions that are saved together have the effects of those that are saved
       (admin, mia) = spring()
       admin.send(Server.employees.set_left(employee_id(admin, leaver), true))
       if is_together {
-        mia.send(Server.flags.decide(1, 2, verdict, "OK", through: through, ticked: ticked))
+        mia.send(deciding(2, verdict, reason: "OK", through: through, ticked: ticked))
       } else {
         for number in [2] + ticked {
-          mia.send(Server.flags.decide(1, number, verdict, "OK", through: through))
+          mia.send(deciding(number, verdict, reason: "OK", through: through))
         }
       }
 
@@ -172,7 +163,7 @@ test "a save is refused whole if any ticked flag couldn't have been listed" {
     ]
 
     for (number, cause) in refusals {
-      expect mia.send(ticking(2, [3, number], verdict: :withdraw)) fails e
+      expect mia.send(deciding(2, :withdraw, ticked: [3, number])) fails e
         and e.message == "Nothing was saved, {cause}"
     }
 
@@ -184,11 +175,12 @@ test "a tick doesn't let anyone decide their own access, or another manager's fl
   play(() => {
     (admin, mia) = spring()
     (cy, _) = invited(each("cy", "cy+2"), :admin)
-    expect cy.send(ticking(2, [3, 4])) fails e
+    expect cy.send(deciding(2, :keep, ticked: [3, 4])) fails e
       and e.message.ends_with("Cy. This is your own access, so someone else has to review it.")
-    expect cy.send(ticking(4, [2, 3])) fails e and e.message.starts_with("This is your own access")
+    expect cy.send(deciding(4, :keep, ticked: [2, 3])) fails e
+      and e.message.starts_with("This is your own access")
     _ = hand_to_ned(admin, 4)
-    expect mia.send(ticking(2, [3, 4])) fails e
+    expect mia.send(deciding(2, :keep, ticked: [3, 4])) fails e
       and e.message == "Nothing was saved, since a ticked flag isn't one that's asked of you."
     expect waiting(admin) == [1, 2, 3, 4, 5]
   })
@@ -197,18 +189,21 @@ test "a tick doesn't let anyone decide their own access, or another manager's fl
 test "a carried flag has no list, is in none, and can only be decided alone" {
   play(() => {
     (admin, mia) = spring()
-    mia.send(approving_with(2, []))
+    mia.send(deciding(2, :keep, through: "2027-09-30"))
     admin.send(Server.reviews.close(1))
     _ = admin.send(starting("Summer"))
     expect [2, 3].map(number => mia.send(Server.flags.one(2, number)).alike.map(it => it.number))
       == [[], [4]]
-    for call in [approving_with(2, [3], review: 2), approving_with(3, [4, 2], review: 2)] {
+    for call in [
+      deciding(2, :keep, through: "2027-09-30", ticked: [3], review: 2),
+      deciding(3, :keep, through: "2027-09-30", ticked: [4, 2], review: 2),
+    ] {
       expect mia.send(call) fails e and e.message.ends_with("has to be decided alone.")
     }
 
     expect waiting(mia) == [1, 3, 4, 5]
     admin.send(ending(number: 2))
-    mia.send(approving_with(3, [4, 2], review: 2))
+    mia.send(deciding(3, :keep, through: "2027-09-30", ticked: [4, 2], review: 2))
     expect waiting(mia) == [1, 5]
   })
 }
@@ -216,9 +211,9 @@ test "a carried flag has no list, is in none, and can only be decided alone" {
 test "one answer covers at most 100 other flags" {
   play(() => {
     (_, mia) = large_spring()
-    expect mia.send(ticking(1, List.filled_by(101, i => i + 2))) fails e
+    expect mia.send(deciding(1, :keep, ticked: List.filled_by(101, i => i + 2))) fails e
       and e.message == "One answer can cover at most 100 other flags."
-    mia.send(ticking(1, List.filled_by(100, i => i + 3)))
+    mia.send(deciding(1, :keep, ticked: List.filled_by(100, i => i + 3)))
     expect waiting(mia) == [2]
   })
 }
@@ -227,8 +222,8 @@ test "of two saves at once that share a flag, one decides all of its own and the
   play(() => {
     (admin, mia) = spring()
     replies = simulate(only: [], () => tasks.map_index(2, i => match i {
-      0 => mia.post_call(ticking(2, [3]))
-      else => admin.post_call(ticking(4, [3], verdict: :withdraw))
+      0 => mia.post_call(deciding(2, :keep, ticked: [3]))
+      else => admin.post_call(deciding(4, :withdraw, ticked: [3]))
     }))
 
     expect replies.count(it => it.status() == 200) == 1
@@ -246,7 +241,7 @@ test "a save is all or none, even if the server crashes or its disk fails" {
   set_time_limit(5m)
   play(() => {
     (admin, mia) = spring()
-    reply = simulate(() => mia.post_call(ticking(2, [3, 4], verdict: :withdraw)))
+    reply = simulate(() => mia.post_call(deciding(2, :withdraw, ticked: [3, 4])))
     kill()
     start([])
     outcome = (waiting(mia), vault_holders(admin))
@@ -365,7 +360,7 @@ test "those who have left or changed job are listed and kept, but get no approva
 test "a carried flag is left out of the list and the bar, and its approval can end" with test_tabs {
   play(() => {
     (admin, mia) = spring()
-    mia.send(approving_with(2, []))
+    mia.send(deciding(2, :keep, through: "2027-09-30"))
     admin.send(Server.reviews.close(1))
     wait(24h)
     _ = admin.send(starting("Summer"))
@@ -532,7 +527,7 @@ test "whatever a flag's status, its page, line and row give its employee's addre
     }
 
     (admin, mia) = spring_of(file)
-    mia.send(approving_with(1, []))
+    mia.send(deciding(1, :keep, through: "2027-09-30"))
     mia.send(deciding(2, :keep))
     admin.send(Server.reviews.close(1))
     _ = admin.send(starting("Summer"))
@@ -628,7 +623,7 @@ test "whatever has gone before, a line gives the earlier decision that its flag'
           admin.send(Server.reviewers.hand_over(review, number, Seen.of("Mia"), ned_id))
         }
 
-        call = Server.flags.decide(review, number, verdict, "Reason {review}/{number}")
+        call = deciding(number, verdict, reason: "Reason {review}/{number}", review: review)
         if fate.is_handed_over { ned.send(call) } else { mia.send(call) }
       }
 

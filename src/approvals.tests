@@ -10,9 +10,7 @@ import ./flags { Status }
 import ./helpers/browsing { bar_parts, decide_in }
 import ./helpers/companies { sales_team, sample_review }
 import ./helpers/directory { edit_employee, employee_id, import_file }
-import ./helpers/reviewing {
-  approving, day, deciding, ending, flag_for, in_force, mail_to, starting,
-}
+import ./helpers/reviewing { day, deciding, ending, flag_for, in_force, mail_to, starting }
 import ./main { play }
 import ./people { address_of, invited }
 import ./queue
@@ -28,7 +26,7 @@ with scenarios
 fn approved_team() -> (TestClient, TestClient) {
   (admin, (mia, _)) = (sales_team(), invited("mia"))
   _ = admin.send(starting("Spring"))
-  mia.send(approving("2027-09-30"))
+  mia.send(deciding(1, :keep, reason: "On call", through: "2027-09-30"))
   admin.send(Server.reviews.close(1))
   (admin, mia)
 }
@@ -128,7 +126,7 @@ test "an approval stays in force if its employee is given its decider's address"
   play(() => {
     (admin, (sam, _)) = (sales_team(), invited("sam", :security))
     _ = admin.send(starting("Spring"))
-    sam.send(approving("2027-09-30"))
+    sam.send(deciding(1, :keep, through: "2027-09-30"))
     edit_employee(admin, employee_id(admin, "Ann"), it => it.email = address_of("sam"))
     expect in_force(admin) == ["Ann, Vault, 2027-09-30, sam"]
   })
@@ -140,7 +138,7 @@ test "an approval ends at once if the directory has already moved on, but not if
     _ = admin.send(starting("Spring"))
     import_ann(admin, each("Sales,Lead,Mail;Vault", "Sales,Rep,Mail"))
     if is_back { import_ann(admin, "Sales,Rep,Mail;Vault") }
-    mia.send(approving("2027-09-30"))
+    mia.send(deciding(1, :keep, through: "2027-09-30"))
     import_ann(admin, "Sales,Rep,Mail;Vault")
     expect flag_for(admin, 1).approved_through == day("2027-09-30")
     expect in_force(admin).size == if is_back { 1 } else { 0 }
@@ -153,12 +151,12 @@ test "a later decision ends the approval of that system, and of no other" {
   play(() => {
     admin = sales_team(vault: "Vault;Zoom")
     _ = admin.send(starting("Spring"))
-    admin.send(approving("2027-09-30"))
-    admin.send(Server.flags.decide(1, 2, :keep, "Webinars", through: day("2027-10-31")))
+    admin.send(deciding(1, :keep, through: "2027-09-30"))
+    admin.send(deciding(2, :keep, reason: "Webinars", through: "2027-10-31"))
     admin.send(Server.reviews.close(1))
     import_ann(admin, "Sales,Rep,Mail;VAULT;Zoom")
     _ = admin.send(starting("Summer"))
-    admin.send(Server.flags.decide(2, 1, each(:keep, :withdraw), "I checked."))
+    admin.send(deciding(1, each(:keep, :withdraw), review: 2))
     expect in_force(admin) == ["Ann, Zoom, 2027-10-31, Admin"]
   })
 }
@@ -181,10 +179,10 @@ test "Approvals lists those in force, soonest date first and then by name" with 
 
     admin.send(deciding(4, :keep))
     for (number, through) in [(1, "2028-01-31"), (2, "2027-09-30"), (5, "2027-09-30")] {
-      admin.send(Server.flags.decide(1, number, :keep, "On call", through: day(through)))
+      admin.send(deciding(number, :keep, reason: "On call", through: through))
     }
 
-    omar.send(Server.flags.decide(1, 12, :keep, "Escalations", through: day("2027-04-01")))
+    omar.send(deciding(12, :keep, reason: "Escalations", through: "2027-04-01"))
     tab.reload()
     expect tab.texts(css("tbody a"))
       == ["Rosa Alvarez", "Farid Azizi", "Jonas Weber", "Alex Morgan"]
@@ -264,7 +262,7 @@ test "carrying over isn't a decision, so each review carries the original" {
   play(() => {
     (admin, _) = approved_team()
     admin.send(Server.reviews.close(admin.send(starting("Summer"))))
-    expect admin.send(approving("2027-12-31", review: 2)) fails e
+    expect admin.send(deciding(1, :keep, through: "2027-12-31", review: 2)) fails e
       and e.message == "The review has been closed, so this stays carried over."
     autumn = admin.send(Server.flags.one(admin.send(starting("Autumn")), 1))
     expect autumn.flag.carried_from == "Spring" and autumn.earlier_review_name == "Spring"
@@ -278,7 +276,7 @@ test "a carried flag blocks the same edits of an address as a waiting one" {
     (_, id) = (admin.send(starting("Summer")), employee_id(admin, "Ann"))
     expect edit_employee(admin, id, it => it.email = address_of("mia+2")) fails e
       and e.message.ends_with("has to be decided first, or its review closed.")
-    admin.send(each(Server.flags.decide(2, 1, :keep, "Fine"), Server.reviews.close(2)))
+    admin.send(each(deciding(1, :keep, reason: "Fine", review: 2), Server.reviews.close(2)))
     edit_employee(admin, id, it => it.email = address_of("mia+2"))
   })
 }
@@ -296,7 +294,7 @@ fn under_noa() -> (TestClient, TestClient) {
 test "deciding a carried flag with no date ends its approval" {
   play(() => {
     ((admin, noa), verdict) = (under_noa(), each(records.Verdict.keep, :withdraw))
-    noa.send(Server.flags.decide(2, 1, verdict, "I checked."))
+    noa.send(deciding(1, verdict, review: 2))
     decided = admin.send(Server.flags.one(2, 1)).flag
     expect decided.decided_by == "noa" and decided.approved_through is none
     expect decided.carried_from is none and admin.send(Server.reviews.one(2)).carried == 0
@@ -313,7 +311,7 @@ test "deciding a carried flag with no date ends its approval" {
 test "a new approval of a carried flag replaces the old, even if its date is sooner" {
   play(() => {
     ((admin, noa), through) = (under_noa(), each("2027-12-31", "2027-03-02"))
-    noa.send(approving(through, review: 2))
+    noa.send(deciding(1, :keep, through: through, review: 2))
     expect in_force(admin) == ["Ann, Vault, {through}, noa"]
     admin.send(Server.reviews.close(2))
     expect next_status(admin, "Autumn") is :carried
@@ -459,7 +457,7 @@ test "nobody ends or replaces their own approval, and a manager ends none" with 
     ((admin, mia), (ann, _)) = (approved_team(), invited("ann+2", :admin))
     _ = admin.send(starting("Summer"))
     expect mia.send(ending()) fails e and e.kind is :forbidden
-    for call in [ending(), approving("2027-12-31", review: 2)] {
+    for call in [ending(), deciding(1, :keep, through: "2027-12-31", review: 2)] {
       expect ann.send(call) fails e and e.message.starts_with("This is your own access")
     }
 
@@ -531,7 +529,7 @@ test "only an approval that's in force can be ended" {
     match each("expired", "outdated", "replaced") {
       "expired" => ender = skip_to("2027-10-01T00:00:00Z")
       "outdated" => take_detour(admin, :title)
-      else => admin.send(Server.flags.decide(2, 1, :keep, "I checked."))
+      else => admin.send(deciding(1, :keep, review: 2))
     }
 
     for call in [ending(), Server.approvals.end(2, 1, "Rota changed")] {
@@ -546,7 +544,7 @@ test "those ended by hand are listed last, even after their date" {
   play(() => {
     admin = sample_review()
     for (number, through) in [(1, "2027-04-01"), (2, "2027-09-30"), (3, "2027-03-15")] {
-      admin.send(Server.flags.decide(1, number, :keep, "On call", through: day(through)))
+      admin.send(deciding(number, :keep, reason: "On call", through: through))
     }
 
     for number in [1, 3] { admin.send(ending(number: number)) }

@@ -3,10 +3,9 @@ import test_tabs { BrowserTab, css }
 import server/scenarios { TestClient, becomes_true }
 import ../share/comparison { Policy }
 import ./account { signed_in }
-import ./flags
 import ./helpers/companies { spring }
 import ./helpers/directory { import_file }
-import ./helpers/reviewing { day, starting }
+import ./helpers/reviewing { deciding, starting }
 import ./main { play }
 import ./removals
 
@@ -29,11 +28,9 @@ test "a system's choice shows all of its rows, each in its own spelling" with te
     (admin, mia) = spring()
     page = each("/removals", "/approvals")
     if page == "/removals" {
-      mia.send(Server.flags.decide(1, 2, :withdraw, "Off the rota", ticked: [3, 4]))
+      mia.send(deciding(2, :withdraw, reason: "Off the rota", ticked: [3, 4]))
     } else {
-      mia.send(Server.flags.decide(1, 2, :keep, "On call", through: day("2027-09-30"), ticked: [
-        3, 4,
-      ]))
+      mia.send(deciding(2, :keep, reason: "On call", through: "2027-09-30", ticked: [3, 4]))
     }
 
     tab = admin.open_tab(page)
@@ -99,9 +96,9 @@ test "each choice of each filter counts and shows just one peer group" with test
     for number in 1..=spellings.size {
       admin.send(
         if page == "/removals" {
-          Server.flags.decide(1, number, :withdraw, "No")
+          deciding(number, :withdraw, reason: "No")
         } else {
-          Server.flags.decide(1, number, :keep, "Yes", through: day("2027-09-30"))
+          deciding(number, :keep, reason: "Yes", through: "2027-09-30")
         }
       )
     }
@@ -122,7 +119,7 @@ test "each choice of each filter counts and shows just one peer group" with test
 test "a choice keeps all of its rows when another spelling comes first" with test_tabs {
   play(() => {
     (admin, mia) = spring()
-    mia.send(Server.flags.decide(1, 2, :withdraw, "Off the rota", ticked: [4]))
+    mia.send(deciding(2, :withdraw, reason: "Off the rota", ticked: [4]))
     tab = admin.open_tab("/removals")
     _ = choices(tab, "System")
     toggle_choice(tab, 0)

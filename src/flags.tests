@@ -8,7 +8,7 @@ import ./employees
 import ./helpers/browsing { decide_in }
 import ./helpers/companies { danas_payroll, sales_team, sample_company, sample_review }
 import ./helpers/directory { edit_employee, employee_id, import_file }
-import ./helpers/reviewing { approving, day, deciding, flag_for, march, starting }
+import ./helpers/reviewing { day, deciding, flag_for, march, starting }
 import ./main { play }
 import ./people { address_of, invited, invited_at }
 import ./queue
@@ -216,13 +216,13 @@ test "a keep may have a date that's 1 to 365 days after today in UTC" {
     _ = admin.send(starting("Spring"))
     wait(each(0s, 14h + 55m))  // It's still March 1, at 09:00 or 23:55.
     for refused in ["2027-02-28", "2027-03-01", "2028-03-01", "9999-12-31"] {
-      expect admin.send(approving(refused)) fails e
+      expect admin.send(deciding(1, :keep, through: refused)) fails e
         and e.message == "Choose a date from 1 to 365 days after today, which is 2027-03-01 in UTC."
     }
 
     expect flag_for(admin, 1).status is :waiting
     through = each("2027-03-02", "2028-02-29")
-    admin.send(approving(through))
+    admin.send(deciding(1, :keep, through: through))
     expect flag_for(admin, 1).status is :kept
       and flag_for(admin, 1).approved_through == day(through)
   })
@@ -233,7 +233,7 @@ test "a withdrawal with a date is refused, and takes nothing away" {
     admin = sales_team()
     _ = admin.send(starting("Spring"))
     for through in ["2027-03-01", "2027-09-30"] {
-      expect admin.send(Server.flags.decide(1, 1, :withdraw, "No", through: day(through))) fails e
+      expect admin.send(deciding(1, :withdraw, reason: "No", through: through)) fails e
         and e.message == "Only a keep can have a date. Clear it to withdraw."
     }
 
@@ -381,7 +381,7 @@ test "a manager isn't told that a permission was kept last time, when it was wit
     admin = sample_review()
     admin.send(deciding(danas_payroll, :keep))
     review_again(admin, 1, "Summer review", "Grace Liu")
-    admin.send(Server.flags.decide(2, danas_payroll, :withdraw, "She misused it."))
+    admin.send(deciding(danas_payroll, :withdraw, reason: "She misused it.", review: 2))
     review_again(admin, 2, "Fall review", "Omar Farouk")
     tab = invited("omar").0.open_tab("/reviews/3/flags/3")
     expect not (tab.is_visible("Last time") and tab.is_visible("Kept"))
@@ -396,7 +396,7 @@ test "an earlier decision names its review, whatever has happened since" with te
       (each("Omar Farouk", "Grace Liu"), each(none, some(Verdict.keep), some(:withdraw)))
     review_again(admin, 1, "Summer review", manager)
     if verdict is some(given) {
-      admin.send(Server.flags.decide(2, danas_payroll, given, "Summer"))
+      admin.send(deciding(danas_payroll, given, reason: "Summer", review: 2))
     }
 
     review_again(admin, 2, "Fall review", "Omar Farouk")

@@ -9,7 +9,7 @@ import ./details { Details }
 import ./employees
 import ./flags
 import ./helpers/directory { edit_employee, employee_id, import_file, sales_rep }
-import ./helpers/reviewing { approving, day, deciding, ending, starting }
+import ./helpers/reviewing { day, deciding, ending, starting }
 import ./imports
 import ./main { play }
 import ./people { address_of, invited }
@@ -43,7 +43,7 @@ fn play_with_review(scene: fn()) {
 pub fn pry(outsider: TestClient) {
   _ = outsider.post_call(Server.flags.one(1, 2))
   _ = outsider.post_call(deciding(2, :keep))
-  _ = outsider.post_call(Server.flags.decide(1, 1, :keep, "I checked.", ticked: [2]))
+  _ = outsider.post_call(deciding(1, :keep, ticked: [2]))
   _ = outsider.post_call(Server.reviewers.hand_over(1, 2, Seen.of("Ned"), ""))
   _ = outsider.post_call(Server.removals.confirm(1, 2))
   _ = outsider.post_call(ending(number: 2))
@@ -55,8 +55,8 @@ test "only an administrator can tell that an employee has been added" {
   set_time_limit(5m)
   two_worlds.run(play_with_review, worlds => {
     (admin, (mia, _), (sam, _)) = (signed_in("admin"), invited("mia"), invited("sam", :security))
-    admin.send(deciding(2, :withdraw))   // so that Sam has a removal to see
-    admin.send(approving("2027-09-30"))  // and an approval to end
+    admin.send(deciding(2, :withdraw))                     // so that Sam has a removal to see
+    admin.send(deciding(1, :keep, through: "2027-09-30"))  // and an approval to end
     newcomer = sales_rep("Cy", systems: ["Vault"], manager_id: employee_id(admin, "Mia"))
     _ = worlds.secretly(
       owner: admin,
@@ -176,10 +176,6 @@ test "a manager can't tell that a removal has been confirmed, even one that they
   })
 }
 
-fn approve_bo(decider: TestClient, reason: records.NewReason) -> Reply {
-  decider.post_call(Server.flags.decide(1, 2, :keep, reason, through: day("2027-09-30")))
-}
-
 test "a manager who is carried another's approval can't tell who gave it, or why" {
   set_time_limit(5m)
   two_worlds.run(play_with_review, worlds => {
@@ -191,12 +187,12 @@ test "a manager who is carried another's approval can't tell who gave it, or why
       owner: admin,
       outsiders: [copy mia],
       () => {
-        _ = approve_bo(ned, "On call")
+        _ = ned.post_call(deciding(2, :keep, reason: "On call", through: "2027-09-30"))
         admin.send(Server.reviews.close(1))
         admin.post_call(carry_over)
       },
       () => {
-        _ = approve_bo(admin, "Audits")
+        _ = admin.post_call(deciding(2, :keep, reason: "Audits", through: "2027-09-30"))
         admin.send(Server.reviews.close(1))
         admin.post_call(carry_over)
       },
@@ -210,7 +206,7 @@ test "a manager can't tell that an approval has been ended, unless their flag ca
   set_time_limit(5m)
   two_worlds.run(play_with_review, worlds => {
     (admin, (mia, _), (ned, _)) = (signed_in("admin"), invited("mia"), invited("ned"))
-    _ = approve_bo(ned, "On call")
+    _ = ned.post_call(deciding(2, :keep, reason: "On call", through: "2027-09-30"))
     _ = worlds.secretly(
       owner: admin,
       outsiders: [copy mia, copy ned],

@@ -83,13 +83,13 @@ test "a removal is set aside once its permission is kept, until it's withdrawn a
     tab = admin.open_tab("/removals")
     expect tab.is_visible("1 to do")
 
-    admin.send(Server.flags.decide(2, 1, :keep, "She needs it after all."))
+    admin.send(deciding(1, :keep, reason: "She needs it after all.", review: 2))
     expect_set_aside(admin, tab)
     review_again(admin, 2, "Autumn")
     review_again(admin, 3, "Winter")
     expect_set_aside(admin, tab)
 
-    admin.send(Server.flags.decide(4, 1, :withdraw, "The project has ended."))
+    admin.send(deciding(1, :withdraw, reason: "The project has ended.", review: 4))
     tab.reload()
     expect tab.is_visible("2 to do") and not tab.is_visible("Kept since, in Summer")
     admin.send(Server.removals.confirm(1, 1))
@@ -113,7 +113,7 @@ test "if one person keeps a permission as another confirms its removal, the earl
     mia.send(deciding(1, :withdraw))
     review_again(admin, 1, "Summer")
     racing = [
-      (mia, Server.flags.decide(2, 1, :keep, "Needed")),
+      (mia, deciding(1, :keep, reason: "Needed", review: 2)),
       (copy admin, Server.removals.confirm(1, 1)),
     ]
     replies = simulate(only: [], () => tasks.map_index(2, i => racing[i].0.post_call(racing[i].1)))
@@ -187,7 +187,7 @@ test "each removal follows the latest decision on its own employee and system" (
       for flag in admin.send(Server.flags.list(review)) {
         permission = "{flag.name} {flag.system}".lower_ascii()
         verdict = round.verdict_on(permission) else continue
-        admin.send(Server.flags.decide(review, flag.number, verdict, "I checked."))
+        admin.send(deciding(flag.number, verdict, review: review))
         history.push(Decided { review, number: flag.number, permission, verdict })
       }
 

@@ -17,13 +17,16 @@ pub fn starting(name: Name, policy: Policy = Policy {}) -> ExportCall<Int> {
   Server.reviews.start(name, march(15), policy)
 }
 
-pub fn deciding(number: Int, verdict: Verdict, reason: NewReason = "I checked.") -> ExportCall<()> {
-  Server.flags.decide(1, number, verdict, reason)
-}
-
-// Keeps a review's first flag through that day.
-pub fn approving(through: Str, review: Int = 1) -> ExportCall<()> {
-  Server.flags.decide(review, 1, :keep, "On call", through: day(through))
+// `through` makes a keep an approval, and `ticked` has the other flags that get the same answer.
+pub fn deciding(
+  number: Int,
+  verdict: Verdict,
+  reason: NewReason = "I checked.",
+  through: Str? = none,
+  ticked: List<Int> = [],
+  review: Int = 1,
+) -> ExportCall<()> {
+  Server.flags.decide(review, number, verdict, reason, through: through.map(day), ticked: ticked)
 }
 
 pub fn ending(number: Int = 1, reason: NewReason = "Rota changed") -> ExportCall<()> {
