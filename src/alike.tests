@@ -6,9 +6,9 @@ import server/scenarios { TestClient, becomes_true, kill, start, wait }
 import ./employees
 import ./flags
 import ./helpers/browsing { bar_parts, decide_in }
-import ./helpers/companies { company_file, spring, spring_of }
-import ./helpers/directory { edit_employee, employee_id, import_file }
-import ./helpers/reviewing { deciding, ending, in_force, starting }
+import ./helpers/companies { department_file, spring, spring_of }
+import ./helpers/directory { edit_employee, employee_id, headings }
+import ./helpers/reviewing { deciding, ending, in_force, review_again, starting }
 import ./main { play }
 import ./people { address_of, invited }
 import ./queue
@@ -19,11 +19,9 @@ import ./reviews
 
 with scenarios
 
-const header = "name,email,department,title,manager,systems\n"
-
 // Mia has 600 Reps, and flags 1 to 102 are on the Vault of P001 to P102.
 fn large_spring() -> (TestClient, TestClient) {
-  var file = header + "Mia,mia@example.com,Sales,Lead,,Mail\n"
+  var file = headings + "Mia,mia@example.com,Sales,Lead,,Mail\n"
   for number in 1..=600 {
     (name, vault) = ("P{number.zero_pad(3)}", if number <= 102 { "Vault" } else { "" })
     file.add("{name},p{number}@example.com,Sales,Rep,mia@example.com,Mail;{vault}\n")
@@ -190,8 +188,7 @@ test "a carried flag has no list, is in none, and can only be decided alone" {
   play(() => {
     (admin, mia) = spring()
     mia.send(deciding(2, :keep, through: "2027-09-30"))
-    admin.send(Server.reviews.close(1))
-    _ = admin.send(starting("Summer"))
+    _ = review_again(admin, "Summer")
     expect [2, 3].map(number => mia.send(Server.flags.one(2, number)).alike.map(it => it.number))
       == [[], [4]]
     for call in [
@@ -478,11 +475,6 @@ test "a save whose reply is lost is made once, and the queue still moves past it
 
 const second_bo = "Bo,bo2@example.com,Sales,Rep,mia@example.com,Mail;Vault\n"
 
-fn id_at(admin: TestClient, address: Str) -> Text {
-  admin.send(Server.employees.list()).first_where(it => it.email == address)?.id
-    else panic("not listed")
-}
-
 // Returns the download's last column, from its heading down.
 fn last_column(tab: BrowserTab, review: Int) -> List<Text> {
   tab.visit("/reviews/{review}")
@@ -503,7 +495,7 @@ test "a manager can tell which of two namesakes she's withdrawing" with test_tab
     expect admin.send(Server.removals.list()).map(it => it.email)
       == ["ann@example.com", "bo2@example.com"]
 
-    id = id_at(admin, "bo2@example.com")
+    id = employee_id(admin, "bo2@example.com")
     for name in ["bo2", "robert"] {
       edit_employee(admin, id, it => it.email = address_of(name))
       tab.visit("/reviews/1/flags/4")
@@ -519,7 +511,7 @@ test "a manager can tell which of two namesakes she's withdrawing" with test_tab
 test "whatever a flag's status, its page, line and row give its employee's address as it is now"
     with test_tabs {
   play(() => {
-    var file = header + "Mia,mia@example.com,Sales,Lead,,\n"
+    var file = headings + "Mia,mia@example.com,Sales,Lead,,\n"
     for number in 1..=12 {
       file.add(
         "Bo,bo{number}@example.com,Sales,Rep,mia@example.com,{if number <= 3 { "Vault" } else { "" }}\n"
@@ -529,15 +521,18 @@ test "whatever a flag's status, its page, line and row give its employee's addre
     (admin, mia) = spring_of(file)
     mia.send(deciding(1, :keep, through: "2027-09-30"))
     mia.send(deciding(2, :keep))
-    admin.send(Server.reviews.close(1))
-    _ = admin.send(starting("Summer"))
+    _ = review_again(admin, "Summer")
 
     // Each takes an address that another had when they were flagged.
     for (was, now) in [("bo3", "bo0"), ("bo2", "bo3"), ("bo1", "bo2")] {
-      edit_employee(admin, id_at(admin, "{was}@example.com"), it => it.email = address_of(now))
+      edit_employee(
+        admin,
+        employee_id(admin, "{was}@example.com"),
+        it => it.email = address_of(now),
+      )
     }
 
-    admin.send(Server.employees.set_left(id_at(admin, "bo0@example.com"), each(false, true)))
+    admin.send(Server.employees.set_left(employee_id(admin, "bo0@example.com"), each(false, true)))
     addresses: List<Text> = ["bo2@example.com", "bo3@example.com", "bo0@example.com"]
     tab = (if each(true, false) { mia } else { admin }).open_tab("/")
     for review in [1, 2] {
@@ -559,19 +554,12 @@ fn notes(tab: BrowserTab, count: Int) -> List<Text> {
   List.filled_by(count, i => tab.texts(css(".alike li:nth-child({i + 1}) small")).join(" "))
 }
 
-// Closes this review, imports the same file, and starts the next with the same five flags.
-fn review_again(admin: TestClient, review: Int, name: Name) {
-  admin.send(Server.reviews.close(review))
-  import_file(admin, company_file())
-  _ = admin.send(starting(name))
-}
-
 test "a line warns of an earlier withdrawal, and gives an earlier keep" with test_tabs {
   play(() => {
     (admin, mia) = spring()
     mia.send(deciding(3, :withdraw, reason: "Misused it"))
     mia.send(deciding(4, :keep, reason: "On call"))
-    review_again(admin, 1, "Summer")
+    _ = review_again(admin, "Summer", file: department_file())
     tab = mia.open_tab("/queue/2/2")
     expect names_in(tab) == ["Bo", "Cy"]
     expect notes(tab, 2) == ["Withdrawn in Spring: “Misused it”", "Kept in Spring: “On call”"]
@@ -586,7 +574,7 @@ test "a line doesn't give a manager the decision on a flag that was taken from t
   play(() => {
     (admin, mia) = spring()
     hand_to_ned(admin, 3).send(deciding(3, :withdraw, reason: "Misused it"))
-    review_again(admin, 1, "Summer")
+    _ = review_again(admin, "Summer", file: department_file())
     tab = mia.open_tab("/queue/2/2")
     expect names_in(tab) == ["Bo", "Cy"] and notes(tab, 2) == ["", ""]
     expect not tab.received_text().contains("Misused it")
@@ -608,7 +596,7 @@ test "whatever has gone before, a line gives the earlier decision that its flag'
     with test_tabs {
   set_time_limit(5m)
   play(() => {
-    var file = header + "Mia,mia@example.com,Sales,Lead,,\n"
+    var file = headings + "Mia,mia@example.com,Sales,Lead,,\n"
     for number in 1..=130 {
       file.add("P{number},p{number}@example.com,Sales,Rep,mia@example.com,")
       file.add(if number <= 26 { "Vault\n" } else { "\n" })
@@ -627,9 +615,8 @@ test "whatever has gone before, a line gives the earlier decision that its flag'
         if fate.is_handed_over { ned.send(call) } else { mia.send(call) }
       }
 
-      admin.send(Server.reviews.close(review))
-      import_file(admin, if review == 1 { file.replace("Vault", "vault") } else { file })
-      _ = admin.send(starting(if review == 1 { "Summer" } else { "Autumn" }))
+      next_file = if review == 1 { file.replace("Vault", "vault") } else { file }
+      _ = review_again(admin, if review == 1 { "Summer" } else { "Autumn" }, file: next_file)
     }
 
     (reader, with_decision) = if each(true, false) { (mia, 16) } else { (admin, 24) }

@@ -8,9 +8,11 @@ import ./account { signed_in }
 import ./employees
 import ./flags { Status }
 import ./helpers/browsing { bar_parts, decide_in }
-import ./helpers/companies { sales_team, sample_review }
-import ./helpers/directory { edit_employee, employee_id, import_file }
-import ./helpers/reviewing { day, deciding, ending, flag_for, in_force, mail_to, starting }
+import ./helpers/companies { sales_team, sample_review, team_file }
+import ./helpers/directory { edit_employee, employee_id, headings_without_manager, import_file }
+import ./helpers/reviewing {
+  day, deciding, ending, flag_for, in_force, mail_to, review_again, starting,
+}
 import ./main { play }
 import ./people { address_of, invited }
 import ./queue
@@ -53,7 +55,7 @@ fn status_in(reader: TestClient, review: Int) -> Status {
 }
 
 fn import_ann(admin: TestClient, job_and_systems: Str) {
-  import_file(admin, "name,email,department,title,systems\nAnn,ann@example.com,{job_and_systems}")
+  import_file(admin, headings_without_manager + "Ann,ann@example.com,{job_and_systems}")
 }
 
 type Detour = title | department | imported_title | system | imported_system | leaving | left_out
@@ -69,7 +71,7 @@ fn take_detour(admin: TestClient, detour: Detour) {
     :imported_system => import_ann(admin, "Sales,Rep,Mail")
     :leaving => admin.send(Server.employees.set_left(id, true))
     :left_out => {
-      var file = "name,email,department,title,systems\n"
+      var file = headings_without_manager
       for other in admin.send(Server.employees.list()).filter(it => it.id != id) {
         file.add("{other.name},{other.email},Sales,Rep,Mail\n")
       }
@@ -149,13 +151,11 @@ test "an approval ends at once if the directory has already moved on, but not if
 
 test "a later decision ends the approval of that system, and of no other" {
   play(() => {
-    admin = sales_team(vault: "Vault;Zoom")
+    admin = sales_team(file: team_file(vault: "Vault;Zoom"))
     _ = admin.send(starting("Spring"))
     admin.send(deciding(1, :keep, through: "2027-09-30"))
     admin.send(deciding(2, :keep, reason: "Webinars", through: "2027-10-31"))
-    admin.send(Server.reviews.close(1))
-    import_ann(admin, "Sales,Rep,Mail;VAULT;Zoom")
-    _ = admin.send(starting("Summer"))
+    _ = review_again(admin, "Summer", file: team_file(vault: "VAULT;Zoom"))
     admin.send(deciding(1, each(:keep, :withdraw), review: 2))
     expect in_force(admin) == ["Ann, Zoom, 2027-10-31, Admin"]
   })

@@ -2,7 +2,7 @@ import test_tabs { BrowserTab, css }
 import server/scenarios { TestClient, anonymous }
 import ./account { signed_in }
 import ./flags
-import ./helpers/directory { edit_employee, sales_rep }
+import ./helpers/directory { edit_employee, listed_employee, sales_rep }
 import ./helpers/reviewing { starting }
 import ./main { play }
 import ./people { address_of, invited }
@@ -156,11 +156,6 @@ fn enter_system(tab: BrowserTab, text: Str) {
   tab.press("enter")
 }
 
-fn systems_of(admin: TestClient, name: Str) -> List<Text> {
-  admin.send(Server.employees.list()).first_where(it => it.name == name)?.systems
-    else panic("not listed")
-}
-
 test "Enter adds the system that was typed, unless the arrows have moved to a suggestion"
     with test_tabs {
   play(() => {
@@ -186,9 +181,10 @@ test "Enter adds the system that was typed, unless the arrows have moved to a su
 
     found = admin.send(Server.flags.list(admin.send(starting("Spring"))))
     if moves_down {
-      expect systems_of(admin, "Ann") == ["Mail", "Payroll Self Service"] and found.is_empty()
+      expect listed_employee(admin, "Ann").systems == ["Mail", "Payroll Self Service"]
+        and found.is_empty()
     } else {
-      expect systems_of(admin, "Ann") == ["Mail", "Payroll"]
+      expect listed_employee(admin, "Ann").systems == ["Mail", "Payroll"]
       expect found.map(it => "{it.name} {it.system} {it.holders}/{it.peers}") == ["Ann Payroll 0/8"]
     }
   })
@@ -205,7 +201,7 @@ test "Enter adds just the name that was typed in full, and keeps a corrected one
     tab.click("Payroll, admin")
     tab.press("enter")
     tab.click("Save")
-    expect systems_of(admin, "Ann") == ["Payroll, admin", "Vault"]
+    expect listed_employee(admin, "Ann").systems == ["Payroll, admin", "Vault"]
   })
 }
 
@@ -270,6 +266,6 @@ test "a name that's corrected becomes just what was typed, even while others are
     tab.click("Payroll, admin")
     tab.press("enter")
     tab.click("Save")
-    expect systems_of(admin, "Ann") == ["Payroll, admin", "Vault"]
+    expect listed_employee(admin, "Ann").systems == ["Payroll, admin", "Vault"]
   })
 }

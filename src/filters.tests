@@ -4,7 +4,7 @@ import server/scenarios { TestClient, becomes_true }
 import ../share/comparison { Policy }
 import ./account { signed_in }
 import ./helpers/companies { spring }
-import ./helpers/directory { import_file }
+import ./helpers/directory { headings_without_manager, import_file }
 import ./helpers/reviewing { deciding, starting }
 import ./main { play }
 import ./removals
@@ -71,7 +71,7 @@ const spellings: List<(Text, Text)> = [
 
 // All ten are compared with the whole company, and flagged. Returns the administrator.
 fn respelled_review() -> TestClient {
-  var file = "name,email,department,title,systems\n"
+  var file = headings_without_manager
   for (name, spelling) in spellings {
     file.add("{name},{name}@example.com,\"{spelling}\",\"{spelling}\",\"{spelling};\"\n")
   }

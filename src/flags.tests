@@ -6,9 +6,9 @@ import server/scenarios { TestClient, anonymous, kill, start, wait }
 import ./account { signed_in }
 import ./employees
 import ./helpers/browsing { decide_in }
-import ./helpers/companies { danas_payroll, sales_team, sample_company, sample_review }
-import ./helpers/directory { edit_employee, employee_id, import_file }
-import ./helpers/reviewing { day, deciding, flag_for, march, starting }
+import ./helpers/companies { danas_payroll, sales_team, sample_company, sample_review, team_file }
+import ./helpers/directory { edit_employee, employee_id, headings_without_manager, import_file }
+import ./helpers/reviewing { day, deciding, flag_for, march, review_again, starting }
 import ./main { play }
 import ./people { address_of, invited, invited_at }
 import ./queue
@@ -53,8 +53,7 @@ test "a withdrawal changes the directory and the next review, but not this one's
     expect quinn.details.systems == ["DocuSign", "Email", "Salesforce", "Slack"]
     expect flag_for(omar, 12).holders == 1
 
-    admin.send(Server.reviews.close(1))
-    next = omar.send(Server.flags.list(admin.send(starting("Summer review"))))
+    next = omar.send(Server.flags.list(review_again(admin, "Summer review")))
     expect next.map(it => "{it.name} {it.holders}") == ["Dana Whitfield 0", "Rosa Alvarez 0"]
   })
 }
@@ -81,7 +80,7 @@ test "after several edits of their address, nobody acts on their own flag under 
     }
 
     // An import replaces her whole row.
-    import_file(admin, "name,email,department,title,systems\nDana,dana.w@example.com,Sales,Rep,")
+    import_file(admin, headings_without_manager + "Dana,dana.w@example.com,Sales,Rep,")
     handing = Server.reviewers.hand_over(1, danas_payroll, calls.Seen.of("Omar Farouk"), grace_id)
     for call in [deciding(danas_payroll, :keep), handing] {
       expect dana.send(call) fails e and e.message.starts_with("This is your own access")
@@ -97,7 +96,7 @@ test "after several edits of their address, nobody acts on their own flag under 
 test "a tag on an address doesn't let an administrator act on her own flag" {
   play(() => {
     (in_directory, in_account) = each(("ann", "ann+2"), ("ann+hr", "ann"))
-    (admin, (mia, mia_id)) = (sales_team(ann: in_directory), invited("mia"))
+    (admin, (mia, mia_id)) = (sales_team(file: team_file(ann: in_directory)), invited("mia"))
     (ann, ann_id) = invited_at(in_account, "Mia", :admin)
     _ = admin.send(starting("Spring"))
 
@@ -127,7 +126,7 @@ test "an address that differs by more than a tag is someone else's" {
 
 test "a flag goes to the security team if the manager's address is the employee's with a tag" {
   play(() => {
-    admin = sales_team(mia: "ann+boss")
+    admin = sales_team(file: team_file(mia: "ann+boss"))
     _ = admin.send(starting("Spring"))
     expect admin.send(Server.employees.list()).size == 8
     expect flag_for(admin, 1).asked == "Security team"
@@ -316,8 +315,7 @@ test "a decision needs a reason, and is shown again in the next review" with tes
     tab.click("Save decision")
     expect tab.is_visible("Kept") and not tab.is_visible("Save decision")
 
-    admin.send(Server.reviews.close(1))
-    tab.visit("/reviews/{admin.send(starting("Summer review"))}/flags/3")
+    tab.visit("/reviews/{review_again(admin, "Summer review")}/flags/3")
     expect tab.is_visible("Earlier, in Spring review") and tab.is_visible("Part of their duties.")
     expect tab.is_visible("Save decision")
   })
@@ -363,16 +361,13 @@ test "a decision gives its account's address, so a namesake can't pass for the m
   })
 }
 
-// Closes this review and starts the next, in which that manager is asked about Dana's payroll.
-fn review_again(admin: TestClient, review: Int, name: records.Name, manager: Str) {
-  admin.send(Server.reviews.close(review))
+// The next review then asks that manager about Dana's payroll, even if it has been withdrawn.
+fn put_dana_under(admin: TestClient, manager: Str) {
   manager_id = employee_id(admin, manager)
   edit_employee(admin, employee_id(admin, "Dana Whitfield"), dana => {
     dana.manager_id = manager_id
     dana.systems = ["ADP Payroll"]
   })
-
-  _ = admin.send(starting(name))
 }
 
 test "a manager isn't told that a permission was kept last time, when it was withdrawn"
@@ -380,9 +375,11 @@ test "a manager isn't told that a permission was kept last time, when it was wit
   play(() => {
     admin = sample_review()
     admin.send(deciding(danas_payroll, :keep))
-    review_again(admin, 1, "Summer review", "Grace Liu")
+    put_dana_under(admin, "Grace Liu")
+    _ = review_again(admin, "Summer review")
     admin.send(deciding(danas_payroll, :withdraw, reason: "She misused it.", review: 2))
-    review_again(admin, 2, "Fall review", "Omar Farouk")
+    put_dana_under(admin, "Omar Farouk")
+    _ = review_again(admin, "Fall review")
     tab = invited("omar").0.open_tab("/reviews/3/flags/3")
     expect not (tab.is_visible("Last time") and tab.is_visible("Kept"))
   })
@@ -394,12 +391,14 @@ test "an earlier decision names its review, whatever has happened since" with te
     admin.send(deciding(danas_payroll, :keep, reason: "Spring"))
     (manager, verdict) =
       (each("Omar Farouk", "Grace Liu"), each(none, some(Verdict.keep), some(:withdraw)))
-    review_again(admin, 1, "Summer review", manager)
+    put_dana_under(admin, manager)
+    _ = review_again(admin, "Summer review")
     if verdict is some(given) {
       admin.send(deciding(danas_payroll, given, reason: "Summer", review: 2))
     }
 
-    review_again(admin, 2, "Fall review", "Omar Farouk")
+    put_dana_under(admin, "Omar Farouk")
+    _ = review_again(admin, "Fall review")
 
     season = if manager == "Omar Farouk" and verdict is not none { "Summer" } else { "Spring" }
     tab = invited("omar").0.open_tab("/reviews/3/flags/3")
@@ -439,7 +438,7 @@ test "a flag says if it's your own, or if the directory has moved on" with test_
 
 test "a large group is drawn as a bar, filled by the share who hold the permission" with test_tabs {
   play(() => {
-    var file = "name,email,department,title,systems\n"
+    var file = headings_without_manager
     for number in 1..=81 {
       file.add("Rep,rep{number}@example.com,Sales,Rep,{if number <= 9 { "Vault" } else { "" }}\n")
     }

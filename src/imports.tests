@@ -3,22 +3,22 @@ import server/scenarios { TestClient }
 import ./account { signed_in }
 import ./employees
 import ./flags
-import ./helpers/directory { edit_employee, employee_id, import_file, sales_rep }
+import ./helpers/directory {
+  edit_employee, employee_id, headings, headings_without_manager, import_file, sales_rep,
+}
 import ./helpers/reviewing { starting }
 import ./main { play }
 import ./people { address_of, invited }
 
 with scenarios
 
-const header = "name,email,department,title,manager,systems\n"
-
-const first_file = header + """
+const first_file = headings + """
   Ann,ann@example.com,Sales,Rep,mia@example.com,Mail;Vault
   Bo,bo@example.com,Sales,Rep,mia@example.com,Mail
   Mia,mia@example.com,Sales,Lead,,Mail
   """
 
-const second_file = header + """
+const second_file = headings + """
   Ann,ann@example.com,Sales,Lead,cy@example.com,mail;Ledger
   Cy,cy@example.com,Sales,Director,,Mail
   Mia,mia@example.com,Sales,Lead,,Mail
@@ -53,14 +53,14 @@ test "a file with no column for managers leaves them as they are" {
   play(() => {
     admin = signed_in("admin")
     import_file(admin, first_file)
-    import_file(admin, "name,email,department,title,systems\nAnn,ann@example.com,Sales,Rep,Mail")
+    import_file(admin, headings_without_manager + "Ann,ann@example.com,Sales,Rep,Mail")
     expect admin.send(Server.employees.one(employee_id(admin, "Ann"))).manager == "Mia"
   })
 }
 
 test "a comma in a system's name doesn't hide the only payroll administrator" {
   play(() => {
-    var file = header + "Mia,mia@example.com,Sales,Rep,,Mail\n"
+    var file = headings + "Mia,mia@example.com,Sales,Rep,,Mail\n"
     file.add("Ann,ann@example.com,Sales,Rep,mia@example.com,\"Payroll, admin\"\n")
     for number in 1..=6 {
       file.add("Rep,rep{number}@example.com,Sales,Rep,,\"Mail;Payroll, read only;Wiki, admin\"\n")
@@ -152,7 +152,7 @@ test "a dropped file's problems are listed, and a good one's changes are counted
       css("main"),
       "If any systems cell has a semicolon, commas are part of the names",
     )
-    tab.add_file("bad.csv", "text/csv", header + "Di,di,Sales,Rep,,")
+    tab.add_file("bad.csv", "text/csv", headings + "Di,di,Sales,Rep,,")
     tab.drop_files(css(".drop-zone"), ["bad.csv"])
     expect tab.texts(css("main li")) == ["Line 2: “di” isn't an email address."]
 

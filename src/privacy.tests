@@ -8,7 +8,7 @@ import ./account { signed_in }
 import ./details { Details }
 import ./employees
 import ./flags
-import ./helpers/directory { edit_employee, employee_id, import_file, sales_rep }
+import ./helpers/directory { edit_employee, employee_id, headings, import_file, sales_rep }
 import ./helpers/reviewing { day, deciding, ending, starting }
 import ./imports
 import ./main { play }
@@ -18,10 +18,8 @@ import ./reviews
 
 with scenarios
 
-const header = "name,email,department,title,manager,systems\n"
-
 // A review asks Mia about Ann in flag 1, and Ned about Bo in flag 2.
-const company = header + """
+const company = headings + """
   Mia,mia@example.com,Sales,Rep,,
   Ned,ned@example.com,Sales,Rep,,
   Ann,ann@example.com,Sales,Rep,mia@example.com,Vault
@@ -111,7 +109,7 @@ test "once their flags are settled, a manager learns nothing more of a report bu
 fn start_with(admin: TestClient, bos_systems: Str, neds_systems: Str) -> Reply {
   import_file(
     admin,
-    header + """
+    headings + """
       Bo,bo@example.com,Sales,Rep,ned@example.com,{bos_systems}
       Ned,ned@example.com,Sales,Rep,,{neds_systems}
       """,

@@ -3,9 +3,9 @@ import test_tabs { BrowserTab, css }
 import server/scenarios { TestClient }
 import ./account { signed_in }
 import ./flags
-import ./helpers/companies { sales_team, sample_review }
-import ./helpers/directory { import_file }
-import ./helpers/reviewing { deciding, flag_for, starting }
+import ./helpers/companies { sales_team, sample_review, team_file }
+import ./helpers/directory { headings_without_manager, import_file }
+import ./helpers/reviewing { deciding, flag_for, review_again, starting }
 import ./main { play }
 import ./people { invited, invited_at }
 import ./records { Name, Verdict }
@@ -46,11 +46,8 @@ test "a removal isn't confirmed by a manager or by its subject, or if nothing wa
   })
 }
 
-// Closes this review, imports Ann's Vault again in lower case, and starts the next.
-fn review_again(admin: TestClient, review: Int, name: Name) {
-  admin.send(Server.reviews.close(review))
-  _ = sales_team(vault: "vault").send(starting(name))
-}
+// This gives Ann her Vault again, in lower case.
+fn vault_is_back() -> Text { team_file(vault: "vault") }
 
 test "namesakes are told apart, whichever of them withdraws and whichever confirms" with test_tabs {
   play(() => {
@@ -65,7 +62,7 @@ test "namesakes are told apart, whichever of them withdraws and whichever confir
       == ["ann@example.com", "Mia ({addresses[decider]})", "Mia ({addresses[confirmer]})"]
 
     // The next review's flag shows it as the earlier decision.
-    review_again(admin, 1, "Summer")
+    _ = review_again(admin, "Summer", file: vault_is_back())
     for review in [1, 2] {
       tab.visit("/reviews/{review}/flags/1")
       expect tab.has_text(css(".saved-decision"), "by Mia ({addresses[decider]}), ")
@@ -79,14 +76,14 @@ test "a removal is set aside once its permission is kept, until it's withdrawn a
     admin = sales_team()
     _ = admin.send(starting("Spring"))
     admin.send(deciding(1, :withdraw))
-    review_again(admin, 1, "Summer")
+    _ = review_again(admin, "Summer", file: vault_is_back())
     tab = admin.open_tab("/removals")
     expect tab.is_visible("1 to do")
 
     admin.send(deciding(1, :keep, reason: "She needs it after all.", review: 2))
     expect_set_aside(admin, tab)
-    review_again(admin, 2, "Autumn")
-    review_again(admin, 3, "Winter")
+    _ = review_again(admin, "Autumn", file: vault_is_back())
+    _ = review_again(admin, "Winter", file: vault_is_back())
     expect_set_aside(admin, tab)
 
     admin.send(deciding(1, :withdraw, reason: "The project has ended.", review: 4))
@@ -111,7 +108,7 @@ test "if one person keeps a permission as another confirms its removal, the earl
     (admin, (mia, _)) = (sales_team(), invited("mia"))
     _ = admin.send(starting("Spring"))
     mia.send(deciding(1, :withdraw))
-    review_again(admin, 1, "Summer")
+    _ = review_again(admin, "Summer", file: vault_is_back())
     racing = [
       (mia, deciding(1, :keep, reason: "Needed", review: 2)),
       (copy admin, Server.removals.confirm(1, 1)),
@@ -142,7 +139,7 @@ data Decided {
 
 fn start_round(admin: TestClient, review: Int) {
   vault = if review % 2 == 0 { "vault" } else { "Vault" }
-  var file = "name,email,department,title,systems\n"
+  var file = headings_without_manager
   file.add("Ann,ann@example.com,Sales,Rep,Ledger;{vault}\nBo,bo@example.com,Sales,Rep,{vault}\n")
   for number in 1..=4 { file.add("Rep,rep{number}@example.com,Sales,Rep,\n") }
   import_file(admin, file)

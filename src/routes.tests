@@ -4,7 +4,7 @@ import server/two_worlds
 import ../share/comparison { Policy }
 import ./account { signed_in }
 import ./flags
-import ./helpers/directory { import_file }
+import ./helpers/directory { headings, import_file }
 import ./helpers/reviewing { deciding, starting }
 import ./main { play }
 import ./people { address_of, invited }
@@ -22,7 +22,7 @@ test "each route keeps managers apart, and refuses the roles that it isn't for" 
 // Each of the test's two managers has one report, whose systems nobody else holds.
 fn play_with_review(scene: fn()) {
   play(() => {
-    var file = "name,email,department,title,manager,systems\n"
+    var file = headings
     for name in access_test.names {
       file.add("Manager,{name}@example.com,Sales,Rep,,\n")
       file.add("Report of {name},report-{name}@example.com,Sales,Rep,{name}@example.com,")

@@ -3,7 +3,7 @@ import server/scenarios { TestClient }
 import ../../share/sample
 import ../account { signed_in }
 import ../people { address_of, invited }
-import ./directory { import_file }
+import ./directory { headings, import_file }
 import ./reviewing { starting }
 
 // ## The sample company
@@ -27,16 +27,20 @@ pub const danas_payroll = 3
 
 // ## A team with one flag
 
-// Imports eight Sales Reps who have Mail, and returns the administrator. Ann also has Vault, which
-// is all that a review flags, and reports to Mia. `ann` and `mia` are their addresses.
-pub fn sales_team(ann: Str = "ann", mia: Str = "mia", vault: Str = "Vault") -> TestClient {
-  var file = "name,email,department,title,manager,systems\n"
-  file.add("Ann,{address_of(ann)},Sales,Rep,{address_of(mia)},Mail;{vault}\n")
+// Eight Sales Reps have Mail. Ann also has Vault, which is all that a review flags, and reports to
+// Mia. `ann` and `mia` are their addresses.
+pub fn team_file(ann: Str = "ann", mia: Str = "mia", vault: Str = "Vault") -> Text {
+  var file = headings + "Ann,{address_of(ann)},Sales,Rep,{address_of(mia)},Mail;{vault}\n"
   file.add("Mia,{address_of(mia)},Sales,Rep,,Mail\n")
   for number in 1..=6 {
     file.add("Rep {number},rep{number}@example.com,Sales,Rep,,Mail\n")
   }
 
+  file
+}
+
+// Imports that team, and returns the administrator.
+pub fn sales_team(file: Str = team_file()) -> TestClient {
   admin = signed_in("admin")
   import_file(admin, file)
   admin
@@ -44,9 +48,7 @@ pub fn sales_team(ann: Str = "ann", mia: Str = "mia", vault: Str = "Vault") -> T
 
 // ## A department with five flags
 
-const header = "name,email,department,title,manager,systems\n"
-
-const named_staff = header + """
+const named_staff = headings + """
   Mia,mia@example.com,Sales,Lead,,Mail
   Ann,ann@example.com,Sales,Rep,mia@example.com,Mail;Vault
   Bo,bo@example.com,Sales,Rep,mia@example.com,Mail;Vault;Wiki
@@ -54,7 +56,7 @@ const named_staff = header + """
   Di,di@example.com,Sales,Analyst,mia@example.com,Mail;Vault
   """
 
-pub fn company_file(more_rows: Str = "") -> Text {
+pub fn department_file(more_rows: Str = "") -> Text {
   var file = "{named_staff}\n{more_rows}"
   for number in 1..=13 {
     file.add("Rep {number},rep{number}@example.com,Sales,Rep,mia@example.com,Mail\n")
@@ -66,7 +68,7 @@ pub fn company_file(more_rows: Str = "") -> Text {
 // Starts Spring, in which flag 1 is Bo's Wiki, and flags 2 to 5 are Ann's, Bo's, Cy's and Di's
 // Vault. Returns the administrator and Mia.
 pub fn spring(more_rows: Str = "") -> (TestClient, TestClient) {
-  spring_of(company_file(more_rows: more_rows))
+  spring_of(department_file(more_rows: more_rows))
 }
 
 pub fn spring_of(file: Str) -> (TestClient, TestClient) {

@@ -7,6 +7,7 @@ import ../approvals
 import ../flags { ListedFlag }
 import ../records { Name, NewReason, Verdict }
 import ../reviews
+import ./directory { import_file }
 
 // Scenes begin on March 1.
 pub fn march(day: Int) -> time.Date { time.Date.of(2027, 3, day) else panic("there's no such day") }
@@ -15,6 +16,13 @@ pub fn day(text: Str) -> time.Date { time.Date.parse(text) else panic("that isn'
 
 pub fn starting(name: Name, policy: Policy = Policy {}) -> ExportCall<Int> {
   Server.reviews.start(name, march(15), policy)
+}
+
+// Closes the open review, imports any file, and starts the next. Returns its number.
+pub fn review_again(admin: TestClient, name: Name, file: Str? = none) -> Int {
+  admin.send(Server.reviews.close(admin.send(Server.reviews.list())[0].number))
+  if file is some(text) { import_file(admin, text) }
+  admin.send(starting(name))
 }
 
 // `through` makes a keep an approval, and `ticked` has the other flags that get the same answer.
