@@ -1,11 +1,10 @@
 import calls { ExportCall, Seen }
-import csv
 import tasks
 import test_tabs { BrowserTab, css }
 import server/scenarios { TestClient, becomes_true, kill, start, wait }
 import ./employees
 import ./flags
-import ./helpers/browsing { bar_parts, decide_in }
+import ./helpers/browsing { bar_parts, decide_in, download }
 import ./helpers/companies { department_file, spring, spring_of }
 import ./helpers/directory { edit_employee, employee_id, headings }
 import ./helpers/reviewing { deciding, ending, in_force, review_again, starting }
@@ -255,12 +254,6 @@ fn names_in(tab: BrowserTab) -> List<Text> { lines(tab).map(it => Text(it.cut(' 
 
 fn box_of(name: Str) -> Text { "{name} ({address_of(name)})" }
 
-fn fill_in(tab: BrowserTab, choice: Str, reason: Str, through: Str = "") {
-  tab.click(choice)
-  tab.type("Reason", reason)
-  tab.type("Don't ask again through", through)
-}
-
 test "nothing is ticked at first, and a save then decides only the open flag" with test_tabs {
   play(() => {
     (_, mia) = spring()
@@ -286,18 +279,16 @@ test "ticking all gives each flag an approval of its own, and the queue moves pa
     (admin, mia) = spring()
     tab = mia.open_tab("/queue/1/2")
     tab.click("Tick all")
-    fill_in(tab, "Yes, keep it", "On call", through: "2027-09-30")
-    tab.click("Save 3 decisions")
+    decide_in(tab, "Yes, keep it", "On call", through: "2027-09-30", button: "Save 3 decisions")
     expect tab.address() == "/queue/1/5" and tab.texts(css("aside strong")) == ["Bo", "Di"]
     expect waiting(mia) == [1, 5] and tab.is_visible("Saved your decisions on Ann and 2 others.")
 
     tab.visit("/reviews/1")
-    tab.click("Download CSV")
-    kept = csv.rows(tab.downloads()[0].text(), ',').filter(row => row[9] == "Kept")
-    expect kept.size == 3
-      and kept.all(
-        row => row[10..15] == ["mia", "mia@example.com", kept[0][12], "On call", "2027-09-30"]
-      )
+    sheet = download(tab)
+    expect sheet.column("Status") == ["Waiting", "Kept", "Kept", "Kept", "Waiting"]
+    expect sheet.under(["Decided by", "Decider's address", "Reason", "Approved through"])[1..4]
+      .all(row => row == ["mia", "mia@example.com", "On call", "2027-09-30"])
+    expect Set.of(sheet.column("Decided at")[1..4]).size == 1
 
     expect in_force(admin).size == 3
     admin.send(ending(number: 3))
@@ -310,8 +301,7 @@ test "a withdrawal takes the system from just those who were ticked" with test_t
     (admin, mia) = spring()
     tab = mia.open_tab("/queue/1/2")
     tab.click(box_of("Cy"))
-    fill_in(tab, "No, withdraw it", "Off the rota")
-    tab.click("Save 2 decisions")
+    decide_in(tab, "No, withdraw it", "Off the rota", button: "Save 2 decisions")
     expect vault_holders(admin) == ["Bo", "Di"]
     expect admin.send(Server.removals.list()).map(it => (it.name, it.removed_at, it.kept_in))
       == [("Ann", none, none), ("Cy", none, none)]
@@ -330,8 +320,7 @@ test "a refusal gives the cause, and leaves what was typed and ticked" with test
       ("No, withdraw it", "Off the rota", "Only a keep can have a date. Clear it to withdraw."),
     )
 
-    fill_in(tab, choice, reason, through: "2027-09-30")
-    tab.click("Save 3 decisions")
+    decide_in(tab, choice, reason, through: "2027-09-30", button: "Save 3 decisions")
     expect tab.texts(css(".field-error")) == [cause] and waiting(mia) == [1, 2, 3, 4, 5]
     expect tab.value("Reason") == reason and tab.value("Don't ask again through") == "2027-09-30"
     expect tab.is_checked(choice) and tab.is_checked(box_of("Bo")) and tab.is_checked(box_of("Cy"))
@@ -347,8 +336,7 @@ test "those who have left or changed job are listed and kept, but get no approva
     expect names_in(tab) == ["Bo", "Cy"]
     expect tab.texts(css(".alike small")) == ["Bo has left the company since this review started."]
     tab.click("Tick all")
-    fill_in(tab, "Yes, keep it", "On call", through: "2027-09-30")
-    tab.click("Save 3 decisions")
+    decide_in(tab, "Yes, keep it", "On call", through: "2027-09-30", button: "Save 3 decisions")
     expect mia.send(Server.flags.list(1)).filter(it => it.status is :kept).size == 3
     expect tab.is_visible("Kept") and in_force(admin) == ["Ann, Vault, 2027-09-30, mia"]
   })
@@ -370,8 +358,7 @@ test "a carried flag is left out of the list and the bar, and its approval can e
     tab.visit("/queue/2/3")
     expect names_in(tab) == ["Cy"]
     tab.click(box_of("Cy"))
-    fill_in(tab, "Yes, keep it", "On call")
-    tab.click("Save 2 decisions")
+    decide_in(tab, "Yes, keep it", "On call", button: "Save 2 decisions")
     tab.visit("/")
     expect tab.is_visible("2 of 4 decided")
       and bar_parts(tab) == ["kept 2", "withdrawn 0", "empty 2"]
@@ -389,8 +376,7 @@ test "ticking all of a full list saves 101 decisions" with test_tabs {
     tab = mia.open_tab("/queue/1/1")
     expect names_in(tab) == List.filled_by(100, i => "P{(i + 2).zero_pad(3)}")
     tab.click("Tick all")
-    fill_in(tab, "Yes, keep it", "On call")
-    tab.click("Save 101 decisions")
+    decide_in(tab, "Yes, keep it", "On call", button: "Save 101 decisions")
     expect waiting(mia) == [102] and tab.address() == "/queue/1/102"
   })
 }
@@ -422,8 +408,7 @@ test "a flag that joins the list after all were ticked isn't ticked, or decided"
     tab.click("Tick all")
     admin.send(deciding(2, :keep))
     expect becomes_true(15s, () => names_in(tab).has("P102"))
-    fill_in(tab, "No, withdraw it", "Off the rota")
-    tab.click("Save 100 decisions")
+    decide_in(tab, "No, withdraw it", "Off the rota", button: "Save 100 decisions")
     expect waiting(mia) == [102] and vault_holders(admin) == ["P002", "P102"]
   })
 }
@@ -433,9 +418,8 @@ test "a reviewer who is overtaken on a ticked flag is told, and can save the res
     (admin, mia) = spring()
     tab = mia.open_tab("/queue/1/2")
     tab.click("Tick all")
-    fill_in(tab, "Yes, keep it", "On call")
     tab.set_network(:late_request(2s))
-    tab.click("Save 3 decisions")
+    decide_in(tab, "Yes, keep it", "On call", button: "Save 3 decisions")
     is_decided = each(true, false)
     if is_decided { admin.send(deciding(3, :withdraw)) } else { _ = hand_to_ned(admin, 3) }
     wait(15s)
@@ -462,9 +446,8 @@ test "a save whose reply is lost is made once, and the queue still moves past it
     (_, mia) = spring()
     tab = mia.open_tab("/queue/1/2")
     tab.click("Tick all")
-    fill_in(tab, "Yes, keep it", "On call")
     tab.set_network(each(:lost_request(1), :lost_reply(1), :repeat(5s)))
-    tab.click("Save 3 decisions")
+    decide_in(tab, "Yes, keep it", "On call", button: "Save 3 decisions")
     wait(45s)
     expect tab.address() == "/queue/1/5" and not tab.has_text(css("body"), "already")
     expect waiting(mia) == [1, 5]
@@ -475,14 +458,6 @@ test "a save whose reply is lost is made once, and the queue still moves past it
 
 const second_bo = "Bo,bo2@example.com,Sales,Rep,mia@example.com,Mail;Vault\n"
 
-// Returns the download's last column, from its heading down.
-fn last_column(tab: BrowserTab, review: Int) -> List<Text> {
-  tab.visit("/reviews/{review}")
-  tab.click("Download CSV")
-  file = tab.downloads().last()?.text() else panic("nothing was downloaded")
-  csv.rows(file, ',').map(row => row[row.size - 1])
-}
-
 test "a manager can tell which of two namesakes she's withdrawing" with test_tabs {
   play(() => {
     (admin, mia) = spring(more_rows: second_bo)
@@ -490,8 +465,7 @@ test "a manager can tell which of two namesakes she's withdrawing" with test_tab
     expect tab.is_visible("3 of 16 peers hold Vault")
     expect lines(tab) == ["Bo (bo@example.com)", "Bo (bo2@example.com)", "Cy (cy@example.com)"]
     tab.click("Bo (bo2@example.com)")
-    fill_in(tab, "No, withdraw it", "Off the rota")
-    tab.click("Save 2 decisions")
+    decide_in(tab, "No, withdraw it", "Off the rota", button: "Save 2 decisions")
     expect admin.send(Server.removals.list()).map(it => it.email)
       == ["ann@example.com", "bo2@example.com"]
 
@@ -500,8 +474,8 @@ test "a manager can tell which of two namesakes she's withdrawing" with test_tab
       edit_employee(admin, id, it => it.email = address_of(name))
       tab.visit("/reviews/1/flags/4")
       expect tab.has_text(css(".subject"), "Rep, Sales · {name}@example.com · ")
-      column = last_column(tab, 1)
-      expect column[0] == "Employee's address" and column[4] == "{name}@example.com"
+      tab.visit("/reviews/1")
+      expect download(tab).column("Employee's address")[3] == "{name}@example.com"
     }
   })
 }
@@ -536,7 +510,8 @@ test "whatever a flag's status, its page, line and row give its employee's addre
     addresses: List<Text> = ["bo2@example.com", "bo3@example.com", "bo0@example.com"]
     tab = (if each(true, false) { mia } else { admin }).open_tab("/")
     for review in [1, 2] {
-      expect last_column(tab, review)[1..] == addresses
+      tab.visit("/reviews/{review}")
+      expect download(tab).column("Employee's address") == addresses
       for position, address in addresses {
         tab.visit("/reviews/{review}/flags/{position + 1}")
         expect tab.has_text(css(".subject"), " {address} ")

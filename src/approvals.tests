@@ -1,5 +1,4 @@
 import calls { ExportCall, Seen }
-import csv
 import tasks
 import test_tabs { BrowserTab, css }
 import server/scenarios { TestClient, anonymous, checkpoint, kill, start, wait }
@@ -7,7 +6,7 @@ import ../share/comparison { Policy }
 import ./account { signed_in }
 import ./employees
 import ./flags { Status }
-import ./helpers/browsing { bar_parts, decide_in }
+import ./helpers/browsing { bar_parts, decide_in, download }
 import ./helpers/companies { sales_team, sample_review, team_file }
 import ./helpers/directory { edit_employee, employee_id, headings_without_manager, import_file }
 import ./helpers/reviewing {
@@ -321,12 +320,10 @@ test "a new approval of a carried flag replaces the old, even if its date is soo
   })
 }
 
-// Returns the last columns of the download, from Status on.
-fn download(tab: BrowserTab, review: Int) -> List<List<Text>> {
-  tab.visit("/reviews/{review}")
-  tab.click("Download CSV")
-  csv.rows(tab.downloads()[0].text(), ',').map(row => row[9..].map(cell => Text(cell)))
-}
+const outcome_headings: [Str] = [
+  "Status", "Decided by", "Decider's address", "Decided at", "Reason", "Approved through",
+  "Carried from", "Employee's address",
+]
 
 test "the forecast, the totals and the download count a carried flag apart" with test_tabs {
   play(() => {
@@ -349,9 +346,10 @@ test "the forecast, the totals and the download count a carried flag apart" with
       == ["Flagged", "Kept", "Withdrawn", "Carried over", "Not decided"]
     expect tab.texts(css(".stats dd")) == ["2", "0", "0", "1", "1"]
 
-    (rows, in_spring) = (download(tab, 2), flag_for(admin, 1).decided_at else panic("it was kept"))
-    expect rows[0][5..] == ["Approved through", "Carried from", "Employee's address"]
-    expect rows[1] == [
+    in_spring = flag_for(admin, 1).decided_at else panic("it was kept")
+    tab.visit("/reviews/2")
+    rows = download(tab).under(outcome_headings)
+    expect rows[0] == [
       "Carried over",
       "mia",
       "mia@example.com",
@@ -361,7 +359,7 @@ test "the forecast, the totals and the download count a carried flag apart" with
       "Spring",
       "ann@example.com",
     ]
-    expect rows[2] == ["Not decided", "", "", "", "", "", "", "rep1@example.com"]
+    expect rows[1] == ["Not decided", "", "", "", "", "", "", "rep1@example.com"]
   })
 }
 
@@ -405,8 +403,7 @@ test "an earlier decision's date is what it was originally approved through" wit
     admin.send(ending())
     tab = mia.open_tab("/reviews/2/flags/1")
     expect tab.texts(css(".saved-decision p")) == ["Originally approved through Sep 30, 2027"]
-    tab.type("Don't ask again through", "2027-12-31")
-    decide_in(tab, "Yes, keep it", "On call")
+    decide_in(tab, "Yes, keep it", "On call", through: "2027-12-31")
     expect tab.texts(css(".saved-decision p"))
       == ["Originally approved through Sep 30, 2027", "Approved through Dec 31, 2027"]
   })
@@ -424,7 +421,8 @@ test "a manager who may not see the original flag is sent only its date" with te
 
     tab = noa.open_tab("/reviews/2/flags/1")
     expect tab.is_visible("Carried over") and tab.is_visible("Approved through Sep 30, 2027")
-    expect download(tab, 2)[1]
+    tab.visit("/reviews/2")
+    expect download(tab).under(outcome_headings)[0]
       == ["Carried over", "", "", "", "", "2027-09-30", "", "ann@example.com"]
   })
 }

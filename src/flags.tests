@@ -1,11 +1,10 @@
 import calls { ExportCall }
-import csv
 import tasks
 import test_tabs { BrowserTab, css }
 import server/scenarios { TestClient, anonymous, kill, start, wait }
 import ./account { signed_in }
 import ./employees
-import ./helpers/browsing { decide_in }
+import ./helpers/browsing { decide_in, download }
 import ./helpers/companies { danas_payroll, sales_team, sample_company, sample_review, team_file }
 import ./helpers/directory { edit_employee, employee_id, headings_without_manager, import_file }
 import ./helpers/reviewing { day, deciding, flag_for, march, review_again, starting }
@@ -327,8 +326,7 @@ test "a keep's date is empty at first, is refused with the cause, and is shown w
     _ = sales_team().send(starting("Spring"))
     tab = invited("mia").0.open_tab("/reviews/1/flags/1")
     expect tab.value("Don't ask again through") == ""
-    tab.type("Don't ask again through", "2028-03-01")
-    decide_in(tab, "No, withdraw it", "On call")
+    decide_in(tab, "No, withdraw it", "On call", through: "2028-03-01")
     expect tab.texts(css(".field-error")) == ["Only a keep can have a date. Clear it to withdraw."]
     decide_in(tab, "Yes, keep it", "On call")
     expect tab.has_text(css(".field-error"), "from 1 to 365 days after today")
@@ -338,9 +336,7 @@ test "a keep's date is empty at first, is refused with the cause, and is shown w
 
     tab.visit("/reviews/1")
     expect tab.is_visible("Through Sep 30, 2027")
-    tab.click("Download CSV")
-    rows = csv.rows(tab.downloads()[0].text(), ',')
-    expect rows[0][14] == "Approved through" and rows[1][14] == "2027-09-30"
+    expect download(tab).column("Approved through") == ["2027-09-30"]
   })
 }
 
@@ -354,10 +350,7 @@ test "a decision gives its account's address, so a namesake can't pass for the m
     expect tab.has_text(css(".saved-decision"), "by Mia (x@example.org), ")
 
     tab.visit("/reviews/1")
-    tab.click("Download CSV")
-    rows = csv.rows(tab.downloads()[0].text(), ',')
-    expect rows[0][10..13] == ["Decided by", "Decider's address", "Decided at"]
-    expect rows[1][10..12] == ["Mia", "x@example.org"]
+    expect download(tab).under(["Decided by", "Decider's address"]) == [["Mia", "x@example.org"]]
   })
 }
 

@@ -1,8 +1,8 @@
-import csv
 import tasks
 import test_tabs { css }
 import server/scenarios { TestClient }
 import ./employees
+import ./helpers/browsing { download }
 import ./helpers/companies { sample_company, sample_review }
 import ./helpers/directory { employee_id }
 import ./helpers/reviewing { deciding, march, starting }
@@ -149,14 +149,20 @@ test "a review's report adds up, can be filtered and downloaded, and is closed" 
     expect tab.texts(css("tbody a")) == ["Priya Raman"]
     expect tab.is_visible("1 of 11 peers") and tab.texts(css("tbody .badge")) == ["Withdrawn"]
 
-    tab.click("Download CSV")
-    rows = csv.rows(tab.downloads()[0].text(), ',')
-    expect rows.size == 15 and rows[0][6..8] == ["Peers", "Holders"]
-    expect rows[9][..5]
+    sheet = download(tab)
+    expect sheet.rows.size == 14
+      and sheet.headings == [
+        "Flag", "Employee", "Department", "Title", "System", "Peer group", "Peers", "Holders",
+        "Asked", "Status", "Decided by", "Decider's address", "Decided at", "Reason",
+        "Approved through", "Carried from", "Employee's address",
+      ]
+    expect sheet.under(["Flag", "Employee", "Department", "Title", "System"])[8]
       == ["9", "Priya Raman", "Engineering", "Software Engineer", "AWS Production"]
-    expect rows[9][5..11] == ["Same job", "11", "1", "Maya Okafor", "Withdrawn", "maya"]
-    expect rows[9][11] == "maya@example.com"
-    expect rows[9][12].starts_with("2027-03-01T") and rows[9][13] == "'=On call no more"
+    expect sheet.under(["Peer group", "Peers", "Holders", "Asked", "Status"])[8]
+      == ["Same job", "11", "1", "Maya Okafor", "Withdrawn"]
+    expect sheet.under(["Decided by", "Decider's address", "Reason"])[8]
+      == ["maya", "maya@example.com", "'=On call no more"]
+    expect sheet.column("Decided at")[8].starts_with("2027-03-01T")
 
     tab.click("Close the review")
     expect tab.has_text(css("dialog"), "10 flags will be recorded as not decided.")

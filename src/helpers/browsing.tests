@@ -1,10 +1,19 @@
 // Using the page, and reading back what it shows.
+import csv
 import test_tabs { BrowserTab, css }
 
-pub fn decide_in(tab: BrowserTab, choice: Str, reason: Str) {
+// Fills in a flag's form and saves it. The button has another label once any flags are ticked.
+pub fn decide_in(
+  tab: BrowserTab,
+  choice: Str,
+  reason: Str,
+  through: Str? = none,
+  button: Str = "Save decision",
+) {
   tab.click(choice)
   tab.type("Reason", reason)
-  tab.click("Save decision")
+  if through is some(last_day) { tab.type("Don't ask again through", last_day) }
+  tab.click(button)
 }
 
 // Returns how many flags each part of the progress bar stands for, from the left.
@@ -15,3 +24,22 @@ pub fn bar_parts(tab: BrowserTab) -> List<Text> {
     "{tab.attribute(part, "class") else "empty"} {style.replace("flex-grow:", "").replace(";", "").trim()}"
   })
 }
+
+// A review's download. `rows` has one for each flag.
+pub data Sheet { headings: List<Text>, rows: List<List<Text>> }
+
+// Downloads the review whose page is open.
+pub fn download(tab: BrowserTab) -> Sheet {
+  tab.click("Download CSV")
+  lines = csv.rows(tab.downloads().last()?.text() else panic("nothing was downloaded"), ',')
+  expect lines.all(line => line.size == lines[0].size)
+  Sheet { headings: lines[0], rows: lines[1..] }
+}
+
+// Returns each row's cells under these headings.
+pub fn Sheet.under(self, wanted: [Str]) -> List<List<Text>> {
+  places = wanted.map(heading => @headings.find(heading) else panic("there's no such column"))
+  @rows.map(row => places.map(place => row[place]))
+}
+
+pub fn Sheet.column(self, heading: Str) -> List<Text> { @under([heading]).flatten() }
