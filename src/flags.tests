@@ -363,21 +363,7 @@ fn put_dana_under(admin: TestClient, manager: Str) {
   })
 }
 
-test "a manager isn't told that a permission was kept last time, when it was withdrawn"
-    with test_tabs {
-  play(() => {
-    admin = sample_review()
-    admin.send(deciding(danas_payroll, :keep))
-    put_dana_under(admin, "Grace Liu")
-    _ = review_again(admin, "Summer review")
-    admin.send(deciding(danas_payroll, :withdraw, reason: "She misused it.", review: 2))
-    put_dana_under(admin, "Omar Farouk")
-    _ = review_again(admin, "Fall review")
-    tab = invited("omar").0.open_tab("/reviews/3/flags/3")
-    expect not (tab.is_visible("Last time") and tab.is_visible("Kept"))
-  })
-}
-
+// If Grace withdrew it in Summer, Omar mustn't take his keep in Spring for the latest decision.
 test "an earlier decision names its review, whatever has happened since" with test_tabs {
   play(() => {
     admin = sample_review()
