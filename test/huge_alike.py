@@ -2,18 +2,7 @@
 """Saves one answer for 101 flags in a review of 200,000, and lists them in the next."""
 import datetime
 
-from huge_review import start_review
-from large_company import HEADER, call, on_new_server, row_of
-
-
-def import_teams(spell):
-    """There are 1,000 in one job. Each fifth of them shares 200 systems that nobody else has."""
-    for first in range(0, 1_000, 50):
-        systems = [spell(f"{first // 200}-{it}") for it in range(200)]
-        rows = [row_of(f"p{first + it}", spell("Sales"), spell("Rep"), systems) for it in range(50)]
-        text = HEADER + "".join(rows)
-        seen = call("imports/preview", text=text, is_everyone=False)["digest"]
-        call("imports/apply", text=text, is_everyone=False, seen=seen)
+from built_server import call, import_in_parts, on_new_server, start_review
 
 
 def answer_all(review, number, **answer):
@@ -24,7 +13,7 @@ def answer_all(review, number, **answer):
 
 
 def check_one_answer(spell):
-    import_teams(spell)
+    import_in_parts(1_000, 50, spell, team_size=200)
     review = start_review()
     through = str(datetime.date.today() + datetime.timedelta(days=100))
     assert answer_all(review, 1, verdict="keep", through=through) == 100
@@ -36,7 +25,7 @@ def check_one_answer(spell):
     assert len(call("approvals/list")) == 101 and len(call("removals/list")) == 202
 
     call("reviews/close", review=review)
-    import_teams(spell)
+    import_in_parts(1_000, 50, spell, team_size=200)
     lines = call("flags/one", review=start_review(), number=2)["alike"]
     assert [it["email"] for it in lines] == [f"p{it}@example.com" for it in range(1, 101)]
     assert [it["earlier"]["verdict"] for it in lines] == ["withdraw"] * 100

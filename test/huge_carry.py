@@ -3,8 +3,7 @@
 import contextlib
 import datetime
 
-from huge_review import POLICY, import_in_parts, start_review
-from large_company import call, on_new_server
+from built_server import POLICY, call, import_in_parts, on_new_server, start_review
 
 
 def check_carrying_over(approved=1_000):

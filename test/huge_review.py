@@ -3,13 +3,7 @@
 import json
 import urllib.error
 
-from large_company import HEADER, call, check_import, on_new_server, row_of
-
-POLICY = {"least_peers": 5, "rare_percent": 20}
-
-
-def start_review():
-    return call("reviews/start", name="Huge", due="2999-01-01", policy=POLICY)
+from built_server import POLICY, call, check_import, import_in_parts, on_new_server, start_review
 
 
 def check_refused(count):
@@ -40,17 +34,6 @@ def check_one_employee_too_many():
     check_starts_at_the_limit()
 
 
-def import_in_parts(headcount, rows_per_file, spell):
-    """Everyone has 200 systems that nobody else has."""
-    for first in range(0, headcount, rows_per_file):
-        text = HEADER
-        for number in range(first, first + rows_per_file):
-            systems = [spell(f"{number}-{it}") for it in range(200)]
-            text += row_of(f"p{number}", spell("Sales"), spell("Rep"), systems)
-        seen = call("imports/preview", text=text, is_everyone=False)["digest"]
-        call("imports/apply", text=text, is_everyone=False, seen=seen)
-
-
 def check_far_too_many():
     import_in_parts(5_000, 1_000, lambda name: name)
     check_refused(1_000_000)
@@ -61,6 +44,5 @@ def check_long_names():
     check_starts_at_the_limit()
 
 
-if __name__ == "__main__":
-    for check in [check_one_employee_too_many, check_far_too_many, check_long_names]:
-        on_new_server(check)
+for check in [check_one_employee_too_many, check_far_too_many, check_long_names]:
+    on_new_server(check)

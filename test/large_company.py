@@ -2,39 +2,11 @@
 """Reviews a company of 10,000 on the built server, and imports the largest files."""
 import collections
 import fractions
-import json
-import os
 import random
-import subprocess
-import tempfile
-import time
-import urllib.request
 
-HEADER = "name,email,department,title,manager,systems\n"
-MAX_FILE_BYTES = 3_000_000  # The page takes files of this size.
-
-browser = urllib.request.build_opener(urllib.request.HTTPCookieProcessor())
-
-
-def call(export, **arguments):
-    request = urllib.request.Request(
-        f"{os.environ['URL']}/_calls/{export}",
-        json.dumps(arguments).encode(),
-        {"content-type": "application/json", "origin": os.environ["URL"]},
-    )
-    began = time.monotonic()
-    reply = browser.open(request, timeout=60).read()
-    print(f"{export}: {len(reply):,} bytes in {time.monotonic() - began:.2f} s")
-    return json.loads(reply)
-
-
-def wait_for_server():
-    for _ in range(300):
-        try:
-            return browser.open(f"{os.environ['URL']}/healthz", timeout=5)
-        except OSError:
-            time.sleep(0.1)
-    raise SystemExit("The server didn't start.")
+from built_server import (
+    HEADINGS, MAX_FILE_BYTES, call, check_import, on_new_server, row_of, start_review,
+)
 
 
 def make_company():
@@ -65,24 +37,10 @@ def expected_flags(company):
                 yield name, system, peers, holders
 
 
-def row_of(name, department, title, systems):
-    return f"{name},{name}@example.com,{department},{title},,{';'.join(systems)}\n"
-
-
-def check_import(company):
-    text = HEADER + "".join(row_of(*employee) for employee in company)
-    assert len(text.encode()) <= MAX_FILE_BYTES
-    preview = call("imports/preview", text=text, is_everyone=True)
-    call("imports/apply", text=text, is_everyone=True, seen=preview["digest"])
-    assert call("imports/preview", text=text, is_everyone=True)["unchanged"] == len(company)
-    assert len(call("employees/list")) == len(company)
-
-
 def check_review():
     company = list(make_company())
     check_import(company)
-    policy = {"least_peers": 5, "rare_percent": 20}
-    review = call("reviews/start", name="Large", due="2999-01-01", policy=policy)
+    review = start_review()
     flags = call("flags/list", review=review)
     found = [(flag["name"], flag["system"], flag["peers"], flag["holders"]) for flag in flags]
     assert sorted(found) == sorted(expected_flags(company))
@@ -102,7 +60,7 @@ def check_renaming():
 
 
 def fullest_company(title, systems):
-    count = (MAX_FILE_BYTES - len(HEADER)) // len(row_of("p00000", "D", title, systems).encode())
+    count = (MAX_FILE_BYTES - len(HEADINGS)) // len(row_of("p00000", "D", title, systems).encode())
     return [(f"p{number:05}", "D", title, systems) for number in range(count)]
 
 
@@ -112,25 +70,7 @@ def check_fullest_files(system_count, letters):
         check_import(fullest_company(letter, [f"{letter}{it}" for it in range(system_count)]))
 
 
-def on_new_server(check, *arguments):
-    with tempfile.TemporaryDirectory() as folder:
-        settings = {
-            "ADMIN_EMAIL": "admin@example.com",
-            "ADMIN_PASSWORD": "a-long-password",
-            "DATA": f"{folder}/data",
-        }
-        server = subprocess.Popen([os.environ["PROGRAM"]], env=os.environ | settings)
-        try:
-            wait_for_server()
-            call("account/sign_in", email="admin@example.com", password="a-long-password")
-            check(*arguments)
-        finally:
-            server.terminate()
-            server.wait()
-
-
-if __name__ == "__main__":
-    on_new_server(check_review)
-    on_new_server(check_renaming)
-    for system_count, letters in [(0, "ab"), (10, "ab"), (200, "ab"), (200, "ÉЖ")]:
-        on_new_server(check_fullest_files, system_count, letters)
+on_new_server(check_review)
+on_new_server(check_renaming)
+for system_count, letters in [(0, "ab"), (10, "ab"), (200, "ab"), (200, "ÉЖ")]:
+    on_new_server(check_fullest_files, system_count, letters)
