@@ -544,6 +544,24 @@ test "a line warns of an earlier withdrawal, and gives an earlier keep" with tes
   })
 }
 
+test "a line gives its earlier decision and then the news, but nothing of an ended approval"
+    with test_tabs {
+  play(() => {
+    (admin, mia) = spring()
+    mia.send(deciding(3, :withdraw, reason: "Misused it"))
+    mia.send(deciding(4, :keep, reason: "On call", through: "2027-09-30"))
+    _ = review_again(admin, "Summer", file: department_file())
+    admin.send(ending(number: 4))
+    admin.send(Server.employees.set_left(employee_id(admin, "Bo"), true))
+    tab = mia.open_tab("/queue/2/2")
+    expect names_in(tab) == ["Bo", "Cy"]
+      and notes(tab, 2) == [
+        "Withdrawn in Spring: “Misused it” Bo has left the company since this review started.",
+        "Kept in Spring: “On call”",
+      ]
+  })
+}
+
 test "a line doesn't give a manager the decision on a flag that was taken from them"
     with test_tabs {
   play(() => {

@@ -7,7 +7,7 @@ import ./account { signed_in }
 import ./employees
 import ./flags { Status }
 import ./helpers/browsing { bar_parts, decide_in, download }
-import ./helpers/companies { sales_team, sample_review, team_file }
+import ./helpers/companies { department_file, sales_team, sample_review, spring, team_file }
 import ./helpers/directory { edit_employee, employee_id, headings_without_manager, import_file }
 import ./helpers/reviewing {
   day, deciding, ending, flag_for, in_force, mail_to, review_again, starting,
@@ -424,6 +424,31 @@ test "a manager who may not see the original flag is sent only its date" with te
     tab.visit("/reviews/2")
     expect download(tab).under(outcome_headings)[0]
       == ["Carried over", "", "", "", "", "2027-09-30", "", "ann@example.com"]
+  })
+}
+
+test "a manager sees her own earlier keep, and only the date of another's approval since"
+    with test_tabs {
+  play(() => {
+    ((admin, mia), (ned, ned_id)) = (spring(), invited("ned"))
+    mia.send(deciding(2, :keep, reason: "On call"))
+    _ = review_again(admin, "Summer", file: department_file())
+    admin.send(Server.reviewers.hand_over(2, 2, Seen.of("Mia"), ned_id))
+    ned.send(deciding(2, :keep, reason: "Audit", through: "2027-09-30", review: 2))
+    _ = review_again(admin, "Autumn", file: department_file())
+
+    parts = css(".saved-decision :is(h2, .badge, p, blockquote)")
+    hers = mia.open_tab("/reviews/3/flags/2")
+    expect hers.texts(parts) == [
+      "Earlier, in Spring", "Kept", "On call",
+      "Approved earlier", "Carried over", "Approved through Sep 30, 2027",
+    ]
+    expect not hers.received_text().contains("Audit")
+
+    tab = admin.open_tab("/reviews/3/flags/2")
+    expect tab.texts(parts)
+      == ["Approved in Summer", "Carried over", "Approved through Sep 30, 2027", "Audit"]
+    expect tab.has_text(css(".saved-decision"), "by ned (ned@example.com)")
   })
 }
 

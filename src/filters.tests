@@ -3,9 +3,11 @@ import test_tabs { BrowserTab, css }
 import server/scenarios { TestClient, becomes_true }
 import ../share/comparison { Policy }
 import ./account { signed_in }
+import ./employees
+import ./helpers/browsing { cells, names }
 import ./helpers/companies { spring }
-import ./helpers/directory { headings_without_manager, import_file }
-import ./helpers/reviewing { deciding, starting }
+import ./helpers/directory { employee_id, headings_without_manager, import_file }
+import ./helpers/reviewing { deciding, in_force, starting }
 import ./main { play }
 import ./removals
 
@@ -21,8 +23,6 @@ fn toggle_choice(tab: BrowserTab, position: Int) {
   tab.click(css("[popover] label:nth-of-type({position + 1})"))
 }
 
-fn names(tab: BrowserTab) -> List<Text> { tab.texts(css("tbody a")) }
-
 test "a system's choice shows all of its rows, each in its own spelling" with test_tabs {
   play(() => {
     (admin, mia) = spring()
@@ -37,7 +37,7 @@ test "a system's choice shows all of its rows, each in its own spelling" with te
     expect choices(tab, "System") == ["vault 3"]
     toggle_choice(tab, 0)
     expect names(tab) == ["Ann", "Bo", "Cy"]
-    expect tab.texts(css("tbody td:nth-child(2)")) == ["Vault", "Vault", "vault"]
+    expect cells(tab, 2) == ["Vault", "Vault", "vault"]
     tab.type("Search", "cy vault")
     expect names(tab) == ["Cy"]
   })
@@ -49,13 +49,64 @@ test "a review's systems and the directory's titles have one choice for each nam
     expect choices(tab, "System") == ["vault 4", "wiki 1"]
     toggle_choice(tab, 0)
     expect names(tab) == ["Ann", "Bo", "Cy", "Di"]
-    expect tab.texts(css("tbody td:nth-child(2)")) == ["Vault", "Vault", "vault", "Vault"]
+    expect cells(tab, 2) == ["Vault", "Vault", "vault", "Vault"]
 
     tab.visit("/employees")
     expect choices(tab, "Job title") == ["analyst 1", "lead 1", "rep 16"]
     toggle_choice(tab, 2)
-    expect names(tab).size == 16
-      and tab.texts(css("tbody td:nth-child(3)"))[..3] == ["Rep", "Rep", "REP"]
+    expect names(tab).size == 16 and cells(tab, 3)[..3] == ["Rep", "Rep", "REP"]
+  })
+}
+
+test "systems sort without regard to case or accents, and numbers by their value" with test_tabs {
+  play(() => {
+    row = "Eve,eve@example.com,Sales,Rep,mia@example.com,Mail;Zoom;App 10;app 9;Écran;Bank\n"
+    (admin, mia) = spring(more_rows: row)
+    in_order: List<Text> = [
+      "app 9", "App 10", "Bank", "Écran", "Vault", "Vault", "vault", "Vault", "Wiki", "Zoom",
+    ]
+    tab = admin.open_tab("/reviews/1")
+    tab.click(css("th button", text: "System"))
+    expect cells(tab, 2) == in_order
+
+    for number in 1..=10 { mia.send(deciding(number, :withdraw)) }
+    tab.visit("/removals")
+    tab.click(css("th button", text: "System"))
+    expect cells(tab, 2) == in_order
+    tab.click(css("th button", text: "System"))
+    expect cells(tab, 2)
+      == ["Zoom", "Wiki", "Vault", "Vault", "vault", "Vault", "Écran", "Bank", "App 10", "app 9"]
+  })
+}
+
+test "the filter stays when an approval is ended from its rows" with test_tabs {
+  play(() => {
+    (admin, mia) = spring()
+    for number in 1..=4 { mia.send(deciding(number, :keep, through: "2027-09-30")) }
+    tab = admin.open_tab("/approvals")
+    expect choices(tab, "System") == ["vault 3", "wiki 1"]
+    toggle_choice(tab, 0)
+    tab.press("escape")
+    expect names(tab) == ["Ann", "Bo", "Cy"]
+
+    tab.click("End the approval of Vault for Bo")
+    tab.type("Reason", "Rota changed")
+    tab.click("End the approval")
+    expect names(tab) == ["Ann", "Cy", "Bo"]
+    expect cells(tab, 5)[2].starts_with("Ended Rota changed")
+    expect in_force(admin).has("Bo, Wiki, 2027-09-30, mia")
+  })
+}
+
+test "a leaver's title is only offered while leavers are shown" with test_tabs {
+  play(() => {
+    (admin, _) = spring()
+    admin.send(Server.employees.set_left(employee_id(admin, "Di"), true))
+    tab = admin.open_tab("/employees")
+    expect choices(tab, "Job title") == ["lead 1", "rep 16"]
+    tab.press("escape")
+    tab.click("Show 1 who left")
+    expect choices(tab, "Job title") == ["analyst 1", "lead 1", "rep 16"]
   })
 }
 
@@ -132,5 +183,29 @@ test "a link that filters by any one spelling shows them all" with test_tabs {
   play(() => {
     tab = spring().0.open_tab("/reviews/1?filter=system:{each("Vault", "vault")}&sort=-name")
     expect names(tab) == ["Di", "Cy", "Bo", "Ann"]
+  })
+}
+
+test "the search finds a name as it's spelled in the row" with test_tabs {
+  play(() => {
+    tab = respelled_review().open_tab(each("/employees", "/reviews/1"))
+    tab.type("Search", "100% c2")
+    expect names(tab) == ["C2"]
+  })
+}
+
+test "a review's filters and order are in its address, under the names that links use"
+    with test_tabs {
+  play(() => {
+    tab = spring().0.open_tab("/reviews/1?filter=status:waiting,asked:Mia")
+    _ = choices(tab, "System")
+    toggle_choice(tab, 0)
+    tab.press("escape")
+    tab.click(css("th button", text: "System"))
+    expect tab.address()
+      == "/reviews/1?filter=status%3Awaiting%2Casked%3AMia%2Csystem%3Avault&sort=system"
+
+    tab.visit("/reviews/1?sort=-system,-name")
+    expect names(tab) == ["Bo", "Di", "Cy", "Bo", "Ann"]
   })
 }

@@ -3,10 +3,11 @@ import server/scenarios { TestClient }
 import ./account { signed_in }
 import ./employees
 import ./flags
+import ./helpers/companies { spring }
 import ./helpers/directory {
   edit_employee, employee_id, headings, headings_without_manager, import_file, sales_rep,
 }
-import ./helpers/reviewing { starting }
+import ./helpers/reviewing { review_again, starting }
 import ./main { play }
 import ./people { address_of, invited }
 
@@ -55,6 +56,22 @@ test "a file with no column for managers leaves them as they are" {
     import_file(admin, first_file)
     import_file(admin, headings_without_manager + "Ann,ann@example.com,Sales,Rep,Mail")
     expect admin.send(Server.employees.one(employee_id(admin, "Ann"))).manager == "Mia"
+  })
+}
+
+test "headings may be in Turkish capitals, and “Manager email” isn't read as the manager" {
+  play(() => {
+    (admin, _) = spring()
+    file = """
+      NAME,EMAİL,DEPARTMENT,TİTLE,Manager email,SYSTEMS
+      Ann,ann@example.com,Sales,Rep,di@example.com,Mail;Vault
+      Eve,eve@example.com,Sales,Rep,mia@example.com,Mail;Zoom
+      """
+    found = admin.send(Server.flags.list(review_again(admin, "Summer", file: file)))
+    expect found
+        .filter(it => it.name == "Ann" or it.name == "Eve")
+        .map(it => "{it.name} {it.system} {it.holders}/{it.peers} {it.asked}")
+      == ["Eve Zoom 0/16 Security team", "Ann Vault 2/16 Mia"]
   })
 }
 

@@ -3,7 +3,8 @@ import test_tabs { BrowserTab, css }
 import server/scenarios { TestClient }
 import ./account { signed_in }
 import ./flags
-import ./helpers/companies { sales_team, sample_review, team_file }
+import ./helpers/browsing { cells, names }
+import ./helpers/companies { department_file, sales_team, sample_review, spring, team_file }
 import ./helpers/directory { headings_without_manager, import_file }
 import ./helpers/reviewing { deciding, flag_for, review_again, starting }
 import ./main { play }
@@ -101,6 +102,23 @@ fn expect_set_aside(admin: TestClient, tab: BrowserTab) {
     and e.message
       == "That permission has been kept since, in Summer, so it should stay switched on."
   expect flag_for(admin, 1).status is :withdrawn
+}
+
+test "removals that were saved together are each to do, set aside or confirmed" with test_tabs {
+  play(() => {
+    (admin, mia) = spring()
+    mia.send(deciding(2, :withdraw, ticked: [3, 4]))
+    admin.send(Server.removals.confirm(1, 2))
+    _ = review_again(admin, "Summer", file: department_file())
+    mia.send(deciding(2, :keep, through: "2027-09-30", ticked: [3], review: 2))
+
+    tab = admin.open_tab("/removals")
+    expect tab.is_visible("1 to do") and names(tab) == ["Cy", "Bo", "Ann"]
+    expect cells(tab, 4)
+      == ["Confirm removal", "Kept since, in Summer", "Mar 1, 2027 Admin (admin@example.com)"]
+    tab.visit("/approvals")
+    expect names(tab) == ["Ann", "Bo"]
+  })
 }
 
 test "if one person keeps a permission as another confirms its removal, the earlier counts" {

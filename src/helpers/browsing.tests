@@ -16,6 +16,14 @@ pub fn decide_in(
   tab.click(button)
 }
 
+// Returns the name on each row of the table.
+pub fn names(tab: BrowserTab) -> List<Text> { tab.texts(css("tbody a")) }
+
+// Returns the table's cells in one column, counting from 1.
+pub fn cells(tab: BrowserTab, column: Int) -> List<Text> {
+  tab.texts(css("tbody td:nth-child({column})"))
+}
+
 // Returns how many flags each part of the progress bar stands for, from the left.
 pub fn bar_parts(tab: BrowserTab) -> List<Text> {
   List.filled_by(tab.count(css(".meter > span")), position => {
