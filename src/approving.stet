@@ -103,10 +103,6 @@ fn Viewer.check_handles_approvals(self) {
   }
 }
 
-fn State.known_flag(self, key: FlagKey) -> Flag {
-  @flags.get(key) else panic("only a flag is ever decided")
-}
-
 // ## Carrying over
 
 // `carry` is of the approval in force for this person, job and system, or is none if there's none.

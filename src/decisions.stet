@@ -187,24 +187,6 @@ spec fn may_decide(db: State, key: FlagKey, tx: Tx) -> Bool {
     and (is_by_security(tx) or is_asked_of(db, key, tx.user_id))
 }
 
-pub fn State.may_hand_over(self, viewer: Viewer, key: FlagKey, flag: Flag) -> Bool {
-  viewer.role is :admin and @is_in_queue(viewer, key, flag)
-}
-
-pub fn State.hand_over(edit self, _admin: Staff, tx: Tx, key: FlagKey, account_id: Str) {
-  flag = @flag_to_act_on(tx, key)
-  if @is_carried(key) {
-    fail calls.invalid("A flag that's carried over can't be handed over.")
-  }
-
-  reviewer = @accounts.get(account_id) else fail calls.not_found("There's no such account.")
-  if @subject(flag).owns(reviewer.email) {
-    fail calls.invalid("{reviewer.name} can't review their own access.")
-  }
-
-  @flags.put(key, Flag { ..flag, asked: reviewer.email, asked_id: @employee_at(reviewer.email) })
-}
-
 // ## Removals
 
 pub data Withdrawal {

@@ -1,11 +1,16 @@
 // What the server saves. The tables are private to this module, so the rest of the server can only
 // reach them through access.stet, decisions.stet, ticking.stet and approving.stet. Every change has
 // to pass rules.stet.
-part access
 part approving
 part decisions
 part proofs/state
 part rules
+part state/accounts
+part state/asking
+part state/directory
+part state/flags
+part state/lookups
+part state/reviews
 part ticking
 
 import calls
@@ -58,6 +63,8 @@ pub type State {
 }
 
 pub State is store.Tables
+
+pub fn stamp(tx: Tx) -> Stamp { Stamp { user_id: tx.user_id, at: tx.now } }
 
 pub const database = saved_state.Database<State>.new()
 

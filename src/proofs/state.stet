@@ -51,10 +51,6 @@ pub spec fn State.is_queued(self, viewer: Viewer, key: FlagKey) -> Bool {
     and not subject.owns(viewer.email)
 }
 
-pub spec fn State.is_visible(self, viewer: Viewer, key: FlagKey) -> Bool {
-  @flags.row(key) is some(flag) and viewer.may_see(flag)
-}
-
 pub spec fn are_ascending(keys: [FlagKey]) -> Bool {
   every j in 0..keys.size {
     every i in 0..j { keys[i].1 < keys[j].1 }
