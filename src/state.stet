@@ -2,15 +2,19 @@
 // reach them through access.stet, decisions.stet, ticking.stet and approving.stet. Every change has
 // to pass rules.stet.
 part approving
-part decisions
 part proofs/state
 part rules
 part state/accounts
 part state/asking
+part state/decision_order
+part state/decisions
 part state/directory
+part state/fates
 part state/flags
 part state/lookups
+part state/removals
 part state/reviews
+part state/waiting
 part ticking
 
 import calls

@@ -84,25 +84,6 @@ fn is_match(flag: Flag?, viewer: Viewer, likeness: Likeness) -> Bool {
   flag is some(other) and viewer.may_see(other) and likeness.fits(other.finding)
 }
 
-// Returns the key again if that flag is in the viewer's queue.
-pub fn State.if_queued(self, viewer: Viewer, key: FlagKey) -> FlagKey? {
-  claim result is none or result == key
-  claim (result is not none) == @is_queued(viewer, key)
-
-  flag = try @flags.get(key)
-  if viewer.may_see(flag) and @is_in_queue(viewer, key, flag) { key } else { none }
-}
-
-// It's waiting, and the user may decide it.
-pub spec fn State.awaits(self, user: User, key: FlagKey) -> Bool {
-  is_waiting(self, key)
-    and @shows(user, key)
-    and @flags.row(key) is some(flag)
-    and @employees.row(flag.finding.employee_id) is some(subject)
-    and @accounts.row(user.id) is some(account)
-    and not subject.owns(account.email)
-}
-
 // ## Ticking them
 
 // A ticked flag needn't still be among the first that are listed, since another may have started
@@ -150,66 +131,5 @@ spec fn may_tick(db: State, key: FlagKey, ticked: [Int], tx: Tx) -> Bool {
       and may_decide(db, (key.0, number), tx)
       and db.are_alike(key, (key.0, number))
       and not ticked[..position].has(number)
-  }
-}
-
-// ## What a save does
-
-// The open flag and the ticked ones have this decision, and no other decision has changed.
-spec fn State.has_decided(
-  self,
-  earlier: State,
-  key: FlagKey,
-  ticked: [Int],
-  decision: Decision,
-) -> Bool {
-  every other: FlagKey {
-    if other.0 == key.0 and (other.1 == key.1 or ticked.has(other.1)) {
-      @decisions.row(other) == decision
-    } else {
-      @decisions.row(other) == earlier.decisions.row(other)
-    }
-  }
-}
-
-// The open flag or a ticked one is on this employee.
-spec fn State.is_on_any(self, id: Text, key: FlagKey, ticked: [Int]) -> Bool {
-  opaque
-
-  @flags.row(key)?.finding.employee_id == id
-    or any number in ticked { @flags.row((key.0, number))?.finding.employee_id == id }
-}
-
-// A withdrawal has taken the system from each of their employees, and nothing else has changed.
-spec fn State.has_directory_effects(
-  self,
-  earlier: State,
-  key: FlagKey,
-  ticked: [Int],
-  verdict: Verdict,
-) -> Bool {
-  system = earlier.flags.row(key)?.finding.system else return false
-  every id: Text {
-    if verdict is :withdraw and earlier.is_on_any(id, key, ticked) {
-      earlier.employees.row(id) is some(was)
-        and @employees.row(id) is some(now)
-        and now.is_without(was, folded(system))
-    } else {
-      @employees.row(id) == earlier.employees.row(id)
-    }
-  }
-}
-
-// Their employees' outdated approvals have ended, and no other has.
-spec fn State.has_approval_effects(self, earlier: State, key: FlagKey, ticked: [Int]) -> Bool {
-  every approval: FlagKey {
-    if earlier.endings.row(approval) is none
-        and @is_outdated(approval)
-        and @flags.row(approval) is some(flag)
-        and earlier.is_on_any(flag.finding.employee_id, key, ticked) {
-      @endings.row(approval) == Ending.by_directory
-    } else {
-      @endings.row(approval) == earlier.endings.row(approval)
-    }
   }
 }

@@ -43,14 +43,6 @@ spec fn has_gained_carries(before: State, after: State, number: Int, carries: [C
   }
 }
 
-pub spec fn State.is_queued(self, viewer: Viewer, key: FlagKey) -> Bool {
-  is_waiting(self, key)
-    and @flags.row(key) is some(flag)
-    and viewer.may_see(flag)
-    and @employees.row(flag.finding.employee_id) is some(subject)
-    and not subject.owns(viewer.email)
-}
-
 pub spec fn are_ascending(keys: [FlagKey]) -> Bool {
   every j in 0..keys.size {
     every i in 0..j { keys[i].1 < keys[j].1 }
