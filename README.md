@@ -57,7 +57,7 @@ The proofs are about the server. They trust Stet's store, and that its sign-in g
 
 That holds for any directory and policy, unless the scan is refused for having too many flags. That a refused scan really has that many is only tested.
 
-**Proved of deciding,** in src/decisions.stet, src/ticking.stet and src/approving.stet:
+**Proved of deciding,** in src/state/:
 - Someone who may decide a flag is never refused if their reason, date and ticks are valid.
 - Ticks are only valid on a waiting flag's form. They can be on up to 100 other waiting flags of its review, once each. Each has to show the same job and system, and be one that the reviewer could decide alone.
 - A save decides the open flag and the ticked ones, all or none, and no other. Each gets the verdict, reason and date as given, and the same decider and time.
@@ -95,7 +95,7 @@ These cover today's seven queries on those subjects. They don't cover the replie
 
 ## Where things are
 
-- src/records.stet has the saved rows, and src/access.stet, src/decisions.stet, src/ticking.stet and src/approving.stet say who may see and do what. src/scan.stet turns the directory into flags, and src/proofs/scan.stet has its lemmas. src/routes.stet lists the files that the page calls.
+- src/records.stet has the saved rows, and the parts in src/state/ say who may see and do what. src/scan.stet turns the directory into flags, and src/proofs/scan.stet has its lemmas. src/routes.stet lists the files that the page calls.
 - site/src/ is the page, which starts in app.stet. share/ is used by both sides, and share/names.stet says which names are the same.
 - The page uses Stet's look, data_table, drafts, uploads, icons, dialog, toasts, tabs, menus, tooltips, shortcuts and combobox. It leaves out extra/panes, since the queue's list needn't be resized and has to give way to the flag on a phone. It leaves out extra/diff_view, since an import's preview compares records and not text. "Same answer for" is plain tick boxes, and not data_table's selection or combobox's MultiSelect, since it has nothing to sort or search, and every name and warning should be in view before a final decision.
 

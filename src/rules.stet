@@ -401,7 +401,7 @@ fn is_asked_of(db: State, key: FlagKey, user_id: Str) -> Bool {
     and (flag.asked_id is none or flag.asked_id == db.employee_at(account.email))
 }
 
-// This shares no code with access.stet's test, so that one slip can't get past both.
+// This shares no code with `State.is_own`, so that one slip can't get past both.
 fn is_about_someone_else(db: State, key: FlagKey, tx: Tx) -> Bool {
   db.flags.get(key) is some(flag)
     and db.employees.get(flag.finding.employee_id) is some(subject)

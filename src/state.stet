@@ -1,11 +1,12 @@
 // What the server saves. The tables are private to this module, so the rest of the server can only
-// reach them through access.stet, decisions.stet, ticking.stet and approving.stet. Every change has
-// to pass rules.stet.
-part approving
+// reach them through the parts in state/, which say who may see and do what. A function there that
+// takes `Staff` can only be called for an administrator. Every change has to pass rules.stet.
 part proofs/state
 part rules
 part state/accounts
+part state/approvals
 part state/asking
+part state/carrying
 part state/decision_order
 part state/decisions
 part state/directory
@@ -14,8 +15,8 @@ part state/flags
 part state/lookups
 part state/removals
 part state/reviews
+part state/ticking
 part state/waiting
-part ticking
 
 import calls
 import time

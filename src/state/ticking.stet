@@ -1,4 +1,4 @@
-// Which flags one answer can cover. This goes on from decisions.stet.
+// Which flags one answer can cover.
 part of state
 
 // The keys of a flag's department, title and system. Flags are alike if these are the same.
