@@ -55,7 +55,9 @@ pub spec fn gives_earlier_decision(
 spec fn is_offered(db: State, user: User, key: FlagKey, number: Int) -> Bool {
   opaque
 
-  db.awaits(user, key) and db.awaits(user, (key.0, number)) and db.are_alike(key, (key.0, number))
+  db.belongs_in_users_queue(user, key)
+    and db.belongs_in_users_queue(user, (key.0, number))
+    and db.are_alike(key, (key.0, number))
 }
 
 pub fn list(db: State, viewer: Viewer, key: FlagKey, flag: Flag) -> List<AlikeFlag> {
@@ -71,7 +73,10 @@ pub fn list(db: State, viewer: Viewer, key: FlagKey, flag: Flag) -> List<AlikeFl
   prove every user: User {
     if db.viewer(user) returns caller and caller == viewer { is_fair_list(lines, db, user, key) }
   } by {
-    prove every other: FlagKey { db.awaits(user, other) == db.is_queued(viewer, other) }
+    prove every other: FlagKey {
+      db.belongs_in_users_queue(user, other) == db.belongs_in_viewers_queue(viewer, other)
+    }
+
     fair_lines(lines, keys, db, user, viewer, key)
   }
 
@@ -82,11 +87,11 @@ fn listed_keys(db: State, viewer: Viewer, key: FlagKey, flag: Flag) -> List<Flag
   proved require db.saved_flag(key) == flag
   claim are_first_queued(result, db, viewer, key)
 
-  if db.if_queued(viewer, key) is none { return [] }
+  if db.key_if_in_queue(viewer, key) is none { return [] }
   keys = db.flags_like(viewer, key, flag)
-  queued = keys.map(other => db.if_queued(viewer, other))
+  queued = keys.map(other => db.key_if_in_queue(viewer, other))
   prove every i in 0..keys.size {
-    queued[i] == if db.is_queued(viewer, keys[i]) { some(keys[i]) } else { none }
+    queued[i] == if db.belongs_in_viewers_queue(viewer, keys[i]) { some(keys[i]) } else { none }
   }
 
   first_present(queued)

@@ -74,6 +74,6 @@ fn listed(db: State, viewer: Viewer, approval: Approval) -> ListedApproval {
 export mutation end(edit db: State, edit tx: Tx, review: Int, number: Int, reason: NewReason) {
   waiting = db.end_approval(tx, (review, number), reason) else return
   for member in tx.members.list().items {
-    if db.waits_for(waiting, member) { reminders.add(edit tx, member.id) }
+    if db.is_in_reminder(waiting, member) { reminders.add(edit tx, member.id) }
   }
 }

@@ -27,7 +27,7 @@ pub fn send_all() {
 
 fn send(mailer: Mailer, site_url: Href, account_id: Str) {
   member = database.members().get(account_id) else return
-  (review, count) = database.state().waiting_for(member) else return
+  (review, count) = database.state().count_for_reminder(member) else return
   address =
     smtp.Address.parse_international(member.name) else fail jobs.give_up(error.other("bad address"))
   message = smtp.Mail {

@@ -288,6 +288,7 @@ fn asking_rules(before: State, after: State, edit tx: Tx) {
   proved require kept_apart
 }
 
+// Only the rules and the claims use these two. The code has its own, in state/waiting.stet.
 fn is_waiting(db: State, key: FlagKey) -> Bool { is_decidable(db, key) and not db.carries.has(key) }
 
 // It's waiting, or is carried over in the open review.

@@ -5,10 +5,14 @@ spec fn are_first_queued(keys: [FlagKey], db: State, viewer: Viewer, key: FlagKe
   keys.size <= 100
     and are_ascending(keys)
     and (every it in keys {
-      db.is_queued(viewer, key) and db.is_queued(viewer, it) and db.are_alike(key, it)
+      db.belongs_in_viewers_queue(viewer, key)
+        and db.belongs_in_viewers_queue(viewer, it)
+        and db.are_alike(key, it)
     })
     and every it: FlagKey {
-      if db.is_queued(viewer, key) and db.is_queued(viewer, it) and db.are_alike(key, it) {
+      if db.belongs_in_viewers_queue(viewer, key)
+          and db.belongs_in_viewers_queue(viewer, it)
+          and db.are_alike(key, it) {
         keys.has(it) or (keys.size == 100 and keys[99].1 < it.1)
       }
     }
@@ -23,7 +27,10 @@ proof fn fair_lines(
   key: FlagKey,
 ) {
   require are_first_queued(keys, db, viewer, key) and lines.size == keys.size
-  require every other: FlagKey { db.awaits(user, other) == db.is_queued(viewer, other) }
+  require every other: FlagKey {
+    db.belongs_in_users_queue(user, other) == db.belongs_in_viewers_queue(viewer, other)
+  }
+
   require every i in 0..keys.size {
     lines[i].number == keys[i].1 and is_fair_line(lines[i], db, keys[i])
   }
@@ -51,7 +58,8 @@ pub proof fn list_hides(one: State, other: State, viewer: Viewer, key: FlagKey, 
   }
 
   prove every it: FlagKey {
-    if one.if_queued(viewer, it) returns was and other.if_queued(viewer, it) returns now {
+    if one.key_if_in_queue(viewer, it) returns was
+        and other.key_if_in_queue(viewer, it) returns now {
       identical(was, now)
     }
   }

@@ -131,8 +131,7 @@ pub fn State.end_approval(edit self, tx: Tx, key: FlagKey, reason: NewReason) ->
     fail calls.invalid("That approval isn't in force.")
   }
 
-  carrier =
-    their_flags.first_where(it => is_decidable(self, it) and @carries.get(it)?.approval == key)
+  carrier = their_flags.first_where(it => not @is_settled(it) and @carries.get(it)?.approval == key)
   @endings.insert(key, :by_hand(HandEnding { reason, made: stamp(tx) }))
   if carrier is some(carried) { @carries.remove(carried) }
   carrier

@@ -60,10 +60,7 @@ fn State.flag_asked_of(self, address: Str, employee_id: Str) -> FlagKey? {
     .all_with_key(it => it.employee, employee_id)
     .to_list()
     .first_where(((key, flag)) => {
-      flag.asked is some(asked)
-        and are_one_persons(asked, address)
-        and @is_open(key.0)
-        and not @decisions.has(key)
+      flag.asked is some(asked) and are_one_persons(asked, address) and not @is_settled(key)
     })
 
   found.map(((key, _)) => key)

@@ -52,7 +52,7 @@ pub fn State.subject_email(self, flag: Flag) -> Text {
 // Apart from the employee's address, this is all that a manager learns of what has changed in the
 // directory since a flag was raised, and they only learn it while the flag is waiting.
 pub fn State.news(self, key: FlagKey, flag: Flag) -> Text? {
-  if not is_waiting(self, key) { return none }
+  if @is_settled(key) or @is_carried(key) { return none }
 
   (subject, finding) = (@subject(flag), flag.finding)
   if subject.has_left {

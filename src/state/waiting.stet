@@ -1,5 +1,15 @@
-// Which flags are waiting, and for whom.
+// Which flags are waiting, and for whom. A waiting flag is in the queue of everyone who may decide
+// it, but is only in the reminder of those who were asked.
 part of state
+
+// ## Whether a flag can still be decided
+
+// It has been decided, or its review has been closed. Any other flag is waiting or is carried over.
+fn State.is_settled(self, key: FlagKey) -> Bool {
+  claim result == not is_decidable(self, key)
+
+  not @is_open(key.0) or @decisions.has(key)
+}
 
 // Returns why the viewer can't act on a flag that they can see, or none if they can. The page shows
 // this in place of the form.
@@ -36,21 +46,23 @@ fn State.flag_to_act_on(self, tx: Tx, key: FlagKey) -> Flag {
 
 // ## The queue
 
-// A flag that's carried over can be decided, but is in nobody's queue.
+// This is for a flag that the viewer may see. One that's carried over can be decided, but is in
+// nobody's queue.
 pub fn State.is_in_queue(self, viewer: Viewer, key: FlagKey, flag: Flag) -> Bool {
   @obstacle(viewer, key, flag) is none and not @is_carried(key)
 }
 
-// Returns the key again if that flag is in the viewer's queue.
-pub fn State.if_queued(self, viewer: Viewer, key: FlagKey) -> FlagKey? {
+// This is for any key, even one that the viewer may not see.
+pub fn State.key_if_in_queue(self, viewer: Viewer, key: FlagKey) -> FlagKey? {
   claim result is none or result == key
-  claim (result is not none) == @is_queued(viewer, key)
+  claim (result is not none) == @belongs_in_viewers_queue(viewer, key)
 
   flag = try @flags.get(key)
   if viewer.may_see(flag) and @is_in_queue(viewer, key, flag) { key } else { none }
 }
 
-pub spec fn State.is_queued(self, viewer: Viewer, key: FlagKey) -> Bool {
+// What the queue should have, for claims. It goes by `may_see`, as the code does.
+pub spec fn State.belongs_in_viewers_queue(self, viewer: Viewer, key: FlagKey) -> Bool {
   is_waiting(self, key)
     and @flags.row(key) is some(flag)
     and viewer.may_see(flag)
@@ -58,8 +70,8 @@ pub spec fn State.is_queued(self, viewer: Viewer, key: FlagKey) -> Bool {
     and not subject.owns(viewer.email)
 }
 
-// It's waiting, and the user may decide it.
-pub spec fn State.awaits(self, user: User, key: FlagKey) -> Bool {
+// The same for a query's claims, which go by the user's saved account and not by a Viewer.
+pub spec fn State.belongs_in_users_queue(self, user: User, key: FlagKey) -> Bool {
   is_waiting(self, key)
     and @shows(user, key)
     and @flags.row(key) is some(flag)
@@ -72,17 +84,17 @@ pub spec fn State.awaits(self, user: User, key: FlagKey) -> Bool {
 
 // Returns the open review and how many of its flags wait for this member, if any do. It's for their
 // reminder, which is sent with no caller.
-pub fn State.waiting_for(self, member: members.Member) -> (Review, Int)? {
+pub fn State.count_for_reminder(self, member: members.Member) -> (Review, Int)? {
   if member.disabled { return none }
   viewer = @viewer_for(member.id, member.role) catch _ { return none }
   count = @flags_in(viewer, @latest_review())
-    .count(((key, flag)) => { viewer.was_asked(flag) and @is_in_queue(viewer, key, flag) })
+    .count(((key, flag)) => viewer.was_asked(flag) and @is_in_queue(viewer, key, flag))
 
   if count == 0 { none } else { (try @reviews.get(@latest_review()), count) }
 }
 
-// Whether this flag is one of those that `waiting_for` counts.
-pub fn State.waits_for(self, key: FlagKey, member: members.Member) -> Bool {
+// Whether this flag is one of those that `count_for_reminder` counts.
+pub fn State.is_in_reminder(self, key: FlagKey, member: members.Member) -> Bool {
   viewer = @viewer_for(member.id, member.role) catch _ { return false }
   @flags.get(key) is some(flag) and viewer.was_asked(flag) and @is_in_queue(viewer, key, flag)
 }
