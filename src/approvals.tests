@@ -163,7 +163,9 @@ test "a later decision ends the approval of that system, and of no other" {
 test "Approvals is refused to a manager and a visitor" with test_tabs {
   play(() => {
     (_, mia) = approved_team()
-    expect mia.send(Server.approvals.list()) fails e and e.kind is :forbidden
+    expect mia.send(Server.approvals.list()) fails e
+      and e.kind is :forbidden
+      and e.message == "Approvals are for security reviewers and administrators."
     expect anonymous().send(Server.approvals.list()) fails e and e.kind is :signed_out
     expect not mia.open_tab("/").is_visible("Approvals")
   })

@@ -38,7 +38,9 @@ test "a removal isn't confirmed by a manager or by its subject, or if nothing wa
     (admin, (sam, _), (alex, _)) = (sample_review(), invited("sam"), invited("alex", :admin))
     sam.send(deciding(1, :withdraw))
     admin.send(deciding(2, :keep))
-    expect sam.send(Server.removals.list()) fails e and e.kind is :forbidden
+    expect sam.send(Server.removals.list()) fails e
+      and e.kind is :forbidden
+      and e.message == "Removals are for security reviewers and administrators."
     expect sam.send(Server.removals.confirm(1, 1)) fails e and e.kind is :forbidden
     expect alex.send(Server.removals.confirm(1, 1)) fails e
       and e.message == "This is your own access, so someone else has to confirm that it's gone."

@@ -29,6 +29,13 @@ fn State.viewer_for(self, id: Str, rank: Int) -> Viewer {
 
 fn Viewer.sees_everything(self) -> Bool { @role is not :manager }
 
+// `section` is the part of the app that a manager is refused.
+fn Viewer.check_sees_everything(self, section: Str) {
+  if not @sees_everything() {
+    fail calls.forbidden("{section} are for security reviewers and administrators.")
+  }
+}
+
 pub fn State.account_name(self, id: Str) -> Text { @accounts.get(id)?.name else "" }
 
 pub fn State.account_email(self, id: Str) -> Text { @accounts.get(id)?.email else "" }

@@ -79,7 +79,7 @@ pub fn State.approvals(self, viewer: Viewer, today: time.Date) -> List<Approval>
     }
   }
 
-  viewer.check_handles_approvals()
+  viewer.check_sees_everything("Approvals")
   ended = @endings.all().keys().filter(key => @hand_ending(key) is not none)
   (@approvals_in_force(today).values() + ended).map(key => Approval {
     key,
@@ -97,12 +97,6 @@ fn State.hand_ending(self, key: FlagKey) -> HandEnding? {
   if @endings.get(key) is some(:by_hand(ended)) { ended } else { none }
 }
 
-fn Viewer.check_handles_approvals(self) {
-  if not @sees_everything() {
-    fail calls.forbidden("Approvals are for security reviewers and administrators.")
-  }
-}
-
 // ## Ending one
 
 // Returns the flag that starts waiting, if the open review had carried the approval over.
@@ -114,7 +108,7 @@ pub fn State.end_approval(edit self, tx: Tx, key: FlagKey, reason: NewReason) ->
   }
 
   viewer = @viewer_for(tx.user_id, tx.role)
-  viewer.check_handles_approvals()
+  viewer.check_sees_everything("Approvals")
   flag = @flag(viewer, key)
   if @is_own(viewer, flag) {
     fail calls.forbidden("This is your own access, so someone else has to end its approval.")
@@ -124,9 +118,8 @@ pub fn State.end_approval(edit self, tx: Tx, key: FlagKey, reason: NewReason) ->
     fail calls.invalid("{@account_name(first.made.user_id)} has already ended that approval.")
   }
 
-  their_flags = @flags.all_with_key(it => it.employee, flag.finding.employee_id).keys()
-  latest =
-    @latest_decisions(their_flags).get((flag.finding.employee_id, key_of(flag.finding.system)))
+  their_flags = @flag_keys_on(flag.finding.employee_id)
+  latest = @latest_decisions(their_flags).get(permission_of(flag.finding))
   if latest != key or not @is_running(key, time.date(tx.now)) {
     fail calls.invalid("That approval isn't in force.")
   }
@@ -171,7 +164,7 @@ fn State.end_outdated_approvals(edit self, employee_id: Str) {
     }
   }
 
-  their_flags = @flags.all_with_key(it => it.employee, employee_id).keys()
+  their_flags = @flag_keys_on(employee_id)
   if not their_flags.any(key => @has_unended_approval(key)) { return }
 
   // Calling `holds` for each approval would be too slow for a large import.

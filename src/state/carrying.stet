@@ -37,7 +37,7 @@ fn State.carry_for(self, finding: Finding, approvals: Map<Permission, FlagKey>) 
   }
 
   if approvals.is_empty() { return none }  // This saves working out the system's key.
-  approval = try approvals.get((finding.employee_id, key_of(finding.system)))
+  approval = try approvals.get(permission_of(finding))
 
   // A change of job has already ended the approval, but this way the proof needn't rely on that.
   approved = @known_flag(approval).finding

@@ -5,8 +5,10 @@ part of state
 // An employee's id, and a system's key.
 type Permission = (Text, Text)
 
+fn permission_of(finding: Finding) -> Permission { (finding.employee_id, key_of(finding.system)) }
+
 fn State.permission_at(self, key: FlagKey) -> Permission? {
-  @flags.get(key).map(flag => (flag.finding.employee_id, key_of(flag.finding.system)))
+  @flags.get(key).map(flag => permission_of(flag.finding))
 }
 
 spec fn State.is_same_permission(self, key: FlagKey, other_key: FlagKey) -> Bool {
@@ -47,7 +49,7 @@ pub fn State.earlier_decision(self, viewer: Viewer, key: FlagKey, flag: Flag) ->
   claim @is_earlier_decision(viewer, key, result)
 
   (system, own_turn) = (key_of(flag.finding.system), @turn(key))
-  their_flags = @flags.all_with_key(it => it.employee, flag.finding.employee_id).keys()
+  their_flags = @flag_keys_on(flag.finding.employee_id)
   var found: FlagKey? = none
 
   // This starts with the newest, so that once it has found one it works out few more keys.

@@ -56,14 +56,11 @@ pub fn State.put_employee(edit self, _admin: Staff, id: Str, take employee: Empl
 
 // Finds a flag on this employee that's asked of the address, and can still be decided.
 fn State.flag_asked_of(self, address: Str, employee_id: Str) -> FlagKey? {
-  found = @flags
-    .all_with_key(it => it.employee, employee_id)
-    .to_list()
-    .first_where(((key, flag)) => {
-      flag.asked is some(asked) and are_one_persons(asked, address) and not @is_settled(key)
-    })
-
-  found.map(((key, _)) => key)
+  @flag_keys_on(employee_id).first_where(key => {
+    @known_flag(key).asked is some(asked)
+      and are_one_persons(asked, address)
+      and not @is_settled(key)
+  })
 }
 
 // A loop that puts employees needs this as its invariant.

@@ -27,9 +27,8 @@ spec fn is_in_order(flags: [(FlagKey, Flag)]) -> Bool {
 }
 
 pub fn State.flags_about(self, viewer: Viewer, employee_id: Str) -> List<(FlagKey, Flag)> {
-  @flags
-    .all_with_key(it => it.employee, employee_id)
-    .to_list()
+  @flag_keys_on(employee_id)
+    .map(key => (key, @known_flag(key)))
     .filter(((_, flag)) => viewer.may_see(flag))
 }
 

@@ -6,7 +6,12 @@ fn State.known_employee(self, id: Str) -> Employee {
 }
 
 fn State.known_flag(self, key: FlagKey) -> Flag {
-  @flags.get(key) else panic("only a flag is ever decided")
+  @flags.get(key) else panic("no flag is ever removed")
 }
 
 fn State.subject(self, flag: Flag) -> Employee { @known_employee(flag.finding.employee_id) }
+
+// Returns the keys of an employee's flags, from the oldest review on.
+fn State.flag_keys_on(self, employee_id: Str) -> List<FlagKey> {
+  @flags.all_with_key(it => it.employee, employee_id).keys()
+}

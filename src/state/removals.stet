@@ -15,7 +15,7 @@ pub fn State.withdrawals(self, viewer: Viewer) -> List<Withdrawal> {
     every it in result { @is_rightly_set_aside(it.key, it.kept_in) }
   }
 
-  viewer.check_handles_removals()
+  viewer.check_sees_everything("Removals")
   latest = @latest_decisions(@decisions.all().keys())
   var withdrawals = List<Withdrawal>()
   for row in @decisions.all() {
@@ -41,7 +41,7 @@ pub fn State.confirm_removal(edit self, tx: Tx, key: FlagKey) {
   claim succeeds == may_confirm(old self, key, tx)  // The rules would let this refuse everyone.
 
   viewer = @viewer_for(tx.user_id, tx.role)
-  viewer.check_handles_removals()
+  viewer.check_sees_everything("Removals")
   flag = @flag(viewer, key)
   if @is_own(viewer, flag) {
     fail calls.forbidden("This is your own access, so someone else has to confirm that it's gone.")
@@ -55,7 +55,7 @@ pub fn State.confirm_removal(edit self, tx: Tx, key: FlagKey) {
     fail calls.invalid("{@account_name(first.user_id)} has already confirmed that.")
   }
 
-  their_flags = @flags.all_with_key(it => it.employee, flag.finding.employee_id).keys()
+  their_flags = @flag_keys_on(flag.finding.employee_id)
   if @kept_in(key, @latest_decisions(their_flags)) is some(review) {
     fail calls.invalid(
       "That permission has been kept since, in {review}, so it should stay switched on."
@@ -71,12 +71,6 @@ spec fn may_confirm(db: State, key: FlagKey, tx: Tx) -> Bool {
     and db.decisions.row(key)?.verdict == :withdraw
     and db.removals.row(key) is none
     and every kept: FlagKey { not db.is_kept_since(key, kept) }
-}
-
-fn Viewer.check_handles_removals(self) {
-  if not @sees_everything() {
-    fail calls.forbidden("Removals are for security reviewers and administrators.")
-  }
 }
 
 // ## Setting one aside
