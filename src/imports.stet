@@ -184,7 +184,7 @@ fn differences_from(was: Employee, now: Employee) -> List<Text> {
 
 // Calling `holds` for each system would be too slow for a large file.
 fn missing_from(employee: Employee, systems: [Name]) -> List<Name> {
-  held = Set.of(employee.systems.map(system => key_of(system)))
+  held = Set.of(employee.system_keys())
   systems.filter(system => not held.has(key_of(system)))
 }
 

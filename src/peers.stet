@@ -11,7 +11,7 @@ pub fn Colleague.new(employee: Employee) -> Colleague {
   Colleague {
     department: key_of(employee.department),
     title: key_of(employee.title),
-    systems: Set.of(employee.systems.map(system => key_of(system))),
+    systems: Set.of(employee.system_keys()),
   }
 }
 

@@ -49,6 +49,14 @@ pub fn Employee.emails_except(self, address: Str) -> List<Text> {
   (@former_emails + [@email]).filter(known => known != address)
 }
 
+// Returns the key of each of their systems, in order.
+pub fn Employee.system_keys(self) -> List<Text> {
+  claim scan_spec.are_keys_of(result, self)
+  claim every system: Text { result.has(system) == scan_spec.has_system(self, system) }
+
+  @systems.map(system => key_of(system))
+}
+
 pub fn Employee.holds(self, system: Str) -> Bool {
   claim result == scan_spec.has_system(self, folded(system))
 

@@ -3,7 +3,6 @@ part proofs/scan
 
 import extra/text_order
 import ../share/comparison { Comparison, Policy, Scope, Tally }
-import ../share/names { key_of }
 import ./outliers { Outlier }
 import ./peers { Census, Colleague }
 import ./records { Employee, Finding, Flag, max_flags }
@@ -50,7 +49,7 @@ pub fn Scan.new(directory: Directory, policy: Policy) -> Scan {
   // This comes before the flags are built, since they take far more memory than the outliers.
   if found.size > max_flags { fail TooManyFlags { count: found.size } }
 
-  keys = staff.map(((_, employee)) => system_keys(employee))  // once, and not for each flag
+  keys = staff.map(((_, employee)) => employee.system_keys())  // once, and not for each flag
   flags = found.map(outlier => {
     (id, employee) = staff[outlier.position]
     asked = whom_to_ask(directory, employee)
@@ -96,7 +95,7 @@ pub fn compare_all(directory: Directory, employee_id: Str, policy: Policy) -> Li
     comparison_is_true(census, staff, directory, position, folded(held), policy)
   }
 
-  keys = system_keys(staff[position].1)
+  keys = staff[position].1.system_keys()
   keys.map(key => census.compare(position, key, policy.least_peers))
 }
 
@@ -124,12 +123,6 @@ fn census_of(staff: [(Text, Employee)]) -> Census {
   Census(staff.map(((_, employee)) => Colleague(employee)))
 }
 
-fn system_keys(employee: Employee) -> List<Text> {
-  claim are_keys_of(result, employee)
-
-  employee.systems.map(system => key_of(system))
-}
-
 fn count_distinct(keys: [Text]) -> Int {
   claim result == scan_spec.distinct_count(keys)
 
@@ -145,7 +138,7 @@ fn count_distinct(keys: [Text]) -> Int {
 }
 
 fn finding(employee_id: Str, employee: Employee, keys: [Text], outlier: Outlier) -> Finding {
-  proved require are_keys_of(keys, employee)
+  proved require scan_spec.are_keys_of(keys, employee)
   claim is_finding_of(result, employee_id, employee, outlier)
 
   place = keys.find(outlier.system) else panic("an outlier is a system that they hold")

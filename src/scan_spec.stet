@@ -21,6 +21,11 @@ pub spec fn has_system(employee: Employee, system: Text) -> Bool {
   any held in employee.systems { folded(held) == system }
 }
 
+pub spec fn are_keys_of(keys: [Text], employee: Employee) -> Bool {
+  keys.size == employee.systems.size
+    and every i, held in employee.systems { keys[i] == folded(held) }
+}
+
 // An earlier release may have saved two spellings of one system, which count once.
 pub spec fn system_count(employee: Employee) -> Int {
   distinct_count(employee.systems.map(held => folded(held)))
@@ -32,7 +37,7 @@ pub spec fn distinct_count(keys: [Text]) -> Int {
   distinct_count(others) + Int(not others.has(last))
 }
 
-pub spec fn are_alike(a: Employee, b: Employee, scope: Scope) -> Bool {
+pub spec fn are_in_one_group(a: Employee, b: Employee, scope: Scope) -> Bool {
   (scope is :company or folded(a.department) == folded(b.department))
     and (scope is not :job or folded(a.title) == folded(b.title))
 }
@@ -41,7 +46,7 @@ pub spec fn are_alike(a: Employee, b: Employee, scope: Scope) -> Bool {
 pub type Subject = (Text, Employee)
 
 pub spec fn is_peer(subject: Subject, id: Text, other: Employee, scope: Scope) -> Bool {
-  id != subject.0 and not other.has_left and are_alike(subject.1, other, scope)
+  id != subject.0 and not other.has_left and are_in_one_group(subject.1, other, scope)
 }
 
 pub spec fn peer_count(directory: Directory, subject: Subject, scope: Scope) -> Int {

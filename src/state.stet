@@ -27,6 +27,7 @@ import server/store
 import ../share/names { key_of }
 import ../share/reasons
 import ./addresses { are_one_persons }
+import ./job_key { JobKey }
 import ./records {
   Account, Carry, Decision, Employee, Ending, Finding, Flag, FlagKey, HandEnding, NewReason, Review,
   Stamp, Verdict, max_alike, max_approval_days, max_flags,

@@ -133,7 +133,7 @@ proof fn comparison_is_true(
 
 proof fn systems_are_counted(keys: [List<Text>], staff: [Subject], directory: Directory) {
   require is_staff_of(staff, directory) and keys.size == staff.size
-  require every i in 0..staff.size { are_keys_of(keys[i], staff[i].1) }
+  require every i in 0..staff.size { scan_spec.are_keys_of(keys[i], staff[i].1) }
   claim keys.sum(held => scan_spec.distinct_count(held))
     == directory.entry_list()
       .filter(it => not it.value.has_left)
@@ -150,11 +150,6 @@ proof fn systems_are_counted(keys: [List<Text>], staff: [Subject], directory: Di
 }
 
 // ## From outliers to flags
-
-spec fn are_keys_of(keys: [Text], employee: Employee) -> Bool {
-  keys.size == employee.systems.size
-    and every i, held in employee.systems { keys[i] == folded(held) }
-}
 
 spec fn is_finding_of(made: Finding, id: Str, employee: Employee, outlier: Outlier) -> Bool {
   made.employee_id == id

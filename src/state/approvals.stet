@@ -169,7 +169,7 @@ fn State.end_outdated_approvals(edit self, employee_id: Str) {
 
   // Calling `holds` for each approval would be too slow for a large import.
   employee = @known_employee(employee_id)
-  held = system_keys(employee)
+  held = Set.of(employee.system_keys())
   for done, key in their_flags {
     invariant every other: FlagKey {
       if old @is_due_to_end(other) and their_flags[..done].has(other) {
@@ -189,16 +189,10 @@ fn State.has_unended_approval(self, key: FlagKey) -> Bool {
   @decisions.get(key)?.through is not none and not @endings.has(key)
 }
 
-fn system_keys(employee: Employee) -> Set<Text> {
-  claim every system: Text { result.has(system) == scan_spec.has_system(employee, system) }
-
-  Set.of(employee.systems.map(system => key_of(system)))
-}
-
 fn has_moved_on(employee: Employee, held: Set<Text>, finding: Finding) -> Bool {
   employee.has_left
     or not held.has(key_of(finding.system))
-    or job_key(employee.department, employee.title) != job_key(finding.department, finding.title)
+    or not JobKey(employee.department, employee.title).fits(finding)
 }
 
 // A loop that puts employees needs this as its invariant.
@@ -209,5 +203,3 @@ pub spec fn State.keeps_ending_rules(self, earlier: State) -> Bool {
         or (earlier.endings.row(key) is none and @endings.row(key) == Ending.by_directory))
   }
 }
-
-fn job_key(department: Str, title: Str) -> (Text, Text) { (key_of(department), key_of(title)) }

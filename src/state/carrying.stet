@@ -41,9 +41,7 @@ fn State.carry_for(self, finding: Finding, approvals: Map<Permission, FlagKey>) 
 
   // A change of job has already ended the approval, but this way the proof needn't rely on that.
   approved = @known_flag(approval).finding
-  if job_key(approved.department, approved.title) != job_key(finding.department, finding.title) {
-    return none
-  }
+  if not JobKey(approved.department, approved.title).fits(finding) { return none }
 
   Carry {
     approval,

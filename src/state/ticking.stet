@@ -1,32 +1,26 @@
 // Which flags one answer can cover.
 part of state
 
-// The keys of a flag's department, title and system. Flags are alike if these are the same.
-data Likeness { department: Text, title: Text, system: Text }
+// The keys of a flag's job and system. Flags are alike if these are the same.
+data Likeness { job: JobKey, system: Text }
 
 spec fn Likeness.is_of(self, finding: Finding) -> Bool {
-  @department == folded(finding.department)
-    and @title == folded(finding.title)
+  @job.department == folded(finding.department)
+    and @job.title == folded(finding.title)
     and @system == folded(finding.system)
 }
 
 fn Likeness.of(finding: Finding) -> Likeness {
   claim result.is_of(finding)
 
-  Likeness {
-    department: key_of(finding.department),
-    title: key_of(finding.title),
-    system: key_of(finding.system),
-  }
+  Likeness { job: JobKey(finding.department, finding.title), system: key_of(finding.system) }
 }
 
-// A key is slow to work out, so this starts with the one that most often differs.
+// The system comes first, since it differs more often than the job.
 fn Likeness.fits(self, finding: Finding) -> Bool {
   claim result == @is_of(finding)
 
-  key_of(finding.system) == @system
-    and key_of(finding.title) == @title
-    and key_of(finding.department) == @department
+  key_of(finding.system) == @system and @job.fits(finding)
 }
 
 // They're two flags of one review, and show the same department, title and system.
