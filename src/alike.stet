@@ -15,7 +15,8 @@ pub data AlikeFlag {
 
 pub data EarlierDecision { verdict: Verdict, review_name: Text, reason: Text }
 
-// The list has the first 100 flags that the user could decide along with this one, in order.
+// The list has the first 100 flags that the user could decide along with this one, in order. This
+// and the steps toward it have 100 in place of `max_alike`, so that they'd catch a slip in that.
 pub spec fn is_fair_list(shown: [AlikeFlag], db: State, user: User, key: FlagKey) -> Bool {
   shown.size <= 100
     and (every it in shown {

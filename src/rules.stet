@@ -1,4 +1,8 @@
 // The rules that every change has to follow. If one is broken, nothing is saved.
+//
+// Each is checked as a change is made, and its `proved require` has it proved of every mutation
+// too. Those that have no `keeps_rule` are only proved, since checking them would do the change's
+// work a second time.
 part of state
 
 pub State is saved_state.Stored {
@@ -6,16 +10,15 @@ pub State is saved_state.Stored {
   keeps_jobs = true
   staff_role = Role.admin.rank()  // An export that takes `Staff` is only for administrators.
 
-  // Each rule's `proved require` has it proved of every mutation too.
   fn rules(before: State, after: State, edit tx: Tx) {
     // A new table won't compile until it's listed here, as a reminder to give it rules.
     State {
       accounts: _,
       employees: _,
       reviews: _,
-      flags,
-      decisions,
-      removals,
+      flags: _,
+      decisions: _,
+      removals: _,
       endings: _,
       carries: _,
     } = after
@@ -23,114 +26,18 @@ pub State is saved_state.Stored {
     account_rules(before, after, edit tx)
     directory_rules(before, after, edit tx)
     review_rules(before, after, edit tx)
-    flag_rules(before, after, edit tx)
+    finding_rules(before, after, edit tx)
     asking_rules(before, after, edit tx)
-    removal_rules(before, after, edit tx)
-
-    stands = decisions.all_old_rows(before.decisions, _ => false)
-    kept_standing = tx.keeps_rule("the first decision on a flag stands", stands)
-    proved require kept_standing
-
-    is_independent =
-      decisions.all_changes(before.decisions, (key, _, _) => is_about_someone_else(before, key, tx))
-    kept_independent = tx.keeps_rule("nobody reviews their own access", is_independent)
-    proved require kept_independent
-
-    is_entitled = decisions.all_changes(
-      before.decisions,
-      (key, _, _) => is_by_security(tx) or is_asked_of(before, key, tx.user_id),
-    )
-    kept_entitled =
-      tx.keeps_rule("a manager decides only the flags that they were asked about", is_entitled)
-    proved require kept_entitled
-
-    is_in_time = decisions.all_changes(before.decisions, (key, _, _) => {
-      before.reviews.get(key.0) is some(review) and review.closed is none
-    })
-
-    kept_in_time = tx.keeps_rule("a flag is only decided while its review is open", is_in_time)
-    proved require kept_in_time
-
-    is_signed = decisions.all_new_values(
-      before.decisions,
-      decision => decision.made,
-      made => is_true_stamp(made, tx),
-    )
-    kept_signed = tx.keeps_rule("a decision says who made it, and when", is_signed)
-    proved require kept_signed
-
-    is_explained = decisions.all_new_values(
-      before.decisions,
-      decision => decision.reason,
-      reason => reasons.has_visible_letter_or_digit(reason),
-    )
-    kept_explained = tx.keeps_rule("a new reason has a visible letter or digit", is_explained)
-    proved require kept_explained
-
-    is_fair_hand_over = flags.all_changes(before.flags, (key, was, _) => {
-      was is none or (is_by_admin(tx) and is_about_someone_else(before, key, tx))
-    })
-
-    kept_hand_over = tx.keeps_rule(
-      "only an administrator hands a flag over, and never their own",
-      is_fair_hand_over,
-    )
-    proved require kept_hand_over
-
-    is_fair_removal =
-      removals.all_changes(before.removals, (key, _, _) => is_about_someone_else(before, key, tx))
-    kept_removal = tx.keeps_rule("nobody confirms the removal of their own access", is_fair_removal)
-    proved require kept_removal
-
+    hand_over_rules(before, after, edit tx)
+    decision_rules(before, after, edit tx)
     withdrawal_rules(before, after, edit tx)
+    removal_rules(before, after, edit tx)
     approval_rules(before, after, edit tx)
     carrying_rules(before, after, edit tx)
-
-    // These are only proved, since checking them would do the change's work a second time.
-    if not tx.skips_proof {
-      proved require every key: FlagKey, kept: FlagKey {
-        if before.is_kept_since(key, kept) { removals.row(key) == before.removals.row(key) }
-      }
-
-      proved require every number: Int {
-        if before.reviews.row(number) is none and after.reviews.row(number) is some(review) {
-          Scan(before.employees.all().to_map(), review.policy) returns found
-            and is_saved_as(found, before, after, number)
-        }
-      }
-
-      // A new flag is carried over just if an approval is in force for that person, job and system.
-      proved require every key: FlagKey {
-        if before.flags.row(key) is none
-            and before.carries.row(key) is none
-            and after.flags.row(key) is some(flag)
-            and after.reviews.row(key.0)?.asks_everything == false {
-          before.is_right_carry(after.carries.row(key), flag.finding, time.date(tx.now))
-        }
-      }
-
-      // No change outdates an approval, or saves one that's already outdated, without ending it.
-      proved require every key: FlagKey {
-        if before.flags.row(key) is not none and after.is_due_to_end(key) {
-          before.is_due_to_end(key)
-        }
-      }
-
-      // A flag's status goes by these rows alone, so it never changes once its review is closed.
-      proved require every key: FlagKey {
-        if before.reviews.row(key.0)?.closed is not none {
-          after.reviews.row(key.0) == before.reviews.row(key.0)
-            and decisions.row(key) == before.decisions.row(key)
-            and after.carries.row(key) == before.carries.row(key)
-        }
-      }
-    }
   }
 }
 
-fn is_by_admin(tx: Tx) -> Bool { tx.role >= Role.admin.rank() }
-fn is_by_security(tx: Tx) -> Bool { tx.role >= Role.security.rank() }
-fn is_true_stamp(made: Stamp, tx: Tx) -> Bool { made.user_id == tx.user_id and made.at == tx.now }
+// ## Accounts and the directory
 
 fn account_rules(before: State, after: State, edit tx: Tx) {
   // The address says which employee an account is, so a new one would shed their own flags.
@@ -170,15 +77,7 @@ fn is_withdrawal(before: State, after: State, employee_id: Str) -> Bool {
   })
 }
 
-fn flags_on(db: State, employee_id: Str) -> List<(FlagKey, Flag)> {
-  claim every key: FlagKey {
-    if db.flags.row(key) is some(flag) and flag.finding.employee_id == employee_id {
-      result.has((key, flag))
-    }
-  }
-
-  db.flags.all_with_key(it => it.employee, employee_id).to_list()
-}
+// ## Reviews and their findings
 
 fn review_rules(before: State, after: State, edit tx: Tx) {
   is_unchanged = after.reviews.all_changes(before.reviews, (_, _, _) => false)
@@ -216,27 +115,22 @@ fn review_rules(before: State, after: State, edit tx: Tx) {
     )
   kept_signed = tx.keeps_rule("a review says who started and closed it, and when", is_signed)
   proved require kept_signed
+
+  proved require tx.skips_proof or leaves_closed_reviews_alone(before, after)
 }
 
-// The review has the scan's totals, and its flags numbered from 1, and has gained no others.
-spec fn is_saved_as(found: Scan, before: State, after: State, number: Int) -> Bool {
-  after.reviews.row(number) is some(review)
-    and review.headcount == found.headcount
-    and review.permission_count == found.permission_count
-    and has_gained(before, after, number, found.flags)
-}
-
-spec fn has_gained(before: State, after: State, number: Int, flags: [Flag]) -> Bool {
+// A flag's status goes by these rows alone, so it never changes once its review is closed.
+spec fn leaves_closed_reviews_alone(before: State, after: State) -> Bool {
   every key: FlagKey {
-    if key.0 == number and 1 <= key.1 <= flags.size {
-      after.flags.row(key) == flags[key.1 - 1]
-    } else {
-      after.flags.row(key) == before.flags.row(key)
+    if before.reviews.row(key.0)?.closed is not none {
+      after.reviews.row(key.0) == before.reviews.row(key.0)
+        and after.decisions.row(key) == before.decisions.row(key)
+        and after.carries.row(key) == before.carries.row(key)
     }
   }
 }
 
-fn flag_rules(before: State, after: State, edit tx: Tx) {
+fn finding_rules(before: State, after: State, edit tx: Tx) {
   is_fixed = after.flags.all_changes(before.flags, (key, was, now) => {
     if was is none { not before.reviews.has(key.0) } else { was?.finding == now?.finding }
   })
@@ -258,11 +152,37 @@ fn flag_rules(before: State, after: State, edit tx: Tx) {
   kept_rare = tx.keeps_rule("a flag has enough peers, and few of them hold it", is_rare)
   proved require kept_rare
 
-  is_in_time =
-    after.flags.all_changes(before.flags, (key, was, _) => was is none or is_waiting(before, key))
-  kept_in_time = tx.keeps_rule("a flag is only handed over while it's waiting", is_in_time)
-  proved require kept_in_time
+  proved require tx.skips_proof or saves_what_the_scan_finds(before, after)
 }
+
+spec fn saves_what_the_scan_finds(before: State, after: State) -> Bool {
+  every number: Int {
+    if before.reviews.row(number) is none and after.reviews.row(number) is some(review) {
+      Scan(before.employees.all().to_map(), review.policy) returns found
+        and is_saved_as(found, before, after, number)
+    }
+  }
+}
+
+// The review has the scan's totals, and its flags numbered from 1, and has gained no others.
+spec fn is_saved_as(found: Scan, before: State, after: State, number: Int) -> Bool {
+  after.reviews.row(number) is some(review)
+    and review.headcount == found.headcount
+    and review.permission_count == found.permission_count
+    and has_gained(before, after, number, found.flags)
+}
+
+spec fn has_gained(before: State, after: State, number: Int, flags: [Flag]) -> Bool {
+  every key: FlagKey {
+    if key.0 == number and 1 <= key.1 <= flags.size {
+      after.flags.row(key) == flags[key.1 - 1]
+    } else {
+      after.flags.row(key) == before.flags.row(key)
+    }
+  }
+}
+
+// ## Who is asked
 
 // A flag could reach its own subject by a change to either of them, so this takes two rules.
 fn asking_rules(before: State, after: State, edit tx: Tx) {
@@ -277,7 +197,7 @@ fn asking_rules(before: State, after: State, edit tx: Tx) {
 
   stays_apart = after.employees.all_changes(before.employees, (id, was, now) => {
     (some(earlier), some(later)) = (was, now) else return true
-    after.flags.all_with_key(it => it.employee, id).to_list().all(((key, flag)) => {
+    flags_on(after, id).all(((key, flag)) => {
       address = flag.asked else return true
       earlier.owns(address) or not later.owns(address) or not is_decidable(after, key)
     })
@@ -288,12 +208,65 @@ fn asking_rules(before: State, after: State, edit tx: Tx) {
   proved require kept_apart
 }
 
-// Only the rules and the claims use these two. The code has its own, in state/waiting.stet.
-fn is_waiting(db: State, key: FlagKey) -> Bool { is_decidable(db, key) and not db.carries.has(key) }
+fn hand_over_rules(before: State, after: State, edit tx: Tx) {
+  is_in_time =
+    after.flags.all_changes(before.flags, (key, was, _) => was is none or is_waiting(before, key))
+  kept_in_time = tx.keeps_rule("a flag is only handed over while it's waiting", is_in_time)
+  proved require kept_in_time
 
-// It's waiting, or is carried over in the open review.
-fn is_decidable(db: State, key: FlagKey) -> Bool {
-  db.reviews.get(key.0) is some(review) and review.closed is none and not db.decisions.has(key)
+  is_fair_hand_over = after.flags.all_changes(before.flags, (key, was, _) => {
+    was is none or (is_by_admin(tx) and is_about_someone_else(before, key, tx))
+  })
+
+  kept_hand_over =
+    tx.keeps_rule("only an administrator hands a flag over, and never their own", is_fair_hand_over)
+  proved require kept_hand_over
+}
+
+// ## Decisions and removals
+
+fn decision_rules(before: State, after: State, edit tx: Tx) {
+  stands = after.decisions.all_old_rows(before.decisions, _ => false)
+  kept_standing = tx.keeps_rule("the first decision on a flag stands", stands)
+  proved require kept_standing
+
+  is_independent = after.decisions.all_changes(
+    before.decisions,
+    (key, _, _) => is_about_someone_else(before, key, tx),
+  )
+  kept_independent = tx.keeps_rule("nobody reviews their own access", is_independent)
+  proved require kept_independent
+
+  is_entitled = after.decisions.all_changes(
+    before.decisions,
+    (key, _, _) => is_by_security(tx) or is_asked_of(before, key, tx.user_id),
+  )
+  kept_entitled =
+    tx.keeps_rule("a manager decides only the flags that they were asked about", is_entitled)
+  proved require kept_entitled
+
+  is_in_time = after.decisions.all_changes(before.decisions, (key, _, _) => {
+    before.reviews.get(key.0) is some(review) and review.closed is none
+  })
+
+  kept_in_time = tx.keeps_rule("a flag is only decided while its review is open", is_in_time)
+  proved require kept_in_time
+
+  is_signed = after.decisions.all_new_values(
+    before.decisions,
+    decision => decision.made,
+    made => is_true_stamp(made, tx),
+  )
+  kept_signed = tx.keeps_rule("a decision says who made it, and when", is_signed)
+  proved require kept_signed
+
+  is_explained = after.decisions.all_new_values(
+    before.decisions,
+    decision => decision.reason,
+    reason => reasons.has_visible_letter_or_digit(reason),
+  )
+  kept_explained = tx.keeps_rule("a new reason has a visible letter or digit", is_explained)
+  proved require kept_explained
 }
 
 fn withdrawal_rules(before: State, after: State, edit tx: Tx) {
@@ -320,7 +293,25 @@ fn removal_rules(before: State, after: State, edit tx: Tx) {
   is_signed = after.removals.all_new_values(before.removals, it => it, it => is_true_stamp(it, tx))
   kept_signed = tx.keeps_rule("a removal says who confirmed it, and when", is_signed)
   proved require kept_signed
+
+  is_fair_removal = after.removals.all_changes(
+    before.removals,
+    (key, _, _) => is_about_someone_else(before, key, tx),
+  )
+  kept_removal = tx.keeps_rule("nobody confirms the removal of their own access", is_fair_removal)
+  proved require kept_removal
+
+  proved require tx.skips_proof or confirms_none_set_aside(before, after)
 }
+
+// No removal is confirmed while the latest decision on its permission is to keep it.
+spec fn confirms_none_set_aside(before: State, after: State) -> Bool {
+  every key: FlagKey, kept: FlagKey {
+    if before.is_kept_since(key, kept) { after.removals.row(key) == before.removals.row(key) }
+  }
+}
+
+// ## Approvals and carrying them over
 
 fn approval_rules(before: State, after: State, edit tx: Tx) {
   is_dated = after.decisions.all_changes(before.decisions, (_, _, now) => {
@@ -350,11 +341,21 @@ fn approval_rules(before: State, after: State, edit tx: Tx) {
 
   kept_explained = tx.keeps_rule("an ending by hand says who, when and why", is_explained)
   proved require kept_explained
+
+  proved require tx.skips_proof or ends_what_it_outdates(before, after)
 }
 
+// This has 365 in place of `max_approval_days`, so that it would catch a slip in the constant.
 fn is_well_dated(verdict: Verdict, through: time.Date?, tx: Tx) -> Bool {
   (last_day, today) = ((through else return true).day_number(), time.date(tx.now).day_number())
   verdict is :keep and today < last_day and last_day <= today + 365
+}
+
+// No change outdates an approval, or saves one that's already outdated, without ending it.
+spec fn ends_what_it_outdates(before: State, after: State) -> Bool {
+  every key: FlagKey {
+    if before.flags.row(key) is not none and after.is_due_to_end(key) { before.is_due_to_end(key) }
+  }
 }
 
 fn carrying_rules(before: State, after: State, edit tx: Tx) {
@@ -393,6 +394,34 @@ fn carrying_rules(before: State, after: State, edit tx: Tx) {
   kept_approved =
     tx.keeps_rule("a carried flag has its approval's date, and that hasn't run out", is_approved)
   proved require kept_approved
+
+  proved require tx.skips_proof or carries_just_what_is_approved(before, after, tx)
+}
+
+// A new flag is carried over just if an approval is in force for that person, job and system.
+spec fn carries_just_what_is_approved(before: State, after: State, tx: Tx) -> Bool {
+  every key: FlagKey {
+    if before.flags.row(key) is none
+        and before.carries.row(key) is none
+        and after.flags.row(key) is some(flag)
+        and after.reviews.row(key.0)?.asks_everything == false {
+      before.is_right_carry(after.carries.row(key), flag.finding, time.date(tx.now))
+    }
+  }
+}
+
+// ## The terms that rules and claims share
+// The code that they check calls none of these, so that one slip can't get past both.
+
+fn is_by_admin(tx: Tx) -> Bool { tx.role >= Role.admin.rank() }
+fn is_by_security(tx: Tx) -> Bool { tx.role >= Role.security.rank() }
+fn is_true_stamp(made: Stamp, tx: Tx) -> Bool { made.user_id == tx.user_id and made.at == tx.now }
+
+fn is_waiting(db: State, key: FlagKey) -> Bool { is_decidable(db, key) and not db.carries.has(key) }
+
+// It's waiting, or is carried over in the open review.
+fn is_decidable(db: State, key: FlagKey) -> Bool {
+  db.reviews.get(key.0) is some(review) and review.closed is none and not db.decisions.has(key)
 }
 
 fn is_asked_of(db: State, key: FlagKey, user_id: Str) -> Bool {
@@ -402,11 +431,20 @@ fn is_asked_of(db: State, key: FlagKey, user_id: Str) -> Bool {
     and (flag.asked_id is none or flag.asked_id == db.employee_at(account.email))
 }
 
-// This shares no code with `State.is_own`, so that one slip can't get past both.
 fn is_about_someone_else(db: State, key: FlagKey, tx: Tx) -> Bool {
   db.flags.get(key) is some(flag)
     and db.employees.get(flag.finding.employee_id) is some(subject)
     and db.accounts.get(tx.user_id) is some(caller)
     and not are_one_persons(subject.email, caller.email)
     and subject.former_emails.all(former => not are_one_persons(former, caller.email))
+}
+
+fn flags_on(db: State, employee_id: Str) -> List<(FlagKey, Flag)> {
+  claim every key: FlagKey {
+    if db.flags.row(key) is some(flag) and flag.finding.employee_id == employee_id {
+      result.has((key, flag))
+    }
+  }
+
+  db.flags.all_with_key(it => it.employee, employee_id).to_list()
 }

@@ -1,6 +1,7 @@
 // What the proofs need to know of the list under "Same answer for".
 part of alike
 
+// The 100 is that of `is_fair_list`.
 spec fn are_first_queued(keys: [FlagKey], db: State, viewer: Viewer, key: FlagKey) -> Bool {
   keys.size <= 100
     and are_ascending(keys)

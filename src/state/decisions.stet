@@ -36,7 +36,7 @@ pub fn State.decide(
     if @decisions.row(other) != (old @decisions).row(other) { may_decide(old self, other, tx) }
   }
 
-  // The proofs of the rules need these.
+  // The proofs of the rules need these. The first repeats the 365 of `is_well_dated`.
   claim if succeeds and through is some(last_day) {
     verdict is :keep and 1 <= last_day.day_number() - time.date(tx.now).day_number() <= 365
   }

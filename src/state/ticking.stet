@@ -118,6 +118,7 @@ fn State.check_ticked(self, tx: Tx, key: FlagKey, flag: Flag, ticked: [Int]) {
   }
 }
 
+// This has 100 in place of `max_alike`, so that it would catch a slip in the constant.
 spec fn may_tick(db: State, key: FlagKey, ticked: [Int], tx: Tx) -> Bool {
   ticked.size <= 100 and every position, number in ticked {
     is_waiting(db, key)
