@@ -1,37 +1,30 @@
 // The approvals that are in force or were ended by hand, for security reviewers and administrators.
-import fields
 import locale
-import extra/data_table { DataTable, column }
+import extra/data_table { column }
 import widgets/dialog
 import widgets/toasts
 import ../../src/approvals { ListedApproval }
 import ./flag_parts { account_label }
 import ./layout { TwoLines }
 import ./name_filter { NameFilter }
+import ./name_table { NameTable }
 import ./shell { Shell }
-
-data Row { approval: ListedApproval, system_key: Text }
-
-Row is fields.Fields
 
 view ApprovalsScreen() at "/approvals" in Shell {
   live listed = await Server.approvals.list()
-  live systems = NameFilter(@listed.map(approval => approval.system))
-  live rows = @listed.map(approval => Row { approval, system_key: @systems.key(approval.system) })
+  live systems = NameFilter(:system, @listed.map(approval => approval.system))
   var chosen: ListedApproval? = none
   live columns = [
-    column("approval.name", "Employee", also_shows: ["approval.title", "approval.department"]),
-    @systems.column("system_key", "System", "approval.system"),
-    column("approval.through", "Through"),
-    column("approval.reason", "Reason", sortable: false, cell_class: "wrap", also_shows: [
-      "approval.decided_by", "approval.decided_by_email",
+    column("name", "Employee", also_shows: ["title", "department"]),
+    column("system", "System"),
+    column("through", "Through"),
+    column("reason", "Reason", sortable: false, cell_class: "wrap", also_shows: [
+      "decided_by", "decided_by_email",
     ]),
-    column("approval.ending_reason", "Ended", sortable: false, cell_class: "wrap", also_shows: [
-      "approval.ended_by", "approval.ended_by_email",
+    column("ending_reason", "Ended", sortable: false, cell_class: "wrap", also_shows: [
+      "ended_by", "ended_by_email",
     ]),
   ]
-  live table =
-    data_table.table(@rows, row => "{row.approval.review}/{row.approval.number}", @columns)
 
   <title>"Approvals"</title>
   <main class="flow">
@@ -43,11 +36,18 @@ view ApprovalsScreen() at "/approvals" in Shell {
         </p>
       </hgroup>
     </header>
-    <DataTable table={@table} label="All approvals" empty="No approval is in force.">
-      view cell(row, field) {
-        <ApprovalCell approval={row.approval} field={field} on.end={@chosen = row.approval}/>
+    <NameTable
+      rows={@listed}
+      id_of={approval => "{approval.review}/{approval.number}"}
+      columns={@columns}
+      by_name={[@systems]}
+      label="All approvals"
+      empty="No approval is in force."
+    >
+      view cell(approval, field) {
+        <ApprovalCell approval={approval} field={field} on.end={@chosen = approval}/>
       }
-    </DataTable>
+    </NameTable>
     if @chosen is some(approval) {
       <EndDialog approval={approval} on.close={@chosen = none}/>
     }
@@ -56,14 +56,12 @@ view ApprovalsScreen() at "/approvals" in Shell {
 
 view ApprovalCell(approval: ListedApproval, field: Str, on.end) {
   match field {
-    "approval.name" => <TwoLines detail="{approval.title}, {approval.department}">
+    "name" => <TwoLines detail="{approval.title}, {approval.department}">
       <a href="/reviews/{approval.review}/flags/{approval.number}">{approval.name}</a>
     </TwoLines>
-    "system_key" => "{approval.system}"
-    "approval.through" => "{locale.date(approval.through)}"
-    "approval.reason" => <TwoLines
-      detail={account_label(approval.decided_by, approval.decided_by_email)}
-    >
+    "system" => "{approval.system}"
+    "through" => "{locale.date(approval.through)}"
+    "reason" => <TwoLines detail={account_label(approval.decided_by, approval.decided_by_email)}>
       {approval.reason}
     </TwoLines>
     else => if approval.ended_at is some(moment) {

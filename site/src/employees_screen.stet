@@ -1,37 +1,25 @@
 // The directory, which only administrators can open.
-import fields
 import icons { Icon }
-import extra/data_table { DataTable, column }
+import extra/data_table { column }
 import ../../src/employees { ListedEmployee }
 import ./layout { TwoLines }
 import ./name_filter { NameFilter }
+import ./name_table { NameTable }
 import ./shell { Shell }
-
-data Row { employee: ListedEmployee, department_key: Text, title_key: Text }
-
-Row is fields.Fields
 
 view EmployeesScreen() at "/employees" in Shell {
   live everyone = await Server.employees.list()
   live leaver_count = @everyone.count(employee => employee.has_left)
   var shows_leavers = false
   live shown = @everyone.filter(employee => @shows_leavers or not employee.has_left)
-  live departments = NameFilter(@shown.map(employee => employee.department))
-  live titles = NameFilter(@shown.map(employee => employee.title))
-  live rows = @shown.map(employee => Row {
-    employee,
-    department_key: @departments.key(employee.department),
-    title_key: @titles.key(employee.title),
-  })
-
+  live departments = NameFilter(:department, @shown.map(employee => employee.department))
+  live titles = NameFilter(:title, @shown.map(employee => employee.title))
   live columns = [
-    column("employee.name", "Employee", also_shows: ["employee.email"]),
-    @departments.column("department_key", "Department", "employee.department"),
-    @titles.column("title_key", "Job title", "employee.title"),
-    column("employee.systems", "Systems", sortable: false, cell_class: "wrap"),
+    column("name", "Employee", also_shows: ["email"]),
+    column("department", "Department"),
+    column("title", "Job title"),
+    column("systems", "Systems", sortable: false, cell_class: "wrap"),
   ]
-  live table =
-    data_table.table(@rows, row => row.employee.id, @columns, default_sort: "employee.name")
 
   <title>"Employees"</title>
   <main class="flow">
@@ -45,13 +33,20 @@ view EmployeesScreen() at "/employees" in Shell {
       <a class="button" href="/employees/import"><Icon name={icons.upload}/>"Import"</a>
       <a class="button primary" href="/employees/new"><Icon name={icons.plus}/>"Add an employee"</a>
     </header>
-    <DataTable table={@table} label="All employees" empty="Nobody is listed yet.">
-      view cell(row, field) {
-        employee = row.employee
+    <NameTable
+      rows={@shown}
+      id_of={employee => employee.id}
+      columns={@columns}
+      by_name={[@departments, @titles]}
+      default_sort="name"
+      label="All employees"
+      empty="Nobody is listed yet."
+    >
+      view cell(employee, field) {
         match field {
-          "employee.name" => <EmployeeLink employee={employee}/>
-          "department_key" => "{employee.department}"
-          "title_key" => "{employee.title}"
+          "name" => <EmployeeLink employee={employee}/>
+          "department" => "{employee.department}"
+          "title" => "{employee.title}"
           else => <span class="muted">{list_of(employee.systems)}</span>
         }
       }
@@ -62,7 +57,7 @@ view EmployeesScreen() at "/employees" in Shell {
           </label>
         }
       }
-    </DataTable>
+    </NameTable>
     if @everyone.is_empty() {
       <p class="alert">
         <span>

@@ -7,8 +7,9 @@ import ./flag_parts { StatusBadge, peer_count, scope_label, status_label }
 import ./layout { TwoLines }
 import ./name_filter { NameFilter }
 
-// What the table sorts, filters and searches by. A link names these fields, and `system` is a key.
-// It has its flag's position and not the flag, since a table is slower for every field in a row.
+// What the table sorts, filters and searches by. A table is slower for every field in a row, and
+// for any that's nested, and a review can have 200,000. So this has its flag's position and not the
+// flag, and holds its system's key itself in place of using a NameTable.
 data Row {
   position: Int,
   number: Int,
@@ -16,7 +17,7 @@ data Row {
   title: Text,
   department: Text,
   system: Text,
-  spelling: Text,
+  system_key: Text,
   asked: Text,
   status: Status,
   reason: Text,
@@ -26,7 +27,7 @@ data Row {
 Row is fields.Fields
 
 pub view FlagTable(flags: List<ListedFlag>, query: Query, on.query: Query) {
-  live systems = NameFilter(flags.map(flag => flag.system))
+  live systems = NameFilter(:system, flags.map(flag => flag.system))
   live rows = List.filled_by(flags.size, position => {
     ListedFlag { number, name, title, department, system, asked, status, reason, decided_by, .. } =
       flags[position]
@@ -36,8 +37,8 @@ pub view FlagTable(flags: List<ListedFlag>, query: Query, on.query: Query) {
       name,
       title,
       department,
-      system: @systems.key(system),
-      spelling: system,
+      system,
+      system_key: @systems.keys[position],
       asked,
       status,
       reason,
@@ -48,7 +49,7 @@ pub view FlagTable(flags: List<ListedFlag>, query: Query, on.query: Query) {
   live statuses = Status.all.map(it => FilterOption { value: it.name, label: status_label(it) })
   live columns = [
     column("name", "Employee", also_shows: ["title", "department"]),
-    @systems.column("system", "System", "spelling"),
+    @systems.added_to(column("system", "System")),
     column("number", "Held by", searchable: false),
     column("asked", "Asked", filter: true),
     column("status", "Status", options: @statuses, cell_class: "card-top"),
@@ -58,9 +59,9 @@ pub view FlagTable(flags: List<ListedFlag>, query: Query, on.query: Query) {
     @rows,
     row => "{row.number}",
     @columns,
-    name_filter.with_keys(query, "system"),
+    @systems.from_link(query),
     default_sort: "number",
-    on.query: on.query(value),
+    on.query: on.query(@systems.to_link(value)),
   )
 
   <DataTable table={@table} label="All flags" empty="There are no flags here.">
@@ -68,7 +69,7 @@ pub view FlagTable(flags: List<ListedFlag>, query: Query, on.query: Query) {
       flag = flags.get(row.position) else return
       match field {
         "name" => <FlagLink flag={flag}/>
-        "system" => "{flag.system}"
+        "system_key" => "{flag.system}"
         "number" => <TwoLines detail={scope_label(flag.scope)}>
           {peer_count(flag.holders, flag.peers)}
         </TwoLines>

@@ -1,30 +1,24 @@
 // The withdrawn permissions, for whoever switches them off.
-import fields
 import locale
-import extra/data_table { DataTable, column }
+import extra/data_table { column }
 import widgets/dialog
 import ../../src/removals { Removal }
 import ./flag_parts { account_label }
 import ./layout { TwoLines }
 import ./name_filter { NameFilter }
+import ./name_table { NameTable }
 import ./shell { Shell }
-
-data Row { removal: Removal, system_key: Text }
-
-Row is fields.Fields
 
 view RemovalsScreen() at "/removals" in Shell {
   live listed = await Server.removals.list()
-  live systems = NameFilter(@listed.map(removal => removal.system))
-  live rows = @listed.map(removal => Row { removal, system_key: @systems.key(removal.system) })
+  live systems = NameFilter(:system, @listed.map(removal => removal.system))
   live to_do = @listed.count(removal => removal.removed_at is none and removal.kept_in is none)
   live columns = [
-    column("removal.name", "Employee", also_shows: ["removal.email"]),
-    @systems.column("system_key", "System", "removal.system"),
-    column("removal.withdrawn_at", "Withdrawn"),
-    column("removal.removed_at", "Removed"),
+    column("name", "Employee", also_shows: ["email"]),
+    column("system", "System"),
+    column("withdrawn_at", "Withdrawn"),
+    column("removed_at", "Removed"),
   ]
-  live table = data_table.table(@rows, row => "{row.removal.review}/{row.removal.number}", @columns)
 
   <title>"Removals"</title>
   <main class="flow">
@@ -39,19 +33,26 @@ view RemovalsScreen() at "/removals" in Shell {
         </p>
       </hgroup>
     </header>
-    <DataTable table={@table} label="Withdrawn permissions" empty="Nothing has been withdrawn.">
-      view cell(row, field) { <RemovalCell removal={row.removal} field={field}/> }
-    </DataTable>
+    <NameTable
+      rows={@listed}
+      id_of={removal => "{removal.review}/{removal.number}"}
+      columns={@columns}
+      by_name={[@systems]}
+      label="Withdrawn permissions"
+      empty="Nothing has been withdrawn."
+    >
+      view cell(removal, field) { <RemovalCell removal={removal} field={field}/> }
+    </NameTable>
   </main>
 }
 
 view RemovalCell(removal: Removal, field: Str) {
   match field {
-    "removal.name" => <TwoLines detail={removal.email}>
+    "name" => <TwoLines detail={removal.email}>
       <a href="/reviews/{removal.review}/flags/{removal.number}">{removal.name}</a>
     </TwoLines>
-    "system_key" => "{removal.system}"
-    "removal.withdrawn_at" => <TwoLines
+    "system" => "{removal.system}"
+    "withdrawn_at" => <TwoLines
       detail={account_label(removal.withdrawn_by, removal.withdrawn_by_email)}
     >
       {locale.moment_date(removal.withdrawn_at)}
