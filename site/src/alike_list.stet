@@ -1,5 +1,6 @@
 // The other flags that a reviewer can tick, to give them the same answer.
 import ../../src/alike { AlikeFlag, EarlierDecision }
+import ./layout { person_label }
 
 // `ticks` has the ticked flags' numbers. They aren't stored with an unsaved decision.
 pub view AlikeList(flags: [AlikeFlag], edit ticks: Set<Int>) {
@@ -29,7 +30,7 @@ pub view AlikeList(flags: [AlikeFlag], edit ticks: Set<Int>) {
               checked={@ticks.has(flag.number)}
               on.change={tick(flag.number, checked)}
             />
-            "{flag.name} ({flag.email})"
+            {person_label(flag.name, flag.email)}
           </label>
           <div id="notes-{flag.number}" class="notes">
             if flag.earlier is some(earlier) { <EarlierNote earlier={earlier}/> }

@@ -4,8 +4,7 @@ import extra/data_table { column }
 import widgets/dialog
 import widgets/toasts
 import ../../src/approvals { ListedApproval }
-import ./flag_parts { account_label }
-import ./layout { TwoLines }
+import ./layout { TwoLines, person_label }
 import ./name_filter { NameFilter }
 import ./name_table { NameTable }
 import ./shell { Shell }
@@ -61,11 +60,11 @@ view ApprovalCell(approval: ListedApproval, field: Str, on.end) {
     </TwoLines>
     "system" => "{approval.system}"
     "through" => "{locale.date(approval.through)}"
-    "reason" => <TwoLines detail={account_label(approval.decided_by, approval.decided_by_email)}>
+    "reason" => <TwoLines detail={person_label(approval.decided_by, approval.decided_by_email)}>
       {approval.reason}
     </TwoLines>
     else => if approval.ended_at is some(moment) {
-      <TwoLines detail="{account_label(approval.ended_by, approval.ended_by_email)}, {locale.date_time(moment)}">
+      <TwoLines detail="{person_label(approval.ended_by, approval.ended_by_email)}, {locale.date_time(moment)}">
         <span class="badge danger">"Ended"</span>" {approval.ending_reason}"
       </TwoLines>
     } else if approval.is_own {

@@ -6,7 +6,7 @@ import widgets/combobox { Option }
 import ../../src/details { Details }
 import ../../src/employees { ListedEmployee }
 import ../../src/records { Name }
-import ./layout { Field }
+import ./layout { Field, person_label }
 import ./shell { Shell }
 
 view NewEmployee() at "/employees/new" in Shell {
@@ -141,7 +141,7 @@ view ManagerField(edit manager_id: Draft<Text?>, others: [ListedEmployee]) {
 }
 
 fn as_option(employee: ListedEmployee) -> Option {
-  Option { value: employee.id, label: "{employee.name} ({employee.email})" }
+  Option { value: employee.id, label: person_label(employee.name, employee.email) }
 }
 
 view SystemsField(edit draft: Draft<Details>, known: Set<Text>) {

@@ -5,8 +5,9 @@ import locale
 import ../../src/flags { FlagDetail, ListedFlag }
 import ./decision_form { DecisionForm }
 import ./evidence { Evidence }
-import ./flag_parts { StatusBadge, account_label }
+import ./flag_parts { StatusBadge }
 import ./hand_over { HandOver }
+import ./layout { person_label }
 
 pub view FlagCard(detail: FlagDetail, on.decide: List<Int>) {
   live flag = detail.flag
@@ -59,7 +60,7 @@ view SavedDecision(heading: Str, flag: ListedFlag, is_earlier: Bool = false) {
       <StatusBadge status={flag.status}/>
       if flag.decided_at is some(moment) {
         <span class="muted">
-          "by {account_label(flag.decided_by, flag.decided_by_email)}, {locale.date_time(moment)}"
+          "by {person_label(flag.decided_by, flag.decided_by_email)}, {locale.date_time(moment)}"
         </span>
       }
     </div>

@@ -31,6 +31,3 @@ pub view StatusBadge(status: Status) {
 pub fn peer_count(holders: Int, peers: Int) -> Text {
   "{holders.with_commas()} of {peers.with_noun("peer", "peers")}"
 }
-
-// Whoever invites someone chooses their name, so only the address says who they are.
-pub fn account_label(name: Str, email: Str) -> Text { "{name} ({email})" }

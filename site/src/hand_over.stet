@@ -6,6 +6,7 @@ import widgets/dialog
 import ../../src/flags { ListedFlag }
 import ../../src/people
 import ../../src/reviewers
+import ./layout { person_label }
 
 pub view HandOver(flag: ListedFlag) {
   var is_choosing = false
@@ -37,7 +38,7 @@ view ReviewerField() {
   live matches = @everyone.map(accounts => {
     options = accounts
       .filter(it => not it.is_disabled)
-      .map(it => Option { value: it.id, label: "{it.name} ({it.email})" })
+      .map(it => Option { value: it.id, label: person_label(it.name, it.email) })
     options.filter(option => text_search.contains(option.label, @typed))
   })
 

@@ -26,6 +26,10 @@ pub view Porch(children: view()) {
   </main>
 }
 
+// Two people can have one name, and whoever invites someone chooses theirs, so only the address
+// says who they are.
+pub fn person_label(name: Str, email: Str) -> Text { "{name} ({email})" }
+
 // A name, with a quieter line under it.
 pub view TwoLines(detail: Str, children: view()) {
   <div class="two-lines"><div>children()</div> <small>{detail}</small></div>

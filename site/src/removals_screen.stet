@@ -3,8 +3,7 @@ import locale
 import extra/data_table { column }
 import widgets/dialog
 import ../../src/removals { Removal }
-import ./flag_parts { account_label }
-import ./layout { TwoLines }
+import ./layout { TwoLines, person_label }
 import ./name_filter { NameFilter }
 import ./name_table { NameTable }
 import ./shell { Shell }
@@ -53,12 +52,12 @@ view RemovalCell(removal: Removal, field: Str) {
     </TwoLines>
     "system" => "{removal.system}"
     "withdrawn_at" => <TwoLines
-      detail={account_label(removal.withdrawn_by, removal.withdrawn_by_email)}
+      detail={person_label(removal.withdrawn_by, removal.withdrawn_by_email)}
     >
       {locale.moment_date(removal.withdrawn_at)}
     </TwoLines>
     else => if removal.removed_at is some(moment) {
-      <TwoLines detail={account_label(removal.removed_by, removal.removed_by_email)}>
+      <TwoLines detail={person_label(removal.removed_by, removal.removed_by_email)}>
         <span class="status success">{locale.moment_date(moment)}</span>
       </TwoLines>
     } else if removal.kept_in is some(review) {
