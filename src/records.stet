@@ -63,11 +63,8 @@ pub fn Employee.holds(self, system: Str) -> Bool {
   @systems.any(held => key_of(held) == key_of(system))
 }
 
+// Takes away that system, however it's spelled, and nothing else.
 pub fn Employee.without(self, system: Str) -> Employee {
-  // It takes away that system, however it's spelled, and nothing else.
-  claim result == Employee { ..self, systems: result.systems }
-  claim every held in result.systems { @systems.has(held) and folded(held) != folded(system) }
-  claim every held in @systems { result.systems.has(held) or folded(held) == folded(system) }
   claim result.is_without(self, folded(system))
 
   Employee { ..self, systems: @systems.filter(held => key_of(held) != key_of(system)) }
