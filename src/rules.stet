@@ -1,8 +1,4 @@
 // The rules that every change has to follow. If one is broken, nothing is saved.
-//
-// Each is checked as a change is made, and its `proved require` has it proved of every mutation
-// too. Those that have no `keeps_rule` are only proved, since checking them would do the change's
-// work a second time.
 part of state
 
 pub State is saved_state.Stored {
@@ -23,6 +19,7 @@ pub State is saved_state.Stored {
       carries: _,
     } = after
 
+    // These are checked as each change is made, and proved of every mutation too.
     account_rules(before, after, edit tx)
     directory_rules(before, after, edit tx)
     review_rules(before, after, edit tx)
@@ -34,6 +31,17 @@ pub State is saved_state.Stored {
     removal_rules(before, after, edit tx)
     approval_rules(before, after, edit tx)
     carrying_rules(before, after, edit tx)
+
+    // These are only proved, since checking them would do the change's work a second time. They
+    // stand here because a function only passes its helpers' `proved require` lines on to the
+    // mutations if it has one of its own.
+    if not tx.skips_proof {
+      proved require leaves_closed_reviews_alone(before, after)
+      proved require saves_what_the_scan_finds(before, after)
+      proved require confirms_none_set_aside(before, after)
+      proved require ends_what_it_outdates(before, after)
+      proved require carries_just_what_is_approved(before, after, tx)
+    }
   }
 }
 
@@ -77,6 +85,16 @@ fn is_withdrawal(before: State, after: State, employee_id: Str) -> Bool {
   })
 }
 
+fn flags_on(db: State, employee_id: Str) -> List<(FlagKey, Flag)> {
+  claim every key: FlagKey {
+    if db.flags.row(key) is some(flag) and flag.finding.employee_id == employee_id {
+      result.has((key, flag))
+    }
+  }
+
+  db.flags.all_with_key(it => it.employee, employee_id).to_list()
+}
+
 // ## Reviews and their findings
 
 fn review_rules(before: State, after: State, edit tx: Tx) {
@@ -115,8 +133,6 @@ fn review_rules(before: State, after: State, edit tx: Tx) {
     )
   kept_signed = tx.keeps_rule("a review says who started and closed it, and when", is_signed)
   proved require kept_signed
-
-  proved require tx.skips_proof or leaves_closed_reviews_alone(before, after)
 }
 
 // A flag's status goes by these rows alone, so it never changes once its review is closed.
@@ -151,8 +167,6 @@ fn finding_rules(before: State, after: State, edit tx: Tx) {
 
   kept_rare = tx.keeps_rule("a flag has enough peers, and few of them hold it", is_rare)
   proved require kept_rare
-
-  proved require tx.skips_proof or saves_what_the_scan_finds(before, after)
 }
 
 spec fn saves_what_the_scan_finds(before: State, after: State) -> Bool {
@@ -197,7 +211,7 @@ fn asking_rules(before: State, after: State, edit tx: Tx) {
 
   stays_apart = after.employees.all_changes(before.employees, (id, was, now) => {
     (some(earlier), some(later)) = (was, now) else return true
-    flags_on(after, id).all(((key, flag)) => {
+    after.flags.all_with_key(it => it.employee, id).to_list().all(((key, flag)) => {
       address = flag.asked else return true
       earlier.owns(address) or not later.owns(address) or not is_decidable(after, key)
     })
@@ -300,8 +314,6 @@ fn removal_rules(before: State, after: State, edit tx: Tx) {
   )
   kept_removal = tx.keeps_rule("nobody confirms the removal of their own access", is_fair_removal)
   proved require kept_removal
-
-  proved require tx.skips_proof or confirms_none_set_aside(before, after)
 }
 
 // No removal is confirmed while the latest decision on its permission is to keep it.
@@ -341,8 +353,6 @@ fn approval_rules(before: State, after: State, edit tx: Tx) {
 
   kept_explained = tx.keeps_rule("an ending by hand says who, when and why", is_explained)
   proved require kept_explained
-
-  proved require tx.skips_proof or ends_what_it_outdates(before, after)
 }
 
 // This has 365 in place of `max_approval_days`, so that it would catch a slip in the constant.
@@ -394,8 +404,6 @@ fn carrying_rules(before: State, after: State, edit tx: Tx) {
   kept_approved =
     tx.keeps_rule("a carried flag has its approval's date, and that hasn't run out", is_approved)
   proved require kept_approved
-
-  proved require tx.skips_proof or carries_just_what_is_approved(before, after, tx)
 }
 
 // A new flag is carried over just if an approval is in force for that person, job and system.
@@ -437,14 +445,4 @@ fn is_about_someone_else(db: State, key: FlagKey, tx: Tx) -> Bool {
     and db.accounts.get(tx.user_id) is some(caller)
     and not are_one_persons(subject.email, caller.email)
     and subject.former_emails.all(former => not are_one_persons(former, caller.email))
-}
-
-fn flags_on(db: State, employee_id: Str) -> List<(FlagKey, Flag)> {
-  claim every key: FlagKey {
-    if db.flags.row(key) is some(flag) and flag.finding.employee_id == employee_id {
-      result.has((key, flag))
-    }
-  }
-
-  db.flags.all_with_key(it => it.employee, employee_id).to_list()
 }

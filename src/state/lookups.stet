@@ -13,5 +13,9 @@ fn State.subject(self, flag: Flag) -> Employee { @known_employee(flag.finding.em
 
 // Returns the keys of an employee's flags, from the oldest review on.
 fn State.flag_keys_on(self, employee_id: Str) -> List<FlagKey> {
+  claim every key: FlagKey {
+    result.has(key) == (@flags.row(key)?.finding.employee_id == employee_id)
+  }
+
   @flags.all_with_key(it => it.employee, employee_id).keys()
 }
