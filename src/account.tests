@@ -1,4 +1,5 @@
-// Scenes get their users from `signed_in`, and from `invited` in people.tests.
+// Scenes get their users from `signed_in`, and from `invited` in people.tests. The other
+// helpers that they share are in helpers/.
 import test_tabs { BrowserTab, open_tab }
 import server/scenarios {
   Checkpoint, TestClient, anonymous, as_user, becomes_true, checkpoint, last_as_reply,

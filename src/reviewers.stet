@@ -13,7 +13,8 @@ import ./state { database, State }
 // for an address that no longer reaches whoever was asked.
 pub type Standing = left | outdated | no_account | invited | disabled | active | team
 
-// Two may have the same address, if it has changed hands.
+// Two may have the same address, if it has changed hands. `waiting` counts every flag that's
+// neither decided nor carried over, so in a closed review it counts those that were never decided.
 pub data Reviewer {
   key id: Text,
   email: Text,

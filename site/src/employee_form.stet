@@ -95,7 +95,7 @@ fn suggestions(known: Set<Text>, typed: Str, except: [Text] = []) -> List<Text> 
   matches
 }
 
-// This suggests the names in use, since a new spelling would start a peer group of its own.
+// This suggests the names in use, since a misspelled one would start a peer group of its own.
 view NameField(label: Str, edit name: Draft<Name>, known: Set<Text>) {
   <div>
     <label>

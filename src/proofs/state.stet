@@ -1,5 +1,5 @@
-// What the proofs need to know of `latest_decisions`, `approvals_in_force` and `decide`, and of the
-// flags that one answer can cover.
+// The definitions and lemmas that only the proofs of the parts in state/ need. What a user relies
+// on is claimed in those parts, and in rules.stet.
 part of state
 
 spec fn State.are_latest_of(self, latest: Map<Permission, FlagKey>, keys: [FlagKey]) -> Bool {

@@ -97,7 +97,7 @@ fn State.hand_ending(self, key: FlagKey) -> HandEnding? {
   if @endings.get(key) is some(:by_hand(ended)) { ended } else { none }
 }
 
-// ## Ending one
+// ## Ending one by hand
 
 // Returns the flag that starts waiting, if the open review had carried the approval over.
 pub fn State.end_approval(edit self, tx: Tx, key: FlagKey, reason: NewReason) -> FlagKey? {
@@ -135,6 +135,8 @@ spec fn may_end(db: State, key: FlagKey, tx: Tx) -> Bool {
     and is_about_someone_else(db, key, tx)
     and db.is_in_force(key, time.date(tx.now))
 }
+
+// ## Ending those that the directory has outdated
 
 // This is an approval whose employee has left, no longer has the system, or has another job than
 // its flag shows.

@@ -64,11 +64,12 @@ pub fn State.news(self, key: FlagKey, flag: Flag) -> Text? {
 
 // ## For claims
 
-// Who may see a flag, for claims. It shares only `employee_at` with `may_see`.
+// Whether the user may see the flag. It shares only `employee_at` with `may_see`.
 pub spec fn State.shows(self, user: User, key: FlagKey) -> Bool {
   user.role >= Role.security.rank() or is_asked_of(self, key, user.id)
 }
 
+// The same for a Viewer, which does go by `may_see`.
 pub spec fn State.is_visible(self, viewer: Viewer, key: FlagKey) -> Bool {
   @flags.row(key) is some(flag) and viewer.may_see(flag)
 }

@@ -1,6 +1,8 @@
 // The withdrawn permissions, and confirming that each has been switched off.
 part of state
 
+// `email` is the employee's current address. If the removal is set aside, `kept_in` names the
+// review that has since kept the permission.
 pub data Withdrawal {
   key: FlagKey,
   finding: Finding,
