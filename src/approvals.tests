@@ -6,7 +6,7 @@ import ../share/comparison { Policy }
 import ./account { signed_in }
 import ./employees
 import ./flags { Status }
-import ./helpers/browsing { bar_parts, decide_in, download }
+import ./helpers/browsing { bar_parts, decide_in, download, names }
 import ./helpers/companies { department_file, sales_team, sample_review, spring, team_file }
 import ./helpers/directory { edit_employee, employee_id, headings_without_manager, import_file }
 import ./helpers/reviewing {
@@ -185,8 +185,7 @@ test "Approvals lists those in force, soonest date first and then by name" with 
 
     omar.send(deciding(12, :keep, reason: "Escalations", through: "2027-04-01"))
     tab.reload()
-    expect tab.texts(css("tbody a"))
-      == ["Rosa Alvarez", "Farid Azizi", "Jonas Weber", "Alex Morgan"]
+    expect names(tab) == ["Rosa Alvarez", "Farid Azizi", "Jonas Weber", "Alex Morgan"]
     for text in ["Zendesk", "Apr 1, 2027", "Escalations", "omar (omar@example.com)"] {
       expect tab.has_text(css("tbody tr:first-child"), text)
     }

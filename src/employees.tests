@@ -2,6 +2,7 @@ import test_tabs { BrowserTab, css }
 import server/scenarios { TestClient, anonymous }
 import ./account { signed_in }
 import ./flags
+import ./helpers/browsing { cells, names }
 import ./helpers/directory { edit_employee, listed_employee, sales_rep }
 import ./helpers/reviewing { starting }
 import ./main { play }
@@ -121,13 +122,13 @@ test "an administrator adds an employee, edits them, and marks them as having le
     tab.click("Mark as left")
     tab.click("They've left")
     tab.click("Employees")
-    expect tab.texts(css("tbody a")) == ["Mia"]
+    expect names(tab) == ["Mia"]
     expect tab.is_visible("1 person, and the systems that they can use.")
     tab.click("Show 1 who left")
-    expect tab.texts(css("tbody td:nth-child(3)")) == ["Lead", "Rep"]
-    expect tab.texts(css("tbody td:nth-child(4)")) == ["Vault", "Slack"]
+    expect cells(tab, 3) == ["Lead", "Rep"]
+    expect cells(tab, 4) == ["Vault", "Slack"]
     tab.type("Search", "vault")
-    expect tab.texts(css("tbody a")) == ["Ann"]
+    expect names(tab) == ["Ann"]
   })
 }
 
@@ -144,8 +145,7 @@ test "the form and the directory keep a saved name that has a comma whole" with 
     tab.click("Wiki, admin")
     tab.click("Save")
     tab.click("Employees")
-    expect tab.texts(css("tbody td:nth-child(4)"))
-      == ["Payroll, admin; Wiki, admin", "Wiki, admin", "Mail, Vault"]
+    expect cells(tab, 4) == ["Payroll, admin; Wiki, admin", "Wiki, admin", "Mail, Vault"]
   })
 }
 

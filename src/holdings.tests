@@ -13,8 +13,7 @@ test "an employee's page compares each system as it is today" with scenarios, te
     admin = sample_review()
     admin.send(deciding(10, :withdraw))
     tab = admin.open_tab("/employees/{employee_id(admin, "Priya Raman")}")
-    expect tab.texts(css("tbody td:nth-child(2)"))[..3]
-      == ["0 of 11 peers", "7 of 11 peers", "11 of 11 peers"]
+    expect cells(tab, 2)[..3] == ["0 of 11 peers", "7 of 11 peers", "11 of 11 peers"]
     expect tab.texts(css("tbody .badge")) == ["Unusual", "Waiting"]
 
     tab.visit("/employees/{employee_id(admin, "Tomás Herrera")}")

@@ -3,6 +3,7 @@ import server/scenarios { TestClient }
 import ./account { signed_in }
 import ./employees
 import ./flags
+import ./helpers/browsing { names }
 import ./helpers/companies { spring }
 import ./helpers/directory {
   edit_employee, employee_id, headings, headings_without_manager, import_file, sales_rep,
@@ -180,7 +181,7 @@ test "a dropped file's problems are listed, and a good one's changes are counted
     tab.click(css("main > label input"))
     expect tab.texts(css(".stats dd")) == ["2", "1", "1", "1"]
     tab.click("Apply 4 changes")
-    expect tab.texts(css("tbody a")) == ["Ann", "Cy", "Di", "Mia"]
+    expect names(tab) == ["Ann", "Cy", "Di", "Mia"]
   })
 }
 

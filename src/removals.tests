@@ -22,12 +22,10 @@ test "withdrawals wait on a list until they're confirmed, even after the review 
     admin.send(deciding(2, :keep))
     admin.send(Server.reviews.close(1))
     tab = invited("sam", :security).0.open_tab("/removals")
-    expect tab.texts(css("tbody a")) == ["Dana Whitfield", "Leo Moreau"]
-      and tab.is_visible("2 to do")
+    expect names(tab) == ["Dana Whitfield", "Leo Moreau"] and tab.is_visible("2 to do")
     tab.click("Confirm removal of ADP Payroll from Dana Whitfield")
     tab.click("It's removed")
-    expect tab.texts(css("tbody a")) == ["Leo Moreau", "Dana Whitfield"]
-      and tab.is_visible("1 to do")
+    expect names(tab) == ["Leo Moreau", "Dana Whitfield"] and tab.is_visible("1 to do")
     expect admin.send(Server.removals.confirm(1, 3)) fails e
       and e.message == "sam has already confirmed that."
   })

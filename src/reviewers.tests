@@ -3,6 +3,7 @@ import test_tabs { css }
 import server/scenarios { Checkpoint, checkpoint, last_as_reply, wait }
 import ./employees
 import ./flags
+import ./helpers/browsing { cells }
 import ./helpers/companies { danas_payroll, sample_company, sample_review }
 import ./helpers/directory { edit_employee, employee_id, sales_rep }
 import ./helpers/reviewing { deciding, flag_for, mail_to, starting }
@@ -128,7 +129,7 @@ test "an administrator sees who is behind, and reminds or invites them" with tes
       == ["Henrik Olsen", "Maya Okafor", "Omar Farouk"]
     expect tab.texts(css("tbody .review-progress"))[..3]
       == ["1 of 5 decided", "0 of 3 decided", "1 of 3 decided"]
-    expect tab.texts(css("tbody td:nth-child(3)")) == ["4", "3", "2", "1", "1", "1"]
+    expect cells(tab, 3) == ["4", "3", "2", "1", "1", "1"]
 
     since = checkpoint()
     tab.click("Remind Omar Farouk")
@@ -147,7 +148,7 @@ test "an administrator isn't prompted to invite a leaver, or an address that has
     edit_employee(admin, employee_id(admin, "Omar Farouk"), it => it.email = address_of("farouk"))
     tab = admin.open_tab("/reviews/1")
     tab.click("Reviewers")
-    expect tab.texts(css("tbody td:nth-child(4)"))[..3] == [
+    expect cells(tab, 4)[..3] == [
       "Invite",
       "Has left, so hand their flags over",
       "Address out of date, so hand their flags over",

@@ -2,7 +2,7 @@ import tasks
 import test_tabs { css }
 import server/scenarios { TestClient }
 import ./employees
-import ./helpers/browsing { download }
+import ./helpers/browsing { download, names }
 import ./helpers/companies { sample_company, sample_review }
 import ./helpers/directory { employee_id }
 import ./helpers/reviewing { deciding, march, starting }
@@ -142,11 +142,11 @@ test "a review's report adds up, can be filtered and downloaded, and is closed" 
       "223 permissions across 47 people · Flagged if at most 20% of peers hold one · Peer groups of 5",
     )
     expect tab.texts(css(".stats dd")) == ["14", "3", "1", "10"]
-    expect tab.texts(css("tbody a"))[..3] == ["Alex Morgan", "Jonas Weber", "Dana Whitfield"]
+    expect names(tab)[..3] == ["Alex Morgan", "Jonas Weber", "Dana Whitfield"]
     tab.type("Search", "on call")
     tab.click("Priya Raman")
     tab.back()
-    expect tab.texts(css("tbody a")) == ["Priya Raman"]
+    expect names(tab) == ["Priya Raman"]
     expect tab.is_visible("1 of 11 peers") and tab.texts(css("tbody .badge")) == ["Withdrawn"]
 
     sheet = download(tab)
@@ -176,7 +176,7 @@ test "a manager's report has just their own flags" with test_tabs {
     sample_review().send(deciding(1, :keep))
     tab = invited("omar").0.open_tab("/reviews/1")
     expect tab.texts(css(".stats dd")) == ["3", "0", "0", "3"]
-    expect tab.texts(css("tbody a")) == ["Dana Whitfield", "Quinn Murphy", "Rosa Alvarez"]
+    expect names(tab) == ["Dana Whitfield", "Quinn Murphy", "Rosa Alvarez"]
     expect not tab.is_visible("Close the review")
   })
 }
