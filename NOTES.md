@@ -73,11 +73,11 @@ README.md has the limits, and they aren't repeated here.
 - A review that's started with "Ask about everything" carries nothing over, and says so on its page. Starting it ends no approval. The forecast follows that choice.
 
 **Removals**
-- The app isn't connected to the company's systems. A withdrawal takes the permission out of the directory at once, and waits for someone to confirm its removal from the system itself.
+- A withdrawal takes the permission out of the directory at once, and waits for someone to confirm its removal from the system itself.
 - An unconfirmed removal is set aside just while the latest decision on that employee and system is to keep it. It's listed after those to do and before those confirmed, and says "Kept since, in" and that review's name. It isn't counted as to do, and confirming it is refused.
 
 **Reviews**
-- Each review has its own policy, which the administrator chooses. At first, a permission is flagged if at most 20% of peers hold it, and a group needs at least 5 peers. If even the company has too few, the review is refused.
+- Each review has its own policy, which the administrator chooses. If even the company has too few peers for it, the review is refused.
 - A review can't start with a due date that has passed everywhere. After its due date it's shown as overdue, and flags can still be decided.
 - An administrator can close a review that has flags waiting, even their own. Those are recorded as not decided, and the access stays.
 - Reviewers who have an account are mailed when a review asks them about something, when a flag is handed to them or stops being carried over, and when an administrator reminds them. The mail names no employee or system.
@@ -92,6 +92,6 @@ README.md has the limits, and they aren't repeated here.
 - An edit that would leave a flag asked of its own employee, against rule 1, is refused. The flag has to be decided first, or handed over if it's waiting, or its review closed.
 - Nobody can be given another employee's former address while its account is enabled.
 - An import matches people by address, so edit a changed address by hand first. A row with someone's former address is refused.
-- An import is all or nothing, and replaces the systems of everyone in it, so it can bring back one that was withdrawn. The page takes files of up to 3 MB.
+- An import is all or nothing, and replaces the systems of everyone in it, so it can bring back one that was withdrawn.
 - An account keeps its address and name.
 - Nothing that an administrator does needs a second approval. They can demote or disable each other, but not themselves.

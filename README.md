@@ -1,102 +1,88 @@
 # Unusual Access Review
 
-An access review that asks managers about only the permissions that few of a person's peers hold. An administrator lists employees, by hand or from a CSV file, and starts a review. Each manager gets a queue of flags, rarest first, and keeps or withdraws each with a reason. One answer can cover others with the same job and system. A keep that has a date is an approval, and later reviews carry it over until then instead of asking again. Withdrawals wait on a list until someone confirms that the access is gone, and a review can be downloaded for an auditor. NOTES.md has the roles and the rules.
+This web app helps a company check who can use its systems, without asking managers about every permission. It compares each employee with their peers, who have the same department and job title, and flags only the permissions that few of those peers hold. A manager keeps or withdraws each flagged permission and gives a reason, and an auditor gets the record as a spreadsheet.
+
+The app isn't connected to the company's systems. An administrator tells it who has what, and someone has to switch each withdrawn permission off. NOTES.md has the roles and the rules.
+
+## Running a review
+
+This example uses a sample company that comes with the app. You need Stet, and Node 22.15 or later. Start the server in this folder:
 
     ADMIN_EMAIL=you@example.com ADMIN_PASSWORD=a-long-password stet run --watch
 
-Sign in at http://127.0.0.1:8081. To try it, load the sample company under Employees, Import, and start a review. Invite a manager from the review's Reviewers tab, and `stet run` prints the link that it would mail them. Running it this way, and `stet test`, need Node 22.15 or later.
+1. **Sign in** at http://127.0.0.1:8081 with that address and password. You're the administrator.
+2. **List the employees.** Go to Employees, press Import and "Preview a sample company", and then "Apply 47 changes". For your own company, you'd choose a CSV file there, or add people by hand.
+3. **Start the review.** Go to Reviews and press "Start a review". The form begins by flagging what at most 20% of peers hold, in groups of at least 5, and says that 14 of 223 permissions would be flagged. Press "Start the review".
+4. **Invite a manager.** On the review's Reviewers tab, press Invite beside Omar Farouk. The terminal prints the link that would be mailed to him. Open it in a private window, choose a password, and sign in as omar@example.com. His queue says "3 permissions need a second look".
+5. **Withdraw a permission.** As Omar, press "Start with the rarest". The flag is on Dana Whitfield, and says "0 of 8 peers hold ADP Payroll". Choose "No, withdraw it", give the reason `She left Finance`, and press "Save decision". A decision is final.
+6. **Keep two at once.** The next flag is on Quinn Murphy's Zendesk. Tick Rosa Alvarez under "Same answer for", choose "Yes, keep it", give a reason, and press "Save 2 decisions". His queue now says "Nothing is waiting for you". Had he given a date under "Don't ask again through", each keep would be an approval, which later reviews carry over until then.
+7. **Confirm the removal.** As the administrator again, go to Removals, which says "1 to do". Once Dana's ADP Payroll is switched off, press "Confirm removal" and "It's removed".
+8. **Close the review.** Open it from Reviews, and press "Close the review". It warns that 11 flags will be recorded as not decided, since the other managers haven't answered. Press "Close it".
+9. **Download it for the auditor.** Press "Download CSV". The file has a row for each of the 14 flags, and these are some of the columns in Dana's:
 
-## For administrators and auditors
+| Employee | System | Peers | Holders | Status | Decided by | Decider's address | Reason |
+|-|-|-|-|-|-|-|-|
+| Dana Whitfield | ADP Payroll | 8 | 0 | Withdrawn | Omar Farouk | omar@example.com | She left Finance |
 
-- **An auditor should check the download's "Decider's address" column.** Nobody can review their own access under their address with another tag, such as ann+2@ for ann@, but an account at an unrelated address isn't detected. Administrators are trusted: they write the directory, and choose each account's name.
-- **A row that says "Carried over" wasn't decided in that review.** Its decider, address, time and reason are those of the approval, from the review in "Carried from". To have everything looked at afresh, start a review with "Ask about everything".
-- **Several rows can have the same decider, time and reason,** since a reviewer can give one answer for up to 100 other flags with the same job and system. Each is still a decision of its own, and its approval or removal is ended or confirmed by itself.
-- **An import can end approvals for good.** One that changes someone's job, leaves out a system or marks them as having left ends theirs, and correcting it revives none. So read the preview first.
-- **Never give a newcomer an address that someone has used.** Accounts aren't retired, so the newcomer couldn't have their own. With the old one, they'd get its role and decide under its name. An import would also take them for the leaver who had that address.
-- **A mistyped address goes on counting as that employee's,** even once it's corrected.
-- **A leaver's account under a tagged address has to be disabled by hand,** such as di+2@ for di@.
-- **A removal stays to do when a new job brings the system back.**
-- **A flag gives its approval's original date.** Only Approvals says what's in force.
-- **An import ignores other headings,** such as "Manager email". It reads name, email, department, title, manager and systems.
-- **Accents count, even where capitals usually drop them.** Satis is another department than Satış, and ETUDES another than Études. Only I, i, İ and ı are one letter.
-- **Commas in an import.** If any systems cell in a file has a semicolon, commas are part of the names throughout that file, as in `Mail;Payroll, read only`. Otherwise they separate systems. Line breaks always do. Systems that are already saved stay as they are, so import a file again if its names were split.
-- **A review can have up to 200,000 flags.** A larger one is refused, and the forecast gives its count beforehand.
+## Limits
 
-## What's proved, and what's tested
+**Telling who is who**
+- The app goes by email addresses. It knows that ann+2@ is ann@, but it can't tell that an account at an unrelated address is hers. Administrators are trusted, since they write the directory and choose each account's name. So an auditor should check the download's "Decider's address" column.
+- Namesakes read the same in Approvals, the queue's side list and a review's table, until the flag is opened.
+- Never give a newcomer an address that someone has used. Accounts aren't retired, so the newcomer couldn't have their own. With the old one, they'd get its role and decide under its name. An import would also take them for the leaver who had that address.
+- A mistyped address goes on counting as that employee's, even once it's corrected.
+- A leaver's account under a tagged address, such as di+2@ for di@, has to be disabled by hand.
 
-The proofs are about the server. They trust Stet's store, and that its sign-in gives the right user and role. They cover this build's changes, so rows that an earlier build saved aren't checked again.
+**Imports and names**
+- An import reads the columns name, email, department, title, manager and systems. It ignores any other, such as "Manager email".
+- If any systems cell in a file has a semicolon, commas are part of the names throughout that file, as in `Mail;Payroll, read only`. Otherwise they separate systems. Line breaks always do. Systems that are already saved stay as they are, so import a file again if its names were split.
+- Accents count, even where capitals usually drop them. Satis is another department than Satış, and ETUDES another than Études. Only I, i, İ and ı are one letter.
 
-**Every proof takes a few comparisons on trust.** Which departments, titles and systems count as the same, which of two decisions on one permission in one review is the later, how people's names are sorted, and that an address's case is ignored, are only tested.
+**Approvals and removals**
+- An import that changes someone's job, leaves out a system or marks them as having left ends their approvals for good, and correcting it revives none. So read the preview first.
+- A flag gives its approval's original date, even if that has ended early. Only Approvals says what's in force.
+- A removal stays to do when a new job brings the system back.
 
-**Proved of every change to the saved data,** in src/rules.stet. All but the last five are also checked as each change is made.
-- The first decision on a flag is never changed or removed.
-- Nobody decides their own flag, hands it over, confirms its removal or ends its approval by hand. A flag is their own if its employee has or has had their account's address, with any tag or none. An account keeps its address, and no employee or former address is forgotten. A second account under an unrelated address isn't detected.
-- A flag that can still be decided never comes to be asked of its own employee's address, past or present, with any tag or none.
-- A flag is only decided while its review is open, by whoever was asked, a security reviewer or an administrator. Only an administrator hands one over, and only while it's waiting. Working out whose an address is, once it has been edited or reused, is only tested.
-- A new decision's reason has a visible letter or digit. Which characters those are is only tested.
-- Only a keep has a date, which is 1 to 365 days after the day in UTC on which it's saved.
-- An approval that has ended stays ended. Only a security reviewer or an administrator ends one by hand, with a reason that has a visible letter or digit.
-- A flag is only carried over as its review starts, with its approval's own date, and never in a review that asks about everything. It only starts waiting while its review is open, once that approval has been ended by hand.
-- A withdrawal takes the permission out of the directory, which otherwise only an administrator changes. Only a security reviewer or an administrator confirms its removal, and at most once.
-- Only an administrator starts or closes a review. None starts until the last is closed, and a review only changes by being closed.
-- Each decision, removal and ending by hand, and a review's start and close, is saved with the account that really did it, and the time. That the account then stays, and keeps its name, is only tested.
-- Once a review has started, no flag is added to it or removed, and no flag's employee, system or figures change.
-- A new review has at most 200,000 flags.
-- A removal can't be confirmed while the latest decision on that employee and system is to keep it.
-- A new review is saved with just the flags and totals that a scan of the directory gives under its policy, in that order.
-- Unless a review asks about everything, it carries over every flag that has an approval in force for that person, job and system, and no other. An approval is in force until its date passes, it's ended, or there's a later decision on the permission.
-- An approval is ended as soon as its employee has left, lacks the system or has another job than its flag shows.
-- Once a review is closed, none of its flags is decided, or starts or stops being carried over.
+**Reading the download**
+- A row that says "Carried over" wasn't decided in that review. Its decider, address, time and reason are those of the approval, from the review in "Carried from". To have everything looked at afresh, start a review with "Ask about everything".
+- Several rows can have the same decider, time and reason, since one answer can cover up to 100 other flags. Each is still a decision of its own, and its approval or removal is ended or confirmed by itself.
 
-**Proved of the scan that finds the flags,** in src/scan.stet. src/scan_spec.stet defines the terms.
-- Each count of peers and holders is exact, and leaves out the person under review and anyone who has left.
-- A group widens to the department, and then to the company, just when it's too small.
-- A current employee's permission is flagged, once, if there are enough peers and at most the chosen percentage of them hold it. Nothing else is.
-- Each flag names the right employee and system, and is asked of their manager, apart from the cases in NOTES.md.
-- The smallest share comes first, then the larger group, and then the earlier name. One person's tied flags are in no promised order.
+**Size**
+- A review can have up to 200,000 flags. A larger one is refused with its count and the limit, and the form says the same beforehand.
+- The page imports files of up to 3 MB.
 
-That holds for any directory and policy, unless the scan is refused for having too many flags. That a refused scan really has that many is only tested.
+## What's proved, and what's only tested
 
-**Proved of deciding,** in src/state/:
-- Someone who may decide a flag is never refused if their reason, date and ticks are valid.
-- Ticks are only valid on a waiting flag's form. They can be on up to 100 other waiting flags of its review, once each. Each has to show the same job and system, and be one that the reviewer could decide alone.
-- A save decides the open flag and the ticked ones, all or none, and no other. Each gets the verdict, reason and date as given, and the same decider and time.
-- A withdrawal takes the system from each of those flags' employees, and a save changes the directory in no other way.
-- A save ends those employees' approvals that no longer fit, because they've left, changed job or lost the system. It ends no other, except by being a later decision on the same permission. Editing an employee also ends only approvals that no longer fit.
-- Someone who may confirm a removal is never refused. Someone who may end an approval by hand can do so while it's in force, and at no other time.
+The proofs are about the server. They trust Stet's store and its sign-in, and don't check again what an earlier release saved.
 
-That the page sends just the flags that are ticked, that the routes pass on what they were sent, and that ending an approval makes its carried flag wait, are only tested.
+**These are proved:**
+- **A review flags just the unusual access.** It has one flag for each permission that few enough of a current employee's peers hold, and no others, rarest first. The counts are exact, leave out the person and anyone who has left, and never change. A group widens just when it's too small.
+- **Nobody reviews their own access.** An account at an address that an employee has or has had, with any tag or none, can't decide their flag, hand it over, confirm its removal or end its approval by hand.
+- **Only the right people act.** A flag is only decided while its review is open, by whoever was asked, a security reviewer or an administrator. Only the last two confirm removals and end approvals by hand. Only an administrator starts or closes a review, hands a flag over, or changes the directory other than by a withdrawal.
+- **The first decision stands.** It's saved with a reason, the account that made it and the time, and is never changed or removed. Once a review is closed, none of its flags is decided, or starts or stops being carried over.
+- **A save does what was asked.** Someone who may decide a flag is never refused if their reason, date and ticks are valid. The open flag and the ticked ones all get that answer, or none does, and no other flag is decided. A withdrawal takes the system from just those employees.
+- **An approval spares only what it covers.** Its date is 1 to 365 days ahead. Unless a review asks about everything, it carries over just the flags that have an approval in force for that person, job and system. An approval ends for good as soon as its employee leaves, changes job or loses the system.
+- **Nobody is told to switch off what was last kept.** An unconfirmed removal is set aside just while the latest decision on that permission is to keep it, and can't be confirmed then.
+- **The lists are true to what's saved.** A review's list has just the flags that the user may see, with their saved names, counts and decisions. Approvals has every approval that's in force, and calls no other in force. A line under "Same answer for" gives the same address and earlier decision as its flag's page.
+- **A manager can't read the decisions on flags that weren't asked of them,** in any reply or refusal to a query about flags, reviews, the queue, approvals or removals. That leaves out two effects. A withdrawal changes later reviews' counts, and an approval shows its date on a flag of theirs that carries it over.
 
-**Proved of what people are sent,** in src/flags.stet, src/alike.stet, src/queue.stet, src/removals.stet, src/approvals.stet and src/privacy.stet:
-- A review's list has all the flags that the user may see, and no others. A flag's page and the queue show no others either.
-- All three give each flag's saved name, system and counts, and the list and the queue keep the saved order. The job shown, and who was asked, are only tested.
-- A review's list and a flag's page give the saved verdict, reason and date, with the name and address of the account that decided. Whether an undecided flag says Waiting or Not decided is only tested.
-- A review's list and a flag's page give the employee's current address.
-- The earlier decision on a flag's page is the last one before its own, on that employee and system, that the user may see. There's none only if they may see none.
-- For a carried flag, they give the approval's date. They give its reason, decider, address and time if the user may see the approval's own flag. Otherwise they give none of that, and don't name its review. That they name the right review is only tested.
-- The queue has no carried flag. That it has just the waiting flags that the user can decide is only tested.
-- Only a waiting flag's page says that its employee has since left or lost the system. That it says so rightly, there or under "Same answer for", is only tested.
-- "Same answer for" lists the first 100 flags that could be ticked, in the review's order and with their saved names, and no others. It's empty unless the user could decide the open flag too.
-- Each of those lines has the same address as its flag's page gives that user, and the same earlier verdict, review's name and reason, or none if the page has none.
-- A manager is refused Removals and Approvals.
-- Removals sets an unconfirmed row aside just while the latest decision on that permission is to keep it, and names that review. That its rows are all the withdrawals and nothing else, with the right people and systems, and in order, is only tested.
-- Approvals gives every approval that's in force, and calls no other one in force. Its order and details, and that it has every one ended by hand, are only tested.
-- A manager who wasn't asked about a flag can't read its decision, its removal or its approval's ending from any reply or refusal about flags, reviews, the queue, approvals or removals. Two knock-on effects are outside that proof. A withdrawal changes the directory, and so later reviews' counts. And an approval can carry over a later flag of their own, which shows its date.
+**These are only tested:**
+- The comparisons that the proofs take on trust: which names are the same, how people's names sort, that an address's case is ignored, whose an address is once it has been edited or reused, which characters make a reason, and which of two decisions on one permission in one review is the later.
+- That the page and the routes pass on what was entered, and everything that the page shows, including the filters and the auditor's download.
+- That the queue has all of a reviewer's waiting flags, that Removals has all the withdrawals, and that ending an approval makes its carried flag wait.
+- Signing in, invitations, roles, imports, mail, the forecast, the totals of decisions, and that only an administrator sees the directory and the accounts.
+- That outsiders learn nothing else, as from the replies to changes. Nothing checks what the timing of a reply gives away.
+- That a query or a review isn't refused without cause, and that the app copes with 10,000 employees and 200,000 flags.
 
-These cover today's seven queries on those subjects. They don't cover the replies to changes, mail or timing. That a fair query is answered at all is only tested.
-
-**Checked at run time,** but not proved: the limits on reasons, names and systems, that no two employees or accounts share an address, and that nobody is their own manager.
-
-**Only tested:**
-- That outsiders can't tell anything of a change to the directory, another manager's flags, a hand-over, an approval, a removal or an invitation, beyond what NOTES.md says they learn. src/privacy.tests and src/routes.tests compare the replies to queries and mutations with each secret and without it.
-- Signing in, and that only an administrator can see the directory, invite someone, give a role or disable an account.
-- The forecast, the totals of kept, withdrawn and carried flags, imports, mail, and everything on the page, including the filters and the auditor's download.
-- The server as a whole. src/model.tests compares it with a plain model on generated actions. On the built program, test/large_company.py reviews 10,000 employees and imports the largest files, test/huge_review.py tries both sides of the limit on flags, test/huge_carry.py carries flags over at that limit, and test/huge_alike.py saves one answer for 101 flags there and lists them in the next review.
+The limits on reasons, names and systems are checked on every call, and so are the rules that no two employees or accounts share an address, and that nobody is their own manager.
 
 ## Where things are
 
-- src/records.stet has the saved rows, and the parts in src/state/ say who may see and do what. src/scan.stet turns the directory into flags, and src/proofs/scan.stet has its lemmas. src/routes.stet lists the files that the page calls.
+- src/records.stet has the saved rows, and src/state.stet their tables. Each file in src/state/ says who may see and do what for one subject, such as decisions, approvals or removals. src/rules.stet has the rules that every change has to pass.
+- src/routes.stet lists the files that the page calls. src/scan.stet turns the directory into flags, and src/scan_spec.stet says what those should be.
+- Most claims stand at the top of their functions, and `stet prove --list-claims` lists them. src/privacy.stet has those on what a manager can't learn, and src/proofs/ has the lemmas.
 - site/src/ is the page, which starts in app.stet. share/ is used by both sides, and share/names.stet says which names are the same.
+- `stet test` runs the .tests files, whose shared helpers are in src/helpers/. src/model.tests compares the server with a plain model. With `--scripts`, it also runs those in test/, which try the largest inputs on the built server.
 - The page uses Stet's look, data_table, drafts, uploads, icons, dialog, toasts, tabs, menus, tooltips, shortcuts and combobox. It leaves out extra/panes, since the queue's list needn't be resized and has to give way to the flag on a phone. It leaves out extra/diff_view, since an import's preview compares records and not text. "Same answer for" is plain tick boxes, and not data_table's selection or combobox's MultiSelect, since it has nothing to sort or search, and every name and warning should be in view before a final decision.
 
 ## Putting it online
