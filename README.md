@@ -8,9 +8,9 @@ The app isn't connected to the company's systems. An administrator tells it who 
 
 This example uses a sample company that comes with the app. You need Stet, and Node 22.15 or later. Start the server in this folder:
 
-    ADMIN_EMAIL=you@example.com ADMIN_PASSWORD=a-long-password stet run --watch
+    ADMIN_EMAIL=you@example.com ADMIN_PASSWORD=a-long-password stet run
 
-1. **Sign in** at http://127.0.0.1:8081 with that address and password. You're the administrator.
+1. **Sign in** at http://127.0.0.1:8080 with that address and password, once the terminal says "ready". You're the administrator.
 2. **List the employees.** Go to Employees, press Import and "Preview a sample company", and then "Apply 47 changes". For your own company, you'd choose a CSV file there, or add people by hand.
 3. **Start the review.** Go to Reviews and press "Start a review". The form begins by flagging what at most 20% of peers hold, in groups of at least 5, and says that 14 of 223 permissions would be flagged. Press "Start the review".
 4. **Invite a manager.** On the review's Reviewers tab, press Invite beside Omar Farouk. The terminal prints the link that would be mailed to him. Open it in a private window, choose a password, and sign in as omar@example.com. His queue says "3 permissions need a second look".
@@ -82,6 +82,7 @@ The limits on reasons, names and systems are checked on every call, and so are t
 - src/routes.stet lists the files that the page calls. src/scan.stet turns the directory into flags, and src/scan_spec.stet says what those should be.
 - Most claims stand at the top of their functions, and `stet prove --list-claims` lists them. src/privacy.stet has those on what a manager can't learn, and src/proofs/ has the lemmas.
 - site/src/ is the page, which starts in app.stet. share/ is used by both sides, and share/names.stet says which names are the same.
+- `stet run --watch` serves the page at port 8081 and follows your edits. The links that it prints still say 8080, so change that.
 - `stet test` runs the .tests files, whose shared helpers are in src/helpers/. src/model.tests compares the server with a plain model. With `--scripts`, it also runs those in test/, which try the largest inputs on the built server.
 - The page uses Stet's look, data_table, drafts, uploads, icons, dialog, toasts, tabs, menus, tooltips, shortcuts and combobox. It leaves out extra/panes, since the queue's list needn't be resized and has to give way to the flag on a phone. It leaves out extra/diff_view, since an import's preview compares records and not text. "Same answer for" is plain tick boxes, and not data_table's selection or combobox's MultiSelect, since it has nothing to sort or search, and every name and warning should be in view before a final decision.
 
